@@ -1,0 +1,42 @@
+const three_tiles = "name,ra,dec\nwest,359.5,0\nr/east.fits,0.5,0\nfar,180,0\n"
+
+fn tile_problem(text: Str) -> Text {
+  _ = read_tiles(text) catch e { return "{e}" }
+  "accepted"
+}
+
+fn patches_for(text: Str) -> List<Patch> { read_patches(text, read_tiles(three_tiles)) }
+
+test "columns are found by name, and others are ignored" {
+  expect read_tiles("band, DEC ,Name,RA,radius\r\nr, -30.5 ,a/b.fits,12,0.7\r\n")
+    == [Tile { name: "a/b.fits", ra: 12.0, dec: -30.5, radius: 0.7 }]
+}
+
+test "a name can't leave its folder or clash with the program's own files" {
+  name = each("", "/etc/passwd", "../a", "a/../b", "a//b", "a/", "./a", ".skyspread/step", "a\tb")
+  expect tile_problem("name,ra,dec\n{name},0,0\n").contains("line 2")
+}
+
+test "a position has to be on the sky" {
+  row = each("a,361,0,0", "a,0,90.1,0", "a,NaN,0,0", "a,0,inf,0", "a,0,0,-1", "a,,0,0", "a,0")
+  expect tile_problem("name,ra,dec,radius\n{row}\n").contains("line 2")
+}
+
+test "a table needs its header, and a tile a name of its own" {
+  expect tile_problem(each("a,1,2\n", "")) == "the first line has no column named name"
+  expect tile_problem("name,ra,dec\na,1,2\na,3,4\n") == "line 3: an earlier tile has that name"
+}
+
+test "requests for the same tiles are added up" {
+  expect patches_for("ra,dec,radius,count\n0,0,1,3\n90,0,1,9\n180,0,0,1\n359.9,0.1,2,4\n")
+    == [Patch { tiles: [0, 1], requests: 7 }, Patch { tiles: [2], requests: 1 }]
+  expect patches_for("ra,dec,radius\n0,0,1\n0,0,1\n") == [Patch { tiles: [0, 1], requests: 2 }]
+  expect patches_for("ra,dec,radius\n").is_empty()
+}
+
+test "a count that's too small or too large is refused" {
+  expect patches_for("ra,dec,radius,count\n0,0,1,0\n") fails csv.RecordError { line: 2, .. }
+  expect patches_for(
+    "ra,dec,radius,count\n0,0,1,9223372036854775807\n"
+  ) fails Problem.too_many_requests(line: 2)
+}
