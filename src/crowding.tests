@@ -1,0 +1,32 @@
+import ./samples { DiskNumber, SamplePatch, TileNumber, disk_count, model_score, patches_from }
+
+test "four tiles on a disk are six pairs, for each request" {
+  var crowding = Crowding([Patch { tiles: [0, 1, 2, 3], requests: 10 }], [0, 0, 0, 0, 0], 2)
+  expect crowding.score == 60 and crowding.slowest_reads() == 40
+  expect crowding.relief(0, 1) == 30 and crowding.relief(0, 0) == 0 and crowding.relief(4, 1) == 0
+
+  crowding.shift(0, 1)
+  crowding.shift(1, 1)
+  expect crowding.score == 20 and crowding.slowest_reads() == 20
+  expect crowding.relief(2, 1) == -10
+}
+
+test "the running score is what counting every pair gives" (
+  log: List<SamplePatch>,
+  start: [DiskNumber; 8],
+  moves: List<(TileNumber, DiskNumber)>,
+) {
+  patches = patches_from(log)
+  var homes = List.filled_by(8, tile => Size(start[tile]))
+  var crowding = Crowding(patches, homes, disk_count)
+  expect crowding.score == model_score(patches, homes)
+
+  for (tile, disk) in moves {
+    before = model_score(patches, homes)
+    homes[tile] = disk
+    expect crowding.relief(tile, disk) == before - model_score(patches, homes)
+
+    crowding.shift(tile, disk)
+    expect crowding.score == model_score(patches, homes)
+  }
+}
