@@ -108,3 +108,12 @@ pub fn Crowding.slowest_reads(self) -> Int {
   for number, patch in @patches { total += patch.requests * (@counts[number].max() else 0) }
   total
 }
+
+// Returns how much the score would fall if two tiles traded disks. It leaves them where they were.
+pub fn Crowding.swap_relief(edit self, tile: Size, partner: Size) -> Int {
+  (from, to, before) = (@homes[tile], @homes[partner], @score)
+  @shift(tile, to)
+  total = before - @score + @relief(partner, from)
+  @shift(tile, from)
+  total
+}

@@ -1,0 +1,77 @@
+// A list of moves and swaps that keeps the rules. The search proposes steps, and `Plan.accept`, the
+// only way to add one, decides.
+import ./crowding { Crowding }
+
+// `tile` moves. In a swap, `partner` then moves the other way, into the room that it left.
+pub data Step { tile: Size, from: Size, to: Size, partner: Size? = none }
+
+// A step, the bytes that it copies, and the score after it.
+pub data Entry { step: Step, bytes: Int, score: Int }
+
+pub data Storage {
+  sizes: List<Size>,                  // each tile's bytes
+  room: List<Int>,                    // each disk's bytes to spare, below 0 if it's over its limit
+  barred: Set<(Size, Size)> = Set(),  // a tile, and a disk where something else has its name
+}
+
+pub type Plan {
+  pub readonly crowding: Crowding,
+  pub readonly storage: Storage,  // as it is after the last step
+  pub readonly budget: Int,
+  pub readonly spent: Int,
+  pub readonly entries: List<Entry>,
+}
+
+pub fn Plan.new(take crowding: Crowding, take storage: Storage, budget: Int) -> Plan {
+  require storage.sizes.size == crowding.homes.size, storage.room.size == crowding.disk_count
+  require budget >= 0
+
+  Plan { crowding, storage, budget, spent: 0, entries: [] }
+}
+
+pub fn Plan.bytes_of(self, step: Step) -> Int {
+  sizes = @storage.sizes
+  if step.partner is some(partner) { sizes[step.tile] + sizes[partner] } else { sizes[step.tile] }
+}
+
+// Whether the step starts from where the tiles are now, and fits the disks and the budget.
+pub fn Plan.allows(self, step: Step) -> Bool {
+  if not @can_take(step.to, step.tile, step.from, freed: 0) { return false }
+  if step.partner is some(partner) {
+    if not @can_take(step.from, partner, step.to, freed: @storage.sizes[step.tile]) { return false }
+  }
+
+  @bytes_of(step) <= @budget - @spent
+}
+
+// The copy is made before the original is removed, so the disk needs room for all of it.
+fn Plan.can_take(self, disk: Size, tile: Size, from: Size, freed: Size) -> Bool {
+  @crowding.homes[tile] == from
+    and disk != from
+    and @storage.sizes[tile] - freed <= @storage.room[disk]
+    and not @storage.barred.has((tile, disk))
+}
+
+// Returns how much an allowed step would lower the score. It changes nothing.
+pub fn Plan.relief(edit self, step: Step) -> Int {
+  partner = step.partner else return @crowding.relief(step.tile, step.to)
+  @crowding.swap_relief(step.tile, partner)
+}
+
+// Adds the step, if it's allowed and lowers the score.
+pub fn Plan.accept(edit self, step: Step) -> Bool {
+  if not @allows(step) or @relief(step) <= 0 { return false }
+
+  bytes = @bytes_of(step)
+  carry(edit @crowding, edit @storage, step.tile, step.to)
+  if step.partner is some(partner) { carry(edit @crowding, edit @storage, partner, step.from) }
+  @spent += bytes
+  @entries.push(Entry { step, bytes, score: @crowding.score })
+  true
+}
+
+fn carry(edit crowding: Crowding, edit storage: Storage, tile: Size, to: Size) {
+  storage.room[to] -= storage.sizes[tile]
+  storage.room[crowding.homes[tile]] += storage.sizes[tile]
+  crowding.shift(tile, to)
+}
