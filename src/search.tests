@@ -1,0 +1,105 @@
+import ./catalog { Patch }
+import ./crowding { Crowding }
+import ./plan { Storage }
+import ./samples { DiskNumber, SamplePatch, TileNumber, disk_count, model_score, patches_from }
+
+fn plan_for(
+  patches: List<Patch>,
+  homes: List<Size>,
+  sizes: List<Size>,
+  room: List<Int>,
+  budget: Int = 1000,
+) -> Plan {
+  best_plan(Plan(Crowding(patches, homes, room.size), Storage { sizes, room }, budget))
+}
+
+fn steps_of(plan: Plan) -> List<Step> { plan.entries.map(entry => entry.step) }
+fn pair(a: Size, b: Size, requests: Int) -> Patch { Patch { tiles: [a, b], requests } }
+
+test "new disks are used, and no more tiles move than have to" {
+  patch = Patch { tiles: [0, 1, 2, 3, 4, 5], requests: 1 }
+  plan = plan_for([patch], List.filled(7, 0), List.filled(7, 10), [0, 100, 100])
+  expect plan.crowding.score == 3 and plan.spent == 40
+  expect plan.crowding.homes == [1, 2, 1, 2, 0, 0, 0]
+}
+
+test "a tight budget goes to the busiest patch, and moves its smaller tile" {
+  plan = plan_for([pair(0, 1, 1), pair(2, 3, 9)], [0, 0, 0, 0], [5, 5, 6, 5], [0, 99], budget: 6)
+  expect steps_of(plan) == [Step { tile: 3, from: 0, to: 1 }]
+}
+
+test "a cheap move doesn't crowd out one that matters far more" {
+  plan =
+    plan_for([pair(0, 1, 2), pair(2, 3, 99)], [0, 0, 0, 0], [1, 1, 99, 99], [0, 999], budget: 99)
+  expect plan.crowding.score == 2
+}
+
+test "a survey with no tiles needs no steps" { expect plan_for([], [], [], [0]).spent == 0 }
+
+type TileBytes = Size where it <= 6
+type Room = Int where -3 <= it <= 12
+
+data Sample {
+  log: List<SamplePatch>,
+  homes: [DiskNumber; 8],
+  sizes: [TileBytes; 8],
+  room: [Room; 3],
+  barred: List<(TileNumber, DiskNumber)>,
+  budget: u8,
+}
+
+// The rules, in the spec's words. `room` is a disk's limit less what it holds.
+type Model { sample: Sample, homes: List<Size>, room: List<Int>, spent: Int = 0 }
+
+fn Model.score(self) -> Int { model_score(patches_from(@sample.log), @homes) }
+
+fn Model.moved(self, tile: Size, from: Size, to: Size) -> Model? {
+  if @homes[tile] != from or from == to { return none }
+  if @sample.barred.any(bar => bar.0 == tile and bar.1 == to) { return none }
+
+  var next = copy self
+  next.room[to] -= @sample.sizes[tile]
+  next.spent += @sample.sizes[tile]
+  if next.room[to] < 0 or next.spent > @sample.budget { return none }
+  next.homes[tile] = to
+  next.room[from] += @sample.sizes[tile]
+  next
+}
+
+// Returns none if the step breaks a rule.
+fn Model.after(self, step: Step) -> Model? {
+  var next = try @moved(step.tile, step.from, step.to)
+  if step.partner is some(partner) {
+    if partner == step.tile { return none }
+    next = try next.moved(partner, step.to, step.from)
+  }
+
+  if next.score() < @score() { next } else { none }
+}
+
+test "each step keeps the rules, and the search stops only when no step is left" (sample: Sample) {
+  var model = Model {
+    sample,
+    homes: List.filled_by(8, tile => Size(sample.homes[tile])),
+    room: List.filled_by(disk_count, disk => Int(sample.room[disk])),
+  }
+
+  storage = Storage {
+    sizes: List.filled_by(8, tile => Size(sample.sizes[tile])),
+    room: model.room,
+    barred: Set.of(sample.barred.map(bar => (Size(bar.0), Size(bar.1)))),
+  }
+
+  crowding = Crowding(patches_from(sample.log), model.homes, disk_count)
+  plan = best_plan(Plan(crowding, storage, sample.budget))
+
+  for entry in plan.entries {
+    model = model.after(entry.step) else panic("the step breaks a rule")
+    expect entry.score == model.score()
+  }
+
+  expect plan.spent == model.spent and plan.crowding.homes == model.homes
+  for tile, from in model.homes {
+    for to in 0..disk_count { expect model.after(Step { tile, from, to }) is none }
+  }
+}
