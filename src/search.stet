@@ -1,10 +1,11 @@
 // Chooses the steps of a plan, greedily. Nothing here can break a rule, since `Plan.accept`
 // decides.
 //
-// The search goes in rounds. Each one lists the best step for every tile, and takes them from the
+// The search goes in rounds. Each one lists the best steps for every tile, and takes them from the
 // best down. An offer goes stale as its neighbors move, so it's priced again just before it's
 // taken.
 import ./plan { Plan, Step }
+import ./swaps
 
 type Ranking = relief_per_byte | relief
 
@@ -39,7 +40,7 @@ fn search(take plan: Plan, ranking: Ranking) -> Plan {
 }
 
 fn list_offers(plan: Plan, ranking: Ranking) -> List<Offer> {
-  var offers = List<Offer>()
+  var offers = swaps.find(plan).map(swap => offer(plan, swap.step, swap.relief, ranking))
   for tile in 0..plan.crowding.homes.size {
     if best_move(plan, tile) is some(step) {
       offers.push(offer(plan, step, plan.crowding.relief(tile, step.to), ranking))
@@ -63,8 +64,10 @@ fn take_offers(edit plan: Plan, take offers: List<Offer>, ranking: Ranking) {
 }
 
 fn reprice(edit plan: Plan, listed: Step, ranking: Ranking) -> Offer? {
-  step = try best_move(plan, listed.tile)
+  step = if listed.partner is none { try best_move(plan, listed.tile) } else { listed }
+  if not plan.allows(step) { return none }
   relief = plan.relief(step)
+  if relief <= 0 { return none }
   offer(plan, step, relief, ranking)
 }
 
@@ -93,8 +96,8 @@ fn offer(plan: Plan, step: Step, relief: Int, ranking: Ranking) -> Offer {
   Offer { step, worth }
 }
 
-// Ties go by the catalog's order, so the same survey always gets the same plan.
+// In a tie, a move goes before a swap, and then they go by the catalog's order.
 fn goes_first(a: Offer, b: Offer) -> Bool {
   if a.worth != b.worth { return a.worth > b.worth }
-  a.step.tile < b.step.tile
+  (a.step.partner is not none, a.step.tile) < (b.step.partner is not none, b.step.tile)
 }

@@ -34,6 +34,23 @@ test "a cheap move doesn't crowd out one that matters far more" {
   expect plan.crowding.score == 2
 }
 
+test "two neighbors trade places when neither gains by moving alone" {
+  patches: List<Patch> = [pair(0, 1, 1), pair(2, 3, 1), pair(0, 2, 5), pair(1, 3, 5)]
+  plan = plan_for(patches, [0, 0, 1, 1], [1, 1, 1, 1], [9, 9])
+  expect steps_of(plan) == [Step { tile: 0, from: 0, to: 1, partner: 2 }]
+  expect plan.crowding.score == 0
+}
+
+test "a tile that nobody reads leaves a full disk, to make room for one that's crowded" {
+  plan = plan_for([pair(0, 1, 1)], [0, 0, 1, 1, 1], [5, 6, 4, 5, 9], [9, 0])
+  expect steps_of(plan) == [Step { tile: 3, from: 1, to: 0, partner: 0 }]
+}
+
+test "two full disks can't swap, since a copy would have nowhere to go" {
+  plan = plan_for([pair(0, 1, 1), pair(2, 3, 1)], [0, 0, 1, 1], [5, 5, 5, 5], [4, 4])
+  expect plan.entries.is_empty()
+}
+
 test "a survey with no tiles needs no steps" { expect plan_for([], [], [], [0]).spent == 0 }
 
 type TileBytes = Size where it <= 6
@@ -101,5 +118,6 @@ test "each step keeps the rules, and the search stops only when no step is left"
   expect plan.spent == model.spent and plan.crowding.homes == model.homes
   for tile, from in model.homes {
     for to in 0..disk_count { expect model.after(Step { tile, from, to }) is none }
+    for partner, to in model.homes { expect model.after(Step { tile, from, to, partner }) is none }
   }
 }

@@ -1,0 +1,113 @@
+// Finds the swaps that can do what single moves can't. There are two kinds: two neighbors trade
+// places, or a tile leaves a full disk to make room for another. Any other swap is only worth as
+// much as its two moves.
+import ./plan { Plan, Step }
+
+// A swap that the plan allows, and a lower bound on its relief, which is above 0.
+pub data Swap { step: Step, relief: Int }
+
+// Pairing the tiles of a patch takes the square of its size, so a wider one makes no neighbors.
+const widest_neighborhood = 512
+
+pub fn find(plan: Plan) -> List<Swap> {
+  disk_count = plan.crowding.disk_count
+  reliefs = List.filled_by(disk_count, disk => {
+    List.filled_by(plan.crowding.homes.size, tile => plan.crowding.relief(tile, disk))
+  })
+
+  var tiles_on = List.filled(disk_count, List<Size>())
+  for tile, home in plan.crowding.homes { tiles_on[home].push(tile) }
+
+  var swaps = between_neighbors(plan, reliefs)
+  for full in 0..disk_count {
+    for other in 0..disk_count {
+      if other != full {
+        swaps.append(making_room(plan, reliefs, tiles_on, full, other))
+      }
+    }
+  }
+
+  swaps
+}
+
+// Returns each tile's best swap with a neighbor. `reliefs` is by disk, and then by tile.
+fn between_neighbors(plan: Plan, reliefs: [List<Int>]) -> List<Swap> {
+  homes = plan.crowding.homes
+  var swaps = List<Swap>(), together = List.filled(homes.size, 0), neighbors = List<Size>()
+  for tile, from in homes {
+    for number in plan.crowding.patches_of[tile] {
+      patch = plan.crowding.patches[number]
+      if patch.tiles.size > widest_neighborhood { continue }
+      for neighbor in patch.tiles {
+        if together[neighbor] == 0 { neighbors.push(neighbor) }
+        together[neighbor] += patch.requests
+      }
+    }
+
+    var best: Swap? = none
+    for partner in neighbors {
+      to = homes[partner]
+
+      // Each move alone would put the two on one disk, which the swap doesn't.
+      relief = reliefs[to][tile] + reliefs[from][partner] + 2 * together[partner]
+      step = Step { tile, from, to, partner }
+      if relief > (best?.relief else 0) and plan.allows(step) { best = Swap { step, relief } }
+      together[partner] = 0
+    }
+
+    neighbors.clear()
+    if best is some(swap) { swaps.push(swap) }
+  }
+
+  swaps
+}
+
+// Pairs each tile that wants to go from `other` to `full`, but doesn't fit, with the tile there
+// that loses least by leaving.
+fn making_room(
+  plan: Plan,
+  reliefs: [List<Int>],
+  tiles_on: [List<Size>],
+  full: Size,
+  other: Size,
+) -> List<Swap> {
+  sizes = plan.storage.sizes
+  room = plan.storage.room[full]
+  var waiting = tiles_on[other].filter(tile => {
+    sizes[tile] > room and reliefs[full][tile] > 0 and not plan.storage.barred.has((tile, full))
+  })
+
+  if waiting.is_empty() { return [] }
+
+  var leavers = tiles_on[full].filter(tile => plan.allows(Step { tile, from: full, to: other }))
+  waiting.sort_by_int(tile => -sizes[tile])
+  leavers.sort_by_int(tile => sizes[tile])
+
+  // A leaver has to be large enough to free the room, and small enough for the budget. As the
+  // waiting tiles get smaller, that range only grows, so each leaver is queued once.
+  var swaps = List<Swap>(), queue = Heap<(Int, Size)>(), queued: (Size, Size)? = none
+  for partner in waiting {
+    low = leavers.partition_point(tile => sizes[partner] - sizes[tile] > room)
+    high = leavers.partition_point(tile => sizes[partner] + sizes[tile] <= plan.budget - plan.spent)
+    if low >= high { continue }
+
+    (old_low, old_high) = queued else (low, low)
+    for at in low..old_low {
+      queue.push((-reliefs[other][leavers[at]], at), (a, b) => a < b)
+    }
+
+    for at in old_high..high {
+      queue.push((-reliefs[other][leavers[at]], at), (a, b) => a < b)
+    }
+
+    queued = (low, high)
+
+    (loss, at) = queue.peek() else continue
+    relief = reliefs[full][partner] - loss
+    if relief <= 0 { continue }
+    swaps.push(Swap { step: Step { tile: leavers[at], from: full, to: other, partner }, relief })
+    queue.pop((a, b) => a < b)
+  }
+
+  swaps
+}
