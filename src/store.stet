@@ -1,0 +1,127 @@
+// A survey's folders: the tree of links, and the disks that hold the tiles.
+//
+// A tile has the same name below its disk as in the tree, and its link holds the copy's full path.
+// The links are the only record of where the tiles are.
+import error
+import file_details
+import io
+import system
+import unix { FileControl }
+import ./catalog { work_folder }
+
+// A link on each disk, to the tree that it belongs to. Without it, a run with another tree could
+// move tiles from under this one's links, or fill the empty mount point of a disk that's offline.
+const owner_link = "{work_folder}/owner"
+
+pub type Access = look | change
+
+// `root` is the folder's full path, with no links in it.
+pub type Place { pub readonly folder: io.Folder, pub readonly root: Text }
+
+pub type Store { pub readonly links: Place, pub readonly disks: List<Place>, lock: io.Lock }
+
+// Keeps out any run that could disturb this one, until the result is dropped.
+pub fn open(links_path: Path, disk_paths: [Path], access: Access) -> Store {
+  for number, path in disk_paths {
+    refuse_overlap(path, links_path)
+    for earlier in disk_paths[..number] { refuse_overlap(path, earlier) }
+  }
+
+  var disks = List<Place>()
+  for path in disk_paths { disks.push(open_place(path, access)) }
+  links = open_place(links_path, access)
+  lock = links.folder.lock(0s, shared: access is :look) catch io.Error { reason: :busy, .. } {
+    fail error.other("another run is using {links.root}")
+  }
+
+  for disk in disks {
+    if disk.target_of(owner_link) is some(owner) and owner != links.root {
+      fail error.other("the disk {disk.root} belongs to another tree of links, {owner}")
+    }
+  }
+
+  Store { links, disks, lock }
+}
+
+fn refuse_overlap(a: Path, b: Path) {
+  if io.is_same_file(a, b) or io.is_within(a, b) or io.is_within(b, a) {
+    fail error.other("{a} and {b} have to be separate folders")
+  }
+}
+
+fn open_place(path: Path, access: Access) -> Place {
+  folder = match access {
+    :look => io.Folder.open_to_read(path)
+    :change => io.Folder.open_to_edit(path)
+  }
+
+  Place { folder, root: io.real_path(path) }
+}
+
+pub fn Place.path_of(self, name: Str) -> Text { "{@root}/{name}" }
+
+// Returns none unless there's a link with that name.
+fn Place.target_of(self, name: Str) -> Text? {
+  if @folder.stat(name)?.kind != :link { return none }
+  system.decode_file_name(file_details.link_target_in(@folder, name))
+}
+
+// Fails if the name is taken. The link isn't durable until its folder is synced.
+pub fn Place.make_link(self, name: Str, target: Str) {
+  @folder.with_parent(name, (parent, last) => {
+    made =
+      FileControl.symlink_in(system.any_path(target), parent.handle, system.raw_name_bytes(last))
+    if made is :failed(reason) { fail reason }
+  })
+}
+
+pub fn Place.is_enrolled(self) -> Bool { @target_of(owner_link) is not none }
+
+pub fn Store.enroll_disks(self) {
+  for disk in @disks {
+    disk.folder.make_folders(work_folder)
+    if not disk.is_enrolled() { disk.make_link(owner_link, @links.root) }
+    disk.folder.sync(work_folder)
+  }
+}
+
+// A file on one of the disks.
+pub data Location { disk: Size, size: Size }
+
+pub table Fault   | message: LogLine {
+  unlinked        | "has no link yet"
+  not_a_link      | "is in the tree, but isn't a link"
+  leads_elsewhere | "has a link that doesn't lead to its name on a listed disk"
+  dangling        | "has a link that leads to no file"
+  no_copy         | "isn't on any disk"
+  several_copies  | "is on more than one disk, so it's not clear which to link"
+  being_written   | "is still being written"
+}
+
+// Returns the file that the tile's link leads to.
+pub fn Store.locate(self, name: Str) -> Location {
+  target = @links.target_of(name) else {
+    fail if @links.folder.exists(name) { Fault.not_a_link } else { Fault.unlinked }
+  }
+
+  disk = @disks.find_where(place => place.path_of(name) == target) else fail Fault.leads_elsewhere
+  @copy_on(disk, name) else fail Fault.dangling
+}
+
+pub fn Store.copy_on(self, disk: Size, name: Str) -> Location? {
+  stat = try (@disks[disk].folder.stat(name) catch io.Error { reason: :link, .. } { none })
+  if stat.kind != :file { return none }
+  Location { disk, size: Size.of(stat.size) else fail @disks[disk].folder.error(name, :too_large) }
+}
+
+// Returns the folders above a name, outermost first, as in a and a/b for a/b/c.
+pub fn folders_above(name: Str) -> List<Str> {
+  var folders = List<Str>()
+  for at, byte in name.bytes {
+    if byte == '/' { folders.push(name[..at]) }
+  }
+
+  folders
+}
+
+pub fn folder_of(name: Str) -> Str { folders_above(name).last() else "" }
