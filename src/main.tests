@@ -1,4 +1,5 @@
 // These tests run the real main on a simulated machine.
+import file_details
 import io
 import server/scenarios {
   CommandResult, main_host, read_file, remove_file, run_command, write_file,
@@ -7,7 +8,6 @@ import server/scenarios {
 // Four neighbors around right ascension 0, and a tile that nobody asks for.
 const tiles_csv = "name,ra,dec\nr/w2,358.5,0\nr/w1,359.5,0\nr/e1,0.5,0\ne2,1.5,0\nfar,180,0\n"
 const names: List<Text> = ["r/w2", "r/w1", "r/e1", "e2", "far"]
-const folders = "--tiles tiles.csv --links sky --disk a --disk b"
 
 // Every tile has 10 bytes.
 fn contents_of(name: Str) -> Text { name.pad_end(10, '.') }
@@ -16,17 +16,30 @@ fn contents_of(name: Str) -> Text { name.pad_end(10, '.') }
 fn with_disks(scene: fn()) {
   scenarios.run(main, autostart: false, files: [("tiles.csv", tiles_csv)], () => {
     for name in names { write_file("a/{name}", contents_of(name)) }
-    main_host().run_function(() => must(() => io.make_folders("b")))
+    on_machine(() => io.make_folders("b"))
     main_host().edit_disk((edit disk) => disk.mount("b"))
     scene()
   })
 }
 
-fn must<T: Owned>(work: fn() -> T fails io.Error) -> T {
-  work() catch e { panic("{e}") }
+fn on_machine<T: Owned>(work: fn() -> T fails io.Error) -> T {
+  main_host().run_function(() => work() catch e { panic("{e}") })
 }
 
-fn skyspread(command: Str) -> CommandResult { run_command("{command} {folders}") }
+fn arguments(command: Str, limits: (Int, Int) = (100, 100)) -> Text {
+  "{command} --tiles tiles.csv --links sky --disk a --limit {limits.0} --disk b --limit {limits.1}"
+}
+
+fn skyspread(command: Str, limits: (Int, Int) = (100, 100)) -> CommandResult {
+  run_command(arguments(command, limits))
+}
+
+fn with_links(scene: fn()) {
+  with_disks(() => {
+    expect skyspread("link").exit_code == 0
+    scene()
+  })
+}
 
 // Reads a tile as an astronomer would.
 fn through_link(name: Str) -> Text? {
@@ -71,27 +84,68 @@ test "link doesn't guess, and never replaces what's in the tree" with scenarios 
 test "a disk belongs to one tree of links" with scenarios {
   with_disks(() => {
     expect skyspread("link").exit_code == 0
-    expect run_command("link --tiles tiles.csv --links other --disk a").stderr
+    expect run_command("link --tiles tiles.csv --links other --disk a --limit 1").stderr
       == "skyspread: the disk /here/a belongs to another tree of links, /here/sky\n"
   })
 }
 
 test "folders that overlap are refused" with scenarios {
   with_disks(() => {
-    places =
-      each("sky --disk a --disk ./a", "sky --disk a/r --disk a", "a/sky --disk a", ". --disk a")
-    result = run_command("link --tiles tiles.csv --links {places}")
+    (links, disk) = each(("sky", "./a"), ("sky", "a/r"), ("a/sky", "b"), (".", "b"))
+    result = run_command(
+      "link --tiles tiles.csv --links {links} --disk a --limit 1 --disk {disk} --limit 1"
+    )
     expect result.exit_code == 1 and result.stderr.contains("have to be separate folders")
   })
 }
 
 test "a bad table or command line exits with 2" with scenarios {
   with_disks(() => {
-    expect run_command("link --tiles tiles.csv --links sky").exit_code == 2
+    disks = each("", "--disk a", "--disk a --limit lots", "--disk a --limit=-1")
+    expect run_command("link --tiles tiles.csv --links sky {disks}").exit_code == 2
     write_file("tiles.csv", "name,ra\n")
     expect skyspread("link") == CommandResult {
       exit_code: 2,
       stderr: "skyspread: tiles.csv: the first line has no column named dec\n",
     }
+  })
+}
+
+test "check counts every file toward a disk's limit" with scenarios {
+  with_links(() => {
+    write_file("b/notes/readme", "not a tile")
+    expect skyspread("check", (50, 10)) == CommandResult {
+      stdout: """
+        disk  tiles  bytes  limit
+        a         5     50     50
+        b         0     10     10
+        every link leads to its tile
+
+        """,
+    }
+
+    over = skyspread("check", (50, 9))
+    expect over.exit_code == 1 and over.stdout.ends_with("9  over its limit\n")
+  })
+}
+
+test "check names each tile whose link is unsound" with scenarios {
+  with_links(() => {
+    remove_file("a/r/w1")
+    on_machine(() => {
+      io.remove("sky/e2")
+      io.remove("sky/far")
+      file_details.make_symlink("/here/a/e2", "sky/far")
+    })
+
+    result = skyspread("check")
+    expect result.exit_code == 1
+    expect result.stderr == """
+      skyspread: r/w1 has a link that leads to no file
+      skyspread: e2 has no link yet
+      skyspread: far has a link that doesn't lead to its name on a listed disk
+      skyspread: tiles without a sound link: 3
+
+      """
   })
 }

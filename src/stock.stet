@@ -1,0 +1,60 @@
+// Finds out where the tiles are, and what else is on the disks.
+import io
+import ./catalog { Tile }
+import ./store { Fault, Location, Place, Store }
+
+// `locations` has one for each tile, in the catalog's order, only if there are no `faults`.
+pub data Stock {
+  locations: List<Location>,
+  faults: List<(Text, Fault)>,
+  used: List<Int>,
+  barred: Set<(Size, Size)>,  // a tile, and a disk where something else has its name
+}
+
+pub fn take_stock(survey: Store, tiles: [Tile]) -> Stock {
+  var stock = Stock { locations: [], faults: [], used: [], barred: Set() }, found = List<Str>()
+  for tile in tiles {
+    location = survey.locate(tile.name) catch Fault(fault) {
+      stock.faults.push((tile.name, fault))
+      continue
+    }
+
+    stock.locations.push(location)
+    found.push(tile.name)
+  }
+
+  for number, disk in survey.disks {
+    entries = list_all(disk)
+    stock.used.push(total_bytes(disk, entries))
+    is_folder = Map.of(entries, entry => (entry.name, entry.stat.kind is :folder))
+    for tile, name in found {
+      if stock.locations[tile].disk != number and is_taken(name, is_folder) {
+        stock.barred.add((tile, number))
+      }
+    }
+  }
+
+  stock
+}
+
+fn list_all(disk: Place) -> List<io.Entry> {
+  disk.folder.walk(enter: _ => true, on_failure: (folder, failure) => {
+    // The top of a file system has this folder, which only root may read.
+    if folder != "lost+found" or failure.reason is not :denied { fail failure }
+  })
+}
+
+fn total_bytes(disk: Place, entries: [io.Entry]) -> Int {
+  var total = 0
+  for entry in entries {
+    if entry.stat.kind is not :file { continue }
+    total = total.checked_add(entry.stat.size) else fail disk.folder.error(entry.name, :too_large)
+  }
+
+  total
+}
+
+// Whether a file with this name would replace something, or need a folder where there can't be one.
+fn is_taken(name: Str, is_folder: Map<Text, Bool>) -> Bool {
+  is_folder.has(name) or store.folders_above(name).any(folder => is_folder.get(folder) == false)
+}
