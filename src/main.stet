@@ -3,9 +3,12 @@ import error
 import io
 import settings
 import system
-import ./catalog { Tile }
+import ./catalog { Patch, Tile }
+import ./crowding { Crowding }
+import ./plan { Plan, Storage }
 import ./publish
 import ./report { DiskRow }
+import ./search
 import ./stock
 import ./store { Fault, Store }
 
@@ -21,8 +24,16 @@ data Options {
     "give at least one --disk, and one --limit for each"
 
 type Command =
-  | link   // enroll new disks, and link the tiles that have no link yet
-  | check  // check every link and limit
+  | link        // enroll new disks, and link the tiles that have no link yet
+  | check       // check every link and limit
+  | plan(Goal)  // print the moves that would be made, and change nothing
+
+data Goal {
+  patches: cli.File,  // a CSV file with the columns ra, dec, radius and perhaps count
+  budget: ByteCount,  // the most to copy, such as 200G
+}
+
+Goal is cli.Cli { patches as "--patches FILE", budget as "--budget SIZE" }
 
 Options is cli.Cli {
   tiles as "--tiles FILE",
@@ -95,11 +106,54 @@ fn check(options: Options, tiles: [Tile]) {
   io.write_stdout("every link leads to its tile\n")
 }
 
+fn read_patches(goal: Goal, tiles: [Tile]) -> List<Patch> {
+  read_table(goal.patches.path(), text => catalog.read_patches(text, tiles))
+}
+
+// Returns a plan with no steps, for the survey as it is now.
+fn starting_point(
+  options: Options,
+  survey: Store,
+  tiles: [Tile],
+  take patches: List<Patch>,
+  budget: Int,
+) -> Plan {
+  found = stock.take_stock(survey, tiles)
+  fail_for_faults(found.faults)
+
+  storage = Storage {
+    sizes: found.locations.map(location => location.size),
+    room: List.filled_by(found.used.size, disk => options.limits[disk].bytes - found.used[disk]),
+    barred: found.barred,
+  }
+
+  homes = found.locations.map(location => location.disk)
+  Plan(Crowding(patches, homes, survey.disks.size), storage, budget)
+}
+
+fn print_outcome(options: Options, start: Plan, chosen: Plan) {
+  room = chosen.storage.room
+  used = List.filled_by(room.size, disk => options.limits[disk].bytes - room[disk])
+  disks = report.disk_table(disk_rows(options, chosen.crowding.homes, used))
+  gap = if chosen.entries.is_empty() { "" } else { "\n" }
+  io.write_stdout("{gap}{disks}\n{report.improvement(start.crowding, chosen)}")
+}
+
+fn preview(options: Options, goal: Goal, tiles: [Tile]) {
+  patches = read_patches(goal, tiles)
+  start = starting_point(options, open_store(options, :look), tiles, patches, goal.budget.bytes)
+  chosen = search.best_plan(start)
+  disks = options.disks.map(disk => disk.text())
+  for entry in chosen.entries { io.write_stdout(report.step_line(entry, tiles, disks)) }
+  print_outcome(options, start, chosen)
+}
+
 fn run(options: Options) {
   tiles = read_table(options.tiles.path(), text => catalog.read_tiles(text))
   match options.command {
     :link => link(options, tiles)
     :check => check(options, tiles)
+    :plan(goal) => preview(options, goal, tiles)
   }
 }
 

@@ -7,6 +7,7 @@ import server/scenarios {
 
 // Four neighbors around right ascension 0, and a tile that nobody asks for.
 const tiles_csv = "name,ra,dec\nr/w2,358.5,0\nr/w1,359.5,0\nr/e1,0.5,0\ne2,1.5,0\nfar,180,0\n"
+const patches_csv = "ra,dec,radius,count\n0,0,2,1\n0,0,1,5\n"
 const names: List<Text> = ["r/w2", "r/w1", "r/e1", "e2", "far"]
 
 // Every tile has 10 bytes.
@@ -14,12 +15,17 @@ fn contents_of(name: Str) -> Text { name.pad_end(10, '.') }
 
 // Starts with every tile on disk a, and disk b new and empty.
 fn with_disks(scene: fn()) {
-  scenarios.run(main, autostart: false, files: [("tiles.csv", tiles_csv)], () => {
-    for name in names { write_file("a/{name}", contents_of(name)) }
-    on_machine(() => io.make_folders("b"))
-    main_host().edit_disk((edit disk) => disk.mount("b"))
-    scene()
-  })
+  scenarios.run(
+    main,
+    autostart: false,
+    files: [("tiles.csv", tiles_csv), ("log.csv", patches_csv)],
+    () => {
+      for name in names { write_file("a/{name}", contents_of(name)) }
+      on_machine(() => io.make_folders("b"))
+      main_host().edit_disk((edit disk) => disk.mount("b"))
+      scene()
+    },
+  )
 }
 
 fn on_machine<T: Owned>(work: fn() -> T fails io.Error) -> T {
@@ -147,5 +153,55 @@ test "check names each tile whose link is unsound" with scenarios {
       skyspread: tiles without a sound link: 3
 
       """
+  })
+}
+
+const plan_all = "plan --patches log.csv --budget 1k"
+
+const expected_report = """
+  move r/w1 from a to b (10 bytes, score 3)
+  move r/w2 from a to b (10 bytes, score 2)
+
+  disk  tiles  bytes  limit
+  a         3     30    100
+  b         2     20    100
+
+  steps: 2 moves, 0 swaps
+  bytes copied: 20 of 1,000
+  crowding score: 11 -> 2 (-81.8%)
+  reads from each request's busiest disk: 14 -> 7 (-50.0%)
+
+  """
+
+test "plan prints the moves and the improvement, and changes nothing" with scenarios {
+  with_links(() => {
+    changes = main_host().edit_disk((edit disk) => disk.changes_tried)
+    expect skyspread(plan_all) == CommandResult { stdout: expected_report }
+    expect main_host().edit_disk((edit disk) => disk.changes_tried) == changes
+  })
+}
+
+test "plan keeps to the budget, and to the room that other files leave" with scenarios {
+  with_links(() => {
+    expect skyspread("plan --patches log.csv --budget 19").stdout.contains("copied: 10 of 19\n")
+    expect skyspread("plan --patches log.csv --budget 0").stdout.contains("score: 11, unchanged\n")
+    write_file("b/other", "x")
+    expect skyspread(plan_all, (100, 20)).stdout.contains("steps: 1 move, 0 swaps\n")
+  })
+}
+
+test "plan sends no tile to a name that's taken" with scenarios {
+  with_links(() => {
+    write_file("b/r", "a file, where the tiles would need a folder")
+    write_file("b/e2/mine", "")
+    expect skyspread(plan_all).stdout.contains("steps: 0 moves, 0 swaps\n")
+  })
+}
+
+test "plan refuses a survey with an unsound link, as when a disk was left out" with scenarios {
+  with_links(() => {
+    result = run_command("{plan_all} --tiles tiles.csv --links sky --disk b --limit 1k")
+    expect result.exit_code == 1 and result.stdout == ""
+    expect result.stderr.ends_with("tiles without a sound link: 5\n")
   })
 }

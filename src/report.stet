@@ -1,5 +1,8 @@
 // The text that the commands print.
 import unicode
+import ./catalog { Tile }
+import ./crowding { Crowding }
+import ./plan { Entry, Plan }
 
 pub data DiskRow { folder: Text, tiles: Int, used: Int, limit: Int }
 
@@ -13,4 +16,36 @@ pub fn disk_table(disks: [DiskRow]) -> Text {
   }
 
   unicode.format_table(rows, [:left, :right, :right, :right])
+}
+
+pub fn step_line(entry: Entry, tiles: [Tile], disks: [Str]) -> Text {
+  step = entry.step
+  (name, from, to) = (tiles[step.tile].name, disks[step.from], disks[step.to])
+  action = if step.partner is some(partner) {
+    "swap {name} on {from} with {tiles[partner].name} on {to}"
+  } else {
+    "move {name} from {from} to {to}"
+  }
+
+  "{action} ({entry.bytes.with_commas()} bytes, score {entry.score.with_commas()})\n"
+}
+
+pub fn improvement(before: Crowding, plan: Plan) -> Text {
+  swaps = plan.entries.count(entry => entry.step.partner is not none)
+  moves = plan.entries.size - swaps
+  reads = change(before.slowest_reads(), plan.crowding.slowest_reads())
+  """
+    steps: {moves.with_noun("move", "moves")}, {swaps.with_noun("swap", "swaps")}
+    bytes copied: {plan.spent.with_commas()} of {plan.budget.with_commas()}
+    crowding score: {change(before.score, plan.crowding.score)}
+    reads from each request's busiest disk: {reads}
+
+    """
+}
+
+fn change(before: Int, after: Int) -> Text {
+  if before == after { return "{before.with_commas()}, unchanged" }
+  percent = 100.0 * F64(after - before) / F64(before)
+  sign = if after > before { "+" } else { "" }
+  "{before.with_commas()} -> {after.with_commas()} ({sign}{percent.to_fixed(1)}%)"
 }
