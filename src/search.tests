@@ -46,6 +46,11 @@ test "a tile that nobody reads leaves a full disk, to make room for one that's c
   expect steps_of(plan) == [Step { tile: 3, from: 1, to: 0, partner: 0 }]
 }
 
+test "the one place on a full disk goes to the tile that gains most" {
+  plan = plan_for([pair(0, 1, 1), pair(2, 3, 9)], [0, 0, 0, 0, 1], [5, 5, 5, 5, 5], [5, 0])
+  expect steps_of(plan) == [Step { tile: 4, from: 1, to: 0, partner: 2 }]
+}
+
 test "two full disks can't swap, since a copy would have nowhere to go" {
   plan = plan_for([pair(0, 1, 1), pair(2, 3, 1)], [0, 0, 1, 1], [5, 5, 5, 5], [4, 4])
   expect plan.entries.is_empty()

@@ -2,6 +2,7 @@
 // places, or a tile leaves a full disk to make room for another. Any other swap is only worth as
 // much as its two moves.
 import ./plan { Plan, Step }
+import ./tournament { Tournament }
 
 // A swap that the plan allows, and a lower bound on its relief, which is above 0.
 pub data Swap { step: Step, relief: Int }
@@ -80,33 +81,22 @@ fn making_room(
   if waiting.is_empty() { return [] }
 
   var leavers = tiles_on[full].filter(tile => plan.allows(Step { tile, from: full, to: other }))
-  waiting.sort_by_int(tile => -sizes[tile])
   leavers.sort_by_int(tile => sizes[tile])
+  var losses = Tournament(leavers.map(tile => -reliefs[other][tile])), swaps = List<Swap>()
 
-  // A leaver has to be large enough to free the room, and small enough for the budget. As the
-  // waiting tiles get smaller, that range only grows, so each leaver is queued once.
-  var swaps = List<Swap>(), queue = Heap<(Int, Size)>(), queued: (Size, Size)? = none
+  // Each leaver is offered once, so the tiles with the most to gain choose first.
+  waiting.sort_by_int(tile => -reliefs[full][tile])
   for partner in waiting {
+    // A leaver has to be large enough to free the room, and small enough for the budget.
     low = leavers.partition_point(tile => sizes[partner] - sizes[tile] > room)
     high = leavers.partition_point(tile => sizes[partner] + sizes[tile] <= plan.budget - plan.spent)
-    if low >= high { continue }
-
-    (old_low, old_high) = queued else (low, low)
-    for at in low..old_low {
-      queue.push((-reliefs[other][leavers[at]], at), (a, b) => a < b)
-    }
-
-    for at in old_high..high {
-      queue.push((-reliefs[other][leavers[at]], at), (a, b) => a < b)
-    }
-
-    queued = (low, high)
-
-    (loss, at) = queue.peek() else continue
-    relief = reliefs[full][partner] - loss
+    least = losses.least_in(low, high) else continue
+    relief = reliefs[full][partner] - least.value
     if relief <= 0 { continue }
-    swaps.push(Swap { step: Step { tile: leavers[at], from: full, to: other, partner }, relief })
-    queue.pop((a, b) => a < b)
+
+    step = Step { tile: leavers[least.at], from: full, to: other, partner }
+    swaps.push(Swap { step, relief })
+    losses.remove(least.at)
   }
 
   swaps
