@@ -5,6 +5,7 @@ import settings
 import system
 import ./catalog { Patch, Tile }
 import ./crowding { Crowding }
+import ./mover { Mover }
 import ./plan { Plan, Storage }
 import ./publish
 import ./report { DiskRow }
@@ -24,16 +25,20 @@ data Options {
     "give at least one --disk, and one --limit for each"
 
 type Command =
-  | link        // enroll new disks, and link the tiles that have no link yet
-  | check       // check every link and limit
-  | plan(Goal)  // print the moves that would be made, and change nothing
+  | link         // enroll new disks, and link the tiles that have no link yet
+  | check        // check every link and limit
+  | plan(Goal)   // print the moves that would be made, and change nothing
+  | apply(Goal)  // make those moves
 
 data Goal {
-  patches: cli.File,  // a CSV file with the columns ra, dec, radius and perhaps count
-  budget: ByteCount,  // the most to copy, such as 200G
+  patches: cli.File,         // a CSV file with the columns ra, dec, radius and perhaps count
+  budget: ByteCount,         // the most to copy, such as 200G
+  linger: Duration = 100ms,  // how long an old copy stays after its link has changed
 }
 
-Goal is cli.Cli { patches as "--patches FILE", budget as "--budget SIZE" }
+Goal is cli.Cli {
+  patches as "--patches FILE", budget as "--budget SIZE", linger as "--linger TIME"
+}
 
 Options is cli.Cli {
   tiles as "--tiles FILE",
@@ -148,12 +153,28 @@ fn preview(options: Options, goal: Goal, tiles: [Tile]) {
   print_outcome(options, start, chosen)
 }
 
+fn apply(options: Options, goal: Goal, tiles: [Tile]) {
+  patches = read_patches(goal, tiles)
+  limits = options.limits.map(limit => limit.bytes)
+  var worker = Mover(open_store(options, :change), limits, goal.linger)
+  start = starting_point(options, worker.survey, tiles, patches, goal.budget.bytes)
+  chosen = search.best_plan(start)
+  disks = options.disks.map(disk => disk.text())
+  for entry in chosen.entries {
+    worker.carry_out(entry.step, tiles, chosen.storage.sizes)
+    io.write_stdout(report.step_line(entry, tiles, disks))
+  }
+
+  print_outcome(options, start, chosen)
+}
+
 fn run(options: Options) {
   tiles = read_table(options.tiles.path(), text => catalog.read_tiles(text))
   match options.command {
     :link => link(options, tiles)
     :check => check(options, tiles)
     :plan(goal) => preview(options, goal, tiles)
+    :apply(goal) => apply(options, goal, tiles)
   }
 }
 

@@ -2,7 +2,8 @@
 import file_details
 import io
 import server/scenarios {
-  CommandResult, main_host, read_file, remove_file, run_command, write_file,
+  CommandResult, check_concurrent, main_host, power_loss, read_file, remove_file, run_command,
+  write_file,
 }
 
 // Four neighbors around right ascension 0, and a tile that nobody asks for.
@@ -203,5 +204,93 @@ test "plan refuses a survey with an unsound link, as when a disk was left out" w
     result = run_command("{plan_all} --tiles tiles.csv --links sky --disk b --limit 1k")
     expect result.exit_code == 1 and result.stdout == ""
     expect result.stderr.ends_with("tiles without a sound link: 5\n")
+  })
+}
+
+const apply_all = "apply --patches log.csv --budget 1k"
+
+fn files_on(disk: Str) -> List<(Text, Int)> {
+  on_machine(() => {
+    entries = io.walk(system.any_path(disk), _ => true).filter(entry => entry.stat.kind is :file)
+    entries.map(entry => (entry.name, entry.stat.size))
+  })
+}
+
+fn names_on(disk: Str) -> Text { files_on(disk).map(file => file.0).join(" ") }
+
+test "apply makes the moves that plan printed, and then has nothing to do" with scenarios {
+  with_links(() => {
+    expect skyspread(apply_all) == CommandResult { stdout: expected_report }
+    power_loss()
+    expect_whole_tiles()
+    expect names_on("a") == "e2 far r/e1" and names_on("b") == "r/w1 r/w2"
+    expect skyspread(apply_all).stdout.contains("crowding score: 2, unchanged\n")
+  })
+}
+
+// Disk b is full, with a tile that nobody reads, and disk a has room for just that tile.
+const tight = (50, 10)
+
+fn with_full_disk(scene: fn()) {
+  with_disks(() => {
+    remove_file("a/far")
+    write_file("b/far", contents_of("far"))
+    expect skyspread("link").exit_code == 0
+    scene()
+  })
+}
+
+test "apply swaps in the order that fits" with scenarios {
+  with_full_disk(() => {
+    expect skyspread(apply_all, tight).stdout
+      .starts_with("swap far on b with r/w1 on a (20 bytes, score 3)\n")
+    expect_whole_tiles()
+    expect names_on("a") == "e2 far r/e1 r/w2" and names_on("b") == "r/w1"
+  })
+}
+
+test "a moved tile keeps its permissions and its time" with scenarios {
+  with_links(() => {
+    old_time = system.FileTime.of(Moment.from_seconds(1_000_000))
+    on_machine(() => {
+      file_details.set_times("a/r/w1", old_time, old_time)
+      file_details.chmod("a/r/w1", 0o464)
+      file_details.chmod("a/r", 0o771)
+    })
+
+    expect skyspread(apply_all).exit_code == 0
+    tile = on_machine(() => file_details.metadata("b/r/w1", false))
+    expect tile?.mode == 0o464 and tile?.modified == old_time
+    expect on_machine(() => file_details.metadata("b/r", false))?.mode == 0o771
+  })
+}
+
+test "apply won't fill the empty mount point of a disk that's offline" with scenarios {
+  with_links(() => {
+    on_machine(() => io.remove_tree("b/.skyspread"))
+    expect skyspread(apply_all) == CommandResult {
+      exit_code: 1,
+      stderr: "skyspread: is /here/b mounted? If it's a new disk, run the link command first\n",
+    }
+  })
+}
+
+test "a copy that fails leaves nothing behind" with scenarios {
+  with_disks(() => {
+    for name in names { write_file("a/{name}", name.pad_end(5000, '.')) }
+    expect skyspread("link").exit_code == 0
+    main_host().edit_disk((edit disk) => disk.free_bytes = 3000)
+    result = skyspread("apply --patches log.csv --budget 1M", (99_000, 99_000))
+    expect result.exit_code == 1 and result.stdout == "" and result.stderr.contains("full")
+    expect names_on("b") == "" and through_link("r/w1")?.size == 5000
+  })
+}
+
+test "two commands at once act as if one ran after the other" with scenarios {
+  with_links(() => {
+    other = arguments(each(apply_all, "check", "link"))
+    check_concurrent(arguments(apply_all), other, reads: [arguments("check")], busy: [
+      "another run",
+    ])
   })
 }

@@ -37,6 +37,8 @@ pub fn take_stock(survey: Store, tiles: [Tile]) -> Stock {
   stock
 }
 
+pub fn bytes_on(disk: Place) -> Int { total_bytes(disk, list_all(disk)) }
+
 fn list_all(disk: Place) -> List<io.Entry> {
   disk.folder.walk(enter: _ => true, on_failure: (folder, failure) => {
     // The top of a file system has this folder, which only root may read.

@@ -1,0 +1,118 @@
+// The two halves of moving one tile: making a copy, and then settling on one of the two copies.
+// Each action is durable before the next begins, so the link is sound wherever a crash comes.
+import error
+import file_details
+import io
+import tasks
+import ./catalog { work_folder }
+import ./store { Place, folders_above }
+
+// Each thing is finished under one of these names, and then renamed into its place.
+const draft_file = "{work_folder}/draft"
+const draft_folder = "{work_folder}/draft-folder"
+const draft_link = "{work_folder}/draft-link"
+
+const chunk_bytes = 1 << 20
+
+pub fn remove_drafts(disk: Place) {
+  disk.folder.remove(draft_file)
+  disk.folder.remove(draft_folder)
+}
+
+// Puts a whole, durable copy on `to`, or fails. It writes at most `size` bytes and replaces
+// nothing.
+pub fn copy_tile(name: Str, size: Size, from: Place, to: Place) {
+  make_folders_like(name, from, to)
+  write_draft(name, size, from, to) catch e {
+    // The space shouldn't have to wait for the next run, which removes the draft if this can't.
+    remove_drafts(to) catch _ {}
+    fail e
+  }
+
+  to.folder.rename_new(draft_file, name)
+}
+
+fn write_draft(name: Str, size: Size, from: Place, to: Place) {
+  refuse_if_being_written(name, from)
+  original = from.folder.open(name)
+  draft = to.folder.create_new(draft_file, replacing: name, replacing_in: from.folder)
+  if not file_details.copy_permissions(original, draft) { fail cannot_keep_group(name, from) }
+
+  original.fail_if_changed(() => {
+    details = file_details.metadata_of(original)
+    if details.size != size { fail original.error(:changed) }
+    original.read_with(max_bytes: size, chunk => draft.add(chunk))
+    file_details.set_metadata(draft, modified: details.modified, accessed: details.accessed)
+  })
+
+  if draft.size() != size { fail original.error(:changed) }
+  draft.sync()
+}
+
+// A new folder gets the permissions of its twin, so that the same people can read the tile.
+fn make_folders_like(name: Str, from: Place, to: Place) {
+  for folder in folders_above(name) {
+    if not to.folder.exists(folder) {
+      to.folder.make_folders(draft_folder)
+      twin = from.folder.subfolder(folder)
+      if not file_details.copy_permissions(twin, to.folder.subfolder(draft_folder)) {
+        fail cannot_keep_group(folder, from)
+      }
+
+      to.folder.rename_new(draft_folder, folder)
+    }
+
+    // Even one that was there may not be durable, if the run that made it was killed.
+    to.folder.sync(store.folder_of(folder))
+  }
+}
+
+fn cannot_keep_group(name: Str, disk: Place) -> error.Error {
+  error.other("a copy of {disk.path_of(name)} can't have its group, so readers could be shut out")
+}
+
+fn refuse_if_being_written(name: Str, disk: Place) {
+  if disk.folder.is_open_for_writing(name) == true {
+    fail error.other("another program is writing to {disk.path_of(name)}")
+  }
+}
+
+// Points the link at the copy on `kept`, and removes the one on `spare`, if there is one.
+pub fn settle(name: Str, links: Place, kept: Place, spare: Place, linger: Duration) {
+  point_link(name, links, kept)
+
+  // A reader may have read the old link, and not yet opened the file that it led to.
+  if tasks.sleep(linger) is not :woke { fail links.folder.error(name, :canceled) }
+
+  if not is_redundant(name, kept, spare) {
+    fail error.other("both {kept.path_of(name)} and {spare.path_of(name)} were kept: they differ")
+  }
+
+  spare.folder.remove(name)
+}
+
+fn point_link(name: Str, links: Place, disk: Place) {
+  links.folder.remove(draft_link, durable: false)
+  links.make_link(draft_link, disk.path_of(name))
+  links.folder.rename(draft_link, name)
+}
+
+// Whether nothing would be lost if the name were removed from `spare`.
+fn is_redundant(name: Str, kept: Place, spare: Place) -> Bool {
+  if not spare.folder.exists(name) { return true }
+  refuse_if_being_written(name, spare)
+  (wanted, extra) = (kept.folder.open(name), spare.folder.open(name))
+  extra.fail_if_changed(() => have_same_bytes(wanted, extra))
+}
+
+fn have_same_bytes(a: io.File, b: io.File) -> Bool {
+  size = a.size()
+  if b.size() != size { return false }
+  for at in 0..size by chunk_bytes {
+    length = min(chunk_bytes, size - at)
+    chunk = a.read_exact(at, length) else return false
+    if b.read_exact(at, length) != chunk { return false }
+  }
+
+  true
+}
