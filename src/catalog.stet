@@ -3,16 +3,18 @@ import csv
 import ./sky
 
 // The program keeps its own files in a folder of this name, on each disk and in the tree of links.
+// Its drafts' names begin with it too.
 pub const work_folder = ".skyspread"
 
 // A tile's path, which is the same below its disk and in the tree of links.
 pub type TileName = Text
   where is_tile_name(it),
-    "must be a relative path such as r/0412.fits, with no . or .. in it and not under .skyspread"
+    "must be a relative path such as r/0412.fits, with no part that's ., .. or .skyspread*"
 
 fn is_tile_name(name: Str) -> Bool {
-  name.split('/').all(part => part != "" and part != "." and part != ".." and part != work_folder)
-    and not name.chars.any(c => c.is_unsafe_to_print())
+  name.split('/').all(
+    part => part != "" and part != "." and part != ".." and not part.starts_with(work_folder)
+  ) and not name.chars.any(c => c.is_unsafe_to_print())
 }
 
 pub data Tile {

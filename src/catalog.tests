@@ -13,7 +13,18 @@ test "columns are found by name, and others are ignored" {
 }
 
 test "a name can't leave its folder or clash with the program's own files" {
-  name = each("", "/etc/passwd", "../a", "a/../b", "a//b", "a/", "./a", ".skyspread/step", "a\tb")
+  name = each(
+    "",
+    "/etc/passwd",
+    "../a",
+    "a/../b",
+    "a//b",
+    "a/",
+    "./a",
+    ".skyspread/step",
+    "r/.skyspread-draft",
+    "a\tb",
+  )
   expect tile_problem("name,ra,dec\n{name},0,0\n").contains("line 2")
 }
 

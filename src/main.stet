@@ -5,6 +5,7 @@ import settings
 import system
 import ./catalog { Patch, Tile }
 import ./crowding { Crowding }
+import ./journal
 import ./mover { Mover }
 import ./plan { Plan, Storage }
 import ./publish
@@ -73,6 +74,15 @@ fn open_store(options: Options, access: store.Access) -> Store {
   store.open(options.links.path(), options.disks.map(disk => disk.path()), access)
 }
 
+fn open_to_look(options: Options) -> Store {
+  survey = open_store(options, :look)
+  if journal.pending(survey.links) is some(intent) {
+    Log.line("skyspread: the move of {intent.tile} was interrupted, and apply will deal with it")
+  }
+
+  survey
+}
+
 fn fail_for_faults(faults: [(Text, Fault)]) {
   for (name, fault) in faults { Log.line("skyspread: {name} {fault.message}") }
   if faults.size > 0 {
@@ -103,7 +113,7 @@ fn disk_rows(options: Options, homes: [Size], used: [Int]) -> List<DiskRow> {
 }
 
 fn check(options: Options, tiles: [Tile]) {
-  found = stock.take_stock(open_store(options, :look), tiles)
+  found = stock.take_stock(open_to_look(options), tiles)
   rows = disk_rows(options, found.locations.map(location => location.disk), found.used)
   io.write_stdout(report.disk_table(rows))
   fail_for_faults(found.faults)
@@ -146,7 +156,7 @@ fn print_outcome(options: Options, start: Plan, chosen: Plan) {
 
 fn preview(options: Options, goal: Goal, tiles: [Tile]) {
   patches = read_patches(goal, tiles)
-  start = starting_point(options, open_store(options, :look), tiles, patches, goal.budget.bytes)
+  start = starting_point(options, open_to_look(options), tiles, patches, goal.budget.bytes)
   chosen = search.best_plan(start)
   disks = options.disks.map(disk => disk.text())
   for entry in chosen.entries { io.write_stdout(report.step_line(entry, tiles, disks)) }
@@ -157,6 +167,8 @@ fn apply(options: Options, goal: Goal, tiles: [Tile]) {
   patches = read_patches(goal, tiles)
   limits = options.limits.map(limit => limit.bytes)
   var worker = Mover(open_store(options, :change), limits, goal.linger)
+  if worker.recover() is some(recovery) { io.write_stdout("{recovery.message}\n") }
+
   start = starting_point(options, worker.survey, tiles, patches, goal.budget.bytes)
   chosen = search.best_plan(start)
   disks = options.disks.map(disk => disk.text())

@@ -1,6 +1,7 @@
 // These tests run the real main on a simulated machine.
 import file_details
 import io
+import sim
 import server/scenarios {
   CommandResult, check_concurrent, main_host, power_loss, read_file, remove_file, run_command,
   write_file,
@@ -292,5 +293,113 @@ test "two commands at once act as if one ran after the other" with scenarios {
     check_concurrent(arguments(apply_all), other, reads: [arguments("check")], busy: [
       "another run",
     ])
+  })
+}
+
+fn bytes_on(disk: Str) -> Int { files_on(disk).sum(file => file.1) }
+
+fn expect_rules_hold(limits: (Int, Int)) {
+  expect_whole_tiles()
+  expect bytes_on("a") <= limits.0 and bytes_on("b") <= limits.1
+}
+
+// `simulate` kills the run, cuts the power or fails the disk at each of its file operations.
+fn interrupt_and_rerun(limits: (Int, Int)) {
+  _ = simulate(() => skyspread(apply_all, limits))
+  expect_rules_hold(limits)
+  if each(false, true) {
+    power_loss()
+    expect_rules_hold(limits)
+  }
+
+  expect skyspread(apply_all, limits).exit_code == 0
+  power_loss()
+  expect_rules_hold(limits)
+  expect read_file("sky/.skyspread/step.json") is none
+}
+
+test "whatever fails in a move, the links hold and the next run finishes" with scenarios {
+  with_links(() => {
+    interrupt_and_rerun((50, 20))
+    expect names_on("a") == "e2 far r/e1" and names_on("b") == "r/w1 r/w2"
+  })
+}
+
+test "whatever fails in a swap, the links hold and the next run finishes" with scenarios {
+  with_full_disk(() => {
+    interrupt_and_rerun(tight)
+    expect names_on("a") == "e2 far r/e1 r/w2" and names_on("b") == "r/w1"
+  })
+}
+
+test "whatever fails in link, the next run finishes" with scenarios {
+  with_disks(() => {
+    _ = simulate(() => skyspread("link"))
+    expect skyspread("link").exit_code == 0
+    power_loss()
+    expect_whole_tiles()
+    expect skyspread(apply_all).exit_code == 0
+  })
+}
+
+// Plays a run that stopped after the first half of a swap: far went from b to a, and r/w1 is next.
+fn with_half_a_swap(scene: fn()) {
+  with_links(() => {
+    step = `{"tile":"far","from":"/here/b","to":"/here/a","partner":"r/w1"}`
+    write_file("sky/.skyspread/step.json", step)
+    scene()
+  })
+}
+
+const only_recover = "apply --patches log.csv --budget 0"
+
+test "half a swap is finished, on the budget of the run that began it" with scenarios {
+  with_half_a_swap(() => {
+    expect skyspread("check").stderr
+      == "skyspread: the move of far was interrupted, and apply will deal with it\n"
+    expect skyspread(only_recover).stdout.starts_with("finished an interrupted swap\n")
+    expect names_on("b") == "r/w1"
+    expect_whole_tiles()
+  })
+}
+
+test "half a swap is left if the rest would break a limit" with scenarios {
+  with_half_a_swap(() => {
+    expect skyspread(only_recover, (50, 9)).stdout.starts_with("left an interrupted swap half made")
+    expect_rules_hold((50, 9))
+  })
+}
+
+test "whatever fails in a recovery, the next one finishes" with scenarios {
+  with_half_a_swap(() => {
+    write_file("b/far", contents_of("far"))
+    interrupt_and_rerun(tight)
+    expect names_on("a") == "e2 far r/e1 r/w2" and names_on("b") == "r/w1"
+  })
+}
+
+test "a second copy is kept if it differs from the linked one" with scenarios {
+  with_half_a_swap(() => {
+    write_file("b/far", "far......!")
+    expect skyspread(only_recover) == CommandResult {
+      exit_code: 1,
+      stderr: "skyspread: both /here/a/far and /here/b/far were kept: they differ\n",
+    }
+
+    expect read_file("b/far") == "far......!"
+  })
+}
+
+test "the rules hold at every moment of a swap" with scenarios {
+  with_full_disk(() => {
+    operation = each(1..=600)
+    (result, paused) = sim.pause_at_file_operation(
+      operation,
+      1m,
+      () => skyspread(apply_all, tight),
+      _ => expect_rules_hold(tight),
+    )
+    expect result.exit_code == 0
+    if operation == 600 { expect paused is none }  // So no operation was left out.
   })
 }

@@ -1,9 +1,10 @@
 // Carries out a plan's steps on the real disks.
 import error
 import ./catalog { Tile, work_folder }
+import ./journal { Intent }
 import ./plan { Step }
 import ./stock
-import ./store { Store }
+import ./store { Location, Store }
 import ./transfer
 
 // Other programs may add files during a long run, so a disk is measured again before a copy, as
@@ -29,7 +30,6 @@ pub fn Mover.new(take survey: Store, take limits: List<Int>, linger: Duration) -
   }
 
   survey.links.folder.make_folders(work_folder)
-  for disk in survey.disks { transfer.remove_drafts(disk) }
   gauges = List<Gauge?>.filled(limits.size, none)
   Mover { survey, limits, linger, gauges }
 }
@@ -44,23 +44,88 @@ pub fn Mover.carry_out(edit self, step: Step, tiles: [Tile], sizes: [Size]) {
     @confirm(tiles[partner].name, sizes[partner], step.to, step.from, freed: sizes[step.tile])
   }
 
+  journal.begin(@survey.links, Intent {
+    tile: name,
+    from: @survey.disks[step.from].root,
+    to: @survey.disks[step.to].root,
+    partner: step.partner.map(partner => tiles[partner].name),
+  })
+
   @move_tile(name, sizes[step.tile], step.from, step.to)
   if step.partner is some(partner) {
     @move_tile(tiles[partner].name, sizes[partner], step.to, step.from)
   }
+
+  journal.end(@survey.links)
+}
+
+pub table Recovery | message: Str {
+  tidied           | "cleared up after an interrupted step"
+  finished_swap    | "finished an interrupted swap"
+  left_half        | "left an interrupted swap half made, since its second tile no longer fits"
+}
+
+// Deals with the step that an earlier run didn't finish, if there is one. A move stands if its link
+// has changed, and is otherwise undone. Half a swap may have raised the score, so that's finished.
+pub fn Mover.recover(edit self) -> Recovery? {
+  intent = journal.pending(@survey.links) else {
+    // The last run may have removed its record without making that durable.
+    journal.end(@survey.links)
+    return none
+  }
+
+  (from, to) = (@disk_at(intent.from), @disk_at(intent.to))
+  transfer.remove_drafts(intent.tile, @survey.disks[to])
+  if intent.partner is some(partner) { transfer.remove_drafts(partner, @survey.disks[from]) }
+
+  var recovery = Recovery.tidied
+  has_moved = @keep_linked_copy(intent.tile, from, to).disk == to
+  if has_moved and intent.partner is some(partner) {
+    location = @keep_linked_copy(partner, to, from)
+    if location.disk == to and @has_room(from, location.size) {
+      @move_tile(partner, location.size, to, from)
+      recovery = :finished_swap
+    } else if location.disk == to {
+      recovery = :left_half
+    }
+  }
+
+  journal.end(@survey.links)
+  recovery
+}
+
+fn Mover.disk_at(self, root: Str) -> Size {
+  @survey.disks.find_where(disk => disk.root == root)
+    else fail error.other("an interrupted step needs the disk {root}, which isn't listed")
+}
+
+// This settles the tile even if it has only one copy, since the run that changed its link or
+// removed the other may have been killed before that was durable.
+fn Mover.keep_linked_copy(self, name: Str, a: Size, b: Size) -> Location {
+  location = @locate(name)
+  if location.disk != a and location.disk != b { fail has_changed(name) }
+  spare = if location.disk == a { b } else { a }
+  transfer.settle(name, @survey.links, @survey.disks[location.disk], @survey.disks[spare], @linger)
+  location
 }
 
 // Fails if something has changed, so that this move is no longer the one that was planned.
 fn Mover.confirm(edit self, name: Str, size: Size, from: Size, to: Size, freed: Size) {
-  location = @survey.locate(name) catch store.Fault(fault) {
-    fail error.other("the tile {name} {fault.message}")
-  }
-
-  if location.disk != from or location.size != size or @survey.disks[to].folder.exists(name) {
-    fail error.other("the tile {name} has changed since the plan was made")
+  if @locate(name) != Location { disk: from, size } or @survey.disks[to].folder.exists(name) {
+    fail has_changed(name)
   }
 
   if not @has_room(to, size - freed) { fail @no_room(name, to) }
+}
+
+fn Mover.locate(self, name: Str) -> Location {
+  @survey.locate(name) catch store.Fault(fault) {
+    fail error.other("the tile {name} {fault.message}")
+  }
+}
+
+fn has_changed(name: Str) -> error.Error {
+  error.other("the tile {name} has changed since its move was planned")
 }
 
 fn Mover.no_room(self, name: Str, disk: Size) -> error.Error {

@@ -7,16 +7,24 @@ import tasks
 import ./catalog { work_folder }
 import ./store { Place, folders_above }
 
-// Each thing is finished under one of these names, and then renamed into its place.
-const draft_file = "{work_folder}/draft"
-const draft_folder = "{work_folder}/draft-folder"
-const draft_link = "{work_folder}/draft-link"
-
+const draft_link = "{work_folder}/link"
 const chunk_bytes = 1 << 20
 
-pub fn remove_drafts(disk: Place) {
-  disk.folder.remove(draft_file)
-  disk.folder.remove(draft_folder)
+// A file or a folder is finished under this name, and then renamed. It's in the same folder,
+// because a power cut can leave both names after a rename between two.
+fn draft_of(name: Str) -> Text {
+  folder = store.folder_of(name)
+  if folder.is_empty() { "{work_folder}-draft" } else { "{folder}/{work_folder}-draft" }
+}
+
+// Removes whatever an unfinished `copy_tile` left on the disk.
+pub fn remove_drafts(name: Str, disk: Place) {
+  for folder in folders_above(name) {
+    disk.folder.remove(draft_of(folder))
+    if disk.folder.stat(folder)?.kind != :folder { return }
+  }
+
+  disk.folder.remove(draft_of(name))
 }
 
 // Puts a whole, durable copy on `to`, or fails. It writes at most `size` bytes and replaces
@@ -25,17 +33,17 @@ pub fn copy_tile(name: Str, size: Size, from: Place, to: Place) {
   make_folders_like(name, from, to)
   write_draft(name, size, from, to) catch e {
     // The space shouldn't have to wait for the next run, which removes the draft if this can't.
-    remove_drafts(to) catch _ {}
+    remove_drafts(name, to) catch _ {}
     fail e
   }
 
-  to.folder.rename_new(draft_file, name)
+  to.folder.rename_new(draft_of(name), name)
 }
 
 fn write_draft(name: Str, size: Size, from: Place, to: Place) {
   refuse_if_being_written(name, from)
   original = from.folder.open(name)
-  draft = to.folder.create_new(draft_file, replacing: name, replacing_in: from.folder)
+  draft = to.folder.create_new(draft_of(name), replacing: name, replacing_in: from.folder)
   if not file_details.copy_permissions(original, draft) { fail cannot_keep_group(name, from) }
 
   original.fail_if_changed(() => {
@@ -53,13 +61,13 @@ fn write_draft(name: Str, size: Size, from: Place, to: Place) {
 fn make_folders_like(name: Str, from: Place, to: Place) {
   for folder in folders_above(name) {
     if not to.folder.exists(folder) {
-      to.folder.make_folders(draft_folder)
+      to.folder.make_folders(draft_of(folder))
       twin = from.folder.subfolder(folder)
-      if not file_details.copy_permissions(twin, to.folder.subfolder(draft_folder)) {
+      if not file_details.copy_permissions(twin, to.folder.subfolder(draft_of(folder))) {
         fail cannot_keep_group(folder, from)
       }
 
-      to.folder.rename_new(draft_folder, folder)
+      to.folder.rename_new(draft_of(folder), folder)
     }
 
     // Even one that was there may not be durable, if the run that made it was killed.
