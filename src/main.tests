@@ -4,7 +4,7 @@ import io
 import sim
 import server/scenarios {
   CommandResult, check_concurrent, main_host, power_loss, read_file, remove_file, run_command,
-  write_file,
+  start_command, wait, write_file,
 }
 
 // Four neighbors around right ascension 0, and a tile that nobody asks for.
@@ -401,5 +401,70 @@ test "the rules hold at every moment of a swap" with scenarios {
     )
     expect result.exit_code == 0
     if operation == 600 { expect paused is none }  // So no operation was left out.
+  })
+}
+
+// Runs one move, of r/w1 to disk b, and has another program act before each file operation in turn.
+// Returns whether `disturb` says that it did anything.
+fn disturb_a_move(disturb: concurrent fn() -> Bool) -> Bool {
+  operation = each(1..=400)
+  (_, acted) = sim.pause_at_file_operation(
+    operation,
+    1m,
+    () => skyspread("apply --patches log.csv --budget 10"),
+    _ => disturb(),
+  )
+  if operation == 400 { expect acted is none }
+  acted == true
+}
+
+test "a file that appears at the tile's new name is never replaced or removed" with scenarios {
+  with_links(() => {
+    was_written = disturb_a_move(() => {
+      if read_file("b/r/w1") is not none { return false }
+      write_file("b/r/w1", "mine")
+      true
+    })
+
+    _ = skyspread(apply_all)
+    expect_whole_tiles()
+    if was_written { expect read_file("b/r/w1") == "mine" }
+  })
+}
+
+test "a file that arrives during one move counts toward the limit in the next" with scenarios {
+  with_links(() => {
+    run = start_command(arguments("{apply_all} --linger 10s", (100, 20)))
+    wait(5s)
+    write_file("b/new", "x")
+    expect run.wait_for_exit(1m) == 1
+    expect run.stderr() == "skyspread: the disk /here/b no longer has room for r/w2\n"
+    expect_rules_hold((100, 20))
+  })
+}
+
+test "the old copy lingers for a reader who has only read the link" with scenarios {
+  with_links(() => {
+    run = start_command(arguments("{apply_all} --linger 10s"))
+    wait(5s)
+    expect on_machine(() => io.real_path("sky/r/w1")) == "/here/b/r/w1"
+    expect read_file("a/r/w1") == contents_of("r/w1")
+    expect run.wait_for_exit(1m) == 0
+  })
+}
+
+test "a tile that's edited during its move keeps the edit" with scenarios {
+  with_links(() => {
+    was_edited = disturb_a_move(() => on_machine(() => {
+      io.open_to_write("sky/r/w1", create: false).add("!")
+      true
+    }))
+
+    edited = "{contents_of("r/w1")}!"
+    if was_edited {
+      expect read_file("a/r/w1") == edited or read_file("b/r/w1") == edited
+    }
+
+    expect through_link("r/w1") is some(text) and text.starts_with(contents_of("r/w1"))
   })
 }
