@@ -20,13 +20,17 @@ pub type Plan {
   pub readonly budget: Int,
   pub readonly spent: Int,
   pub readonly entries: List<Entry>,
+
+  // A tile moves at most once in a plan. Moving tiles again copies a great deal for little relief.
+  pub readonly has_moved: List<Bool>,
 }
 
 pub fn Plan.new(take crowding: Crowding, take storage: Storage, budget: Int) -> Plan {
   require storage.sizes.size == crowding.homes.size, storage.room.size == crowding.disk_count
   require budget >= 0
 
-  Plan { crowding, storage, budget, spent: 0, entries: [] }
+  has_moved = List.filled(storage.sizes.size, false)
+  Plan { crowding, storage, budget, spent: 0, entries: [], has_moved }
 }
 
 pub fn Plan.bytes_of(self, step: Step) -> Int {
@@ -47,6 +51,7 @@ pub fn Plan.allows(self, step: Step) -> Bool {
 // The copy is made before the original is removed, so the disk needs room for all of it.
 fn Plan.can_take(self, disk: Size, tile: Size, from: Size, freed: Size) -> Bool {
   @crowding.homes[tile] == from
+    and not @has_moved[tile]
     and disk != from
     and @storage.sizes[tile] - freed <= @storage.room[disk]
     and not @storage.barred.has((tile, disk))
@@ -64,7 +69,12 @@ pub fn Plan.accept(edit self, step: Step) -> Bool {
 
   bytes = @bytes_of(step)
   carry(edit @crowding, edit @storage, step.tile, step.to)
-  if step.partner is some(partner) { carry(edit @crowding, edit @storage, partner, step.from) }
+  @has_moved[step.tile] = true
+  if step.partner is some(partner) {
+    carry(edit @crowding, edit @storage, partner, step.from)
+    @has_moved[partner] = true
+  }
+
   @spent += bytes
   @entries.push(Entry { step, bytes, score: @crowding.score })
   true

@@ -49,3 +49,11 @@ test "a swap that leaves the score as it was is refused" {
   expect not plan.accept(Step { tile: 0, from: 0, to: 1, partner: 1 })
   expect plan.crowding.homes == [0, 1]
 }
+
+test "a tile doesn't move twice, even if that would lower the score" {
+  crowding = Crowding([Patch { tiles: [0, 1, 2, 3], requests: 1 }], [0, 0, 0, 1], 3)
+  var plan = Plan(crowding, Storage { sizes: [1, 1, 1, 1], room: [9, 9, 9] }, 9)
+  expect plan.accept(first_move)
+  expect not plan.accept(Step { tile: 0, from: 1, to: 2 })
+  expect plan.accept(Step { tile: 3, from: 1, to: 2 })
+}

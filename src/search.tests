@@ -75,8 +75,9 @@ type Model { sample: Sample, homes: List<Size>, room: List<Int>, spent: Int = 0 
 
 fn Model.score(self) -> Int { model_score(patches_from(@sample.log), @homes) }
 
+// Only a tile that's still where it began may move.
 fn Model.moved(self, tile: Size, from: Size, to: Size) -> Model? {
-  if @homes[tile] != from or from == to { return none }
+  if @homes[tile] != from or from == to or from != @sample.homes[tile] { return none }
   if @sample.barred.any(bar => bar.0 == tile and bar.1 == to) { return none }
 
   var next = copy self

@@ -12,12 +12,13 @@ const widest_neighborhood = 512
 
 pub fn find(plan: Plan) -> List<Swap> {
   disk_count = plan.crowding.disk_count
-  reliefs = List.filled_by(disk_count, disk => {
-    List.filled_by(plan.crowding.homes.size, tile => plan.crowding.relief(tile, disk))
-  })
-
+  var reliefs = List.filled(plan.crowding.homes.size, List<Int>())
   var tiles_on = List.filled(disk_count, List<Size>())
-  for tile, home in plan.crowding.homes { tiles_on[home].push(tile) }
+  for tile, home in plan.crowding.homes {
+    if plan.has_moved[tile] { continue }
+    reliefs[tile] = List.filled_by(disk_count, disk => plan.crowding.relief(tile, disk))
+    tiles_on[home].push(tile)
+  }
 
   var swaps = between_neighbors(plan, reliefs)
   for full in 0..disk_count {
@@ -31,11 +32,12 @@ pub fn find(plan: Plan) -> List<Swap> {
   swaps
 }
 
-// Returns each tile's best swap with a neighbor. `reliefs` is by disk, and then by tile.
+// Returns each tile's best swap with a neighbor. `reliefs` is by tile, and then by disk.
 fn between_neighbors(plan: Plan, reliefs: [List<Int>]) -> List<Swap> {
   homes = plan.crowding.homes
   var swaps = List<Swap>(), together = List.filled(homes.size, 0), neighbors = List<Size>()
   for tile, from in homes {
+    if plan.has_moved[tile] { continue }
     for number in plan.crowding.patches_of[tile] {
       patch = plan.crowding.patches[number]
       if patch.tiles.size > widest_neighborhood { continue }
@@ -47,13 +49,13 @@ fn between_neighbors(plan: Plan, reliefs: [List<Int>]) -> List<Swap> {
 
     var best: Swap? = none
     for partner in neighbors {
-      to = homes[partner]
+      (to, requests) = (homes[partner], replace(edit together[partner], 0))
+      if to == from or plan.has_moved[partner] { continue }
 
       // Each move alone would put the two on one disk, which the swap doesn't.
-      relief = reliefs[to][tile] + reliefs[from][partner] + 2 * together[partner]
+      relief = reliefs[tile][to] + reliefs[partner][from] + 2 * requests
       step = Step { tile, from, to, partner }
       if relief > (best?.relief else 0) and plan.allows(step) { best = Swap { step, relief } }
-      together[partner] = 0
     }
 
     neighbors.clear()
@@ -75,23 +77,23 @@ fn making_room(
   sizes = plan.storage.sizes
   room = plan.storage.room[full]
   var waiting = tiles_on[other].filter(tile => {
-    sizes[tile] > room and reliefs[full][tile] > 0 and not plan.storage.barred.has((tile, full))
+    sizes[tile] > room and reliefs[tile][full] > 0 and not plan.storage.barred.has((tile, full))
   })
 
   if waiting.is_empty() { return [] }
 
   var leavers = tiles_on[full].filter(tile => plan.allows(Step { tile, from: full, to: other }))
   leavers.sort_by_int(tile => sizes[tile])
-  var losses = Tournament(leavers.map(tile => -reliefs[other][tile])), swaps = List<Swap>()
+  var losses = Tournament(leavers.map(tile => -reliefs[tile][other])), swaps = List<Swap>()
 
   // Each leaver is offered once, so the tiles with the most to gain choose first.
-  waiting.sort_by_int(tile => -reliefs[full][tile])
+  waiting.sort_by_int(tile => -reliefs[tile][full])
   for partner in waiting {
     // A leaver has to be large enough to free the room, and small enough for the budget.
     low = leavers.partition_point(tile => sizes[partner] - sizes[tile] > room)
     high = leavers.partition_point(tile => sizes[partner] + sizes[tile] <= plan.budget - plan.spent)
     least = losses.least_in(low, high) else continue
-    relief = reliefs[full][partner] - least.value
+    relief = reliefs[partner][full] - least.value
     if relief <= 0 { continue }
 
     step = Step { tile: leavers[least.at], from: full, to: other, partner }
