@@ -1,0 +1,48 @@
+#!/usr/bin/env python3
+"""Plans for an all-sky survey that has doubled its disks. The tiles are sparse files.
+
+An argument sets the number of tiles, which is also the number of requests."""
+import math
+import os
+import random
+import sys
+import time
+
+sys.dont_write_bytecode = True
+from survey import numbers, run, write_table
+
+count = int(sys.argv[1]) if len(sys.argv) > 1 else 50_000
+rng = random.Random(1)
+disks = {f"disk{number}": count * 50_000_000 for number in range(8)}
+for folder in disks:
+    os.mkdir(folder)
+
+# A spiral covers the sphere evenly, and each of four disks starts with a quarter of it.
+tiles = []
+for number in range(count):
+    ra, dec = number * 137.50776405 % 360, math.degrees(math.asin((2 * number + 1) / count - 1))
+    name = f"{number // 1000}/{number}.fits"
+    path = f"disk{int(ra // 90)}/{name}"
+    os.makedirs(os.path.dirname(path), exist_ok=True)
+    with open(path, "wb") as tile:
+        tile.truncate(rng.randint(50, 150) * 1_000_000)
+    tiles.append((name, ra, dec))
+
+spacing = math.sqrt(41_253 / count)
+patches = [(0, 0, 180, 1)] + [
+    (rng.uniform(0, 360), math.degrees(math.asin(rng.uniform(-1, 1))), rng.uniform(1, 4) * spacing, 100)
+    for _ in range(count)
+]
+write_table("tiles.csv", "name,ra,dec", tiles)
+write_table("log.csv", "ra,dec,radius,count", patches)
+run("link", disks)
+
+began = time.monotonic()
+budget = count * 90_000_000
+report = run(f"plan --patches log.csv --budget {budget}", disks)
+print(*report.splitlines()[-4:], f"planned in {time.monotonic() - began:.1f} s", sep="\n")
+
+# Eight disks can at best cut a patch's wait to an eighth.
+before, after = numbers("reads from each request's busiest disk", report)
+assert after < before / 4
+assert numbers("bytes copied", report)[0] <= budget

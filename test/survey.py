@@ -1,0 +1,52 @@
+"""What the scripts share: a made-up survey on real folders, and a plain model of its score."""
+import collections
+import math
+import os
+import re
+import subprocess
+
+PROGRAM = os.environ["PROGRAM"]
+
+
+def write_table(path, header, rows):
+    with open(path, "w") as table:
+        print(header, file=table)
+        for row in rows:
+            print(*row, sep=",", file=table)
+
+
+def command(words, disks):
+    """`disks` has a limit for each folder."""
+    line = [PROGRAM, *words.split(), "--tiles", "tiles.csv", "--links", "sky"]
+    for folder, limit in disks.items():
+        line += ["--disk", folder, "--limit", str(limit)]
+    return line
+
+
+def run(words, disks):
+    done = subprocess.run(command(words, disks), capture_output=True, text=True)
+    assert done.returncode == 0 and done.stderr == "", (words, done.returncode, done.stderr)
+    return done.stdout
+
+
+def numbers(label, report):
+    """Returns the first two numbers on the report's line with this label."""
+    found = re.search(rf"^{label}: ([\d,]+) (?:->|of) ([\d,]+)", report, re.M)
+    return [int(number.replace(",", "")) for number in found.groups()]
+
+
+def separation(a, b):
+    (ra_a, dec_a), (ra_b, dec_b) = map(math.radians, a), map(math.radians, b)
+    across = math.cos(dec_a) * math.cos(dec_b) * math.sin((ra_a - ra_b) / 2) ** 2
+    return math.degrees(2 * math.asin(min(1, math.sqrt(math.sin((dec_a - dec_b) / 2) ** 2 + across))))
+
+
+def score(tiles, patches):
+    """Counts the crowded pairs, going by where the links lead now."""
+    disk_of = {name: os.readlink(f"sky/{name}")[: -len(name)] for name in tiles}
+    total = 0
+    for ra, dec, radius, count in patches:
+        inside = [name for name, at in tiles.items() if separation(at, (ra, dec)) <= radius]
+        on_disk = collections.Counter(disk_of[name] for name in inside)
+        total += count * sum(math.comb(n, 2) for n in on_disk.values())
+    return total
