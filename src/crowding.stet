@@ -1,28 +1,7 @@
-// The crowding score: for each request, the number of pairs of its tiles that share a disk.
-//
-// Tiles, patches and disks are known by their positions, and `homes` has each tile's disk.
+// Keeps the crowding score up to date as tiles move, by counting each patch's tiles on each disk.
 import ./catalog { Patch }
+import ./score { count_on, is_rising, pairs, patches_with, relief_in, score_of }
 
-pub spec fn score_of(patches: [Patch], homes: [Size]) -> Int {
-  patches.sum(patch => patch.requests * pairs(patch.tiles, homes))
-}
-
-// Each tile makes a pair with every earlier one on its disk.
-spec fn pairs(tiles: [Size], homes: [Size]) -> Int {
-  last = tiles.last() else return 0
-  earlier = tiles[..tiles.size - 1]
-  pairs(earlier, homes) + count_on(earlier, homes, home_of(last, homes))
-}
-
-spec fn count_on(tiles: [Size], homes: [Size], disk: Int) -> Int {
-  tiles.count(tile => home_of(tile, homes) == disk)
-}
-
-spec fn home_of(tile: Int, homes: [Size]) -> Int {
-  if 0 <= tile < homes.size { homes[tile] } else { -1 }
-}
-
-// Keeps the score up to date as tiles move, by counting each patch's tiles on each disk.
 pub type Crowding {
   pub readonly patches: List<Patch>,
   pub readonly disk_count: Size,
@@ -30,6 +9,19 @@ pub type Crowding {
   pub readonly patches_of: List<List<Size>>,  // for each tile, the patches that it's in
   counts: List<List<Int>>,                    // by patch, and then by disk
   pub readonly score: Int,
+}
+  claim @score == score_of(@patches, @homes)
+  claim every home in @homes { home < @disk_count }
+  claim every patch in @patches { is_rising(patch.tiles) }
+  claim @patches_of.size == @homes.size
+    and every tile in 0..@homes.size { @patches_of[tile] == patches_with(@patches, tile) }
+  claim @counts.size == @patches.size and every number in 0..@patches.size {
+    is_tally(@counts[number], @patches[number].tiles, @homes, @disk_count)
+  }
+
+spec fn is_tally(on_disk: [Int], tiles: [Size], homes: [Size], disk_count: Int) -> Bool {
+  on_disk.size == disk_count
+    and every disk in 0..disk_count { on_disk[disk] == count_on(tiles, homes, disk) }
 }
 
 pub fn Crowding.new(
@@ -39,26 +31,41 @@ pub fn Crowding.new(
 ) -> Crowding {
   require homes.all(home => home < disk_count)
   require patches.all(patch => is_rising_below(patch.tiles, homes.size))
+  claim result.patches == old patches
+    and result.homes == old homes
+    and result.disk_count == disk_count
 
-  var counts = List<List<Int>>(), score = 0
-  for patch in patches {
+  var counts = List<List<Int>>(), total = 0
+  for at, patch in patches {
+    invariant total == score_of(patches[..at], homes) and counts.size == at
+    invariant every number in 0..at {
+      is_tally(counts[number], patches[number].tiles, homes, disk_count)
+    }
+
     (on_disk, pair_count) = tally(patch.tiles, homes, disk_count)
     counts.push(on_disk)
-    score += patch.requests * pair_count
+    total += patch.requests * pair_count
   }
 
   patches_of = find_patches(patches, homes.size)
-  Crowding { patches, disk_count, homes, patches_of, counts, score }
+  Crowding { patches, disk_count, homes, patches_of, counts, score: total }
 }
 
 fn is_rising_below(tiles: [Size], end: Size) -> Bool {
+  claim if result { is_rising(tiles) }
+
   every i in 0..tiles.size { tiles[i] < end and (i == 0 or tiles[i - 1] < tiles[i]) }
 }
 
 // Returns how many of the tiles are on each disk, and how many pairs share one.
 fn tally(tiles: [Size], homes: [Size], disk_count: Size) -> (List<Int>, Int) {
+  claim is_tally(result.0, tiles, homes, disk_count) and result.1 == pairs(tiles, homes)
+
   var on_disk = List.filled(disk_count, 0), pair_count = 0
-  for tile in tiles {
+  for at, tile in tiles {
+    invariant is_tally(on_disk, tiles[..at], homes, disk_count)
+    invariant pair_count == pairs(tiles[..at], homes)
+
     pair_count += on_disk[homes[tile]]
     on_disk[homes[tile]] += 1
   }
@@ -67,9 +74,26 @@ fn tally(tiles: [Size], homes: [Size], disk_count: Size) -> (List<Int>, Int) {
 }
 
 fn find_patches(patches: [Patch], tile_count: Size) -> List<List<Size>> {
+  proved require every patch in patches { is_rising(patch.tiles) }
+  claim result.size == tile_count
+  claim every tile in 0..tile_count { result[tile] == patches_with(patches, tile) }
+
   var patches_of = List.filled(tile_count, List<Size>())
   for number, patch in patches {
-    for tile in patch.tiles { patches_of[tile].push(number) }
+    invariant patches_of.size == tile_count
+    invariant every tile in 0..tile_count {
+      patches_of[tile] == patches_with(patches[..number], tile)
+    }
+
+    for at, member in patch.tiles {
+      invariant patches_of.size == tile_count
+      invariant every tile in 0..tile_count {
+        earlier = patches_with(patches[..number], tile)
+        patches_of[tile] == if patch.tiles[..at].has(tile) { earlier + [number] } else { earlier }
+      }
+
+      patches_of[member].push(number)
+    }
   }
 
   patches_of
@@ -77,11 +101,18 @@ fn find_patches(patches: [Patch], tile_count: Size) -> List<List<Size>> {
 
 // Returns how much the score would fall if the tile moved to this disk.
 pub fn Crowding.relief(self, tile: Size, disk: Size) -> Int {
+  require tile < @homes.size, disk < @disk_count
+  claim result == @score - score_of(@patches, @homes.with_item_at(tile, disk))
+
   home = @homes[tile]
   if disk == home { return 0 }
 
+  proof score.score_after_move(@patches, @homes, tile, disk)
   var total = 0
-  for number in @patches_of[tile] {
+  for at, number in @patches_of[tile] {
+    invariant total
+      == patches_with(@patches, tile)[..at].sum(n => relief_in(@patches, n, @homes, home, disk))
+
     total += @patches[number].requests * (@counts[number][home] - 1 - @counts[number][disk])
   }
 
@@ -90,15 +121,50 @@ pub fn Crowding.relief(self, tile: Size, disk: Size) -> Int {
 
 pub fn Crowding.shift(edit self, tile: Size, disk: Size) {
   require tile < @homes.size, disk < @disk_count
+  claim @homes == (old @homes).with_item_at(tile, disk)
+  claim @patches == old @patches and @disk_count == old @disk_count
 
-  home = @homes[tile]
   @score -= @relief(tile, disk)
-  for number in @patches_of[tile] {
-    @counts[number][home] -= 1
-    @counts[number][disk] += 1
+  recount(edit @counts, @patches_of[tile], @homes[tile], disk)
+  prove every number in 0..@patches.size {
+    every other in 0..@disk_count {
+      @counts[number][other]
+        == count_on(@patches[number].tiles, @homes.with_item_at(tile, disk), other)
+    }
+  } by {
+    score.count_after_move(@patches[number].tiles, @homes, tile, disk, other)
   }
 
   @homes[tile] = disk
+}
+
+fn recount(edit counts: [List<Int>], numbers: [Size], from: Size, to: Size) {
+  claim is_recounted(old counts, counts, numbers, from, to)
+
+  for at, number in numbers {
+    invariant is_recounted(old counts, counts, numbers[..at], from, to)
+
+    counts[number][from] -= 1
+    counts[number][to] += 1
+  }
+}
+
+spec fn is_recounted(
+  before: [List<Int>],
+  after: [List<Int>],
+  numbers: [Size],
+  from: Size,
+  to: Size,
+) -> Bool {
+  after.size == before.size and every number in 0..before.size {
+    times = numbers.count_of(number)
+    after[number].size == before[number].size and every disk in 0..before[number].size {
+      after[number][disk]
+        == before[number][disk]
+          + (if disk == to { times } else { 0 })
+          - (if disk == from { times } else { 0 })
+    }
+  }
 }
 
 // Adds up, over the requests, the tiles on each one's busiest disk. That's how many reads they wait
@@ -111,6 +177,14 @@ pub fn Crowding.slowest_reads(self) -> Int {
 
 // Returns how much the score would fall if two tiles traded disks. It leaves them where they were.
 pub fn Crowding.swap_relief(edit self, tile: Size, partner: Size) -> Int {
+  require tile < @homes.size, partner < @homes.size
+  claim @homes == old @homes and @patches == old @patches and @disk_count == old @disk_count
+  claim result
+    == @score - score_of(
+      @patches,
+      @homes.with_item_at(tile, @homes[partner]).with_item_at(partner, @homes[tile]),
+    )
+
   (from, to, before) = (@homes[tile], @homes[partner], @score)
   @shift(tile, to)
   total = before - @score + @relief(partner, from)
