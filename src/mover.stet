@@ -148,6 +148,12 @@ fn Mover.has_room(edit self, disk: Size, bytes: Int) -> Bool {
 }
 
 fn Mover.move_tile(edit self, name: Str, size: Size, from: Size, to: Size) {
+  claim before transfer.copy_tile(_, bytes, _, _) {
+    last Mover.has_room(_, to, bytes) returned true
+  }
+
+  claim before transfer.settle(settled, _, _, _, _) { transfer.copy_tile(name: settled) returned _ }
+
   if not @has_room(to, size) { fail @no_room(name, to) }
 
   transfer.copy_tile(name, size, @survey.disks[from], @survey.disks[to])

@@ -1,6 +1,8 @@
 // A list of moves and swaps that keeps the rules. The search proposes steps, and `Plan.accept`, the
 // only way to add one, decides.
 import ./crowding { Crowding }
+import ./rules { Outset, bytes_copied, homes_after, is_sound, room_after }
+import ./score { score_of }
 
 // `tile` moves. In a swap, `partner` then moves the other way, into the room that it left.
 pub data Step { tile: Size, from: Size, to: Size, partner: Size? = none }
@@ -23,14 +25,40 @@ pub type Plan {
 
   // A tile moves at most once in a plan. Moving tiles again copies a great deal for little relief.
   pub readonly has_moved: List<Bool>,
+  pub readonly outset: ProofOnly<Outset>,
 }
+  // Every step fits its disks and strictly lowers the score, and together they fit the budget.
+  claim is_sound(@outset, @entries)
+  claim @spent == @entries.sum(entry => bytes_copied(@outset, entry.step)) and @spent <= @budget
+
+  // The rest describes the survey after those steps.
+  claim @crowding.patches == @outset.patches and @storage.sizes == @outset.sizes
+  claim @crowding.homes == homes_after(@outset, @entries)
+  claim @storage.room.size == @crowding.disk_count and every disk in 0..@storage.room.size {
+    @storage.room[disk] == room_after(@outset, @entries, disk)
+  }
 
 pub fn Plan.new(take crowding: Crowding, take storage: Storage, budget: Int) -> Plan {
   require storage.sizes.size == crowding.homes.size, storage.room.size == crowding.disk_count
   require budget >= 0
+  claim result.outset == Outset {
+    patches: old crowding.patches,
+    sizes: old storage.sizes,
+    homes: old crowding.homes,
+    room: old storage.room,
+  }
+
+  claim result.budget == budget
+
+  spec outset = Outset {
+    patches: crowding.patches,
+    sizes: storage.sizes,
+    homes: crowding.homes,
+    room: storage.room,
+  }
 
   has_moved = List.filled(storage.sizes.size, false)
-  Plan { crowding, storage, budget, spent: 0, entries: [], has_moved }
+  Plan { crowding, storage, budget, spent: 0, entries: [], has_moved, outset: proof_only(outset) }
 }
 
 pub fn Plan.bytes_of(self, step: Step) -> Int {
@@ -59,12 +87,17 @@ fn Plan.can_take(self, disk: Size, tile: Size, from: Size, freed: Size) -> Bool 
 
 // Returns how much an allowed step would lower the score. It changes nothing.
 pub fn Plan.relief(edit self, step: Step) -> Int {
+  claim @outset == old @outset and @budget == old @budget and @entries == old @entries
+
   partner = step.partner else return @crowding.relief(step.tile, step.to)
   @crowding.swap_relief(step.tile, partner)
 }
 
 // Adds the step, if it's allowed and lowers the score.
 pub fn Plan.accept(edit self, step: Step) -> Bool {
+  claim @outset == old @outset and @budget == old @budget
+  claim @entries.size == old @entries.size + Int(result)
+
   if not @allows(step) or @relief(step) <= 0 { return false }
 
   bytes = @bytes_of(step)

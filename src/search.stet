@@ -19,6 +19,8 @@ const fresh_enough = 0.97
 const round_floor = 0.5
 
 pub fn best_plan(start: Plan) -> Plan {
+  claim result.outset == start.outset and result.budget == start.budget
+
   thrifty = search(start, :relief_per_byte)
 
   // Relief per byte can spend a tight budget on a small tile, and leave too little for a large one

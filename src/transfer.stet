@@ -30,6 +30,14 @@ pub fn remove_drafts(name: Str, disk: Place) {
 // Puts a whole, durable copy on `to`, or fails. It writes at most `size` bytes and replaces
 // nothing.
 pub fn copy_tile(name: Str, size: Size, from: Place, to: Place) {
+  // The copy gets the tile's name only when it has been written and synced.
+  claim before io.Folder.rename_new(_, _, new_name, _, _) {
+    new_name.size < name.size or io.File.sync returned _
+  }
+
+  claim if succeeds { io.File.sync returned _ }
+  claim io.Folder.rename never called
+
   make_folders_like(name, from, to)
   write_draft(name, size, from, to) catch e {
     // The space shouldn't have to wait for the next run, which removes the draft if this can't.
@@ -87,6 +95,18 @@ fn refuse_if_being_written(name: Str, disk: Place) {
 
 // Points the link at the copy on `kept`, and removes the one on `spare`, if there is one.
 pub fn settle(name: Str, links: Place, kept: Place, spare: Place, linger: Duration) {
+  // The only file that's removed is the spare copy, and only after the link has been replaced, and
+  // the comparison has passed.
+  claim before io.Folder.remove(folder, removed, _) {
+    removed == draft_link
+      or (removed == name
+        and identical(folder, spare.folder)
+        and point_link returned _
+        and is_redundant returned true)
+  }
+
+  claim if succeeds { io.Folder.rename(to: name, durable: true) returned _ }
+
   point_link(name, links, kept)
 
   // A reader may have read the old link, and not yet opened the file that it led to.
