@@ -36,12 +36,7 @@ pub fn Crowding.new(
     and result.disk_count == disk_count
 
   var counts = List<List<Int>>(), total = 0
-  for at, patch in patches {
-    invariant total == score_of(patches[..at], homes) and counts.size == at
-    invariant every number in 0..at {
-      is_tally(counts[number], patches[number].tiles, homes, disk_count)
-    }
-
+  for patch in patches {
     (on_disk, pair_count) = tally(patch.tiles, homes, disk_count)
     counts.push(on_disk)
     total += patch.requests * pair_count
@@ -62,10 +57,7 @@ fn tally(tiles: [Size], homes: [Size], disk_count: Size) -> (List<Int>, Int) {
   claim is_tally(result.0, tiles, homes, disk_count) and result.1 == pairs(tiles, homes)
 
   var on_disk = List.filled(disk_count, 0), pair_count = 0
-  for at, tile in tiles {
-    invariant is_tally(on_disk, tiles[..at], homes, disk_count)
-    invariant pair_count == pairs(tiles[..at], homes)
-
+  for tile in tiles {
     pair_count += on_disk[homes[tile]]
     on_disk[homes[tile]] += 1
   }
@@ -80,13 +72,7 @@ fn find_patches(patches: [Patch], tile_count: Size) -> List<List<Size>> {
 
   var patches_of = List.filled(tile_count, List<Size>())
   for number, patch in patches {
-    invariant patches_of.size == tile_count
-    invariant every tile in 0..tile_count {
-      patches_of[tile] == patches_with(patches[..number], tile)
-    }
-
     for at, member in patch.tiles {
-      invariant patches_of.size == tile_count
       invariant every tile in 0..tile_count {
         earlier = patches_with(patches[..number], tile)
         patches_of[tile] == if patch.tiles[..at].has(tile) { earlier + [number] } else { earlier }
@@ -141,9 +127,7 @@ pub fn Crowding.shift(edit self, tile: Size, disk: Size) {
 fn recount(edit counts: [List<Int>], numbers: [Size], from: Size, to: Size) {
   claim is_recounted(old counts, counts, numbers, from, to)
 
-  for at, number in numbers {
-    invariant is_recounted(old counts, counts, numbers[..at], from, to)
-
+  for number in numbers {
     counts[number][from] -= 1
     counts[number][to] += 1
   }

@@ -30,7 +30,7 @@ pub fn remove_drafts(name: Str, disk: Place) {
 // Puts a whole, durable copy on `to`, or fails. It writes at most `size` bytes and replaces
 // nothing.
 pub fn copy_tile(name: Str, size: Size, from: Place, to: Place) {
-  // The copy gets the tile's name only when it has been written and synced.
+  // The copy gets the tile's name only after a sync. The shorter names are its folders'.
   claim before io.Folder.rename_new(_, _, new_name, _, _) {
     new_name.size < name.size or io.File.sync returned _
   }
