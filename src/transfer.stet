@@ -101,7 +101,7 @@ pub fn settle(name: Str, links: Place, kept: Place, spare: Place, linger: Durati
     removed == draft_link
       or (removed == name
         and identical(folder, spare.folder)
-        and point_link returned _
+        and io.Folder.rename(to: name, durable: true) returned _
         and is_redundant returned true)
   }
 
