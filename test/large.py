@@ -29,10 +29,11 @@ for number in range(count):
     tiles.append((name, ra, dec))
 
 spacing = math.sqrt(41_253 / count)
-patches = [(0, 0, 180, 1)] + [
-    (rng.uniform(0, 360), math.degrees(math.asin(rng.uniform(-1, 1))), rng.uniform(1, 4) * spacing, 100)
-    for _ in range(count)
-]
+patches = [(0, 0, 180, 1)]
+for _ in range(count):
+    ra, dec = rng.uniform(0, 360), math.degrees(math.asin(rng.uniform(-1, 1)))
+    patches.append((ra, dec, rng.uniform(1, 4) * spacing, 100))
+
 write_table("tiles.csv", "name,ra,dec", tiles)
 write_table("log.csv", "ra,dec,radius,count", patches)
 run("link", disks)

@@ -12,7 +12,9 @@ sys.dont_write_bytecode = True
 from survey import command, numbers, run, score, write_table
 
 rng = random.Random(1)
-tiles = {f"dec{dec}/ra{ra}.fits": (ra, dec) for ra in range(0, 360, 30) for dec in range(-75, 90, 30)}
+tiles = {
+    f"dec{dec}/ra{ra}.fits": (ra, dec) for ra in range(0, 360, 30) for dec in range(-75, 90, 30)
+}
 patches = [
     (rng.uniform(-180, 180), rng.uniform(-90, 90), rng.uniform(20, 50), rng.randint(1, 9))
     for _ in range(200)
@@ -21,7 +23,8 @@ contents = {name: rng.randbytes(rng.choice([0, 5000, 70_000, 90_000, 1_200_000])
 
 
 def bytes_in(folder):
-    return sum(os.path.getsize(f"{at}/{name}") for at, _, names in os.walk(folder) for name in names)
+    paths = [f"{at}/{name}" for at, _, names in os.walk(folder) for name in names]
+    return sum(map(os.path.getsize, paths))
 
 
 def read_until(stop, failures):
@@ -46,7 +49,8 @@ def main(other_disk):
     os.mkdir("new")
     write_table("tiles.csv", "name,ra,dec", [(name, *at) for name, at in tiles.items()])
     write_table("log.csv", "ra,dec,radius,count", patches)
-    disks = {"old1": bytes_in("old1"), "old2": bytes_in("old2"), "new": 200_000, other_disk: 3_000_000}
+    disks = {"old1": bytes_in("old1"), "old2": bytes_in("old2")}  # These start full.
+    disks |= {"new": 200_000, other_disk: 3_000_000}
     run("link", disks)
 
     stop, failures = threading.Event(), []
@@ -77,5 +81,6 @@ def main(other_disk):
 
 
 # One disk is on another file system, where there is one.
-with tempfile.TemporaryDirectory(dir="/dev/shm" if os.access("/dev/shm", os.W_OK) else ".") as folder:
+parent = "/dev/shm" if os.access("/dev/shm", os.W_OK) else "."
+with tempfile.TemporaryDirectory(dir=parent) as folder:
     main(folder)

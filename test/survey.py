@@ -38,7 +38,8 @@ def numbers(label, report):
 def separation(a, b):
     (ra_a, dec_a), (ra_b, dec_b) = map(math.radians, a), map(math.radians, b)
     across = math.cos(dec_a) * math.cos(dec_b) * math.sin((ra_a - ra_b) / 2) ** 2
-    return math.degrees(2 * math.asin(min(1, math.sqrt(math.sin((dec_a - dec_b) / 2) ** 2 + across))))
+    along = math.sin((dec_a - dec_b) / 2) ** 2
+    return math.degrees(2 * math.asin(min(1, math.sqrt(along + across))))
 
 
 def score(tiles, patches):
