@@ -10,6 +10,10 @@ SPEC.md is a short brief, so these were decided here. The owner may want them ot
   it isn't emptied for its own sake, since every move has to lower the score.
 - **Does the plan have to be the best one possible?** No: finding that is NP-hard. The search is
   greedy, and prefers the most relief for each byte.
+- **Do other programs write to the disks during a run?** It's assumed that they seldom do. A disk is
+  measured again between moves, for up to a tenth of the run's time, so a file that arrives between
+  a measurement and a copy can still take it over its limit. Tiles are taken to be read-only: a move
+  stops if it sees its tile change, but it can't see a write in the instant before the removal.
 
 ## Rules that must always hold
 1. A tile's public link leads to a complete copy at all times, even after a crash or a power cut.
@@ -18,3 +22,25 @@ SPEC.md is a short brief, so these were decided here. The owner may want them ot
 4. A plan never copies more bytes than its budget.
 5. Nothing of mine is overwritten or deleted, except a copy of a tile that has just been moved.
 6. A patch has the same tiles wherever it lies: across right ascension 0, or over a pole.
+
+## Other rules
+- A plan moves a tile at most once. A second run may find a little more relief.
+- A swap is two moves, so one of its disks needs room for a whole tile. Two full disks can't swap.
+- If the budget is tight, the search also tries the most relief for each step, whatever its bytes,
+  and keeps the better plan.
+- A patch of over 512 tiles counts in the score, but its tiles aren't tried as swaps with each other.
+- A swap that was interrupted halfway is finished by the next `apply`, outside that run's budget. If
+  the second tile no longer fits, the swap is left half made, and the run says so.
+- A tile isn't sent to a disk where something else has its name.
+- A moved tile keeps its mode, group, attributes and modification time, and its owner if root moves
+  it. A new folder gets the permissions of its twin on the old disk. Emptied folders stay.
+- A sparse file counts at its full length, and its copy isn't sparse. Each hard link counts in full.
+- A limit isn't compared with the file system's free space. If that runs out, the run stops.
+- `plan` and `apply` refuse to start unless every tile's link holds the full path of its copy on a
+  listed disk. `link` never changes an existing link, and skips a tile that's on several disks.
+- A disk belongs to one tree, which its link `.skyspread/owner` names. `apply` refuses a disk without
+  one, since it may not be mounted. After moving the tree, remove those links and run `link`.
+- The disks and the tree can't be inside one another.
+- `link` and `apply` run alone. A run that would overlap with one of them exits with 1.
+- Names that begin with `.skyspread` are the program's own, and no tile may have one.
+- A request is refused if the score could overflow, which takes about 10^18 pairs.

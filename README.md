@@ -1,3 +1,90 @@
 # skyspread
 
-Spreads a survey's sky tiles over disks. See SPEC.md and NOTES.md.
+Moves a survey's sky tiles among storage folders, so that tiles that are read together sit on
+different disks. Astronomers read through a tree of symbolic links, which stays the same while the
+tiles move behind it. It runs on Linux.
+
+## Try it
+Build it with `stet build`, which writes tmp/main. This makes four tiles around right ascension 0,
+all on one disk, and then spreads them over a new one.
+
+```sh
+skyspread=$PWD/tmp/main
+cd "$(mktemp -d)"
+mkdir -p old/r new
+for tile in w2 w1 e1 e2; do head -c 1000 /dev/urandom > old/r/$tile; done
+printf '%s\n' name,ra,dec r/w2,358.5,0 r/w1,359.5,0 r/e1,0.5,0 r/e2,1.5,0 > tiles.csv
+printf '%s\n' ra,dec,radius,count 0,0,2,1 0,0,1,5 > log.csv
+
+survey() { "$skyspread" --tiles tiles.csv --links sky --disk old --limit 1M --disk new --limit 1M "$@"; }
+survey link                                 # enroll the disks, and make sky/r/w1 and the rest
+survey plan --patches log.csv --budget 5k   # print the moves, and change nothing
+survey apply --patches log.csv --budget 5k  # make them
+survey check                                # test every link and limit
+```
+
+`plan` and `apply` both print:
+
+```text
+move r/w1 from old to new (1,000 bytes, score 3)
+move r/w2 from old to new (1,000 bytes, score 2)
+
+disk  tiles  bytes      limit
+old       2  2,000  1,000,000
+new       2  2,000  1,000,000
+
+steps: 2 moves, 0 swaps
+bytes copied: 2,000 of 5,000
+crowding score: 11 -> 2 (-81.8%)
+reads from each request's busiest disk: 14 -> 7 (-50.0%)
+```
+
+To add a disk or some tiles, list them and run `link` again. The exit code is 0 for success, 2 for
+a bad command line or table, and 1 for anything else, such as a failed check.
+
+## Input
+- **Tiles** are a CSV file with the columns `name`, `ra`, `dec` and, optionally, `radius`. The name
+  is the tile's path below its disk, and below the tree of links. Angles are in degrees.
+- **Patches** are a CSV file with `ra`, `dec`, `radius` and, optionally, `count`, the number of
+  times it was requested. A patch has every tile whose circle touches its own.
+- **Sizes** are written as `4096`, `500G` (powers of 1,000) or `4TiB` (powers of 1,024). The first
+  `--limit` is for the first `--disk`, and so on.
+
+## How it works
+The **crowding score** counts, for each request, the pairs of its tiles that share a disk. The search
+greedily takes the moves and swaps that lower it most for each byte copied. The report's last line
+adds up each request's tiles on its busiest disk, which is roughly how long they all take to load.
+
+A move copies the tile under a hidden name, syncs it, renames it, and replaces the link in one step.
+It waits for `--linger` (100ms), for readers who have just read the old link. Then it compares the
+two copies and removes the old one. On NFS, set `--linger` above the time that clients cache links.
+
+It's safe to stop a run at any point, and the next `apply` clears up after it. If that finds two
+copies that differ, it keeps both and stops until you remove the one that the link doesn't lead to.
+To abandon an interrupted step instead, remove `.skyspread/step.json` from the tree.
+
+Planning for 500,000 tiles and 500,000 requests on eight disks takes about 40 seconds and 750 MB.
+
+## What's proved
+Given the tiles in each patch, where the tiles are, their sizes and each disk's room:
+- The score that the planner keeps is the number of crowded pairs.
+- Each move or swap in a plan strictly lowers that score.
+- Each copy in a plan fits its disk while the original still exists, in both halves of a swap too.
+- A plan's bytes fit its budget.
+
+And of the order of a move's actions:
+- A copy is begun only after the test for room passes, and is synced before it gets the tile's name.
+- A planned move changes the link only after the copy has succeeded.
+- The old copy is removed only after the link has been replaced and the comparison has passed.
+
+## What's only tested
+- Reading the tables, finding a patch's tiles across the wrap and the poles, measuring the disks,
+  comparing two copies, and the report.
+- That the search finds good steps, or any. On small generated surveys it stops only when no move or
+  swap is left. It doesn't promise the best layout.
+- That `apply` follows the plan, and that every link leads to a complete copy and every disk is
+  within its limit throughout. The tests stop the program at each file operation, on a simulated
+  machine with kills, power cuts and failing disks. A script also kills the real program while a
+  reader uses the links.
+
+Before each step, it checks at run time that its tiles and the room are still as planned.
