@@ -127,6 +127,17 @@ fn point_link(name: Str, links: Place, disk: Place) {
 
 // Whether nothing would be lost if the name were removed from `spare`.
 fn is_redundant(name: Str, kept: Place, spare: Place) -> Bool {
+  claim never uses files except [files.read]
+  claim every in_kept: List<u8> {
+    every in_spare: List<u8> {
+      if succeeds
+          and io.holds(kept.folder.name_of(name), in_kept)
+          and io.holds(spare.folder.name_of(name), in_spare) {
+        result == (in_kept == in_spare or io.Folder.exists(spare.folder, name) returned false)
+      }
+    }
+  }
+
   if not spare.folder.exists(name) { return true }
   refuse_if_being_written(name, spare)
   (wanted, extra) = (kept.folder.open(name), spare.folder.open(name))
@@ -134,9 +145,24 @@ fn is_redundant(name: Str, kept: Place, spare: Place) -> Bool {
 }
 
 fn have_same_bytes(a: io.File, b: io.File) -> Bool {
+  claim never uses files except [files.read]
+  claim every in_a: List<u8> {
+    every in_b: List<u8> {
+      if succeeds and io.holds(a.name, in_a) and io.holds(b.name, in_b) { result == (in_a == in_b) }
+    }
+  }
+
   size = a.size()
   if b.size() != size { return false }
   for at in 0..size by chunk_bytes {
+    invariant every in_a: List<u8> {
+      every in_b: List<u8> {
+        if io.holds(a.name, in_a) and io.holds(b.name, in_b) {
+          in_a.size == size and in_b.size == size and in_a[..at] == in_b[..at]
+        }
+      }
+    }
+
     length = min(chunk_bytes, size - at)
     chunk = a.read_exact(at, length) else return false
     if b.read_exact(at, length) != chunk { return false }

@@ -1,0 +1,51 @@
+import system { FakeDisk }
+import ./store { Store }
+
+with Fs, Disk, FileInfo, FileControl = FakeDisk.new()
+
+const tile = "r/deep/t"
+
+// The tile is on disk a, and has its link. Disk b is empty.
+fn survey_with(contents: [u8]) -> Store {
+  Fs.write_file("a/{tile}", contents)
+  for folder in ["b", "sky/r/deep", "sky/{work_folder}"] {
+    io.make_folders(system.any_path(folder))
+  }
+
+  survey = store.open("sky", ["a", "b"], :change)
+  survey.links.make_link(tile, "/here/a/{tile}")
+  survey
+}
+
+fn Store.copy_to_b(self, size: Size) { copy_tile(tile, size, @disks[0], @disks[1]) }
+fn Store.settle_on_b(self) { settle(tile, @links, @disks[1], @disks[0], 0s) }
+
+// No two of its chunks are alike.
+fn long_tile(size: Size) -> List<u8> { List.filled_by(size, at => u8(at % 251)) }
+
+const long_size = 2 * chunk_bytes + 5
+
+test "a tile of any length is copied whole, and its old copy is removed" {
+  contents = long_tile(each(0, 1, chunk_bytes, long_size))
+  survey = survey_with(contents)
+  survey.copy_to_b(contents.size)
+  survey.settle_on_b()
+  expect io.read("b/r/deep/t") == contents and not io.exists("a/r/deep/t")
+  expect survey.locate(tile).disk == 1
+}
+
+test "copies that differ in one byte are both kept, wherever it is" {
+  var contents = long_tile(long_size)
+  survey = survey_with(contents)
+  contents[each(0, chunk_bytes - 1, chunk_bytes, 2 * chunk_bytes, long_size - 1)] ^= 1
+  Fs.write_file("b/{tile}", contents)
+  expect survey.settle_on_b() fails error.Error
+  expect io.read("a/r/deep/t") == long_tile(long_size)
+}
+
+test "copies are both kept if one is the start of the other" {
+  survey = survey_with("12345")
+  Fs.write_file("b/{tile}", each("", "1234", "123456"))
+  expect survey.settle_on_b() fails error.Error
+  expect io.read_text("a/r/deep/t") == "12345"
+}
