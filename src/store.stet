@@ -116,6 +116,8 @@ pub fn Store.copy_on(self, disk: Size, name: Str) -> Location? {
 
 // Returns the folders above a name, outermost first, as in a and a/b for a/b/c.
 pub fn folders_above(name: Str) -> List<Str> {
+  claim every folder in result { folder.size < name.size }
+
   var folders = List<Str>()
   for at, byte in name.bytes {
     if byte == '/' { folders.push(name[..at]) }

@@ -30,13 +30,40 @@ pub fn remove_drafts(name: Str, disk: Place) {
 // Puts a whole, durable copy on `to`, or fails. It writes at most `size` bytes and replaces
 // nothing.
 pub fn copy_tile(name: Str, size: Size, from: Place, to: Place) {
-  // The copy gets the tile's name only after a sync. The shorter names are its folders'.
-  claim before io.Folder.rename_new(_, _, new_name, _, _) {
-    new_name.size < name.size or io.File.sync returned _
+  // Only the draft is written, and it's filled from its start with the original's bytes.
+  claim before io.File.write_at(file, at, chunk) {
+    file.name == to.folder.name_of(draft_of(name))
+      and at == io.File.write_at.calls.size * chunk_bytes
+      and chunk.size == min(chunk_bytes, size - at)
+      and every contents: List<u8> {
+        if io.holds(from.folder.name_of(name), contents) {
+          contents.size == size and chunk == contents[at..at + chunk.size]
+        }
+      }
   }
 
-  claim if succeeds { io.File.sync returned _ }
-  claim io.Folder.rename never called
+  // The tile's name goes to that draft, once it's finished. The shorter names are its folders'.
+  claim before io.Folder.rename_new(folder, old_name, new_name, durable, into) {
+    identical(folder, to.folder)
+      and durable
+      and into is none
+      and old_name == draft_of(new_name)
+      and (new_name.size < name.size
+        or (new_name == name and is_finished(to.folder.name_of(old_name), size)))
+  }
+
+  claim if succeeds { io.Folder.rename_new(to: name) returned _ }
+  claim never uses files except [
+    files.read,
+    make_folders_like,
+    remove_drafts,
+    io.Folder.create_new,
+    io.File.write_at,
+    io.File.sync,
+    io.Folder.rename_new,
+    file_details.copy_permissions,
+    file_details.set_metadata,
+  ]
 
   make_folders_like(name, from, to)
   write_draft(name, size, from, to) catch e {
@@ -48,6 +75,18 @@ pub fn copy_tile(name: Str, size: Size, from: Place, to: Place) {
   to.folder.rename_new(draft_of(name), name)
 }
 
+// Every chunk has been written, and the file with this name was synced after the last of them.
+spec fn is_finished(draft: Str, size: Size) -> Bool {
+  io.File.write_at.calls.size * chunk_bytes >= size
+    and io.File.write_at never failed
+    and is_synced(draft)
+    and after io.File.write_at(_, _, _) returned _ { is_synced(draft) }
+}
+
+spec fn is_synced(name: Str) -> Bool {
+  any io.File.sync(file) returned _ { file.name == name }
+}
+
 fn write_draft(name: Str, size: Size, from: Place, to: Place) {
   refuse_if_being_written(name, from)
   original = from.folder.open(name)
@@ -56,8 +95,13 @@ fn write_draft(name: Str, size: Size, from: Place, to: Place) {
 
   original.fail_if_changed(() => {
     details = file_details.metadata_of(original)
-    if details.size != size { fail original.error(:changed) }
-    original.read_with(max_bytes: size, chunk => draft.add(chunk))
+    if original.size() != size { fail original.error(:changed) }
+    for at in 0..size by chunk_bytes {
+      chunk =
+        original.read_exact(at, min(chunk_bytes, size - at)) else fail original.error(:changed)
+      draft.write_at(at, chunk)
+    }
+
     file_details.set_metadata(draft, modified: details.modified, accessed: details.accessed)
   })
 

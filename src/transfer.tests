@@ -49,3 +49,9 @@ test "copies are both kept if one is the start of the other" {
   expect survey.settle_on_b() fails error.Error
   expect io.read_text("a/r/deep/t") == "12345"
 }
+
+test "a tile that no longer has its planned size isn't copied" {
+  survey = survey_with("12345")
+  expect survey.copy_to_b(each(0, 4, 6)) fails io.Error { reason: :changed, .. }
+  expect io.list_names("b/r/deep").is_empty()
+}
