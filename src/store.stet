@@ -117,6 +117,8 @@ pub fn Store.copy_on(self, disk: Size, name: Str) -> Location? {
 // Returns the folders above a name, outermost first, as in a and a/b for a/b/c.
 pub fn folders_above(name: Str) -> List<Str> {
   claim every folder in result { folder.size < name.size }
+  claim result.map(folder => folder.size) == range_list(0, name.size).filter(at => name[at] == '/')
+  claim every folder in result { name.starts_with(folder) }
 
   var folders = List<Str>()
   for at, byte in name.bytes {
@@ -127,3 +129,6 @@ pub fn folders_above(name: Str) -> List<Str> {
 }
 
 pub fn folder_of(name: Str) -> Str { folders_above(name).last() else "" }
+
+expect folders_above("a/b/c") == ["a", "a/b"] and folders_above("c").is_empty()
+expect folder_of("a/b/c") == "a/b" and folder_of("c") == ""

@@ -53,6 +53,14 @@ pub fn copy_tile(name: Str, size: Size, from: Place, to: Place) {
   }
 
   claim if succeeds { io.Folder.rename_new(to: name) returned _ }
+
+  // A power cut can't take away a folder that the copy is in.
+  claim if succeeds {
+    every folder in folders_above(name) {
+      io.Folder.sync(to.folder, store.folder_of(folder)) returned _
+    }
+  }
+
   claim never uses files except [
     files.read,
     make_folders_like,
@@ -111,7 +119,19 @@ fn write_draft(name: Str, size: Size, from: Place, to: Place) {
 
 // A new folder gets the permissions of its twin, so that the same people can read the tile.
 fn make_folders_like(name: Str, from: Place, to: Place) {
-  for folder in folders_above(name) {
+  claim never uses files except [
+    files.read,
+    io.Folder.make_folders,
+    file_details.copy_permissions,
+    io.Folder.rename_new,
+    io.Folder.sync,
+  ]
+
+  for depth, folder in folders_above(name) {
+    invariant every earlier in folders_above(name)[..depth] {
+      io.Folder.sync(to.folder, store.folder_of(earlier)) returned _
+    }
+
     if not to.folder.exists(folder) {
       to.folder.make_folders(draft_of(folder))
       twin = from.folder.subfolder(folder)

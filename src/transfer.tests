@@ -55,3 +55,16 @@ test "a tile that no longer has its planned size isn't copied" {
   expect survey.copy_to_b(each(0, 4, 6)) fails io.Error { reason: :changed, .. }
   expect io.list_names("b/r/deep").is_empty()
 }
+
+test "a copy outlasts a power cut, even in folders that nobody had synced" {
+  survey = survey_with("12345")
+  survey.links.folder.sync_tree()
+  if each(false, true) {
+    survey.disks[1].folder.make_folders("r/deep", durable: false)
+  }
+
+  survey.copy_to_b(5)
+  survey.settle_on_b()
+  Disk.restart(each(0..8))
+  expect io.read_text("b/r/deep/t") == "12345" and io.real_path("sky/r/deep/t") == "/here/b/{tile}"
+}
