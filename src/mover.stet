@@ -102,6 +102,18 @@ fn Mover.disk_at(self, root: Str) -> Size {
 // This settles the tile even if it has only one copy, since the run that changed its link or
 // removed the other may have been killed before that was durable.
 fn Mover.keep_linked_copy(self, name: Str, a: Size, b: Size) -> Location {
+  // The copy that stays is the one that the link already leads to.
+  claim before transfer.settle(settled, links, kept, spare, _) {
+    settled == name
+      and identical(links, @survey.links)
+      and any Store.locate(_, located) returned location {
+        located == name
+          and identical(kept, @survey.disks[location.disk])
+          and ((location.disk == a and identical(spare, @survey.disks[b]))
+            or (location.disk == b and identical(spare, @survey.disks[a])))
+      }
+  }
+
   location = @locate(name)
   if location.disk != a and location.disk != b { fail has_changed(name) }
   spare = if location.disk == a { b } else { a }
@@ -148,11 +160,25 @@ fn Mover.has_room(edit self, disk: Size, bytes: Int) -> Bool {
 }
 
 fn Mover.move_tile(edit self, name: Str, size: Size, from: Size, to: Size) {
-  claim before transfer.copy_tile(_, bytes, _, _) {
-    last Mover.has_room(_, to, bytes) returned true
+  // The copy goes to the disk that had room for it.
+  claim before transfer.copy_tile(copied, bytes, source, target) {
+    copied == name
+      and bytes == size
+      and identical(source, (old @survey).disks[from])
+      and identical(target, (old @survey).disks[to])
+      and last Mover.has_room(_, to, size) returned true
   }
 
-  claim before transfer.settle(settled, _, _, _, _) { transfer.copy_tile(name: settled) returned _ }
+  claim transfer.copy_tile.calls.size <= 1
+
+  // The link goes to the disk that got the copy, and the spare is the one that it was made from.
+  claim before transfer.settle(settled, links, kept, spare, linger) {
+    transfer.copy_tile(settled, size, spare, kept) returned _
+      and identical(links, (old @survey).links)
+      and linger == old @linger
+  }
+
+  claim if succeeds { transfer.settle returned _ }
 
   if not @has_room(to, size) { fail @no_room(name, to) }
 

@@ -8,17 +8,24 @@ import ./catalog { work_folder }
 import ./store { Place, folders_above }
 
 const draft_link = "{work_folder}/link"
+const draft_name = "{work_folder}-draft"
 const chunk_bytes = 1 << 20
 
 // A file or a folder is finished under this name, and then renamed. It's in the same folder,
 // because a power cut can leave both names after a rename between two.
 fn draft_of(name: Str) -> Text {
   folder = store.folder_of(name)
-  if folder.is_empty() { "{work_folder}-draft" } else { "{folder}/{work_folder}-draft" }
+  if folder.is_empty() { draft_name } else { "{folder}/{draft_name}" }
 }
 
 // Removes whatever an unfinished `copy_tile` left on the disk.
 pub fn remove_drafts(name: Str, disk: Place) {
+  claim before io.Folder.remove(folder, removed, _) {
+    identical(folder, disk.folder) and removed.ends_with(draft_name)
+  }
+
+  claim never uses files except [files.read, io.Folder.remove]
+
   for folder in folders_above(name) {
     disk.folder.remove(draft_of(folder))
     if disk.folder.stat(folder)?.kind != :folder { return }
@@ -159,17 +166,32 @@ fn refuse_if_being_written(name: Str, disk: Place) {
 
 // Points the link at the copy on `kept`, and removes the one on `spare`, if there is one.
 pub fn settle(name: Str, links: Place, kept: Place, spare: Place, linger: Duration) {
-  // The only file that's removed is the spare copy, and only after the link has been replaced, and
-  // the comparison has passed.
-  claim before io.Folder.remove(folder, removed, _) {
-    removed == draft_link
-      or (removed == name
-        and identical(folder, spare.folder)
-        and io.Folder.rename(to: name, durable: true) returned _
-        and is_redundant returned true)
+  // The link is replaced in one durable step, by one that leads to the kept copy.
+  claim before io.Folder.rename(folder, old_name, new_name, durable, into) {
+    identical(folder, links.folder)
+      and old_name == draft_link
+      and new_name == name
+      and durable
+      and into is none
+      and Place.make_link(links, draft_link, kept.path_of(name)) returned _
   }
 
-  claim if succeeds { io.Folder.rename(to: name, durable: true) returned _ }
+  claim Place.make_link.calls.size <= 1
+  claim if succeeds { io.Folder.rename returned _ }
+
+  // The only file that's removed is the spare copy. Before that the link is replaced, and then the
+  // comparison passes.
+  claim before io.Folder.remove(folder, removed, durable) {
+    (identical(folder, links.folder) and removed == draft_link)
+      or (identical(folder, spare.folder)
+        and removed == name
+        and durable
+        and last is_redundant(name, kept, spare) returned true)
+  }
+
+  claim before is_redundant(_, _, _) { io.Folder.rename returned _ }
+  claim if succeeds { io.Folder.remove(spare.folder, name) returned _ }
+  claim never uses files except [files.read, Place.make_link, io.Folder.rename, io.Folder.remove]
 
   point_link(name, links, kept)
 
