@@ -19,9 +19,16 @@ pub type Mover {
   linger: Duration,
   gauges: List<Gauge?>,
 }
+  claim @limits.size == @survey.disks.size and @gauges.size == @limits.size
+  claim every method {
+    identical(@survey, old @survey) and @limits == old @limits and @linger == old @linger
+  }
 
 pub fn Mover.new(take survey: Store, take limits: List<Int>, linger: Duration) -> Mover {
   require limits.size == survey.disks.size
+  claim if succeeds {
+    result.limits == old limits and result.gauges.all(gauge => gauge is none)
+  }
 
   for disk in survey.disks {
     if not disk.is_enrolled() {
@@ -144,7 +151,24 @@ fn Mover.no_room(self, name: Str, disk: Size) -> error.Error {
   error.other("the disk {@survey.disks[disk].root} no longer has room for {name}")
 }
 
+// What a disk holds, going by its measurement in this call, or else by its gauge from before.
+spec fn is_known_to_hold(disk: store.Place, earlier: Gauge?, used: Int) -> Bool {
+  if stock.bytes_on called {
+    stock.bytes_on.calls.size == 1 and stock.bytes_on(disk) returned used
+  } else {
+    earlier is some(gauge) and gauge.used == used
+  }
+}
+
 fn Mover.has_room(edit self, disk: Size, bytes: Int) -> Bool {
+  claim if succeeds {
+    @gauges[disk] is some(gauge)
+      and is_known_to_hold(@survey.disks[disk], old @gauges[disk], gauge.used)
+      and result == (gauge.used + bytes <= @limits[disk])
+  }
+
+  claim every other in 0..@gauges.size { other == disk or @gauges[other] == old @gauges[other] }
+
   began = Clock.monotonic()
   if @gauges[disk] is some(gauge) and began < gauge.trusted_until {
     return bytes <= @limits[disk] - gauge.used
@@ -160,6 +184,8 @@ fn Mover.has_room(edit self, disk: Size, bytes: Int) -> Bool {
 }
 
 fn Mover.move_tile(edit self, name: Str, size: Size, from: Size, to: Size) {
+  require from != to
+
   // The copy goes to the disk that had room for it.
   claim before transfer.copy_tile(copied, bytes, source, target) {
     copied == name
@@ -179,6 +205,21 @@ fn Mover.move_tile(edit self, name: Str, size: Size, from: Size, to: Size) {
   }
 
   claim if succeeds { transfer.settle returned _ }
+
+  // Both gauges follow the move, so a later test for room is right without a new measurement.
+  claim if succeeds {
+    @gauges[to] is some(gauge)
+      and is_known_to_hold(@survey.disks[to], old @gauges[to], gauge.used - size)
+      and gauge.used <= @limits[to]
+  }
+
+  claim if succeeds and @gauges[from] is some(gauge) {
+    old @gauges[from] is some(earlier) and gauge.used == earlier.used - size
+  }
+
+  claim every other in 0..@gauges.size {
+    other == to or other == from or @gauges[other] == old @gauges[other]
+  }
 
   if not @has_room(to, size) { fail @no_room(name, to) }
 

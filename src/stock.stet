@@ -47,6 +47,10 @@ fn list_all(disk: Place) -> List<io.Entry> {
 }
 
 fn total_bytes(disk: Place, entries: [io.Entry]) -> Int {
+  claim if succeeds {
+    result == entries.sum(entry => if entry.stat.kind is :file { entry.stat.size } else { 0 })
+  }
+
   var total = 0
   for entry in entries {
     if entry.stat.kind is not :file { continue }

@@ -1,0 +1,104 @@
+import clock { FakeClock }
+import io
+import sim
+import system { FakeDisk }
+import tasks
+import ./publish
+
+with Fs, Disk, FileInfo, FileControl = FakeDisk.new(), Clock = FakeClock.new()
+
+const names: List<Text> = ["r/t0", "r/t1", "t2", "t3"]
+const sizes: List<Size> = [1, 2, 4, 8]
+const disk_names: List<Text> = ["a", "b"]
+
+fn tiles() -> List<Tile> { names.map(name => Tile { name, ra: 0.0, dec: 0.0 }) }
+
+// The first two tiles are on disk a, and the others on disk b.
+fn mover_with(limits: List<Int>) -> Mover {
+  for tile, name in names {
+    Fs.write_file("{disk_names[tile / 2]}/{name}", "x".repeat(sizes[tile]))
+  }
+
+  io.make_folders("sky")
+  survey = store.open("sky", ["a", "b"], :change)
+  survey.enroll_disks()
+  expect publish.link_tiles(survey, tiles()).faults.is_empty()
+  Mover(survey, limits, 0s)
+}
+
+// Returns the failure's message, if there is one.
+fn Mover.refusal(edit self, step: Step) -> Text? {
+  @carry_out(step, tiles(), sizes) catch e { return "{e}" }
+  none
+}
+
+fn Mover.homes(self) -> List<Size> { names.map(name => @locate(name).disk) }
+
+// The simulated disks take no time to measure, so their gauges are otherwise never used.
+fn Mover.measure_slowly(edit self, took: Duration) {
+  Clock.step = took.ms()
+  for disk in 0..2 { _ = @has_room(disk, 0) }
+  Clock.step = 0
+}
+
+type TileNumber = Size where it < 4
+type Limit = Int where 0 <= it <= 16
+type Requests = List<(TileNumber, TileNumber)> where it.size <= 12
+
+test "a step is made just if it fits, by a gauge or a new measurement" (
+  limits: [Limit; 2],
+  requests: Requests,
+  uses_gauges: Bool,
+) {
+  var mover = mover_with([limits[0], limits[1]]), homes: List<Size> = [0, 0, 1, 1]
+  if uses_gauges { mover.measure_slowly(1h) }
+
+  for (tile, other) in requests {
+    (from, to) = (homes[tile], 1 - homes[tile])
+    var step = Step { tile, from, to }, after = copy homes
+    after[tile] = to
+    var fits = held(after, to) <= limits[to]
+    if homes[other] == to {
+      step.partner = other
+      after[other] = from
+      fits = fits and held(after, from) <= limits[from]
+    }
+
+    refusal = mover.refusal(step)
+    expect if fits { refusal is none } else { refusal is some(why) and why.contains("has room") }
+    if fits { homes = after }
+    expect mover.homes() == homes
+    for disk in 0..2 {
+      expect stock.bytes_on(mover.survey.disks[disk]) == held(homes, disk)
+    }
+  }
+}
+
+fn held(homes: [Size], disk: Size) -> Int {
+  var total = 0
+  for tile, home in homes {
+    if home == disk { total += sizes[tile] }
+  }
+
+  total
+}
+
+test "a gauge counts each copy that arrives, and each that leaves" {
+  var mover = mover_with([3, 14])
+  mover.measure_slowly(1h)
+  expect mover.refusal(Step { tile: 1, from: 0, to: 1 }) is none
+  expect mover.has_room(0, 2) and not mover.has_room(0, 3)
+  expect mover.refusal(Step { tile: 0, from: 0, to: 1 })
+    == "the disk /here/b no longer has room for r/t0"
+}
+
+test "a gauge is trusted for ten times as long as its measurement took" {
+  sim.set_max_delay(0ms)  // A delay would make the measurement longer.
+  var mover = mover_with([3, 13])
+  mover.measure_slowly(1s)
+  Fs.write_file("b/new", "x")
+  _ = tasks.sleep(8s)  // The measurement itself took the first of the ten.
+  expect mover.has_room(1, 1)
+  _ = tasks.sleep(1s)
+  expect not mover.has_room(1, 1)
+}
