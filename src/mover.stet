@@ -1,5 +1,6 @@
 // Carries out a plan's steps on the real disks.
 import error
+import io
 import ./catalog { Tile, work_folder }
 import ./journal { Intent }
 import ./plan { Step }
@@ -43,6 +44,49 @@ pub fn Mover.new(take survey: Store, take limits: List<Int>, linger: Duration) -
 
 // `sizes` are those that the plan was made for.
 pub fn Mover.carry_out(edit self, step: Step, tiles: [Tile], sizes: [Size]) {
+  // Nothing moves until both tiles are confirmed, and the step is on record.
+  claim before journal.begin(_, intent) {
+    intent.tile == tiles[step.tile].name
+      and intent.from == (old @survey).disks[step.from].root
+      and intent.to == (old @survey).disks[step.to].root
+      and Mover.confirm(_, intent.tile, sizes[step.tile], step.from, step.to, 0) returned _
+      and if step.partner is some(partner) {
+        intent.partner == tiles[partner].name
+          and Mover.confirm(
+            _,
+            tiles[partner].name,
+            sizes[partner],
+            step.to,
+            step.from,
+            sizes[step.tile],
+          ) returned _
+      } else {
+        intent.partner is none
+      }
+  }
+
+  // The moves are the step's, in its order, and the record stays until they've all been made.
+  claim before Mover.move_tile(_, name, size, from, to) {
+    journal.begin returned _ and Mover.move_tile never failed and match Mover.move_tile.calls.size {
+      0 => name == tiles[step.tile].name
+        and size == sizes[step.tile]
+        and from == step.from
+        and to == step.to
+      1 => step.partner is some(partner)
+        and name == tiles[partner].name
+        and size == sizes[partner]
+        and from == step.to
+        and to == step.from
+      else => false
+    }
+  }
+
+  claim before journal.end(_) {
+    Mover.move_tile never failed and Mover.move_tile.calls.size == 1 + Int(step.partner is not none)
+  }
+
+  claim if succeeds { journal.end returned _ }
+
   name = tiles[step.tile].name
 
   // Try to refuse a swap before its first half, rather than between the two.
@@ -130,6 +174,14 @@ fn Mover.keep_linked_copy(self, name: Str, a: Size, b: Size) -> Location {
 
 // Fails if something has changed, so that this move is no longer the one that was planned.
 fn Mover.confirm(edit self, name: Str, size: Size, from: Size, to: Size, freed: Size) {
+  claim if succeeds {
+    any Store.locate(_, located) returned location {
+      located == name and location == Location { disk: from, size }
+    }
+      and io.Folder.exists(@survey.disks[to].folder, name) returned false
+      and Mover.has_room(_, to, size - freed) returned true
+  }
+
   if @locate(name) != Location { disk: from, size } or @survey.disks[to].folder.exists(name) {
     fail has_changed(name)
   }

@@ -102,3 +102,32 @@ test "a gauge is trusted for ten times as long as its measurement took" {
   _ = tasks.sleep(1s)
   expect not mover.has_room(1, 1)
 }
+
+const swap = Step { tile: 0, from: 0, to: 1, partner: 2 }
+
+type Change = grown | removed | name_taken | relinked
+
+test "a swap isn't begun if either tile has changed since it was planned" {
+  var mover = mover_with([99, 99])
+  (name, home, other) = each(("r/t0", 0, 1), ("t2", 1, 0))
+  match each(Change.all) {
+    :grown => Fs.write_file("{disk_names[home]}/{name}", "a longer tile")
+    :removed => mover.survey.disks[home].folder.remove(name)
+    :name_taken => Fs.write_file("{disk_names[other]}/{name}", "mine")
+    :relinked => {
+      mover.survey.links.folder.remove(name)
+      mover.survey.links.make_link(name, "/elsewhere")
+    }
+  }
+
+  changes = Fs.changes_tried
+  expect mover.refusal(swap) is some(why) and why.starts_with("the tile {name} has ")
+  expect Fs.changes_tried == changes
+}
+
+test "a swap isn't begun if its second half wouldn't fit" {
+  var mover = mover_with([5, 99])
+  changes = Fs.changes_tried
+  expect mover.refusal(swap) == "the disk /here/a no longer has room for t2"
+  expect Fs.changes_tried == changes
+}
