@@ -186,6 +186,7 @@ fn Mover.confirm(edit self, name: Str, size: Size, from: Size, to: Size, freed: 
     fail has_changed(name)
   }
 
+  transfer.refuse_if_being_written(name, @survey.disks[from])
   if not @has_room(to, size - freed) { fail @no_room(name, to) }
 }
 

@@ -131,3 +131,23 @@ test "a swap isn't begun if its second half wouldn't fit" {
   expect mover.refusal(swap) == "the disk /here/a no longer has room for t2"
   expect Fs.changes_tried == changes
 }
+
+test "a swap isn't begun while either tile is open for writing" {
+  var mover = mover_with([99, 99])
+  path = each("a/r/t0", "b/t2")
+  writer = io.open_to_write(system.any_path(path))
+  expect mover.refusal(swap) == "another program is writing to /here/{path}"
+  expect mover.homes() == [0, 0, 1, 1]
+  writer.close()
+  expect mover.refusal(swap) is none
+}
+
+test "a tile that's open for writing gets no link" {
+  mover = mover_with([99, 99])
+  writer = io.open_to_write("a/late")
+  late = [Tile { name: "late", ra: 0.0, dec: 0.0 }]
+  expect publish.link_tiles(mover.survey, late).faults == [("late", :being_written)]
+  expect not io.exists("sky/late")
+  writer.close()
+  expect publish.link_tiles(mover.survey, late).new_links == 1
+}

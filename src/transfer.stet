@@ -158,7 +158,7 @@ fn cannot_keep_group(name: Str, disk: Place) -> error.Error {
   error.other("a copy of {disk.path_of(name)} can't have its group, so readers could be shut out")
 }
 
-fn refuse_if_being_written(name: Str, disk: Place) {
+pub fn refuse_if_being_written(name: Str, disk: Place) {
   if disk.folder.is_open_for_writing(name) == true {
     fail error.other("another program is writing to {disk.path_of(name)}")
   }

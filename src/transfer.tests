@@ -68,3 +68,28 @@ test "a copy outlasts a power cut, even in folders that nobody had synced" {
   Disk.restart(each(0..8))
   expect io.read_text("b/r/deep/t") == "12345" and io.real_path("sky/r/deep/t") == "/here/b/{tile}"
 }
+
+const being_written = "another program is writing to /here/a/r/deep/t"
+
+fn refusal<E: Shown>(work: fn() fails E) -> Text? {
+  work() catch e { return "{e}" }
+  none
+}
+
+test "a tile that's open for writing isn't copied" {
+  survey = survey_with("12345")
+  writer = io.open_to_write("a/r/deep/t")
+  expect refusal(() => survey.copy_to_b(5)) == being_written
+  expect io.list_names("b/r/deep").is_empty()
+  writer.close()
+  expect survey.copy_to_b(5) succeeds
+}
+
+test "an old copy that's open for writing isn't removed, since its next write would be lost" {
+  survey = survey_with("12345")
+  survey.copy_to_b(5)
+  writer = io.open_to_write("a/r/deep/t")
+  expect refusal(() => survey.settle_on_b()) == being_written
+  writer.add("6")
+  expect io.read_text("a/r/deep/t") == "123456"
+}
