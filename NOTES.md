@@ -31,6 +31,9 @@ SPEC.md is a short brief, so these were decided here. The owner may want them ot
 - A patch of over 512 tiles counts in the score, but its tiles aren't tried as swaps with each other.
 - A swap that was interrupted halfway is finished by the next `apply`, outside that run's budget. If
   the second tile no longer fits, the swap is left half made, and the run says so.
+- If something else has replaced a tile's link by the end of its copy, the run stops, and keeps that
+  and both copies. A link that was only removed is made again.
+- A tile that's open for writing isn't linked or moved, and nor is its partner in a swap.
 - A tile isn't sent to a disk where something else has its name.
 - A moved tile keeps its mode, group, attributes and modification time, and its owner if root moves
   it. A new folder gets the permissions of its twin on the old disk. Emptied folders stay.

@@ -468,3 +468,25 @@ test "a tile that's edited during its move keeps the edit" with scenarios {
     expect through_link("r/w1") is some(text) and text.starts_with(contents_of("r/w1"))
   })
 }
+
+// Saves a file as an editor or rsync does, by renaming a new one over the name.
+fn replace_file(path: Str, text: Str) {
+  on_machine(() => {
+    io.save_new(system.any_path("{path}.new"), text)
+    io.rename(system.any_path("{path}.new"), system.any_path(path))
+  })
+}
+
+test "a file that's saved in place of the link during a copy is kept" with scenarios {
+  with_links(() => {
+    was_saved = disturb_a_move(() => {
+      // Once the new link has been drafted, only the last look and the rename are left.
+      if on_machine(() => io.stat_no_follow("sky/.skyspread/link")) is not none { return false }
+      replace_file("sky/r/w1", "mine")
+      true
+    })
+
+    _ = skyspread(apply_all)
+    if was_saved { expect read_file("sky/r/w1") == "mine" }
+  })
+}

@@ -61,7 +61,7 @@ fn open_place(path: Path, access: Access) -> Place {
 pub fn Place.path_of(self, name: Str) -> Text { "{@root}/{name}" }
 
 // Returns none unless there's a link with that name.
-fn Place.target_of(self, name: Str) -> Text? {
+pub fn Place.target_of(self, name: Str) -> Text? {
   if @folder.stat(name)?.kind != :link { return none }
   system.decode_file_name(file_details.link_target_in(@folder, name))
 }

@@ -174,6 +174,9 @@ pub fn settle(name: Str, links: Place, kept: Place, spare: Place, linger: Durati
       and durable
       and into is none
       and Place.make_link(links, draft_link, kept.path_of(name)) returned _
+      and after Place.make_link(_, _, _) returned _ {
+        may_replace_link(name, links, kept, spare) returned true
+      }
   }
 
   claim Place.make_link.calls.size <= 1
@@ -193,7 +196,7 @@ pub fn settle(name: Str, links: Place, kept: Place, spare: Place, linger: Durati
   claim if succeeds { io.Folder.remove(spare.folder, name) returned _ }
   claim never uses files except [files.read, Place.make_link, io.Folder.rename, io.Folder.remove]
 
-  point_link(name, links, kept)
+  point_link(name, links, kept, spare)
 
   // A reader may have read the old link, and not yet opened the file that it led to.
   if tasks.sleep(linger) is not :woke { fail links.folder.error(name, :canceled) }
@@ -205,10 +208,23 @@ pub fn settle(name: Str, links: Place, kept: Place, spare: Place, linger: Durati
   spare.folder.remove(name)
 }
 
-fn point_link(name: Str, links: Place, disk: Place) {
+fn point_link(name: Str, links: Place, kept: Place, spare: Place) {
   links.folder.remove(draft_link, durable: false)
-  links.make_link(draft_link, disk.path_of(name))
+  links.make_link(draft_link, kept.path_of(name))
+
+  // A copy can take minutes, and an editor saves a file by renaming it over the link.
+  if not may_replace_link(name, links, kept, spare) {
+    fail error.other(
+      "the link {links.path_of(name)} was replaced during its move, so both copies were kept"
+    )
+  }
+
   links.folder.rename(draft_link, name)
+}
+
+fn may_replace_link(name: Str, links: Place, kept: Place, spare: Place) -> Bool {
+  target = links.target_of(name) else return not links.folder.exists(name)
+  target == kept.path_of(name) or target == spare.path_of(name)
 }
 
 // Whether nothing would be lost if the name were removed from `spare`.

@@ -93,3 +93,22 @@ test "an old copy that's open for writing isn't removed, since its next write wo
   writer.add("6")
   expect io.read_text("a/r/deep/t") == "123456"
 }
+
+test "a link that has been pointed elsewhere is left alone, and so are both copies" {
+  survey = survey_with("12345")
+  survey.copy_to_b(5)
+  survey.links.folder.remove(tile)
+  survey.links.make_link(tile, "/here/newer")
+  expect refusal(() => survey.settle_on_b())
+    == "the link /here/sky/r/deep/t was replaced during its move, so both copies were kept"
+  expect survey.links.target_of(tile) == "/here/newer"
+  expect io.exists("a/r/deep/t") and io.exists("b/r/deep/t")
+}
+
+test "a link that was removed during the copy is made again" {
+  survey = survey_with("12345")
+  survey.copy_to_b(5)
+  survey.links.folder.remove(tile)
+  survey.settle_on_b()
+  expect survey.locate(tile).disk == 1
+}
