@@ -490,3 +490,40 @@ test "a file that's saved in place of the link during a copy is kept" with scena
     if was_saved { expect read_file("sky/r/w1") == "mine" }
   })
 }
+
+// Counts the file operations of a move before which `meddle` goes unnoticed, so that the old copy
+// is still removed. Those between the program's last look and the removal always are.
+fn count_losses(meddle: concurrent fn()) -> Int {
+  var losses = 0, operation = 1, has_ended = false
+  while not has_ended {
+    with_links(() => {
+      (_, paused) = sim.pause_at_file_operation(
+        operation,
+        1m,
+        () => skyspread("apply --patches log.csv --budget 10"),
+        _ => {
+          had_both = read_file("a/r/w1") is not none and read_file("b/r/w1") is not none
+          if had_both { meddle() }
+          had_both
+        },
+      )
+
+      if paused == true and read_file("a/r/w1") is none { losses += 1 }
+      has_ended = paused is none
+    })
+
+    operation += 1
+  }
+
+  losses
+}
+
+test "an old copy that's replaced during the comparison is kept" with scenarios {
+  // The removal takes two operations: it opens the folder, and unlinks the name.
+  expect count_losses(() => replace_file("a/r/w1", "new text!!")) == 2
+}
+
+test "an old copy is kept if the new one is removed during the comparison" with scenarios {
+  // The last look at the old copy comes after the one at the new copy.
+  expect count_losses(() => remove_file("b/r/w1")) == 3
+}

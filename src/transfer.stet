@@ -240,10 +240,30 @@ fn is_redundant(name: Str, kept: Place, spare: Place) -> Bool {
     }
   }
 
+  // Both names are looked at again once the comparison is over.
+  claim if succeeds and result {
+    after have_same_bytes(_, _) returned _ {
+      refuse_if_being_written(name, spare) returned _
+        and refuse_if_changed(name, kept, _) returned _
+        and refuse_if_changed(name, spare, _) returned _
+    }
+  }
+
   if not spare.folder.exists(name) { return true }
   refuse_if_being_written(name, spare)
   (wanted, extra) = (kept.folder.open(name), spare.folder.open(name))
-  extra.fail_if_changed(() => have_same_bytes(wanted, extra))
+  (wanted_before, extra_before) = (wanted.stat(), extra.stat())
+  if not have_same_bytes(wanted, extra) { return false }
+
+  // That can take minutes, and an open file doesn't show that its name has gone to another.
+  refuse_if_being_written(name, spare)
+  refuse_if_changed(name, kept, wanted_before)
+  refuse_if_changed(name, spare, extra_before)
+  true
+}
+
+fn refuse_if_changed(name: Str, disk: Place, earlier: io.Stat) {
+  if disk.folder.stat(name) != earlier { fail disk.folder.error(name, :changed) }
 }
 
 fn have_same_bytes(a: io.File, b: io.File) -> Bool {
