@@ -1,3 +1,5 @@
+import ./samples { Degrees, model_patch }
+
 const three_tiles = "name,ra,dec\nwest,359.5,0\nr/east.fits,0.5,0\nfar,180,0\n"
 
 fn tile_problem(text: Str) -> Text {
@@ -50,4 +52,29 @@ test "a count that's too small or too large is refused" {
   expect patches_for(
     "ra,dec,radius,count\n0,0,1,9223372036854775807\n"
   ) fails Problem.too_many_requests(line: 2)
+}
+
+test "a patch has a tile that only reaches into it" {
+  tiles = read_tiles("name,ra,dec,radius\nwide,357,0,2.5\nnarrow,357,0,1.5\npolar,180,88,3\n")
+  expect read_patches("ra,dec,radius\n0,0,1\n0,89.5,0\n", tiles)
+    == [Patch { tiles: [0], requests: 1 }, Patch { tiles: [2], requests: 1 }]
+}
+
+test "the patches of any two tables are what trying every tile would give" (
+  tiles: List<Degrees>,
+  log: List<(Degrees, u8)>,
+) {
+  var tiles_csv = "name,ra,dec,radius\n", log_csv = "ra,dec,radius,count\n"
+  for number, tile in tiles { tiles_csv.add("t{number},{tile.cells()}\n") }
+
+  var expected = Map<List<Size>, Int>()
+  for (patch, repeats) in log {
+    log_csv.add("{patch.cells()},{Int(repeats) + 1}\n")
+    inside = model_patch(tiles, patch)
+    if inside.size > 0 { expected.get_or_insert(inside, 0) += Int(repeats) + 1 }
+  }
+
+  patches = read_patches(log_csv, read_tiles(tiles_csv))
+  expect patches.size == expected.size
+  expect Map.of(patches, patch => (patch.tiles, patch.requests)) == expected
 }

@@ -1,3 +1,5 @@
+import ./samples { Degrees, model_patch }
+
 fn point(ra: F64, dec: F64) -> Circle { Circle(ra, dec, 0.0) }
 
 test "a patch reaches across right ascension 0" {
@@ -23,26 +25,26 @@ test "the widest patch is the whole sky" {
   expect Index([]).overlapping(Circle(0.0, 0.0, 180.0)).is_empty()
 }
 
-data Degrees { ra: u16, dec: u8, radius: u8 }
-
-fn Degrees.longitude(self) -> F64 { F64(@ra % 360) }
-fn Degrees.latitude(self) -> F64 { F64(Int(@dec) % 181 - 90) }
-fn Degrees.reach(self) -> F64 { F64(@radius % 80) + 0.123 }
-fn Degrees.circle(self) -> Circle { Circle(@longitude(), @latitude(), @reach()) }
-
-// The spherical law of cosines, which shares nothing with the vectors and chords above.
-fn model_overlaps(a: Degrees, b: Degrees) -> Bool {
-  (first, second) = (a.latitude().to_radians(), b.latitude().to_radians())
-  across = (a.longitude() - b.longitude()).to_radians()
-  cosine = first.sin() * second.sin() + first.cos() * second.cos() * across.cos()
-  cosine >= (a.reach() + b.reach()).to_radians().cos()
-}
+fn circle(at: Degrees) -> Circle { Circle(at.longitude(), at.latitude(), at.reach()) }
 
 test "the index finds what trying every tile would" (tiles: List<Degrees>, patch: Degrees) {
-  var expected = List<Size>()
-  for number, tile in tiles {
-    if model_overlaps(tile, patch) { expected.push(number) }
+  expect Index(tiles.map(tile => circle(tile))).overlapping(circle(patch))
+    == model_patch(tiles, patch)
+}
+
+test "the index finds a patch's small tiles among thousands, wherever it lies" {
+  var tiles = List<Degrees>()
+  for ra in 0..360 by 5 {
+    for dec in 0..=180 by 5 {
+      tiles.push(Degrees { ra: u16(ra), dec: u8(dec), radius: u8((ra + dec) % 4) })
+    }
   }
 
-  expect Index(tiles.map(tile => tile.circle())).overlapping(patch.circle()) == expected
+  index = Index(tiles.map(tile => circle(tile)))
+  for ra in [0, 1, 89, 180, 271, 359] {
+    for dec in [0, 2, 47, 90, 133, 178, 180] {
+      patch = Degrees { ra: u16(ra), dec: u8(dec), radius: 6 }
+      expect index.overlapping(circle(patch)) == model_patch(tiles, patch)
+    }
+  }
 }
