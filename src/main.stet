@@ -133,6 +133,20 @@ fn starting_point(
   take patches: List<Patch>,
   budget: Int,
 ) -> Plan {
+  claim if succeeds {
+    result.budget == budget
+      and result.outset.patches == old patches
+      and any stock.take_stock(_, _) returned stocked {
+        stocked.faults.is_empty()
+          and result.outset.sizes == stocked.locations.map(location => location.size)
+          and result.outset.homes == stocked.locations.map(location => location.disk)
+          and result.outset.room.size == stocked.used.size
+          and every disk, used in stocked.used {
+            result.outset.room[disk] == options.limits[disk].bytes - used
+          }
+      }
+  }
+
   found = stock.take_stock(survey, tiles)
   fail_for_faults(found.faults)
 
@@ -164,6 +178,28 @@ fn preview(options: Options, goal: Goal, tiles: [Tile]) {
 }
 
 fn apply(options: Options, goal: Goal, tiles: [Tile]) {
+  // The steps that are made are one plan's, in its order. That plan is for the user's budget, and
+  // for the survey as the recovery left it.
+  claim before Mover.carry_out(_, step, named, sizes) {
+    Mover.carry_out never failed
+      and identical(named, tiles)
+      and any search.best_plan(_) returned planned {
+        planned.budget == goal.budget.bytes
+          and planned.entries.get(Mover.carry_out.calls.size)?.step == step
+          and planned.outset.sizes == sizes
+          and any starting_point(_, _, _, _, _) returned measured {
+            planned.outset == measured.outset
+          }
+      }
+  }
+
+  claim search.best_plan.calls.size <= 1
+  claim before starting_point(_, _, _, _, _) { Mover.recover returned _ }
+  claim before Mover.new(_, given, _) { given == options.limits.map(limit => limit.bytes) }
+  claim if succeeds {
+    any search.best_plan(_) returned planned { Mover.carry_out.calls.size == planned.entries.size }
+  }
+
   patches = read_patches(goal, tiles)
   limits = options.limits.map(limit => limit.bytes)
   var worker = Mover(open_store(options, :change), limits, goal.linger)

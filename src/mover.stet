@@ -119,6 +119,17 @@ pub table Recovery | message: Str {
 // Deals with the step that an earlier run didn't finish, if there is one. A move stands if its link
 // has changed, and is otherwise undone. Half a swap may have raised the score, so that's finished.
 pub fn Mover.recover(edit self) -> Recovery? {
+  // Only the recorded step's tiles are touched, and only a swap's second tile is copied.
+  claim before Mover.keep_linked_copy(_, name, _, _) {
+    any journal.pending(_) returned some(step) { name == step.tile or step.partner == name }
+  }
+
+  claim before Mover.move_tile(_, name, _, _, _) {
+    any journal.pending(_) returned some(step) { step.partner == name }
+  }
+
+  claim Mover.move_tile.calls.size <= 1
+
   intent = journal.pending(@survey.links) else {
     // The last run may have removed its record without making that durable.
     journal.end(@survey.links)
