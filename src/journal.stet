@@ -13,9 +13,19 @@ pub data Intent { tile: TileName, from: Text, to: Text, partner: TileName? } whe
 
 pub Intent is Json { is_saved = true }
 
-pub fn begin(links: Place, intent: Intent) { links.folder.save(file, json.encode(intent)) }
+pub fn begin(links: Place, intent: Intent) {
+  claim before io.Folder.save(_, name, _, _, durable) { name == file and durable }
+  claim never uses files except [io.Folder.save]
 
-pub fn end(links: Place) { links.folder.remove(file) }
+  links.folder.save(file, json.encode(intent))
+}
+
+pub fn end(links: Place) {
+  claim before io.Folder.remove(_, name, durable) { name == file and durable }
+  claim never uses files except [io.Folder.remove]
+
+  links.folder.remove(file)
+}
 
 pub fn pending(links: Place) -> Intent? {
   saved = links.folder.read_text(file) catch io.Error { reason: :missing, .. } { return none }

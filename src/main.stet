@@ -13,6 +13,28 @@ import ./report { DiskRow }
 import ./search
 import ./stock
 import ./store { Fault, Store }
+import ./transfer
+
+// These are the only ways in which a file is changed. Those that are ours have claims of their own.
+claim never uses files except [
+  files.read,
+  io.make_folders,
+  io.Folder.make_folders,
+  store.open,
+  Store.enroll_disks,
+  publish.link_tiles,
+  journal.begin,
+  journal.end,
+  transfer.copy_tile,
+  transfer.settle,
+  transfer.remove_drafts,
+]
+
+claim never uses transfer.copy_tile except [Mover.move_tile]
+claim never uses transfer.settle except [Mover.move_tile, Mover.keep_linked_copy]
+claim never uses Mover.move_tile except [Mover.carry_out, Mover.recover]
+claim never uses Mover.keep_linked_copy except [Mover.recover]
+claim never uses Mover.carry_out except [apply]
 
 // Spreads a survey's sky tiles over disks, behind a stable tree of links.
 data Options {
@@ -113,6 +135,8 @@ fn disk_rows(options: Options, homes: [Size], used: [Int]) -> List<DiskRow> {
 }
 
 fn check(options: Options, tiles: [Tile]) {
+  claim never uses files except [files.read, store.open]
+
   found = stock.take_stock(open_to_look(options), tiles)
   rows = disk_rows(options, found.locations.map(location => location.disk), found.used)
   io.write_stdout(report.disk_table(rows))
@@ -169,6 +193,8 @@ fn print_outcome(options: Options, start: Plan, chosen: Plan) {
 }
 
 fn preview(options: Options, goal: Goal, tiles: [Tile]) {
+  claim never uses files except [files.read, store.open]
+
   patches = read_patches(goal, tiles)
   start = starting_point(options, open_to_look(options), tiles, patches, goal.budget.bytes)
   chosen = search.best_plan(start)

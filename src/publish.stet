@@ -1,4 +1,5 @@
 // Gives tiles their first links.
+import io
 import ./catalog { Tile }
 import ./store { Fault, Store }
 
@@ -6,6 +7,14 @@ pub data Outcome { new_links: Int, faults: List<(Text, Fault)> }
 
 // Links every tile that has no link and exactly one copy. It never changes a link that's there.
 pub fn link_tiles(survey: Store, tiles: [Tile]) -> Outcome {
+  claim never uses files except [
+    files.read,
+    io.Folder.make_folders,
+    store.Place.make_link,
+    io.Folder.sync_all,
+    io.Folder.sync_tree,
+  ]
+
   var faults = List<(Text, Fault)>(), new_on = List.filled(survey.disks.size, List<Text>())
   for tile in tiles {
     disk = disk_to_link(survey, tile.name) catch Fault(fault) {

@@ -22,6 +22,8 @@ pub type Store { pub readonly links: Place, pub readonly disks: List<Place>, loc
 
 // Keeps out any run that could disturb this one, until the result is dropped.
 pub fn open(links_path: Path, disk_paths: [Path], access: Access) -> Store {
+  claim never uses files except [files.read, io.Folder.open_to_edit, io.Folder.lock]
+
   for number, path in disk_paths {
     refuse_overlap(path, links_path)
     for earlier in disk_paths[..number] { refuse_overlap(path, earlier) }
@@ -68,6 +70,8 @@ pub fn Place.target_of(self, name: Str) -> Text? {
 
 // Fails if the name is taken. The link isn't durable until its folder is synced.
 pub fn Place.make_link(self, name: Str, target: Str) {
+  claim never uses files except [files.read, FileControl.symlink_in]
+
   @folder.with_parent(name, (parent, last) => {
     made =
       FileControl.symlink_in(system.any_path(target), parent.handle, system.raw_name_bytes(last))
@@ -78,6 +82,13 @@ pub fn Place.make_link(self, name: Str, target: Str) {
 pub fn Place.is_enrolled(self) -> Bool { @target_of(owner_link) is not none }
 
 pub fn Store.enroll_disks(self) {
+  claim never uses files except [
+    files.read,
+    io.Folder.make_folders,
+    Place.make_link,
+    io.Folder.sync,
+  ]
+
   for disk in @disks {
     disk.folder.make_folders(work_folder)
     if not disk.is_enrolled() { disk.make_link(owner_link, @links.root) }
