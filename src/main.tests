@@ -89,10 +89,26 @@ test "link doesn't guess, and never replaces what's in the tree" with scenarios 
   })
 }
 
+test "a link doesn't outlast a tile that had only just arrived" with scenarios {
+  with_links(() => {
+    write_file("tiles.csv", "{tiles_csv}g/new/t,90,0\n")
+    on_machine(() => {
+      io.make_folders("b/g/new", durable: false)
+      io.create_new("b/g/new/t", replacing: none).add("not yet synced")
+    })
+
+    expect skyspread("link").stdout == "linked 1 new tile\n"
+    main_host().edit_disk((edit disk) => disk.restart(0))  // All that wasn't synced is lost.
+    expect through_link("g/new/t") == "not yet synced"
+  })
+}
+
 test "a disk belongs to one tree of links" with scenarios {
   with_disks(() => {
     expect skyspread("link").exit_code == 0
-    expect run_command("link --tiles tiles.csv --links other --disk a --limit 1").stderr
+    on_machine(() => io.make_folders("other"))
+    command = each("link", "check", plan_all, apply_all)
+    expect run_command("{command} --tiles tiles.csv --links other --disk a --limit 1").stderr
       == "skyspread: the disk /here/a belongs to another tree of links, /here/sky\n"
   })
 }
@@ -103,6 +119,13 @@ test "folders that overlap are refused" with scenarios {
     result = run_command(
       "link --tiles tiles.csv --links {links} --disk a --limit 1 --disk {disk} --limit 1"
     )
+    expect result.exit_code == 1 and result.stderr.contains("have to be separate folders")
+  })
+}
+
+test "a disk can't be listed twice, with another in between" with scenarios {
+  with_links(() => {
+    result = skyspread("check --disk {each("b/", "b/.skyspread")} --limit 1")
     expect result.exit_code == 1 and result.stderr.contains("have to be separate folders")
   })
 }
