@@ -365,11 +365,12 @@ test "whatever fails in link, the next run finishes" with scenarios {
   })
 }
 
+const swap_record = `{"tile":"far","from":"/here/b","to":"/here/a","partner":"r/w1"}`
+
 // Plays a run that stopped after the first half of a swap: far went from b to a, and r/w1 is next.
 fn with_half_a_swap(scene: fn()) {
   with_links(() => {
-    step = `{"tile":"far","from":"/here/b","to":"/here/a","partner":"r/w1"}`
-    write_file("sky/.skyspread/step.json", step)
+    write_file("sky/.skyspread/step.json", swap_record)
     scene()
   })
 }
@@ -390,6 +391,62 @@ test "half a swap is left if the rest would break a limit" with scenarios {
   with_half_a_swap(() => {
     expect skyspread(only_recover, (50, 9)).stdout.starts_with("left an interrupted swap half made")
     expect_rules_hold((50, 9))
+  })
+}
+
+test "a swap whose first link hadn't changed is undone, and not finished" with scenarios {
+  with_full_disk(() => {
+    write_file("sky/.skyspread/step.json", swap_record)
+    write_file("a/far", contents_of("far"))
+    expect skyspread(only_recover).stdout.starts_with("cleared up after an interrupted step\n")
+    expect names_on("a") == "e2 r/e1 r/w1 r/w2" and names_on("b") == "far"
+    expect_whole_tiles()
+  })
+}
+
+test "a step is recovered on its own disks, in whatever order they're listed" with scenarios {
+  with_half_a_swap(() => {
+    write_file("b/far", contents_of("far"))
+    disks = "--disk b --limit 10 --disk a --limit 50"
+    expect run_command("{only_recover} --tiles tiles.csv --links sky {disks}").exit_code == 0
+    expect names_on("a") == "e2 far r/e1 r/w2" and names_on("b") == "r/w1"
+    expect_whole_tiles()
+  })
+}
+
+test "a step isn't recovered without both of its disks" with scenarios {
+  with_half_a_swap(() => {
+    expect run_command("{only_recover} --tiles tiles.csv --links sky --disk a --limit 99")
+      == CommandResult {
+        exit_code: 1,
+        stderr: "skyspread: an interrupted step needs the disk /here/b, which isn't listed\n",
+      }
+
+    expect read_file("sky/.skyspread/step.json") == swap_record
+  })
+}
+
+test "a damaged record stops the run, and is kept" with scenarios {
+  with_links(() => {
+    record = each(
+      "",
+      `{"tile":"far","from":"/here/a","to":"/here/a"}`,
+      `{"tile":"../far","from":"/here/a","to":"/here/b"}`,
+    )
+    write_file("sky/.skyspread/step.json", record)
+    result = skyspread(apply_all)
+    expect result.exit_code == 1 and result.stderr.contains("step.json can't be read")
+    expect read_file("sky/.skyspread/step.json") == record and names_on("b") == ""
+  })
+}
+
+test "a recovery lingers too, since the link may have only just changed" with scenarios {
+  with_half_a_swap(() => {
+    write_file("b/far", contents_of("far"))
+    run = start_command(arguments("{only_recover} --linger 10s"))
+    wait(9s)
+    expect read_file("b/far") == contents_of("far")
+    expect run.wait_for_exit(1m) == 0 and read_file("b/far") is none
   })
 }
 
@@ -468,9 +525,10 @@ test "a file that arrives during one move counts toward the limit in the next" w
 
 test "the old copy lingers for a reader who has only read the link" with scenarios {
   with_links(() => {
-    run = start_command(arguments("{apply_all} --linger 10s"))
-    wait(5s)
-    expect on_machine(() => io.real_path("sky/r/w1")) == "/here/b/r/w1"
+    (option, nearly_over) = each(("--linger 10s", 9900ms), ("", 90ms))
+    run = start_command(arguments("{apply_all} {option}"))
+    while on_machine(() => io.real_path("sky/r/w1")) != "/here/b/r/w1" { wait(1ms) }
+    wait(nearly_over)
     expect read_file("a/r/w1") == contents_of("r/w1")
     expect run.wait_for_exit(1m) == 0
   })

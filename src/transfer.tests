@@ -112,3 +112,12 @@ test "a link that was removed during the copy is made again" {
   survey.settle_on_b()
   expect survey.locate(tile).disk == 1
 }
+
+test "the drafts of a tile and its folders are removed, and nothing else" {
+  survey = survey_with("12345")
+  draft = each(".skyspread-draft", "r/.skyspread-draft", "r/deep/.skyspread-draft")
+  survey.disks[1].folder.make_folders(draft)
+  Fs.write_file("b/draft", "mine")
+  remove_drafts(tile, survey.disks[1])
+  expect not survey.disks[1].folder.exists(draft) and io.exists("b/draft")
+}
