@@ -273,7 +273,7 @@ test "apply swaps in the order that fits" with scenarios {
   })
 }
 
-test "a moved tile keeps its permissions and its time" with scenarios {
+test "whatever fails, a moved tile keeps its permissions and its time" with scenarios {
   with_links(() => {
     old_time = system.FileTime.of(Moment.from_seconds(1_000_000))
     on_machine(() => {
@@ -282,7 +282,10 @@ test "a moved tile keeps its permissions and its time" with scenarios {
       file_details.chmod("a/r", 0o771)
     })
 
+    on_machine(() => io.sync_tree("a"))
+    _ = simulate(() => skyspread(apply_all))
     expect skyspread(apply_all).exit_code == 0
+    power_loss()
     tile = on_machine(() => file_details.metadata("b/r/w1", false))
     expect tile?.mode == 0o464 and tile?.modified == old_time
     expect on_machine(() => file_details.metadata("b/r", false))?.mode == 0o771
@@ -607,4 +610,25 @@ test "an old copy that's replaced during the comparison is kept" with scenarios 
 test "an old copy is kept if the new one is removed during the comparison" with scenarios {
   // The last look at the old copy comes after the one at the new copy.
   expect count_losses(() => remove_file("b/r/w1")) == 3
+}
+
+// This keeps the tile's size, so only its time shows the change.
+fn overwrite_old_copy() {
+  on_machine(() => io.open_to_write("a/r/w1", create: false).write_at(0, "new text!!"))
+}
+
+test "an old copy that's overwritten during the comparison is kept" with scenarios {
+  expect count_losses(overwrite_old_copy) == 2
+}
+
+test "the link isn't pointed at a copy that was overwritten as it was read" with scenarios {
+  with_links(() => {
+    was_overwritten = disturb_a_move(() => {
+      if bytes_on("b") > 0 { return false }
+      overwrite_old_copy()
+      true
+    })
+
+    if was_overwritten { expect through_link("r/w1") == "new text!!" }
+  })
 }

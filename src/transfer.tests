@@ -121,3 +121,15 @@ test "the drafts of a tile and its folders are removed, and nothing else" {
   remove_drafts(tile, survey.disks[1])
   expect not survey.disks[1].folder.exists(draft) and io.exists("b/draft")
 }
+
+test "a tile isn't copied if its readers' group would be lost, on it or on a folder" {
+  (Fs.user, Fs.group) = (1000, 1000)
+  survey = survey_with("12345")
+  name = each(tile, "r/deep")
+  Fs.user = 0
+  file_details.set_metadata(survey.disks[0].folder, name, mode: 0o750, group: 77)
+  Fs.user = 1000
+  expect refusal(() => survey.copy_to_b(5))
+    == "a copy of /here/a/{name} can't have its group, so readers could be shut out"
+  expect not io.exists("b/r/deep/t")
+}
