@@ -78,3 +78,12 @@ test "the patches of any two tables are what trying every tile would give" (
   expect patches.size == expected.size
   expect Map.of(patches, patch => (patch.tiles, patch.requests)) == expected
 }
+
+test "the requests of the whole log count toward an overflow" {
+  // Two tiles allow just under 2^60 requests in all.
+  half = 1 << 59
+  expect patches_for("ra,dec,radius,count\n0,0,1,{half}\n0,0,1,{half - 1}\n") succeeds
+  expect patches_for(
+    "ra,dec,radius,count\n0,0,1,{half}\n0,0,1,{half}\n"
+  ) fails Problem.too_many_requests(line: 3)
+}

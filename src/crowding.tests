@@ -11,6 +11,14 @@ test "four tiles on a disk are six pairs, for each request" {
   expect crowding.relief(2, 1) == -10
 }
 
+test "a request waits for its own busiest disk" {
+  patches: List<Patch> = [
+    Patch { tiles: [0, 1, 2], requests: 1 },
+    Patch { tiles: [2, 3, 4, 5], requests: 10 },
+  ]
+  expect Crowding(patches, [1, 1, 2, 2, 2, 0], 3).slowest_reads() == 2 + 30
+}
+
 test "the running score is what counting every pair gives" (
   log: List<SamplePatch>,
   start: [DiskNumber; 8],

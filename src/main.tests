@@ -215,6 +215,29 @@ test "plan keeps to the budget, and to the room that other files leave" with sce
   })
 }
 
+test "plan scores a tile that only reaches into a patch" with scenarios {
+  with_links(() => {
+    write_file("tiles.csv", "name,ra,dec,radius\nr/w2,358.5,0,1\ne2,1.5,0,1\nfar,180,0,1\n")
+    write_file("log.csv", "ra,dec,radius,count\n0,0,0.6,7\n")
+    expect skyspread(plan_all).stdout.contains("crowding score: 7 -> 0 (-100.0%)\n")
+  })
+}
+
+test "plan has the exact score for the most requests that it accepts" with scenarios {
+  with_full_disk(() => {
+    most = Int.max_value() / 32
+    write_file("log.csv", "ra,dec,radius,count\n0,0,2,{most}\n")
+    expect skyspread(plan_all, tight).stdout
+      .contains("score: {(6 * most).with_commas()} -> {(3 * most).with_commas()} (-50.0%)\n")
+
+    write_file("log.csv", "ra,dec,radius,count\n0,0,2,{most + 1}\n")
+    expect skyspread(plan_all, tight) == CommandResult {
+      exit_code: 2,
+      stderr: "skyspread: log.csv: line 2: the crowding score could overflow 63 bits\n",
+    }
+  })
+}
+
 test "plan sends no tile to a name that's taken" with scenarios {
   with_links(() => {
     write_file("b/r", "a file, where the tiles would need a folder")

@@ -49,3 +49,5 @@ fn change(before: Int, after: Int) -> Text {
   sign = if after > before { "+" } else { "" }
   "{before.with_commas()} -> {after.with_commas()} ({sign}{percent.to_fixed(1)}%)"
 }
+
+expect change(8, 10) == "8 -> 10 (+25.0%)" and change(0, 0) == "0, unchanged"

@@ -41,6 +41,15 @@ test "two neighbors trade places when neither gains by moving alone" {
   expect plan.crowding.score == 0
 }
 
+test "tiles are neighbors for a swap in a patch of up to 512" {
+  // The wide patch is evenly spread, so only a swap can part the crowded pairs.
+  size = each(512, 514)
+  homes = List.filled_by(size, tile => Size(tile % 2))
+  wide = Patch { tiles: List.filled_by(size, tile => tile), requests: 5 }
+  plan = plan_for([wide, pair(0, 2, 1), pair(1, 3, 1)], homes, List.filled(size, 1), [9, 9])
+  expect plan.entries.size == if size == 512 { 1 } else { 0 }
+}
+
 test "a tile that nobody reads leaves a full disk, to make room for one that's crowded" {
   plan = plan_for([pair(0, 1, 1)], [0, 0, 1, 1, 1], [5, 6, 4, 5, 9], [9, 0])
   expect steps_of(plan) == [Step { tile: 3, from: 1, to: 0, partner: 0 }]
