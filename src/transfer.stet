@@ -21,7 +21,7 @@ fn draft_of(name: Str) -> Text {
 // Removes whatever an unfinished `copy_tile` left on the disk.
 pub fn remove_drafts(name: Str, disk: Place) {
   claim before io.Folder.remove(folder, removed, _) {
-    identical(folder, disk.folder) and removed.ends_with(draft_name)
+    identical(folder, disk.folder) and (removed == draft_name or removed.ends_with("/{draft_name}"))
   }
 
   claim never uses files except [files.read, io.Folder.remove]
