@@ -13,7 +13,8 @@ SPEC.md is a short brief, so these were decided here. The owner may want them ot
 - **Do other programs write to the disks during a run?** It's assumed that they seldom do. A disk is
   measured again between moves, for up to a tenth of the run's time, so a file that arrives between
   a measurement and a copy can still take it over its limit. Tiles are taken to be read-only: a move
-  stops if it sees its tile change, but it can't see a write in the instant before the removal.
+  stops if it sees its tile or its link change, but it can't see a write in the instant before it
+  replaces the link or removes the old copy.
 
 ## Rules that must always hold
 1. A tile's public link leads to a complete copy at all times, even after a crash or a power cut.
@@ -33,7 +34,7 @@ SPEC.md is a short brief, so these were decided here. The owner may want them ot
   the second tile no longer fits, the swap is left half made, and the run says so.
 - If something else has replaced a tile's link by the end of its copy, the run stops, and keeps that
   and both copies. A link that was only removed is made again.
-- A tile that's open for writing isn't linked or moved, and nor is its partner in a swap.
+- A tile that's open for writing gets no link. `apply` stops before a step that would move one.
 - A tile isn't sent to a disk where something else has its name.
 - A moved tile keeps its mode, group, attributes and modification time, and its owner if root moves
   it. A new folder gets the permissions of its twin on the old disk. Emptied folders stay.

@@ -72,19 +72,44 @@ Given the tiles in each patch, where the tiles are, their sizes and each disk's 
 - Each copy in a plan fits its disk while the original still exists, in both halves of a swap too.
 - A plan's bytes fit its budget.
 
-And of the order of a move's actions:
-- A copy is begun only after the test for room passes, and is synced before it gets the tile's name.
-- A planned move changes the link only after the copy has succeeded.
-- The old copy is removed only after the link has been replaced and the comparison has passed.
+Of a run, from the calls that it makes:
+- `apply` makes the steps of one such plan, in order, and all of them unless it fails. The plan is
+  for your budget, and a disk's room is its limit less the bytes that were measured on it.
+- A step begins only when each of its tiles has been found where the plan has it, at its planned
+  size, and the step is on record. The record stays until its moves have been made.
+- A tile is copied only to a disk that has just passed the test for room. That test compares the
+  disk's limit with its last measurement, plus the copies that have come since, less those that
+  left.
+- The draft gets the original's bytes and no more, provided that the original doesn't change while
+  it's read. It gets the tile's name only after a sync that follows its last write, and replaces
+  nothing. The folders above it are synced too.
+- The link is then replaced, by one rename, with one to the disk that got the copy. A recovery keeps
+  the copy that the link already leads to.
+- The old copy is removed only after that, and only if it has the same bytes as the new one from
+  start to end, provided that neither changes while they're compared.
+- Nothing else is removed or replaced but drafts and the step's record. `plan` and `check` only read
+  and lock.
+
+These proofs stop at the library's file calls. They don't say what a crash or another program does.
 
 ## What's only tested
-- Reading the tables, finding a patch's tiles across the wrap and the poles, measuring the disks,
-  comparing two copies, and the report.
+- Reading the tables, finding a patch's tiles across the wrap and the poles, and the report.
+- Listing a disk's files, how often that's done again, and turning a tile's name into a link and back.
 - That the search finds good steps, or any. On small generated surveys it stops only when no move or
   swap is left. It doesn't promise the best layout.
-- That `apply` follows the plan, and that every link leads to a complete copy and every disk is
-  within its limit throughout. The tests stop the program at each file operation, on a simulated
-  machine with kills, power cuts and failing disks. A script also kills the real program while a
-  reader uses the links.
+- That a step which fits is carried out, the linger, and a copy's permissions and time.
+- That `link` publishes the right copy, and which way an interrupted step is settled.
+- That every link leads to a complete copy and every disk is within its limit throughout. The tests
+  stop the program at each file operation, on a simulated machine with kills, power cuts, failing
+  disks and another program that writes. A script also kills the real program while a reader uses
+  the links.
 
-Before each step, it checks at run time that its tiles and the room are still as planned.
+## What's checked at run time
+A run stops if one of these fails. None can see a change that comes just after it.
+- Before a step: its tiles and the room are still as planned, and neither tile is open for writing.
+- After a copy: the original kept its size and time, and nothing else has replaced the link.
+- After the comparison: both copies are still there unchanged, and the old one isn't open for
+  writing.
+
+Linux can only tell that a file is open for writing if it's on a local disk, and is yours or you're
+root. Otherwise that check passes.
