@@ -655,3 +655,18 @@ test "the link isn't pointed at a copy that was overwritten as it was read" with
     if was_overwritten { expect through_link("r/w1") == "new text!!" }
   })
 }
+
+test "a version that's renamed over a tile during its copy stays the public one" with scenarios {
+  with_links(() => {
+    was_replaced = disturb_a_move(() => {
+      if read_file("b/r/.skyspread-draft") != "" { return false }
+      replace_file("a/r/w1", "version two")
+      true
+    })
+
+    if was_replaced {
+      expect through_link("r/w1") == "version two" and names_on("b") == ""
+      expect skyspread(apply_all).exit_code == 0 and through_link("r/w1") == "version two"
+    }
+  })
+}
