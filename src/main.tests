@@ -670,3 +670,58 @@ test "a version that's renamed over a tile during its copy stays the public one"
     }
   })
 }
+
+type TileChange = replaced | overwritten | restored | extended | made_private | given_away | removed
+
+fn change_old_copy(change: TileChange) {
+  match change {
+    :replaced => replace_file("a/r/w1", "new text!!")
+    :overwritten => overwrite_old_copy()
+    :restored => {
+      // As with cp -p, the size and the time are what they were.
+      was = on_machine(() => file_details.metadata("a/r/w1", false)) else panic("it's there")
+      overwrite_old_copy()
+      on_machine(() => file_details.set_times("a/r/w1", was.modified, was.accessed))
+    }
+    :extended => on_machine(() => io.open_to_write("a/r/w1", create: false).add("!"))
+    :made_private => on_machine(() => file_details.chmod("a/r/w1", 0o600))
+    :given_away => on_machine(() => file_details.chown("a/r/w1", none, 77))
+    :removed => remove_file("a/r/w1")
+  }
+}
+
+// The tile's text, mode and group, as a reader finds them.
+fn as_published() -> (Text?, Int?, Int?) {
+  details = on_machine(() => file_details.metadata(system.any_path("sky/r/w1"), true))
+  (through_link("r/w1"), details?.mode, details?.group)
+}
+
+test "a move undoes no change that readers have seen" with scenarios {
+  with_links(() => {
+    change = each(TileChange.all)
+    operation = each(1..=400)
+    (_, paused) = sim.pause_at_file_operation(
+      operation,
+      1m,
+      () => skyspread("apply --patches log.csv --budget 10"),
+      _ => {
+        // Once the new link has been drafted, only the last look and the rename are left.
+        is_too_late = on_machine(() => {
+          io.stat_no_follow("sky/.skyspread/link") is not none
+            or io.real_path("sky/r/w1") != "/here/a/r/w1"
+        })
+
+        if is_too_late { return none }
+        change_old_copy(change)
+        some(as_published())
+      },
+    )
+
+    if operation == 400 { expect paused is none }
+    if paused is some(some(seen)) {
+      expect as_published() == seen
+      _ = skyspread(apply_all)
+      expect as_published() == seen
+    }
+  })
+}
