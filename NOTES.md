@@ -34,6 +34,8 @@ SPEC.md is a short brief, so these were decided here. The owner may want them ot
   the second tile no longer fits, the swap is left half made, and the run says so.
 - If something else has replaced a tile's link by the end of its copy, the run stops, and keeps that
   and both copies. A link that was only removed is made again.
+- Any change to a tile during its copy stops the run, even a `chmod` or a new hard link to it. Its
+  link stays where it was.
 - A tile that's open for writing gets no link. `apply` stops before a step that would move one.
 - A tile isn't sent to a disk where something else has its name.
 - A moved tile keeps its mode, group, attributes and modification time, and its owner if root moves

@@ -60,8 +60,9 @@ It waits for `--linger` (100ms), for readers who have just read the old link. Th
 two copies and removes the old one. On NFS, set `--linger` above the time that clients cache links.
 
 It's safe to stop a run at any point, and the next `apply` clears up after it. If that finds two
-copies that differ, it keeps both and stops until you remove the one that the link doesn't lead to.
-To abandon an interrupted step instead, remove `.skyspread/step.json` from the tree.
+copies that differ, it keeps both and stops. Either may be the newer, so look at both, put the one
+that you want where the link leads, and remove the other. To abandon an interrupted step instead,
+remove `.skyspread/step.json` from the tree.
 
 Planning for 500,000 tiles and 500,000 requests on eight disks takes about 40 seconds and 750 MB.
 
@@ -107,7 +108,8 @@ These proofs stop at the library's file calls. They don't say what a crash or an
 ## What's checked at run time
 A run stops if one of these fails. None can see a change that comes just after it.
 - Before a step: its tiles and the room are still as planned, and neither tile is open for writing.
-- After a copy: the original kept its size and time, and nothing else has replaced the link.
+- Before a link is replaced: the original is still the file that was copied, with no change to its
+  bytes or permissions, and isn't open for writing. Nothing else has replaced the link.
 - After the comparison: both copies are still there unchanged, and the old one isn't open for
   writing.
 

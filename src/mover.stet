@@ -165,7 +165,7 @@ fn Mover.disk_at(self, root: Str) -> Size {
 // removed the other may have been killed before that was durable.
 fn Mover.keep_linked_copy(self, name: Str, a: Size, b: Size) -> Location {
   // The copy that stays is the one that the link already leads to.
-  claim before transfer.settle(settled, links, kept, spare, _) {
+  claim before transfer.settle(settled, links, kept, spare, _, _) {
     settled == name
       and identical(links, @survey.links)
       and any Store.locate(_, located) returned location {
@@ -262,8 +262,9 @@ fn Mover.move_tile(edit self, name: Str, size: Size, from: Size, to: Size) {
   claim transfer.copy_tile.calls.size <= 1
 
   // The link goes to the disk that got the copy, and the spare is the one that it was made from.
-  claim before transfer.settle(settled, links, kept, spare, linger) {
-    transfer.copy_tile(settled, size, spare, kept) returned _
+  claim before transfer.settle(settled, links, kept, spare, linger, copied) {
+    copied is some(version)
+      and transfer.copy_tile(settled, size, spare, kept) returned version
       and identical(links, (old @survey).links)
       and linger == old @linger
   }
@@ -287,9 +288,9 @@ fn Mover.move_tile(edit self, name: Str, size: Size, from: Size, to: Size) {
 
   if not @has_room(to, size) { fail @no_room(name, to) }
 
-  transfer.copy_tile(name, size, @survey.disks[from], @survey.disks[to])
+  original = transfer.copy_tile(name, size, @survey.disks[from], @survey.disks[to])
   if edit @gauges[to] is some(gauge) { gauge.used += size }
 
-  transfer.settle(name, @survey.links, @survey.disks[to], @survey.disks[from], @linger)
+  transfer.settle(name, @survey.links, @survey.disks[to], @survey.disks[from], @linger, original)
   if edit @gauges[from] is some(gauge) { gauge.used -= size }
 }

@@ -3,13 +3,29 @@
 import error
 import file_details
 import io
+import system { FileTime }
 import tasks
+import unix { Metadata }
 import ./catalog { work_folder }
 import ./store { Place, folders_above }
 
 const draft_link = "{work_folder}/link"
 const draft_name = "{work_folder}-draft"
 const chunk_bytes = 1 << 20
+
+// Tells one version of a file from another. `changed` also moves with the file's permissions, and
+// with a write whose time was put back.
+pub type Version { device: Int, inode: Int, size: Int, modified: FileTime, changed: FileTime }
+
+fn version_of(file: Metadata) -> Version {
+  Version {
+    device: file.device,
+    inode: file.inode,
+    size: file.size,
+    modified: file.modified,
+    changed: file.changed,
+  }
+}
 
 // A file or a folder is finished under this name, and then renamed. It's in the same folder,
 // because a power cut can leave both names after a rename between two.
@@ -35,8 +51,8 @@ pub fn remove_drafts(name: Str, disk: Place) {
 }
 
 // Puts a whole, durable copy on `to`, or fails. It writes at most `size` bytes and replaces
-// nothing.
-pub fn copy_tile(name: Str, size: Size, from: Place, to: Place) {
+// nothing. Returns the version of the original that it copied.
+pub fn copy_tile(name: Str, size: Size, from: Place, to: Place) -> Version {
   // Only the draft is written, and it's filled from its start with the original's bytes.
   claim before io.File.write_at(file, at, chunk) {
     file.name == to.folder.name_of(draft_of(name))
@@ -81,13 +97,14 @@ pub fn copy_tile(name: Str, size: Size, from: Place, to: Place) {
   ]
 
   make_folders_like(name, from, to)
-  write_draft(name, size, from, to) catch e {
+  copied = write_draft(name, size, from, to) catch e {
     // The space shouldn't have to wait for the next run, which removes the draft if this can't.
     remove_drafts(name, to) catch _ {}
     fail e
   }
 
   to.folder.rename_new(draft_of(name), name)
+  copied
 }
 
 // Every chunk has been written, and the file with this name was synced after the last of them.
@@ -102,26 +119,27 @@ spec fn is_synced(name: Str) -> Bool {
   any io.File.sync(file) returned _ { file.name == name }
 }
 
-fn write_draft(name: Str, size: Size, from: Place, to: Place) {
+fn write_draft(name: Str, size: Size, from: Place, to: Place) -> Version {
   refuse_if_being_written(name, from)
   original = from.folder.open(name)
+  details = file_details.metadata_of(original)
   draft = to.folder.create_new(draft_of(name), replacing: name, replacing_in: from.folder)
   if not file_details.copy_permissions(original, draft) { fail cannot_keep_group(name, from) }
 
-  original.fail_if_changed(() => {
-    details = file_details.metadata_of(original)
-    if original.size() != size { fail original.error(:changed) }
-    for at in 0..size by chunk_bytes {
-      chunk =
-        original.read_exact(at, min(chunk_bytes, size - at)) else fail original.error(:changed)
-      draft.write_at(at, chunk)
-    }
+  if original.size() != size { fail original.error(:changed) }
+  for at in 0..size by chunk_bytes {
+    chunk = original.read_exact(at, min(chunk_bytes, size - at)) else fail original.error(:changed)
+    draft.write_at(at, chunk)
+  }
 
-    file_details.set_metadata(draft, modified: details.modified, accessed: details.accessed)
-  })
-
+  file_details.set_metadata(draft, modified: details.modified, accessed: details.accessed)
   if draft.size() != size { fail original.error(:changed) }
   draft.sync()
+
+  // A copy that's already out of date is dropped while it's still a draft.
+  copied = version_of(details)
+  refuse_if_changed(name, from, copied)
+  copied
 }
 
 // A new folder gets the permissions of its twin, so that the same people can read the tile.
@@ -164,8 +182,16 @@ pub fn refuse_if_being_written(name: Str, disk: Place) {
   }
 }
 
-// Points the link at the copy on `kept`, and removes the one on `spare`, if there is one.
-pub fn settle(name: Str, links: Place, kept: Place, spare: Place, linger: Duration) {
+// Points the link at the copy on `kept`, and removes the one on `spare`, if there is one. If the
+// link is to leave `spare`, then `copied` is the version there that the kept copy was made from.
+pub fn settle(
+  name: Str,
+  links: Place,
+  kept: Place,
+  spare: Place,
+  linger: Duration,
+  copied: Version? = none,
+) {
   // The link is replaced in one durable step, by one that leads to the kept copy.
   claim before io.Folder.rename(folder, old_name, new_name, durable, into) {
     identical(folder, links.folder)
@@ -176,6 +202,10 @@ pub fn settle(name: Str, links: Place, kept: Place, spare: Place, linger: Durati
       and Place.make_link(links, draft_link, kept.path_of(name)) returned _
       and after Place.make_link(_, _, _) returned _ {
         may_replace_link(name, links, kept, spare) returned true
+          and if copied is some(version) {
+            refuse_if_being_written(name, spare) returned _
+              and refuse_if_changed(name, spare, version) returned _
+          }
       }
   }
 
@@ -196,7 +226,7 @@ pub fn settle(name: Str, links: Place, kept: Place, spare: Place, linger: Durati
   claim if succeeds { io.Folder.remove(spare.folder, name) returned _ }
   claim never uses files except [files.read, Place.make_link, io.Folder.rename, io.Folder.remove]
 
-  point_link(name, links, kept, spare)
+  point_link(name, links, kept, spare, copied)
 
   // A reader may have read the old link, and not yet opened the file that it led to.
   if tasks.sleep(linger) is not :woke { fail links.folder.error(name, :canceled) }
@@ -208,9 +238,13 @@ pub fn settle(name: Str, links: Place, kept: Place, spare: Place, linger: Durati
   spare.folder.remove(name)
 }
 
-fn point_link(name: Str, links: Place, kept: Place, spare: Place) {
+fn point_link(name: Str, links: Place, kept: Place, spare: Place, copied: Version?) {
   links.folder.remove(draft_link, durable: false)
   links.make_link(draft_link, kept.path_of(name))
+  if copied is some(version) {
+    refuse_if_being_written(name, spare)
+    refuse_if_changed(name, spare, version)
+  }
 
   // A copy can take minutes, and an editor saves a file by renaming it over the link.
   if not may_replace_link(name, links, kept, spare) {
@@ -252,7 +286,8 @@ fn is_redundant(name: Str, kept: Place, spare: Place) -> Bool {
   if not spare.folder.exists(name) { return true }
   refuse_if_being_written(name, spare)
   (wanted, extra) = (kept.folder.open(name), spare.folder.open(name))
-  (wanted_before, extra_before) = (wanted.stat(), extra.stat())
+  wanted_before = version_of(file_details.metadata_of(wanted))
+  extra_before = version_of(file_details.metadata_of(extra))
   if not have_same_bytes(wanted, extra) { return false }
 
   // That can take minutes, and an open file doesn't show that its name has gone to another.
@@ -262,8 +297,9 @@ fn is_redundant(name: Str, kept: Place, spare: Place) -> Bool {
   true
 }
 
-fn refuse_if_changed(name: Str, disk: Place, earlier: io.Stat) {
-  if disk.folder.stat(name) != earlier { fail disk.folder.error(name, :changed) }
+fn refuse_if_changed(name: Str, disk: Place, earlier: Version) {
+  now = file_details.metadata_in(disk.folder, name).map(file => version_of(file))
+  if now != earlier { fail disk.folder.error(name, :changed) }
 }
 
 fn have_same_bytes(a: io.File, b: io.File) -> Bool {

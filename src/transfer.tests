@@ -17,7 +17,7 @@ fn survey_with(contents: [u8]) -> Store {
   survey
 }
 
-fn Store.copy_to_b(self, size: Size) { copy_tile(tile, size, @disks[0], @disks[1]) }
+fn Store.copy_to_b(self, size: Size) { _ = copy_tile(tile, size, @disks[0], @disks[1]) }
 fn Store.settle_on_b(self) { settle(tile, @links, @disks[1], @disks[0], 0s) }
 
 // No two of its chunks are alike.
@@ -92,6 +92,16 @@ test "an old copy that's open for writing isn't removed, since its next write wo
   expect refusal(() => survey.settle_on_b()) == being_written
   writer.add("6")
   expect io.read_text("a/r/deep/t") == "123456"
+}
+
+test "the link stays on a tile that was opened for writing during its copy" {
+  survey = survey_with("12345")
+  (a, b) = (survey.disks[0], survey.disks[1])
+  copied = copy_tile(tile, 5, a, b)
+  writer = io.open_to_write("a/r/deep/t")
+  expect refusal(() => settle(tile, survey.links, b, a, 0s, copied)) == being_written
+  writer.add("6")
+  expect survey.locate(tile) == store.Location { disk: 0, size: 6 }
 }
 
 test "a link that has been pointed elsewhere is left alone, and so are both copies" {
