@@ -725,3 +725,28 @@ test "a move undoes no change that readers have seen" with scenarios {
     }
   })
 }
+
+// Leaves an empty mount point in place of a disk, for the length of the scene.
+fn with_disk_offline(disk: Str, scene: fn()) {
+  on_machine(() => {
+    io.rename(system.any_path(disk), "offline")
+    io.make_folders(system.any_path(disk))
+  })
+
+  scene()
+  on_machine(() => {
+    io.remove_tree(system.any_path(disk))
+    io.rename("offline", system.any_path(disk))
+  })
+}
+
+test "link doesn't let a swap be finished into the mount point of an offline disk" with scenarios {
+  with_half_a_swap(() => {
+    with_disk_offline("b", () => {
+      _ = skyspread("link")
+      _ = skyspread(only_recover)
+    })
+
+    expect_whole_tiles()
+  })
+}
