@@ -750,3 +750,26 @@ test "link doesn't let a swap be finished into the mount point of an offline dis
     expect_whole_tiles()
   })
 }
+
+type Stage = nothing_moved | all_moved | half_a_swap
+
+test "no command writes to the mount point of an offline disk" with scenarios {
+  with_links(() => {
+    match each(Stage.all) {
+      :nothing_moved => {}
+      :all_moved => expect skyspread(apply_all).exit_code == 0
+      :half_a_swap => write_file("sky/.skyspread/step.json", swap_record)
+    }
+
+    disk = each("a", "b")
+    with_disk_offline(disk, () => {
+      for _ in 0..2 {
+        _ = skyspread(each("link", "check", plan_all, apply_all))
+        expect on_machine(() => io.list_names(system.any_path(disk))).is_empty()
+      }
+    })
+
+    expect skyspread("link").exit_code == 0 and skyspread(apply_all).exit_code == 0
+    expect_whole_tiles()
+  })
+}
