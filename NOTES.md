@@ -46,6 +46,8 @@ SPEC.md is a short brief, so these were decided here. The owner may want them ot
   listed disk. `link` never changes an existing link, and skips a tile that's on several disks.
 - A disk belongs to one tree, which its link `.skyspread/owner` names. `apply` refuses a disk without
   one, since it may not be mounted. After moving the tree, remove those links and run `link`.
+- `link` notes each disk's path in the tree, and refuses to run if such a disk has lost its
+  `.skyspread` folder. After putting a new disk at an old one's path, make that folder on it.
 - The disks and the tree can't be inside one another.
 - `link` and `apply` run alone. A run that would overlap with one of them exits with 1.
 - Names that begin with `.skyspread` are the program's own, and no tile may have one.

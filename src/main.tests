@@ -773,3 +773,31 @@ test "no command writes to the mount point of an offline disk" with scenarios {
     expect_whole_tiles()
   })
 }
+
+test "link enrolls a disk at an old one's path once it has been told to" with scenarios {
+  with_links(() => {
+    on_machine(() => io.remove_tree("b/.skyspread"))
+    expect skyspread("link") == CommandResult {
+      exit_code: 1,
+      stderr: "skyspread: is /here/b mounted? "
+        + "If it's a new disk in place of the old, make .skyspread in it\n",
+    }
+
+    on_machine(() => io.make_folders("b/.skyspread"))
+    expect skyspread("link").exit_code == 0
+    expect skyspread(apply_all) == CommandResult { stdout: expected_report }
+  })
+}
+
+test "a tree that has been moved gets its disks back" with scenarios {
+  with_links(() => {
+    on_machine(() => {
+      io.rename("sky", "moved")
+      io.remove("a/.skyspread/owner")
+      io.remove("b/.skyspread/owner")
+    })
+
+    expect run_command(arguments("link").replace("sky", "moved")).exit_code == 0
+    expect run_command(arguments(apply_all).replace("sky", "moved")).stdout == expected_report
+  })
+}

@@ -81,6 +81,10 @@ pub fn Place.make_link(self, name: Str, target: Str) {
 
 pub fn Place.is_enrolled(self) -> Bool { @target_of(owner_link) is not none }
 
+// The tree has a folder of this name for each disk that it has enrolled. Nothing else tells a new
+// disk from the mount point of one that's offline.
+fn record_of(disk: Place) -> Text { "{work_folder}/disks{disk.root}/{work_folder}" }
+
 pub fn Store.enroll_disks(self) {
   claim never uses files except [
     files.read,
@@ -90,9 +94,18 @@ pub fn Store.enroll_disks(self) {
   ]
 
   for disk in @disks {
+    if @links.folder.exists(record_of(disk)) and not disk.folder.exists(work_folder) {
+      fail error.other(
+        "is {disk.root} mounted? If it's a new disk in place of the old, make {work_folder} in it"
+      )
+    }
+  }
+
+  for disk in @disks {
     disk.folder.make_folders(work_folder)
     if not disk.is_enrolled() { disk.make_link(owner_link, @links.root) }
     disk.folder.sync(work_folder)
+    @links.folder.make_folders(record_of(disk))
   }
 }
 
