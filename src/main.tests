@@ -801,3 +801,17 @@ test "a tree that has been moved gets its disks back" with scenarios {
     expect run_command(arguments(apply_all).replace("sky", "moved")).stdout == expected_report
   })
 }
+
+test "a tree over part of another's disk doesn't move that one's tiles" with scenarios {
+  with_links(() => {
+    write_file("part.csv", "name,ra,dec\nw1,359.5,0\ne1,0.5,0\n")
+    on_machine(() => io.make_folders("c"))
+    for command in ["link", apply_all] {
+      _ = run_command(
+        "{command} --tiles part.csv --links other --disk a/r --limit 99 --disk c --limit 99"
+      )
+    }
+
+    expect_whole_tiles()
+  })
+}
