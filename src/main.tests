@@ -815,3 +815,25 @@ test "a tree over part of another's disk doesn't move that one's tiles" with sce
     expect_whole_tiles()
   })
 }
+
+test "two trees can have two disks just if neither is inside the other" with scenarios {
+  with_disks(() => {
+    folders: List<Text> = ["d", "d/x", "d/x/y", "d/xy", "b"]
+    (first, second) = (each(folders), each(folders))
+    write_file("none.csv", "name,ra,dec\n")
+    on_machine(() => {
+      for folder in folders { io.make_folders(system.any_path(folder)) }
+      file_details.make_symlink(system.any_path("/here/{second}"), "alias")
+    })
+
+    link_disk = "link --tiles none.csv --limit 1 --disk"
+    expect run_command("{link_disk} {first} --links sky").exit_code == 0
+    result = run_command("{link_disk} {each(second, "alias")} --links other")
+    if "{first}/".starts_with("{second}/") or "{second}/".starts_with("{first}/") {
+      expect result.exit_code == 1 and result.stderr.contains("/here/{first}")
+      expect first == second or not on_machine(() => io.exists("alias/.skyspread"))
+    } else {
+      expect result.exit_code == 0
+    }
+  })
+}
