@@ -48,7 +48,8 @@ SPEC.md is a short brief, so these were decided here. The owner may want them ot
   one, since it may not be mounted. After moving the tree, remove those links and run `link`.
 - `link` notes each disk's path in the tree, and refuses to run if such a disk has lost its
   `.skyspread` folder. After putting a new disk at an old one's path, make that folder on it.
-- The disks and the tree can't be inside one another.
+- The disks and the tree can't be inside one another. `link` also refuses a new disk that's above or
+  below a disk of any tree. To see that, the program may read outside the folders that it's given.
 - `link` and `apply` run alone. A run that would overlap with one of them exits with 1.
 - Names that begin with `.skyspread` are the program's own, and no tile may have one.
 - A request is refused if the score could overflow, which takes about 10^18 pairs.

@@ -24,7 +24,7 @@ pub fn take_stock(survey: Store, tiles: [Tile]) -> Stock {
   }
 
   for number, disk in survey.disks {
-    entries = list_all(disk)
+    entries = disk.list_all()
     stock.used.push(total_bytes(disk, entries))
     is_folder = Map.of(entries, entry => (entry.name, entry.stat.kind is :folder))
     for tile, name in found {
@@ -37,14 +37,7 @@ pub fn take_stock(survey: Store, tiles: [Tile]) -> Stock {
   stock
 }
 
-pub fn bytes_on(disk: Place) -> Int { total_bytes(disk, list_all(disk)) }
-
-fn list_all(disk: Place) -> List<io.Entry> {
-  disk.folder.walk(enter: _ => true, on_failure: (folder, failure) => {
-    // The top of a file system has this folder, which only root may read.
-    if folder != "lost+found" or failure.reason is not :denied { fail failure }
-  })
-}
+pub fn bytes_on(disk: Place) -> Int { total_bytes(disk, disk.list_all()) }
 
 fn total_bytes(disk: Place, entries: [io.Entry]) -> Int {
   claim if succeeds {

@@ -62,6 +62,13 @@ fn open_place(path: Path, access: Access) -> Place {
 
 pub fn Place.path_of(self, name: Str) -> Text { "{@root}/{name}" }
 
+pub fn Place.list_all(self) -> List<io.Entry> {
+  @folder.walk(enter: _ => true, on_failure: (folder, failure) => {
+    // The top of a file system has this folder, which only root may read.
+    if folder != "lost+found" or failure.reason is not :denied { fail failure }
+  })
+}
+
 // Returns none unless there's a link with that name.
 pub fn Place.target_of(self, name: Str) -> Text? {
   if @folder.stat(name)?.kind != :link { return none }
@@ -99,6 +106,10 @@ pub fn Store.enroll_disks(self) {
         "is {disk.root} mounted? If it's a new disk in place of the old, make {work_folder} in it"
       )
     }
+
+    if not disk.is_enrolled() and nested_disk(disk) is some(other) {
+      fail error.other("the disk {disk.root} overlaps {other}, which has its own {owner_link}")
+    }
   }
 
   for disk in @disks {
@@ -107,6 +118,20 @@ pub fn Store.enroll_disks(self) {
     disk.folder.sync(work_folder)
     @links.folder.make_folders(record_of(disk))
   }
+}
+
+// Returns an enrolled disk that's above or below this one. A file in both could have two links, and
+// a move would only change one.
+fn nested_disk(disk: Place) -> Text? {
+  for folder in folders_above(disk.root) {
+    if io.exists(system.any_path("{folder}/{owner_link}")) { return "{folder}/" }
+  }
+
+  for entry in disk.list_all() {
+    if entry.name.strip_suffix("/{owner_link}") is some(folder) { return "{disk.path_of(folder)}/" }
+  }
+
+  none
 }
 
 // A file on one of the disks.
