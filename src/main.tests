@@ -837,3 +837,13 @@ test "two trees can have two disks just if neither is inside the other" with sce
     }
   })
 }
+
+test "a new folder gets the whole mode of its twin" with scenarios {
+  with_links(() => {
+    mode = 0o1000 * each(0..8) + each(0o777, 0o750)
+    on_machine(() => file_details.chmod("a/r", mode))
+    expect skyspread(apply_all).exit_code == 0
+    power_loss()
+    expect on_machine(() => file_details.metadata("b/r", false))?.mode == mode
+  })
+}
