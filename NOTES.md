@@ -39,7 +39,8 @@ SPEC.md is a short brief, so these were decided here. The owner may want them ot
 - A tile that's open for writing gets no link. `apply` stops before a step that would move one.
 - A tile isn't sent to a disk where something else has its name.
 - A moved tile keeps its mode, group, attributes and modification time, and its owner if root moves
-  it. A new folder gets the permissions of its twin on the old disk. Emptied folders stay.
+  it, but no set-ID or sticky bit. A new folder gets the whole mode, the group and the ACL of its
+  twin on the old disk, but not its default ACL. Emptied folders stay.
 - A sparse file counts at its full length, and its copy isn't sparse. Each hard link counts in full.
 - A limit isn't compared with the file system's free space. If that runs out, the run stops.
 - `plan` and `apply` refuse to start unless every tile's link holds the full path of its copy on a

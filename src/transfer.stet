@@ -148,6 +148,7 @@ fn make_folders_like(name: Str, from: Place, to: Place) {
     files.read,
     io.Folder.make_folders,
     file_details.copy_permissions,
+    file_details.set_metadata,
     io.Folder.rename_new,
     io.Folder.sync,
   ]
@@ -159,11 +160,11 @@ fn make_folders_like(name: Str, from: Place, to: Place) {
 
     if not to.folder.exists(folder) {
       to.folder.make_folders(draft_of(folder))
-      twin = from.folder.subfolder(folder)
-      if not file_details.copy_permissions(twin, to.folder.subfolder(draft_of(folder))) {
-        fail cannot_keep_group(folder, from)
-      }
+      (twin, draft) = (from.folder.subfolder(folder), to.folder.subfolder(draft_of(folder)))
+      if not file_details.copy_permissions(twin, draft) { fail cannot_keep_group(folder, from) }
 
+      // That leaves out the set-group-ID bit, and the sticky bit that stops others removing tiles.
+      file_details.set_metadata(draft, mode: file_details.metadata_of(twin).mode)
       to.folder.rename_new(draft_of(folder), folder)
     }
 
