@@ -847,3 +847,10 @@ test "a new folder gets the whole mode of its twin" with scenarios {
     expect on_machine(() => file_details.metadata("b/r", false))?.mode == mode
   })
 }
+
+test "the draft of an abandoned step doesn't stop the next run" with scenarios {
+  with_links(() => {
+    write_file("b/r/.skyspread-draft", "r/w1.")
+    expect skyspread(apply_all) == CommandResult { stdout: expected_report }
+  })
+}
