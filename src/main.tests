@@ -854,3 +854,13 @@ test "the draft of an abandoned step doesn't stop the next run" with scenarios {
     expect skyspread(apply_all) == CommandResult { stdout: expected_report }
   })
 }
+
+test "wherever a step is abandoned, the next run succeeds" with scenarios {
+  with_links(() => {
+    _ = simulate(() => skyspread("apply --patches log.csv --budget 10"))
+    on_machine(() => io.remove("sky/.skyspread/step.json"))
+    expect skyspread(apply_all).exit_code == 0
+    expect_whole_tiles()
+    expect not names_on("b").contains(".skyspread")
+  })
+}
