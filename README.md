@@ -62,7 +62,7 @@ two copies and removes the old one. On NFS, set `--linger` above the time that c
 It's safe to stop a run at any point, and the next `apply` clears up after it. If that finds two
 copies that differ, it keeps both and stops. Either may be the newer, so look at both, put the one
 that you want where the link leads, and remove the other. To abandon an interrupted step instead,
-remove `.skyspread/step.json` from the tree.
+remove `.skyspread/step.json` from the tree. A second copy that it had finished then stays.
 
 Planning for 500,000 tiles and 500,000 requests on eight disks takes about 40 seconds and 750 MB.
 

@@ -133,6 +133,9 @@ pub fn Mover.recover(edit self) -> Recovery? {
   intent = journal.pending(@survey.links) else {
     // The last run may have removed its record without making that durable.
     journal.end(@survey.links)
+
+    // Or the user may have removed it, to abandon the step.
+    for disk in @survey.disks { transfer.remove_all_drafts(disk) }
     return none
   }
 

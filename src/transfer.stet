@@ -50,6 +50,13 @@ pub fn remove_drafts(name: Str, disk: Place) {
   disk.folder.remove(draft_of(name))
 }
 
+// Does the same when it isn't known which tile was being copied.
+pub fn remove_all_drafts(disk: Place) {
+  for entry in disk.list_all() {
+    if entry.name == draft_of(entry.name) { remove_drafts(entry.name, disk) }
+  }
+}
+
 // Puts a whole, durable copy on `to`, or fails. It writes at most `size` bytes and replaces
 // nothing. Returns the version of the original that it copied.
 pub fn copy_tile(name: Str, size: Size, from: Place, to: Place) -> Version {
