@@ -6,7 +6,6 @@ import math
 import os
 import random
 import sys
-import time
 
 sys.dont_write_bytecode = True
 from survey import numbers, run, write_table
@@ -38,12 +37,31 @@ write_table("tiles.csv", "name,ra,dec", tiles)
 write_table("log.csv", "ra,dec,radius,count", patches)
 run("link", disks)
 
-began = time.monotonic()
 budget = count * 90_000_000
-report = run(f"plan --patches log.csv --budget {budget}", disks)
-print(*report.splitlines()[-4:], f"planned in {time.monotonic() - began:.1f} s", sep="\n")
+
+
+def plan(label, limits):
+    """Returns the report, and the seconds of processor time that it took."""
+    began = os.times()
+    report = run(f"plan --patches log.csv --budget {budget}", limits)
+    seconds = os.times().children_user - began.children_user
+    print(f"{label}: planned in {seconds:.1f} s", *report.splitlines()[-4:], sep="\n  ")
+    return report, seconds
+
+
+report, usual_seconds = plan("doubled disks", disks)
 
 # Eight disks can at best cut a patch's wait to an eighth.
 before, after = numbers("reads from each request's busiest disk", report)
 assert after < before / 4
 assert numbers("bytes copied", report)[0] <= budget
+
+
+def expect_usual_time(label, radius_of=lambda number: 0, limits=disks):
+    rows = [(*tile, radius_of(number)) for number, tile in enumerate(tiles)]
+    write_table("tiles.csv", "name,ra,dec,radius", rows)
+    _, seconds = plan(label, limits)
+    assert seconds < 5 * usual_seconds, f"{label}: {seconds:.0f} s, against {usual_seconds:.0f} s"
+
+
+expect_usual_time("one tile is a map of the whole sky", lambda number: 180 * (number == 0))
