@@ -65,3 +65,5 @@ def expect_usual_time(label, radius_of=lambda number: 0, limits=disks):
 
 
 expect_usual_time("one tile is a map of the whole sky", lambda number: 180 * (number == 0))
+ranks = rng.sample(range(1, count + 1), count)
+expect_usual_time("tiles have radii of every size", lambda number: 180 / ranks[number])
