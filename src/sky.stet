@@ -39,19 +39,30 @@ fn chord(degrees: F64) -> F64 {
 type Node { number: Size, circle: Circle }
 
 // A k-d tree in a list: the middle node of each range splits it, along each axis in turn.
-pub type Index { nodes: List<Node>, largest_radius: F64 }
+type Tree { nodes: List<Node>, largest_radius: F64 }
 
-pub fn Index.new(circles: [Circle]) -> Index {
-  var nodes = List.filled_by(circles.size, number => Node { number, circle: circles[number] })
+fn Tree.new(take nodes: List<Node>) -> Tree {
   arrange(edit nodes, 0)
 
   var largest_radius = 0.0
-  for circle in circles {
-    if circle.radius > largest_radius { largest_radius = circle.radius }
+  for node in nodes {
+    if node.circle.radius > largest_radius { largest_radius = node.circle.radius }
   }
 
-  Index { nodes, largest_radius }
+  Tree { nodes, largest_radius }
 }
+
+// A search has to reach as far as a tree's widest circle could, so each tree has circles of about
+// one size.
+pub type Index { trees: List<Tree> }
+
+pub fn Index.new(circles: [Circle]) -> Index {
+  nodes = List.filled_by(circles.size, number => Node { number, circle: circles[number] })
+  Index { trees: nodes.group_by(node => size_class(node.circle)).map((_, alike) => Tree(alike)) }
+}
+
+// The class goes up by one each time that the radius doubles, from a thousandth of a degree.
+fn size_class(circle: Circle) -> Int { (circle.radius * 1000.0).log2().to_int_clamped(0, 20) }
 
 fn arrange(edit nodes: [Node], axis: Int) {
   if nodes.size <= 1 { return }
@@ -64,7 +75,10 @@ fn arrange(edit nodes: [Node], axis: Int) {
 // Returns the positions of the indexed circles that overlap `patch`, in rising order.
 pub fn Index.overlapping(self, patch: Circle) -> List<Size> {
   var found = List<Size>()
-  collect(@nodes, 0, patch, chord(patch.radius + @largest_radius), edit found)
+  for tree in @trees {
+    collect(tree.nodes, 0, patch, chord(patch.radius + tree.largest_radius), edit found)
+  }
+
   found.sort()
   found
 }
