@@ -2,6 +2,7 @@
 """Plans for an all-sky survey that has doubled its disks. The tiles are sparse files.
 
 An argument sets the number of tiles, which is also the number of requests."""
+import collections
 import math
 import os
 import random
@@ -17,7 +18,7 @@ for folder in disks:
     os.mkdir(folder)
 
 # A spiral covers the sphere evenly, and each of four disks starts with a quarter of it.
-tiles = []
+tiles, held = [], collections.Counter()
 for number in range(count):
     ra, dec = number * 137.50776405 % 360, math.degrees(math.asin((2 * number + 1) / count - 1))
     name = f"{number // 1000}/{number}.fits"
@@ -25,6 +26,7 @@ for number in range(count):
     os.makedirs(os.path.dirname(path), exist_ok=True)
     with open(path, "wb") as tile:
         tile.truncate(rng.randint(50, 150) * 1_000_000)
+    held[f"disk{int(ra // 90)}"] += os.path.getsize(path)
     tiles.append((name, ra, dec))
 
 spacing = math.sqrt(41_253 / count)
@@ -67,3 +69,6 @@ def expect_usual_time(label, radius_of=lambda number: 0, limits=disks):
 expect_usual_time("one tile is a map of the whole sky", lambda number: 180 * (number == 0))
 ranks = rng.sample(range(1, count + 1), count)
 expect_usual_time("tiles have radii of every size", lambda number: 180 / ranks[number])
+
+full = dict(held)
+expect_usual_time("full disks, and a tiny new one", limits=full | {"disk4": 200_000_000})
