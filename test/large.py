@@ -72,3 +72,6 @@ expect_usual_time("tiles have radii of every size", lambda number: 180 / ranks[n
 
 full = dict(held)
 expect_usual_time("full disks, and a tiny new one", limits=full | {"disk4": 200_000_000})
+for spare in [150_000_000, 300_000_000]:
+    limits = full | {"disk0": held["disk0"] + spare}
+    expect_usual_time(f"one disk has {spare:,} bytes to spare", limits=limits)
