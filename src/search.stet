@@ -6,6 +6,7 @@
 // taken.
 import ./plan { Plan, Step }
 import ./swaps
+import ./tournament { Tournament }
 
 type Ranking = relief_per_byte | relief
 
@@ -59,10 +60,79 @@ fn take_offers(edit plan: Plan, take offers: List<Offer>, ranking: Ranking) {
     current = reprice(edit plan, listed.step, ranking) else continue
     if current.worth < listed.worth * fresh_enough {
       queue.push(current, goes_first)
-    } else if not plan.accept(current.step) {
-      panic("a step that was just priced is allowed, and lowers the score")
+    } else {
+      accept(edit plan, current)
     }
   }
+
+  largest = plan.storage.sizes.max() else 0
+  if plan.storage.room.any(room => room < largest) {
+    pass_room_on(edit plan, first * round_floor, ranking)
+  }
+}
+
+fn accept(edit plan: Plan, priced: Offer) {
+  if not plan.accept(priced.step) {
+    panic("a step that was just priced is allowed, and lowers the score")
+  }
+}
+
+// When disks are nearly full, each move leaves room for one that didn't fit when the round began.
+// This takes those too, down to the round's floor, or it would need a round for every few moves.
+fn pass_room_on(edit plan: Plan, floor: F64, ranking: Ranking) {
+  var lines = List.filled_by(plan.storage.room.size, disk => Line(plan, disk, ranking))
+  loop {
+    var heads = List<Offer>()
+    for edit line in lines {
+      if line.head(plan, ranking) is some(head) { heads.push(head) }
+    }
+
+    best = heads.min_by(head => -head.worth) else return
+    if best.worth < floor { return }
+    accept(edit plan, best)
+  }
+}
+
+// The moves to one disk that would bring relief, smallest first, whether or not they fit yet.
+type Line { disk: Size, offers: List<Offer>, places: Tournament }
+
+fn Line.new(plan: Plan, disk: Size, ranking: Ranking) -> Line {
+  var offers = List<Offer>()
+  for tile, from in plan.crowding.homes {
+    if plan.has_moved[tile] { continue }
+    relief = plan.crowding.relief(tile, disk)
+    if relief > 0 {
+      offers.push(offer(plan, Step { tile, from, to: disk }, relief, ranking))
+    }
+  }
+
+  offers.sort_by_int(listed => plan.bytes_of(listed.step))
+  places = Tournament(offers.map(listed => place_of(listed)))
+  Line { disk, offers, places }
+}
+
+// The most worth has the least place. Floats above 0 are in the same order as their bits.
+fn place_of(listed: Offer) -> Int { -Int(listed.worth.bits()) }
+
+// Returns the best move that fits now.
+fn Line.head(edit self, plan: Plan, ranking: Ranking) -> Offer? {
+  most_bytes = min(plan.storage.room[@disk], plan.budget - plan.spent)
+  fitting = @offers.partition_point(listed => plan.bytes_of(listed.step) <= most_bytes)
+  while @places.least_in(0, fitting) is some(first) {
+    listed = @offers[first.at]
+    relief = plan.crowding.relief(listed.step.tile, @disk)
+    if relief <= 0 or not plan.allows(listed.step) {
+      @places.remove(first.at)
+      continue
+    }
+
+    current = offer(plan, listed.step, relief, ranking)
+    if current.worth >= listed.worth * fresh_enough { return current }
+    @offers[first.at] = current
+    @places.change(first.at, place_of(current))
+  }
+
+  none
 }
 
 fn reprice(edit plan: Plan, listed: Step, ranking: Ranking) -> Offer? {

@@ -60,6 +60,15 @@ test "the one place on a full disk goes to the tile that gains most" {
   expect steps_of(plan) == [Step { tile: 4, from: 1, to: 0, partner: 2 }]
 }
 
+test "one round passes the only room from disk to disk" {
+  // Each full disk has a crowded pair, and the first to be parted makes room for the next.
+  patches: List<Patch> = [pair(0, 1, 5), pair(2, 3, 4), pair(4, 5, 3)]
+  storage = Storage { sizes: List.filled(6, 5), room: [5, 0, 0, 0] }
+  var plan = Plan(Crowding(patches, [1, 1, 2, 2, 3, 3], 4), storage, 1000)
+  take_offers(edit plan, list_offers(plan, :relief), :relief)
+  expect plan.crowding.homes == [0, 1, 1, 2, 2, 3]
+}
+
 test "two full disks can't swap, since a copy would have nowhere to go" {
   plan = plan_for([pair(0, 1, 1), pair(2, 3, 1)], [0, 0, 1, 1], [5, 5, 5, 5], [4, 4])
   expect plan.entries.is_empty()

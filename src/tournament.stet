@@ -1,4 +1,4 @@
-// Finds the least number in any range of a list, as numbers are removed from it.
+// Finds the least number in any range of a list, as numbers are changed or removed.
 
 pub data Entrant { value: Int, at: Size }
 
@@ -25,9 +25,12 @@ pub fn Tournament.least_in(self, low: Int, high: Int) -> Entrant? {
   least
 }
 
-pub fn Tournament.remove(edit self, at: Size) {
+pub fn Tournament.remove(edit self, at: Size) { @put(at, none) }
+pub fn Tournament.change(edit self, at: Size, value: Int) { @put(at, Entrant { value, at }) }
+
+fn Tournament.put(edit self, at: Size, entrant: Entrant?) {
   var node = @nodes.size / 2 + at
-  @nodes[node] = none
+  @nodes[node] = entrant
   while node > 1 {
     node /= 2
     @nodes[node] = lesser(@nodes[2 * node], @nodes[2 * node + 1])
@@ -40,16 +43,22 @@ fn lesser(a: Entrant?, b: Entrant?) -> Entrant? {
   if (first.value, first.at) <= (second.value, second.at) { a } else { b }
 }
 
-test "it finds what a scan would" (values: List<i8>, ranges: List<(u8, u8)>) {
+test "it finds what a scan would" (values: List<i8>, ranges: List<(u8, u8, i8?)>) {
   var tournament = Tournament(values.map(value => Int(value)))
   var left = List.filled_by(values.size, at => Entrant { value: values[at], at })
-  for (a, b) in ranges {
+  for (a, b, new_value) in ranges {
     (low, high) = (Int(a) % (values.size + 1), Int(b) % (values.size + 1))
     expected = left.filter(entrant => low <= entrant.at < high).min_by(entrant => entrant.value)
     expect tournament.least_in(low, high) == expected
     if expected is some(least) {
-      tournament.remove(least.at)
       left.retain(entrant => entrant.at != least.at)
+      if new_value is some(value) {
+        tournament.change(least.at, value)
+        left.push(Entrant { value, at: least.at })
+        left.sort_by_int(entrant => entrant.at)
+      } else {
+        tournament.remove(least.at)
+      }
     }
   }
 }

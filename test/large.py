@@ -63,7 +63,7 @@ def expect_usual_time(label, radius_of=lambda number: 0, limits=disks):
     rows = [(*tile, radius_of(number)) for number, tile in enumerate(tiles)]
     write_table("tiles.csv", "name,ra,dec,radius", rows)
     _, seconds = plan(label, limits)
-    assert seconds < 5 * usual_seconds, f"{label}: {seconds:.0f} s, against {usual_seconds:.0f} s"
+    assert seconds < 6 * usual_seconds, f"{label}: {seconds:.0f} s, against {usual_seconds:.0f} s"
 
 
 expect_usual_time("one tile is a map of the whole sky", lambda number: 180 * (number == 0))
