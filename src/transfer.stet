@@ -200,6 +200,9 @@ pub fn settle(
   linger: Duration,
   copied: Version? = none,
 ) {
+  // A file always equals itself, so its only copy would be removed.
+  require kept.root != spare.root
+
   // The link is replaced in one durable step, by one that leads to the kept copy.
   claim before io.Folder.rename(folder, old_name, new_name, durable, into) {
     identical(folder, links.folder)
