@@ -12,9 +12,19 @@ SPEC.md is a short brief, so these were decided here. The owner may want them ot
   greedy, and prefers the most relief for each byte.
 - **Do other programs write to the disks during a run?** It's assumed that they seldom do. A disk is
   measured again between moves, for up to a tenth of the run's time, so a file that arrives between
-  a measurement and a copy can still take it over its limit. Tiles are taken to be read-only: a move
-  stops if it sees its tile or its link change, but it can't see a write in the instant before it
-  replaces the link or removes the old copy.
+  a measurement and the end of a copy can still take it over its limit. Then only `check` says so.
+  Tiles are taken to be read-only: a move stops if it sees its tile or its link change, but it can't
+  see a write in the instant before it replaces the link or removes the old copy.
+- **Should a tile go to a folder with other permissions?** It does, if the folder is already there.
+  So a tile that only its folder's mode kept private can become readable, or readers can be shut
+  out. The disks' top folders aren't compared either. Such moves could be refused instead.
+- **Should half a swap be finished, or undone?** The next `apply` finishes it, even with a budget of
+  0, and leaves that tile out of "bytes copied". Until it can, the score may be higher than before
+  the swap, and `apply` does nothing else. Undoing it would also copy a tile.
+- **Is each folder a disk of its own?** It's taken to be, even if two are on one device. The score
+  then falls with no gain in speed. `link` could warn of that.
+- **Should `check` look inside the tiles?** It doesn't, since no sizes or checksums are kept. A tile
+  that another program has cut short passes.
 
 ## Rules that must always hold
 1. A tile's public link leads to a complete copy at all times, even after a crash or a power cut.
@@ -30,8 +40,8 @@ SPEC.md is a short brief, so these were decided here. The owner may want them ot
 - If the budget is tight, the search also tries the most relief for each step, whatever its bytes,
   and keeps the better plan.
 - A patch of over 512 tiles counts in the score, but its tiles aren't tried as swaps with each other.
-- A swap that was interrupted halfway is finished by the next `apply`, outside that run's budget. If
-  the second tile no longer fits, the swap is left half made, and the run says so.
+- If the second tile of an interrupted swap no longer fits, the swap is left half made, and the run
+  says so.
 - If something else has replaced a tile's link by the end of its copy, the run stops, and keeps that
   and both copies. A link that was only removed is made again.
 - Any change to a tile during its copy stops the run, even a `chmod` or a new hard link to it. Its

@@ -65,6 +65,8 @@ that you want where the link leads, and remove the other. To abandon an interrup
 remove `.skyspread/step.json` from the tree. A second copy that it had finished then stays.
 
 Planning for 500,000 tiles and 500,000 requests on eight disks takes about 40 seconds and 750 MB.
+It takes a few times as long if all the disks are nearly full, and longer for patches of hundreds of
+tiles.
 
 ## What's proved
 Given the tiles in each patch, where the tiles are, their sizes and each disk's room:
@@ -75,7 +77,8 @@ Given the tiles in each patch, where the tiles are, their sizes and each disk's 
 
 Of a run, from the calls that it makes:
 - `apply` makes the steps of one such plan, in order, and all of them unless it fails. The plan is
-  for your budget, and a disk's room is its limit less the bytes that were measured on it.
+  for your budget, and a disk's room is its limit less the bytes that were measured on it. Before
+  that, it may copy one more tile, outside the plan and the budget, to finish an interrupted swap.
 - A step begins only when each of its tiles has been found where the plan has it, at its planned
   size, and the step is on record. The record stays until its moves have been made.
 - A tile is copied only to a disk that has just passed the test for room. That test compares the
@@ -99,7 +102,8 @@ These proofs stop at the library's file calls. They don't say what a crash or an
 - That the search finds good steps, or any. On small generated surveys it stops only when no move or
   swap is left. It doesn't promise the best layout.
 - That a step which fits is carried out, the linger, and a copy's permissions and time.
-- That `link` publishes the right copy, and which way an interrupted step is settled.
+- That `link` publishes the right copy, and refuses a disk that's offline or overlaps another.
+- Which way an interrupted step is settled.
 - That every link leads to a complete copy and every disk is within its limit throughout. The tests
   stop the program at each file operation, on a simulated machine with kills, power cuts, failing
   disks and another program that writes. A script also kills the real program while a reader uses
