@@ -77,8 +77,8 @@ Given the tiles in each patch, where the tiles are, their sizes and each disk's 
 
 Of a run, from the calls that it makes:
 - `apply` makes the steps of one such plan, in order, and all of them unless it fails. The plan is
-  for your budget, and a disk's room is its limit less the bytes that were measured on it. Before
-  that, it may copy one more tile, outside the plan and the budget, to finish an interrupted swap.
+  for your budget, and a disk's room is its limit less the bytes that were measured on it. To finish
+  an interrupted swap, it may first copy one tile outside the plan and the budget.
 - A step begins only when each of its tiles has been found where the plan has it, at its planned
   size, and the step is on record. The record stays until its moves have been made.
 - A tile is copied only to a disk that has just passed the test for room. That test compares the
