@@ -1,30 +1,7 @@
 # Notes
 
 ## Open questions
-SPEC.md is a short brief, so these were decided here. The owner may want them otherwise.
-- **What is the crowding score?** For each request, the number of pairs of its tiles that share a
-  disk, added up over the log. Tiles that nobody has requested together add nothing.
-- **What shape is a patch?** A circle on the sky, as in a cone search.
-- **What counts toward a limit?** The lengths of all the files in the folder, tiles or not.
-- **What about a disk that is over its limit to begin with?** It gets no tile that doesn't fit, but
-  it isn't emptied for its own sake, since every move has to lower the score.
-- **Does the plan have to be the best one possible?** No: finding that is NP-hard. The search is
-  greedy, and prefers the most relief for each byte.
-- **Do other programs write to the disks during a run?** It's assumed that they seldom do. A disk is
-  measured again between moves, for up to a tenth of the run's time, so a file that arrives between
-  a measurement and the end of a copy can still take it over its limit. Then only `check` says so.
-  Tiles are taken to be read-only: a move stops if it sees its tile or its link change, but it can't
-  see a write in the instant before it replaces the link or removes the old copy.
-- **Should a tile go to a folder with other permissions?** It does, if the folder is already there.
-  So a tile that only its folder's mode kept private can become readable, or readers can be shut
-  out. The disks' top folders aren't compared either. Such moves could be refused instead.
-- **Should half a swap be finished, or undone?** The next `apply` finishes it, even with a budget of
-  0, and leaves that tile out of "bytes copied". Until it can, the score may be higher than before
-  the swap, and `apply` does nothing else. Undoing it would also copy a tile.
-- **Is each folder a disk of its own?** It's taken to be, even if two are on one device. The score
-  then falls with no gain in speed. `link` could warn of that.
-- **Should `check` look inside the tiles?** It doesn't, since no sizes or checksums are kept. A tile
-  that another program has cut short passes.
+None.
 
 ## Rules that must always hold
 1. A tile's public link leads to a complete copy at all times, even after a crash or a power cut.
@@ -35,6 +12,26 @@ SPEC.md is a short brief, so these were decided here. The owner may want them ot
 6. A patch has the same tiles wherever it lies: across right ascension 0, or over a pole.
 
 ## Other rules
+- The crowding score is, for each request, the number of pairs of its tiles that share a disk, added
+  up over the log. Tiles that nobody has requested together add nothing.
+- A patch is a circle on the sky, as in a cone search.
+- The lengths of all the files in a disk's folder count toward its limit, tiles or not.
+- A disk that's over its limit to begin with gets no tile that doesn't fit, but it isn't emptied for
+  its own sake, since every move has to lower the score.
+- A plan needn't be the best one possible. The search is greedy, and prefers the most relief for
+  each byte.
+- Other programs are taken to seldom write to the disks during a run. A disk is measured again
+  between moves, for up to a tenth of the run's time, so a file that arrives between a measurement
+  and the end of a copy can still take it over its limit. Then only `check` says so.
+- Tiles are taken to be read-only. A move stops if it sees its tile or its link change, but it can't
+  see a write in the instant before it replaces the link or removes the old copy.
+- A tile goes to a folder that's already there, whatever its permissions.
+- The next `apply` finishes half a swap, even with a budget of 0, and leaves that tile out of "bytes
+  copied". Until it can, the score may be higher than before the swap, and `apply` does nothing else.
+- Each folder is a disk of its own, even if two are on one device. The score then falls with no gain
+  in speed.
+- `check` doesn't look inside the tiles, since no sizes or checksums are kept. A tile that another
+  program has cut short passes.
 - A plan moves a tile at most once. A second run may find a little more relief.
 - A swap is two moves, so one of its disks needs room for a whole tile. Two full disks can't swap.
 - If the budget is tight, the search also tries the most relief for each step, whatever its bytes,
