@@ -864,3 +864,132 @@ test "wherever a step is abandoned, the next run succeeds" with scenarios {
     expect not names_on("b").contains(".skyspread")
   })
 }
+
+// README.md's example, whose tiles have 1,000 bytes each.
+const example_names: List<Text> = ["r/w2", "r/w1", "r/e1", "r/e2"]
+const example_tiles = "name,ra,dec\nr/w2,358.5,0\nr/w1,359.5,0\nr/e1,0.5,0\nr/e2,1.5,0\n"
+const example_disks = "--disk old --limit 1M --disk new --limit 1M"
+const apply_example = "apply --patches log.csv --budget 5k"
+
+const example_report = """
+  move r/w1 from old to new (1,000 bytes, score 3)
+  move r/w2 from old to new (1,000 bytes, score 2)
+
+  disk  tiles  bytes      limit
+  old       2  2,000  1,000,000
+  new       2  2,000  1,000,000
+
+  steps: 2 moves, 0 swaps
+  bytes copied: 2,000 of 5,000
+  crowding score: 11 -> 2 (-81.8%)
+  reads from each request's busiest disk: 14 -> 7 (-50.0%)
+
+  """
+
+fn example_arguments(command: Str, disks: Str = example_disks) -> Text {
+  "{command} --tiles tiles.csv --links sky {disks}"
+}
+
+fn run_example(command: Str, disks: Str = example_disks) -> CommandResult {
+  run_command(example_arguments(command, disks))
+}
+
+// The western tiles start on `old`, and the eastern ones on `east`.
+fn with_example(east: Str = "old", disks: Str = example_disks, scene: fn()) {
+  files: List<(Str, [u8])> = [("tiles.csv", example_tiles), ("log.csv", patches_csv)]
+  scenarios.run(main, autostart: false, files: files, () => {
+    for name in example_names {
+      disk = if name.starts_with("r/e") { east } else { "old" }
+      write_file("{disk}/{name}", name.pad_end(1000, '.'))
+    }
+
+    on_machine(() => {
+      for disk in ["new", "more"] { io.make_folders(system.any_path(disk)) }
+    })
+
+    expect run_example("link", disks).exit_code == 0
+    scene()
+  })
+}
+
+fn expect_whole_example() {
+  for name in example_names { expect through_link(name) == name.pad_end(1000, '.') }
+}
+
+// Makes the folder, if it isn't there.
+fn set_folder(path: Str, mode: Int, user: Int = 0, group: Int = 0) {
+  on_machine(() => {
+    io.make_folders(system.any_path(path))
+    file_details.chmod(system.any_path(path), mode)
+    file_details.chown(system.any_path(path), user, group)
+  })
+}
+
+fn mismatch_line(a: Str, b: Str) -> Text {
+  "skyspread: {a} and {b} differ in who may enter, so no tile moves between them\n"
+}
+
+test "no tile moves between a private folder and a public one" with scenarios {
+  with_example(() => {
+    set_folder("new/r", 0o755)
+    set_folder(each("old/r", "new/r"), 0o700)
+    result = run_example("{each("plan", "apply")} --patches log.csv --budget 5k")
+    expect result.stdout.contains("steps: 0 moves, 0 swaps\n")
+    expect result.stdout.contains("crowding score: 11, unchanged\n")
+    expect result.exit_code == 0 and result.stderr == mismatch_line("old/r", "new/r")
+    expect names_on("new") == ""
+  })
+}
+
+test "a disk whose top folder is private is passed over for another" with scenarios {
+  disks = "{example_disks} --disk more --limit 1M"
+  with_example("old", disks, () => {
+    set_folder("new", 0o700)
+    result = run_example(apply_example, disks)
+    expect names_on("new") == "" and names_on("more") == "r/w1 r/w2"
+    expect result.stdout.contains("crowding score: 11 -> 2 ")
+    expect result.exit_code == 0 and result.stderr == mismatch_line("old", "new")
+  })
+}
+
+test "folders that let the same people in needn't be alike otherwise" with scenarios {
+  with_example(() => {
+    (old_mode, new_mode, group) = each((0o755, 0o775, 77), (0o750, 0o750, 0), (0o700, 0o740, 77))
+    set_folder("old/r", old_mode)
+    set_folder("new/r", new_mode, group: group)
+    expect run_example(apply_example) == CommandResult { stdout: example_report }
+  })
+}
+
+test "no tile moves to a folder of the same mode that's for other people" with scenarios {
+  with_example(() => {
+    (mode, user, group) = each((0o750, 0, 77), (0o700, 1000, 0))
+    set_folder("old/r", mode)
+    set_folder("new/r", mode, user, group)
+    result = run_example(apply_example)
+    expect names_on("new") == ""
+    expect result.exit_code == 0 and result.stderr == mismatch_line("old/r", "new/r")
+  })
+}
+
+// The mode of the folder that the tile's link leads into.
+fn folder_mode(name: Str) -> Int? {
+  on_machine(() => {
+    folder = store.folder_of(io.real_path(system.any_path("sky/{name}")))
+    file_details.metadata(system.any_path(folder), false)?.mode
+  })
+}
+
+test "a folder that's made for a private tile gets no public one, or the reverse" with scenarios {
+  disks = "{example_disks} --disk other --limit 1M"
+  with_example("other", disks, () => {
+    write_file("log.csv", "ra,dec,radius,count\n359,0,0.6,1\n1,0,0.6,1\n")
+    (west, east) = each((0o700, 0o755), (0o755, 0o700))
+    set_folder("old/r", west)
+    set_folder("other/r", east)
+    result = run_example(apply_example, disks)
+    expect example_names.map(name => folder_mode(name) else 0) == [west, west, east, east]
+    expect result.exit_code == 0 and result.stdout.contains("steps: 1 move, 0 swaps\n")
+    expect_whole_example()
+  })
+}
