@@ -993,3 +993,155 @@ test "a folder that's made for a private tile gets no public one, or the reverse
     expect_whole_example()
   })
 }
+
+// The simulated disk has no ACLs, so test/attributes.py tries those.
+data Rights { owner: Bool, group: Bool, others: Bool, uid: Bool, gid: Bool }
+
+fn give_rights(path: Str, rights: Rights) {
+  mode = 0o644 + 0o100 * Int(rights.owner) + 0o010 * Int(rights.group) + Int(rights.others)
+  set_folder(path, mode, user: 1000 * Int(rights.uid), group: 77 * Int(rights.gid))
+}
+
+// Returns none if there's no such folder.
+fn rights_at(path: Str) -> Rights? {
+  on_machine(() => {
+    found = file_details.metadata(system.any_path(path), false) else return none
+    Rights {
+      owner: (found.mode & 0o100) != 0,
+      group: (found.mode & 0o010) != 0,
+      others: (found.mode & 0o001) != 0,
+      uid: found.user == 1000,
+      gid: found.group == 77,
+    }
+  })
+}
+
+// The rule, in the ticket's words.
+fn model_match(a: Rights, b: Rights) -> Bool {
+  if (a.owner, a.group, a.others) != (b.owner, b.group, b.others) { return false }
+  if a.owner and a.group and a.others { return true }
+  if a.owner and not a.group and not a.others { return a.uid == b.uid }
+  a.gid == b.gid
+}
+
+// Those of the disk's top folder, and of each folder on the way down to the tile.
+fn rights_above(disk: Str, name: Str) -> List<Rights?> {
+  store.folders_above("{disk}/{name}").map(folder => rights_at(folder))
+}
+
+fn disk_of(name: Str) -> Text {
+  target = on_machine(() => io.real_path(system.any_path("sky/{name}")))
+  target.trim_prefix("/here/").trim_suffix("/{name}")
+}
+
+// Whether a member of the first group, of the second or of neither can reach the tile.
+fn readers_of(name: Str) -> List<Bool> {
+  folders = rights_above(disk_of(name), name).map(rights => rights else panic("the tile is in it"))
+  gids: List<Bool?> = [false, true, none]
+  gids.map(gid => folders.all(folder => if folder.gid == gid {
+    folder.group
+  } else {
+    folder.others
+  }))
+}
+
+const three_disks: List<Text> = ["a", "b", "c"]
+const nested_names: List<Text> = ["top", "r/t1", "r/t2", "r/deep/t3", "r/deep/t4", "s/t5"]
+const nested_folders: List<Text> = ["", "/r", "/r/deep", "/s"]
+
+type OneOfThree = Size where it < 3
+
+// Folders take their rights from a few kinds, or they would seldom match.
+data Layout {
+  usual: Rights,
+  unusual: [Rights; 3],
+  exceptions: List<(OneOfThree, FolderNumber, OneOfThree)>,  // a disk, a folder and its kind
+  homes: [OneOfThree; 6],
+  is_full: [Bool; 3],
+}
+
+type FolderNumber = Size where it < 4
+
+// Returns the options that name the disks.
+fn lay_out(layout: Layout) -> Text {
+  main_host().edit_disk((edit disk) => disk.ignores_modes = true)
+  var rows = "name,ra,dec\n", chosen = Map<Text, Rights>(), options = ""
+  for tile, name in nested_names {
+    write_file("{three_disks[layout.homes[tile]]}/{name}", contents_of(name))
+    rows.add("{name},{tile},0\n")
+  }
+
+  write_file("tiles.csv", rows)
+  write_file("log.csv", "ra,dec,radius,count\n2,0,9,2\n1.5,0,1,1\n3.5,0,1,1\n")
+  for (disk, folder, kind) in layout.exceptions.first_items(4) {
+    chosen["{three_disks[disk]}{nested_folders[folder]}"] = layout.unusual[kind]
+  }
+
+  for path in three_disks + chosen.keys() { set_folder(path, 0o755) }
+  for number, disk in three_disks {
+    for folder in nested_folders {
+      path = "{disk}{folder}"
+      if rights_at(path) is not none { give_rights(path, chosen.get(path) else layout.usual) }
+    }
+
+    options.add(" --disk {disk} --limit {if layout.is_full[number] { bytes_on(disk) } else { 99 }}")
+  }
+
+  options
+}
+
+test "whatever the folders, each tile keeps its readers" (layout: Layout) with scenarios {
+  scenarios.run(main, autostart: false, () => {
+    disks = lay_out(layout)
+    expect run_example("link", disks).exit_code == 0
+    homes = nested_names.map(name => disk_of(name))
+    readers = nested_names.map(name => readers_of(name))
+
+    planned = run_example(plan_all, disks)
+    expect planned.exit_code == 0 and run_example(apply_all, disks) == planned
+    expect nested_names.map(name => readers_of(name)) == readers
+
+    // Emptied folders stay, so each tile's old ones can still be compared with any disk's.
+    var mismatched = Set<(Size, Size)>()
+    for tile, name in nested_names {
+      at_home = rights_above(homes[tile], name)
+      for number, disk in three_disks {
+        for depth, found in rights_above(disk, name) {
+          if found is some(a) and at_home[depth] is some(b) and not model_match(a, b) {
+            expect disk_of(name) != disk
+            mismatched.add((min(number, layout.homes[tile]), max(number, layout.homes[tile])))
+          }
+        }
+      }
+    }
+
+    expect planned.stderr.lines().size == mismatched.size
+  })
+}
+
+test "a folder that's made private during a move doesn't change a tile's readers" with scenarios {
+  with_links(() => {
+    set_folder("b/r", 0o755)
+    folder = each("a", "a/r", "b", "b/r")
+    operation = each(1..=500)
+    (_, paused) = sim.pause_at_file_operation(
+      operation,
+      1m,
+      () => skyspread("apply --patches log.csv --budget 10"),
+      _ => {
+        // Once the new link has been drafted, only the last look and the rename are left.
+        has_draft = on_machine(() => io.stat_no_follow("sky/.skyspread/link")) is not none
+        if has_draft or disk_of("r/w1") != "a" { return none }
+        set_folder(folder, 0o700)
+        some(readers_of("r/w1"))
+      },
+    )
+
+    if operation == 500 { expect paused is none }
+    if paused is some(some(readers)) {
+      expect readers_of("r/w1") == readers
+      expect skyspread(apply_all).exit_code == 0
+      expect readers_of("r/w1") == readers and not names_on("b").contains("r/")
+    }
+  })
+}

@@ -1,0 +1,78 @@
+#!/usr/bin/env python3
+"""Tries README.md's example with real ACLs, which the simulated disk doesn't have."""
+import errno
+import itertools
+import os
+import struct
+import subprocess
+import sys
+import tempfile
+
+sys.dont_write_bytecode = True
+from survey import command, run, write_table
+
+ACL, DEFAULT_ACL = "system.posix_acl_access", "system.posix_acl_default"
+tiles = {"r/w2": 358.5, "r/w1": 359.5, "r/e1": 0.5, "r/e2": 1.5}
+disks = {"old": "1M", "new": "1M"}
+top = os.getcwd()
+
+
+def give_acl(folder, kind=ACL):
+    """Lets user 2000 in too. The entries are for the owner, that user, the group, the mask and others."""
+    entries = [(0x01, 7, -1), (0x02, 5, 2000), (0x04, 5, -1), (0x10, 5, -1), (0x20, 0, -1)]
+    packed = b"".join(struct.pack("<HHi", *entry) for entry in entries)
+    os.setxattr(folder, kind, struct.pack("<I", 2) + packed)
+
+
+def start_example():
+    os.chdir(tempfile.mkdtemp(dir=top))
+    os.makedirs("old/r")
+    os.mkdir("new")
+    for name in tiles:
+        with open(f"old/{name}", "wb") as tile:
+            tile.write(bytes(1000))
+    write_table("tiles.csv", "name,ra,dec", [(name, ra, 0) for name, ra in tiles.items()])
+    write_table("log.csv", "ra,dec,radius,count", [(0, 0, 2, 1), (0, 0, 1, 5)])
+    run("link", disks)
+
+
+def expect_moves(should_move, case):
+    line = command("apply --patches log.csv --budget 5k --linger 0s", disks)
+    done = subprocess.run(line, capture_output=True, text=True)
+    assert done.returncode == 0, (case, done.stderr)
+    assert sorted(os.listdir("new/r")) == (["w1", "w2"] if should_move else []), case
+    assert len(done.stderr.splitlines()) == (0 if should_move else 1), (case, done.stderr)
+
+
+try:
+    give_acl(tempfile.mkdtemp(dir=top))
+except OSError as error:
+    if error.errno != errno.ENOTSUP:
+        raise
+    with open(os.environ["SKIP_FILE"], "w") as reason:
+        reason.write("this file system has no ACLs")
+    sys.exit(0)
+
+# An ACL only counts where some may enter and some may not, other than by being the owner.
+kinds = [None, ACL, DEFAULT_ACL]
+for case in itertools.product(["", "/r"], [0o755, 0o750, 0o705, 0o700], kinds, kinds):
+    folder, mode, old_kind, new_kind = case
+    start_example()
+    os.mkdir("new/r")
+    for path, kind in [(f"old{folder}", old_kind), (f"new{folder}", new_kind)]:
+        if kind:
+            give_acl(path, kind)
+        os.chmod(path, mode)
+    expect_moves(mode in (0o755, 0o700) or (old_kind == ACL) == (new_kind == ACL), case)
+
+# A new folder matches its twin, whatever it would inherit from the folder above it.
+for case in itertools.product([False, True], repeat=2):
+    twin_has_acl, would_inherit = case
+    start_example()
+    os.chmod("old/r", 0o750)
+    if twin_has_acl:
+        give_acl("old/r")
+    if would_inherit:
+        give_acl("new", DEFAULT_ACL)
+    expect_moves(True, case)
+    assert (ACL in os.listxattr("new/r")) == twin_has_acl, case
