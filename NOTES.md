@@ -10,6 +10,8 @@ None.
 4. A plan never copies more bytes than its budget.
 5. Nothing of mine is overwritten or deleted, except a copy of a tile that has just been moved.
 6. A patch has the same tiles wherever it lies: across right ascension 0, or over a pole.
+7. No tile moves between folders that don't match, as README.md defines it. So a private tile stays
+   private, and a public one stays public.
 
 ## Other rules
 - The crowding score is, for each request, the number of pairs of its tiles that share a disk, added
@@ -25,7 +27,10 @@ None.
   and the end of a copy can still take it over its limit. Then only `check` says so.
 - Tiles are taken to be read-only. A move stops if it sees its tile or its link change, but it can't
   see a write in the instant before it replaces the link or removes the old copy.
-- A tile goes to a folder that's already there, whatever its permissions.
+- If tiles from folders that don't match all want a disk that lacks the folder, the plan's first such
+  step decides what it will be like, and the others can't follow.
+- Two disks get a line about folders that don't match if one of them has a tile in such a folder,
+  whether or not that tile would have moved. The other folder may be one that the plan makes.
 - The next `apply` finishes half a swap, even with a budget of 0, and leaves that tile out of "bytes
   copied". Until it can, the score may be higher than before the swap, and `apply` does nothing else.
 - Each folder is a disk of its own, even if two are on one device. The score then falls with no gain

@@ -68,6 +68,20 @@ Planning for 500,000 tiles and 500,000 requests on eight disks takes about 40 se
 It takes a few times as long if all the disks are nearly full, and longer for patches of hundreds of
 tiles.
 
+## Who can read a tile
+A tile goes to a disk only if that disk's top folder, and each of the tile's folders that's already
+there, matches its twin on the tile's present disk. That includes a folder that an earlier step
+makes. Two folders match if their three search (x) bits are the same, and:
+- if everyone may enter, nothing more is needed;
+- if only the owner may, they have the same owner;
+- otherwise they have the same group, and both or neither has an ACL.
+
+For each pair of disks with such a mismatch, `plan` and `apply` name two of the folders on standard
+error, and use the other disks as usual.
+
+What an ACL says isn't compared, nor are the folders above a disk. Only a POSIX access ACL counts as
+one, and the owners aren't compared in the third case.
+
 ## What's proved
 Given the tiles in each patch, where the tiles are, their sizes and each disk's room:
 - The score that the planner keeps is the number of crowded pairs.

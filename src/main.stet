@@ -178,10 +178,20 @@ fn starting_point(
     sizes: found.locations.map(location => location.size),
     room: List.filled_by(found.used.size, disk => options.limits[disk].bytes - found.used[disk]),
     barred: found.barred,
+    gates: found.gates,
   }
 
   homes = found.locations.map(location => location.disk)
   Plan(Crowding(patches, homes, survey.disks.size), storage, budget)
+}
+
+// The plan's gates are used, since a folder that it makes for one disk's tiles may bar another's.
+fn warn_of_mismatches(disks: [Str], start: Plan, chosen: Plan) {
+  for mismatch in chosen.storage.gates.mismatches(start.crowding.homes, disks.size) {
+    a = store.path_in(disks[mismatch.disks.0], mismatch.folder)
+    b = store.path_in(disks[mismatch.disks.1], mismatch.folder)
+    Log.line("skyspread: {a} and {b} differ in who may enter, so no tile moves between them")
+  }
 }
 
 fn print_outcome(options: Options, start: Plan, chosen: Plan) {
@@ -199,6 +209,7 @@ fn preview(options: Options, goal: Goal, tiles: [Tile]) {
   start = starting_point(options, open_to_look(options), tiles, patches, goal.budget.bytes)
   chosen = search.best_plan(start)
   disks = options.disks.map(disk => disk.text())
+  warn_of_mismatches(disks, start, chosen)
   for entry in chosen.entries { io.write_stdout(report.step_line(entry, tiles, disks)) }
   print_outcome(options, start, chosen)
 }
@@ -234,6 +245,7 @@ fn apply(options: Options, goal: Goal, tiles: [Tile]) {
   start = starting_point(options, worker.survey, tiles, patches, goal.budget.bytes)
   chosen = search.best_plan(start)
   disks = options.disks.map(disk => disk.text())
+  warn_of_mismatches(disks, start, chosen)
   for entry in chosen.entries {
     worker.carry_out(entry.step, tiles, chosen.storage.sizes)
     io.write_stdout(report.step_line(entry, tiles, disks))

@@ -1,6 +1,7 @@
 // A list of moves and swaps that keeps the rules. The search proposes steps, and `Plan.accept`, the
 // only way to add one, decides.
 import ./crowding { Crowding }
+import ./gates { Gates }
 import ./rules { Outset, bytes_copied, homes_after, is_sound, room_after }
 import ./score { score_of }
 
@@ -14,6 +15,12 @@ pub data Storage {
   sizes: List<Size>,                  // each tile's bytes
   room: List<Int>,                    // each disk's bytes to spare, below 0 if it's over its limit
   barred: Set<(Size, Size)> = Set(),  // a tile, and a disk where something else has its name
+  gates: Gates = Gates {},
+}
+
+// Whether the tile may go to the disk, if there's room.
+pub fn Storage.admits(self, tile: Size, from: Size, to: Size) -> Bool {
+  not @barred.has((tile, to)) and @gates.admits(tile, from, to)
 }
 
 pub type Plan {
@@ -82,7 +89,7 @@ fn Plan.can_take(self, disk: Size, tile: Size, from: Size, freed: Size) -> Bool 
     and not @has_moved[tile]
     and disk != from
     and @storage.sizes[tile] - freed <= @storage.room[disk]
-    and not @storage.barred.has((tile, disk))
+    and @storage.admits(tile, from, disk)
 }
 
 // Returns how much an allowed step would lower the score. It changes nothing.
@@ -116,5 +123,6 @@ pub fn Plan.accept(edit self, step: Step) -> Bool {
 fn carry(edit crowding: Crowding, edit storage: Storage, tile: Size, to: Size) {
   storage.room[to] -= storage.sizes[tile]
   storage.room[crowding.homes[tile]] += storage.sizes[tile]
+  storage.gates.carry(tile, crowding.homes[tile], to)
   crowding.shift(tile, to)
 }

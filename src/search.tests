@@ -1,5 +1,6 @@
 import ./catalog { Patch }
 import ./crowding { Crowding }
+import ./gates { Gate, Gates }
 import ./plan { Storage }
 import ./samples { DiskNumber, SamplePatch, TileNumber, disk_count, model_score, patches_from }
 
@@ -85,11 +86,33 @@ data Sample {
   sizes: [TileBytes; 8],
   room: [Room; 3],
   barred: List<(TileNumber, DiskNumber)>,
+  private: List<(FolderNumber, DiskNumber)>,  // the other folders are public
   budget: u8,
 }
 
+// Tile t is in folder t % 3, and a disk starts with just the folders that its tiles are in.
+type FolderNumber = Size where it < 3
+
+fn Sample.gates_on(self, disk: Size) -> Map<Text, Gate> {
+  var gates = Map<Text, Gate>()
+  for tile, home in @homes {
+    is_private = @private.any(place => place.0 == tile % 3 and place.1 == disk)
+    if home == disk {
+      gates["{tile % 3}"] = if is_private { :owner(user: 0) } else { :everyone }
+    }
+  }
+
+  gates
+}
+
 // The rules, in the spec's words. `room` is a disk's limit less what it holds.
-type Model { sample: Sample, homes: List<Size>, room: List<Int>, spent: Int = 0 }
+type Model {
+  sample: Sample,
+  homes: List<Size>,
+  room: List<Int>,
+  gates_on: List<Map<Text, Gate>>,
+  spent: Int = 0,
+}
 
 fn Model.score(self) -> Int { model_score(patches_from(@sample.log), @homes) }
 
@@ -99,6 +122,8 @@ fn Model.moved(self, tile: Size, from: Size, to: Size) -> Model? {
   if @sample.barred.any(bar => bar.0 == tile and bar.1 == to) { return none }
 
   var next = copy self
+  gate = @gates_on[from].get("{tile % 3}") else panic("a tile's folder is on its disk")
+  if next.gates_on[to].get_or_insert("{tile % 3}", gate) != gate { return none }
   next.room[to] -= @sample.sizes[tile]
   next.spent += @sample.sizes[tile]
   if next.room[to] < 0 or next.spent > @sample.budget { return none }
@@ -123,12 +148,16 @@ test "each step keeps the rules, and the search stops only when no step is left"
     sample,
     homes: List.filled_by(8, tile => Size(sample.homes[tile])),
     room: List.filled_by(disk_count, disk => Int(sample.room[disk])),
+    gates_on: List.filled_by(disk_count, disk => sample.gates_on(disk)),
   }
+
+  names = List.filled_by(8, tile => "{tile % 3}/{tile}")
 
   storage = Storage {
     sizes: List.filled_by(8, tile => Size(sample.sizes[tile])),
     room: model.room,
     barred: Set.of(sample.barred.map(bar => (Size(bar.0), Size(bar.1)))),
+    gates: Gates(names.map(name => name[..]), model.gates_on),
   }
 
   crowding = Crowding(patches_from(sample.log), model.homes, disk_count)

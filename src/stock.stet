@@ -1,6 +1,7 @@
 // Finds out where the tiles are, and what else is on the disks.
 import io
 import ./catalog { Tile }
+import ./gates { Gate, Gates }
 import ./store { Fault, Location, Place, Store }
 
 // `locations` has one for each tile, in the catalog's order, only if there are no `faults`.
@@ -9,6 +10,7 @@ pub data Stock {
   faults: List<(Text, Fault)>,
   used: List<Int>,
   barred: Set<(Size, Size)>,  // a tile, and a disk where something else has its name
+  gates: Gates = Gates {},
 }
 
 pub fn take_stock(survey: Store, tiles: [Tile]) -> Stock {
@@ -23,9 +25,12 @@ pub fn take_stock(survey: Store, tiles: [Tile]) -> Stock {
     found.push(tile.name)
   }
 
+  folders = Set.of(found.flat_map(name => store.folders_above(name).map(folder => Text(folder))))
+  var gates_on = List<Map<Text, Gate>>()
   for number, disk in survey.disks {
     entries = disk.list_all()
     stock.used.push(total_bytes(disk, entries))
+    gates_on.push(read_gates(disk, entries, folders))
     is_folder = Map.of(entries, entry => (entry.name, entry.stat.kind is :folder))
     for tile, name in found {
       if stock.locations[tile].disk != number and is_taken(name, is_folder) {
@@ -34,7 +39,21 @@ pub fn take_stock(survey: Store, tiles: [Tile]) -> Stock {
     }
   }
 
+  stock.gates = Gates(found, gates_on)
   stock
+}
+
+// Returns the gates of the disk's top folder, and of each of `folders` that's among its entries.
+fn read_gates(disk: Place, entries: [io.Entry], folders: Set<Text>) -> Map<Text, Gate> {
+  var gates = Map<Text, Gate>()
+  if disk.gate_of("") is some(gate) { gates[""] = gate }
+  for entry in entries {
+    if folders.has(entry.name) and disk.gate_of(entry.name) is some(gate) {
+      gates[entry.name] = gate
+    }
+  }
+
+  gates
 }
 
 pub fn bytes_on(disk: Place) -> Int { total_bytes(disk, disk.list_all()) }

@@ -8,6 +8,7 @@ import io
 import system
 import unix { FileControl }
 import ./catalog { work_folder }
+import ./gates { Gate }
 
 // A link on each disk, to the tree that it belongs to. Without it, a run with another tree could
 // move tiles from under this one's links, or fill the empty mount point of a disk that's offline.
@@ -73,6 +74,29 @@ pub fn Place.list_all(self) -> List<io.Entry> {
 pub fn Place.target_of(self, name: Str) -> Text? {
   if @folder.stat(name)?.kind != :link { return none }
   system.decode_file_name(file_details.link_target_in(@folder, name))
+}
+
+// Returns none unless there's a folder with that name. The empty name is the top folder.
+pub fn Place.gate_of(self, name: Str) -> Gate? {
+  details = try file_details.metadata_in(@folder, name)
+  if details.kind != :folder { return none }
+  match details.mode & 0o111 {
+    0o111 => :everyone
+    0o100 => :owner(user: details.user)
+    else => :group(
+      search_bits: details.mode & 0o111,
+      group: details.group,
+      has_acl: if name.is_empty() { has_acl(@folder) } else { has_acl(@folder.subfolder(name)) },
+    )
+  }
+}
+
+fn has_acl(folder: io.Folder) -> Bool {
+  names = file_details.attributes(folder) catch io.Error { reason: :unsupported, .. } {
+    return false
+  }
+
+  names.any(name => name.utf8() == "system.posix_acl_access")
 }
 
 // Fails if the name is taken. The link isn't durable until its folder is synced.
@@ -175,6 +199,13 @@ pub fn folders_above(name: Str) -> List<Str> {
   }
 
   folders
+}
+
+// Returns the folders that a reader of the tile has to enter. The first is its disk's top folder.
+pub fn tile_folders(name: Str) -> List<Str> { [""] + folders_above(name) }
+
+pub fn path_in(disk: Str, folder: Str) -> Text {
+  if folder.is_empty() { disk } else { "{disk.trim_suffix("/")}/{folder}" }
 }
 
 pub fn folder_of(name: Str) -> Str { folders_above(name).last() else "" }

@@ -77,7 +77,7 @@ fn making_room(
   sizes = plan.storage.sizes
   room = plan.storage.room[full]
   var waiting = tiles_on[other].filter(tile => {
-    sizes[tile] > room and reliefs[tile][full] > 0 and not plan.storage.barred.has((tile, full))
+    sizes[tile] > room and reliefs[tile][full] > 0 and plan.storage.admits(tile, other, full)
   })
 
   if waiting.is_empty() { return [] }
