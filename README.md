@@ -77,7 +77,9 @@ makes. Two folders match if their three search (x) bits are the same, and:
 - otherwise they have the same group, and both or neither has an ACL.
 
 For each pair of disks with such a mismatch, `plan` and `apply` name two of the folders on standard
-error, and use the other disks as usual.
+error, and use the other disks as usual. If folders stop matching after the plan is made, `apply`
+stops, and the tile stays where it is. If the second half of an interrupted swap no longer matches,
+the swap is left half made, and the run says why.
 
 What an ACL says isn't compared, nor are the folders above a disk. Only a POSIX access ACL counts as
 one, and the owners aren't compared in the third case.
@@ -126,6 +128,7 @@ These proofs stop at the library's file calls. They don't say what a crash or an
 ## What's checked at run time
 A run stops if one of these fails. None can see a change that comes just after it.
 - Before a step: its tiles and the room are still as planned, and neither tile is open for writing.
+- Before a step, before and after each copy, and before a link is replaced: the tile's folders match.
 - Before a link is replaced: the original is still the file that was copied, with no change to its
   bytes or permissions, and isn't open for writing. Nothing else has replaced the link.
 - After the comparison: both copies are still there unchanged, and the old one isn't open for

@@ -240,7 +240,7 @@ fn apply(options: Options, goal: Goal, tiles: [Tile]) {
   patches = read_patches(goal, tiles)
   limits = options.limits.map(limit => limit.bytes)
   var worker = Mover(open_store(options, :change), limits, goal.linger)
-  if worker.recover() is some(recovery) { io.write_stdout("{recovery.message}\n") }
+  if worker.recover() is some(recovery) { io.write_stdout("{recovery.message()}\n") }
 
   start = starting_point(options, worker.survey, tiles, patches, goal.budget.bytes)
   chosen = search.best_plan(start)

@@ -1145,3 +1145,33 @@ test "a folder that's made private during a move doesn't change a tile's readers
     }
   })
 }
+
+test "apply stops before a step whose folders have stopped matching" with scenarios {
+  with_example(() => {
+    run = start_command(example_arguments("{apply_example} --linger 10s"))
+    wait(5s)
+    set_folder("old/r", 0o700)
+    expect run.wait_for_exit(1m) == 1
+    expect run.stderr()
+      == "skyspread: the tile r/w2 can't move, "
+        + "since /here/old/r and /here/new/r now differ in who may enter\n"
+    expect names_on("new") == "r/w1" and read_file("sky/.skyspread/step.json") is none
+    expect_whole_example()
+  })
+}
+
+test "half a swap is left if its second half no longer matches" with scenarios {
+  with_full_disk(() => {
+    run = start_command(arguments("{apply_all} --linger 10s", tight))
+    wait(5s)
+    set_folder("b/r", 0o700)
+    if each(false, true) { run.signal(:kill) } else { expect run.wait_for_exit(1m) == 1 }
+
+    result = skyspread(only_recover, tight)
+    expect result.exit_code == 0
+      and result.stdout.lines()[0]
+        == "left an interrupted swap half made, since /here/a/r and /here/b/r differ in who may enter"
+    expect names_on("b") == "" and read_file("sky/.skyspread/step.json") is none
+    expect_whole_tiles()
+  })
+}

@@ -110,10 +110,16 @@ pub fn Mover.carry_out(edit self, step: Step, tiles: [Tile], sizes: [Size]) {
   journal.end(@survey.links)
 }
 
-pub table Recovery | message: Str {
-  tidied           | "cleared up after an interrupted step"
-  finished_swap    | "finished an interrupted swap"
-  left_half        | "left an interrupted swap half made, since its second tile no longer fits"
+pub type Recovery = tidied | finished_swap | no_room | mismatch(a: Text, b: Text)
+
+pub fn Recovery.message(self) -> Text {
+  left_half = "left an interrupted swap half made"
+  match self {
+    :tidied => "cleared up after an interrupted step"
+    :finished_swap => "finished an interrupted swap"
+    :no_room => "{left_half}, since its second tile no longer fits"
+    :mismatch(a, b) => "{left_half}, since {a} and {b} differ in who may enter"
+  }
 }
 
 // Deals with the step that an earlier run didn't finish, if there is one. A move stands if its link
@@ -147,16 +153,25 @@ pub fn Mover.recover(edit self) -> Recovery? {
   has_moved = @keep_linked_copy(intent.tile, from, to).disk == to
   if has_moved and intent.partner is some(partner) {
     location = @keep_linked_copy(partner, to, from)
-    if location.disk == to and @has_room(from, location.size) {
-      @move_tile(partner, location.size, to, from)
-      recovery = :finished_swap
-    } else if location.disk == to {
-      recovery = :left_half
-    }
+    if location.disk == to { recovery = @finish_swap(partner, location.size, to, from) }
   }
 
   journal.end(@survey.links)
   recovery
+}
+
+// Makes the second move of a swap, if it's still allowed.
+fn Mover.finish_swap(edit self, name: Str, size: Size, from: Size, to: Size) -> Recovery {
+  if store.mismatched_folder(name, @survey.disks[from], @survey.disks[to]) is some(folder) {
+    return :mismatch(
+      a: store.path_in(@survey.disks[from].root, folder),
+      b: store.path_in(@survey.disks[to].root, folder),
+    )
+  }
+
+  if not @has_room(to, size) { return :no_room }
+  @move_tile(name, size, from, to)
+  :finished_swap
 }
 
 fn Mover.disk_at(self, root: Str) -> Size {
@@ -193,6 +208,7 @@ fn Mover.confirm(edit self, name: Str, size: Size, from: Size, to: Size, freed: 
       located == name and location == Location { disk: from, size }
     }
       and io.Folder.exists(@survey.disks[to].folder, name) returned false
+      and transfer.refuse_if_mismatched(name, @survey.disks[from], @survey.disks[to]) returned _
       and Mover.has_room(_, to, size - freed) returned true
   }
 
@@ -201,6 +217,7 @@ fn Mover.confirm(edit self, name: Str, size: Size, from: Size, to: Size, freed: 
   }
 
   transfer.refuse_if_being_written(name, @survey.disks[from])
+  transfer.refuse_if_mismatched(name, @survey.disks[from], @survey.disks[to])
   if not @has_room(to, size - freed) { fail @no_room(name, to) }
 }
 

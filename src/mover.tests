@@ -1,4 +1,5 @@
 import clock { FakeClock }
+import file_details
 import io
 import sim
 import system { FakeDisk }
@@ -129,6 +130,16 @@ test "a swap isn't begun if its second half wouldn't fit" {
   var mover = mover_with([5, 99])
   changes = Fs.changes_tried
   expect mover.refusal(swap) == "the disk /here/a no longer has room for t2"
+  expect Fs.changes_tried == changes
+}
+
+test "a swap isn't begun if the folders of either half have stopped matching" {
+  var mover = mover_with([99, 99])
+  io.make_folders("b/r")
+  file_details.chmod("b/r", 0o700)
+  changes = Fs.changes_tried
+  expect mover.refusal(each(swap, Step { tile: 2, from: 1, to: 0, partner: 0 }))
+    == "the tile r/t0 can't move, since /here/a/r and /here/b/r now differ in who may enter"
   expect Fs.changes_tried == changes
 }
 

@@ -91,6 +91,15 @@ pub fn Place.gate_of(self, name: Str) -> Gate? {
   }
 }
 
+// Returns the first of the tile's folders that's on `to`, and doesn't match its twin on `from`.
+pub fn mismatched_folder(name: Str, from: Place, to: Place) -> Text? {
+  for folder in tile_folders(name) {
+    if to.gate_of(folder) is some(gate) and from.gate_of(folder) != gate { return folder }
+  }
+
+  none
+}
+
 fn has_acl(folder: io.Folder) -> Bool {
   names = file_details.attributes(folder) catch io.Error { reason: :unsupported, .. } {
     return false

@@ -128,6 +128,7 @@ spec fn is_synced(name: Str) -> Bool {
 
 fn write_draft(name: Str, size: Size, from: Place, to: Place) -> Version {
   refuse_if_being_written(name, from)
+  refuse_if_mismatched(name, from, to)
   original = from.folder.open(name)
   details = file_details.metadata_of(original)
   draft = to.folder.create_new(draft_of(name), replacing: name, replacing_in: from.folder)
@@ -146,6 +147,7 @@ fn write_draft(name: Str, size: Size, from: Place, to: Place) -> Version {
   // A copy that's already out of date is dropped while it's still a draft.
   copied = version_of(details)
   refuse_if_changed(name, from, copied)
+  refuse_if_mismatched(name, from, to)
   copied
 }
 
@@ -190,6 +192,12 @@ pub fn refuse_if_being_written(name: Str, disk: Place) {
   }
 }
 
+pub fn refuse_if_mismatched(name: Str, from: Place, to: Place) {
+  folder = store.mismatched_folder(name, from, to) else return
+  (a, b) = (store.path_in(from.root, folder), store.path_in(to.root, folder))
+  fail error.other("the tile {name} can't move, since {a} and {b} now differ in who may enter")
+}
+
 // Points the link at the copy on `kept`, and removes the one on `spare`, if there is one. If the
 // link is to leave `spare`, then `copied` is the version there that the kept copy was made from.
 pub fn settle(
@@ -216,6 +224,7 @@ pub fn settle(
           and if copied is some(version) {
             refuse_if_being_written(name, spare) returned _
               and refuse_if_changed(name, spare, version) returned _
+              and refuse_if_mismatched(name, spare, kept) returned _
           }
       }
   }
@@ -255,6 +264,7 @@ fn point_link(name: Str, links: Place, kept: Place, spare: Place, copied: Versio
   if copied is some(version) {
     refuse_if_being_written(name, spare)
     refuse_if_changed(name, spare, version)
+    refuse_if_mismatched(name, spare, kept)
   }
 
   // A copy can take minutes, and an editor saves a file by renaming it over the link.

@@ -143,3 +143,11 @@ test "a tile isn't copied if its readers' group would be lost, on it or on a fol
     == "a copy of /here/a/{name} can't have its group, so readers could be shut out"
   expect not io.exists("b/r/deep/t")
 }
+
+test "none of a tile is written to a folder that doesn't match its twin" {
+  survey = survey_with("12345")
+  io.make_folders("b/r/deep")
+  file_details.chmod(each("a", "a/r", "a/r/deep"), 0o700)
+  expect refusal(() => survey.copy_to_b(5)) is some(why) and why.ends_with("who may enter")
+  expect Disk.write_at never called
+}

@@ -47,6 +47,7 @@ def main(other_disk):
             tile.write(contents[name])
         os.chmod(path, 0o444)
     os.mkdir("new")
+    os.chmod(other_disk, os.stat("new").st_mode)  # It was made private, so it would get no tile.
     write_table("tiles.csv", "name,ra,dec", [(name, *at) for name, at in tiles.items()])
     write_table("log.csv", "ra,dec,radius,count", patches)
     disks = {"old1": bytes_in("old1"), "old2": bytes_in("old2")}  # These start full.
