@@ -85,11 +85,13 @@ What an ACL says isn't compared, nor are the folders above a disk. Only a POSIX 
 one, and the owners aren't compared in the third case.
 
 ## What's proved
-Given the tiles in each patch, where the tiles are, their sizes and each disk's room:
+Given the tiles in each patch, where the tiles are, their sizes, each disk's room, and who may enter
+the folders that differ between disks:
 - The score that the planner keeps is the number of crowded pairs.
 - Each move or swap in a plan strictly lowers that score.
 - Each copy in a plan fits its disk while the original still exists, in both halves of a swap too.
 - A plan's bytes fit its budget.
+- No step takes a tile between folders that don't match, counting those that earlier steps make.
 
 Of a run, from the calls that it makes:
 - `apply` makes the steps of one such plan, in order, and all of them unless it fails. The plan is
@@ -103,8 +105,9 @@ Of a run, from the calls that it makes:
 - The draft gets the original's bytes and no more, provided that the original doesn't change while
   it's read. It gets the tile's name only after a sync that follows its last write, and replaces
   nothing. The folders above it are synced too.
-- The link is then replaced, by one rename, with one to the disk that got the copy. A recovery keeps
-  the copy that the link already leads to.
+- The link is then replaced, by one rename, with one to the disk that got the copy, and only once
+  the tile's folders have been compared again. A recovery keeps the copy that the link already leads
+  to.
 - The old copy is removed only after that, and only if it has the same bytes as the new one from
   start to end, provided that neither changes while they're compared.
 - Nothing else is removed or replaced but drafts and the step's record. `plan` and `check` only read
@@ -115,6 +118,7 @@ These proofs stop at the library's file calls. They don't say what a crash or an
 ## What's only tested
 - Reading the tables, finding a patch's tiles across the wrap and the poles, and the report.
 - Listing a disk's files, how often that's done again, and turning a tile's name into a link and back.
+- Reading who may enter a folder, which folders differ and which tiles are in them, and the warnings.
 - That the search finds good steps, or any. On small generated surveys it stops only when no move or
   swap is left. It doesn't promise the best layout.
 - That a step which fits is carried out, the linger, and a copy's permissions and time.

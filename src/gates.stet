@@ -1,4 +1,5 @@
 // Who may enter the tiles' folders. A tile only moves between folders that let the same people in.
+import ./rules { adds_to, has_same_gates }
 import ./store { tile_folders }
 
 // Who may enter a folder. Two folders match if their gates are equal.
@@ -51,8 +52,24 @@ fn Gates.matches(self, folder: Size, from: Size, to: Size) -> Bool {
 
 // Adds the folders that the tile's move would make.
 pub fn Gates.carry(edit self, tile: Size, from: Size, to: Size) {
+  claim adds_to(old self, self)
+  claim every place, _ in @at {
+    (old @at).has(place) or (place.1 == to and (old @at).has((place.0, from)))
+  }
+
+  claim if (old self).admits(tile, from, to) { has_same_gates(old self, self, tile, from, to) }
+
   folders = @above.get(tile) else return
-  for folder in folders {
+  for done, folder in folders {
+    invariant adds_to(old self, self)
+    invariant every earlier in folders[..done] {
+      not (old @at).has((earlier, from)) or @at.has((earlier, to))
+    }
+
+    invariant every place, gate in @at {
+      (old @at).get(place) == gate or (old @at).get((place.0, from)) == gate and place.1 == to
+    }
+
     if @at.get((folder, from)) is some(gate) and not @at.has((folder, to)) {
       @at[(folder, to)] = gate
     }

@@ -164,6 +164,7 @@ fn starting_point(
         stocked.faults.is_empty()
           and result.outset.sizes == stocked.locations.map(location => location.size)
           and result.outset.homes == stocked.locations.map(location => location.disk)
+          and result.outset.gates == stocked.gates
           and result.outset.room.size == stocked.used.size
           and every disk, used in stocked.used {
             result.outset.room[disk] == options.limits[disk].bytes - used

@@ -2,7 +2,9 @@
 // only way to add one, decides.
 import ./crowding { Crowding }
 import ./gates { Gates }
-import ./rules { Outset, bytes_copied, homes_after, is_sound, room_after }
+import ./rules {
+  Outset, adds_to, bytes_copied, homes_after, is_sound, keeps_gates, keeps_readers, room_after,
+}
 import ./score { score_of }
 
 // `tile` moves. In a swap, `partner` then moves the other way, into the room that it left.
@@ -38,6 +40,9 @@ pub type Plan {
   claim is_sound(@outset, @entries)
   claim @spent == @entries.sum(entry => bytes_copied(@outset, entry.step)) and @spent <= @budget
 
+  // No tile goes between folders that don't match, even one that an earlier step makes.
+  claim keeps_readers(@outset, @entries, @storage.gates)
+
   // The rest describes the survey after those steps.
   claim @crowding.patches == @outset.patches and @storage.sizes == @outset.sizes
   claim @crowding.homes == homes_after(@outset, @entries)
@@ -53,6 +58,7 @@ pub fn Plan.new(take crowding: Crowding, take storage: Storage, budget: Int) -> 
     sizes: old storage.sizes,
     homes: old crowding.homes,
     room: old storage.room,
+    gates: old storage.gates,
   }
 
   claim result.budget == budget
@@ -62,6 +68,7 @@ pub fn Plan.new(take crowding: Crowding, take storage: Storage, budget: Int) -> 
     sizes: storage.sizes,
     homes: crowding.homes,
     room: storage.room,
+    gates: storage.gates,
   }
 
   has_moved = List.filled(storage.sizes.size, false)
@@ -94,7 +101,8 @@ fn Plan.can_take(self, disk: Size, tile: Size, from: Size, freed: Size) -> Bool 
 
 // Returns how much an allowed step would lower the score. It changes nothing.
 pub fn Plan.relief(edit self, step: Step) -> Int {
-  claim @outset == old @outset and @budget == old @budget and @entries == old @entries
+  claim identical(@outset, old @outset) and @budget == old @budget and @entries == old @entries
+  claim identical(@storage, old @storage)
 
   partner = step.partner else return @crowding.relief(step.tile, step.to)
   @crowding.swap_relief(step.tile, partner)
@@ -102,12 +110,13 @@ pub fn Plan.relief(edit self, step: Step) -> Int {
 
 // Adds the step, if it's allowed and lowers the score.
 pub fn Plan.accept(edit self, step: Step) -> Bool {
-  claim @outset == old @outset and @budget == old @budget
+  claim identical(@outset, old @outset) and @budget == old @budget
   claim @entries.size == old @entries.size + Int(result)
 
   if not @allows(step) or @relief(step) <= 0 { return false }
 
   bytes = @bytes_of(step)
+  add_folders(edit @storage.gates, step)
   carry(edit @crowding, edit @storage, step.tile, step.to)
   @has_moved[step.tile] = true
   if step.partner is some(partner) {
@@ -117,12 +126,32 @@ pub fn Plan.accept(edit self, step: Step) -> Bool {
 
   @spent += bytes
   @entries.push(Entry { step, bytes, score: @crowding.score })
+  proof rules.readers_after_step(
+    @outset,
+    old @entries,
+    Entry { step, bytes, score: @crowding.score },
+    old @storage.gates,
+    @storage.gates,
+  )
+  prove @entries[..@entries.size - 1] == old @entries
+  prove @crowding.homes == homes_after(@outset, @entries)
+  prove @crowding.score < old @crowding.score
+  prove score_of(@outset.patches, homes_after(@outset, old @entries)) == old @crowding.score
+  prove bytes == bytes_copied(@outset, step)
   true
+}
+
+fn add_folders(edit gates: Gates, step: Step) {
+  proved require gates.admits(step.tile, step.from, step.to)
+  proved require if step.partner is some(partner) { gates.admits(partner, step.to, step.from) }
+  claim adds_to(old gates, gates) and keeps_gates(old gates, gates, step)
+
+  gates.carry(step.tile, step.from, step.to)
+  if step.partner is some(partner) { gates.carry(partner, step.to, step.from) }
 }
 
 fn carry(edit crowding: Crowding, edit storage: Storage, tile: Size, to: Size) {
   storage.room[to] -= storage.sizes[tile]
   storage.room[crowding.homes[tile]] += storage.sizes[tile]
-  storage.gates.carry(tile, crowding.homes[tile], to)
   crowding.shift(tile, to)
 }

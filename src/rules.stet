@@ -1,10 +1,17 @@
 // The rules that a plan's steps have to keep, for claims. None of this runs.
 import ./catalog { Patch }
+import ./gates { Gates }
 import ./plan { Entry, Step }
 import ./score { score_of }
 
 // The survey before any step. `room` is each disk's limit, less the bytes that it holds.
-pub data Outset { patches: List<Patch>, sizes: List<Size>, homes: List<Size>, room: List<Int> }
+pub data Outset {
+  patches: List<Patch>,
+  sizes: List<Size>,
+  homes: List<Size>,
+  room: List<Int>,
+  gates: Gates,
+}
 
 // Whether each step keeps the rules, when it's made after those before it.
 pub spec fn is_sound(outset: Outset, entries: [Entry]) -> Bool {
@@ -31,6 +38,51 @@ spec fn fits(outset: Outset, earlier: [Entry], step: Step) -> Bool {
   room_after(outset, earlier, step.to) - size >= 0
     and (step.partner is none
       or room_after(outset, earlier, step.from) + size - size_of(outset, step.partner) >= 0)
+}
+
+// Whether one set of gates, `now`, has all that were there at the outset, and puts each tile that
+// has moved behind the same ones as before. So two tiles can't disagree about a new folder either.
+pub spec fn keeps_readers(outset: Outset, entries: [Entry], now: Gates) -> Bool {
+  adds_to(outset.gates, now)
+    and every entry in entries { keeps_gates(outset.gates, now, entry.step) }
+}
+
+pub spec fn keeps_gates(before: Gates, now: Gates, step: Step) -> Bool {
+  has_same_gates(before, now, step.tile, step.from, step.to)
+    and if step.partner is some(partner) {
+      has_same_gates(before, now, partner, step.to, step.from)
+    } else {
+      true
+    }
+}
+
+pub spec fn adds_to(before: Gates, now: Gates) -> Bool {
+  identical(now.above, before.above)
+    and every place, gate in before.at { now.at.get(place) == gate }
+}
+
+pub spec fn has_same_gates(before: Gates, now: Gates, tile: Size, from: Size, to: Size) -> Bool {
+  folders = before.above.get(tile) else return true
+  every folder in folders {
+    if before.at.get((folder, from)) is some(gate) {
+      now.at.get((folder, to)) == gate
+    } else {
+      true
+    }
+  }
+}
+
+pub proof fn readers_after_step(
+  outset: Outset,
+  entries: [Entry],
+  last: Entry,
+  before: Gates,
+  now: Gates,
+) {
+  require keeps_readers(outset, entries, before),
+    adds_to(before, now),
+    keeps_gates(before, now, last.step)
+  claim keeps_readers(outset, entries + [last], now)
 }
 
 pub spec fn homes_after(outset: Outset, entries: [Entry]) -> [Size] {

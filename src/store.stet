@@ -93,6 +93,15 @@ pub fn Place.gate_of(self, name: Str) -> Gate? {
 
 // Returns the first of the tile's folders that's on `to`, and doesn't match its twin on `from`.
 pub fn mismatched_folder(name: Str, from: Place, to: Place) -> Text? {
+  claim if succeeds and result is none {
+    every folder in tile_folders(name) {
+      Place.gate_of(to, folder) returned none
+        or any Place.gate_of(disk, looked_at) returned gate {
+          identical(disk, to) and looked_at == folder and Place.gate_of(from, folder) returned gate
+        }
+    }
+  }
+
   for folder in tile_folders(name) {
     if to.gate_of(folder) is some(gate) and from.gate_of(folder) != gate { return folder }
   }

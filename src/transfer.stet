@@ -193,6 +193,8 @@ pub fn refuse_if_being_written(name: Str, disk: Place) {
 }
 
 pub fn refuse_if_mismatched(name: Str, from: Place, to: Place) {
+  claim if succeeds { store.mismatched_folder(name, from, to) returned none }
+
   folder = store.mismatched_folder(name, from, to) else return
   (a, b) = (store.path_in(from.root, folder), store.path_in(to.root, folder))
   fail error.other("the tile {name} can't move, since {a} and {b} now differ in who may enter")
