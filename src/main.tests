@@ -1175,3 +1175,22 @@ test "half a swap is left if its second half no longer matches" with scenarios {
     expect_whole_tiles()
   })
 }
+
+test "a file that arrives during the last move is in the report, and fails the run" with scenarios {
+  disks = "--disk old --limit 1M --disk new --limit 2500"
+  with_example("old", disks, () => {
+    run = start_command(example_arguments("{apply_example} --linger 10s", disks))
+    wait(15s)
+    write_file("new/other", "x".repeat(1000))
+    expect run.wait_for_exit(1m) == 1
+    expect run.stdout() == example_report.replace(
+      "new       2  2,000  1,000,000",
+      "new       2  3,000      2,500  over its limit",
+    )
+
+    expect run.stderr() == "skyspread: the disk new got a copy, and is now over its limit\n"
+    expect_whole_example()
+    again = run_example(only_recover, disks)
+    expect again.exit_code == 0 and again.stdout.contains("bytes copied: 0 of 0\n")
+  })
+}
