@@ -1194,3 +1194,51 @@ test "a file that arrives during the last move is in the report, and fails the r
     expect again.exit_code == 0 and again.stdout.contains("bytes copied: 0 of 0\n")
   })
 }
+
+type Work = two_moves | one_swap | second_half
+
+fn with_work(work: Work, scene: fn()) {
+  match work {
+    :two_moves => with_links(scene)
+    :one_swap => with_full_disk(scene)
+    :second_half => with_half_a_swap(scene)
+  }
+}
+
+test "whatever arrives, the report is true of each disk that got a copy" with scenarios {
+  work = each(Work.all)
+  with_work(work, () => {
+    (limits, homes) =
+      (if work is :one_swap { tight } else { (50, 20) }, names.map(name => disk_of(name)))
+    command = if work is :second_half { only_recover } else { apply_all }
+    run = start_command(arguments("{command} --linger 10s", limits))
+
+    // This is in the last move's linger. A recovery first lingers for each of the swap's tiles.
+    wait(if work is :second_half { 25s } else { 15s })
+    expect run.exit_code() is none
+    for disk in ["a", "b"] {
+      write_file("{disk}/other", "x".repeat(each(0, 1, 10, 11, 21)))
+    }
+
+    exit_code = run.wait_for_exit(1m)
+
+    var first_over: Text? = none
+    for (disk, limit) in [("a", limits.0), ("b", limits.1)] {
+      got_copy = any tile in 0..names.size { homes[tile] != disk and disk_of(names[tile]) == disk }
+      if not got_copy { continue }
+      row = run.stdout().lines().first_where(line => line.starts_with("{disk} "))
+        else panic("no row")
+      expect row.words().get(2) == "{bytes_on(disk)}"
+      expect row.ends_with("over its limit") == (bytes_on(disk) > limit)
+      if bytes_on(disk) > limit and first_over is none { first_over = disk }
+    }
+
+    expect run.stdout().contains("\nreads from each request's busiest disk: ")
+    if first_over is some(disk) {
+      expect exit_code == 1
+      expect run.stderr() == "skyspread: the disk {disk} got a copy, and is now over its limit\n"
+    } else {
+      expect exit_code == 0 and run.stderr() == ""
+    }
+  })
+}
