@@ -12,6 +12,8 @@ None.
 6. A patch has the same tiles wherever it lies: across right ascension 0, or over a pole.
 7. No tile moves between folders that don't match, as README.md defines it. So a private tile stays
    private, and a public one stays public.
+8. When `apply` exits with 0, each disk that it copied to was within its limit when measured at the
+   end. A copy that finishes an interrupted swap counts too.
 
 ## Other rules
 - The crowding score is, for each request, the number of pairs of its tiles that share a disk, added
@@ -24,7 +26,7 @@ None.
   each byte.
 - Other programs are taken to seldom write to the disks during a run. A disk is measured again
   between moves, for up to a tenth of the run's time, so a file that arrives between a measurement
-  and the end of a copy can still take it over its limit. Then only `check` says so.
+  and the end of a copy can still take it over its limit. That copy stays.
 - Tiles are taken to be read-only. A move stops if it sees its tile or its link change, but it can't
   see a write in the instant before it replaces the link or removes the old copy.
 - If tiles from folders that don't match all want a disk that lacks the folder, the plan's first such

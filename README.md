@@ -59,6 +59,10 @@ A move copies the tile under a hidden name, syncs it, renames it, and replaces t
 It waits for `--linger` (100ms), for readers who have just read the old link. Then it compares the
 two copies and removes the old one. On NFS, set `--linger` above the time that clients cache links.
 
+After its last step, `apply` measures each disk that it copied to, and its table shows those bytes.
+If another program has taken one of them over its limit, `apply` prints the whole report, says so on
+standard error, and exits with 1. The other disks are shown as planned, and don't fail the run.
+
 It's safe to stop a run at any point, and the next `apply` clears up after it. If that finds two
 copies that differ, it keeps both and stops. Either may be the newer, so look at both, put the one
 that you want where the link leads, and remove the other. To abandon an interrupted step instead,

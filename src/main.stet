@@ -195,9 +195,11 @@ fn warn_of_mismatches(disks: [Str], start: Plan, chosen: Plan) {
   }
 }
 
-fn print_outcome(options: Options, start: Plan, chosen: Plan) {
+// A disk that wasn't `measured` is shown as the plan leaves it.
+fn print_outcome(options: Options, start: Plan, chosen: Plan, measured: [Int?]) {
   room = chosen.storage.room
-  used = List.filled_by(room.size, disk => options.limits[disk].bytes - room[disk])
+  used =
+    List.filled_by(room.size, disk => measured[disk] else (options.limits[disk].bytes - room[disk]))
   disks = report.disk_table(disk_rows(options, chosen.crowding.homes, used))
   gap = if chosen.entries.is_empty() { "" } else { "\n" }
   io.write_stdout("{gap}{disks}\n{report.improvement(start.crowding, chosen)}")
@@ -212,7 +214,7 @@ fn preview(options: Options, goal: Goal, tiles: [Tile]) {
   disks = options.disks.map(disk => disk.text())
   warn_of_mismatches(disks, start, chosen)
   for entry in chosen.entries { io.write_stdout(report.step_line(entry, tiles, disks)) }
-  print_outcome(options, start, chosen)
+  print_outcome(options, start, chosen, measured: List<Int?>.filled(disks.size, none))
 }
 
 fn apply(options: Options, goal: Goal, tiles: [Tile]) {
@@ -252,7 +254,13 @@ fn apply(options: Options, goal: Goal, tiles: [Tile]) {
     io.write_stdout(report.step_line(entry, tiles, disks))
   }
 
-  print_outcome(options, start, chosen)
+  measured = worker.measure_targets()
+  print_outcome(options, start, chosen, measured)
+  for disk, bytes in measured {
+    if bytes is some(used) and used > options.limits[disk].bytes {
+      fail error.other("the disk {disks[disk]} got a copy, and is now over its limit")
+    }
+  }
 }
 
 fn run(options: Options) {

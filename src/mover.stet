@@ -19,8 +19,10 @@ pub type Mover {
   limits: List<Int>,
   linger: Duration,
   gauges: List<Gauge?>,
+  got_copy: List<Bool>,  // by disk
 }
   claim @limits.size == @survey.disks.size and @gauges.size == @limits.size
+  claim @got_copy.size == @limits.size
   claim every method {
     identical(@survey, old @survey) and @limits == old @limits and @linger == old @linger
   }
@@ -39,7 +41,8 @@ pub fn Mover.new(take survey: Store, take limits: List<Int>, linger: Duration) -
 
   survey.links.folder.make_folders(work_folder)
   gauges = List<Gauge?>.filled(limits.size, none)
-  Mover { survey, limits, linger, gauges }
+  got_copy = List.filled(limits.size, false)
+  Mover { survey, limits, linger, gauges, got_copy }
 }
 
 // `sizes` are those that the plan was made for.
@@ -108,6 +111,17 @@ pub fn Mover.carry_out(edit self, step: Step, tiles: [Tile], sizes: [Size]) {
   }
 
   journal.end(@survey.links)
+}
+
+// Returns the bytes that are now on each disk that got a copy, and none for the others. A gauge
+// won't do, since it misses what other programs have added.
+pub fn Mover.measure_targets(self) -> List<Int?> {
+  var measured = List<Int?>()
+  for number, disk in @survey.disks {
+    measured.push(if @got_copy[number] { stock.bytes_on(disk) } else { none })
+  }
+
+  measured
 }
 
 pub type Recovery = tidied | finished_swap | no_room | mismatch(a: Text, b: Text)
@@ -309,6 +323,7 @@ fn Mover.move_tile(edit self, name: Str, size: Size, from: Size, to: Size) {
   if not @has_room(to, size) { fail @no_room(name, to) }
 
   original = transfer.copy_tile(name, size, @survey.disks[from], @survey.disks[to])
+  @got_copy[to] = true
   if edit @gauges[to] is some(gauge) { gauge.used += size }
 
   transfer.settle(name, @survey.links, @survey.disks[to], @survey.disks[from], @linger, original)

@@ -104,6 +104,15 @@ test "a gauge is trusted for ten times as long as its measurement took" {
   expect not mover.has_room(1, 1)
 }
 
+test "a disk that got a copy is measured again, even while its gauge is trusted" {
+  var mover = mover_with([99, 99])
+  mover.measure_slowly(1h)
+  expect mover.measure_targets() == [none, none]
+  expect mover.refusal(Step { tile: 1, from: 0, to: 1 }) is none
+  Fs.write_file("b/new", "x")
+  expect mover.measure_targets() == [none, 15]
+}
+
 const swap = Step { tile: 0, from: 0, to: 1, partner: 2 }
 
 type Change = grown | removed | name_taken | relinked
