@@ -114,6 +114,8 @@ Of a run, from the calls that it makes:
   to.
 - The old copy is removed only after that, and only if it has the same bytes as the new one from
   start to end, provided that neither changes while they're compared.
+- If `apply` succeeds, each disk that it copied to was measured after its last copy, and was then
+  within its limit.
 - Nothing else is removed or replaced but drafts and the step's record. `plan` and `check` only read
   and lock.
 

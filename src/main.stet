@@ -240,6 +240,15 @@ fn apply(options: Options, goal: Goal, tiles: [Tile]) {
     any search.best_plan(_) returned planned { Mover.carry_out.calls.size == planned.entries.size }
   }
 
+  // Each disk that got a copy, even in the recovery, is later measured and found within its limit.
+  claim if succeeds {
+    after Mover.move_tile(_, _, _, _, to) returned _ {
+      any Mover.measure_targets(_) returned measured {
+        measured.get(to) is some(some(used)) and used <= options.limits[to].bytes
+      }
+    }
+  }
+
   patches = read_patches(goal, tiles)
   limits = options.limits.map(limit => limit.bytes)
   var worker = Mover(open_store(options, :change), limits, goal.linger)
@@ -249,16 +258,35 @@ fn apply(options: Options, goal: Goal, tiles: [Tile]) {
   chosen = search.best_plan(start)
   disks = options.disks.map(disk => disk.text())
   warn_of_mismatches(disks, start, chosen)
-  for entry in chosen.entries {
+  for done, entry in chosen.entries {
+    invariant Mover.carry_out.calls.size == done and Mover.carry_out never failed
+    invariant mover.marks_targets(worker.got_copy)
+
     worker.carry_out(entry.step, tiles, chosen.storage.sizes)
     io.write_stdout(report.step_line(entry, tiles, disks))
+  }
+
+  report_run(options, worker, start, chosen)
+}
+
+fn report_run(options: Options, worker: Mover, start: Plan, chosen: Plan) {
+  claim if succeeds {
+    any Mover.measure_targets(_) returned measured {
+      every disk, got_copy in worker.got_copy {
+        if got_copy {
+          measured.get(disk) is some(some(used)) and used <= options.limits[disk].bytes
+        }
+      }
+    }
   }
 
   measured = worker.measure_targets()
   print_outcome(options, start, chosen, measured)
   for disk, bytes in measured {
     if bytes is some(used) and used > options.limits[disk].bytes {
-      fail error.other("the disk {disks[disk]} got a copy, and is now over its limit")
+      fail error.other(
+        "the disk {options.disks[disk].text()} got a copy, and is now over its limit"
+      )
     }
   }
 }

@@ -19,13 +19,23 @@ pub type Mover {
   limits: List<Int>,
   linger: Duration,
   gauges: List<Gauge?>,
-  got_copy: List<Bool>,  // by disk
+  pub readonly got_copy: List<Bool>,  // by disk
 }
   claim @limits.size == @survey.disks.size and @gauges.size == @limits.size
   claim @got_copy.size == @limits.size
   claim every method {
     identical(@survey, old @survey) and @limits == old @limits and @linger == old @linger
   }
+  claim every method {
+    every disk, had_copy in old @got_copy {
+      if had_copy { @got_copy[disk] }
+    }
+  }
+
+// Whether each disk that a tile has been moved to is marked.
+pub spec fn marks_targets(got_copy: [Bool]) -> Bool {
+  every Mover.move_tile(_, _, _, _, to) returned _ { got_copy.get(to) == true }
+}
 
 pub fn Mover.new(take survey: Store, take limits: List<Int>, linger: Duration) -> Mover {
   require limits.size == survey.disks.size
@@ -88,7 +98,7 @@ pub fn Mover.carry_out(edit self, step: Step, tiles: [Tile], sizes: [Size]) {
     Mover.move_tile never failed and Mover.move_tile.calls.size == 1 + Int(step.partner is not none)
   }
 
-  claim if succeeds { journal.end returned _ }
+  claim if succeeds { journal.end returned _ and marks_targets(@got_copy) }
 
   name = tiles[step.tile].name
 
@@ -116,6 +126,16 @@ pub fn Mover.carry_out(edit self, step: Step, tiles: [Tile], sizes: [Size]) {
 // Returns the bytes that are now on each disk that got a copy, and none for the others. A gauge
 // won't do, since it misses what other programs have added.
 pub fn Mover.measure_targets(self) -> List<Int?> {
+  claim if succeeds {
+    result.size == @got_copy.size and every disk, bytes in result {
+      if bytes is some(used) {
+        stock.bytes_on(@survey.disks[disk]) returned used
+      } else {
+        not @got_copy[disk]
+      }
+    }
+  }
+
   var measured = List<Int?>()
   for number, disk in @survey.disks {
     measured.push(if @got_copy[number] { stock.bytes_on(disk) } else { none })
@@ -149,6 +169,7 @@ pub fn Mover.recover(edit self) -> Recovery? {
   }
 
   claim Mover.move_tile.calls.size <= 1
+  claim if succeeds { marks_targets(@got_copy) }
 
   intent = journal.pending(@survey.links) else {
     // The last run may have removed its record without making that durable.
@@ -303,7 +324,7 @@ fn Mover.move_tile(edit self, name: Str, size: Size, from: Size, to: Size) {
       and linger == old @linger
   }
 
-  claim if succeeds { transfer.settle returned _ }
+  claim if succeeds { transfer.settle returned _ and @got_copy[to] }
 
   // Both gauges follow the move, so a later test for room is right without a new measurement.
   claim if succeeds {
