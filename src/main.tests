@@ -1242,3 +1242,22 @@ test "whatever arrives, the report is true of each disk that got a copy" with sc
     }
   })
 }
+
+test "the copy that finishes a swap is reported, outside the budget" with scenarios {
+  with_example("new", () => {
+    write_file("log.csv", "ra,dec,radius,count\n359,0,0.6,1\n1,0,0.6,1\n0,0,2,5\n")
+    planned = run_example("plan --patches log.csv --budget 5k").stdout
+    expect planned.contains("steps: 0 moves, 1 swap\n") and planned.contains("score: 12 -> 10 ")
+
+    run = start_command(example_arguments("{apply_example} --linger 10s"))
+    wait(5s)
+    run.signal(:kill)
+    result = run_example(only_recover)
+    expect result.stdout.starts_with(
+      "finished an interrupted swap (1,000 bytes, outside the budget)\n"
+    )
+    expect result.stdout.contains("bytes copied: 0 of 0\ncrowding score: 10, unchanged\n")
+    expect result.exit_code == 0
+    expect_whole_example()
+  })
+}
