@@ -1261,3 +1261,35 @@ test "the copy that finishes a swap is reported, outside the budget" with scenar
     expect_whole_example()
   })
 }
+
+// Adds up the N of each "(N bytes, …)" in these lines.
+fn bytes_listed(lines: [Str]) -> Int {
+  lines.filter(line => line.contains(" bytes, ")).sum(line => {
+    line.cut('(').1?.cut(' ').0.to_int() else panic("a size follows the bracket")
+  })
+}
+
+test "wherever a swap was stopped, the next run reports each byte that it copies" with scenarios {
+  with_disks(() => {
+    // The swap's tiles differ in size, so the report can't give one for the other.
+    remove_file("a/far")
+    write_file("b/far", "thirteen long")
+    limits = (53, 13)
+    expect skyspread("link").exit_code == 0
+    _ = simulate(() => skyspread(apply_all, limits))
+
+    homes = names.map(name => disk_of(name))
+    result = skyspread(each(apply_all, only_recover), limits)
+    var copied = 0
+    for tile, name in names {
+      if disk_of(name) != homes[tile] {
+        copied += through_link(name)?.size else panic("it's whole")
+      }
+    }
+
+    lines = result.stdout.lines()
+    expect result.exit_code == 0 and bytes_listed(lines) == copied
+    outside = bytes_listed(lines.filter(line => line.ends_with("outside the budget)")))
+    expect result.stdout.contains("bytes copied: {copied - outside} of ")
+  })
+}
