@@ -33,8 +33,9 @@ None.
   step decides what it will be like, and the others can't follow.
 - Two disks get a line about folders that don't match if one of them has a tile in such a folder,
   whether or not that tile would have moved. The other folder may be one that the plan makes.
-- The next `apply` finishes half a swap, even with a budget of 0, and leaves that tile out of "bytes
-  copied". Until it can, the score may be higher than before the swap, and `apply` does nothing else.
+- The next `apply` finishes half a swap, even with a budget of 0, and prints that tile's size on a
+  line of its own. Until it can, the score may be higher than before the swap, and `apply` does
+  nothing else.
 - Each folder is a disk of its own, even if two are on one device. The score then falls with no gain
   in speed.
 - `check` doesn't look inside the tiles, since no sizes or checksums are kept. A tile that another

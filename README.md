@@ -68,6 +68,10 @@ copies that differ, it keeps both and stops. Either may be the newer, so look at
 that you want where the link leads, and remove the other. To abandon an interrupted step instead,
 remove `.skyspread/step.json` from the tree. A second copy that it had finished then stays.
 
+Half a swap is finished whatever the budget, and the run then begins with a line such as
+`finished an interrupted swap (1,000 bytes, outside the budget)`. "bytes copied" counts only the
+run's own plan.
+
 Planning for 500,000 tiles and 500,000 requests on eight disks takes about 40 seconds and 750 MB.
 It takes a few times as long if all the disks are nearly full, and longer for patches of hundreds of
 tiles.

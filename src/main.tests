@@ -407,7 +407,8 @@ test "half a swap is finished, on the budget of the run that began it" with scen
   with_half_a_swap(() => {
     expect skyspread("check").stderr
       == "skyspread: the move of far was interrupted, and apply will deal with it\n"
-    expect skyspread(only_recover).stdout.starts_with("finished an interrupted swap\n")
+    expect skyspread(only_recover).stdout
+      .starts_with("finished an interrupted swap (10 bytes, outside the budget)\n")
     expect names_on("b") == "r/w1"
     expect_whole_tiles()
   })

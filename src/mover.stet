@@ -144,13 +144,14 @@ pub fn Mover.measure_targets(self) -> List<Int?> {
   measured
 }
 
-pub type Recovery = tidied | finished_swap | no_room | mismatch(a: Text, b: Text)
+pub type Recovery = tidied | finished_swap(bytes: Size) | no_room | mismatch(a: Text, b: Text)
 
 pub fn Recovery.message(self) -> Text {
   left_half = "left an interrupted swap half made"
   match self {
     :tidied => "cleared up after an interrupted step"
-    :finished_swap => "finished an interrupted swap"
+    :finished_swap(bytes) =>
+      "finished an interrupted swap ({bytes.with_commas()} bytes, outside the budget)"
     :no_room => "{left_half}, since its second tile no longer fits"
     :mismatch(a, b) => "{left_half}, since {a} and {b} differ in who may enter"
   }
@@ -206,7 +207,7 @@ fn Mover.finish_swap(edit self, name: Str, size: Size, from: Size, to: Size) -> 
 
   if not @has_room(to, size) { return :no_room }
   @move_tile(name, size, from, to)
-  :finished_swap
+  :finished_swap(bytes: size)
 }
 
 fn Mover.disk_at(self, root: Str) -> Size {
