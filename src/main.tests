@@ -2,6 +2,7 @@
 import file_details
 import io
 import sim
+import unix { FileControl, FileInfo }
 import server/scenarios {
   CommandResult, check_concurrent, main_host, power_loss, read_file, remove_file, run_command,
   start_command, wait, write_file,
@@ -1292,5 +1293,46 @@ test "wherever a swap was stopped, the next run reports each byte that it copies
     expect result.exit_code == 0 and bytes_listed(lines) == copied
     outside = bytes_listed(lines.filter(line => line.ends_with("outside the budget)")))
     expect result.stdout.contains("bytes copied: {copied - outside} of ")
+  })
+}
+
+fn set_attribute(path: Str, name: Str, value: [u8]) {
+  on_machine(() => {
+    file = io.open_to_write(system.any_path(path), create: false)
+    expect FileControl.set_attribute(file.handle, name, value) is :done
+    file.sync()
+  })
+}
+
+fn attribute_of(path: Str, name: Str) -> List<u8>? {
+  on_machine(() => {
+    file = io.open(system.any_path(path))
+    :ok(value) = FileInfo.get_attribute(file.handle, name) else return none
+    value
+  })
+}
+
+test "a moved tile keeps an extended attribute" with scenarios {
+  with_example(() => {
+    set_attribute("old/r/w1", "user.sum", "abc")
+    expect run_example(apply_example) == CommandResult { stdout: example_report }
+    expect attribute_of("new/r/w1", "user.sum") == "abc".bytes
+  })
+}
+
+test "whatever fails in a swap, both tiles keep all their extended attributes" with scenarios {
+  with_full_disk(() => {
+    for name in names {
+      set_attribute("sky/{name}", "user.name", name)
+      set_attribute("sky/{name}", "user.empty", [])
+    }
+
+    _ = simulate(() => skyspread(apply_all, tight))
+    expect skyspread(apply_all, tight).exit_code == 0 and names_on("b") == "r/w1"
+    power_loss()
+    for name in names {
+      expect attribute_of("sky/{name}", "user.name") == name.bytes
+      expect attribute_of("sky/{name}", "user.empty")?.size == 0
+    }
   })
 }

@@ -1,5 +1,5 @@
 #!/usr/bin/env python3
-"""Tries README.md's example with real ACLs, which the simulated disk doesn't have."""
+"""Tries README.md's example with real attributes. The simulated disk has no ACLs."""
 import errno
 import itertools
 import os
@@ -17,11 +17,11 @@ disks = {"old": "1M", "new": "1M"}
 top = os.getcwd()
 
 
-def give_acl(folder, kind=ACL):
-    """Lets user 2000 in too. The entries are for the owner, that user, the group, the mask and others."""
+def give_acl(path, kind=ACL):
+    """Lets user 2000 in. The entries are the owner, that user, the group, the mask and others."""
     entries = [(0x01, 7, -1), (0x02, 5, 2000), (0x04, 5, -1), (0x10, 5, -1), (0x20, 0, -1)]
     packed = b"".join(struct.pack("<HHi", *entry) for entry in entries)
-    os.setxattr(folder, kind, struct.pack("<I", 2) + packed)
+    os.setxattr(path, kind, struct.pack("<I", 2) + packed)
 
 
 def start_example():
@@ -46,11 +46,12 @@ def expect_moves(should_move, case):
 
 try:
     give_acl(tempfile.mkdtemp(dir=top))
+    os.setxattr(top, "user.sum", b"")
 except OSError as error:
     if error.errno != errno.ENOTSUP:
         raise
     with open(os.environ["SKIP_FILE"], "w") as reason:
-        reason.write("this file system has no ACLs")
+        reason.write("this file system has no ACLs, or no attributes for users")
     sys.exit(0)
 
 # An ACL only counts where some may enter and some may not, other than by being the owner.
@@ -76,3 +77,12 @@ for case in itertools.product([False, True], repeat=2):
         give_acl("new", DEFAULT_ACL)
     expect_moves(True, case)
     assert (ACL in os.listxattr("new/r")) == twin_has_acl, case
+
+# A moved tile keeps its extended attributes, and its ACL is one of them.
+start_example()
+os.setxattr("old/r/w1", "user.sum", b"abc")
+give_acl("old/r/w1")
+acl = os.getxattr("old/r/w1", ACL)
+expect_moves(True, "attributes")
+kept = {name: os.getxattr("new/r/w1", name) for name in ["user.sum", ACL]}
+assert kept == {"user.sum": b"abc", ACL: acl}, kept
