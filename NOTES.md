@@ -14,6 +14,8 @@ None.
    private, and a public one stays public.
 8. When `apply` exits with 0, each disk that it copied to was within its limit when measured at the
    end. A copy that finishes an interrupted swap counts too.
+9. The program reads only its tables, its tree and its disks. The one exception is that `link` looks
+   for `.skyspread/owner` in each folder above a new disk.
 
 ## Other rules
 - The crowding score is, for each request, the number of pairs of its tiles that share a disk, added
@@ -65,7 +67,7 @@ None.
 - `link` notes each disk's path in the tree, and refuses to run if such a disk has lost its
   `.skyspread` folder. After putting a new disk at an old one's path, make that folder on it.
 - The disks and the tree can't be inside one another. `link` also refuses a new disk that's above or
-  below a disk of any tree. To see that, the program may read outside the folders that it's given.
+  below a disk of any tree.
 - `link` and `apply` run alone. A run that would overlap with one of them exits with 1.
 - Names that begin with `.skyspread` are the program's own, and no tile may have one.
 - A request is refused if the score could overflow, which takes about 10^18 pairs.

@@ -122,6 +122,9 @@ Of a run, from the calls that it makes:
   within its limit.
 - Nothing else is removed or replaced but drafts and the step's record. `plan` and `check` only read
   and lock.
+- The only paths that any command opens are its tables, its tree and its disks, and it reaches all
+  else from inside those folders. The one exception is that `link` asks whether `.skyspread/owner`
+  exists above a new disk. package.stet has to allow any read for that, so it doesn't enforce this.
 
 These proofs stop at the library's file calls. They don't say what a crash or another program does.
 

@@ -1,8 +1,10 @@
 import cli
 import error
+import file_details
 import io
 import settings
 import system
+import unix { FileControl }
 import ./catalog { Patch, Tile }
 import ./crowding { Crowding }
 import ./journal
@@ -35,6 +37,76 @@ claim never uses transfer.settle except [Mover.move_tile, Mover.keep_linked_copy
 claim never uses Mover.move_tile except [Mover.carry_out, Mover.recover]
 claim never uses Mover.keep_linked_copy except [Mover.recover]
 claim never uses Mover.carry_out except [apply]
+
+// The program reads only its tables, its tree and its disks, apart from the look for a mark above a
+// new disk. package.stet has to allow any read for that look, so these claims limit the rest.
+claim never uses files except [
+  // These can't leave a folder or a file that's already open.
+  io.File.read_exact,
+  io.File.size,
+  io.File.sync,
+  io.File.write_at,
+  io.Folder.create_new,
+  io.Folder.exists,
+  io.Folder.is_open_for_writing,
+  io.Folder.lock,
+  io.Folder.make_folders,
+  io.Folder.open,
+  io.Folder.read_text,
+  io.Folder.remove,
+  io.Folder.rename,
+  io.Folder.rename_new,
+  io.Folder.save,
+  io.Folder.stat,
+  io.Folder.subfolder,
+  io.Folder.sync,
+  io.Folder.sync_all,
+  io.Folder.sync_tree,
+  io.Folder.walk,
+  io.Folder.with_parent,
+  file_details.attributes,
+  file_details.copy_permissions,
+  file_details.link_target_in,
+  file_details.metadata_in,
+  file_details.metadata_of,
+  file_details.set_metadata,
+  FileControl.symlink_in,
+
+  // These take a path, so each has a rule below.
+  io.Folder.open_to_edit,
+  io.Folder.open_to_read,
+  io.exists,
+  io.is_same_file,
+  io.is_within,
+  io.make_folders,
+  io.read_text,
+  io.real_path,
+]
+
+claim before io.read_text(path, _) { is_table(path) }
+claim before io.Folder.open_to_edit(path) { is_tree_or_disk(path) }
+claim before io.Folder.open_to_read(path) { is_tree_or_disk(path) }
+claim before io.is_same_file(a, b) { is_tree_or_disk(a) and is_tree_or_disk(b) }
+claim before io.is_within(a, b) { is_tree_or_disk(a) and is_tree_or_disk(b) }
+claim before io.make_folders(path, _) { is_tree_or_disk(path) }
+claim before io.real_path(path) { is_tree_or_disk(path) }
+claim never uses io.exists except [store.has_mark]
+claim never uses store.has_mark except [Store.enroll_disks]
+
+spec fn is_table(path: Path) -> Bool {
+  any cli.read<Options>(_, _, _, _, _) returned options {
+    path == options.tiles.path() or match options.command {
+      :plan(goal) | :apply(goal) => path == goal.patches.path()
+      :link | :check => false
+    }
+  }
+}
+
+spec fn is_tree_or_disk(path: Path) -> Bool {
+  any cli.read<Options>(_, _, _, _, _) returned options {
+    path == options.links.path() or any disk in options.disks { path == disk.path() }
+  }
+}
 
 // Spreads a survey's sky tiles over disks, behind a stable tree of links.
 data Options {

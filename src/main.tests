@@ -1336,3 +1336,18 @@ test "whatever fails in a swap, both tiles keep all their extended attributes" w
     }
   })
 }
+
+test "no command reads a file that lies beside the disks" with scenarios {
+  disks = "{example_disks} --disk more --limit 1M"
+  with_example(() => {
+    // From here on, a run that touched the file would wait for ever.
+    write_file("private.txt", "secret")
+    expect main_host().edit_disk((edit disk) => disk.stall("private.txt"))
+    for command in ["link", "check", plan_all, apply_example] {
+      expect start_command(example_arguments(command, disks)).wait_for_exit(1m) == 0
+    }
+
+    second_tree = run_command("link --tiles tiles.csv --links other --disk old/r --limit 1M")
+    expect second_tree.exit_code == 1 and second_tree.stderr.contains("overlaps /here/old/")
+  })
+}

@@ -142,6 +142,10 @@ pub fn Store.enroll_disks(self) {
     io.Folder.sync,
   ]
 
+  claim before has_mark(folder) {
+    any Place.is_enrolled(disk) returned false { disk.root.starts_with(folder) }
+  }
+
   for disk in @disks {
     if @links.folder.exists(record_of(disk)) and not disk.folder.exists(work_folder) {
       fail error.other(
@@ -166,7 +170,7 @@ pub fn Store.enroll_disks(self) {
 // a move would only change one.
 fn nested_disk(disk: Place) -> Text? {
   for folder in folders_above(disk.root) {
-    if io.exists(system.any_path("{folder}/{owner_link}")) { return "{folder}/" }
+    if has_mark(folder) { return "{folder}/" }
   }
 
   for entry in disk.list_all() {
@@ -174,6 +178,13 @@ fn nested_disk(disk: Place) -> Text? {
   }
 
   none
+}
+
+// This is the only look outside the tables, the tree and the disks.
+fn has_mark(folder: Str) -> Bool {
+  claim before io.exists(path) { path == system.any_path("{folder}/{owner_link}") }
+
+  io.exists(system.any_path("{folder}/{owner_link}"))
 }
 
 // A file on one of the disks.
