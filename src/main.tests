@@ -1148,6 +1148,18 @@ test "a folder that's made private during a move doesn't change a tile's readers
   })
 }
 
+test "no copy is left in a public folder if its twin is made private meanwhile" with scenarios {
+  with_links(() => {
+    was_made_private = disturb_a_move(() => {
+      if read_file("b/r/.skyspread-draft") != "" { return false }
+      set_folder("a/r", 0o700)
+      true
+    })
+
+    if was_made_private { expect names_on("b") == "" and disk_of("r/w1") == "a" }
+  })
+}
+
 test "apply stops before a step whose folders have stopped matching" with scenarios {
   with_example(() => {
     run = start_command(example_arguments("{apply_example} --linger 10s"))

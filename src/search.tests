@@ -61,6 +61,15 @@ test "the one place on a full disk goes to the tile that gains most" {
   expect steps_of(plan) == [Step { tile: 4, from: 1, to: 0, partner: 2 }]
 }
 
+test "that place isn't kept for a tile whose folders don't match" {
+  private: Map<Text, Gate> = Map.of_pairs([("p", :owner(user: 0))])
+  public: Map<Text, Gate> = Map.of_pairs([("p", :everyone)])
+  gates = Gates(["a", "b", "p/c", "p/d", "e"], [private, public])
+  crowding = Crowding([pair(0, 1, 1), pair(2, 3, 9)], [0, 0, 0, 0, 1], 2)
+  plan = best_plan(Plan(crowding, Storage { sizes: List.filled(5, 5), room: [5, 0], gates }, 1000))
+  expect steps_of(plan) == [Step { tile: 4, from: 1, to: 0, partner: 0 }]
+}
+
 test "one round passes the only room from disk to disk" {
   // Each full disk has a crowded pair, and the first to be parted makes room for the next.
   patches: List<Patch> = [pair(0, 1, 5), pair(2, 3, 4), pair(4, 5, 3)]
