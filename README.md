@@ -90,7 +90,8 @@ stops, and the tile stays where it is. If the second half of an interrupted swap
 the swap is left half made, and the run says why.
 
 What an ACL says isn't compared, nor are the folders above a disk. Only a POSIX access ACL counts as
-one, and the owners aren't compared in the third case.
+one, and not a default ACL. In the third case the owners aren't compared, so a folder's owner who
+isn't in its group can gain or lose a tile.
 
 ## What's proved
 Given the tiles in each patch, where the tiles are, their sizes, each disk's room, and who may enter
@@ -124,17 +125,20 @@ Of a run, from the calls that it makes:
   and lock.
 - The only paths that any command opens are its tables, its tree and its disks, and it reaches all
   else from inside those folders. The one exception is that `link` asks whether `.skyspread/owner`
-  exists above a new disk. package.stet has to allow any read for that, so it doesn't enforce this.
+  exists above a new disk. For that, package.stet has to allow any read, so the runtime doesn't
+  enforce this.
 
 These proofs stop at the library's file calls. They don't say what a crash or another program does.
 
 ## What's only tested
 - Reading the tables, finding a patch's tiles across the wrap and the poles, and the report.
 - Listing a disk's files, how often that's done again, and turning a tile's name into a link and back.
-- Reading who may enter a folder, which folders differ and which tiles are in them, and the warnings.
+- Reading who may enter a folder, finding the folders that differ and the tiles in them, and the
+  warnings.
 - That the search finds good steps, or any. On small generated surveys it stops only when no move or
   swap is left. It doesn't promise the best layout.
-- That a step which fits is carried out, the linger, and a copy's permissions and time.
+- That a step which fits is carried out, the linger, and a copy's permissions, extended attributes
+  and time.
 - That `link` publishes the right copy, and refuses a disk that's offline or overlaps another.
 - Which way an interrupted step is settled.
 - That every link leads to a complete copy and every disk is within its limit throughout. The tests
@@ -145,7 +149,7 @@ These proofs stop at the library's file calls. They don't say what a crash or an
 ## What's checked at run time
 A run stops if one of these fails. None can see a change that comes just after it.
 - Before a step: its tiles and the room are still as planned, and neither tile is open for writing.
-- Before a step, before and after each copy, and before a link is replaced: the tile's folders match.
+- Before a step, on both sides of a copy, and before a link is replaced: the tile's folders match.
 - Before a link is replaced: the original is still the file that was copied, with no change to its
   bytes or permissions, and isn't open for writing. Nothing else has replaced the link.
 - After the comparison: both copies are still there unchanged, and the old one isn't open for
