@@ -31,8 +31,8 @@ None.
   and the end of a copy can still take it over its limit. That copy stays.
 - Tiles are taken to be read-only. A move stops if it sees its tile or its link change, but it can't
   see a write in the instant before it replaces the link or removes the old copy.
-- If tiles from folders that don't match all want a disk that lacks the folder, the plan's first such
-  step decides what it will be like, and the others can't follow.
+- If tiles from folders that don't match all want a disk that lacks the folder, the plan's first
+  such step decides what it will be like, and the others can't follow.
 - Two disks get a line about folders that don't match if one of them has a tile in such a folder,
   whether or not that tile would have moved. The other folder may be one that the plan makes.
 - The next `apply` finishes half a swap, even with a budget of 0, and prints that tile's size on a

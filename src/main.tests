@@ -1183,8 +1183,8 @@ test "half a swap is left if its second half no longer matches" with scenarios {
 
     result = skyspread(only_recover, tight)
     expect result.exit_code == 0
-      and result.stdout.lines()[0]
-        == "left an interrupted swap half made, since /here/a/r and /here/b/r differ in who may enter"
+    expect result.stdout.lines()[0]
+      == "left an interrupted swap half made, since /here/a/r and /here/b/r differ in who may enter"
     expect names_on("b") == "" and read_file("sky/.skyspread/step.json") is none
     expect_whole_tiles()
   })
