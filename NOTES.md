@@ -6,20 +6,26 @@ None.
 ## Rules that must always hold
 1. A tile's public link leads to a complete copy at all times, even after a crash or a power cut.
 2. No move takes a disk over its limit, even while the tile is on two disks.
-3. Each accepted move or swap strictly lowers the crowding score.
+3. Each accepted move or swap strictly lowers the crowding score, and doesn't raise its logged part.
+   A swap is judged as a whole.
 4. A plan never copies more bytes than its budget.
 5. Nothing of mine is overwritten or deleted, except a copy of a tile that has just been moved.
-6. A patch has the same tiles wherever it lies: across right ascension 0, or over a pole.
+6. A patch has the same tiles, and a tile the same neighbors, wherever it lies: across right
+   ascension 0, or over a pole.
 7. No tile moves between folders that don't match, as README.md defines it. So a private tile stays
    private, and a public one stays public.
 8. When `apply` exits with 0, each disk that it copied to was within its limit when measured at the
    end. A copy that finishes an interrupted swap counts too.
 9. The program reads only its tables, its tree and its disks. The one exception is that `link` looks
    for `.skyspread/owner` in each folder above a new disk.
+10. The trial log never changes which steps are made.
 
 ## Other rules
 - The crowding score is, for each request, the number of pairs of its tiles that share a disk, added
-  up over the log. Tiles that nobody has requested together add nothing.
+  up over the logged requests that `--widest` leaves in and those that `--neighbors` assumes.
+- An assumed request has the radius of `--neighbors`, whatever its own tile's radius.
+- A step that's barred for raising the logged part hides neither that tile's other disks nor its
+  swaps, even one with a distant tile whose move makes up for it.
 - A patch is a circle on the sky, as in a cone search.
 - The lengths of all the files in a disk's folder count toward its limit, tiles or not.
 - A disk that's over its limit to begin with gets no tile that doesn't fit, but it isn't emptied for
@@ -70,4 +76,8 @@ None.
   below a disk of any tree.
 - `link` and `apply` run alone. A run that would overlap with one of them exits with 1.
 - Names that begin with `.skyspread` are the program's own, and no tile may have one.
-- A request is refused if the score could overflow, which takes about 10^18 pairs.
+- A run is refused if the score could overflow, which takes about 10^18 pairs, logged and assumed
+  together. A request that's left out, or in the trial log, is refused only if its figure in the
+  report could overflow.
+- The tables and the angles are all checked before an interrupted step is touched. Half a swap is
+  finished whatever the new run's options make of it.
