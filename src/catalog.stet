@@ -34,7 +34,11 @@ Request is csv.Csv
 // Tiles that are read together, by their rising positions in the catalog, and how often they were.
 pub data Patch { tiles: List<Size>, requests: Int }
 
-pub type Problem = missing_column(Text) | repeated_name(line: Int) | too_many_requests(line: Int)
+pub type Problem =
+  | missing_column(Text)
+  | repeated_name(line: Int)
+  | too_many_requests(line: Int)
+  | too_many_to_report(line: Int)
 
 pub Problem is Shown {
   fn text(self) -> LogLine {
@@ -42,6 +46,7 @@ pub Problem is Shown {
       :missing_column(name) => "the first line has no column named {name}"
       :repeated_name(line) => "line {line}: an earlier tile has that name"
       :too_many_requests(line) => "line {line}: the crowding score could overflow 63 bits"
+      :too_many_to_report(line) => "line {line}: a total in the report could overflow 63 bits"
     }
   }
 }
@@ -69,27 +74,59 @@ pub fn read_tiles(text: Str) -> List<Tile> {
   tiles
 }
 
-// Requests for the same tiles become one patch, and those that touch no tile are left out.
-pub fn read_patches(text: Str, tiles: [Tile]) -> List<Patch> {
-  index = sky.Index(tiles.map(tile => sky.Circle(tile.ra, tile.dec, tile.radius)))
-  var reader = open_table(text, ["ra", "dec", "radius"]), requests = Map<List<Size>, Int>()
+fn index_of(tiles: [Tile]) -> sky.Index {
+  sky.Index(tiles.map(tile => sky.Circle(tile.ra, tile.dec, tile.radius)))
+}
 
-  // This is more than any score, and any sum that's worked out on the way to one.
-  var ceiling = 0
+// Passes on each row of a log, with the tiles that it touches and its line.
+fn each_request(text: Str, tiles: [Tile], handle: fn(Request, List<Size>, Int) fails Problem) {
+  index = index_of(tiles)
+  var reader = open_table(text, ["ra", "dec", "radius"])
   while reader.next() {
     row = reader.decode<Request>(csv.RecordOptions { allow_missing: ["count"], trim_cells: true })
-    found = index.overlapping(sky.Circle(row.ra, row.dec, row.radius))
-    if found.is_empty() { continue }
-
-    ceiling =
-      raised(ceiling, found.size, row.count) else fail Problem.too_many_requests(line: reader.line)
-    requests.get_or_insert(found, 0) += row.count
+    handle(row, index.overlapping(sky.Circle(row.ra, row.dec, row.radius)), reader.line)
   }
+}
 
-  requests.map((found, count) => Patch { tiles: found, requests: count })
+// Requests for the same tiles become one patch, and those that touch no tile are left out.
+type Tally { requests: Map<List<Size>, Int> = Map() }
+
+fn Tally.add(edit self, found: List<Size>, count: Int) {
+  if found.size > 0 { @requests.get_or_insert(found, 0) += count }
+}
+
+fn Tally.patches(self) -> List<Patch> {
+  @requests.map((tiles, requests) => Patch { tiles, requests })
+}
+
+pub fn read_patches(text: Str, tiles: [Tile]) -> List<Patch> {
+  // This is more than any score, and any sum that's worked out on the way to one.
+  var ceiling = 0
+  var scored = Tally {}
+  each_request(text, tiles, (row, found, line) => {
+    ceiling = raised(ceiling, found.size, row.count) else fail Problem.too_many_requests(line)
+    scored.add(found, row.count)
+  })
+
+  scored.patches()
+}
+
+// A trial log has no score, so only its reads have to fit.
+pub fn read_trial(text: Str, tiles: [Tile]) -> List<Patch> {
+  var trial = Tally {}, reads = 0
+  each_request(text, tiles, (row, found, line) => {
+    reads = more_reads(reads, found.size, row.count) else fail Problem.too_many_to_report(line)
+    trial.add(found, row.count)
+  })
+
+  trial.patches()
 }
 
 fn raised(ceiling: Int, tile_count: Int, requests: Int) -> Int? {
   square = try tile_count.checked_mul(2 * tile_count)
   ceiling.checked_add(try square.checked_mul(requests))
+}
+
+fn more_reads(reads: Int, tile_count: Int, requests: Int) -> Int? {
+  reads.checked_add(try tile_count.checked_mul(requests))
 }

@@ -87,3 +87,11 @@ test "the requests of the whole log count toward an overflow" {
     "ra,dec,radius,count\n0,0,1,{half}\n0,0,1,{half}\n"
   ) fails Problem.too_many_requests(line: 3)
 }
+
+test "a trial log is refused only if its reads could overflow" {
+  most = Int.max_value() / 2
+  log = "ra,dec,radius,count\n90,0,1,{Int.max_value()}\n0,0,1,{most}\n"
+  tiles = read_tiles(three_tiles)
+  expect read_trial(log, tiles) == [Patch { tiles: [0, 1], requests: most }]
+  expect read_trial("{log}0,0,1,1\n", tiles) fails Problem.too_many_to_report(line: 4)
+}

@@ -152,10 +152,14 @@ spec fn is_recounted(
 }
 
 // Adds up, over the requests, the tiles on each one's busiest disk. That's how many reads they wait
-// for, if the disks work side by side.
-pub fn Crowding.slowest_reads(self) -> Int {
+// for, if the disks work side by side. The patches needn't be those of the score.
+pub fn Crowding.slowest_reads(self, patches: [Patch]) -> Int {
   var total = 0
-  for number, patch in @patches { total += patch.requests * (@counts[number].max() else 0) }
+  for patch in patches {
+    (on_disk, _) = tally(patch.tiles, @homes, @disk_count)
+    total += patch.requests * (on_disk.max() else 0)
+  }
+
   total
 }
 

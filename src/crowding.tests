@@ -2,12 +2,12 @@ import ./samples { DiskNumber, SamplePatch, TileNumber, disk_count, model_score,
 
 test "four tiles on a disk are six pairs, for each request" {
   var crowding = Crowding([Patch { tiles: [0, 1, 2, 3], requests: 10 }], [0, 0, 0, 0, 0], 2)
-  expect crowding.score == 60 and crowding.slowest_reads() == 40
+  expect crowding.score == 60 and crowding.slowest_reads(crowding.patches) == 40
   expect crowding.relief(0, 1) == 30 and crowding.relief(0, 0) == 0 and crowding.relief(4, 1) == 0
 
   crowding.shift(0, 1)
   crowding.shift(1, 1)
-  expect crowding.score == 20 and crowding.slowest_reads() == 20
+  expect crowding.score == 20 and crowding.slowest_reads(crowding.patches) == 20
   expect crowding.relief(2, 1) == -10
 }
 
@@ -16,7 +16,7 @@ test "a request waits for its own busiest disk" {
     Patch { tiles: [0, 1, 2], requests: 1 },
     Patch { tiles: [2, 3, 4, 5], requests: 10 },
   ]
-  expect Crowding(patches, [1, 1, 2, 2, 2, 0], 3).slowest_reads() == 2 + 30
+  expect Crowding([], [1, 1, 2, 2, 2, 0], 3).slowest_reads(patches) == 2 + 30
 }
 
 test "the running score is what counting every pair gives" (

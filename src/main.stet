@@ -11,7 +11,7 @@ import ./journal
 import ./mover { Mover }
 import ./plan { Plan, Storage }
 import ./publish
-import ./report { DiskRow }
+import ./report { DiskRow, Extras }
 import ./search
 import ./stock
 import ./store { Fault, Store }
@@ -96,7 +96,8 @@ claim never uses store.has_mark except [Store.enroll_disks]
 spec fn is_table(path: Path) -> Bool {
   any cli.read<Options>(_, _, _, _, _) returned options {
     path == options.tiles.path() or match options.command {
-      :plan(goal) | :apply(goal) => path == goal.patches.path()
+      :plan(goal) | :apply(goal) =>
+        path == goal.patches.path() or (goal.trial is some(trial) and path == trial.path())
       :link | :check => false
     }
   }
@@ -127,12 +128,16 @@ type Command =
 
 data Goal {
   patches: cli.File,         // a CSV file with the columns ra, dec, radius and perhaps count
+  trial: cli.File?,          // a second log of that form, which is only reported on
   budget: ByteCount,         // the most to copy, such as 200G
   linger: Duration = 100ms,  // how long an old copy stays after its link has changed
 }
 
 Goal is cli.Cli {
-  patches as "--patches FILE", budget as "--budget SIZE", linger as "--linger TIME"
+  patches as "--patches FILE",
+  trial as "--trial FILE",
+  budget as "--budget SIZE",
+  linger as "--linger TIME"
 }
 
 Options is cli.Cli {
@@ -217,8 +222,15 @@ fn check(options: Options, tiles: [Tile]) {
   io.write_stdout("every link leads to its tile\n")
 }
 
-fn read_patches(goal: Goal, tiles: [Tile]) -> List<Patch> {
-  read_table(goal.patches.path(), text => catalog.read_patches(text, tiles))
+// Returns the patches of the score, and apart from them what's only reported on.
+fn read_requests(goal: Goal, tiles: [Tile]) -> (List<Patch>, Extras) {
+  patches = read_table(goal.patches.path(), text => catalog.read_patches(text, tiles))
+  var trial: List<Patch>? = none
+  if goal.trial is some(file) {
+    trial = read_table(file.path(), text => catalog.read_trial(text, tiles))
+  }
+
+  (patches, Extras { trial })
 }
 
 // Returns a plan with no steps, for the survey as it is now.
@@ -268,25 +280,25 @@ fn warn_of_mismatches(disks: [Str], start: Plan, chosen: Plan) {
 }
 
 // A disk that wasn't `measured` is shown as the plan leaves it.
-fn print_outcome(options: Options, start: Plan, chosen: Plan, measured: [Int?]) {
+fn print_outcome(options: Options, start: Plan, chosen: Plan, extras: Extras, measured: [Int?]) {
   room = chosen.storage.room
   used =
     List.filled_by(room.size, disk => measured[disk] else (options.limits[disk].bytes - room[disk]))
   disks = report.disk_table(disk_rows(options, chosen.crowding.homes, used))
   gap = if chosen.entries.is_empty() { "" } else { "\n" }
-  io.write_stdout("{gap}{disks}\n{report.improvement(start.crowding, chosen)}")
+  io.write_stdout("{gap}{disks}\n{report.improvement(start.crowding, chosen, extras)}")
 }
 
 fn preview(options: Options, goal: Goal, tiles: [Tile]) {
   claim never uses files except [files.read, store.open]
 
-  patches = read_patches(goal, tiles)
+  (patches, extras) = read_requests(goal, tiles)
   start = starting_point(options, open_to_look(options), tiles, patches, goal.budget.bytes)
   chosen = search.best_plan(start)
   disks = options.disks.map(disk => disk.text())
   warn_of_mismatches(disks, start, chosen)
   for entry in chosen.entries { io.write_stdout(report.step_line(entry, tiles, disks)) }
-  print_outcome(options, start, chosen, measured: List<Int?>.filled(disks.size, none))
+  print_outcome(options, start, chosen, extras, measured: List<Int?>.filled(disks.size, none))
 }
 
 fn apply(options: Options, goal: Goal, tiles: [Tile]) {
@@ -321,7 +333,7 @@ fn apply(options: Options, goal: Goal, tiles: [Tile]) {
     }
   }
 
-  patches = read_patches(goal, tiles)
+  (patches, extras) = read_requests(goal, tiles)
   limits = options.limits.map(limit => limit.bytes)
   var worker = Mover(open_store(options, :change), limits, goal.linger)
   if worker.recover() is some(recovery) { io.write_stdout("{recovery.message()}\n") }
@@ -338,10 +350,10 @@ fn apply(options: Options, goal: Goal, tiles: [Tile]) {
     io.write_stdout(report.step_line(entry, tiles, disks))
   }
 
-  report_run(options, worker, start, chosen)
+  report_run(options, worker, start, chosen, extras)
 }
 
-fn report_run(options: Options, worker: Mover, start: Plan, chosen: Plan) {
+fn report_run(options: Options, worker: Mover, start: Plan, chosen: Plan, extras: Extras) {
   claim if succeeds {
     any Mover.measure_targets(_) returned measured {
       every disk, got_copy in worker.got_copy {
@@ -353,7 +365,7 @@ fn report_run(options: Options, worker: Mover, start: Plan, chosen: Plan) {
   }
 
   measured = worker.measure_targets()
-  print_outcome(options, start, chosen, measured)
+  print_outcome(options, start, chosen, extras, measured)
   for disk, bytes in measured {
     if bytes is some(used) and used > options.limits[disk].bytes {
       fail error.other(

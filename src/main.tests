@@ -1363,3 +1363,31 @@ test "no command reads a file that lies beside the disks" with scenarios {
     expect second_tree.exit_code == 1 and second_tree.stderr.contains("overlaps /here/old/")
   })
 }
+
+const plan_example = "plan --patches log.csv --budget 5k"
+const next_csv = "ra,dec,radius,count\n359,0,0.6,2\n1,0,0.6,1\n"
+
+test "a trial log adds a line to the report, and changes no step" with scenarios {
+  with_example(() => {
+    (log, reads) = each(
+      (next_csv, "6, unchanged"),
+      (patches_csv, "14 -> 7 (-50.0%)"),
+      ("ra,dec,radius,count\n0,0,180,1000\n", "4,000 -> 2,000 (-50.0%)"),
+      ("ra,dec,radius\n", "0, unchanged"),
+    )
+    write_file("next.csv", log)
+    expect run_example("{each(plan_example, apply_example)} --trial next.csv")
+      == CommandResult { stdout: "{example_report}reads in the trial log: {reads}\n" }
+  })
+}
+
+test "a trial log that's missing or bad exits with 2" with scenarios {
+  with_example(() => {
+    write_file("bad.csv", "ra,dec,radius\n0,91,1\n")
+    write_file("huge.csv", "ra,dec,radius,count\n0,0,2,{Int.max_value()}\n")
+    file = each("missing.csv", "bad.csv", "huge.csv")
+    result = run_example("{each(plan_example, apply_example)} --trial {file}")
+    expect result.exit_code == 2 and result.stdout == "" and result.stderr.contains(file)
+    expect names_on("new") == ""
+  })
+}

@@ -1,6 +1,6 @@
 // The text that the commands print.
 import unicode
-import ./catalog { Tile }
+import ./catalog { Patch, Tile }
 import ./crowding { Crowding }
 import ./plan { Entry, Plan }
 
@@ -30,17 +30,25 @@ pub fn step_line(entry: Entry, tiles: [Tile], disks: [Str]) -> Text {
   "{action} ({entry.bytes.with_commas()} bytes, score {entry.score.with_commas()})\n"
 }
 
-pub fn improvement(before: Crowding, plan: Plan) -> Text {
+// What the report tells of besides the plan. Each is there only if its option was given.
+pub data Extras { trial: List<Patch>? }
+
+pub fn improvement(before: Crowding, plan: Plan, extras: Extras) -> Text {
+  after = plan.crowding
   swaps = plan.entries.count(entry => entry.step.partner is not none)
   moves = plan.entries.size - swaps
-  reads = change(before.slowest_reads(), plan.crowding.slowest_reads())
-  """
-    steps: {moves.with_noun("move", "moves")}, {swaps.with_noun("swap", "swaps")}
-    bytes copied: {plan.spent.with_commas()} of {plan.budget.with_commas()}
-    crowding score: {change(before.score, plan.crowding.score)}
-    reads from each request's busiest disk: {reads}
+  var text = "steps: {moves.with_noun("move", "moves")}, {swaps.with_noun("swap", "swaps")}\n"
+  text.add("bytes copied: {plan.spent.with_commas()} of {plan.budget.with_commas()}\n")
+  text.add("crowding score: {change(before.score, after.score)}\n")
 
-    """
+  reads = change(before.slowest_reads(before.patches), after.slowest_reads(before.patches))
+  text.add("reads from each request's busiest disk: {reads}\n")
+  if extras.trial is some(trial) {
+    trial_reads = change(before.slowest_reads(trial), after.slowest_reads(trial))
+    text.add("reads in the trial log: {trial_reads}\n")
+  }
+
+  text
 }
 
 fn change(before: Int, after: Int) -> Text {
