@@ -88,7 +88,7 @@ fn each_request(text: Str, tiles: [Tile], handle: fn(Request, List<Size>, Int) f
   }
 }
 
-// Requests for the same tiles become one patch, and those that touch no tile are left out.
+// Requests for the same tiles become one patch, and those that touch no tile make none.
 type Tally { requests: Map<List<Size>, Int> = Map() }
 
 fn Tally.add(edit self, found: List<Size>, count: Int) {
@@ -99,16 +99,30 @@ fn Tally.patches(self) -> List<Patch> {
   @requests.map((tiles, requests) => Patch { tiles, requests })
 }
 
-pub fn read_patches(text: Str, tiles: [Tile]) -> List<Patch> {
+pub data RequestLog {
+  patches: List<Patch>,   // those that count in the score
+  too_wide: List<Patch>,  // the others
+  left_out: Int,          // the requests that are too wide, even those that touch no tile
+}
+
+pub fn read_log(text: Str, tiles: [Tile], widest: sky.Radius = 180.0) -> RequestLog {
   // This is more than any score, and any sum that's worked out on the way to one.
   var ceiling = 0
-  var scored = Tally {}
+  var scored = Tally {}, too_wide = Tally {}, left_out = 0, reads = 0
   each_request(text, tiles, (row, found, line) => {
-    ceiling = raised(ceiling, found.size, row.count) else fail Problem.too_many_requests(line)
-    scored.add(found, row.count)
+    is_scored = row.radius <= widest
+    if is_scored {
+      ceiling = raised(ceiling, found.size, row.count) else fail Problem.too_many_requests(line)
+    } else {
+      left_out = left_out.checked_add(row.count) else fail Problem.too_many_to_report(line)
+    }
+
+    reads = more_reads(reads, found.size, row.count) else fail Problem.too_many_to_report(line)
+    edit tally = if is_scored { scored } else { too_wide }
+    tally.add(found, row.count)
   })
 
-  scored.patches()
+  RequestLog { patches: scored.patches(), too_wide: too_wide.patches(), left_out }
 }
 
 // A trial log has no score, so only its reads have to fit.

@@ -7,7 +7,7 @@ fn tile_problem(text: Str) -> Text {
   "accepted"
 }
 
-fn patches_for(text: Str) -> List<Patch> { read_patches(text, read_tiles(three_tiles)) }
+fn patches_for(text: Str) -> List<Patch> { read_log(text, read_tiles(three_tiles)).patches }
 
 test "columns are found by name, and others are ignored" {
   expect read_tiles("band, DEC ,Name,RA,radius\r\nr, -30.5 ,a/b.fits,12,0.7\r\n")
@@ -56,7 +56,7 @@ test "a count that's too small or too large is refused" {
 
 test "a patch has a tile that only reaches into it" {
   tiles = read_tiles("name,ra,dec,radius\nwide,357,0,2.5\nnarrow,357,0,1.5\npolar,180,88,3\n")
-  expect read_patches("ra,dec,radius\n0,0,1\n0,89.5,0\n", tiles)
+  expect read_log("ra,dec,radius\n0,0,1\n0,89.5,0\n", tiles).patches
     == [Patch { tiles: [0], requests: 1 }, Patch { tiles: [2], requests: 1 }]
 }
 
@@ -74,7 +74,7 @@ test "the patches of any two tables are what trying every tile would give" (
     if inside.size > 0 { expected.get_or_insert(inside, 0) += Int(repeats) + 1 }
   }
 
-  patches = read_patches(log_csv, read_tiles(tiles_csv))
+  patches = read_log(log_csv, read_tiles(tiles_csv)).patches
   expect patches.size == expected.size
   expect Map.of(patches, patch => (patch.tiles, patch.requests)) == expected
 }
@@ -94,4 +94,23 @@ test "a trial log is refused only if its reads could overflow" {
   tiles = read_tiles(three_tiles)
   expect read_trial(log, tiles) == [Patch { tiles: [0, 1], requests: most }]
   expect read_trial("{log}0,0,1,1\n", tiles) fails Problem.too_many_to_report(line: 4)
+}
+
+fn log_within_2(rows: Str) -> RequestLog {
+  read_log("ra,dec,radius,count\n{rows}", read_tiles(three_tiles), widest: 2.0)
+}
+
+test "a request is left out by its radius, whatever tiles it has" {
+  expect log_within_2("0,0,2,1\n0,0,2.000001,10\n90,0,3,100\n0,0,180,1000\n") == RequestLog {
+    patches: [Patch { tiles: [0, 1], requests: 1 }],
+    too_wide: [Patch { tiles: [0, 1], requests: 10 }, Patch { tiles: [0, 1, 2], requests: 1000 }],
+    left_out: 1110,
+  }
+}
+
+test "a request that's left out is refused only if the report could overflow" {
+  most = Int.max_value() / 2
+  expect log_within_2("0,0,3,{most}\n").left_out == most
+  rows = each("0,0,3,{most}\n0,0,1,1\n", "90,0,3,{Int.max_value()}\n90,0,3,1\n")
+  expect log_within_2(rows) fails Problem.too_many_to_report(line: 3)
 }

@@ -13,6 +13,7 @@ import ./plan { Plan, Storage }
 import ./publish
 import ./report { DiskRow, Extras }
 import ./search
+import ./sky
 import ./stock
 import ./store { Fault, Store }
 import ./transfer
@@ -128,6 +129,7 @@ type Command =
 
 data Goal {
   patches: cli.File,         // a CSV file with the columns ra, dec, radius and perhaps count
+  widest: sky.Radius?,       // leave logged requests of a greater radius out of the score
   trial: cli.File?,          // a second log of that form, which is only reported on
   budget: ByteCount,         // the most to copy, such as 200G
   linger: Duration = 100ms,  // how long an old copy stays after its link has changed
@@ -135,6 +137,7 @@ data Goal {
 
 Goal is cli.Cli {
   patches as "--patches FILE",
+  widest as "--widest DEGREES",
   trial as "--trial FILE",
   budget as "--budget SIZE",
   linger as "--linger TIME"
@@ -224,13 +227,15 @@ fn check(options: Options, tiles: [Tile]) {
 
 // Returns the patches of the score, and apart from them what's only reported on.
 fn read_requests(goal: Goal, tiles: [Tile]) -> (List<Patch>, Extras) {
-  patches = read_table(goal.patches.path(), text => catalog.read_patches(text, tiles))
+  widest = goal.widest else 180.0
+  log = read_table(goal.patches.path(), text => catalog.read_log(text, tiles, widest))
   var trial: List<Patch>? = none
   if goal.trial is some(file) {
     trial = read_table(file.path(), text => catalog.read_trial(text, tiles))
   }
 
-  (patches, Extras { trial })
+  left_out = goal.widest.map(_ => log.left_out)
+  (log.patches, Extras { too_wide: log.too_wide, left_out, trial })
 }
 
 // Returns a plan with no steps, for the survey as it is now.

@@ -1391,3 +1391,40 @@ test "a trial log that's missing or bad exits with 2" with scenarios {
     expect names_on("new") == ""
   })
 }
+
+test "a request that's too wide is left out of the score, but not of the reads" with scenarios {
+  with_example(() => {
+    (widest, steps, bytes, left_out, score, reads) = each(
+      ("1", "1 move", "1,000", 1, "5 -> 0 (-100.0%)", "14 -> 8 (-42.9%)"),
+      ("0.5", "0 moves", "0", 6, "0, unchanged", "14, unchanged"),
+      ("2", "2 moves", "2,000", 0, "11 -> 2 (-81.8%)", "14 -> 7 (-50.0%)"),
+    )
+    result = run_example("{each(plan_example, apply_example)} --widest {widest}")
+    expect result.exit_code == 0 and result.stdout.ends_with("""
+      steps: {steps}, 0 swaps
+      bytes copied: {bytes} of 5,000
+      requests left out as too wide: {left_out}
+      crowding score: {score}
+      reads from each request's busiest disk: {reads}
+
+      """)
+  })
+}
+
+test "every request of a trial log counts, however wide" with scenarios {
+  with_example(() => {
+    expect run_example("{plan_example} --widest 1 --trial log.csv").stdout
+      .ends_with("disk: 14 -> 8 (-42.9%)\nreads in the trial log: 14 -> 8 (-42.9%)\n")
+  })
+}
+
+test "an angle is from 0 to 180 degrees" with scenarios {
+  with_example(() => {
+    command = "{apply_example} --widest"
+    for angle in ["-1", "181", "180.001", "NaN", "inf", "wide"] {
+      expect run_example("{command} {angle}").exit_code == 2 and names_on("new") == ""
+    }
+
+    expect run_example("{command} {each(0, 180)}").exit_code == 0
+  })
+}

@@ -30,8 +30,8 @@ pub fn step_line(entry: Entry, tiles: [Tile], disks: [Str]) -> Text {
   "{action} ({entry.bytes.with_commas()} bytes, score {entry.score.with_commas()})\n"
 }
 
-// What the report tells of besides the plan. Each is there only if its option was given.
-pub data Extras { trial: List<Patch>? }
+// What the report tells of besides the plan. A line is printed only if its option was given.
+pub data Extras { too_wide: List<Patch>, left_out: Int?, trial: List<Patch>? }
 
 pub fn improvement(before: Crowding, plan: Plan, extras: Extras) -> Text {
   after = plan.crowding
@@ -39,9 +39,13 @@ pub fn improvement(before: Crowding, plan: Plan, extras: Extras) -> Text {
   moves = plan.entries.size - swaps
   var text = "steps: {moves.with_noun("move", "moves")}, {swaps.with_noun("swap", "swaps")}\n"
   text.add("bytes copied: {plan.spent.with_commas()} of {plan.budget.with_commas()}\n")
+  if extras.left_out is some(count) {
+    text.add("requests left out as too wide: {count.with_commas()}\n")
+  }
+
   text.add("crowding score: {change(before.score, after.score)}\n")
 
-  reads = change(before.slowest_reads(before.patches), after.slowest_reads(before.patches))
+  reads = change(logged_reads(before, extras.too_wide), logged_reads(after, extras.too_wide))
   text.add("reads from each request's busiest disk: {reads}\n")
   if extras.trial is some(trial) {
     trial_reads = change(before.slowest_reads(trial), after.slowest_reads(trial))
@@ -49,6 +53,10 @@ pub fn improvement(before: Crowding, plan: Plan, extras: Extras) -> Text {
   }
 
   text
+}
+
+fn logged_reads(crowding: Crowding, too_wide: [Patch]) -> Int {
+  crowding.slowest_reads(crowding.patches) + crowding.slowest_reads(too_wide)
 }
 
 fn change(before: Int, after: Int) -> Text {
