@@ -32,7 +32,12 @@ data Request { ra: sky.RightAscension, dec: sky.Declination, radius: sky.Radius,
 Request is csv.Csv
 
 // Tiles that are read together, by their rising positions in the catalog, and how often they were.
-pub data Patch { tiles: List<Size>, requests: Int }
+// The requests are either all logged or all assumed.
+pub data Patch { tiles: List<Size>, requests: Int, is_assumed: Bool = false }
+
+pub fn Patch.logged_requests(self) -> Int {
+  if @is_assumed { 0 } else { @requests }
+}
 
 pub type Problem =
   | missing_column(Text)

@@ -1,6 +1,23 @@
 // Keeps the crowding score up to date as tiles move, by counting each patch's tiles on each disk.
 import ./catalog { Patch }
-import ./score { count_on, is_rising, pairs, patches_with, relief_in, score_of }
+import ./score {
+  count_on, is_rising, logged_part, logged_relief_in, pairs, patches_with, relief_in, score_of,
+}
+
+// How much a step would lower the score, and its logged part.
+pub data Relief { score: Int, logged: Int }
+
+// A guess mustn't cost real readers anything.
+pub fn Relief.is_gain(self) -> Bool { @score > 0 and @logged >= 0 }
+
+pub fn Relief.plus(self, other: Relief) -> Relief {
+  Relief { score: @score + other.score, logged: @logged + other.logged }
+}
+
+spec fn is_relief(relief: Relief, patches: [Patch], before: [Size], after: [Size]) -> Bool {
+  relief.score == score_of(patches, before) - score_of(patches, after)
+    and relief.logged == logged_part(patches, before) - logged_part(patches, after)
+}
 
 pub type Crowding {
   pub readonly patches: List<Patch>,
@@ -9,8 +26,9 @@ pub type Crowding {
   pub readonly patches_of: List<List<Size>>,  // for each tile, the patches that it's in
   counts: List<List<Int>>,                    // by patch, and then by disk
   pub readonly score: Int,
+  pub readonly logged: Int,  // the logged requests' part of the score
 }
-  claim @score == score_of(@patches, @homes)
+  claim @score == score_of(@patches, @homes) and @logged == logged_part(@patches, @homes)
   claim every home in @homes { home < @disk_count }
   claim every patch in @patches { is_rising(patch.tiles) }
   claim @patches_of.size == @homes.size
@@ -35,15 +53,16 @@ pub fn Crowding.new(
     and result.homes == old homes
     and result.disk_count == disk_count
 
-  var counts = List<List<Int>>(), total = 0
+  var counts = List<List<Int>>(), total = 0, logged = 0
   for patch in patches {
     (on_disk, pair_count) = tally(patch.tiles, homes, disk_count)
     counts.push(on_disk)
     total += patch.requests * pair_count
+    logged += patch.logged_requests() * pair_count
   }
 
   patches_of = find_patches(patches, homes.size)
-  Crowding { patches, disk_count, homes, patches_of, counts, score: total }
+  Crowding { patches, disk_count, homes, patches_of, counts, score: total, logged }
 }
 
 fn is_rising_below(tiles: [Size], end: Size) -> Bool {
@@ -85,24 +104,29 @@ fn find_patches(patches: [Patch], tile_count: Size) -> List<List<Size>> {
   patches_of
 }
 
-// Returns how much the score would fall if the tile moved to this disk.
-pub fn Crowding.relief(self, tile: Size, disk: Size) -> Int {
+// Returns the relief of moving the tile to this disk.
+pub fn Crowding.relief(self, tile: Size, disk: Size) -> Relief {
   require tile < @homes.size, disk < @disk_count
-  claim result == @score - score_of(@patches, @homes.with_item_at(tile, disk))
+  claim is_relief(result, @patches, @homes, @homes.with_item_at(tile, disk))
 
   home = @homes[tile]
-  if disk == home { return 0 }
+  if disk == home { return Relief { score: 0, logged: 0 } }
 
   proof score.score_after_move(@patches, @homes, tile, disk)
-  var total = 0
+  proof score.logged_after_move(@patches, @homes, tile, disk)
+  var total = 0, logged = 0
   for at, number in @patches_of[tile] {
     invariant total
       == patches_with(@patches, tile)[..at].sum(n => relief_in(@patches, n, @homes, home, disk))
+    invariant logged == patches_with(@patches, tile)[..at]
+      .sum(n => logged_relief_in(@patches, n, @homes, home, disk))
 
-    total += @patches[number].requests * (@counts[number][home] - 1 - @counts[number][disk])
+    fall = @patches[number].requests * (@counts[number][home] - 1 - @counts[number][disk])
+    total += fall
+    if not @patches[number].is_assumed { logged += fall }
   }
 
-  total
+  Relief { score: total, logged }
 }
 
 pub fn Crowding.shift(edit self, tile: Size, disk: Size) {
@@ -110,7 +134,9 @@ pub fn Crowding.shift(edit self, tile: Size, disk: Size) {
   claim @homes == (old @homes).with_item_at(tile, disk)
   claim @patches == old @patches and @disk_count == old @disk_count
 
-  @score -= @relief(tile, disk)
+  relief = @relief(tile, disk)
+  @score -= relief.score
+  @logged -= relief.logged
   recount(edit @counts, @patches_of[tile], @homes[tile], disk)
   prove every number in 0..@patches.size {
     every other in 0..@disk_count {
@@ -151,31 +177,33 @@ spec fn is_recounted(
   }
 }
 
-// Adds up, over the requests, the tiles on each one's busiest disk. That's how many reads they wait
-// for, if the disks work side by side. The patches needn't be those of the score.
+// Adds up, over the logged requests, the tiles on each one's busiest disk. That's how many reads
+// they wait for, if the disks work side by side. The patches needn't be those of the score.
 pub fn Crowding.slowest_reads(self, patches: [Patch]) -> Int {
   var total = 0
   for patch in patches {
     (on_disk, _) = tally(patch.tiles, @homes, @disk_count)
-    total += patch.requests * (on_disk.max() else 0)
+    total += patch.logged_requests() * (on_disk.max() else 0)
   }
 
   total
 }
 
-// Returns how much the score would fall if two tiles traded disks. It leaves them where they were.
-pub fn Crowding.swap_relief(edit self, tile: Size, partner: Size) -> Int {
+// Returns the relief of having two tiles trade disks. It leaves them where they were.
+pub fn Crowding.swap_relief(edit self, tile: Size, partner: Size) -> Relief {
   require tile < @homes.size, partner < @homes.size
   claim @homes == old @homes and @patches == old @patches and @disk_count == old @disk_count
-  claim result
-    == @score - score_of(
-      @patches,
-      @homes.with_item_at(tile, @homes[partner]).with_item_at(partner, @homes[tile]),
-    )
+  claim is_relief(
+    result,
+    @patches,
+    @homes,
+    @homes.with_item_at(tile, @homes[partner]).with_item_at(partner, @homes[tile]),
+  )
 
-  (from, to, before) = (@homes[tile], @homes[partner], @score)
+  (from, to, before, logged_before) = (@homes[tile], @homes[partner], @score, @logged)
   @shift(tile, to)
-  total = before - @score + @relief(partner, from)
+  first_half = Relief { score: before - @score, logged: logged_before - @logged }
+  total = first_half.plus(@relief(partner, from))
   @shift(tile, from)
   total
 }

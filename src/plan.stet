@@ -1,6 +1,6 @@
 // A list of moves and swaps that keeps the rules. The search proposes steps, and `Plan.accept`, the
 // only way to add one, decides.
-import ./crowding { Crowding }
+import ./crowding { Crowding, Relief }
 import ./gates { Gates }
 import ./rules {
   Outset, adds_to, bytes_copied, homes_after, is_sound, keeps_gates, keeps_readers, room_after,
@@ -36,7 +36,8 @@ pub type Plan {
   pub readonly has_moved: List<Bool>,
   pub readonly outset: ProofOnly<Outset>,
 }
-  // Every step fits its disks and strictly lowers the score, and together they fit the budget.
+  // Every step fits its disks, and strictly lowers the score without raising its logged part.
+  // Together they fit the budget.
   claim is_sound(@outset, @entries)
   claim @spent == @entries.sum(entry => bytes_copied(@outset, entry.step)) and @spent <= @budget
 
@@ -99,8 +100,8 @@ fn Plan.can_take(self, disk: Size, tile: Size, from: Size, freed: Size) -> Bool 
     and @storage.admits(tile, from, disk)
 }
 
-// Returns how much an allowed step would lower the score. It changes nothing.
-pub fn Plan.relief(edit self, step: Step) -> Int {
+// Returns the relief of an allowed step. It changes nothing.
+pub fn Plan.relief(edit self, step: Step) -> Relief {
   claim identical(@outset, old @outset) and @budget == old @budget and @entries == old @entries
   claim identical(@storage, old @storage)
 
@@ -108,12 +109,12 @@ pub fn Plan.relief(edit self, step: Step) -> Int {
   @crowding.swap_relief(step.tile, partner)
 }
 
-// Adds the step, if it's allowed and lowers the score.
+// Adds the step, if it's allowed and is a gain.
 pub fn Plan.accept(edit self, step: Step) -> Bool {
   claim identical(@outset, old @outset) and @budget == old @budget
   claim @entries.size == old @entries.size + Int(result)
 
-  if not @allows(step) or @relief(step) <= 0 { return false }
+  if not @allows(step) or not @relief(step).is_gain() { return false }
 
   bytes = @bytes_of(step)
   add_folders(edit @storage.gates, step)

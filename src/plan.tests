@@ -57,3 +57,16 @@ test "a tile doesn't move twice, even if that would lower the score" {
   expect not plan.accept(Step { tile: 0, from: 1, to: 2 })
   expect plan.accept(Step { tile: 3, from: 1, to: 2 })
 }
+
+test "a step may leave the logged part equal but not raise it, and a swap is judged whole" {
+  patches: List<Patch> = [
+    Patch { tiles: [0, 1, 2, 3], requests: 1 },
+    Patch { tiles: [0, 1], requests: 2, is_assumed: true },
+  ]
+  var plan =
+    Plan(Crowding(patches, [0, 0, 1, 1], 2), Storage { sizes: [1, 1, 1, 1], room: [9, 9] }, 9)
+  expect plan.relief(first_move) == Relief { score: 1, logged: -1 }
+  expect not plan.accept(first_move)
+  expect plan.accept(Step { ..first_move, partner: 2 })
+  expect plan.crowding.score == 2 and plan.crowding.logged == 2
+}

@@ -2,7 +2,7 @@
 import ./catalog { Patch }
 import ./gates { Gates }
 import ./plan { Entry, Step }
-import ./score { score_of }
+import ./score { logged_part, score_of }
 
 // The survey before any step. `room` is each disk's limit, less the bytes that it holds.
 pub data Outset {
@@ -22,6 +22,7 @@ pub spec fn is_sound(outset: Outset, entries: [Entry]) -> Bool {
     and starts_from(before, last.step)
     and fits(outset, earlier, last.step)
     and score_of(outset.patches, after) < score_of(outset.patches, before)
+    and logged_part(outset.patches, after) <= logged_part(outset.patches, before)
     and last.score == score_of(outset.patches, after)
     and last.bytes == bytes_copied(outset, last.step)
 }
@@ -120,6 +121,8 @@ pub proof fn stopping_does_no_harm(outset: Outset, entries: [Entry], done: Int, 
   claim room_after(outset, entries[..done], disk) >= min(0, outset.room.get(disk) else 0)
   claim score_of(outset.patches, homes_after(outset, entries[..done])) + done
     <= score_of(outset.patches, outset.homes)
+  claim logged_part(outset.patches, homes_after(outset, entries[..done]))
+    <= logged_part(outset.patches, outset.homes)
 
   if entries.size > 0 {
     stopping_does_no_harm(outset, entries[..entries.size - 1], min(done, entries.size - 1), disk)

@@ -32,6 +32,14 @@ pub fn model_score(patches: [Patch], homes: [Size]) -> Int {
   score
 }
 
+pub fn model_logged_part(patches: [Patch], homes: [Size]) -> Int {
+  model_score(patches.filter(patch => not patch.is_assumed), homes)
+}
+
+pub fn assumed_from(samples: [SamplePatch]) -> List<Patch> {
+  patches_from(samples).map(patch => Patch { ..patch, is_assumed: true })
+}
+
 pub data Degrees { ra: u16, dec: u8, radius: u8 }
 
 pub fn Degrees.longitude(self) -> F64 { F64(@ra % 360) }

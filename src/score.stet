@@ -8,6 +8,15 @@ pub spec fn score_of(patches: [Patch], homes: [Size]) -> Int {
   patches.sum(patch => patch.requests * pairs(patch.tiles, homes))
 }
 
+// What the logged requests add to the score.
+pub spec fn logged_part(patches: [Patch], homes: [Size]) -> Int {
+  patches.sum(patch => if patch.is_assumed {
+    0
+  } else {
+    patch.requests * pairs(patch.tiles, homes)
+  })
+}
+
 // Each tile makes a pair with every earlier one on its disk.
 pub spec fn pairs(tiles: [Size], homes: [Size]) -> Int {
   last = tiles.last() else return 0
@@ -46,6 +55,17 @@ pub spec fn patches_with(patches: [Patch], tile: Size) -> [Int] {
 pub spec fn relief_in(patches: [Patch], number: Int, homes: [Size], from: Int, to: Int) -> Int {
   patch = patches.get(number) else return 0
   patch.requests * (count_on(patch.tiles, homes, from) - 1 - count_on(patch.tiles, homes, to))
+}
+
+pub spec fn logged_relief_in(
+  patches: [Patch],
+  number: Int,
+  homes: [Size],
+  from: Int,
+  to: Int,
+) -> Int {
+  patch = patches.get(number) else return 0
+  if patch.is_assumed { 0 } else { relief_in(patches, number, homes, from, to) }
 }
 
 pub proof fn count_after_move(tiles: [Size], homes: [Size], tile: Size, to: Size, disk: Int) {
@@ -90,6 +110,24 @@ pub proof fn score_after_move(patches: [Patch], homes: [Size], tile: Size, to: S
       patches_with(earlier, tile),
       number => relief_in(earlier, number, homes, homes[tile], to),
       number => relief_in(patches, number, homes, homes[tile], to),
+    )
+  }
+}
+
+pub proof fn logged_after_move(patches: [Patch], homes: [Size], tile: Size, to: Size) {
+  require every patch in patches { is_rising(patch.tiles) }
+  require tile < homes.size, homes[tile] != to
+  claim logged_part(patches, homes) - logged_part(patches, homes.with_item_at(tile, to))
+    == patches_with(patches, tile).sum(n => logged_relief_in(patches, n, homes, homes[tile], to))
+
+  if patches.last() is some(last) {
+    earlier = patches[..patches.size - 1]
+    logged_after_move(earlier, homes, tile, to)
+    pairs_after_move(last.tiles, homes, tile, to)
+    sum_same(
+      patches_with(earlier, tile),
+      number => logged_relief_in(earlier, number, homes, homes[tile], to),
+      number => logged_relief_in(patches, number, homes, homes[tile], to),
     )
   }
 }

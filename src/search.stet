@@ -46,7 +46,7 @@ fn list_offers(plan: Plan, ranking: Ranking) -> List<Offer> {
   var offers = swaps.find(plan).map(swap => offer(plan, swap.step, swap.relief, ranking))
   for tile in 0..plan.crowding.homes.size {
     if best_move(plan, tile) is some(step) {
-      offers.push(offer(plan, step, plan.crowding.relief(tile, step.to), ranking))
+      offers.push(offer(plan, step, plan.crowding.relief(tile, step.to).score, ranking))
     }
   }
 
@@ -73,7 +73,7 @@ fn take_offers(edit plan: Plan, take offers: List<Offer>, ranking: Ranking) {
 
 fn accept(edit plan: Plan, priced: Offer) {
   if not plan.accept(priced.step) {
-    panic("a step that was just priced is allowed, and lowers the score")
+    panic("a step that was just priced is allowed, and is a gain")
   }
 }
 
@@ -101,8 +101,8 @@ fn Line.new(plan: Plan, disk: Size, ranking: Ranking) -> Line {
   for tile, from in plan.crowding.homes {
     if plan.has_moved[tile] { continue }
     relief = plan.crowding.relief(tile, disk)
-    if relief > 0 {
-      offers.push(offer(plan, Step { tile, from, to: disk }, relief, ranking))
+    if relief.is_gain() {
+      offers.push(offer(plan, Step { tile, from, to: disk }, relief.score, ranking))
     }
   }
 
@@ -121,12 +121,12 @@ fn Line.head(edit self, plan: Plan, ranking: Ranking) -> Offer? {
   while @places.least_in(0, fitting) is some(first) {
     listed = @offers[first.at]
     relief = plan.crowding.relief(listed.step.tile, @disk)
-    if relief <= 0 or not plan.allows(listed.step) {
+    if not relief.is_gain() or not plan.allows(listed.step) {
       @places.remove(first.at)
       continue
     }
 
-    current = offer(plan, listed.step, relief, ranking)
+    current = offer(plan, listed.step, relief.score, ranking)
     if current.worth >= listed.worth * fresh_enough { return current }
     @offers[first.at] = current
     @places.change(first.at, place_of(current))
@@ -139,8 +139,8 @@ fn reprice(edit plan: Plan, listed: Step, ranking: Ranking) -> Offer? {
   step = if listed.partner is none { try best_move(plan, listed.tile) } else { listed }
   if not plan.allows(step) { return none }
   relief = plan.relief(step)
-  if relief <= 0 { return none }
-  offer(plan, step, relief, ranking)
+  if not relief.is_gain() { return none }
+  offer(plan, step, relief.score, ranking)
 }
 
 // Of the disks that would bring the most relief, this picks the one with the most room.
@@ -150,9 +150,10 @@ fn best_move(plan: Plan, tile: Size) -> Step? {
     step = Step { tile, from: plan.crowding.homes[tile], to }
     if not plan.allows(step) { continue }
     relief = plan.crowding.relief(tile, to)
+    if not relief.is_gain() { continue }
     is_roomier = best is some(rival) and room > plan.storage.room[rival.to]
-    if relief > best_relief or (relief == best_relief and is_roomier) {
-      (best, best_relief) = (step, relief)
+    if relief.score > best_relief or (relief.score == best_relief and is_roomier) {
+      (best, best_relief) = (step, relief.score)
     }
   }
 

@@ -183,3 +183,14 @@ test "each step keeps the rules, and the search stops only when no step is left"
     for partner, to in model.homes { expect model.after(Step { tile, from, to, partner }) is none }
   }
 }
+
+fn assumed(a: Size, b: Size, requests: Int) -> Patch {
+  Patch { tiles: [a, b], requests, is_assumed: true }
+}
+
+test "a tile that's barred from its best disk goes to its next best" {
+  // Tile 0 would gain 8 on disk 1, at the cost of a logged pair, and gains 4 on disk 2.
+  patches: List<Patch> = [assumed(0, 1, 9), pair(0, 2, 1), assumed(0, 3, 5)]
+  plan = plan_for(patches, [0, 0, 1, 2], [1, 99, 99, 99], [0, 1, each(1, 999)], budget: 1)
+  expect steps_of(plan) == [Step { tile: 0, from: 0, to: 2 }]
+}

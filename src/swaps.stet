@@ -16,7 +16,7 @@ pub fn find(plan: Plan) -> List<Swap> {
   var tiles_on = List.filled(disk_count, List<Size>())
   for tile, home in plan.crowding.homes {
     if plan.has_moved[tile] { continue }
-    reliefs[tile] = List.filled_by(disk_count, disk => plan.crowding.relief(tile, disk))
+    reliefs[tile] = List.filled_by(disk_count, disk => plan.crowding.relief(tile, disk).score)
     tiles_on[home].push(tile)
   }
 
