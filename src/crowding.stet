@@ -7,6 +7,8 @@ import ./score {
 // How much a step would lower the score, and its logged part.
 pub data Relief { score: Int, logged: Int }
 
+pub const no_relief = Relief { score: 0, logged: 0 }
+
 // A guess mustn't cost real readers anything.
 pub fn Relief.is_gain(self) -> Bool { @score > 0 and @logged >= 0 }
 
@@ -110,7 +112,7 @@ pub fn Crowding.relief(self, tile: Size, disk: Size) -> Relief {
   claim is_relief(result, @patches, @homes, @homes.with_item_at(tile, disk))
 
   home = @homes[tile]
-  if disk == home { return Relief { score: 0, logged: 0 } }
+  if disk == home { return no_relief }
 
   proof score.score_after_move(@patches, @homes, tile, disk)
   proof score.logged_after_move(@patches, @homes, tile, disk)

@@ -2,7 +2,10 @@ import ./catalog { Patch }
 import ./crowding { Crowding }
 import ./gates { Gate, Gates }
 import ./plan { Storage }
-import ./samples { DiskNumber, SamplePatch, TileNumber, disk_count, model_score, patches_from }
+import ./samples {
+  DiskNumber, SamplePatch, TileNumber, assumed_from, disk_count, model_logged_part, model_score,
+  patches_from,
+}
 
 fn plan_for(
   patches: List<Patch>,
@@ -91,6 +94,7 @@ type Room = Int where -3 <= it <= 12
 
 data Sample {
   log: List<SamplePatch>,
+  assumed: List<SamplePatch>,
   homes: [DiskNumber; 8],
   sizes: [TileBytes; 8],
   room: [Room; 3],
@@ -98,6 +102,8 @@ data Sample {
   private: List<(FolderNumber, DiskNumber)>,  // the other folders are public
   budget: u8,
 }
+
+fn Sample.patches(self) -> List<Patch> { patches_from(@log) + assumed_from(@assumed) }
 
 // Tile t is in folder t % 3, and a disk starts with just the folders that its tiles are in.
 type FolderNumber = Size where it < 3
@@ -123,7 +129,8 @@ type Model {
   spent: Int = 0,
 }
 
-fn Model.score(self) -> Int { model_score(patches_from(@sample.log), @homes) }
+fn Model.score(self) -> Int { model_score(@sample.patches(), @homes) }
+fn Model.logged_part(self) -> Int { model_logged_part(@sample.patches(), @homes) }
 
 // Only a tile that's still where it began may move.
 fn Model.moved(self, tile: Size, from: Size, to: Size) -> Model? {
@@ -149,10 +156,32 @@ fn Model.after(self, step: Step) -> Model? {
     next = try next.moved(partner, step.to, step.from)
   }
 
-  if next.score() < @score() { next } else { none }
+  if next.score() < @score() and next.logged_part() <= @logged_part() { next } else { none }
 }
 
 test "each step keeps the rules, and the search stops only when no step is left" (sample: Sample) {
+  expect_sound_and_complete(each(sample, Sample { ..sample, assumed: [] }))
+}
+
+// With patches of two tiles, the logged part is often all that bars a step.
+test "it does so when the logged and the assumed requests disagree" (
+  sample: Sample,
+  pairs: [(TileNumber, TileNumber, Weight, Bool); 16],
+) {
+  var log = List<SamplePatch>(), guesses = List<SamplePatch>()
+  for (a, b, requests, is_logged) in pairs {
+    var has_tile = [false; 8]
+    (has_tile[a], has_tile[b]) = (true, true)
+    edit patches = if is_logged { log } else { guesses }
+    patches.push(SamplePatch { has_tile, requests })
+  }
+
+  expect_sound_and_complete(Sample { ..sample, log, assumed: guesses, budget: each(4, 12, 99) })
+}
+
+type Weight = u8 where it < 4
+
+fn expect_sound_and_complete(sample: Sample) {
   var model = Model {
     sample,
     homes: List.filled_by(8, tile => Size(sample.homes[tile])),
@@ -169,7 +198,7 @@ test "each step keeps the rules, and the search stops only when no step is left"
     gates: Gates(names.map(name => name[..]), model.gates_on),
   }
 
-  crowding = Crowding(patches_from(sample.log), model.homes, disk_count)
+  crowding = Crowding(sample.patches(), model.homes, disk_count)
   plan = best_plan(Plan(crowding, storage, sample.budget))
 
   for entry in plan.entries {
@@ -193,4 +222,17 @@ test "a tile that's barred from its best disk goes to its next best" {
   patches: List<Patch> = [assumed(0, 1, 9), pair(0, 2, 1), assumed(0, 3, 5)]
   plan = plan_for(patches, [0, 0, 1, 2], [1, 99, 99, 99], [0, 1, each(1, 999)], budget: 1)
   expect steps_of(plan) == [Step { tile: 0, from: 0, to: 2 }]
+}
+
+// Moving tile 0 lowers the score by 8, and raises the logged part by 1. Tiles 1 and 2 are too large
+// for the budget, and so are 4 and 5. Moving tile 3 lowers the logged part, but raises the score.
+const standoff: List<Patch> = [assumed(0, 1, 9), pair(0, 2, 1), pair(3, 4, 1), assumed(3, 5, 2)]
+const standoff_homes: List<Size> = [0, 0, 1, 1, 1, 0, 1]
+const standoff_sizes: List<Size> = [1, 99, 99, 1, 99, 99, 1]
+
+test "a distant tile's move makes up for one that's barred, whichever has to go first" {
+  // Tile 6, which nobody reads, would lose less by leaving than tile 3, but makes up for nothing.
+  room: List<Int> = each([9, 9], [9, 0], [0, 9])
+  plan = plan_for(standoff, standoff_homes, standoff_sizes, room, budget: 2)
+  expect plan.crowding.homes == [1, 0, 1, 0, 1, 0, 1] and plan.entries.size == 1
 }

@@ -1,10 +1,12 @@
-// Finds the swaps that can do what single moves can't. There are two kinds: two neighbors trade
-// places, or a tile leaves a full disk to make room for another. Any other swap is only worth as
-// much as its two moves.
+// Finds the swaps that can do what single moves can't. There are three kinds: two neighbors trade
+// places, a tile leaves a full disk to make room for another, or one move makes up for what another
+// adds to the logged part. Any other swap is only worth as much as its two moves.
+import ./catalog { Patch }
+import ./crowding { Relief, no_relief }
 import ./plan { Plan, Step }
 import ./tournament { Tournament }
 
-// A swap that the plan allows, and a lower bound on its relief, which is above 0.
+// A swap that the plan allows and that's a gain, and a lower bound on the score's relief.
 pub data Swap { step: Step, relief: Int }
 
 // Pairing the tiles of a patch takes the square of its size, so a wider one makes no neighbors.
@@ -12,11 +14,11 @@ const widest_neighborhood = 512
 
 pub fn find(plan: Plan) -> List<Swap> {
   disk_count = plan.crowding.disk_count
-  var reliefs = List.filled(plan.crowding.homes.size, List<Int>())
+  var reliefs = List.filled(plan.crowding.homes.size, List<Relief>())
   var tiles_on = List.filled(disk_count, List<Size>())
   for tile, home in plan.crowding.homes {
     if plan.has_moved[tile] { continue }
-    reliefs[tile] = List.filled_by(disk_count, disk => plan.crowding.relief(tile, disk).score)
+    reliefs[tile] = List.filled_by(disk_count, disk => plan.crowding.relief(tile, disk))
     tiles_on[home].push(tile)
   }
 
@@ -24,7 +26,7 @@ pub fn find(plan: Plan) -> List<Swap> {
   for full in 0..disk_count {
     for other in 0..disk_count {
       if other != full {
-        swaps.append(making_room(plan, reliefs, tiles_on, full, other))
+        swaps.append(unblocking(plan, reliefs, tiles_on, full, other))
       }
     }
   }
@@ -32,30 +34,36 @@ pub fn find(plan: Plan) -> List<Swap> {
   swaps
 }
 
+// Each move alone would put two of the patch's tiles on one disk, which their swap doesn't.
+fn swap_bonus(patch: Patch) -> Relief {
+  Relief { score: 2 * patch.requests, logged: 2 * patch.logged_requests() }
+}
+
 // Returns each tile's best swap with a neighbor. `reliefs` is by tile, and then by disk.
-fn between_neighbors(plan: Plan, reliefs: [List<Int>]) -> List<Swap> {
+fn between_neighbors(plan: Plan, reliefs: [List<Relief>]) -> List<Swap> {
   homes = plan.crowding.homes
-  var swaps = List<Swap>(), together = List.filled(homes.size, 0), neighbors = List<Size>()
+  var swaps = List<Swap>(), bonuses = List.filled(homes.size, no_relief), neighbors = List<Size>()
   for tile, from in homes {
     if plan.has_moved[tile] { continue }
     for number in plan.crowding.patches_of[tile] {
       patch = plan.crowding.patches[number]
       if patch.tiles.size > widest_neighborhood { continue }
       for neighbor in patch.tiles {
-        if together[neighbor] == 0 { neighbors.push(neighbor) }
-        together[neighbor] += patch.requests
+        if bonuses[neighbor].score == 0 { neighbors.push(neighbor) }
+        bonuses[neighbor] = bonuses[neighbor].plus(swap_bonus(patch))
       }
     }
 
     var best: Swap? = none
     for partner in neighbors {
-      (to, requests) = (homes[partner], replace(edit together[partner], 0))
+      (to, bonus) = (homes[partner], replace(edit bonuses[partner], no_relief))
       if to == from or plan.has_moved[partner] { continue }
 
-      // Each move alone would put the two on one disk, which the swap doesn't.
-      relief = reliefs[tile][to] + reliefs[partner][from] + 2 * requests
+      relief = reliefs[tile][to].plus(reliefs[partner][from]).plus(bonus)
       step = Step { tile, from, to, partner }
-      if relief > (best?.relief else 0) and plan.allows(step) { best = Swap { step, relief } }
+      if relief.is_gain() and relief.score > (best?.relief else 0) and plan.allows(step) {
+        best = Swap { step, relief: relief.score }
+      }
     }
 
     neighbors.clear()
@@ -65,41 +73,55 @@ fn between_neighbors(plan: Plan, reliefs: [List<Int>]) -> List<Swap> {
   swaps
 }
 
-// Pairs each tile that wants to go from `other` to `full`, but doesn't fit, with the tile there
-// that loses least by leaving.
-fn making_room(
+// Pairs each tile that wants to go from `other` to `target`, but doesn't fit or would raise the
+// logged part, with the tile there that loses least by leaving.
+fn unblocking(
   plan: Plan,
-  reliefs: [List<Int>],
+  reliefs: [List<Relief>],
   tiles_on: [List<Size>],
-  full: Size,
+  target: Size,
   other: Size,
 ) -> List<Swap> {
   sizes = plan.storage.sizes
-  room = plan.storage.room[full]
+  room = plan.storage.room[target]
   var waiting = tiles_on[other].filter(tile => {
-    sizes[tile] > room and reliefs[tile][full] > 0 and plan.storage.admits(tile, other, full)
+    needs_partner(reliefs[tile][target], fits: sizes[tile] <= room)
+      and plan.storage.admits(tile, other, target)
   })
 
   if waiting.is_empty() { return [] }
 
-  var leavers = tiles_on[full].filter(tile => plan.allows(Step { tile, from: full, to: other }))
+  var leavers = tiles_on[target].filter(tile => plan.allows(Step { tile, from: target, to: other }))
   leavers.sort_by_int(tile => sizes[tile])
-  var losses = Tournament(leavers.map(tile => -reliefs[tile][other])), swaps = List<Swap>()
+  var losses = Tournament(leavers.map(tile => -reliefs[tile][other].score)), swaps = List<Swap>()
 
-  // Each leaver is offered once, so the tiles with the most to gain choose first.
-  waiting.sort_by_int(tile => -reliefs[tile][full])
+  // Each leaver is offered once, so the tiles with the most to gain choose first. They go by the
+  // logged part before the score, so that a leaver that's barred with one is barred with the rest.
+  waiting.sort_by_int(tile => -reliefs[tile][target].score)
+  waiting.sort_by_int(tile => -reliefs[tile][target].logged)
   for partner in waiting {
     // A leaver has to be large enough to free the room, and small enough for the budget.
     low = leavers.partition_point(tile => sizes[partner] - sizes[tile] > room)
     high = leavers.partition_point(tile => sizes[partner] + sizes[tile] <= plan.budget - plan.spent)
-    least = losses.least_in(low, high) else continue
-    relief = reliefs[partner][full] - least.value
-    if relief <= 0 { continue }
+    while losses.least_in(low, high) is some(least) {
+      tile = leavers[least.at]
+      relief = reliefs[partner][target].plus(reliefs[tile][other])
+      if relief.score <= 0 { break }
 
-    step = Step { tile: leavers[least.at], from: full, to: other, partner }
-    swaps.push(Swap { step, relief })
-    losses.remove(least.at)
+      losses.remove(least.at)
+      if relief.is_gain() {
+        step = Step { tile, from: target, to: other, partner }
+        swaps.push(Swap { step, relief: relief.score })
+        break
+      }
+    }
   }
 
   swaps
+}
+
+// A move that doesn't fit is also worth a swap if it only lowers the logged part, since that may
+// make up for the leaver's.
+fn needs_partner(relief: Relief, fits: Bool) -> Bool {
+  if fits { relief.score > 0 and relief.logged < 0 } else { relief.score > 0 or relief.logged > 0 }
 }
