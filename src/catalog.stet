@@ -39,11 +39,16 @@ pub fn Patch.logged_requests(self) -> Int {
   if @is_assumed { 0 } else { @requests }
 }
 
+// The most tiles in an assumed request, counting the one at its center.
+const most_neighbors = 512
+
 pub type Problem =
   | missing_column(Text)
   | repeated_name(line: Int)
   | too_many_requests(line: Int)
   | too_many_to_report(line: Int)
+  | too_many_neighbors(tile: Text)
+  | too_many_assumed
 
 pub Problem is Shown {
   fn text(self) -> LogLine {
@@ -52,6 +57,9 @@ pub Problem is Shown {
       :repeated_name(line) => "line {line}: an earlier tile has that name"
       :too_many_requests(line) => "line {line}: the crowding score could overflow 63 bits"
       :too_many_to_report(line) => "line {line}: a total in the report could overflow 63 bits"
+      :too_many_neighbors(tile) =>
+        "the request around {tile} would have over {most_neighbors} tiles"
+      :too_many_assumed => "the crowding score could overflow 63 bits"
     }
   }
 }
@@ -100,20 +108,18 @@ fn Tally.add(edit self, found: List<Size>, count: Int) {
   if found.size > 0 { @requests.get_or_insert(found, 0) += count }
 }
 
-fn Tally.patches(self) -> List<Patch> {
-  @requests.map((tiles, requests) => Patch { tiles, requests })
+fn Tally.patches(self, is_assumed: Bool = false) -> List<Patch> {
+  @requests.map((tiles, requests) => Patch { tiles, requests, is_assumed })
 }
 
 pub data RequestLog {
-  patches: List<Patch>,   // those that count in the score
-  too_wide: List<Patch>,  // the others
-  left_out: Int,          // the requests that are too wide, even those that touch no tile
+  patches: List<Patch> = [],   // those that count in the score
+  too_wide: List<Patch> = [],  // the others
+  left_out: Int = 0,           // the requests that are too wide, even those that touch no tile
 }
 
 pub fn read_log(text: Str, tiles: [Tile], widest: sky.Radius = 180.0) -> RequestLog {
-  // This is more than any score, and any sum that's worked out on the way to one.
-  var ceiling = 0
-  var scored = Tally {}, too_wide = Tally {}, left_out = 0, reads = 0
+  var scored = Tally {}, too_wide = Tally {}, ceiling = 0, left_out = 0, reads = 0
   each_request(text, tiles, (row, found, line) => {
     is_scored = row.radius <= widest
     if is_scored {
@@ -141,6 +147,28 @@ pub fn read_trial(text: Str, tiles: [Tile]) -> List<Patch> {
   trial.patches()
 }
 
+// Assumes one request around each tile. `logged` has the other patches of the score.
+pub fn assume_requests(tiles: [Tile], radius: sky.Radius, logged: [Patch]) -> List<Patch> {
+  index = index_of(tiles)
+  var assumed = Tally {}
+  for tile in tiles {
+    found = index.overlapping(sky.Circle(tile.ra, tile.dec, radius))
+    if found.size > most_neighbors { fail Problem.too_many_neighbors(tile: tile.name) }
+    assumed.add(found, 1)
+  }
+
+  patches = assumed.patches(is_assumed: true)
+  var ceiling = 0
+  for part in [logged, patches[..]] {
+    for patch in part {
+      ceiling = raised(ceiling, patch.tiles.size, patch.requests) else fail Problem.too_many_assumed
+    }
+  }
+
+  patches
+}
+
+// A ceiling is more than any score, and any sum that's worked out on the way to one.
 fn raised(ceiling: Int, tile_count: Int, requests: Int) -> Int? {
   square = try tile_count.checked_mul(2 * tile_count)
   ceiling.checked_add(try square.checked_mul(requests))

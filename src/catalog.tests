@@ -114,3 +114,35 @@ test "a request that's left out is refused only if the report could overflow" {
   rows = each("0,0,3,{most}\n0,0,1,1\n", "90,0,3,{Int.max_value()}\n90,0,3,1\n")
   expect log_within_2(rows) fails Problem.too_many_to_report(line: 3)
 }
+
+test "the assumed requests are those of a log with a row at each tile" (
+  tiles: List<Degrees>,
+  around: Degrees,
+) {
+  var tiles_csv = "name,ra,dec,radius\n", expected = Map<List<Size>, Int>()
+  for number, tile in tiles {
+    tiles_csv.add("t{number},{tile.cells()}\n")
+    expected.increment(model_patch(tiles, Degrees { ..tile, radius: around.radius }))
+  }
+
+  patches = assume_requests(read_tiles(tiles_csv), around.reach(), [])
+  expect patches.size == expected.size and patches.all(patch => patch.is_assumed)
+  expect Map.of(patches, patch => (patch.tiles, patch.requests)) == expected
+}
+
+// Four tiles in a row, a degree apart, have the same neighbors wherever the row lies.
+fn expect_row_of_four(positions: [(Int, F64)]) {
+  var text = "name,ra,dec\n"
+  for number, (ra, dec) in positions { text.add("t{number},{ra % 360},{dec}\n") }
+  expected: List<List<Size>> = [[0, 1], [0, 1, 2], [1, 2, 3], [2, 3]]
+  expect assume_requests(read_tiles(text), 1.0, []).map(patch => patch.tiles) == expected
+}
+
+test "a tile has the same neighbors at any right ascension, and over either pole" {
+  ra = each(0..360)
+  expect_row_of_four([(ra, 0.0), (ra + 1, 0.0), (ra + 2, 0.0), (ra + 3, 0.0)])
+  for sign in [1.0, -1.0] {
+    (near, far) = (sign * 89.5, sign * 88.5)
+    expect_row_of_four([(ra, far), (ra, near), (ra + 180, near), (ra + 180, far)])
+  }
+}

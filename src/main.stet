@@ -5,7 +5,7 @@ import io
 import settings
 import system
 import unix { FileControl }
-import ./catalog { Patch, Tile }
+import ./catalog { Patch, RequestLog, Tile }
 import ./crowding { Crowding }
 import ./journal
 import ./mover { Mover }
@@ -97,8 +97,8 @@ claim never uses store.has_mark except [Store.enroll_disks]
 spec fn is_table(path: Path) -> Bool {
   any cli.read<Options>(_, _, _, _, _) returned options {
     path == options.tiles.path() or match options.command {
-      :plan(goal) | :apply(goal) =>
-        path == goal.patches.path() or (goal.trial is some(trial) and path == trial.path())
+      :plan(goal) | :apply(goal) => (goal.patches is some(log) and path == log.path())
+        or (goal.trial is some(trial) and path == trial.path())
       :link | :check => false
     }
   }
@@ -128,15 +128,17 @@ type Command =
   | apply(Goal)  // make those moves
 
 data Goal {
-  patches: cli.File,         // a CSV file with the columns ra, dec, radius and perhaps count
+  patches: cli.File?,        // a CSV file with the columns ra, dec, radius and perhaps count
+  neighbors: sky.Radius?,    // assume a request of this radius around each tile
   widest: sky.Radius?,       // leave logged requests of a greater radius out of the score
-  trial: cli.File?,          // a second log of that form, which is only reported on
+  trial: cli.File?,          // a second log, which is only reported on
   budget: ByteCount,         // the most to copy, such as 200G
   linger: Duration = 100ms,  // how long an old copy stays after its link has changed
-}
+} where patches is not none or neighbors is not none, "give --patches, --neighbors or both"
 
 Goal is cli.Cli {
   patches as "--patches FILE",
+  neighbors as "--neighbors DEGREES",
   widest as "--widest DEGREES",
   trial as "--trial FILE",
   budget as "--budget SIZE",
@@ -164,7 +166,7 @@ ByteCount is FromText {
   }
 }
 
-// A table that can't be used, which is found before anything is changed.
+// Input that can't be used, which is found before anything is changed.
 type BadInput { message: Text }
 
 fn read_table<T: Owned, E: Shown>(path: Path, parse: fn(Str) -> T fails E) -> T {
@@ -225,17 +227,36 @@ fn check(options: Options, tiles: [Tile]) {
   io.write_stdout("every link leads to its tile\n")
 }
 
+fn read_log(goal: Goal, tiles: [Tile]) -> RequestLog {
+  file = goal.patches else return RequestLog {}
+  widest = goal.widest else 180.0
+  read_table(file.path(), text => catalog.read_log(text, tiles, widest))
+}
+
+fn assume_requests(goal: Goal, tiles: [Tile], logged: [Patch]) -> List<Patch> {
+  radius = goal.neighbors else return []
+  catalog.assume_requests(tiles, radius, logged) catch e {
+    fail BadInput { message: "--neighbors: {e}" }
+  }
+}
+
+fn read_trial(goal: Goal, tiles: [Tile]) -> List<Patch>? {
+  file = try goal.trial
+  read_table(file.path(), text => catalog.read_trial(text, tiles))
+}
+
 // Returns the patches of the score, and apart from them what's only reported on.
 fn read_requests(goal: Goal, tiles: [Tile]) -> (List<Patch>, Extras) {
-  widest = goal.widest else 180.0
-  log = read_table(goal.patches.path(), text => catalog.read_log(text, tiles, widest))
-  var trial: List<Patch>? = none
-  if goal.trial is some(file) {
-    trial = read_table(file.path(), text => catalog.read_trial(text, tiles))
+  RequestLog { patches: logged, too_wide, left_out } = take read_log(goal, tiles)
+  assumed = assume_requests(goal, tiles, logged)
+  extras = Extras {
+    too_wide,
+    left_out: goal.widest.map(_ => left_out),
+    shows_logged: goal.neighbors is not none,
+    trial: read_trial(goal, tiles),
   }
 
-  left_out = goal.widest.map(_ => log.left_out)
-  (log.patches, Extras { too_wide: log.too_wide, left_out, trial })
+  (logged + assumed, extras)
 }
 
 // Returns a plan with no steps, for the survey as it is now.

@@ -1420,11 +1420,177 @@ test "every request of a trial log counts, however wide" with scenarios {
 
 test "an angle is from 0 to 180 degrees" with scenarios {
   with_example(() => {
-    command = "{apply_example} --widest"
+    command = "{apply_example} {each("--widest", "--neighbors")}"
     for angle in ["-1", "181", "180.001", "NaN", "inf", "wide"] {
       expect run_example("{command} {angle}").exit_code == 2 and names_on("new") == ""
     }
 
     expect run_example("{command} {each(0, 180)}").exit_code == 0
+  })
+}
+
+test "a survey with no log is spread by its neighbors, wherever it lies" with scenarios {
+  with_example(() => {
+    over_the_pole = "name,ra,dec\nr/w2,0,88.5\nr/w1,0,89.5\nr/e1,180,89.5\nr/e2,180,88.5\n"
+    write_file("tiles.csv", each(example_tiles, over_the_pole))
+    result = run_example("apply --neighbors 1 --budget 5k")
+    lines = result.stdout.lines()
+    expect lines[0].ends_with(" score 3)") and lines[1].ends_with(" score 2)")
+    expect result.exit_code == 0 and result.stdout.ends_with("""
+      steps: 2 moves, 0 swaps
+      bytes copied: 2,000 of 5,000
+      crowding score: 8 -> 2 (-75.0%)
+      of which logged: 0, unchanged
+      reads from each request's busiest disk: 0, unchanged
+
+      """)
+    expect_whole_example()
+  })
+}
+
+test "the three options work together" with scenarios {
+  with_example(() => {
+    write_file("next.csv", next_csv)
+    options = "--neighbors 1 --widest 2 --trial next.csv"
+    planned = run_example("{plan_example} {options}")
+    expect run_example("{apply_example} {options}") == planned
+    lines = planned.stdout.lines()
+    expect lines[0].ends_with(" score 6)") and lines[1].ends_with(" score 4)")
+    expect planned.exit_code == 0 and planned.stdout.ends_with("""
+      steps: 2 moves, 0 swaps
+      bytes copied: 2,000 of 5,000
+      requests left out as too wide: 0
+      crowding score: 19 -> 4 (-78.9%)
+      of which logged: 11 -> 2 (-81.8%)
+      reads from each request's busiest disk: 14 -> 7 (-50.0%)
+      reads in the trial log: 6 -> 3 (-50.0%)
+
+      """)
+    expect names_on("old") == "r/e1 r/w2" and names_on("new") == "r/e2 r/w1"
+  })
+}
+
+test "an assumed request is never left out as too wide" with scenarios {
+  with_example(() => {
+    expect run_example("plan --neighbors 1 --widest 0 --budget 5k").stdout
+      .contains("too wide: 0\ncrowding score: 8 -> 2 (-75.0%)\n")
+  })
+}
+
+// Two neighbors are on `old`, and one logged request has them and the two tiles on `new`.
+fn with_balanced_log(scene: fn()) {
+  with_example("new", () => {
+    write_file("tiles.csv", "name,ra,dec\nr/w2,0,0\nr/w1,0.5,0\nr/e1,10,0\nr/e2,20,0\n")
+    write_file("log.csv", "ra,dec,radius,count\n10,0,11,1\n")
+    scene()
+  })
+}
+
+test "a move that would raise the logged part isn't made, but a swap is" with scenarios {
+  with_balanced_log(() => {
+    barred = run_example("apply --patches log.csv --neighbors 1 --budget 1000").stdout
+    expect barred.contains("steps: 0 moves, 0 swaps\n") and barred.contains("score: 4, unchanged\n")
+
+    swapped = run_example("{apply_example} --neighbors 1").stdout
+    expect swapped.contains("steps: 0 moves, 1 swap\n")
+    expect swapped.contains("crowding score: 4 -> 2 (-50.0%)\nof which logged: 2, unchanged\n")
+    expect_whole_example()
+  })
+}
+
+test "a request that's left out bars no move, and its reads may rise" with scenarios {
+  with_balanced_log(() => {
+    result = run_example("apply --patches log.csv --neighbors 1 --widest 10 --budget 1000")
+    expect result.exit_code == 0 and result.stdout.ends_with("""
+      steps: 1 move, 0 swaps
+      bytes copied: 1,000 of 1,000
+      requests left out as too wide: 1
+      crowding score: 2 -> 0 (-100.0%)
+      of which logged: 0, unchanged
+      reads from each request's busiest disk: 2 -> 3 (+50.0%)
+
+      """)
+  })
+}
+
+test "bad input leaves half a swap as it is, and other options finish it" with scenarios {
+  with_balanced_log(() => {
+    run = start_command(example_arguments("{apply_example} --neighbors 1 --linger 10s"))
+    wait(5s)
+    run.signal(:kill)
+    _ = run.wait_for_exit(1m)
+
+    write_file("bad.csv", "ra,dec,radius\n0,91,1\n")
+    write_file("huge.csv", "ra,dec,radius,count\n10,0,11,{Int.max_value() / 32}\n")
+    changes = main_host().edit_disk((edit disk) => disk.changes_tried)
+    bad = each("log.csv --trial bad.csv", "log.csv --widest 181", "huge.csv --neighbors 20")
+    expect run_example("apply --budget 5k --patches {bad}").exit_code == 2
+    expect main_host().edit_disk((edit disk) => disk.changes_tried) == changes
+
+    result = run_example(only_recover)
+    expect result.exit_code == 0 and result.stdout.starts_with("finished an interrupted swap (")
+    expect result.stdout.contains("crowding score: 2, unchanged\n")
+    expect_whole_example()
+  })
+}
+
+test "the logged and the assumed requests count together toward an overflow" with scenarios {
+  with_example(() => {
+    // The four assumed requests have the same tiles as the logged ones.
+    most = Int.max_value() / 32
+    write_file("log.csv", "ra,dec,radius,count\n0,0,2,{most - 4}\n")
+    expect run_example("{plan_example} --neighbors 3").stdout
+      .contains("score: {(6 * most).with_commas()} -> {(2 * most).with_commas()} (-66.7%)\n")
+
+    write_file("log.csv", "ra,dec,radius,count\n0,0,2,{most - 3}\n")
+    expect run_example("{plan_example} --neighbors 3") == CommandResult {
+      exit_code: 2,
+      stderr: "skyspread: --neighbors: the crowding score could overflow 63 bits\n",
+    }
+  })
+}
+
+test "a plan needs a log or neighbors" with scenarios {
+  with_example(() => {
+    others = each("", "--widest 2 --trial log.csv")
+    result = run_example("{each("plan", "apply")} --budget 5k {others}")
+    expect result.exit_code == 2 and result.stderr.contains("give --patches, --neighbors or both")
+  })
+}
+
+test "an assumed request may have 512 tiles, and the first with more is named" with scenarios {
+  with_example(() => {
+    count = each(512, 513)
+    var table_text = Text(example_tiles)
+    for number in reverse 0..count {
+      table_text.add("pile/{number},90,45\n")
+      write_file("old/pile/{number}", "x")
+    }
+
+    write_file("tiles.csv", table_text)
+    expect run_example("link").exit_code == 0
+    result = run_example("plan --neighbors 0 --budget 5k")
+    if count == 512 {
+      expect result.exit_code == 0 and result.stdout.contains("steps: 256 moves, 0 swaps\n")
+    } else {
+      expect result == CommandResult {
+        exit_code: 2,
+        stderr: "skyspread: --neighbors: the request around pile/512 would have over 512 tiles\n",
+      }
+    }
+  })
+}
+
+test "whatever the trial log, the steps and the rest of the report are the same" (
+  rows: List<(u8, u8, u16)>,
+) with scenarios {
+  with_balanced_log(() => {
+    var log = "ra,dec,radius,count\n"
+    for (ra, radius, count) in rows { log.add("{ra % 24},0,{radius % 24},{Int(count) + 1}\n") }
+    write_file("next.csv", log)
+    options = each("", "--neighbors 1", "--neighbors 1 --widest 10")
+    without = run_example("{plan_example} {options}").stdout
+    expect run_example("{apply_example} {options} --trial next.csv").stdout
+      .starts_with("{without}reads in the trial log: ")
   })
 }

@@ -31,7 +31,7 @@ pub fn step_line(entry: Entry, tiles: [Tile], disks: [Str]) -> Text {
 }
 
 // What the report tells of besides the plan. A line is printed only if its option was given.
-pub data Extras { too_wide: List<Patch>, left_out: Int?, trial: List<Patch>? }
+pub data Extras { too_wide: List<Patch>, left_out: Int?, shows_logged: Bool, trial: List<Patch>? }
 
 pub fn improvement(before: Crowding, plan: Plan, extras: Extras) -> Text {
   after = plan.crowding
@@ -44,6 +44,9 @@ pub fn improvement(before: Crowding, plan: Plan, extras: Extras) -> Text {
   }
 
   text.add("crowding score: {change(before.score, after.score)}\n")
+  if extras.shows_logged {
+    text.add("of which logged: {change(before.logged, after.logged)}\n")
+  }
 
   reads = change(logged_reads(before, extras.too_wide), logged_reads(after, extras.too_wide))
   text.add("reads from each request's busiest disk: {reads}\n")
