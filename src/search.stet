@@ -4,6 +4,7 @@
 // The search goes in rounds. Each one lists the best steps for every tile, and takes them from the
 // best down. An offer goes stale as its neighbors move, so it's priced again just before it's
 // taken.
+import ./crowding { Relief }
 import ./plan { Plan, Step }
 import ./swaps
 import ./tournament { Tournament }
@@ -42,11 +43,18 @@ fn search(take plan: Plan, ranking: Ranking) -> Plan {
   }
 }
 
+// Returns the tile's relief on each disk, or nothing once it has moved.
+fn reliefs_left(plan: Plan, tile: Size) -> List<Relief> {
+  if plan.has_moved[tile] { return [] }
+  List.filled_by(plan.crowding.disk_count, disk => plan.crowding.relief(tile, disk))
+}
+
 fn list_offers(plan: Plan, ranking: Ranking) -> List<Offer> {
-  var offers = swaps.find(plan).map(swap => offer(plan, swap.step, swap.relief, ranking))
+  reliefs = List.filled_by(plan.has_moved.size, tile => reliefs_left(plan, tile))
+  var offers = swaps.find(plan, reliefs).map(swap => offer(plan, swap.step, swap.relief, ranking))
   for tile in 0..plan.crowding.homes.size {
-    if best_move(plan, tile) is some(step) {
-      offers.push(offer(plan, step, plan.crowding.relief(tile, step.to).score, ranking))
+    if best_move(plan, tile, reliefs[tile]) is some(step) {
+      offers.push(offer(plan, step, reliefs[tile][step.to].score, ranking))
     }
   }
 
@@ -136,7 +144,12 @@ fn Line.head(edit self, plan: Plan, ranking: Ranking) -> Offer? {
 }
 
 fn reprice(edit plan: Plan, listed: Step, ranking: Ranking) -> Offer? {
-  step = if listed.partner is none { try best_move(plan, listed.tile) } else { listed }
+  step = if listed.partner is none {
+    try best_move(plan, listed.tile, reliefs_left(plan, listed.tile))
+  } else {
+    listed
+  }
+
   if not plan.allows(step) { return none }
   relief = plan.relief(step)
   if not relief.is_gain() { return none }
@@ -144,13 +157,12 @@ fn reprice(edit plan: Plan, listed: Step, ranking: Ranking) -> Offer? {
 }
 
 // Of the disks that would bring the most relief, this picks the one with the most room.
-fn best_move(plan: Plan, tile: Size) -> Step? {
+fn best_move(plan: Plan, tile: Size, reliefs: [Relief]) -> Step? {
   var best: Step? = none, best_relief = 0
-  for to, room in plan.storage.room {
+  for to, relief in reliefs {
     step = Step { tile, from: plan.crowding.homes[tile], to }
-    if not plan.allows(step) { continue }
-    relief = plan.crowding.relief(tile, to)
-    if not relief.is_gain() { continue }
+    if not relief.is_gain() or not plan.allows(step) { continue }
+    room = plan.storage.room[to]
     is_roomier = best is some(rival) and room > plan.storage.room[rival.to]
     if relief.score > best_relief or (relief.score == best_relief and is_roomier) {
       (best, best_relief) = (step, relief.score)

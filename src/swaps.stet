@@ -2,7 +2,7 @@
 // places, a tile leaves a full disk to make room for another, or one move makes up for what another
 // adds to the logged part. Any other swap is only worth as much as its two moves.
 import ./catalog { Patch }
-import ./crowding { Relief, no_relief }
+import ./crowding { Relief }
 import ./plan { Plan, Step }
 import ./tournament { Tournament }
 
@@ -12,14 +12,12 @@ pub data Swap { step: Step, relief: Int }
 // Pairing the tiles of a patch takes the square of its size, so a wider one makes no neighbors.
 const widest_neighborhood = 512
 
-pub fn find(plan: Plan) -> List<Swap> {
+// `reliefs` is by tile and then by disk, for the tiles that haven't moved.
+pub fn find(plan: Plan, reliefs: [List<Relief>]) -> List<Swap> {
   disk_count = plan.crowding.disk_count
-  var reliefs = List.filled(plan.crowding.homes.size, List<Relief>())
   var tiles_on = List.filled(disk_count, List<Size>())
   for tile, home in plan.crowding.homes {
-    if plan.has_moved[tile] { continue }
-    reliefs[tile] = List.filled_by(disk_count, disk => plan.crowding.relief(tile, disk))
-    tiles_on[home].push(tile)
+    if not plan.has_moved[tile] { tiles_on[home].push(tile) }
   }
 
   var swaps = between_neighbors(plan, reliefs)
@@ -34,34 +32,47 @@ pub fn find(plan: Plan) -> List<Swap> {
   swaps
 }
 
-// Each move alone would put two of the patch's tiles on one disk, which their swap doesn't.
-fn swap_bonus(patch: Patch) -> Relief {
-  Relief { score: 2 * patch.requests, logged: 2 * patch.logged_requests() }
+// What a swap gains over its two moves, given the requests that have both tiles. Each move alone
+// would put the two on one disk, which the swap doesn't.
+fn swap_bonus(requests: Int, assumed: Int) -> Relief {
+  Relief { score: 2 * requests, logged: 2 * (requests - assumed) }
 }
 
-// Returns each tile's best swap with a neighbor. `reliefs` is by tile, and then by disk.
+fn makes_neighbors(patch: Patch) -> Bool {
+  patch.tiles.size <= widest_neighborhood and patch.tiles.first() != patch.tiles.last()
+}
+
+// Returns each tile's best swap with a neighbor.
 fn between_neighbors(plan: Plan, reliefs: [List<Relief>]) -> List<Swap> {
-  homes = plan.crowding.homes
-  var swaps = List<Swap>(), bonuses = List.filled(homes.size, no_relief), neighbors = List<Size>()
+  (homes, patches) = (plan.crowding.homes, plan.crowding.patches)
+  var swaps = List<Swap>(), neighbors = List<Size>()
+  var together = List.filled(homes.size, 0), assumed = List.filled(homes.size, 0)
   for tile, from in homes {
     if plan.has_moved[tile] { continue }
-    for number in plan.crowding.patches_of[tile] {
-      patch = plan.crowding.patches[number]
-      if patch.tiles.size > widest_neighborhood { continue }
+
+    // Filtering first lets the processor fetch all of the tile's patches at once.
+    numbers = plan.crowding.patches_of[tile].filter(number => makes_neighbors(patches[number]))
+    for number in numbers {
+      patch = patches[number]
       for neighbor in patch.tiles {
-        if bonuses[neighbor].score == 0 { neighbors.push(neighbor) }
-        bonuses[neighbor] = bonuses[neighbor].plus(swap_bonus(patch))
+        if together[neighbor] == 0 { neighbors.push(neighbor) }
+        together[neighbor] += patch.requests
+      }
+
+      if patch.is_assumed {
+        for neighbor in patch.tiles { assumed[neighbor] += patch.requests }
       }
     }
 
     var best: Swap? = none
     for partner in neighbors {
-      (to, bonus) = (homes[partner], replace(edit bonuses[partner], no_relief))
+      to = homes[partner]
+      bonus = swap_bonus(replace(edit together[partner], 0), replace(edit assumed[partner], 0))
       if to == from or plan.has_moved[partner] { continue }
 
       relief = reliefs[tile][to].plus(reliefs[partner][from]).plus(bonus)
       step = Step { tile, from, to, partner }
-      if relief.is_gain() and relief.score > (best?.relief else 0) and plan.allows(step) {
+      if relief.score > (best?.relief else 0) and relief.is_gain() and plan.allows(step) {
         best = Swap { step, relief: relief.score }
       }
     }
