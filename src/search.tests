@@ -167,6 +167,7 @@ test "each step keeps the rules, and the search stops only when no step is left"
 test "it does so when the logged and the assumed requests disagree" (
   sample: Sample,
   pairs: [(TileNumber, TileNumber, Weight, Bool); 16],
+  sky_requests: Weight?,
 ) {
   var log = List<SamplePatch>(), guesses = List<SamplePatch>()
   for (a, b, requests, is_logged) in pairs {
@@ -176,12 +177,23 @@ test "it does so when the logged and the assumed requests disagree" (
     patches.push(SamplePatch { has_tile, requests })
   }
 
-  expect_sound_and_complete(Sample { ..sample, log, assumed: guesses, budget: each(4, 12, 99) })
+  if sky_requests is some(requests) {
+    log.push(SamplePatch { has_tile: [true; 8], requests })
+    guesses.push(SamplePatch { has_tile: [false; 8], requests })  // So the plan has a guess.
+  }
+
+  fillers = if sky_requests is none { 0 } else { 171 * disk_count }
+  expect_sound_and_complete(
+    Sample { ..sample, log, assumed: guesses, budget: each(4, 12, 99) },
+    fillers,
+  )
 }
 
 type Weight = u8 where it < 4
 
-fn expect_sound_and_complete(sample: Sample) {
+// `fillers` are more tiles, which are too large to move, and widen each patch that has all eight.
+// They're evenly spread, so the model can ignore them: they add the same to every score.
+fn expect_sound_and_complete(sample: Sample, fillers: Size = 0) {
   var model = Model {
     sample,
     homes: List.filled_by(8, tile => Size(sample.homes[tile])),
@@ -192,21 +204,28 @@ fn expect_sound_and_complete(sample: Sample) {
   names = List.filled_by(8, tile => "{tile % 3}/{tile}")
 
   storage = Storage {
-    sizes: List.filled_by(8, tile => Size(sample.sizes[tile])),
+    sizes: List.filled_by(8, tile => Size(sample.sizes[tile])) + List<Size>.filled(fillers, 999),
     room: model.room,
     barred: Set.of(sample.barred.map(bar => (Size(bar.0), Size(bar.1)))),
     gates: Gates(names.map(name => name[..]), model.gates_on),
   }
 
-  crowding = Crowding(sample.patches(), model.homes, disk_count)
+  var patches = sample.patches()
+  for edit patch in patches {
+    if patch.tiles.size == 8 { patch.tiles = List.filled_by(8 + fillers, tile => tile) }
+  }
+
+  filler_homes = List.filled_by(fillers, filler => Size(filler % disk_count))
+  crowding = Crowding(patches, model.homes + filler_homes, disk_count)
+  filler_score = if fillers == 0 { 0 } else { crowding.score - model.score() }
   plan = best_plan(Plan(crowding, storage, sample.budget))
 
   for entry in plan.entries {
     model = model.after(entry.step) else panic("the step breaks a rule")
-    expect entry.score == model.score()
+    expect entry.score == model.score() + filler_score
   }
 
-  expect plan.spent == model.spent and plan.crowding.homes == model.homes
+  expect plan.spent == model.spent and plan.crowding.homes == model.homes + filler_homes
   for tile, from in model.homes {
     for to in 0..disk_count { expect model.after(Step { tile, from, to }) is none }
     for partner, to in model.homes { expect model.after(Step { tile, from, to, partner }) is none }
@@ -235,4 +254,14 @@ test "a distant tile's move makes up for one that's barred, whichever has to go 
   room: List<Int> = each([9, 9], [9, 0], [0, 9])
   plan = plan_for(standoff, standoff_homes, standoff_sizes, room, budget: 2)
   expect plan.crowding.homes == [1, 0, 1, 0, 1, 0, 1] and plan.entries.size == 1
+}
+
+test "neighbors swap within a wide patch, though only one of them is in another" {
+  // Each wide patch is as even as it can be. Only tiles 0 and 3 fit the budget.
+  homes = List.filled_by(1200, tile => Size(tile % 2))
+  sky = Patch { tiles: List.filled_by(1200, tile => tile), requests: 5 }
+  half = Patch { tiles: List.filled_by(601, tile => tile + 3), requests: 1 }
+  sizes = List.filled_by(1200, tile => Size(if tile == 0 or tile == 3 { 1 } else { 99 }))
+  plan = plan_for([sky, half, assumed(0, 2, 1), assumed(0, 3, 1)], homes, sizes, [9, 9], budget: 2)
+  expect steps_of(plan) == [Step { tile: 0, from: 0, to: 1, partner: 3 }]
 }
