@@ -228,12 +228,14 @@ fn check(options: Options, tiles: [Tile]) {
 }
 
 fn read_log(goal: Goal, tiles: [Tile]) -> RequestLog {
+  claim before io.read_text(path, _) { goal.patches is some(log) and path == log.path() }
+
   file = goal.patches else return RequestLog {}
   widest = goal.widest else 180.0
   read_table(file.path(), text => catalog.read_log(text, tiles, widest))
 }
 
-fn assume_requests(goal: Goal, tiles: [Tile], logged: [Patch]) -> List<Patch> {
+fn assume_requests(goal: Goal, tiles: [Tile], logged: [Patch]) -> List<Patch> uses nothing {
   radius = goal.neighbors else return []
   catalog.assume_requests(tiles, radius, logged) catch e {
     fail BadInput { message: "--neighbors: {e}" }
@@ -247,6 +249,13 @@ fn read_trial(goal: Goal, tiles: [Tile]) -> List<Patch>? {
 
 // Returns the patches of the score, and apart from them what's only reported on.
 fn read_requests(goal: Goal, tiles: [Tile]) -> (List<Patch>, Extras) {
+  // Nothing of the trial log is in the score.
+  claim if succeeds {
+    any read_log(_, _) returned log {
+      any assume_requests(_, _, _) returned guessed { result.0 == log.patches + guessed }
+    }
+  }
+
   RequestLog { patches: logged, too_wide, left_out } = take read_log(goal, tiles)
   assumed = assume_requests(goal, tiles, logged)
   extras = Extras {
@@ -257,6 +266,10 @@ fn read_requests(goal: Goal, tiles: [Tile]) -> (List<Patch>, Extras) {
   }
 
   (logged + assumed, extras)
+}
+
+spec fn is_score_of_run(patches: [Patch]) -> Bool {
+  any read_requests(_, _) returned requests { patches == requests.0 }
 }
 
 // Returns a plan with no steps, for the survey as it is now.
@@ -317,6 +330,7 @@ fn print_outcome(options: Options, start: Plan, chosen: Plan, extras: Extras, me
 
 fn preview(options: Options, goal: Goal, tiles: [Tile]) {
   claim never uses files except [files.read, store.open]
+  claim before starting_point(_, _, _, scored, _) { is_score_of_run(scored) }
 
   (patches, extras) = read_requests(goal, tiles)
   start = starting_point(options, open_to_look(options), tiles, patches, goal.budget.bytes)
@@ -344,7 +358,12 @@ fn apply(options: Options, goal: Goal, tiles: [Tile]) {
   }
 
   claim search.best_plan.calls.size <= 1
-  claim before starting_point(_, _, _, _, _) { Mover.recover returned _ }
+  claim before starting_point(_, _, _, scored, _) {
+    Mover.recover returned _ and is_score_of_run(scored)
+  }
+
+  // Bad input is found before anything changes, even an interrupted step.
+  claim before open_store(_, _) { read_requests returned _ }
   claim before Mover.new(_, given, _) { given == options.limits.map(limit => limit.bytes) }
   claim if succeeds {
     any search.best_plan(_) returned planned { Mover.carry_out.calls.size == planned.entries.size }
