@@ -42,12 +42,12 @@ run("link", disks)
 budget = count * 90_000_000
 
 
-def plan(label, limits):
+def plan(label, limits, options="--patches log.csv"):
     """Returns the report, and the seconds of processor time that it took."""
     began = os.times()
-    report = run(f"plan --patches log.csv --budget {budget}", limits)
+    report = run(f"plan {options} --budget {budget}", limits)
     seconds = os.times().children_user - began.children_user
-    print(f"{label}: planned in {seconds:.1f} s", *report.splitlines()[-4:], sep="\n  ")
+    print(f"{label}: planned in {seconds:.1f} s", *report.split("\n\n")[-1].splitlines(), sep="\n  ")
     return report, seconds
 
 
@@ -59,11 +59,12 @@ assert after < before / 4
 assert numbers("bytes copied", report)[0] <= budget
 
 
-def expect_usual_time(label, radius_of=lambda number: 0, limits=disks):
+def expect_usual_time(label, radius_of=lambda number: 0, limits=disks, options="--patches log.csv"):
     rows = [(*tile, radius_of(number)) for number, tile in enumerate(tiles)]
     write_table("tiles.csv", "name,ra,dec,radius", rows)
-    _, seconds = plan(label, limits)
+    report, seconds = plan(label, limits, options)
     assert seconds < 6 * usual_seconds, f"{label}: {seconds:.0f} s, against {usual_seconds:.0f} s"
+    return report
 
 
 expect_usual_time("one tile is a map of the whole sky", lambda number: 180 * (number == 0))
@@ -75,3 +76,19 @@ expect_usual_time("full disks, and a tiny new one", limits=full | {"disk4": 200_
 for spare in [150_000_000, 300_000_000]:
     limits = full | {"disk0": held["disk0"] + spare}
     expect_usual_time(f"one disk has {spare:,} bytes to spare", limits=limits)
+
+# Each tile has about ten neighbors.
+neighbors = f"--neighbors {1.87 * spacing}"
+options = f"--patches log.csv {neighbors} --widest 90 --trial log.csv"
+report = expect_usual_time("all three options", options=options)
+assert "requests left out as too wide: 1\n" in report
+before, after = numbers("reads in the trial log", report)
+assert [before, after] == numbers("reads from each request's busiest disk", report)
+assert after < before / 4
+
+# Once this request is evenly spread it bars every move, and only swaps can part the neighbors.
+write_table("whole.csv", "ra,dec,radius", [(0, 0, 180)])
+options = f"--patches whole.csv {neighbors} --trial log.csv"
+report = expect_usual_time("the log is one request for the whole sky", options=options)
+before, after = numbers("reads in the trial log", report)
+assert after < before / 4

@@ -64,6 +64,15 @@ def main(other_disk):
     assert numbers("crowding score", planned) == [before, score(tiles, patches)]
     assert 0 < numbers("bytes copied", planned)[0] <= 100_000
 
+    # So it is with assumed requests, and without the wide ones.
+    narrow = [patch for patch in patches if patch[2] <= 35]
+    scored = narrow + [(*at, 31, 1) for at in tiles.values()]
+    whole, logged = score(tiles, scored), score(tiles, narrow)
+    report = run("apply --patches log.csv --neighbors 31 --widest 35 --budget 100k", disks)
+    assert numbers("crowding score", report) == [whole, score(tiles, scored)]
+    assert numbers("of which logged", report) == [logged, score(tiles, narrow)]
+    assert score(tiles, narrow) < logged
+
     for _ in range(25):
         line = command("apply --patches log.csv --budget 1G", disks)
         with subprocess.Popen(line, stdout=subprocess.DEVNULL) as process:
