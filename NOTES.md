@@ -53,6 +53,8 @@ None.
 - If the budget is tight, the search also tries the most relief for each step, whatever its bytes,
   and keeps the better plan.
 - A patch of over 512 tiles counts in the score, but its tiles aren't tried as swaps with each other.
+  With `--neighbors` they are, if they also share a smaller patch, or are in just the same wide ones.
+  Any other swap is priced as its two moves, so one that only gains by a wide patch can be missed.
 - If the second tile of an interrupted swap no longer fits, the swap is left half made, and the run
   says so.
 - If something else has replaced a tile's link by the end of its copy, the run stops, and keeps that

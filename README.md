@@ -42,6 +42,42 @@ reads from each request's busiest disk: 14 -> 7 (-50.0%)
 To add a disk or some tiles, list them and run `link` again. The exit code is 0 for success, 2 for
 a bad command line or table, and 1 for anything else, such as a failed check.
 
+## Planning for the requests to come
+A plan that only fits last month's log leaves the neighbors that nobody asked for together. `plan`
+and `apply` have three options for that, which work alone or together. Angles are from 0 to 180.
+- **`--neighbors DEGREES`** assumes one more request of that radius, centered on each tile. The score
+  counts those with the logged ones. No step may raise the *logged part*, which is what the logged
+  requests add to it. For a new survey, leave out `--patches`.
+- **`--widest DEGREES`** leaves logged requests of a greater radius out of the score, so that a
+  request for the whole sky doesn't take over the budget. They still count in the reads, which may
+  then rise.
+- **`--trial FILE`** is a second log, such as a month that you held back. All of it is reported on,
+  and none of it changes the plan, so you can compare settings before you copy anything.
+
+In the example above, just after `link`:
+
+```sh
+printf '%s\n' ra,dec,radius,count 359,0,0.6,2 1,0,0.6,1 > next.csv
+survey plan --patches log.csv --neighbors 1 --widest 2 --trial next.csv --budget 5k
+```
+
+The report ends with:
+
+```text
+bytes copied: 2,000 of 5,000
+requests left out as too wide: 0
+crowding score: 19 -> 4 (-78.9%)
+of which logged: 11 -> 2 (-81.8%)
+reads from each request's busiest disk: 14 -> 7 (-50.0%)
+reads in the trial log: 6 -> 3 (-50.0%)
+```
+
+**For `--neighbors`, start at one and a half times the distance between neighboring tiles' centers,**
+less the tiles' own radius if the table gives one. That reaches the six to ten tiles around each.
+Then try a few radii with `plan --trial`. One that reaches no other tile does nothing. A much larger
+one is slower, and lets the guesses outweigh the log when the plan picks its steps. An assumed
+request of over 512 tiles is refused.
+
 ## Input
 - **Tiles** are a CSV file with the columns `name`, `ra`, `dec` and, optionally, `radius`. The name
   is the tile's path below its disk, and below the tree of links. Angles are in degrees.
@@ -52,8 +88,9 @@ a bad command line or table, and 1 for anything else, such as a failed check.
 
 ## How it works
 The **crowding score** counts, for each request, the pairs of its tiles that share a disk. The search
-greedily takes the moves and swaps that lower it most for each byte copied. The report's last line
-adds up each request's tiles on its busiest disk, which is roughly how long they all take to load.
+greedily takes the moves and swaps that lower it most for each byte copied. The report's lines of
+reads add up each request's tiles on its busiest disk, which is roughly how long they take to load.
+Assumed requests aren't in those.
 
 A move copies the tile under a hidden name, syncs it, renames it, and replaces the link in one step.
 It waits for `--linger` (100ms), for readers who have just read the old link. Then it compares the
@@ -74,7 +111,8 @@ run's own plan.
 
 Planning for 500,000 tiles and 500,000 requests on eight disks takes about 40 seconds and 750 MB.
 It takes a few times as long if all the disks are nearly full, and longer for patches of hundreds of
-tiles.
+tiles. With `--neighbors`, 200,000 tiles of ten neighbors each and 200,000 requests take 20 to 40
+seconds.
 
 ## Who can read a tile
 A tile goes to a disk only if that disk's top folder, and each of the tile's folders that's already
@@ -94,15 +132,18 @@ one, and not a default ACL. In the third case the owners aren't compared, so a f
 isn't in its group can gain or lose a tile.
 
 ## What's proved
-Given the tiles in each patch, where the tiles are, their sizes, each disk's room, and who may enter
-the folders that differ between disks:
-- The score that the planner keeps is the number of crowded pairs.
-- Each move or swap in a plan strictly lowers that score.
+Given the tiles in each patch, which patches are assumed, where the tiles are, their sizes, each
+disk's room, and who may enter the folders that differ between disks:
+- The score that the planner keeps is the number of crowded pairs, and its logged part is those of
+  the logged requests.
+- Each move or swap in a plan strictly lowers that score, and doesn't raise its logged part.
 - Each copy in a plan fits its disk while the original still exists, in both halves of a swap too.
 - A plan's bytes fit its budget.
 - No step takes a tile between folders that don't match, counting those that earlier steps make.
 
 Of a run, from the calls that it makes:
+- The patches that the planner gets are those read from `--patches` and those assumed, and none from
+  the trial log. `apply` has read both logs and made its assumptions before it opens the tree.
 - `apply` makes the steps of one such plan, in order, and all of them unless it fails. The plan is
   for your budget, and a disk's room is its limit less the bytes that were measured on it. To finish
   an interrupted swap, it may first copy one tile outside the plan and the budget.
@@ -131,12 +172,13 @@ Of a run, from the calls that it makes:
 These proofs stop at the library's file calls. They don't say what a crash or another program does.
 
 ## What's only tested
-- Reading the tables, finding a patch's tiles across the wrap and the poles, and the report.
+- Reading the tables, finding a patch's tiles and a tile's neighbors across the wrap and the poles,
+  which requests are assumed or left out, the test for overflow, and the report.
 - Listing a disk's files, how often that's done again, and turning a tile's name into a link and back.
 - Reading who may enter a folder, finding the folders that differ and the tiles in them, and the
   warnings.
 - That the search finds good steps, or any. On small generated surveys it stops only when no move or
-  swap is left. It doesn't promise the best layout.
+  swap is left, also where the logged part bars some. It doesn't promise the best layout.
 - That a step which fits is carried out, the linger, and a copy's permissions, extended attributes
   and time.
 - That `link` publishes the right copy, and refuses a disk that's offline or overlaps another.
