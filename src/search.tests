@@ -265,3 +265,38 @@ test "neighbors swap within a wide patch, though only one of them is in another"
   plan = plan_for([sky, half, assumed(0, 2, 1), assumed(0, 3, 1)], homes, sizes, [9, 9], budget: 2)
   expect steps_of(plan) == [Step { tile: 0, from: 0, to: 1, partner: 3 }]
 }
+
+test "a tile that needs more made up for doesn't hide the partner from one that needs less" {
+  // Tile 7 would gain more than tile 0, but raises the logged part by 2.
+  patches = standoff + [assumed(1, 7, 99), pair(2, 7, 2)]
+  plan = plan_for(patches, standoff_homes + [0], standoff_sizes + [1], [9, 9], budget: 2)
+  expect steps_of(plan) == [Step { tile: 3, from: 1, to: 0, partner: 0 }]
+}
+
+test "a barred swap with one neighbor doesn't hide a swap with another" {
+  // Tiles 0 and 2 would each gain more with tile 3 or 1, whose moves raise the logged part.
+  patches: List<Patch> = [
+    Patch { tiles: [0, 1, 2, 3], requests: 50 },
+    assumed(0, 4, 1),
+    assumed(1, 4, 9),
+    pair(1, 5, 1),
+    assumed(3, 5, 9),
+    pair(3, 4, 1),
+  ]
+  plan = plan_for(patches, [0, 0, 1, 1, 0, 1], [1, 1, 1, 1, 99, 99], [9, 9], budget: 4)
+  expect plan.crowding.homes == [1, 0, 0, 1, 0, 1]
+}
+
+test "a move that's waiting for room is dropped if another move bars it" {
+  // Tile 0 leaves room on disk 1 for tiles 2 and 4, but those two are read together.
+  patches: List<Patch> = [assumed(0, 1, 99), assumed(2, 3, 99), assumed(4, 5, 99), pair(2, 4, 1)]
+  storage = Storage {
+    sizes: [2, 99, 1, 99, 1, 99],
+    room: [2, 0, 0, 0],
+    barred: Set.of([(2, 0), (4, 0), (4, 2)]),
+  }
+
+  var plan = Plan(Crowding(patches, [1, 1, 2, 2, 3, 3], 4), storage, 9)
+  take_offers(edit plan, list_offers(plan, :relief), :relief)
+  expect plan.crowding.homes == [0, 1, 1, 2, 3, 3]
+}
