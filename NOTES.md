@@ -42,8 +42,8 @@ None.
 - Two disks get a line about folders that don't match if one of them has a tile in such a folder,
   whether or not that tile would have moved. The other folder may be one that the plan makes.
 - The next `apply` finishes half a swap, even with a budget of 0, and prints that tile's size on a
-  line of its own. Until it can, the score may be higher than before the swap, and `apply` does
-  nothing else.
+  line of its own. Until it can, the score or its logged part may be higher than before the swap,
+  and `apply` does nothing else.
 - Each folder is a disk of its own, even if two are on one device. The score then falls with no gain
   in speed.
 - `check` doesn't look inside the tiles, since no sizes or checksums are kept. A tile that another
@@ -52,9 +52,10 @@ None.
 - A swap is two moves, so one of its disks needs room for a whole tile. Two full disks can't swap.
 - If the budget is tight, the search also tries the most relief for each step, whatever its bytes,
   and keeps the better plan.
-- A patch of over 512 tiles counts in the score, but its tiles aren't tried as swaps with each other.
-  With `--neighbors` they are, if they also share a smaller patch, or are in just the same wide ones.
-  Any other swap is priced as its two moves, so one that only gains by a wide patch can be missed.
+- A patch of over 512 tiles counts in the score, but its tiles aren't tried as swaps with each
+  other. With `--neighbors` they are, if they also share a smaller patch, or are in just the same
+  wide ones. Any other swap is priced as its two moves, so one that only gains by a wide patch can
+  be missed.
 - If the second tile of an interrupted swap no longer fits, the swap is left half made, and the run
   says so.
 - If something else has replaced a tile's link by the end of its copy, the run stops, and keeps that

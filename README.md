@@ -45,9 +45,9 @@ a bad command line or table, and 1 for anything else, such as a failed check.
 ## Planning for the requests to come
 A plan that only fits last month's log leaves the neighbors that nobody asked for together. `plan`
 and `apply` have three options for that, which work alone or together. Angles are from 0 to 180.
-- **`--neighbors DEGREES`** assumes one more request of that radius, centered on each tile. The score
-  counts those with the logged ones. No step may raise the *logged part*, which is what the logged
-  requests add to it. For a new survey, leave out `--patches`.
+- **`--neighbors DEGREES`** assumes one more request of that radius, centered on each tile. The
+  score counts those with the logged ones. No step may raise the *logged part*, which is what the
+  logged requests add to it. For a new survey, leave out `--patches`.
 - **`--widest DEGREES`** leaves logged requests of a greater radius out of the score, so that a
   request for the whole sky doesn't take over the budget. They still count in the reads, which may
   then rise.
@@ -72,11 +72,11 @@ reads from each request's busiest disk: 14 -> 7 (-50.0%)
 reads in the trial log: 6 -> 3 (-50.0%)
 ```
 
-**For `--neighbors`, start at one and a half times the distance between neighboring tiles' centers,**
-less the tiles' own radius if the table gives one. That reaches the six to ten tiles around each.
-Then try a few radii with `plan --trial`. One that reaches no other tile does nothing. A much larger
-one is slower, and lets the guesses outweigh the log when the plan picks its steps. An assumed
-request of over 512 tiles is refused.
+**For `--neighbors`, start at one and a half times the distance between neighboring tiles'
+centers,** less the tiles' own radius if the table gives one. That reaches the six to eight tiles
+around each. Then try a few radii with `plan --trial`. One that reaches no other tile does nothing.
+A much larger one is slower, and lets the guesses outweigh the log when the plan picks its steps. An
+assumed request of over 512 tiles is refused.
 
 ## Input
 - **Tiles** are a CSV file with the columns `name`, `ra`, `dec` and, optionally, `radius`. The name
