@@ -5,7 +5,8 @@ None.
 
 ## Rules that must always hold
 1. A tile's public link leads to a complete copy at all times, even after a crash or a power cut.
-2. No move takes a disk over its limit, even while the tile is on two disks.
+2. No move takes a disk over its limit, even while the tile is on two disks. An old copy counts
+   until it's gone, so a move that needs its room waits for it.
 3. Each accepted move or swap strictly lowers the crowding score, and doesn't raise its logged part.
    A swap is judged as a whole.
 4. A plan never copies more bytes than its budget.
@@ -19,6 +20,9 @@ None.
 9. The program reads only its tables, its tree and its disks. The one exception is that `link` looks
    for `.skyspread/owner` in each folder above a new disk.
 10. The trial log never changes which steps are made.
+11. No old copy is removed until its link has led to the new one for the whole linger.
+12. However a run is stopped, the next `apply` can clear up every old copy that it left, and removes
+    nothing else of mine.
 
 ## Other rules
 - The crowding score is, for each request, the number of pairs of its tiles that share a disk, added
@@ -35,6 +39,13 @@ None.
 - Other programs are taken to seldom write to the disks during a run. A disk is measured again
   between moves, for up to a tenth of the run's time, so a file that arrives between a measurement
   and the end of a copy can still take it over its limit. That copy stays.
+- Old copies go in the order of their moves: before a step, when a move needs their room, and after
+  the last step. So a swap isn't stopped halfway by copies that differ, unless it needed room.
+- After the last step, and in a recovery, an old copy that can't be removed doesn't hold up the
+  others. The run then fails, and names the first.
+- If a link is removed or made again while its old copy lingers, both copies stay and the run stops.
+- A recovery counts the linger afresh, and its old copies are all gone before the run makes a plan.
+  The second half of a swap shares that wait, unless an old copy is in its way.
 - Tiles are taken to be read-only. A move stops if it sees its tile or its link change, but it can't
   see a write in the instant before it replaces the link or removes the old copy.
 - If tiles from folders that don't match all want a disk that lacks the folder, the plan's first
@@ -68,7 +79,8 @@ None.
   it, but no set-ID or sticky bit. A new folder gets the whole mode, the group and the ACL of its
   twin on the old disk, but not its default ACL. Emptied folders stay.
 - A sparse file counts at its full length, and its copy isn't sparse. Each hard link counts in full.
-- A limit isn't compared with the file system's free space. If that runs out, the run stops.
+- A limit isn't compared with the file system's free space. If that runs out, the run stops, even if
+  it's only taken by old copies that linger.
 - `plan` and `apply` refuse to start unless every tile's link holds the full path of its copy on a
   listed disk. `link` never changes an existing link, and skips a tile that's on several disks.
 - A disk belongs to one tree, which its link `.skyspread/owner` names. `apply` refuses a disk without
