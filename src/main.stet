@@ -29,12 +29,14 @@ claim never uses files except [
   journal.begin,
   journal.end,
   transfer.copy_tile,
-  transfer.settle,
+  transfer.switch_link,
+  transfer.remove_spare,
   transfer.remove_drafts,
 ]
 
 claim never uses transfer.copy_tile except [Mover.move_tile]
-claim never uses transfer.settle except [Mover.move_tile, Mover.keep_linked_copy]
+claim never uses transfer.switch_link except [Mover.move_tile, Mover.keep_linked_copy]
+claim never uses transfer.remove_spare except [Mover.move_tile, Mover.keep_linked_copy]
 claim never uses Mover.move_tile except [Mover.carry_out, Mover.recover]
 claim never uses Mover.keep_linked_copy except [Mover.recover]
 claim never uses Mover.carry_out except [apply]

@@ -219,21 +219,19 @@ fn Mover.disk_at(self, root: Str) -> Size {
 // removed the other may have been killed before that was durable.
 fn Mover.keep_linked_copy(self, name: Str, a: Size, b: Size) -> Location {
   // The copy that stays is the one that the link already leads to.
-  claim before transfer.settle(settled, links, kept, spare, _, _) {
+  claim before transfer.switch_link(survey, settled, kept, spare, _, _) {
     settled == name
-      and identical(links, @survey.links)
+      and identical(survey, @survey)
+      and ((kept == a and spare == b) or (kept == b and spare == a))
       and any Store.locate(_, located) returned location {
-        located == name
-          and identical(kept, @survey.disks[location.disk])
-          and ((location.disk == a and identical(spare, @survey.disks[b]))
-            or (location.disk == b and identical(spare, @survey.disks[a])))
+        located == name and location.disk == kept
       }
   }
 
   location = @locate(name)
   if location.disk != a and location.disk != b { fail has_changed(name) }
   spare = if location.disk == a { b } else { a }
-  transfer.settle(name, @survey.links, @survey.disks[location.disk], @survey.disks[spare], @linger)
+  transfer.remove_spare(@survey, transfer.switch_link(@survey, name, location.disk, spare, @linger))
   location
 }
 
@@ -318,14 +316,21 @@ fn Mover.move_tile(edit self, name: Str, size: Size, from: Size, to: Size) {
   claim transfer.copy_tile.calls.size <= 1
 
   // The link goes to the disk that got the copy, and the spare is the one that it was made from.
-  claim before transfer.settle(settled, links, kept, spare, linger, copied) {
+  claim before transfer.switch_link(survey, settled, kept, spare, linger, copied) {
     copied is some(version)
-      and transfer.copy_tile(settled, size, spare, kept) returned version
-      and identical(links, (old @survey).links)
+      and transfer.copy_tile(
+        settled,
+        size,
+        survey.disks[spare],
+        survey.disks[kept],
+      ) returned version
+      and kept == to
+      and spare == from
+      and identical(survey, old @survey)
       and linger == old @linger
   }
 
-  claim if succeeds { transfer.settle returned _ and @got_copy[to] }
+  claim if succeeds { transfer.remove_spare returned _ and @got_copy[to] }
 
   // Both gauges follow the move, so a later test for room is right without a new measurement.
   claim if succeeds {
@@ -348,6 +353,6 @@ fn Mover.move_tile(edit self, name: Str, size: Size, from: Size, to: Size) {
   @got_copy[to] = true
   if edit @gauges[to] is some(gauge) { gauge.used += size }
 
-  transfer.settle(name, @survey.links, @survey.disks[to], @survey.disks[from], @linger, original)
+  transfer.remove_spare(@survey, transfer.switch_link(@survey, name, to, from, @linger, original))
   if edit @gauges[from] is some(gauge) { gauge.used -= size }
 }

@@ -1,4 +1,4 @@
-// The two halves of moving one tile: making a copy, and then settling on one of the two copies.
+// The three parts of moving one tile: making a copy, switching the link, and removing the spare.
 // Each action is durable before the next begins, so the link is sound wherever a crash comes.
 import error
 import file_details
@@ -7,7 +7,7 @@ import system { FileTime }
 import tasks
 import unix { Metadata }
 import ./catalog { work_folder }
-import ./store { Place, folders_above }
+import ./store { Place, Store, folders_above }
 
 const draft_link = "{work_folder}/link"
 const draft_name = "{work_folder}-draft"
@@ -200,64 +200,112 @@ pub fn refuse_if_mismatched(name: Str, from: Place, to: Place) {
   fail error.other("the tile {name} can't move, since {a} and {b} now differ in who may enter")
 }
 
-// Points the link at the copy on `kept`, and removes the one on `spare`, if there is one. If the
-// link is to leave `spare`, then `copied` is the version there that the kept copy was made from.
-pub fn settle(
+// The copy that a tile's link doesn't lead to, if there is one. Only `switch_link` makes a Spare,
+// so it shows that the link was replaced by one to the copy on `kept`.
+pub type Spare {
+  pub readonly name: Text,
+  pub readonly disk: Size,
+  pub readonly kept: Size,
+  pub readonly due: MonotonicTime,  // when its linger ends
+}
+
+// Points the link at the copy on `kept`. If the link is to leave `spare`, then `copied` is the
+// version there that the kept copy was made from.
+pub fn switch_link(
+  survey: Store,
   name: Str,
-  links: Place,
-  kept: Place,
-  spare: Place,
+  kept: Size,
+  spare: Size,
   linger: Duration,
   copied: Version? = none,
-) {
-  // A file always equals itself, so its only copy would be removed.
-  require kept.root != spare.root
-
+) -> Spare {
   // The link is replaced in one durable step, by one that leads to the kept copy.
   claim before io.Folder.rename(folder, old_name, new_name, durable, into) {
-    identical(folder, links.folder)
+    identical(folder, survey.links.folder)
       and old_name == draft_link
       and new_name == name
       and durable
       and into is none
-      and Place.make_link(links, draft_link, kept.path_of(name)) returned _
+      and Place.make_link(survey.links, draft_link, survey.disks[kept].path_of(name)) returned _
       and after Place.make_link(_, _, _) returned _ {
-        may_replace_link(name, links, kept, spare) returned true
+        may_replace_link(name, survey.links, survey.disks[kept], survey.disks[spare]) returned true
           and if copied is some(version) {
-            refuse_if_being_written(name, spare) returned _
-              and refuse_if_changed(name, spare, version) returned _
-              and refuse_if_mismatched(name, spare, kept) returned _
+            refuse_if_being_written(name, survey.disks[spare]) returned _
+              and refuse_if_changed(name, survey.disks[spare], version) returned _
+              and refuse_if_mismatched(name, survey.disks[spare], survey.disks[kept]) returned _
           }
       }
   }
 
   claim Place.make_link.calls.size <= 1
   claim if succeeds { io.Folder.rename returned _ }
-
-  // The only file that's removed is the spare copy. Before that the link is replaced, and then the
-  // comparison passes.
-  claim before io.Folder.remove(folder, removed, durable) {
-    (identical(folder, links.folder) and removed == draft_link)
-      or (identical(folder, spare.folder)
-        and removed == name
-        and durable
-        and last is_redundant(name, kept, spare) returned true)
+  claim if succeeds {
+    result.name == name and result.kept == kept and result.disk == spare
   }
 
-  claim before is_redundant(_, _, _) { io.Folder.rename returned _ }
-  claim if succeeds { io.Folder.remove(spare.folder, name) returned _ }
+  // The linger is counted from a time after that.
+  claim if succeeds {
+    after io.Folder.rename(_, _, _, _, _) returned _ {
+      any Clock.monotonic() returned now { result.due == now + linger }
+    }
+  }
+
+  claim before io.Folder.remove(folder, removed, _) {
+    identical(folder, survey.links.folder) and removed == draft_link
+  }
+
   claim never uses files except [files.read, Place.make_link, io.Folder.rename, io.Folder.remove]
 
-  point_link(name, links, kept, spare, copied)
+  point_link(name, survey.links, survey.disks[kept], survey.disks[spare], copied)
+  Spare { name, disk: spare, kept, due: Clock.monotonic() + linger }
+}
 
-  // A reader may have read the old link, and not yet opened the file that it led to.
-  if tasks.sleep(linger) is not :woke { fail links.folder.error(name, :canceled) }
+// Waits for the rest of the linger, and then removes the spare copy, unless the two differ.
+pub fn remove_spare(survey: Store, spare: Spare) {
+  // A file always equals itself, so its only copy would be removed.
+  require survey.disks[spare.kept].root != survey.disks[spare.disk].root
 
-  if not is_redundant(name, kept, spare) {
-    fail error.other("both {kept.path_of(name)} and {spare.path_of(name)} were kept: they differ")
+  // The only file that's removed is the spare copy. Before that the linger ends, and then the
+  // comparison passes.
+  claim before io.Folder.remove(folder, removed, durable) {
+    identical(folder, survey.disks[spare.disk].folder)
+      and removed == spare.name
+      and durable
+      and last is_redundant(
+        spare.name,
+        survey.disks[spare.kept],
+        survey.disks[spare.disk],
+      ) returned true
   }
 
-  spare.folder.remove(name)
+  claim before is_redundant(_, _, _) {
+    any Clock.monotonic() returned now { now >= spare.due }
+  }
+
+  claim if succeeds {
+    io.Folder.remove(survey.disks[spare.disk].folder, spare.name) returned _
+  }
+
+  claim never uses files except [files.read, io.Folder.remove]
+
+  // A reader may have read the old link, and not yet opened the file that it led to.
+  loop {
+    now = Clock.monotonic()
+    if now >= spare.due { break }
+    if tasks.sleep(spare.due - now) is not :woke {
+      fail survey.links.folder.error(spare.name, :canceled)
+    }
+  }
+
+  refuse_if_different(survey, spare)
+  survey.disks[spare.disk].folder.remove(spare.name)
+}
+
+fn refuse_if_different(survey: Store, spare: Spare) {
+  (name, kept, extra) = (spare.name, survey.disks[spare.kept], survey.disks[spare.disk])
+  if not is_redundant(name, kept, extra) {
+    fail error.other("both {kept.path_of(name)} and {extra.path_of(name)} were kept: they differ")
+  }
 }
 
 fn point_link(name: Str, links: Place, kept: Place, spare: Place, copied: Version?) {

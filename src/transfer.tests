@@ -1,5 +1,4 @@
 import system { FakeDisk }
-import ./store { Store }
 
 with Fs, Disk, FileInfo, FileControl = FakeDisk.new()
 
@@ -18,7 +17,7 @@ fn survey_with(contents: [u8]) -> Store {
 }
 
 fn Store.copy_to_b(self, size: Size) { _ = copy_tile(tile, size, @disks[0], @disks[1]) }
-fn Store.settle_on_b(self) { settle(tile, @links, @disks[1], @disks[0], 0s) }
+fn Store.settle_on_b(self) { remove_spare(self, switch_link(self, tile, 1, 0, 0s)) }
 
 // No two of its chunks are alike.
 fn long_tile(size: Size) -> List<u8> { List.filled_by(size, at => u8(at % 251)) }
@@ -99,7 +98,7 @@ test "the link stays on a tile that was opened for writing during its copy" {
   (a, b) = (survey.disks[0], survey.disks[1])
   copied = copy_tile(tile, 5, a, b)
   writer = io.open_to_write("a/r/deep/t")
-  expect refusal(() => settle(tile, survey.links, b, a, 0s, copied)) == being_written
+  expect refusal(() => { _ = switch_link(survey, tile, 1, 0, 0s, copied) }) == being_written
   writer.add("6")
   expect survey.locate(tile) == store.Location { disk: 0, size: 6 }
 }
