@@ -562,6 +562,39 @@ test "the old copy lingers for a reader who has only read the link" with scenari
   })
 }
 
+fn point_link(name: Str, disk: Str) {
+  on_machine(() => {
+    io.remove(system.any_path("sky/{name}"))
+    file_details.make_symlink(system.any_path("/here/{disk}/{name}"), system.any_path("sky/{name}"))
+  })
+}
+
+type LinkChange = pointed_back | back_and_forth | saved_over | removed
+
+test "an old copy stays if its link hasn't led to the new one for the whole linger" with scenarios {
+  with_links(() => {
+    run = start_command(arguments("apply --patches log.csv --budget 10 --linger 10s"))
+    wait(5s)
+    change = each(LinkChange.all)
+    match change {
+      :pointed_back | :back_and_forth => point_link("r/w1", "a")
+      :saved_over => replace_file("sky/r/w1", "mine")
+      :removed => on_machine(() => io.remove("sky/r/w1"))
+    }
+
+    wait(3s)
+    if change is :back_and_forth { point_link("r/w1", "b") }
+    expect run.wait_for_exit(1m) == 1
+    expect run.stderr()
+      == "skyspread: the link /here/sky/r/w1 was replaced during its move, so both copies were kept\n"
+    expect read_file("a/r/w1") == contents_of("r/w1") and read_file("b/r/w1") == contents_of("r/w1")
+
+    point_link("r/w1", "a")
+    expect skyspread(only_recover).exit_code == 0 and names_on("b") == ""
+    expect_whole_tiles()
+  })
+}
+
 test "a tile that's edited during its move keeps the edit" with scenarios {
   with_links(() => {
     was_edited = disturb_a_move(() => on_machine(() => {

@@ -207,6 +207,15 @@ pub type Spare {
   pub readonly disk: Size,
   pub readonly kept: Size,
   pub readonly due: MonotonicTime,  // when its linger ends
+  link: Link?,                      // as it was when the linger began
+}
+
+// A link that's made again has a new time, even if it leads to the same place.
+type Link { target: Text, made: FileTime }
+
+fn link_at(name: Str, links: Place) -> Link? {
+  target = try links.target_of(name)
+  Link { target, made: (try file_details.metadata_in(links.folder, name)).modified }
 }
 
 // Points the link at the copy on `kept`. If the link is to leave `spare`, then `copied` is the
@@ -257,7 +266,8 @@ pub fn switch_link(
   claim never uses files except [files.read, Place.make_link, io.Folder.rename, io.Folder.remove]
 
   point_link(name, survey.links, survey.disks[kept], survey.disks[spare], copied)
-  Spare { name, disk: spare, kept, due: Clock.monotonic() + linger }
+  link = link_at(name, survey.links)
+  Spare { name, disk: spare, kept, due: Clock.monotonic() + linger, link }
 }
 
 // Waits for the rest of the linger, and then removes the spare copy, unless the two differ.
@@ -271,14 +281,10 @@ pub fn remove_spare(survey: Store, spare: Spare) {
     identical(folder, survey.disks[spare.disk].folder)
       and removed == spare.name
       and durable
-      and last is_redundant(
-        spare.name,
-        survey.disks[spare.kept],
-        survey.disks[spare.disk],
-      ) returned true
+      and last is_redundant(survey, spare) returned true
   }
 
-  claim before is_redundant(_, _, _) {
+  claim before is_redundant(_, _) {
     any Clock.monotonic() returned now { now >= spare.due }
   }
 
@@ -302,10 +308,9 @@ pub fn remove_spare(survey: Store, spare: Spare) {
 }
 
 fn refuse_if_different(survey: Store, spare: Spare) {
+  if is_redundant(survey, spare) { return }
   (name, kept, extra) = (spare.name, survey.disks[spare.kept], survey.disks[spare.disk])
-  if not is_redundant(name, kept, extra) {
-    fail error.other("both {kept.path_of(name)} and {extra.path_of(name)} were kept: they differ")
-  }
+  fail error.other("both {kept.path_of(name)} and {extra.path_of(name)} were kept: they differ")
 }
 
 fn point_link(name: Str, links: Place, kept: Place, spare: Place, copied: Version?) {
@@ -318,13 +323,15 @@ fn point_link(name: Str, links: Place, kept: Place, spare: Place, copied: Versio
   }
 
   // A copy can take minutes, and an editor saves a file by renaming it over the link.
-  if not may_replace_link(name, links, kept, spare) {
-    fail error.other(
-      "the link {links.path_of(name)} was replaced during its move, so both copies were kept"
-    )
-  }
+  if not may_replace_link(name, links, kept, spare) { fail link_was_replaced(name, links) }
 
   links.folder.rename(draft_link, name)
+}
+
+fn link_was_replaced(name: Str, links: Place) -> error.Error {
+  error.other(
+    "the link {links.path_of(name)} was replaced during its move, so both copies were kept"
+  )
 }
 
 fn may_replace_link(name: Str, links: Place, kept: Place, spare: Place) -> Bool {
@@ -332,40 +339,62 @@ fn may_replace_link(name: Str, links: Place, kept: Place, spare: Place) -> Bool 
   target == kept.path_of(name) or target == spare.path_of(name)
 }
 
-// Whether nothing would be lost if the name were removed from `spare`.
-fn is_redundant(name: Str, kept: Place, spare: Place) -> Bool {
+// Whether nothing would be lost if the spare copy were removed.
+fn is_redundant(survey: Store, spare: Spare) -> Bool {
   claim never uses files except [files.read]
   claim every in_kept: List<u8> {
     every in_spare: List<u8> {
       if succeeds
-          and io.holds(kept.folder.name_of(name), in_kept)
-          and io.holds(spare.folder.name_of(name), in_spare) {
-        result == (in_kept == in_spare or io.Folder.exists(spare.folder, name) returned false)
+          and io.holds(survey.disks[spare.kept].folder.name_of(spare.name), in_kept)
+          and io.holds(survey.disks[spare.disk].folder.name_of(spare.name), in_spare) {
+        result
+          == (in_kept == in_spare
+            or io.Folder.exists(survey.disks[spare.disk].folder, spare.name) returned false)
       }
     }
   }
 
-  // Both names are looked at again once the comparison is over.
+  // The link and both names are looked at again once the comparison is over.
   claim if succeeds and result {
     after have_same_bytes(_, _) returned _ {
-      refuse_if_being_written(name, spare) returned _
-        and refuse_if_changed(name, kept, _) returned _
-        and refuse_if_changed(name, spare, _) returned _
+      refuse_if_relinked(survey, spare) returned _
+        and refuse_if_being_written(spare.name, survey.disks[spare.disk]) returned _
+        and refuse_if_changed(spare.name, survey.disks[spare.kept], _) returned _
+        and refuse_if_changed(spare.name, survey.disks[spare.disk], _) returned _
     }
   }
 
-  if not spare.folder.exists(name) { return true }
-  refuse_if_being_written(name, spare)
-  (wanted, extra) = (kept.folder.open(name), spare.folder.open(name))
+  (name, kept, other) = (spare.name, survey.disks[spare.kept], survey.disks[spare.disk])
+  if not other.folder.exists(name) { return true }
+  refuse_if_being_written(name, other)
+  (wanted, extra) = (kept.folder.open(name), other.folder.open(name))
   wanted_before = version_of(file_details.metadata_of(wanted))
   extra_before = version_of(file_details.metadata_of(extra))
   if not have_same_bytes(wanted, extra) { return false }
 
   // That can take minutes, and an open file doesn't show that its name has gone to another.
-  refuse_if_being_written(name, spare)
+  refuse_if_relinked(survey, spare)
+  refuse_if_being_written(name, other)
   refuse_if_changed(name, kept, wanted_before)
-  refuse_if_changed(name, spare, extra_before)
+  refuse_if_changed(name, other, extra_before)
   true
+}
+
+// Fails unless the link has led to the kept copy ever since the linger began.
+fn refuse_if_relinked(survey: Store, spare: Spare) {
+  claim if succeeds {
+    any link_at(name, links) returned some(now) {
+      name == spare.name
+        and identical(links, survey.links)
+        and now == spare.link
+        and now.target == survey.disks[spare.kept].path_of(name)
+    }
+  }
+
+  link = link_at(spare.name, survey.links)
+  if link != spare.link or link?.target != survey.disks[spare.kept].path_of(spare.name) {
+    fail link_was_replaced(spare.name, survey.links)
+  }
 }
 
 fn refuse_if_changed(name: Str, disk: Place, earlier: Version) {
