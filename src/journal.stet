@@ -1,5 +1,8 @@
-// Records the step that's under way, so that the next run can finish it after a crash. It's also
-// the only evidence that a second copy of a tile is this program's own, and may be removed.
+// Records the steps that are under way, so that the next run can finish them after a crash. It's
+// also the only evidence that a second copy of a tile is this program's own, and may be removed.
+//
+// The file has a line of JSON for each step that's begun, and one for each tile whose old copy has
+// gone. Thousands of those can linger at once, so lines are added and the rest isn't written again.
 import error
 import io
 import json { Json }
@@ -13,23 +16,113 @@ pub data Intent { tile: TileName, from: Text, to: Text, partner: TileName? } whe
 
 pub Intent is Json { is_saved = true }
 
-pub fn begin(links: Place, intent: Intent) {
-  claim before io.Folder.save(_, name, _, _, durable) { name == file and durable }
-  claim never uses files except [io.Folder.save]
+// This tile's move is over, so a second copy that turns up later is someone else's.
+data Cleared { cleared: TileName }
 
-  links.folder.save(file, json.encode(intent))
+Cleared is Json { is_saved = true }
+
+pub type Record {
+  pub readonly open: Set<Text>,  // the tiles whose moves aren't over
+
+  // What comes before the next line, until this run has saved the file. It adds nothing to an
+  // earlier run's file, which may have a torn end or bytes that never reached the disk.
+  unsaved: Text?,
 }
 
-pub fn end(links: Place) {
+pub fn Record.new() -> Record { Record { open: Set(), unsaved: "" } }
+
+pub fn Record.begin(edit self, links: Place, intent: Intent) {
+  claim never uses files except [Record.add]
+
+  @add(links, json.encode(intent))
+  @open_tiles(intent)
+}
+
+fn Record.open_tiles(edit self, intent: Intent) {
+  @open.add(intent.tile)
+  if intent.partner is some(partner) { @open.add(partner) }
+}
+
+pub fn Record.cross_off(edit self, links: Place, name: Str) {
+  // The record stays until the last of its moves is over.
+  claim before Record.end(_, _) {
+    every tile in old @open { tile == name }
+  }
+
+  claim never uses files except [Record.add, Record.end]
+
+  @open.swap_remove(name)
+  if @open.is_empty() { @end(links) } else { @add(links, json.encode(Cleared { cleared: name })) }
+}
+
+fn Record.add(edit self, links: Place, line: Str) {
+  claim before io.Folder.save(_, name, _, _, durable) { name == file and durable }
+  claim before io.Folder.append_lines(_, name, _, _) { name == file }
+  claim if succeeds {
+    io.Folder.save returned _ or io.Folder.append_lines returned _
+  }
+
+  claim never uses files except [io.Folder.save, io.Folder.append_lines]
+
+  if @unsaved is some(earlier) {
+    links.folder.save(file, "{earlier}{line}\n")
+    @unsaved = none
+  } else {
+    links.folder.append_lines(file, "{line}\n")
+  }
+}
+
+pub fn Record.end(edit self, links: Place) {
   claim before io.Folder.remove(_, name, durable) { name == file and durable }
   claim never uses files except [io.Folder.remove]
 
   links.folder.remove(file)
+  self = Record()
 }
 
-pub fn pending(links: Place) -> Intent? {
-  saved = links.folder.read_text(file) catch io.Error { reason: :missing, .. } { return none }
-  json.decode_saved<Intent>(saved) catch e {
+// What an earlier run left. Each of the steps has a tile that's still open.
+pub data Pending { steps: List<Intent>, record: Record } where steps.size > 0
+
+pub fn pending(links: Place) -> Pending? {
+  saved = links.folder.read(file) catch io.Error { reason: :missing, .. } { return none }
+  parse(saved) catch e {
     fail error.other("the record {links.path_of(file)} can't be read: {e}")
   }
+}
+
+// A crash can tear the line that was being added, and nothing was done on the strength of that one.
+// The first line is saved whole, so it's damaged if it can't be read, as is any before a sound one.
+fn parse(saved: [u8]) -> Pending? {
+  var steps = List<Intent>(), record = Record(), sound = "", torn: json.Error? = none
+  for line in saved.split('\n') {
+    entry = parse_line(line) catch e {
+      if sound.is_empty() { fail e }
+      if torn is none { torn = e }
+      continue
+    }
+
+    if torn is some(damage) { fail damage }
+    sound.add("{line.utf8_lossy()}\n")
+    match entry {
+      :begun(intent) => {
+        record.open_tiles(intent)
+        steps.push(intent)
+      }
+      :cleared(name) => record.open.swap_remove(name)
+    }
+  }
+
+  record.unsaved = sound
+  steps.retain(step => {
+    record.open.has(step.tile) or (step.partner is some(partner) and record.open.has(partner))
+  })
+
+  if steps.is_empty() { none } else { Pending { steps, record } }
+}
+
+type Line = begun(Intent) | cleared(TileName)
+
+fn parse_line(line: [u8]) -> Line {
+  if line.starts_with(`{"cleared":`) { return :cleared(json.decode_saved<Cleared>(line).cleared) }
+  :begun(json.decode_saved<Intent>(line))
 }

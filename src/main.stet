@@ -7,7 +7,7 @@ import system
 import unix { FileControl }
 import ./catalog { Patch, RequestLog, Tile }
 import ./crowding { Crowding }
-import ./journal
+import ./journal { Record }
 import ./mover { Mover }
 import ./plan { Plan, Storage }
 import ./publish
@@ -26,8 +26,9 @@ claim never uses files except [
   store.open,
   Store.enroll_disks,
   publish.link_tiles,
-  journal.begin,
-  journal.end,
+  Record.begin,
+  Record.cross_off,
+  Record.end,
   transfer.copy_tile,
   transfer.switch_link,
   transfer.remove_spare,
@@ -36,7 +37,9 @@ claim never uses files except [
 
 claim never uses transfer.copy_tile except [Mover.move_tile]
 claim never uses transfer.switch_link except [Mover.move_tile, Mover.keep_linked_copy]
-claim never uses transfer.remove_spare except [Mover.move_tile, Mover.keep_linked_copy]
+claim never uses transfer.remove_spare except [Mover.remove_spare]
+claim never uses Record.cross_off except [Mover.clear]
+claim never uses Record.end except [Record.cross_off, Mover.recover]
 claim never uses Mover.move_tile except [Mover.carry_out, Mover.recover]
 claim never uses Mover.keep_linked_copy except [Mover.recover]
 claim never uses Mover.carry_out except [apply]
@@ -49,13 +52,14 @@ claim never uses files except [
   io.File.size,
   io.File.sync,
   io.File.write_at,
+  io.Folder.append_lines,
   io.Folder.create_new,
   io.Folder.exists,
   io.Folder.is_open_for_writing,
   io.Folder.lock,
   io.Folder.make_folders,
   io.Folder.open,
-  io.Folder.read_text,
+  io.Folder.read,
   io.Folder.remove,
   io.Folder.rename,
   io.Folder.rename_new,
@@ -182,8 +186,9 @@ fn open_store(options: Options, access: store.Access) -> Store {
 
 fn open_to_look(options: Options) -> Store {
   survey = open_store(options, :look)
-  if journal.pending(survey.links) is some(intent) {
-    Log.line("skyspread: the move of {intent.tile} was interrupted, and apply will deal with it")
+  if journal.pending(survey.links) is some(pending) {
+    tile = pending.steps[pending.steps.size - 1].tile
+    Log.line("skyspread: the move of {tile} was interrupted, and apply will deal with it")
   }
 
   survey

@@ -498,6 +498,66 @@ test "a second copy is kept if it differs from the linked one" with scenarios {
   })
 }
 
+// Plays a run that stopped while the old copies of these tiles lingered on disk a.
+fn leave_old_copies(moved: [Str]) {
+  var record = ""
+  for name in moved {
+    write_file("b/{name}", contents_of(name))
+    point_link(name, "b")
+    record.add("\{\"tile\":\"{name}\",\"from\":\"/here/a\",\"to\":\"/here/b\"}\n")
+  }
+
+  write_file("sky/.skyspread/step.json", record)
+  on_machine(() => io.sync_all(["a/r", "b", "b/r", "sky", "sky/r"]))
+}
+
+test "several old copies are cleared up with one wait" with scenarios {
+  with_links(() => {
+    leave_old_copies(["r/w1", "r/w2", "e2"])
+    run = start_command(arguments("{only_recover} --linger 10s"))
+    wait(9900ms)
+    expect names_on("a") == "e2 far r/e1 r/w1 r/w2"
+    expect run.wait_for_exit(1s) == 0 and names_on("a") == "far r/e1"
+    expect run.stdout().starts_with("cleared up after an interrupted step\ndisk ")
+    expect read_file("sky/.skyspread/step.json") is none
+  })
+}
+
+test "an old copy that has to stay doesn't hold up the others" with scenarios {
+  with_links(() => {
+    leave_old_copies(["r/w1", "r/w2", "e2"])
+    stuck = each("r/w1", "r/w2", "e2")
+    if each(false, true) { write_file("a/{stuck}", "edited") } else { point_link(stuck, "c") }
+    result = skyspread(apply_all)
+    expect result.exit_code == 1 and result.stdout == "" and result.stderr.contains(stuck)
+    for name in ["r/w1", "r/w2", "e2"] {
+      expect (read_file("a/{name}") is not none) == (name == stuck)
+    }
+
+    expect skyspread("check").stderr.starts_with("skyspread: the move of {stuck} was interrupted")
+  })
+}
+
+test "a copy of mine is kept, even where an old one was cleared up" with scenarios {
+  with_links(() => {
+    leave_old_copies(["r/w1", "r/w2"])
+    write_file("a/r/w2", "edited")
+    expect skyspread(only_recover).exit_code == 1
+
+    write_file("a/r/w1", contents_of("r/w1"))
+    if each(false, true) { remove_file("a/r/w2") } else { remove_file("sky/.skyspread/step.json") }
+    expect skyspread(only_recover).exit_code == 0 and read_file("a/r/w1") == contents_of("r/w1")
+  })
+}
+
+test "whatever fails as several old copies are cleared up, the next run finishes" with scenarios {
+  with_links(() => {
+    leave_old_copies(["r/w1", "r/w2"])
+    interrupt_and_rerun((50, 20))
+    expect names_on("a") == "e2 far r/e1" and names_on("b") == "r/w1 r/w2"
+  })
+}
+
 test "the rules hold at every moment of a swap" with scenarios {
   with_full_disk(() => {
     operation = each(1..=600)
@@ -1260,8 +1320,8 @@ test "whatever arrives, the report is true of each disk that got a copy" with sc
     command = if work is :second_half { only_recover } else { apply_all }
     run = start_command(arguments("{command} --linger 10s", limits))
 
-    // This is in the last move's linger. A recovery first lingers for each of the swap's tiles.
-    wait(if work is :second_half { 25s } else { 15s })
+    // This is in the last move's linger.
+    wait(if work is :second_half { 5s } else { 15s })
     expect run.exit_code() is none
     for disk in ["a", "b"] {
       write_file("{disk}/other", "x".repeat(each(0, 1, 10, 11, 21)))

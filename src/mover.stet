@@ -2,11 +2,11 @@
 import error
 import io
 import ./catalog { Tile, work_folder }
-import ./journal { Intent }
+import ./journal { Intent, Pending, Record }
 import ./plan { Step }
 import ./stock
 import ./store { Location, Store }
-import ./transfer
+import ./transfer { Spare }
 
 // Other programs may add files during a long run, so a disk is measured again before a copy, as
 // often as keeps that to this fraction of the time.
@@ -20,6 +20,8 @@ pub type Mover {
   linger: Duration,
   gauges: List<Gauge?>,
   pub readonly got_copy: List<Bool>,  // by disk
+  record: Record,
+  lingering: Deque<Spare>,  // the old copies that have yet to go, oldest first
 }
   claim @limits.size == @survey.disks.size and @gauges.size == @limits.size
   claim @got_copy.size == @limits.size
@@ -52,13 +54,13 @@ pub fn Mover.new(take survey: Store, take limits: List<Int>, linger: Duration) -
   survey.links.folder.make_folders(work_folder)
   gauges = List<Gauge?>.filled(limits.size, none)
   got_copy = List.filled(limits.size, false)
-  Mover { survey, limits, linger, gauges, got_copy }
+  Mover { survey, limits, linger, gauges, got_copy, record: Record(), lingering: Deque() }
 }
 
 // `sizes` are those that the plan was made for.
 pub fn Mover.carry_out(edit self, step: Step, tiles: [Tile], sizes: [Size]) {
   // Nothing moves until both tiles are confirmed, and the step is on record.
-  claim before journal.begin(_, intent) {
+  claim before Record.begin(_, _, intent) {
     intent.tile == tiles[step.tile].name
       and intent.from == (old @survey).disks[step.from].root
       and intent.to == (old @survey).disks[step.to].root
@@ -78,9 +80,9 @@ pub fn Mover.carry_out(edit self, step: Step, tiles: [Tile], sizes: [Size]) {
       }
   }
 
-  // The moves are the step's, in its order, and the record stays until they've all been made.
+  // The moves are the step's, in its order.
   claim before Mover.move_tile(_, name, size, from, to) {
-    journal.begin returned _ and Mover.move_tile never failed and match Mover.move_tile.calls.size {
+    Record.begin returned _ and Mover.move_tile never failed and match Mover.move_tile.calls.size {
       0 => name == tiles[step.tile].name
         and size == sizes[step.tile]
         and from == step.from
@@ -94,11 +96,11 @@ pub fn Mover.carry_out(edit self, step: Step, tiles: [Tile], sizes: [Size]) {
     }
   }
 
-  claim before journal.end(_) {
-    Mover.move_tile never failed and Mover.move_tile.calls.size == 1 + Int(step.partner is not none)
+  claim if succeeds {
+    Mover.move_tile never failed
+      and Mover.move_tile.calls.size == 1 + Int(step.partner is not none)
+      and marks_targets(@got_copy)
   }
-
-  claim if succeeds { journal.end returned _ and marks_targets(@got_copy) }
 
   name = tiles[step.tile].name
 
@@ -108,7 +110,7 @@ pub fn Mover.carry_out(edit self, step: Step, tiles: [Tile], sizes: [Size]) {
     @confirm(tiles[partner].name, sizes[partner], step.to, step.from, freed: sizes[step.tile])
   }
 
-  journal.begin(@survey.links, Intent {
+  @record.begin(@survey.links, Intent {
     tile: name,
     from: @survey.disks[step.from].root,
     to: @survey.disks[step.to].root,
@@ -116,11 +118,55 @@ pub fn Mover.carry_out(edit self, step: Step, tiles: [Tile], sizes: [Size]) {
   })
 
   @move_tile(name, sizes[step.tile], step.from, step.to)
+  @clear_all()
   if step.partner is some(partner) {
     @move_tile(tiles[partner].name, sizes[partner], step.to, step.from)
+    @clear_all()
+  }
+}
+
+// Waits for each old copy, and removes it. One that has to stay doesn't hold up the others, since
+// the user may then abandon the record, and nothing would ever remove them.
+pub fn Mover.clear_all(edit self) {
+  var failure: error.Error? = none
+  while @lingering.pop_front() is some(spare) {
+    @clear(spare) catch e {
+      if failure is none { failure = error.other("{e}") }
+    }
   }
 
-  journal.end(@survey.links)
+  if failure is some(first) { fail first }
+}
+
+fn Mover.clear(edit self, spare: Spare) {
+  // A tile stays on record until its old copy has gone.
+  claim before Record.cross_off(_, _, name) {
+    name == spare.name and transfer.remove_spare(_, spare) returned _
+  }
+
+  @remove_spare(spare)
+  @record.cross_off(@survey.links, spare.name)
+}
+
+fn Mover.remove_spare(edit self, spare: Spare) {
+  // A gauge only falls by the size of a copy that has just been removed from its disk.
+  claim every disk, now in @gauges {
+    if now is some(gauge) and now != old @gauges[disk] {
+      disk == spare.disk
+        and old @gauges[disk] is some(earlier)
+        and any transfer.remove_spare(_, removed) returned some(size) {
+          removed == spare and gauge.used == earlier.used - size
+        }
+    }
+  }
+
+  size = transfer.remove_spare(@survey, spare) else {
+    // Someone else removed it, and the gauge may or may not have seen that.
+    @gauges[spare.disk] = none
+    return
+  }
+
+  if edit @gauges[spare.disk] is some(gauge) { gauge.used -= size }
 }
 
 // Returns the bytes that are now on each disk that got a copy, and none for the others. A gauge
@@ -157,43 +203,80 @@ pub fn Recovery.message(self) -> Text {
   }
 }
 
-// Deals with the step that an earlier run didn't finish, if there is one. A move stands if its link
-// has changed, and is otherwise undone. Half a swap may have raised the score, so that's finished.
+// Deals with the steps that an earlier run didn't finish, if there are any. A move stands if its
+// link has changed, and is otherwise undone. Half a swap may have raised the score, so that's
+// finished.
 pub fn Mover.recover(edit self) -> Recovery? {
-  // Only the recorded step's tiles are touched, and only a swap's second tile is copied.
+  // Only tiles that are on record are touched, and only the last swap's second tile is copied.
   claim before Mover.keep_linked_copy(_, name, _, _) {
-    any journal.pending(_) returned some(step) { name == step.tile or step.partner == name }
+    any journal.pending(_) returned some(found) { found.record.open.has(name) }
   }
 
   claim before Mover.move_tile(_, name, _, _, _) {
-    any journal.pending(_) returned some(step) { step.partner == name }
+    any journal.pending(_) returned some(found) { found.steps.last()?.partner == name }
   }
 
   claim Mover.move_tile.calls.size <= 1
   claim if succeeds { marks_targets(@got_copy) }
 
-  intent = journal.pending(@survey.links) else {
+  pending = journal.pending(@survey.links) else {
     // The last run may have removed its record without making that durable.
-    journal.end(@survey.links)
+    @record.end(@survey.links)
 
-    // Or the user may have removed it, to abandon the step.
+    // Or the user may have removed it, to abandon its steps.
     for disk in @survey.disks { transfer.remove_all_drafts(disk) }
     return none
   }
 
-  (from, to) = (@disk_at(intent.from), @disk_at(intent.to))
-  transfer.remove_drafts(intent.tile, @survey.disks[to])
-  if intent.partner is some(partner) { transfer.remove_drafts(partner, @survey.disks[from]) }
-
-  var recovery = Recovery.tidied
-  has_moved = @keep_linked_copy(intent.tile, from, to).disk == to
-  if has_moved and intent.partner is some(partner) {
-    location = @keep_linked_copy(partner, to, from)
-    if location.disk == to { recovery = @finish_swap(partner, location.size, to, from) }
+  @record = pending.record
+  recovery = @resume(pending) catch e {
+    @clear_all()
+    fail e
   }
 
-  journal.end(@survey.links)
+  @clear_all()
+  @record.end(@survey.links)
   recovery
+}
+
+// Starts the linger of every copy that's left over, and finishes half a swap meanwhile.
+fn Mover.resume(edit self, pending: Pending) -> Recovery {
+  var failure: error.Error? = none, second_half: Spare? = none
+  for number, step in pending.steps {
+    second_half = @take_over(step, pending.record.open, number == pending.steps.size - 1) catch e {
+      if failure is none { failure = error.other("{e}") }
+      none
+    }
+  }
+
+  if failure is some(first) { fail first }
+  unlinked = second_half else return :tidied
+  @clear_all()
+  @remove_spare(unlinked)
+  @finish_swap(unlinked.name, @locate(unlinked.name).size, unlinked.kept, unlinked.disk)
+}
+
+// Only the last step can have been cut short. If it's half a swap, this returns the spare copy of
+// its second tile, which has to stay on record after that has gone.
+fn Mover.take_over(edit self, step: Intent, open: Set<Text>, is_last: Bool) -> Spare? {
+  (from, to) = (@disk_at(step.from), @disk_at(step.to))
+  if is_last {
+    transfer.remove_drafts(step.tile, @survey.disks[to])
+    if step.partner is some(partner) { transfer.remove_drafts(partner, @survey.disks[from]) }
+  }
+
+  if open.has(step.tile) { @let_go(@keep_linked_copy(step.tile, from, to)) }
+
+  partner = try step.partner
+  if not open.has(partner) or (is_last and @locate(step.tile).disk != to) { return none }
+  spare = @keep_linked_copy(partner, to, from)
+  if is_last and spare.kept == to { return spare }
+  @let_go(spare)
+  none
+}
+
+fn Mover.let_go(edit self, spare: Spare) {
+  if spare.size is none { @clear(spare) } else { @lingering.push_back(spare) }
 }
 
 // Makes the second move of a swap, if it's still allowed.
@@ -217,10 +300,11 @@ fn Mover.disk_at(self, root: Str) -> Size {
 
 // This settles the tile even if it has only one copy, since the run that changed its link or
 // removed the other may have been killed before that was durable.
-fn Mover.keep_linked_copy(self, name: Str, a: Size, b: Size) -> Location {
+fn Mover.keep_linked_copy(self, name: Str, a: Size, b: Size) -> Spare {
   // The copy that stays is the one that the link already leads to.
-  claim before transfer.switch_link(survey, settled, kept, spare, _, _) {
+  claim before transfer.switch_link(survey, settled, kept, spare, linger, _) {
     settled == name
+      and (linger == @linger or io.Folder.exists(@survey.disks[spare].folder, name) returned false)
       and identical(survey, @survey)
       and ((kept == a and spare == b) or (kept == b and spare == a))
       and any Store.locate(_, located) returned location {
@@ -231,8 +315,8 @@ fn Mover.keep_linked_copy(self, name: Str, a: Size, b: Size) -> Location {
   location = @locate(name)
   if location.disk != a and location.disk != b { fail has_changed(name) }
   spare = if location.disk == a { b } else { a }
-  transfer.remove_spare(@survey, transfer.switch_link(@survey, name, location.disk, spare, @linger))
-  location
+  linger = if @survey.disks[spare].folder.exists(name) { @linger } else { 0s }
+  transfer.switch_link(@survey, name, location.disk, spare, linger)
 }
 
 // Fails if something has changed, so that this move is no longer the one that was planned.
@@ -330,22 +414,19 @@ fn Mover.move_tile(edit self, name: Str, size: Size, from: Size, to: Size) {
       and linger == old @linger
   }
 
-  claim if succeeds { transfer.remove_spare returned _ and @got_copy[to] }
+  claim if succeeds {
+    @got_copy[to]
+      and any transfer.switch_link(_, _, _, _, _, _) returned spare { @lingering.last() == spare }
+  }
 
-  // Both gauges follow the move, so a later test for room is right without a new measurement.
+  // The gauge follows the copy, so a later test for room is right without a new measurement.
   claim if succeeds {
     @gauges[to] is some(gauge)
       and is_known_to_hold(@survey.disks[to], old @gauges[to], gauge.used - size)
       and gauge.used <= @limits[to]
   }
 
-  claim if succeeds and @gauges[from] is some(gauge) {
-    old @gauges[from] is some(earlier) and gauge.used == earlier.used - size
-  }
-
-  claim every other in 0..@gauges.size {
-    other == to or other == from or @gauges[other] == old @gauges[other]
-  }
+  claim every other in 0..@gauges.size { other == to or @gauges[other] == old @gauges[other] }
 
   if not @has_room(to, size) { fail @no_room(name, to) }
 
@@ -353,6 +434,5 @@ fn Mover.move_tile(edit self, name: Str, size: Size, from: Size, to: Size) {
   @got_copy[to] = true
   if edit @gauges[to] is some(gauge) { gauge.used += size }
 
-  transfer.remove_spare(@survey, transfer.switch_link(@survey, name, to, from, @linger, original))
-  if edit @gauges[from] is some(gauge) { gauge.used -= size }
+  @lingering.push_back(transfer.switch_link(@survey, name, to, from, @linger, original))
 }

@@ -206,6 +206,7 @@ pub type Spare {
   pub readonly name: Text,
   pub readonly disk: Size,
   pub readonly kept: Size,
+  pub readonly size: Size?,         // none if there was no such copy
   pub readonly due: MonotonicTime,  // when its linger ends
   link: Link?,                      // as it was when the linger began
 }
@@ -267,11 +268,13 @@ pub fn switch_link(
 
   point_link(name, survey.links, survey.disks[kept], survey.disks[spare], copied)
   link = link_at(name, survey.links)
-  Spare { name, disk: spare, kept, due: Clock.monotonic() + linger, link }
+  size = survey.copy_on(spare, name)?.size
+  Spare { name, disk: spare, kept, size, due: Clock.monotonic() + linger, link }
 }
 
-// Waits for the rest of the linger, and then removes the spare copy, unless the two differ.
-pub fn remove_spare(survey: Store, spare: Spare) {
+// Waits for the rest of the linger, and then removes the spare copy, unless the two differ. Returns
+// its size, or none if it had already gone.
+pub fn remove_spare(survey: Store, spare: Spare) -> ignorable Size? {
   // A file always equals itself, so its only copy would be removed.
   require survey.disks[spare.kept].root != survey.disks[spare.disk].root
 
@@ -303,8 +306,10 @@ pub fn remove_spare(survey: Store, spare: Spare) {
     }
   }
 
+  size = survey.copy_on(spare.disk, spare.name)?.size
   refuse_if_different(survey, spare)
   survey.disks[spare.disk].folder.remove(spare.name)
+  size
 }
 
 fn refuse_if_different(survey: Store, spare: Spare) {
