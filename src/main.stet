@@ -402,6 +402,7 @@ fn apply(options: Options, goal: Goal, tiles: [Tile]) {
     io.write_stdout(report.step_line(entry, tiles, disks))
   }
 
+  worker.clear_all()
   report_run(options, worker, start, chosen, extras)
 }
 

@@ -494,7 +494,7 @@ test "a second copy is kept if it differs from the linked one" with scenarios {
       stderr: "skyspread: both /here/a/far and /here/b/far were kept: they differ\n",
     }
 
-    expect read_file("b/far") == "far......!"
+    expect read_file("b/far") == "far......!" and names_on("b") == "far"
   })
 }
 
@@ -600,15 +600,48 @@ test "a file that appears at the tile's new name is never replaced or removed" w
   })
 }
 
+// Has another program act just after the link of r/w1 has changed, before the run's next move.
+fn between_moves(
+  with_survey: fn(fn()),
+  command: Str,
+  meddle: concurrent fn(),
+  check_result: fn(CommandResult),
+) {
+  var operation = 1, has_acted = false
+  while not has_acted {
+    with_survey(() => {
+      home = disk_of("r/w1")
+      (result, acted) = sim.pause_at_file_operation(
+        operation,
+        1m,
+        () => run_command(command),
+        _ => {
+          has_moved = disk_of("r/w1") != home
+          if has_moved { meddle() }
+          has_moved
+        },
+      )
+
+      has_acted = acted else panic("the tile moves")
+      if has_acted { check_result(result) }
+    })
+
+    operation += 1
+  }
+}
+
 test "a file that arrives during one move counts toward the limit in the next" with scenarios {
-  with_links(() => {
-    run = start_command(arguments("{apply_all} --linger 10s", (100, 20)))
-    wait(5s)
-    write_file("b/new", "x")
-    expect run.wait_for_exit(1m) == 1
-    expect run.stderr() == "skyspread: the disk /here/b no longer has room for r/w2\n"
-    expect_rules_hold((100, 20))
-  })
+  command = arguments(apply_all, (100, 20))
+  between_moves(
+    with_links,
+    command,
+    () => write_file("b/new", "x"),
+    result => {
+      expect result.exit_code == 1
+      expect result.stderr == "skyspread: the disk /here/b no longer has room for r/w2\n"
+      expect_rules_hold((100, 20))
+    },
+  )
 }
 
 test "the old copy lingers for a reader who has only read the link" with scenarios {
@@ -1254,17 +1287,23 @@ test "no copy is left in a public folder if its twin is made private meanwhile" 
 }
 
 test "apply stops before a step whose folders have stopped matching" with scenarios {
-  with_example(() => {
-    run = start_command(example_arguments("{apply_example} --linger 10s"))
-    wait(5s)
-    set_folder("old/r", 0o700)
-    expect run.wait_for_exit(1m) == 1
-    expect run.stderr()
-      == "skyspread: the tile r/w2 can't move, "
-        + "since /here/old/r and /here/new/r now differ in who may enter\n"
-    expect names_on("new") == "r/w1" and read_file("sky/.skyspread/step.json") is none
-    expect_whole_example()
-  })
+  linger = each("0s", "10s")
+  command = example_arguments("{apply_example} --linger {linger}")
+  between_moves(
+    scene => with_example(scene),
+    command,
+    () => set_folder("old/r", 0o700),
+    result => {
+      expect result.exit_code == 1
+      expect result.stderr
+        == "skyspread: the tile r/w2 can't move, "
+          + "since /here/old/r and /here/new/r now differ in who may enter\n"
+      if linger != "0s" { expect run_example(only_recover).exit_code == 0 }
+      expect names_on("new") == "r/w1" and read_file("sky/.skyspread/step.json") is none
+      expect names_on("old") == "r/e1 r/e2 r/w2"
+      expect_whole_example()
+    },
+  )
 }
 
 test "half a swap is left if its second half no longer matches" with scenarios {
@@ -1287,7 +1326,7 @@ test "a file that arrives during the last move is in the report, and fails the r
   disks = "--disk old --limit 1M --disk new --limit 2500"
   with_example("old", disks, () => {
     run = start_command(example_arguments("{apply_example} --linger 10s", disks))
-    wait(15s)
+    wait(5s)
     write_file("new/other", "x".repeat(1000))
     expect run.wait_for_exit(1m) == 1
     expect run.stdout() == example_report.replace(
@@ -1320,8 +1359,8 @@ test "whatever arrives, the report is true of each disk that got a copy" with sc
     command = if work is :second_half { only_recover } else { apply_all }
     run = start_command(arguments("{command} --linger 10s", limits))
 
-    // This is in the last move's linger.
-    wait(if work is :second_half { 5s } else { 15s })
+    // This is in the last move's linger. The swap's second half first waits for room.
+    wait(if work is :one_swap { 15s } else { 5s })
     expect run.exit_code() is none
     for disk in ["a", "b"] {
       write_file("{disk}/other", "x".repeat(each(0, 1, 10, 11, 21)))
@@ -1350,13 +1389,15 @@ test "whatever arrives, the report is true of each disk that got a copy" with sc
   })
 }
 
+// With two tiles on each disk, a swap's second half has to wait for the first's old copy to go.
+const old_is_full = "--disk old --limit 2000 --disk new --limit 1M"
+
 test "the copy that finishes a swap is reported, outside the budget" with scenarios {
-  with_example("new", () => {
-    write_file("log.csv", "ra,dec,radius,count\n359,0,0.6,1\n1,0,0.6,1\n0,0,2,5\n")
+  with_a_swap_to_make(() => {
     planned = run_example("plan --patches log.csv --budget 5k").stdout
     expect planned.contains("steps: 0 moves, 1 swap\n") and planned.contains("score: 12 -> 10 ")
 
-    run = start_command(example_arguments("{apply_example} --linger 10s"))
+    run = start_command(example_arguments("{apply_example} --linger 10s", old_is_full))
     wait(5s)
     run.signal(:kill)
     result = run_example(only_recover)
@@ -1608,7 +1649,9 @@ test "a request that's left out bars no move, and its reads may rise" with scena
 
 test "bad input leaves half a swap as it is, and other options finish it" with scenarios {
   with_balanced_log(() => {
-    run = start_command(example_arguments("{apply_example} --neighbors 1 --linger 10s"))
+    run = start_command(
+      example_arguments("{apply_example} --neighbors 1 --linger 10s", old_is_full)
+    )
     wait(5s)
     run.signal(:kill)
     _ = run.wait_for_exit(1m)
@@ -1685,5 +1728,126 @@ test "whatever the trial log, the steps and the rest of the report are the same"
     without = run_example("{plan_example} {options}").stdout
     expect run_example("{apply_example} {options} --trial next.csv").stdout
       .starts_with("{without}reads in the trial log: ")
+  })
+}
+
+const slow_example = "{apply_example} --linger 3s"
+
+fn expect_example_is_spread() {
+  expect names_on("old") == "r/e1 r/e2" and names_on("new") == "r/w1 r/w2"
+  expect read_file("sky/.skyspread/step.json") is none
+  expect_whole_example()
+}
+
+// Fails unless the run ends in the second after this much more time, and returns its exit code.
+fn exit_after(run: scenarios.HostProcess, time: Duration) -> Int? {
+  wait(time - 10ms)
+  expect run.exit_code() is none
+  run.wait_for_exit(1s)
+}
+
+test "two old copies linger at once" with scenarios {
+  with_example(() => {
+    run = start_command(example_arguments(slow_example))
+    wait(1500ms)
+    for name in ["r/w1", "r/w2"] {
+      expect disk_of(name) == "new" and read_file("old/{name}") == name.pad_end(1000, '.')
+    }
+
+    expect exit_after(run, 1500ms) == 0 and run.stdout() == example_report and run.stderr() == ""
+    expect_example_is_spread()
+  })
+}
+
+test "twenty moves take one linger" with scenarios {
+  scenarios.run(main, autostart: false, () => {
+    var rows = "name,ra,dec\n"
+    for tile in 0..40 {
+      rows.add("t{tile},{tile / 2},0\n")
+      write_file("old/t{tile}", "{tile}".pad_end(1000, '.'))
+    }
+
+    write_file("tiles.csv", rows)
+    on_machine(() => io.make_folders("new"))
+    expect run_example("link").exit_code == 0
+    run = start_command(example_arguments("apply --neighbors 0 --budget 1M --linger 2s"))
+    expect exit_after(run, 2s) == 0 and run.stdout().contains("steps: 20 moves, 0 swaps\n")
+    expect run.stdout().contains("crowding score: 40 -> 0 (-100.0%)\n")
+    expect bytes_on("old") == 20_000 and bytes_on("new") == 20_000
+  })
+}
+
+fn with_a_swap_to_make(scene: fn()) {
+  with_example("new", () => {
+    write_file("log.csv", "ra,dec,radius,count\n359,0,0.6,1\n1,0,0.6,1\n0,0,2,5\n")
+    scene()
+  })
+}
+
+test "a swap takes one linger, or two if its second half needs the first's room" with scenarios {
+  with_a_swap_to_make(() => {
+    (limit, time) = each((1_000_000, 3s), (3000, 3s), (2999, 6s))
+    disks = "--disk old --limit {limit} --disk new --limit 1M"
+    run = start_command(example_arguments(slow_example, disks))
+    expect exit_after(run, time) == 0 and run.stdout().contains("steps: 0 moves, 1 swap\n")
+    expect run.stdout().contains("crowding score: 12 -> 10 (-16.7%)\n")
+    expect bytes_on("old") == 2000 and bytes_on("new") == 2000
+  })
+}
+
+test "a recovery finishes half a swap during its one wait, if there's room" with scenarios {
+  with_half_a_swap(() => {
+    write_file("b/far", contents_of("far"))
+    (limit, time) = each((20, 10s), (19, 20s))
+    run = start_command(arguments("{only_recover} --linger 10s", (50, limit)))
+    expect exit_after(run, time) == 0 and run.stdout().starts_with("finished an interrupted swap")
+    expect names_on("a") == "e2 far r/e1 r/w2" and names_on("b") == "r/w1"
+  })
+}
+
+test "a swap that can't be finished doesn't keep an old copy from going" with scenarios {
+  with_half_a_swap(() => {
+    write_file("b/far", contents_of("far"))
+    write_file("b/r/w1", "mine")
+    expect skyspread(only_recover).exit_code == 1
+    expect names_on("b") == "r/w1" and read_file("b/r/w1") == "mine"
+  })
+}
+
+test "the old copies of a killed run are cleared up together" with scenarios {
+  with_example(() => {
+    killed = start_command(example_arguments(slow_example))
+    wait(1500ms)
+    killed.signal(:kill)
+    run = start_command(example_arguments("{only_recover} --linger 3s"))
+    expect exit_after(run, 3s) == 0
+    expect run.stdout().starts_with("cleared up after an interrupted step\ndisk ")
+    expect run.stdout().contains("crowding score: 2, unchanged\n")
+    expect_example_is_spread()
+  })
+}
+
+test "an old copy that's changed while it lingers is kept" with scenarios {
+  with_example(() => {
+    run = start_command(example_arguments(slow_example))
+    wait(1500ms)
+    on_machine(() => io.open_to_write("old/r/w1", create: false).write_at(0, "!"))
+    expect run.wait_for_exit(1m) == 1
+    expect run.stderr()
+      == "skyspread: both /here/new/r/w1 and /here/old/r/w1 were kept: they differ\n"
+    expect read_file("old/r/w1") == "!/w1".pad_end(1000, '.') and disk_of("r/w1") == "new"
+    expect_whole_example()
+
+    remove_file("old/r/w1")
+    expect run_example(slow_example).exit_code == 0
+    expect_example_is_spread()
+  })
+}
+
+test "no further step begins once two copies are found to differ" with scenarios {
+  command = arguments("{apply_all} --linger 0s")
+  between_moves(with_links, command, overwrite_old_copy, result => {
+    expect result.exit_code == 1 and result.stderr.ends_with("/a/r/w1 were kept: they differ\n")
+    expect names_on("b") == "r/w1" and read_file("a/r/w1") == "new text!!"
   })
 }

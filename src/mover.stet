@@ -22,9 +22,10 @@ pub type Mover {
   pub readonly got_copy: List<Bool>,  // by disk
   record: Record,
   lingering: Deque<Spare>,  // the old copies that have yet to go, oldest first
+  leaving: List<Int>,       // their bytes, by disk
 }
   claim @limits.size == @survey.disks.size and @gauges.size == @limits.size
-  claim @got_copy.size == @limits.size
+  claim @got_copy.size == @limits.size and @leaving.size == @limits.size
   claim every method {
     identical(@survey, old @survey) and @limits == old @limits and @linger == old @linger
   }
@@ -54,10 +55,11 @@ pub fn Mover.new(take survey: Store, take limits: List<Int>, linger: Duration) -
   survey.links.folder.make_folders(work_folder)
   gauges = List<Gauge?>.filled(limits.size, none)
   got_copy = List.filled(limits.size, false)
-  Mover { survey, limits, linger, gauges, got_copy, record: Record(), lingering: Deque() }
+  leaving = List.filled(limits.size, 0)
+  Mover { survey, limits, linger, gauges, got_copy, record: Record(), lingering: Deque(), leaving }
 }
 
-// `sizes` are those that the plan was made for.
+// `sizes` are those that the plan was made for. The step's old copies are left to linger.
 pub fn Mover.carry_out(edit self, step: Step, tiles: [Tile], sizes: [Size]) {
   // Nothing moves until both tiles are confirmed, and the step is on record.
   claim before Record.begin(_, _, intent) {
@@ -67,14 +69,13 @@ pub fn Mover.carry_out(edit self, step: Step, tiles: [Tile], sizes: [Size]) {
       and Mover.confirm(_, intent.tile, sizes[step.tile], step.from, step.to, 0) returned _
       and if step.partner is some(partner) {
         intent.partner == tiles[partner].name
-          and Mover.confirm(
-            _,
-            tiles[partner].name,
-            sizes[partner],
-            step.to,
-            step.from,
-            sizes[step.tile],
-          ) returned _
+          and any Mover.confirm(mover, name, size, from, to, freed) returned _ {
+            name == tiles[partner].name
+              and size == sizes[partner]
+              and from == step.to
+              and to == step.from
+              and freed == sizes[step.tile] + mover.leaving[step.from]
+          }
       } else {
         intent.partner is none
       }
@@ -103,11 +104,14 @@ pub fn Mover.carry_out(edit self, step: Step, tiles: [Tile], sizes: [Size]) {
   }
 
   name = tiles[step.tile].name
+  while @lingering.first() is some(oldest) and oldest.due <= Clock.monotonic() { @clear_oldest() }
+  @wait_for_room(step.to, sizes[step.tile])
 
   // Try to refuse a swap before its first half, rather than between the two.
   @confirm(name, sizes[step.tile], step.from, step.to, freed: 0)
   if step.partner is some(partner) {
-    @confirm(tiles[partner].name, sizes[partner], step.to, step.from, freed: sizes[step.tile])
+    freed = sizes[step.tile] + @leaving[step.from]
+    @confirm(tiles[partner].name, sizes[partner], step.to, step.from, freed)
   }
 
   @record.begin(@survey.links, Intent {
@@ -118,19 +122,34 @@ pub fn Mover.carry_out(edit self, step: Step, tiles: [Tile], sizes: [Size]) {
   })
 
   @move_tile(name, sizes[step.tile], step.from, step.to)
-  @clear_all()
   if step.partner is some(partner) {
+    @wait_for_room(step.from, sizes[partner])
     @move_tile(tiles[partner].name, sizes[partner], step.to, step.from)
-    @clear_all()
   }
+}
+
+// The plan counts on the room that earlier moves leave, but an old copy takes it up until it goes.
+fn Mover.wait_for_room(edit self, disk: Size, bytes: Size) {
+  while @leaving[disk] > 0 and not @has_room(disk, bytes) { @clear_oldest() }
+}
+
+fn Mover.let_linger(edit self, take spare: Spare) {
+  @leaving[spare.disk] += spare.size else 0
+  @lingering.push_back(spare)
+}
+
+fn Mover.clear_oldest(edit self) {
+  spare = @lingering.pop_front() else panic("an old copy is lingering")
+  @leaving[spare.disk] -= spare.size else 0
+  @clear(spare)
 }
 
 // Waits for each old copy, and removes it. One that has to stay doesn't hold up the others, since
 // the user may then abandon the record, and nothing would ever remove them.
 pub fn Mover.clear_all(edit self) {
   var failure: error.Error? = none
-  while @lingering.pop_front() is some(spare) {
-    @clear(spare) catch e {
+  while not @lingering.is_empty() {
+    @clear_oldest() catch e {
       if failure is none { failure = error.other("{e}") }
     }
   }
@@ -251,7 +270,9 @@ fn Mover.resume(edit self, pending: Pending) -> Recovery {
 
   if failure is some(first) { fail first }
   unlinked = second_half else return :tidied
-  @clear_all()
+
+  // Nothing more is copied while two copies differ.
+  for spare in @lingering { transfer.refuse_if_different(@survey, spare) }
   @remove_spare(unlinked)
   @finish_swap(unlinked.name, @locate(unlinked.name).size, unlinked.kept, unlinked.disk)
 }
@@ -276,7 +297,7 @@ fn Mover.take_over(edit self, step: Intent, open: Set<Text>, is_last: Bool) -> S
 }
 
 fn Mover.let_go(edit self, spare: Spare) {
-  if spare.size is none { @clear(spare) } else { @lingering.push_back(spare) }
+  if spare.size is none { @clear(spare) } else { @let_linger(spare) }
 }
 
 // Makes the second move of a swap, if it's still allowed.
@@ -288,6 +309,7 @@ fn Mover.finish_swap(edit self, name: Str, size: Size, from: Size, to: Size) -> 
     )
   }
 
+  @wait_for_room(to, size)
   if not @has_room(to, size) { return :no_room }
   @move_tile(name, size, from, to)
   :finished_swap(bytes: size)
@@ -320,7 +342,7 @@ fn Mover.keep_linked_copy(self, name: Str, a: Size, b: Size) -> Spare {
 }
 
 // Fails if something has changed, so that this move is no longer the one that was planned.
-fn Mover.confirm(edit self, name: Str, size: Size, from: Size, to: Size, freed: Size) {
+fn Mover.confirm(edit self, name: Str, size: Size, from: Size, to: Size, freed: Int) {
   claim if succeeds {
     any Store.locate(_, located) returned location {
       located == name and location == Location { disk: from, size }
@@ -434,5 +456,5 @@ fn Mover.move_tile(edit self, name: Str, size: Size, from: Size, to: Size) {
   @got_copy[to] = true
   if edit @gauges[to] is some(gauge) { gauge.used += size }
 
-  @lingering.push_back(transfer.switch_link(@survey, name, to, from, @linger, original))
+  @let_linger(transfer.switch_link(@survey, name, to, from, @linger, original))
 }

@@ -30,6 +30,7 @@ fn mover_with(limits: List<Int>) -> Mover {
 // Returns the failure's message, if there is one.
 fn Mover.refusal(edit self, step: Step) -> Text? {
   @carry_out(step, tiles(), sizes) catch e { return "{e}" }
+  @clear_all() catch e { return "{e}" }
   none
 }
 

@@ -312,7 +312,7 @@ pub fn remove_spare(survey: Store, spare: Spare) -> ignorable Size? {
   size
 }
 
-fn refuse_if_different(survey: Store, spare: Spare) {
+pub fn refuse_if_different(survey: Store, spare: Spare) {
   if is_redundant(survey, spare) { return }
   (name, kept, extra) = (spare.name, survey.disks[spare.kept], survey.disks[spare.disk])
   fail error.other("both {kept.path_of(name)} and {extra.path_of(name)} were kept: they differ")
