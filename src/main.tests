@@ -1851,3 +1851,169 @@ test "no further step begins once two copies are found to differ" with scenarios
     expect names_on("b") == "r/w1" and read_file("a/r/w1") == "new text!!"
   })
 }
+
+type TileSize = Size where it <= 9
+
+// Eight tiles in a row, on three disks that have little room to spare.
+data Crowd { homes: [OneOfThree; 8], sizes: [TileSize; 8], spare_room: [TileSize; 3] }
+
+fn Crowd.contents(self, tile: Size) -> Text { "{tile}".repeat(@sizes[tile]) }
+
+fn Crowd.held(self, disk: Size) -> Int {
+  var total = 0
+  for tile in 0..8 {
+    if @homes[tile] == disk { total += @sizes[tile] }
+  }
+
+  total
+}
+
+fn Crowd.limit(self, disk: Size) -> Int { @held(disk) + @spare_room[disk] }
+
+// The scene gets the options that name the disks.
+fn with_crowd(crowd: Crowd, scene: fn(Str)) {
+  scenarios.run(main, autostart: false, () => {
+    var rows = "name,ra,dec\n", disks = ""
+    for tile in 0..8 {
+      rows.add("t{tile},{tile},0\n")
+      write_file("{three_disks[crowd.homes[tile]]}/t{tile}", crowd.contents(tile))
+    }
+
+    for number, disk in three_disks {
+      on_machine(() => io.make_folders(system.any_path(disk)))
+      disks.add(" --disk {disk} --limit {crowd.limit(number)}")
+    }
+
+    write_file("tiles.csv", rows)
+    expect run_example("link", disks).exit_code == 0
+    scene(disks)
+  })
+}
+
+fn Crowd.expect_rules_hold(self) {
+  for tile in 0..8 { expect through_link("t{tile}") == @contents(tile) }
+  for number, disk in three_disks { expect bytes_on(disk) <= @limit(number) }
+}
+
+fn Crowd.expect_no_old_copies(self) {
+  @expect_rules_hold()
+  expect three_disks.sum(disk => files_on(disk).size) == 8
+  expect read_file("sky/.skyspread/step.json") is none
+}
+
+// Returns each move in a report, as a tile and the disks that it goes from and to.
+fn moves_in(report: Str) -> List<(Size, Size, Size)> {
+  var moves = List<(Size, Size, Size)>()
+  for line in report.lines() {
+    match line.words().list() {
+      ["move", tile, _, from, _, to, ..] => moves.push(numbered(tile, from, to))
+      ["swap", tile, _, from, _, partner, _, to, ..] =>
+        moves.extend([numbered(tile, from, to), numbered(partner, to, from)])
+      else => {}
+    }
+  }
+
+  moves
+}
+
+fn numbered(tile: Str, from: Str, to: Str) -> (Size, Size, Size) {
+  (Size(tile[1] - '0'), Size(from[0] - 'a'), Size(to[0] - 'a'))
+}
+
+// Copying takes no time here. So the moves come in rounds, each of as many as fit before any of its
+// old copies go, and a round takes one linger.
+fn model_rounds(crowd: Crowd, moves: [(Size, Size, Size)]) -> List<List<(Size, Size, Size)>> {
+  var rounds = List<List<(Size, Size, Size)>>(), used = List.filled_by(3, disk => crowd.held(disk))
+  for (tile, from, to) in moves {
+    if rounds.is_empty() or used[to] + crowd.sizes[tile] > crowd.limit(to) {
+      if rounds.last() is some(round) {
+        for (moved, left, _) in round { used[left] -= crowd.sizes[moved] }
+      }
+
+      rounds.push([])
+    }
+
+    used[to] += crowd.sizes[tile]
+    rounds[rounds.size - 1].push((tile, from, to))
+  }
+
+  rounds
+}
+
+const spread_crowd = "--neighbors 2 --budget 1k --linger 1m"
+
+test "each old copy has its whole linger, and a move only waits for room" (crowd: Crowd)
+    with scenarios {
+  with_crowd(crowd, disks => {
+    planned = run_example("plan {spread_crowd}", disks).stdout
+    rounds = model_rounds(crowd, moves_in(planned))
+    run = start_command(example_arguments("apply {spread_crowd}", disks))
+    wait(1s)
+    for number, round in rounds {
+      for pause in [58s, 2s] {
+        crowd.expect_rules_hold()
+        for (tile, from, to) in round {
+          expect disk_of("t{tile}") == three_disks[to]
+          expect read_file("{three_disks[from]}/t{tile}") == crowd.contents(tile)
+        }
+
+        if rounds.get(number + 1)?.first() is some((tile, from, _)) {
+          expect disk_of("t{tile}") == three_disks[from]
+        }
+
+        wait(pause)
+      }
+    }
+
+    expect run.exit_code() == 0 and run.stdout() == planned
+    crowd.expect_no_old_copies()
+  })
+}
+
+// Kills the run before one of its file operations, if it gets that far.
+fn kill_at(operation: Int, command: Str) {
+  _ = sim.pause_at_file_operation(
+    operation,
+    1m,
+    () => run_command(command),
+    caller => { sim.kill(caller) },
+  )
+}
+
+test "wherever runs are killed, the next clears up their old copies" (
+  crowd: Crowd,
+  stops: [(u8, u8, Bool); 3],
+) with scenarios {
+  with_crowd(crowd, disks => {
+    for (coarse, fine, cuts_power) in stops {
+      kill_at(1 + 4 * Int(coarse) + fine % 4, example_arguments("apply {spread_crowd}", disks))
+      if cuts_power { power_loss() }
+      crowd.expect_rules_hold()
+    }
+
+    expect run_example("apply --neighbors 2 --budget 0", disks).exit_code == 0
+    power_loss()
+    crowd.expect_no_old_copies()
+  })
+}
+
+test "whatever fails as moves and swaps overlap, the next run clears up" with scenarios {
+  crowd = Crowd {
+    homes: [1, 2, 1, 2, 0, 2, 2, 0],
+    sizes: [3, 3, 3, 3, 3, 3, 3, 3],
+    spare_room: [6, 0, 3],
+  }
+
+  with_crowd(crowd, disks => {
+    planned = run_example("plan {spread_crowd}", disks).stdout
+    rounds = model_rounds(crowd, moves_in(planned))
+    expect planned.starts_with("move ") and planned.contains("\nswap ")
+    expect rounds.size > 1 and rounds[0].size > 1
+
+    _ = simulate(() => run_example("apply {spread_crowd}", disks))
+    crowd.expect_rules_hold()
+    expect run_example("apply --neighbors 2 --budget 0", disks).exit_code == 0
+    power_loss()
+    crowd.expect_no_old_copies()
+  })
+}
