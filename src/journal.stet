@@ -32,6 +32,12 @@ pub type Record {
 pub fn Record.new() -> Record { Record { open: Set(), unsaved: "" } }
 
 pub fn Record.begin(edit self, links: Place, intent: Intent) {
+  claim if succeeds {
+    @open.has_all(old @open)
+      and @open.has(intent.tile)
+      and if intent.partner is some(partner) { @open.has(partner) } else { true }
+  }
+
   claim never uses files except [Record.add]
 
   @add(links, json.encode(intent))
@@ -49,10 +55,14 @@ pub fn Record.cross_off(edit self, links: Place, name: Str) {
     every tile in old @open { tile == name }
   }
 
+  claim every tile in old @open { tile == name or @open.has(tile) }
   claim never uses files except [Record.add, Record.end]
 
   @open.swap_remove(name)
-  if @open.is_empty() { @end(links) } else { @add(links, json.encode(Cleared { cleared: name })) }
+  if @open.is_empty() { return @end(links) }
+
+  // allow(slow-guard): a name is short.
+  @add(links, json.encode(Cleared { cleared: name }))
 }
 
 fn Record.add(edit self, links: Place, line: Str) {

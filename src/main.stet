@@ -376,6 +376,13 @@ fn apply(options: Options, goal: Goal, tiles: [Tile]) {
     any search.best_plan(_) returned planned { Mover.carry_out.calls.size == planned.entries.size }
   }
 
+  // The run succeeds only once all of its old copies have gone, and those that it took over.
+  claim if succeeds {
+    after transfer.switch_link(_, _, _, _, _, _) returned spare {
+      transfer.remove_spare(_, spare) returned _
+    }
+  }
+
   // Each disk that got a copy, even in the recovery, is later measured and found within its limit.
   claim if succeeds {
     after Mover.move_tile(_, _, _, _, to) returned _ {
@@ -397,6 +404,7 @@ fn apply(options: Options, goal: Goal, tiles: [Tile]) {
   for done, entry in chosen.entries {
     invariant Mover.carry_out.calls.size == done and Mover.carry_out never failed
     invariant mover.marks_targets(worker.got_copy)
+    invariant mover.tracks_switches(worker.lingering, none)
 
     worker.carry_out(entry.step, tiles, chosen.storage.sizes)
     io.write_stdout(report.step_line(entry, tiles, disks))

@@ -21,8 +21,8 @@ pub type Mover {
   gauges: List<Gauge?>,
   pub readonly got_copy: List<Bool>,  // by disk
   record: Record,
-  lingering: Deque<Spare>,  // the old copies that have yet to go, oldest first
-  leaving: List<Int>,       // their bytes, by disk
+  pub readonly lingering: Deque<Spare>,  // the old copies that have yet to go, oldest first
+  leaving: List<Int>,                    // their bytes, by disk
 }
   claim @limits.size == @survey.disks.size and @gauges.size == @limits.size
   claim @got_copy.size == @limits.size and @leaving.size == @limits.size
@@ -38,6 +38,20 @@ pub type Mover {
 // Whether each disk that a tile has been moved to is marked.
 pub spec fn marks_targets(got_copy: [Bool]) -> Bool {
   every Mover.move_tile(_, _, _, _, to) returned _ { got_copy.get(to) == true }
+}
+
+// Whether each of the `earlier` old copies is still lingering, or has been removed.
+spec fn forgets_none(earlier: Deque<Spare>, lingering: Deque<Spare>) -> Bool {
+  every spare in earlier {
+    lingering.has(spare) or transfer.remove_spare(_, spare) returned _
+  }
+}
+
+// The same, of each whose link has been switched, apart from one that's `held` by the caller.
+pub spec fn tracks_switches(lingering: Deque<Spare>, held: Spare?) -> Bool {
+  after transfer.switch_link(_, _, _, _, _, _) returned spare {
+    lingering.has(spare) or held == spare or transfer.remove_spare(_, spare) returned _
+  }
 }
 
 pub fn Mover.new(take survey: Store, take limits: List<Int>, linger: Duration) -> Mover {
@@ -103,8 +117,12 @@ pub fn Mover.carry_out(edit self, step: Step, tiles: [Tile], sizes: [Size]) {
       and marks_targets(@got_copy)
   }
 
+  claim if succeeds {
+    forgets_none(old @lingering, @lingering) and tracks_switches(@lingering, none)
+  }
+
   name = tiles[step.tile].name
-  while @lingering.first() is some(oldest) and oldest.due <= Clock.monotonic() { @clear_oldest() }
+  @clear_due()
   @wait_for_room(step.to, sizes[step.tile])
 
   // Try to refuse a swap before its first half, rather than between the two.
@@ -128,17 +146,38 @@ pub fn Mover.carry_out(edit self, step: Step, tiles: [Tile], sizes: [Size]) {
   }
 }
 
-// The plan counts on the room that earlier moves leave, but an old copy takes it up until it goes.
-fn Mover.wait_for_room(edit self, disk: Size, bytes: Size) {
-  while @leaving[disk] > 0 and not @has_room(disk, bytes) { @clear_oldest() }
+fn Mover.clear_due(edit self) {
+  claim if succeeds { forgets_none(old @lingering, @lingering) }
+
+  while @lingering.first() is some(oldest) and oldest.due <= Clock.monotonic() {
+    invariant forgets_none(old @lingering, @lingering)
+
+    @clear_oldest()
+  }
 }
 
-fn Mover.let_linger(edit self, take spare: Spare) {
+// The plan counts on the room that earlier moves leave, but an old copy takes it up until it goes.
+fn Mover.wait_for_room(edit self, disk: Size, bytes: Size) {
+  claim if succeeds { forgets_none(old @lingering, @lingering) }
+
+  while @leaving[disk] > 0 and not @has_room(disk, bytes) {
+    invariant forgets_none(old @lingering, @lingering)
+
+    @clear_oldest()
+  }
+}
+
+fn Mover.let_linger(edit self, spare: Spare) {
+  claim @lingering.has(spare)
+  claim every earlier in old @lingering { @lingering.has(earlier) }
+
   @leaving[spare.disk] += spare.size else 0
   @lingering.push_back(spare)
 }
 
 fn Mover.clear_oldest(edit self) {
+  claim if succeeds { forgets_none(old @lingering, @lingering) }
+
   spare = @lingering.pop_front() else panic("an old copy is lingering")
   @leaving[spare.disk] -= spare.size else 0
   @clear(spare)
@@ -147,8 +186,14 @@ fn Mover.clear_oldest(edit self) {
 // Waits for each old copy, and removes it. One that has to stay doesn't hold up the others, since
 // the user may then abandon the record, and nothing would ever remove them.
 pub fn Mover.clear_all(edit self) {
+  claim if succeeds {
+    @lingering.is_empty() and forgets_none(old @lingering, @lingering)
+  }
+
   var failure: error.Error? = none
   while not @lingering.is_empty() {
+    invariant failure is not none or forgets_none(old @lingering, @lingering)
+
     @clear_oldest() catch e {
       if failure is none { failure = error.other("{e}") }
     }
@@ -168,15 +213,18 @@ fn Mover.clear(edit self, spare: Spare) {
 }
 
 fn Mover.remove_spare(edit self, spare: Spare) {
-  // A gauge only falls by the size of a copy that has just been removed from its disk.
-  claim every disk, now in @gauges {
-    if now is some(gauge) and now != old @gauges[disk] {
-      disk == spare.disk
-        and old @gauges[disk] is some(earlier)
-        and any transfer.remove_spare(_, removed) returned some(size) {
-          removed == spare and gauge.used == earlier.used - size
-        }
-    }
+  claim before transfer.remove_spare(survey, removed) {
+    identical(survey, old @survey) and removed == spare
+  }
+
+  // The gauge follows the removal, or else is dropped.
+  claim if succeeds and @gauges[spare.disk] is some(gauge) {
+    old @gauges[spare.disk] is some(earlier)
+      and any transfer.remove_spare(_, _) returned some(size) { gauge.used == earlier.used - size }
+  }
+
+  claim every other in 0..@gauges.size {
+    other == spare.disk or @gauges[other] == old @gauges[other]
   }
 
   size = transfer.remove_spare(@survey, spare) else {
@@ -236,7 +284,9 @@ pub fn Mover.recover(edit self) -> Recovery? {
   }
 
   claim Mover.move_tile.calls.size <= 1
-  claim if succeeds { marks_targets(@got_copy) }
+  claim if succeeds {
+    marks_targets(@got_copy) and tracks_switches(@lingering, none)
+  }
 
   pending = journal.pending(@survey.links) else {
     // The last run may have removed its record without making that durable.
@@ -260,8 +310,16 @@ pub fn Mover.recover(edit self) -> Recovery? {
 
 // Starts the linger of every copy that's left over, and finishes half a swap meanwhile.
 fn Mover.resume(edit self, pending: Pending) -> Recovery {
+  claim if succeeds { tracks_switches(@lingering, none) }
+
   var failure: error.Error? = none, second_half: Spare? = none
   for number, step in pending.steps {
+    invariant if second_half is some(spare) {
+      number == pending.steps.size and pending.steps.last()?.partner == spare.name
+    }
+
+    invariant failure is not none or tracks_switches(@lingering, second_half)
+
     second_half = @take_over(step, pending.record.open, number == pending.steps.size - 1) catch e {
       if failure is none { failure = error.other("{e}") }
       none
@@ -280,6 +338,12 @@ fn Mover.resume(edit self, pending: Pending) -> Recovery {
 // Only the last step can have been cut short. If it's half a swap, this returns the spare copy of
 // its second tile, which has to stay on record after that has gone.
 fn Mover.take_over(edit self, step: Intent, open: Set<Text>, is_last: Bool) -> Spare? {
+  claim if succeeds {
+    forgets_none(old @lingering, @lingering) and tracks_switches(@lingering, result)
+  }
+
+  claim if succeeds and result is some(spare) { is_last and step.partner == spare.name }
+
   (from, to) = (@disk_at(step.from), @disk_at(step.to))
   if is_last {
     transfer.remove_drafts(step.tile, @survey.disks[to])
@@ -440,6 +504,9 @@ fn Mover.move_tile(edit self, name: Str, size: Size, from: Size, to: Size) {
     @got_copy[to]
       and any transfer.switch_link(_, _, _, _, _, _) returned spare { @lingering.last() == spare }
   }
+
+  claim every earlier in old @lingering { @lingering.has(earlier) }
+  claim if succeeds { tracks_switches(@lingering, none) }
 
   // The gauge follows the copy, so a later test for room is right without a new measurement.
   claim if succeeds {
