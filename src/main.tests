@@ -550,6 +550,20 @@ test "a copy of mine is kept, even where an old one was cleared up" with scenari
   })
 }
 
+test "old copies are cleared up after they have filled the file system" with scenarios {
+  with_disks(() => {
+    for name in names { write_file("a/{name}", name.pad_end(5000, '.')) }
+    expect skyspread("link").exit_code == 0
+    main_host().edit_disk((edit disk) => disk.free_bytes = 8000)
+    command = "apply --patches log.csv --budget 1M"
+    limits = (99_000, 99_000)
+    result = skyspread(command, limits)
+    expect result.exit_code == 1 and result.stderr.contains("full") and names_on("b") == "r/w1"
+    expect skyspread(command, limits).exit_code == 0
+    expect names_on("a") == "e2 far r/e1" and names_on("b") == "r/w1 r/w2"
+  })
+}
+
 test "whatever fails as several old copies are cleared up, the next run finishes" with scenarios {
   with_links(() => {
     leave_old_copies(["r/w1", "r/w2"])

@@ -94,6 +94,22 @@ test "a gauge counts each copy that arrives, and each that leaves" {
     == "the disk /here/b no longer has room for r/t0"
 }
 
+test "a gauge counts an old copy until it goes, and doesn't drop twice if I remove it" {
+  var mover = mover_with([3, 14])
+  mover.measure_slowly(1h)
+  mover.carry_out(Step { tile: 1, from: 0, to: 1 }, tiles(), sizes)
+  expect not mover.has_room(0, 1)
+
+  if each(false, true) { io.remove("a/r/t1") }
+  if each(false, true) {
+    _ = tasks.sleep(24h)
+    mover.measure_slowly(1h)
+  }
+
+  mover.clear_all()
+  expect mover.has_room(0, 2) and not mover.has_room(0, 3)
+}
+
 test "a gauge is trusted for ten times as long as its measurement took" {
   sim.set_max_delay(0ms)  // A delay would make the measurement longer.
   var mover = mover_with([3, 13])
