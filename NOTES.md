@@ -46,6 +46,7 @@ None.
 - If a link is removed or made again while its old copy lingers, both copies stay and the run stops.
 - A recovery counts the linger afresh, and its old copies are all gone before the run makes a plan.
   The second half of a swap shares that wait, unless an old copy is in its way.
+- After an interrupted run, `plan` and `check` name one tile, from its latest unfinished step.
 - Tiles are taken to be read-only. A move stops if it sees its tile or its link change, but it can't
   see a write in the instant before it replaces the link or removes the old copy.
 - If tiles from folders that don't match all want a disk that lacks the folder, the plan's first

@@ -93,17 +93,26 @@ reads add up each request's tiles on its busiest disk, which is roughly how long
 Assumed requests aren't in those.
 
 A move copies the tile under a hidden name, syncs it, renames it, and replaces the link in one step.
-It waits for `--linger` (100ms), for readers who have just read the old link. Then it compares the
-two copies and removes the old one. On NFS, set `--linger` above the time that clients cache links.
+The old copy then stays for `--linger` (100ms), for readers who have just read the old link. On NFS,
+set `--linger` above the time that clients cache links.
 
-After its last step, `apply` measures each disk that it copied to, and its table shows those bytes.
-If another program has taken one of them over its limit, `apply` prints the whole report, says so on
-standard error, and exits with 1. The other disks are shown as planned, and don't fail the run.
+Meanwhile `apply` prints the step's line and goes on to the next move, so the waits overlap. Once an
+old copy's linger is over, `apply` compares it with the new one and removes it, between two moves or
+after the last. Until then it counts toward its disk's limit, and a move that needs its room waits
+for it. So a run with room to spare waits about one linger in all, but one on nearly full disks may
+wait at every move.
 
-It's safe to stop a run at any point, and the next `apply` clears up after it. If that finds two
-copies that differ, it keeps both and stops. Either may be the newer, so look at both, put the one
-that you want where the link leads, and remove the other. To abandon an interrupted step instead,
-remove `.skyspread/step.json` from the tree. A second copy that it had finished then stays.
+When all its old copies have gone, `apply` measures each disk that it copied to, and its table shows
+those bytes. If another program has taken one of them over its limit, `apply` prints the whole
+report, says so on standard error, and exits with 1. The other disks are shown as planned, and don't
+fail the run.
+
+It's safe to stop a run at any point. One that's stopped or fails may leave several old copies, and
+the next `apply` clears them all up after one wait, of its own `--linger`. If a run finds two copies
+that differ, it keeps both, begins no further step, and exits with 1. Either may be the newer, so
+look at both, put the one that you want where the link leads, and remove the other. To abandon the
+interrupted steps instead, remove `.skyspread/step.json` from the tree. Every second copy that
+they've left then stays, so first let `apply` clear up those that it can.
 
 Half a swap is finished whatever the budget, and the run then begins with a line such as
 `finished an interrupted swap (1,000 bytes, outside the budget)`. "bytes copied" counts only the
@@ -148,7 +157,7 @@ Of a run, from the calls that it makes:
   for your budget, and a disk's room is its limit less the bytes that were measured on it. To finish
   an interrupted swap, it may first copy one tile outside the plan and the budget.
 - A step begins only when each of its tiles has been found where the plan has it, at its planned
-  size, and the step is on record. The record stays until its moves have been made.
+  size, and the step is on record. A tile is crossed off only after its spare copy has gone.
 - A tile is copied only to a disk that has just passed the test for room. That test compares the
   disk's limit with its last measurement, plus the copies that have come since, less those that
   left.
@@ -158,11 +167,12 @@ Of a run, from the calls that it makes:
 - The link is then replaced, by one rename, with one to the disk that got the copy, and only once
   the tile's folders have been compared again. A recovery keeps the copy that the link already leads
   to.
-- The old copy is removed only after that, and only if it has the same bytes as the new one from
-  start to end, provided that neither changes while they're compared.
-- If `apply` succeeds, each disk that it copied to was measured after its last copy, and was then
-  within its limit.
-- Nothing else is removed or replaced but drafts and the step's record. `plan` and `check` only read
+- The old copy is removed only once the whole linger has passed since then, and only if it has the
+  same bytes as the new one from start to end, provided that neither changes while they're compared.
+  A recovery skips the wait only where it finds no second copy.
+- If `apply` succeeds, it has removed the old copy of each tile whose link it replaced. Each disk
+  that it copied to was measured after its last copy, and was then within its limit.
+- Nothing else is removed or replaced but drafts and the steps' record. `plan` and `check` only read
   and lock.
 - The only paths that any command opens are its tables, its tree and its disks, and it reaches all
   else from inside those folders. The one exception is that `link` asks whether `.skyspread/owner`
@@ -179,10 +189,12 @@ These proofs stop at the library's file calls. They don't say what a crash or an
   warnings.
 - That the search finds good steps, or any. On small generated surveys it stops only when no move or
   swap is left, also where the logged part bars some. It doesn't promise the best layout.
-- That a step which fits is carried out, the linger, and a copy's permissions, extended attributes
-  and time.
+- That a step which fits is carried out, and a copy's permissions, extended attributes and time.
+- That the waits overlap, and a move waits only for room. Small generated surveys are timed against
+  a model, and a script times real runs.
 - That `link` publishes the right copy, and refuses a disk that's offline or overlaps another.
-- Which way an interrupted step is settled.
+- Writing and reading the record, that a recovery finds every old copy and nothing else, and which
+  way an interrupted step is settled.
 - That every link leads to a complete copy and every disk is within its limit throughout. The tests
   stop the program at each file operation, on a simulated machine with kills, power cuts, failing
   disks and another program that writes. A script also kills the real program while a reader uses
@@ -195,7 +207,7 @@ A run stops if one of these fails. None can see a change that comes just after i
 - Before a link is replaced: the original is still the file that was copied, with no change to its
   bytes or permissions, and isn't open for writing. Nothing else has replaced the link.
 - After the comparison: both copies are still there unchanged, and the old one isn't open for
-  writing.
+  writing. The link is still the one that was made when the linger began.
 
 Linux can only tell that a file is open for writing if it's on a local disk, and is yours or you're
 root. Otherwise that check passes.
