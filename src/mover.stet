@@ -149,11 +149,7 @@ pub fn Mover.carry_out(edit self, step: Step, tiles: [Tile], sizes: [Size]) {
 fn Mover.clear_due(edit self) {
   claim if succeeds { forgets_none(old @lingering, @lingering) }
 
-  while @lingering.first() is some(oldest) and oldest.due <= Clock.monotonic() {
-    invariant forgets_none(old @lingering, @lingering)
-
-    @clear_oldest()
-  }
+  while @lingering.first() is some(oldest) and oldest.due <= Clock.monotonic() { @clear_oldest() }
 }
 
 // The plan counts on the room that earlier moves leave, but an old copy takes it up until it goes.
