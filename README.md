@@ -150,36 +150,46 @@ disk's room, and who may enter the folders that differ between disks:
 - A plan's bytes fit its budget.
 - No step takes a tile between folders that don't match, counting those that earlier steps make.
 
-Of a run, from the calls that it makes:
-- The patches that the planner gets are those read from `--patches` and those assumed, and none from
-  the trial log. `apply` has read both logs and made its assumptions before it opens the tree.
+Of a run, from the calls that it makes. The *draft* is a new copy under its hidden name, and the
+*record* is `.skyspread/step.json`.
+- The planner gets the patches read from `--patches` and those assumed, and none from the trial log.
+  `apply` has them before it opens the tree.
 - `apply` makes the steps of one such plan, in order, and all of them unless it fails. The plan is
   for your budget, and a disk's room is its limit less the bytes that were measured on it. To finish
   an interrupted swap, it may first copy one tile outside the plan and the budget.
 - A step begins only when each of its tiles has been found where the plan has it, at its planned
-  size, and the step is on record. A tile is crossed off only after its spare copy has gone.
-- A tile is copied only to a disk that has just passed the test for room. That test compares the
-  disk's limit with its last measurement, plus the copies that have come since, less those that
-  left.
+  size. That the step is first written to the record, and stays there until its old copies have
+  gone, is only tested.
+- A tile is copied only to a disk that has room for it, going by the disk's last measurement and the
+  run's own copies and removals since.
 - The draft gets the original's bytes and no more, provided that the original doesn't change while
   it's read. It gets the tile's name only after a sync that follows its last write, and replaces
   nothing. The folders above it are synced too.
 - The link is then replaced, by one rename, with one to the disk that got the copy, and only once
   the tile's folders have been compared again. A recovery keeps the copy that the link already leads
   to.
-- The old copy is removed only once the whole linger has passed since then, and only if it has the
-  same bytes as the new one from start to end, provided that neither changes while they're compared.
-  A recovery skips the wait only where it finds no second copy.
-- If `apply` succeeds, it has removed the old copy of each tile whose link it replaced. Each disk
-  that it copied to was measured after its last copy, and was then within its limit.
-- Nothing else is removed or replaced but drafts and the steps' record. `plan` and `check` only read
-  and lock.
+- The old copy is removed only after a linger, counted from the change of its link. A recovery skips
+  the wait only where it finds no second copy. That the linger is as long as your `--linger` is only
+  tested.
+- The old copy is removed only if it has the same bytes as the new one from start to end, provided
+  that neither changes while they're compared.
+- If `apply` succeeds, it has removed the old copy of each tile whose link it replaced. That doesn't
+  cover every old copy of an earlier run, and a recovery can miss one (see REVIEWS.md).
+- If `apply` succeeds, each disk that it copied to was measured after its last copy, and was then
+  within its limit.
+- Only old copies, their tiles' links, drafts and the record are ever removed or replaced. But for a
+  tile in the record, a recovery takes an identical file of that name on the step's other disk for
+  an old copy, even if you put it there.
+- `plan` and `check` only read and lock.
 - The only paths that any command opens are its tables, its tree and its disks, and it reaches all
   else from inside those folders. The one exception is that `link` asks whether `.skyspread/owner`
   exists above a new disk. For that, package.stet has to allow any read, so the runtime doesn't
   enforce this.
 
 These proofs stop at the library's file calls. They don't say what a crash or another program does.
+The proofs, and the checks below, are about the tree and the disks as a run opened them at its
+start. **Don't rename or replace one of those folders during a run.** The run won't notice, and can
+exit with 0 and leave links that lead to no file.
 
 ## What's only tested
 - Reading the tables, finding a patch's tiles and a tile's neighbors across the wrap and the poles,
