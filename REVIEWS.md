@@ -80,3 +80,87 @@ README.md or NOTES.md names each of these gaps. I tried them, and they could hur
   tiles, and 35 s for 32,000.
 
 Not tried: NFS, real mounts, power cuts, and any user but root.
+
+## 2027-01-09, a second look, at 0c9a54e
+Three more bugs, worst first. The code is the same as above, so bugs 1 to 3 still stand.
+
+### 4. A move drops the attributes that it can't copy, removes the original, and exits 0
+Start from README.md's example, with `old` on tmpfs and `new` on ext4, which holds about 4 KB of
+attributes for each file. After `link`:
+```sh
+python3 -c 'import os; [os.setxattr(f"old/r/{t}", "user.header", b"x" * 5760) for t in ("w1", "w2")]'
+survey apply --patches log.csv --budget 5k; echo $?
+python3 -c 'import os; print(os.listxattr("sky/r/w1"), os.listxattr("sky/r/w2"))'
+```
+**Right:** both tiles still have `user.header`, since NOTES.md says that a moved tile keeps its
+attributes. The run could stop with exit 1 and leave them on `old`, as it does for a tile's group.
+
+**Seen:** both tiles move, the exit code is 0, and the last line prints `[] []`. The old copies are
+removed, so the attributes are gone for good. Standard error has one line for the two of them, which
+names no tile: `A saved file has fewer permissions or fewer attributes than it had before. (said
+once an hour)`.
+- It also happens within one ext4 file system, to an attribute of 4,000 bytes, if `new/r` has a
+  default ACL that names ten users.
+- A one-byte attribute is lost too if the new disk has no attributes, or is briefly full or failing.
+  I played those with `strace -f -e inject=fsetxattr:error=EOPNOTSUPP`, and with `ENOSPC`, `EDQUOT`
+  and `EIO`.
+- With `inject=flistxattr:error=EIO:when=1`, the attribute is lost and standard error is empty.
+
+### 5. If the new disk refuses a tile's owner, root's move shuts that owner out, with no warning
+Start from README.md's example, after `link`, as root. I had no disk that refuses a `chown`, as NFS
+with `root_squash` or a full quota would, so strace plays one.
+```sh
+chown 1234:1234 old/r/*; chmod 600 old/r/*
+strace -f -o /dev/null -e inject=fchown:error=EPERM "$skyspread" --tiles tiles.csv --links sky \
+  --disk old --limit 1M --disk new --limit 1M apply --patches log.csv --budget 5k; echo $?
+stat -Lc '%n %a %u:%g' sky/r/*
+```
+**Right:** every tile is still 1234's. NOTES.md says that a moved tile keeps its group, "and its
+owner if root moves it". The run could stop with exit 1, and leave the tiles on `old`.
+
+**Seen:** exit 0, and nothing on standard error. w1 and w2 are now `600 0:0`, so their only reader
+has lost them, and the old copies are removed. `EDQUOT` does the same.
+
+### 6. With many disks, `apply` lists a whole disk for every move
+Make 500,000 tiles in pairs, on 16 disks with a limit of 1G each, and run `link`:
+```python
+import os
+for disk in range(16): os.mkdir(f"d{disk}")
+with open("tiles.csv", "w") as table:
+    print("name,ra,dec", file=table)
+    for tile in range(500_000):
+        pair = tile // 2
+        open(f"d{pair % 16}/{tile}", "w").write("x")
+        print(tile, pair % 1000 / 10, pair // 1000 / 10, sep=",", file=table)
+```
+Then time `apply --neighbors 0 --budget 4k`, which makes 4,000 moves.
+
+**Right:** about 17 s, which the same tiles and as many moves take on 4 disks. NOTES.md gives
+measuring "up to a tenth of the run's time".
+
+**Seen:** 281 s, of which 6 s are needed with a budget of 0. Under strace, 300 moves added 316
+listings of a whole disk. At that rate, the full plan's 250,000 moves would take nearly five hours.
+- It isn't just that layout. With a grid of 500,000 tiles scattered at random, 3,000 moves with
+  `--neighbors 0.15` took 55 s on 16 disks and 12 s on 4. `plan` took 9 s and 7 s.
+- The cost was up to 70 ms a move, so it matters most where tiles are small.
+
+### For the owner to decide
+- **An ACL that shuts someone out of an open folder is lost on a move.** `old/r` had mode 755 and
+  the entry `user:1234:---`, and `new/r` had mode 755 and no ACL. Tiles moved with no warning.
+  README.md asks nothing more "if everyone may enter", but here not everyone may. Should such
+  folders match?
+
+### What else I tried, and found no bug in
+- 7,077 runs of the built program with a failing system call, once or from then on, at each file
+  call of two moves, a swap and a swap on nearly full disks. Every link and limit held, and the next
+  `apply` left no second copy. They found only the losses of bugs 4 and 5.
+- Moves between tmpfs and ext4 with attributes that fit, times before 1970 and after 2262, other
+  users' tiles and folders, a umask of 077, and an old copy that's immutable.
+- SIGINT, SIGTERM, SIGHUP and SIGQUIT during a linger; a full or closed standard output; and a
+  recovery of 10,000 old copies, which took 8 s with a linger of 2 s.
+- Disks with FIFOs, link loops, names that aren't UTF-8, folders 1,500 deep, or files that come and
+  go while they're listed. A second tree inside the first, or inside one of its disks. 600 disks.
+- Odd and extreme sizes and lingers, and tables with blank cells, uneven rows or a repeated column.
+- Plans for 20,000 tiles with patches of up to thousands, on roomy and full disks: 2 to 26 s.
+
+Not tried: NFS, mounting or unmounting a disk, power cuts, and running as any user but root.
