@@ -2031,3 +2031,74 @@ test "whatever fails as moves and swaps overlap, the next run clears up" with sc
     crowd.expect_no_old_copies()
   })
 }
+
+// As `mv folder folder.was` does.
+fn take_away(folder: Str) {
+  on_machine(() => io.rename(system.any_path(folder), system.any_path("{folder}.was")))
+}
+
+// As `cp -a` does.
+fn copy_folder(from: Str, to: Str) {
+  on_machine(() => {
+    io.make_folders(system.any_path(to))
+    for entry in io.walk(system.any_path(from), _ => true) {
+      (old_path, new_path) =
+        (system.any_path("{from}/{entry.name}"), system.any_path("{to}/{entry.name}"))
+      match entry.stat.kind {
+        :folder => io.make_folders(new_path)
+        :link => {
+          target = system.decode_file_name(file_details.link_target(old_path))
+          file_details.make_symlink(system.any_path(target), new_path)
+        }
+        else => file_details.copy_with_times(old_path, new_path)
+      }
+    }
+  })
+}
+
+fn replace_with_copy(folder: Str) {
+  take_away(folder)
+  copy_folder("{folder}.was", folder)
+}
+
+fn replaced_line(folder: Str) -> Text {
+  "skyspread: /here/{folder} is no longer the folder that this run opened\n"
+}
+
+fn kill_after(time: Duration, command: Str) {
+  run = start_command(command)
+  wait(time)
+  run.signal(:kill)
+  _ = run.wait_for_exit(1m)
+}
+
+test "a run stops if a copy is put in place of its new disk or its tree" with scenarios {
+  with_example(() => {
+    kill_after(1s, example_arguments("apply --patches log.csv --budget 1k --linger 3s"))
+    run = start_command(example_arguments(slow_example))
+    wait(1s)
+    folder = each("new", "sky")
+    replace_with_copy(folder)
+    exit_code = run.wait_for_exit(1m)
+    expect_whole_example()
+    expect exit_code == 1 and run.stderr() == replaced_line(folder)
+    expect read_file("old/r/w2") is not none
+
+    expect run_example(apply_example).exit_code == 0
+    expect_example_is_spread()
+  })
+}
+
+test "the old copies stay while their new disk is away from its path" with scenarios {
+  with_example(() => {
+    run = start_command(example_arguments(slow_example))
+    wait(1s)
+    take_away("new")
+    expect run.wait_for_exit(1m) == 1 and run.stderr() == replaced_line("new")
+    expect names_on("old") == "r/e1 r/e2 r/w1 r/w2"
+
+    on_machine(() => io.rename("new.was", "new"))
+    expect run_example(apply_example).exit_code == 0
+    expect_example_is_spread()
+  })
+}
