@@ -2102,3 +2102,94 @@ test "the old copies stay while their new disk is away from its path" with scena
     expect_example_is_spread()
   })
 }
+
+table Root {
+  sky
+  a
+  b
+}
+
+type Operation = Int where 1 <= it <= 800
+
+test "whenever a folder is replaced by a copy, the links hold and the next run clears up" (
+  work: Work,
+  root: Root,
+  operation: Operation,
+) with scenarios {
+  with_work(work, () => {
+    limits = if work is :one_swap { tight } else { (50, 20) }
+    _ = sim.pause_at_file_operation(
+      operation,
+      1m,
+      () => skyspread(apply_all, limits),
+      _ => replace_with_copy(root.name),
+    )
+
+    expect_rules_hold(limits)
+    expect skyspread(only_recover, limits).exit_code == 0
+    expect_rules_hold(limits)
+    expect files_on("a").size + files_on("b").size == names.size
+  })
+}
+
+// Whether the link of r/w1 has changed, and whether its old copy has gone.
+fn progress_of_move(tree: Str, old_disk: Str) -> (Bool, Bool) {
+  target = on_machine(() => file_details.link_target(system.any_path("{tree}/r/w1")))
+  (target.utf8() != "/here/a/r/w1", read_file("{old_disk}/r/w1") is none)
+}
+
+test "once a folder has left its path, a move stops, unless that's in its last instant"
+    with scenarios {
+  root = each(Root.all).name
+  (tree, old_disk) =
+    (if root == "sky" { "sky.was" } else { "sky" }, if root == "a" { "a.was" } else { "a" })
+  var switches = 0, removals = 0, operation = 1, has_ended = false
+  while not has_ended {
+    with_links(() => {
+      (result, paused) = sim.pause_at_file_operation(
+        operation,
+        1m,
+        () => skyspread("apply --patches log.csv --budget 10"),
+        _ => {
+          has_begun = read_file("sky/.skyspread/step.json") is not none
+          progress = progress_of_move("sky", "a")
+          take_away(root)
+          (has_begun, progress)
+        },
+      )
+
+      has_ended = paused is none
+      if paused is some((has_begun, (had_switched, had_removed))) {
+        (has_switched, has_removed) = progress_of_move(tree, old_disk)
+        switches += Int(has_switched and not had_switched)
+        removals += Int(has_removed and not had_removed)
+        if not has_removed { expect result.exit_code == 1 }
+        if has_begun and not has_removed { expect result.stderr == replaced_line(root) }
+      }
+    })
+
+    operation += 1
+  }
+
+  // The run has hundreds of file operations. These few are its last looks, and the change itself.
+  expect switches <= 20 and removals <= 20
+}
+
+test "a folder that's named by a link has to stay at both of its paths" with scenarios {
+  with_links(() => {
+    root = each(Root.all).name
+    on_machine(() => file_details.make_symlink(system.any_path("/here/{root}"), "alias"))
+    run = start_command(arguments("{apply_all} --linger 10s").replace(" {root} ", " alias "))
+    wait(5s)
+
+    // One of the two paths still leads to the folder that the run opened.
+    if each(false, true) { replace_with_copy(root) } else { copy_folder(root, "{root}.was") }
+    on_machine(() => {
+      io.remove("alias")
+      file_details.make_symlink(system.any_path("/here/{root}.was"), "alias")
+    })
+
+    expect run.wait_for_exit(1m) == 1 and run.stderr() == replaced_line(root)
+    expect names_on("a") == "e2 far r/e1 r/w1 r/w2"
+  })
+}
