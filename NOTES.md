@@ -23,6 +23,8 @@ None.
 11. No old copy is removed until its link has led to the new one for the whole linger.
 12. However a run is stopped, the next `apply` can clear up every old copy that it left, and removes
     nothing else of mine.
+13. `apply` removes a tile's copy only while its public link, followed by its path, leads to another
+    complete one.
 
 ## Other rules
 - The crowding score is, for each request, the number of pairs of its tiles that share a disk, added
@@ -44,6 +46,8 @@ None.
 - After the last step, and in a recovery, an old copy that can't be removed doesn't hold up the
   others. The run then fails, and names the first.
 - If a link is removed or made again while its old copy lingers, both copies stay and the run stops.
+- The tree and the disks of a move have to stay at both the path that I gave and the full path that
+  it led to. A disk that has no move left to make or clear up isn't looked for.
 - A recovery counts the linger afresh, and its old copies are all gone before the run makes a plan.
   The second half of a swap shares that wait, unless an old copy is in its way.
 - After an interrupted run, `plan` and `check` name one tile, from its latest unfinished step.

@@ -114,6 +114,10 @@ look at both, put the one that you want where the link leads, and remove the oth
 interrupted steps instead, remove `.skyspread/step.json` from the tree. Every second copy that
 they've left then stays, so first let `apply` clear up those that it can.
 
+If the tree or either disk of a move is no longer the folder at its path, as when it has been renamed
+or a copy put in its place, `apply` neither changes that tile's link nor removes its old copy. It
+names the folder, and exits with 1. **A change in the instant before either may go unseen.**
+
 Half a swap is finished whatever the budget, and the run then begins with a line such as
 `finished an interrupted swap (1,000 bytes, outside the budget)`. "bytes copied" counts only the
 run's own plan.
@@ -187,9 +191,6 @@ Of a run, from the calls that it makes. The *draft* is a new copy under its hidd
   enforce this.
 
 These proofs stop at the library's file calls. They don't say what a crash or another program does.
-The proofs, and the checks below, are about the tree and the disks as a run opened them at its
-start. **Don't rename or replace one of those folders during a run.** The run won't notice, and can
-exit with 0 and leave links that lead to no file.
 
 ## What's only tested
 - Reading the tables, finding a patch's tiles and a tile's neighbors across the wrap and the poles,
@@ -214,6 +215,8 @@ exit with 0 and leave links that lead to no file.
 A run stops if one of these fails. None can see a change that comes just after it.
 - Before a step: its tiles and the room are still as planned, and neither tile is open for writing.
 - Before a step, on both sides of a copy, and before a link is replaced: the tile's folders match.
+- Before a step, after a copy, before a link is replaced, and on both sides of the comparison: the
+  tree and both disks are still the folders at their paths.
 - Before a link is replaced: the original is still the file that was copied, with no change to its
   bytes or permissions, and isn't open for writing. Nothing else has replaced the link.
 - After the comparison: both copies are still there unchanged, and the old one isn't open for

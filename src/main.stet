@@ -80,6 +80,7 @@ claim never uses files except [
   FileControl.symlink_in,
 
   // These take a path, so each has a rule below.
+  file_details.metadata,
   io.Folder.open_to_edit,
   io.Folder.open_to_read,
   io.exists,
@@ -97,6 +98,7 @@ claim before io.is_same_file(a, b) { is_tree_or_disk(a) and is_tree_or_disk(b) }
 claim before io.is_within(a, b) { is_tree_or_disk(a) and is_tree_or_disk(b) }
 claim before io.make_folders(path, _) { is_tree_or_disk(path) }
 claim before io.real_path(path) { is_tree_or_disk(path) }
+claim never uses file_details.metadata except [store.Place.refuse_if_replaced]
 claim never uses io.exists except [store.has_mark]
 claim never uses store.has_mark except [Store.enroll_disks]
 

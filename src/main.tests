@@ -2062,7 +2062,7 @@ fn replace_with_copy(folder: Str) {
 }
 
 fn replaced_line(folder: Str) -> Text {
-  "skyspread: /here/{folder} is no longer the folder that this run opened\n"
+  "skyspread: the folder /here/{folder} is no longer the one that this run opened\n"
 }
 
 fn kill_after(time: Duration, command: Str) {

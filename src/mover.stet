@@ -412,6 +412,7 @@ fn Mover.confirm(edit self, name: Str, size: Size, from: Size, to: Size, freed: 
       and Mover.has_room(_, to, size - freed) returned true
   }
 
+  transfer.refuse_if_replaced(@survey.links, @survey.disks[from], @survey.disks[to])
   if @locate(name) != Location { disk: from, size } or @survey.disks[to].folder.exists(name) {
     fail has_changed(name)
   }
@@ -471,7 +472,7 @@ fn Mover.move_tile(edit self, name: Str, size: Size, from: Size, to: Size) {
   require from != to
 
   // The copy goes to the disk that had room for it.
-  claim before transfer.copy_tile(copied, bytes, source, target) {
+  claim before transfer.copy_tile(copied, bytes, source, target, _) {
     copied == name
       and bytes == size
       and identical(source, (old @survey).disks[from])
@@ -489,6 +490,7 @@ fn Mover.move_tile(edit self, name: Str, size: Size, from: Size, to: Size) {
         size,
         survey.disks[spare],
         survey.disks[kept],
+        survey.links,
       ) returned version
       and kept == to
       and spare == from
@@ -515,7 +517,7 @@ fn Mover.move_tile(edit self, name: Str, size: Size, from: Size, to: Size) {
 
   if not @has_room(to, size) { fail @no_room(name, to) }
 
-  original = transfer.copy_tile(name, size, @survey.disks[from], @survey.disks[to])
+  original = transfer.copy_tile(name, size, @survey.disks[from], @survey.disks[to], @survey.links)
   @got_copy[to] = true
   if edit @gauges[to] is some(gauge) { gauge.used += size }
 

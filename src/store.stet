@@ -6,7 +6,7 @@ import error
 import file_details
 import io
 import system
-import unix { FileControl }
+import unix { FileControl, Metadata }
 import ./catalog { work_folder }
 import ./gates { Gate }
 
@@ -17,7 +17,12 @@ const owner_link = "{work_folder}/owner"
 pub type Access = look | change
 
 // `root` is the folder's full path, with no links in it.
-pub type Place { pub readonly folder: io.Folder, pub readonly root: Text }
+pub type Place {
+  pub readonly folder: io.Folder,
+  pub readonly root: Text,
+  path: Path,  // as the user gave it
+  opened: Metadata,
+}
 
 pub type Store { pub readonly links: Place, pub readonly disks: List<Place>, lock: io.Lock }
 
@@ -58,7 +63,30 @@ fn open_place(path: Path, access: Access) -> Place {
     :change => io.Folder.open_to_edit(path)
   }
 
-  Place { folder, root: io.real_path(path) }
+  Place { root: io.real_path(path), path, opened: file_details.metadata_of(folder), folder }
+}
+
+// A run works inside the folders that it opened, but a reader goes by their paths. The links hold a
+// disk's full path, and readers may use either of the tree's.
+pub fn Place.refuse_if_replaced(self) {
+  claim before file_details.metadata(path, _) { path == @path or path == system.any_path(@root) }
+  claim if succeeds {
+    leads_to(@path, @opened) and leads_to(system.any_path(@root), @opened)
+  }
+
+  if not @is_at(@path) or not @is_at(system.any_path(@root)) {
+    fail error.other("the folder {@root} is no longer the one that this run opened")
+  }
+}
+
+fn Place.is_at(self, path: Path) -> Bool {
+  file_details.metadata(path, true) is some(found) and found.is_same_file(@opened)
+}
+
+spec fn leads_to(path: Path, folder: Metadata) -> Bool {
+  any file_details.metadata(looked_at, _) returned some(found) {
+    looked_at == path and found.device == folder.device and found.inode == folder.inode
+  }
 }
 
 pub fn Place.path_of(self, name: Str) -> Text { "{@root}/{name}" }

@@ -59,7 +59,7 @@ pub fn remove_all_drafts(disk: Place) {
 
 // Puts a whole, durable copy on `to`, or fails. It writes at most `size` bytes and replaces
 // nothing. Returns the version of the original that it copied.
-pub fn copy_tile(name: Str, size: Size, from: Place, to: Place) -> Version {
+pub fn copy_tile(name: Str, size: Size, from: Place, to: Place, links: Place) -> Version {
   // Only the draft is written, and it's filled from its start with the original's bytes.
   claim before io.File.write_at(file, at, chunk) {
     file.name == to.folder.name_of(draft_of(name))
@@ -104,7 +104,7 @@ pub fn copy_tile(name: Str, size: Size, from: Place, to: Place) -> Version {
   ]
 
   make_folders_like(name, from, to)
-  copied = write_draft(name, size, from, to) catch e {
+  copied = write_draft(name, size, from, to, links) catch e {
     // The space shouldn't have to wait for the next run, which removes the draft if this can't.
     remove_drafts(name, to) catch _ {}
     fail e
@@ -126,7 +126,7 @@ spec fn is_synced(name: Str) -> Bool {
   any io.File.sync(file) returned _ { file.name == name }
 }
 
-fn write_draft(name: Str, size: Size, from: Place, to: Place) -> Version {
+fn write_draft(name: Str, size: Size, from: Place, to: Place, links: Place) -> Version {
   refuse_if_being_written(name, from)
   refuse_if_mismatched(name, from, to)
   original = from.folder.open(name)
@@ -146,6 +146,7 @@ fn write_draft(name: Str, size: Size, from: Place, to: Place) -> Version {
 
   // A copy that's already out of date is dropped while it's still a draft.
   copied = version_of(details)
+  refuse_if_replaced(links, from, to)
   refuse_if_changed(name, from, copied)
   refuse_if_mismatched(name, from, to)
   copied
@@ -184,6 +185,19 @@ fn make_folders_like(name: Str, from: Place, to: Place) {
 
 fn cannot_keep_group(name: Str, disk: Place) -> error.Error {
   error.other("a copy of {disk.path_of(name)} can't have its group, so readers could be shut out")
+}
+
+pub fn refuse_if_replaced(links: Place, a: Place, b: Place) {
+  links.refuse_if_replaced()
+  a.refuse_if_replaced()
+  b.refuse_if_replaced()
+}
+
+// Whether the tree and both disks of a move were found at their paths.
+spec fn are_in_place(survey: Store, a: Size, b: Size) -> Bool {
+  Place.refuse_if_replaced(survey.links) returned _
+    and Place.refuse_if_replaced(survey.disks[a]) returned _
+    and Place.refuse_if_replaced(survey.disks[b]) returned _
 }
 
 pub fn refuse_if_being_written(name: Str, disk: Place) {
@@ -239,6 +253,7 @@ pub fn switch_link(
       and Place.make_link(survey.links, draft_link, survey.disks[kept].path_of(name)) returned _
       and after Place.make_link(_, _, _) returned _ {
         may_replace_link(name, survey.links, survey.disks[kept], survey.disks[spare]) returned true
+          and are_in_place(survey, kept, spare)
           and if copied is some(version) {
             refuse_if_being_written(name, survey.disks[spare]) returned _
               and refuse_if_changed(name, survey.disks[spare], version) returned _
@@ -321,6 +336,7 @@ pub fn refuse_if_different(survey: Store, spare: Spare) {
 fn point_link(name: Str, links: Place, kept: Place, spare: Place, copied: Version?) {
   links.folder.remove(draft_link, durable: false)
   links.make_link(draft_link, kept.path_of(name))
+  refuse_if_replaced(links, kept, spare)
   if copied is some(version) {
     refuse_if_being_written(name, spare)
     refuse_if_changed(name, spare, version)
@@ -359,10 +375,11 @@ fn is_redundant(survey: Store, spare: Spare) -> Bool {
     }
   }
 
-  // The link and both names are looked at again once the comparison is over.
+  // The folders, the link and both names are looked at again once the comparison is over.
   claim if succeeds and result {
-    after have_same_bytes(_, _) returned _ {
-      refuse_if_relinked(survey, spare) returned _
+    are_in_place(survey, spare.kept, spare.disk) and after have_same_bytes(_, _) returned _ {
+      are_in_place(survey, spare.kept, spare.disk)
+        and refuse_if_relinked(survey, spare) returned _
         and refuse_if_being_written(spare.name, survey.disks[spare.disk]) returned _
         and refuse_if_changed(spare.name, survey.disks[spare.kept], _) returned _
         and refuse_if_changed(spare.name, survey.disks[spare.disk], _) returned _
@@ -370,6 +387,7 @@ fn is_redundant(survey: Store, spare: Spare) -> Bool {
   }
 
   (name, kept, other) = (spare.name, survey.disks[spare.kept], survey.disks[spare.disk])
+  refuse_if_replaced(survey.links, kept, other)
   if not other.folder.exists(name) { return true }
   refuse_if_being_written(name, other)
   (wanted, extra) = (kept.folder.open(name), other.folder.open(name))
@@ -378,6 +396,7 @@ fn is_redundant(survey: Store, spare: Spare) -> Bool {
   if not have_same_bytes(wanted, extra) { return false }
 
   // That can take minutes, and an open file doesn't show that its name has gone to another.
+  refuse_if_replaced(survey.links, kept, other)
   refuse_if_relinked(survey, spare)
   refuse_if_being_written(name, other)
   refuse_if_changed(name, kept, wanted_before)

@@ -16,7 +16,7 @@ fn survey_with(contents: [u8]) -> Store {
   survey
 }
 
-fn Store.copy_to_b(self, size: Size) { _ = copy_tile(tile, size, @disks[0], @disks[1]) }
+fn Store.copy_to_b(self, size: Size) { _ = copy_tile(tile, size, @disks[0], @disks[1], @links) }
 fn Store.settle_on_b(self) { remove_spare(self, switch_link(self, tile, 1, 0, 0s)) }
 
 // No two of its chunks are alike.
@@ -96,7 +96,7 @@ test "an old copy that's open for writing isn't removed, since its next write wo
 test "the link stays on a tile that was opened for writing during its copy" {
   survey = survey_with("12345")
   (a, b) = (survey.disks[0], survey.disks[1])
-  copied = copy_tile(tile, 5, a, b)
+  copied = copy_tile(tile, 5, a, b, survey.links)
   writer = io.open_to_write("a/r/deep/t")
   expect refusal(() => { _ = switch_link(survey, tile, 1, 0, 0s, copied) }) == being_written
   writer.add("6")
