@@ -9,11 +9,9 @@ import sys
 import tempfile
 
 sys.dont_write_bytecode = True
-from survey import command, run, write_table
+from survey import EXAMPLE_DISKS, command, start_example
 
 ACL, DEFAULT_ACL = "system.posix_acl_access", "system.posix_acl_default"
-tiles = {"r/w2": 358.5, "r/w1": 359.5, "r/e1": 0.5, "r/e2": 1.5}
-disks = {"old": "1M", "new": "1M"}
 top = os.getcwd()
 
 
@@ -24,20 +22,8 @@ def give_acl(path, kind=ACL):
     os.setxattr(path, kind, struct.pack("<I", 2) + packed)
 
 
-def start_example():
-    os.chdir(tempfile.mkdtemp(dir=top))
-    os.makedirs("old/r")
-    os.mkdir("new")
-    for name in tiles:
-        with open(f"old/{name}", "wb") as tile:
-            tile.write(bytes(1000))
-    write_table("tiles.csv", "name,ra,dec", [(name, ra, 0) for name, ra in tiles.items()])
-    write_table("log.csv", "ra,dec,radius,count", [(0, 0, 2, 1), (0, 0, 1, 5)])
-    run("link", disks)
-
-
 def expect_moves(should_move, case):
-    line = command("apply --patches log.csv --budget 5k --linger 0s", disks)
+    line = command("apply --patches log.csv --budget 5k --linger 0s", EXAMPLE_DISKS)
     done = subprocess.run(line, capture_output=True, text=True)
     assert done.returncode == 0, (case, done.stderr)
     assert sorted(os.listdir("new/r")) == (["w1", "w2"] if should_move else []), case

@@ -4,8 +4,12 @@ import math
 import os
 import re
 import subprocess
+import tempfile
 
 PROGRAM = os.environ["PROGRAM"]
+TOP = os.getcwd()
+EXAMPLE_TILES = {"r/w2": 358.5, "r/w1": 359.5, "r/e1": 0.5, "r/e2": 1.5}
+EXAMPLE_DISKS = {"old": "1M", "new": "1M"}
 
 
 def write_table(path, header, rows):
@@ -27,6 +31,21 @@ def run(words, disks):
     done = subprocess.run(command(words, disks), capture_output=True, text=True)
     assert done.returncode == 0 and done.stderr == "", (words, done.returncode, done.stderr)
     return done.stdout
+
+
+def start_example(old_disk=None):
+    """Sets up README.md's example in a new folder. `old` is a link to `old_disk`, if that's given."""
+    os.chdir(tempfile.mkdtemp(dir=TOP))
+    if old_disk:
+        os.symlink(old_disk, "old")
+    os.makedirs("old/r")
+    os.mkdir("new")
+    for name in EXAMPLE_TILES:
+        with open(f"old/{name}", "wb") as tile:
+            tile.write(bytes(1000))
+    write_table("tiles.csv", "name,ra,dec", [(name, ra, 0) for name, ra in EXAMPLE_TILES.items()])
+    write_table("log.csv", "ra,dec,radius,count", [(0, 0, 2, 1), (0, 0, 1, 5)])
+    run("link", EXAMPLE_DISKS)
 
 
 def numbers(label, report):
