@@ -2193,3 +2193,20 @@ test "a folder that's named by a link has to stay at both of its paths" with sce
     expect names_on("a") == "e2 far r/e1 r/w1 r/w2"
   })
 }
+
+test "whichever call fails, a tile has all its attributes wherever its link leads" with scenarios {
+  with_links(() => {
+    for name in ["user.first", "user.second"] { set_attribute("a/r/w1", name, name) }
+    calls = each(0..=400)
+    main_host().edit_disk((edit disk) => disk.failing_calls = [calls])
+    result = skyspread("apply --patches log.csv --budget 10")
+    unused = main_host().edit_disk((edit disk) => replace(edit disk.failing_calls, []))
+    if calls == 400 { expect not unused.is_empty() }  // So no call was left out.
+
+    if result.exit_code == 0 { expect disk_of("r/w1") == "b" }
+    expect skyspread(apply_all).exit_code == 0 and disk_of("r/w1") == "b"
+    for name in ["user.first", "user.second"] {
+      expect attribute_of("sky/r/w1", name) == name.bytes
+    }
+  })
+}

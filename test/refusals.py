@@ -1,8 +1,10 @@
 #!/usr/bin/env python3
 """Tries README.md's example on disks that refuse part of a tile. strace plays their errors."""
 import errno
+import itertools
 import os
 import shutil
+import struct
 import subprocess
 import sys
 import tempfile
@@ -19,6 +21,11 @@ def apply_with(*faults):
     options = [f"--inject={fault}" for fault in faults]
     line = STRACE + options + command(APPLY, EXAMPLE_DISKS)
     return subprocess.run(line, capture_output=True, text=True)
+
+
+def was_injected():
+    with open("trace", "rb") as trace:
+        return b"(INJECTED)" in trace.read()
 
 
 def attributes_of(path):
@@ -92,3 +99,46 @@ planned = run("plan --patches log.csv --budget 5k", EXAMPLE_DISKS)
 done = apply_with("flistxattr,fgetxattr,fsetxattr,fremovexattr:error=EOPNOTSUPP")
 assert (done.returncode, done.stdout, done.stderr) == (0, planned, ""), done
 expect_spread("no attributes")
+
+# Whatever its attributes, and whichever call on them fails, a tile either has them all or stays.
+acl_entries = [(0x01, 6, -1), (0x02, 4, 2000), (0x04, 4, -1), (0x10, 4, -1), (0x20, 0, -1)]
+acl = struct.pack("<I", 2) + b"".join(struct.pack("<HHi", *entry) for entry in acl_entries)
+kinds = {
+    "user.sum": b"abc",
+    "user.empty": b"",
+    os.fsdecode(b"user.not\xffutf8"): b"x",
+    "trusted.origin": b"x",
+    "security.signed": b"x",
+    "system.posix_acl_access": acl,
+}
+kinds = {name: value for name, value in kinds.items() if can_hold(".", name, value)}
+calls, errors = ["flistxattr", "fgetxattr", "fsetxattr"], ["EIO", "ENOSPC", "EPERM"]
+for call, error, onward in itertools.product(calls, errors, ["", "+"]):
+    for when in itertools.count(1):
+        fault = f"{call}:error={error}:when={when}{onward}"
+        start_example()
+        for name, value in kinds.items():
+            os.setxattr("old/r/w1", name, value)
+        before = attributes_of("sky/r/w1")
+        done = apply_with(fault)
+        assert attributes_of("sky/r/w1") == before, fault
+        if not was_injected():
+            assert done.returncode == 0, (fault, done)
+            expect_spread(fault)
+            break
+        if os.path.exists("old/r/w1") and os.path.exists("new/r") and not files_on("new"):
+            expect_nothing_moved(done, fault)
+
+# The library leaves a file capability out of a copy.
+capability = struct.pack("<5I", 0x02000000, 1, 0, 0, 0)
+if can_hold(".", "security.capability", capability):
+    start_example()
+    os.setxattr("old/r/w1", "security.capability", capability)
+    expect_nothing_moved(apply_with(), "capability")
+
+# A label that the system puts on every file stops no move, even if the copy can't have it.
+if can_hold(".", "security.selinux", b"system_u:object_r:tmp_t:s0\0"):
+    start_example()
+    os.setxattr("old/r/w1", "security.selinux", b"system_u:object_r:tmp_t:s0\0")
+    assert apply_with("fsetxattr:error=EOPNOTSUPP").returncode == 0
+    expect_spread("label")
