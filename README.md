@@ -144,6 +144,17 @@ What an ACL says isn't compared, nor are the folders above a disk. Only a POSIX 
 one, and not a default ACL. In the third case the owners aren't compared, so a folder's owner who
 isn't in its group can gain or lose a tile.
 
+## What a tile keeps
+If a copy can't be given all of its tile's extended attributes, or they can't be read, the tile stays
+where it is. `apply` removes the copy, names the tile, and exits with 1. The old copies of its
+earlier moves may be left for the next `apply`.
+
+Every attribute that the user who runs `apply` can list counts, a POSIX ACL too. Only root can list
+those in `trusted.`, so an ordinary user's move loses them. A file capability is never copied, so a
+tile that has one stays. These don't count, since the system puts them on every file:
+- `security.selinux`, `security.SMACK64`, `security.ima` and `security.evm`;
+- `system.nfs4_acl`, if it names no user or group.
+
 ## What's proved
 Given the tiles in each patch, which patches are assumed, where the tiles are, their sizes, each
 disk's room, and who may enter the folders that differ between disks:
@@ -169,6 +180,8 @@ Of a run, from the calls that it makes. The *draft* is a new copy under its hidd
 - The draft gets the original's bytes and no more, provided that the original doesn't change while
   it's read. It gets the tile's name only after a sync that follows its last write, and replaces
   nothing. The folders above it are synced too.
+- The draft gets that name only if it was found to have each attribute that was read from the
+  original. Reading them, and which ones count, are only tested.
 - The link is then replaced, by one rename, with one to the disk that got the copy, and only once
   the tile's folders have been compared again. A recovery keeps the copy that the link already leads
   to.
@@ -200,7 +213,7 @@ These proofs stop at the library's file calls. They don't say what a crash or an
   warnings.
 - That the search finds good steps, or any. On small generated surveys it stops only when no move or
   swap is left, also where the logged part bars some. It doesn't promise the best layout.
-- That a step which fits is carried out, and a copy's permissions, extended attributes and time.
+- That a step which fits is carried out, and a copy's permissions and time.
 - That the waits overlap, and a move waits only for room. Small generated surveys are timed against
   a model, and a script times real runs.
 - That `link` publishes the right copy, and refuses a disk that's offline or overlaps another.

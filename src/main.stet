@@ -4,7 +4,7 @@ import file_details
 import io
 import settings
 import system
-import unix { FileControl }
+import unix { FileControl, FileInfo }
 import ./catalog { Patch, RequestLog, Tile }
 import ./crowding { Crowding }
 import ./journal { Record }
@@ -78,6 +78,7 @@ claim never uses files except [
   file_details.metadata_of,
   file_details.set_metadata,
   FileControl.symlink_in,
+  FileInfo.get_attribute,
 
   // These take a path, so each has a rule below.
   file_details.metadata,

@@ -6,6 +6,7 @@ import io
 import system { FileTime }
 import tasks
 import unix { Metadata }
+import ./attributes { Attributes }
 import ./catalog { work_folder }
 import ./store { Place, Store, folders_above }
 
@@ -84,6 +85,16 @@ pub fn copy_tile(name: Str, size: Size, from: Place, to: Place, links: Place) ->
 
   claim if succeeds { io.Folder.rename_new(to: name) returned _ }
 
+  // It has been found to have every attribute that was read from the original.
+  claim before io.Folder.rename_new(_, old_name, new_name, _, _) {
+    new_name != name or any attributes.of(original) returned wanted {
+      original.name == from.folder.name_of(name)
+        and any Attributes.missing_from(sought, draft) returned none {
+          identical(sought, wanted) and draft.name == to.folder.name_of(old_name)
+        }
+    }
+  }
+
   // A power cut can't take away a folder that the copy is in.
   claim if succeeds {
     every folder in folders_above(name) {
@@ -131,8 +142,15 @@ fn write_draft(name: Str, size: Size, from: Place, to: Place, links: Place) -> V
   refuse_if_mismatched(name, from, to)
   original = from.folder.open(name)
   details = file_details.metadata_of(original)
+  wanted = attributes.of(original)
+
+  // This copies what attributes it can, and drops the rest without failing.
   draft = to.folder.create_new(draft_of(name), replacing: name, replacing_in: from.folder)
-  if not file_details.copy_permissions(original, draft) { fail cannot_keep_group(name, from) }
+  has_group = file_details.copy_permissions(original, draft) catch e {
+    fail cannot_move(name, "{e}")
+  }
+
+  if not has_group { fail cannot_keep_group(name, from) }
 
   if original.size() != size { fail original.error(:changed) }
   for at in 0..size by chunk_bytes {
@@ -143,6 +161,12 @@ fn write_draft(name: Str, size: Size, from: Place, to: Place, links: Place) -> V
   file_details.set_metadata(draft, modified: details.modified, accessed: details.accessed)
   if draft.size() != size { fail original.error(:changed) }
   draft.sync()
+
+  // A write can take an attribute away, so this comes after the last.
+  lost = wanted.missing_from(draft) catch e { fail cannot_move(name, "{e}") }
+  if lost is some(attribute) {
+    fail cannot_move(name, "its copy on {to.root} can't have the attribute {attribute}")
+  }
 
   // A copy that's already out of date is dropped while it's still a draft.
   copied = version_of(details)
@@ -181,6 +205,10 @@ fn make_folders_like(name: Str, from: Place, to: Place) {
     // Even one that was there may not be durable, if the run that made it was killed.
     to.folder.sync(store.folder_of(folder))
   }
+}
+
+fn cannot_move(name: Str, why: Str) -> error.Error {
+  error.other("the tile {name} can't move, since {system.unquoted_line(why)}")
 }
 
 fn cannot_keep_group(name: Str, disk: Place) -> error.Error {
