@@ -142,3 +142,16 @@ if can_hold(".", "security.selinux", b"system_u:object_r:tmp_t:s0\0"):
     os.setxattr("old/r/w1", "security.selinux", b"system_u:object_r:tmp_t:s0\0")
     assert apply_with("fsetxattr:error=EOPNOTSUPP").returncode == 0
     expect_spread("label")
+
+# Root's move leaves a tile where it is, until the new disk will give the copy to the tile's owner.
+if os.geteuid() == 0:
+    for error in ["EPERM", "EDQUOT"]:
+        start_example()
+        for name in EXAMPLE_TILES:
+            os.chown(f"old/{name}", 1234, 1234)
+            os.chmod(f"old/{name}", 0o600)
+        expect_nothing_moved(apply_with(f"fchown,fchownat:error={error}"), error)
+        assert all(os.stat(f"sky/{name}").st_uid == 1234 for name in EXAMPLE_TILES)
+        run(APPLY, EXAMPLE_DISKS)
+        expect_spread(error)
+        assert all(os.stat(f"sky/{name}").st_uid == 1234 for name in EXAMPLE_TILES)
