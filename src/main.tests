@@ -2194,8 +2194,9 @@ test "a folder that's named by a link has to stay at both of its paths" with sce
   })
 }
 
-test "whichever call fails, a tile has all its attributes wherever its link leads" with scenarios {
+test "whichever call fails, a tile keeps its attributes and its owner" with scenarios {
   with_links(() => {
+    on_machine(() => file_details.chown("a/r/w1", 1234, none))
     for name in ["user.first", "user.second"] { set_attribute("a/r/w1", name, name) }
     calls = each(0..=400)
     main_host().edit_disk((edit disk) => disk.failing_calls = [calls])
@@ -2205,8 +2206,45 @@ test "whichever call fails, a tile has all its attributes wherever its link lead
 
     if result.exit_code == 0 { expect disk_of("r/w1") == "b" }
     expect skyspread(apply_all).exit_code == 0 and disk_of("r/w1") == "b"
+    expect owner_of("sky/r/w1") == 1234
     for name in ["user.first", "user.second"] {
       expect attribute_of("sky/r/w1", name) == name.bytes
     }
+  })
+}
+
+fn owner_of(path: Str) -> Int? {
+  on_machine(() => file_details.metadata(system.any_path(path), true))?.user
+}
+
+// The disks take root to be this user, as NFS does with root_squash.
+fn squash_root(user: Int?) {
+  main_host().edit_disk((edit disk) => disk.mapped_user = user)
+}
+
+test "whoever owns a tile and its folder, root's move shuts neither of them out" with scenarios {
+  with_links(() => {
+    (tile_owner, folder_owner) = (each(0, 1234, 65534), each(0, 1234, 65534))
+    (tile_mode, mode) = (each(0o600, 0o644), each(0o700, 0o750, 0o755))
+    set_folder("a/r", mode, folder_owner)
+    on_machine(() => {
+      file_details.chown("a/r/w1", tile_owner, none)
+      file_details.chmod("a/r/w1", tile_mode)
+    })
+
+    squash_root(65534)
+    result = skyspread("apply --patches log.csv --budget 10")
+    expect owner_of("sky/r/w1") == tile_owner
+    if tile_owner == 65534 and (folder_owner == 65534 or mode == 0o755) {
+      expect result.exit_code == 0 and disk_of("r/w1") == "b"
+    } else {
+      expect result.exit_code == 1 and result.stderr.contains("r/w1") and disk_of("r/w1") == "a"
+      expect names_on("b") == "" and not on_machine(() => io.exists("b/.skyspread-draft"))
+    }
+
+    squash_root(none)
+    expect skyspread(apply_all).exit_code == 0 and names_on("b") == "r/w1 r/w2"
+    expect owner_of("sky/r/w1") == tile_owner
+    expect mode == 0o755 or owner_of("b/r") == folder_owner
   })
 }

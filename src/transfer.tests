@@ -1,6 +1,7 @@
 import system { FakeDisk }
+import unix { FakeProcess, Process }
 
-with Fs, Disk, FileInfo, FileControl = FakeDisk.new()
+with Fs, Disk, FileInfo, FileControl = FakeDisk.new(), Process = FakeProcess.new()
 
 const tile = "r/deep/t"
 
@@ -132,7 +133,7 @@ test "the drafts of a tile and its folders are removed, and nothing else" {
 }
 
 test "a tile isn't copied if its readers' group would be lost, on it or on a folder" {
-  (Fs.user, Fs.group) = (1000, 1000)
+  (Fs.user, Fs.group, Process.own_user) = (1000, 1000, 1000)
   survey = survey_with("12345")
   name = each(tile, "r/deep")
   Fs.user = 0
@@ -141,6 +142,16 @@ test "a tile isn't copied if its readers' group would be lost, on it or on a fol
   expect refusal(() => survey.copy_to_b(5))
     == "a copy of /here/a/{name} can't have its group, so readers could be shut out"
   expect not io.exists("b/r/deep/t")
+}
+
+test "an ordinary user moves another's tile, and then owns it" {
+  (Fs.user, Fs.group, Process.own_user) = (1000, 1000, 1000)
+  survey = survey_with("12345")
+  Fs.user = 0
+  file_details.chown("a/r/deep/t", 1234, none)
+  Fs.user = 1000
+  survey.copy_to_b(5)
+  expect file_details.metadata("b/r/deep/t", false)?.user == 1000
 }
 
 test "none of a tile is written to a folder that doesn't match its twin" {
