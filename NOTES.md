@@ -25,7 +25,7 @@ None.
     nothing else of mine.
 13. `apply` removes a tile's copy only while its public link, followed by its path, leads to another
     complete one.
-14. A tile that moves keeps its attributes. Otherwise it doesn't move.
+14. A tile that moves keeps its attributes, and its owner if root moves it. Otherwise it doesn't move.
 
 ## Other rules
 - The crowding score is, for each request, the number of pairs of its tiles that share a disk, added
@@ -81,9 +81,11 @@ None.
   link stays where it was.
 - A tile that's open for writing gets no link. `apply` stops before a step that would move one.
 - A tile isn't sent to a disk where something else has its name.
-- A moved tile keeps its mode, group and modification time, and its owner if root moves it, but no
-  set-ID or sticky bit. A new folder gets the whole mode, the group and the ACL of its twin on the
-  old disk, but not its default ACL. Emptied folders stay.
+- A moved tile keeps its mode, group and modification time, but no set-ID or sticky bit. A new
+  folder gets the whole mode, the group and the ACL of its twin on the old disk, but not its default
+  ACL. Emptied folders stay.
+- A folder that root makes gets its twin's owner too. If the disk refuses that, the tile stays where
+  it is, unless everyone may enter the folder.
 - A tile whose copy is refused stops the run, and isn't planned around. If it's the second tile of a
   swap, each later `apply` tries it again, and fails, until it can move or I abandon the step.
 - A sparse file counts at its full length, and its copy isn't sparse. Each hard link counts in full.

@@ -146,8 +146,9 @@ isn't in its group can gain or lose a tile.
 
 ## What a tile keeps
 If a copy can't be given all of its tile's extended attributes, or they can't be read, the tile stays
-where it is. `apply` removes the copy, names the tile, and exits with 1. The old copies of its
-earlier moves may be left for the next `apply`.
+where it is. So it does if root moves it, and the copy can't have the tile's owner. `apply` removes
+the copy, names the tile, and exits with 1. The old copies of its earlier moves may be left for the
+next `apply`. An ordinary user's copy belongs to that user.
 
 Every attribute that the user who runs `apply` can list counts, a POSIX ACL too. Only root can list
 those in `trusted.`, so an ordinary user's move loses them. A file capability is never copied, so a
@@ -181,7 +182,8 @@ Of a run, from the calls that it makes. The *draft* is a new copy under its hidd
   it's read. It gets the tile's name only after a sync that follows its last write, and replaces
   nothing. The folders above it are synced too.
 - The draft gets that name only if it was found to have each attribute that was read from the
-  original. Reading them, and which ones count, are only tested.
+  original, and the original's owner if you're root. Reading the attributes, and which ones count,
+  are only tested.
 - The link is then replaced, by one rename, with one to the disk that got the copy, and only once
   the tile's folders have been compared again. A recovery keeps the copy that the link already leads
   to.

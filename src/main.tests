@@ -2248,3 +2248,25 @@ test "whoever owns a tile and its folder, root's move shuts neither of them out"
     expect mode == 0o755 or owner_of("b/r") == folder_owner
   })
 }
+
+test "a tile that's refused again doesn't keep an earlier move's old copy from going"
+    with scenarios {
+  (work, refused, moved) = each((Work.two_moves, "r/w2", "r/w1"), (Work.one_swap, "r/w1", "far"))
+  with_work(work, () => {
+    limits = if work is :one_swap { tight } else { (50, 20) }
+    home = disk_of(moved)
+    on_machine(() => file_details.chown(system.any_path("{home}/{moved}"), 65534, none))
+    squash_root(65534)
+    for _ in 0..2 {
+      result = skyspread(apply_all, limits)
+      expect result.exit_code == 1
+        and result.stderr
+          == "skyspread: the tile {refused} can't move, since its copy on /here/b can't have its owner\n"
+      expect disk_of(refused) == "a" and read_file("b/{refused}") is none
+    }
+
+    expect disk_of(moved) != home and files_on("a").size + files_on("b").size == names.size
+    squash_root(none)
+    expect skyspread(apply_all, limits).exit_code == 0 and disk_of(refused) == "b"
+  })
+}

@@ -5,7 +5,7 @@ import file_details
 import io
 import system { FileTime }
 import tasks
-import unix { Metadata }
+import unix { Metadata, Process }
 import ./attributes { Attributes }
 import ./catalog { work_folder }
 import ./store { Place, Store, folders_above }
@@ -95,6 +95,13 @@ pub fn copy_tile(name: Str, size: Size, from: Place, to: Place, links: Place) ->
     }
   }
 
+  // And to have the original's owner, if this is root.
+  claim before io.Folder.rename_new(_, old_name, new_name, _, _) {
+    new_name != name
+      or has_owner(from.folder.name_of(name), to.folder.name_of(old_name))
+      or any Process.user() returned user { user != 0 }
+  }
+
   // A power cut can't take away a folder that the copy is in.
   claim if succeeds {
     every folder in folders_above(name) {
@@ -114,8 +121,10 @@ pub fn copy_tile(name: Str, size: Size, from: Place, to: Place, links: Place) ->
     file_details.set_metadata,
   ]
 
-  make_folders_like(name, from, to)
-  copied = write_draft(name, size, from, to, links) catch e {
+  copied = {
+    make_folders_like(name, from, to)
+    write_draft(name, size, from, to, links)
+  } catch e {
     // The space shouldn't have to wait for the next run, which removes the draft if this can't.
     remove_drafts(name, to) catch _ {}
     fail e
@@ -137,6 +146,14 @@ spec fn is_synced(name: Str) -> Bool {
   any io.File.sync(file) returned _ { file.name == name }
 }
 
+spec fn has_owner(original: Str, draft: Str) -> Bool {
+  any file_details.metadata_of<io.File>(a) returned wanted {
+    a.name == original and any file_details.metadata_of<io.File>(b) returned found {
+      b.name == draft and found.user == wanted.user
+    }
+  }
+}
+
 fn write_draft(name: Str, size: Size, from: Place, to: Place, links: Place) -> Version {
   refuse_if_being_written(name, from)
   refuse_if_mismatched(name, from, to)
@@ -148,6 +165,10 @@ fn write_draft(name: Str, size: Size, from: Place, to: Place, links: Place) -> V
   draft = to.folder.create_new(draft_of(name), replacing: name, replacing_in: from.folder)
   has_group = file_details.copy_permissions(original, draft) catch e {
     fail cannot_move(name, "{e}")
+  }
+
+  if has_lost_owner(details, file_details.metadata_of(draft)) {
+    fail cannot_move(name, "its copy on {to.root} can't have its owner")
   }
 
   if not has_group { fail cannot_keep_group(name, from) }
@@ -195,16 +216,31 @@ fn make_folders_like(name: Str, from: Place, to: Place) {
     if not to.folder.exists(folder) {
       to.folder.make_folders(draft_of(folder))
       (twin, draft) = (from.folder.subfolder(folder), to.folder.subfolder(draft_of(folder)))
-      if not file_details.copy_permissions(twin, draft) { fail cannot_keep_group(folder, from) }
+      has_group = file_details.copy_permissions(twin, draft) catch e {
+        fail cannot_move(name, "{e}")
+      }
+
+      details = file_details.metadata_of(twin)
+      if from.gate_of(folder) != :everyone
+          and has_lost_owner(details, file_details.metadata_of(draft)) {
+        fail cannot_move(name, "a copy of {from.path_of(folder)} can't have its owner")
+      }
+
+      if not has_group { fail cannot_keep_group(folder, from) }
 
       // That leaves out the set-group-ID bit, and the sticky bit that stops others removing tiles.
-      file_details.set_metadata(draft, mode: file_details.metadata_of(twin).mode)
+      file_details.set_metadata(draft, mode: details.mode)
       to.folder.rename_new(draft_of(folder), folder)
     }
 
     // Even one that was there may not be durable, if the run that made it was killed.
     to.folder.sync(store.folder_of(folder))
   }
+}
+
+// Only root can give a file away. `copy_permissions` tries to, but doesn't say if the disk refuses.
+fn has_lost_owner(original: Metadata, draft: Metadata) -> Bool {
+  draft.user != original.user and Process.user() == 0
 }
 
 fn cannot_move(name: Str, why: Str) -> error.Error {
