@@ -2270,3 +2270,35 @@ test "a tile that's refused again doesn't keep an earlier move's old copy from g
     expect skyspread(apply_all, limits).exit_code == 0 and disk_of(refused) == "b"
   })
 }
+
+// Runs the scene after each kill, if `command` is killed before each of its file operations in
+// turn.
+fn after_each_kill(with_survey: fn(fn()), command: Str, scene: fn()) {
+  var operation = 1, has_ended = false
+  while not has_ended {
+    with_survey(() => {
+      (_, killed) = sim.pause_at_file_operation(
+        operation,
+        1m,
+        () => run_command(command),
+        caller => { sim.kill(caller) },
+      )
+
+      has_ended = killed is none
+      wait(1s)
+      if read_file("sky/.skyspread/step.json") is not none { scene() }
+    })
+
+    operation += 1
+  }
+}
+
+test "my own copy stays, after a run was killed as it copied that tile" with scenarios {
+  after_each_kill(scene => with_example(scene), example_arguments(apply_example), () => {
+    if read_file("new/r/.skyspread-draft") is none or read_file("new/r/w1") is not none { return }
+    for name in ["r/w1", "r/w2"] { write_file("new/{name}", name.pad_end(1000, '.')) }
+    result = run_example(only_recover)
+    expect result.exit_code == 0 and result.stdout.contains("crowding score: 11, unchanged\n")
+    expect names_on("new") == "r/w1 r/w2" and example_names.all(name => disk_of(name) == "old")
+  })
+}
