@@ -2302,3 +2302,63 @@ test "my own copy stays, after a run was killed as it copied that tile" with sce
     expect names_on("new") == "r/w1 r/w2" and example_names.all(name => disk_of(name) == "old")
   })
 }
+
+// As `cp -p` does. The simulated disk keeps no time of creation, and reuses inode numbers at once.
+fn back_up(name: Str, disk: Str) {
+  on_machine(() => {
+    io.make_folders(system.any_path(store.folder_of("{disk}/{name}")))
+    file_details.copy_new(system.any_path("sky/{name}"), system.any_path("{disk}/{name}"))
+  })
+}
+
+fn other_disk(name: Str) -> Str {
+  if disk_of(name) == "a" { "b" } else { "a" }
+}
+
+fn kept_line(path: Str) -> Text {
+  "skyspread: kept /here/{path}, which isn't known to be a copy that a run left\n"
+}
+
+test "wherever a run is killed, the next removes its copies and none of mine" with scenarios {
+  work = each(Work.all)
+  command = if work is :second_half { only_recover } else { "apply --patches log.csv --budget 20" }
+  limits = if work is :one_swap { tight } else { (100, 100) }
+  after_each_kill(scene => with_work(work, scene), arguments(command, limits), () => {
+    mine = names.filter(name => read_file("{other_disk(name)}/{name}") is none)
+    for name in mine { back_up(name, other_disk(name)) }
+    result = skyspread(only_recover, (200, 200))
+    expect result.exit_code == 0 and read_file("sky/.skyspread/step.json") is none
+    expect_whole_tiles()
+    for name in names {
+      expect (read_file("{other_disk(name)}/{name}") is not none) == mine.has(name)
+    }
+  })
+}
+
+type Meanwhile = first_run | no_run | recovery
+
+test "a copy of mine that takes the place of an old one is kept, and named" with scenarios {
+  with_links(() => {
+    (command, meanwhile) = (arguments("{apply_all} --linger 10s"), each(Meanwhile.all))
+    if meanwhile is not :first_run { kill_after(3s, command) }
+    running = if meanwhile is :no_run { none } else { some(start_command(command)) }
+    wait(3s)
+    remove_file("a/r/w1")
+    back_up("r/w1", "a")
+    run = running else start_command(command)
+    expect run.wait_for_exit(1m) == 0 and run.stderr() == kept_line("a/r/w1")
+    expect names_on("a") == "e2 far r/e1 r/w1" and names_on("b") == "r/w1 r/w2"
+    expect skyspread(only_recover).stderr == "" and read_file("a/r/w1") is not none
+  })
+}
+
+test "the original stays if I finish a killed run's move myself" with scenarios {
+  after_each_kill(with_links, arguments("apply --patches log.csv --budget 10"), () => {
+    if read_file("b/r/.skyspread-draft") != "" { return }
+    back_up("r/w1", "b")
+    point_link("r/w1", "b")
+    result = skyspread(only_recover)
+    expect result.exit_code == 0 and result.stderr == kept_line("a/r/w1")
+    expect names_on("a") == "e2 far r/e1 r/w1 r/w2" and names_on("b") == "r/w1"
+  })
+}
