@@ -1,7 +1,8 @@
 # Notes
 
 ## Open questions
-None.
+- **Should a recovery clear up on a disk that I've replaced with a copy?** Every file there is a new
+  one, so it can't tell an old copy from a file of mine. It keeps and names each, and exits with 0.
 
 ## Rules that must always hold
 1. A tile's public link leads to a complete copy at all times, even after a crash or a power cut.
@@ -49,6 +50,10 @@ None.
 - If a link is removed or made again while its old copy lingers, both copies stay and the run stops.
 - The tree and the disks of a move have to stay at both the path that I gave and the full path that
   it led to. A disk that has no move left to make or clear up isn't looked for.
+- A file that's kept because it may be mine is named once, and then counts as any other file. If it
+  differs from the tile, the run stops as for any two copies that differ.
+- A record from before files were marked has less to go on. An original is cleared up if it hasn't
+  changed since that record was written. A new copy that no link leads to is kept, and named.
 - A recovery counts the linger afresh, and its old copies are all gone before the run makes a plan.
   The second half of a swap shares that wait, unless an old copy is in its way.
 - After an interrupted run, `plan` and `check` name one tile, from its latest unfinished step.
@@ -73,8 +78,8 @@ None.
   other. With `--neighbors` they are, if they also share a smaller patch, or are in just the same
   wide ones. Any other swap is priced as its two moves, so one that only gains by a wide patch can
   be missed.
-- If the second tile of an interrupted swap no longer fits, the swap is left half made, and the run
-  says so.
+- If the second tile of an interrupted swap no longer fits, or a copy of mine has its new name, the
+  swap is left half made, and the run says so.
 - If something else has replaced a tile's link by the end of its copy, the run stops, and keeps that
   and both copies. A link that was only removed is made again.
 - Any change to a tile during its copy stops the run, even a `chmod` or a new hard link to it. Its

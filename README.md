@@ -114,6 +114,12 @@ look at both, put the one that you want where the link leads, and remove the oth
 interrupted steps instead, remove `.skyspread/step.json` from the tree. Every second copy that
 they've left then stays, so first let `apply` clear up those that it can.
 
+`apply` removes only the two files of a move, the original or the copy that it made. It knows them by
+their inode numbers and their times of creation and modification. If any other file has one of their
+names and the tile's bytes, it's kept and named on standard error, and the run goes on. On a disk
+that keeps no time of creation, as NFS may not, a `cp -p` of yours can pass for a new copy that has
+gone, if it gets the same inode number. So it can for an original that had several hard links.
+
 If the tree or either disk of a move is no longer the folder at its path, as when it has been renamed
 or a copy put in its place, `apply` neither changes that tile's link nor removes its old copy. It
 names the folder, and exits with 1. **A change in the instant before either may go unseen.**
@@ -192,13 +198,13 @@ Of a run, from the calls that it makes. The *draft* is a new copy under its hidd
   tested.
 - The old copy is removed only if it has the same bytes as the new one from start to end, provided
   that neither changes while they're compared.
-- If `apply` succeeds, it has removed the old copy of each tile whose link it replaced. That doesn't
-  cover every old copy of an earlier run, and a recovery can miss one (see REVIEWS.md).
+- If `apply` succeeds, it has removed the old copy of each tile whose link it replaced, or found it
+  gone, or found another file in its place. That doesn't cover every old copy of an earlier run, and a recovery can miss one (see REVIEWS.md).
 - If `apply` succeeds, each disk that it copied to was measured after its last copy, and was then
   within its limit.
-- Only old copies, their tiles' links, drafts and the record are ever removed or replaced. But for a
-  tile in the record, a recovery takes an identical file of that name on the step's other disk for
-  an old copy, even if you put it there.
+- Only old copies, their tiles' links, drafts and the record are ever removed or replaced. A copy is
+  removed only if it was found to be a file of its move, and a draft is in the record before it gets
+  its tile's name. Telling one file from another is only tested.
 - `plan` and `check` only read and lock.
 - The only paths that any command opens are its tables, its tree and its disks, and it reaches all
   else from inside those folders. The one exception is that `link` asks whether `.skyspread/owner`

@@ -1,20 +1,34 @@
 // Records the steps that are under way, so that the next run can finish them after a crash. It's
 // also the only evidence that a second copy of a tile is this program's own, and may be removed.
 //
-// The file has a line of JSON for each step that's begun, and one for each tile whose old copy has
-// gone. Thousands of those can linger at once, so lines are added and the rest isn't written again.
+// The file has a line of JSON for each step that's begun, each copy that's made, and each tile
+// whose old copy has gone. Thousands of those can linger at once, so lines are added and the rest
+// isn't written again.
 import error
 import io
 import json { Json }
+import system { FileTime }
 import ./catalog { TileName, work_folder }
+import ./marks { Evidence, Mark }
 import ./store { Place }
 
 pub const file = "{work_folder}/step.json"
 
 // `from` and `to` are the disks' full paths, since the next run may list them in another order.
-pub data Intent { tile: TileName, from: Text, to: Text, partner: TileName? } where from != to
+pub data Intent {
+  tile: TileName,
+  from: Text,
+  to: Text,
+  partner: TileName?,
+  notes_copies: Bool = false,  // false if an earlier version of the program began the step
+} where from != to
 
 pub Intent is Json { is_saved = true }
+
+// The two files of a tile's move. It's on record before the draft gets the tile's name.
+pub data Copied { copied: TileName, original: Mark, draft: Mark }
+
+pub Copied is Json { is_saved = true }
 
 // This tile's move is over, so a second copy that turns up later is someone else's.
 data Cleared { cleared: TileName }
@@ -47,6 +61,13 @@ pub fn Record.begin(edit self, links: Place, intent: Intent) {
 fn Record.open_tiles(edit self, intent: Intent) {
   @open.add(intent.tile)
   if intent.partner is some(partner) { @open.add(partner) }
+}
+
+pub fn Record.note_copy(edit self, links: Place, files: Copied) {
+  claim @open == old @open
+  claim never uses files except [Record.add]
+
+  @add(links, json.encode(files))
 }
 
 pub fn Record.cross_off(edit self, links: Place, name: Str) {
@@ -91,19 +112,40 @@ pub fn Record.end(edit self, links: Place) {
 }
 
 // What an earlier run left. Each of the steps has a tile that's still open.
-pub data Pending { steps: List<Intent>, record: Record } where steps.size > 0
+pub data Pending {
+  steps: List<Intent>,
+  copies: Map<Text, Copied>,
+  record: Record,
+  written: FileTime,
+} where steps.size > 0
+
+// What's known of a move's files on the disk that it was from, and on the one that it was to.
+pub data Trail { original: Evidence, new_copy: Evidence }
+
+pub fn Pending.trail_of(self, step: Intent, name: Str) -> Trail {
+  if @copies.get(name) is some(files) {
+    return Trail { original: :marked(files.original), new_copy: :marked(files.draft) }
+  }
+
+  // An earlier version kept no marks. But a file that was put in an original's place after that run
+  // is newer than its record.
+  original: Evidence = if step.notes_copies { :nothing } else { :unchanged_since(@written) }
+  Trail { original, new_copy: :nothing }
+}
 
 pub fn pending(links: Place) -> Pending? {
-  saved = links.folder.read(file) catch io.Error { reason: :missing, .. } { return none }
-  parse(saved) catch e {
+  stat = try links.folder.stat(file)
+  saved = links.folder.read(file)
+  parse(saved, stat.modified) catch e {
     fail error.other("the record {links.path_of(file)} can't be read: {e}")
   }
 }
 
 // A crash can tear the line that was being added, and nothing was done on the strength of that one.
 // The first line is saved whole, so it's damaged if it can't be read, as is any before a sound one.
-fn parse(saved: [u8]) -> Pending? {
-  var steps = List<Intent>(), record = Record(), sound = "", torn: json.Error? = none
+fn parse(saved: [u8], written: FileTime) -> Pending? {
+  var steps = List<Intent>(), copies = Map<Text, Copied>(), record = Record()
+  var sound = "", torn: json.Error? = none
   for line in saved.split('\n') {
     entry = parse_line(line) catch e {
       if sound.is_empty() { fail e }
@@ -118,6 +160,7 @@ fn parse(saved: [u8]) -> Pending? {
         record.open_tiles(intent)
         steps.push(intent)
       }
+      :copied(files) => copies[files.copied] = files
       :cleared(name) => record.open.swap_remove(name)
     }
   }
@@ -127,12 +170,13 @@ fn parse(saved: [u8]) -> Pending? {
     record.open.has(step.tile) or (step.partner is some(partner) and record.open.has(partner))
   })
 
-  if steps.is_empty() { none } else { Pending { steps, record } }
+  if steps.is_empty() { none } else { Pending { steps, copies, record, written } }
 }
 
-type Line = begun(Intent) | cleared(TileName)
+type Line = begun(Intent) | copied(Copied) | cleared(TileName)
 
 fn parse_line(line: [u8]) -> Line {
   if line.starts_with(`{"cleared":`) { return :cleared(json.decode_saved<Cleared>(line).cleared) }
+  if line.starts_with(`{"copied":`) { return :copied(json.decode_saved<Copied>(line)) }
   :begun(json.decode_saved<Intent>(line))
 }

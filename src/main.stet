@@ -79,6 +79,7 @@ claim never uses files except [
   file_details.set_metadata,
   FileControl.symlink_in,
   FileInfo.get_attribute,
+  FileInfo.id_of,
 
   // These take a path, so each has a rule below.
   file_details.metadata,
@@ -381,7 +382,7 @@ fn apply(options: Options, goal: Goal, tiles: [Tile]) {
 
   // The run succeeds only once all of its old copies have gone, and those that it took over.
   claim if succeeds {
-    after transfer.switch_link(_, _, _, _, _, _) returned spare {
+    after transfer.switch_link(_, _, _, _, _, _, _) returned spare {
       transfer.remove_spare(_, spare) returned _
     }
   }

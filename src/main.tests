@@ -402,6 +402,14 @@ fn with_half_a_swap(scene: fn()) {
   })
 }
 
+fn with_half_a_swap_and_its_old_copy(scene: fn()) {
+  with_links(() => {
+    write_file("b/far", contents_of("far"))
+    write_file("sky/.skyspread/step.json", swap_record)
+    scene()
+  })
+}
+
 const only_recover = "apply --patches log.csv --budget 0"
 
 test "half a swap is finished, on the budget of the run that began it" with scenarios {
@@ -423,18 +431,31 @@ test "half a swap is left if the rest would break a limit" with scenarios {
 }
 
 test "a swap whose first link hadn't changed is undone, and not finished" with scenarios {
-  with_full_disk(() => {
-    write_file("sky/.skyspread/step.json", swap_record)
-    write_file("a/far", contents_of("far"))
-    expect skyspread(only_recover).stdout.starts_with("cleared up after an interrupted step\n")
+  after_each_kill(with_full_disk, arguments(apply_all, tight), () => {
+    if disk_of("far") != "b" { return }
+    result = skyspread(only_recover)
+    expect result.stdout.starts_with("cleared up after an interrupted step\n")
+      and result.stderr == ""
     expect names_on("a") == "e2 r/e1 r/w1 r/w2" and names_on("b") == "far"
     expect_whole_tiles()
   })
 }
 
+test "a new copy is kept and named if an earlier version's record doesn't say whose it is"
+    with scenarios {
+  with_full_disk(() => {
+    write_file("a/far", contents_of("far"))
+    write_file("sky/.skyspread/step.json", swap_record)
+    result = skyspread(only_recover)
+    expect result.stdout.starts_with("cleared up after an interrupted step\n")
+    expect result.exit_code == 0 and result.stderr == kept_line("a/far")
+    expect names_on("a") == "e2 far r/e1 r/w1 r/w2" and names_on("b") == "far"
+    expect_whole_tiles()
+  })
+}
+
 test "a step is recovered on its own disks, in whatever order they're listed" with scenarios {
-  with_half_a_swap(() => {
-    write_file("b/far", contents_of("far"))
+  with_half_a_swap_and_its_old_copy(() => {
     disks = "--disk b --limit 10 --disk a --limit 50"
     expect run_command("{only_recover} --tiles tiles.csv --links sky {disks}").exit_code == 0
     expect names_on("a") == "e2 far r/e1 r/w2" and names_on("b") == "r/w1"
@@ -469,8 +490,7 @@ test "a damaged record stops the run, and is kept" with scenarios {
 }
 
 test "a recovery lingers too, since the link may have only just changed" with scenarios {
-  with_half_a_swap(() => {
-    write_file("b/far", contents_of("far"))
+  with_half_a_swap_and_its_old_copy(() => {
     run = start_command(arguments("{only_recover} --linger 10s"))
     wait(9s)
     expect read_file("b/far") == contents_of("far")
@@ -479,8 +499,7 @@ test "a recovery lingers too, since the link may have only just changed" with sc
 }
 
 test "whatever fails in a recovery, the next one finishes" with scenarios {
-  with_half_a_swap(() => {
-    write_file("b/far", contents_of("far"))
+  with_half_a_swap_and_its_old_copy(() => {
     interrupt_and_rerun(tight)
     expect names_on("a") == "e2 far r/e1 r/w2" and names_on("b") == "r/w1"
   })
@@ -1810,8 +1829,7 @@ test "a swap takes one linger, or two if its second half needs the first's room"
 }
 
 test "a recovery finishes half a swap during its one wait, if there's room" with scenarios {
-  with_half_a_swap(() => {
-    write_file("b/far", contents_of("far"))
+  with_half_a_swap_and_its_old_copy(() => {
     (limit, time) = each((20, 10s), (19, 20s))
     run = start_command(arguments("{only_recover} --linger 10s", (50, limit)))
     expect exit_after(run, time) == 0 and run.stdout().starts_with("finished an interrupted swap")
@@ -1820,8 +1838,7 @@ test "a recovery finishes half a swap during its one wait, if there's room" with
 }
 
 test "a swap that can't be finished doesn't keep an old copy from going" with scenarios {
-  with_half_a_swap(() => {
-    write_file("b/far", contents_of("far"))
+  with_half_a_swap_and_its_old_copy(() => {
     write_file("b/r/w1", "mine")
     expect skyspread(only_recover).exit_code == 1
     expect names_on("b") == "r/w1" and read_file("b/r/w1") == "mine"
@@ -2126,9 +2143,16 @@ test "whenever a folder is replaced by a copy, the links hold and the next run c
     )
 
     expect_rules_hold(limits)
-    expect skyspread(only_recover, limits).exit_code == 0
+    result = skyspread(only_recover, limits)
+    expect result.exit_code == 0
     expect_rules_hold(limits)
-    expect files_on("a").size + files_on("b").size == names.size
+
+    // On a disk that was copied, no file is one that the run left.
+    for name in names {
+      second = "{other_disk(name)}/{name}"
+      if read_file(second) is none { continue }
+      expect other_disk(name) == root.name and result.stderr.contains(kept_line(second))
+    }
   })
 }
 
@@ -2360,5 +2384,25 @@ test "the original stays if I finish a killed run's move myself" with scenarios 
     result = skyspread(only_recover)
     expect result.exit_code == 0 and result.stderr == kept_line("a/r/w1")
     expect names_on("a") == "e2 far r/e1 r/w1 r/w2" and names_on("b") == "r/w1"
+  })
+}
+
+test "half a swap is left if a copy of mine has its second tile's new name" with scenarios {
+  with_half_a_swap(() => {
+    back_up("r/w1", "b")
+    result = skyspread(only_recover)
+    expect result.exit_code == 0 and result.stderr == kept_line("b/r/w1")
+    expect result.stdout.lines()[0]
+      == "left an interrupted swap half made, since /here/b/r/w1 is in the way"
+    expect names_on("b") == "r/w1" and disk_of("r/w1") == "a"
+  })
+}
+
+test "two tiles that are one file both lose their old copies" with scenarios {
+  with_links(() => {
+    remove_file("a/r/w2")
+    on_machine(() => file_details.make_hard_link("a/r/w1", "a/r/w2"))
+    expect skyspread(apply_all) == CommandResult { stdout: expected_report }
+    expect names_on("a") == "e2 far r/e1"
   })
 }

@@ -2,7 +2,8 @@
 import error
 import io
 import ./catalog { Tile, work_folder }
-import ./journal { Intent, Pending, Record }
+import ./journal { Intent, Pending, Record, Trail }
+import ./marks
 import ./plan { Step }
 import ./stock
 import ./store { Location, Store }
@@ -49,7 +50,7 @@ spec fn forgets_none(earlier: Deque<Spare>, lingering: Deque<Spare>) -> Bool {
 
 // The same, of each whose link has been switched, apart from one that's `held` by the caller.
 pub spec fn tracks_switches(lingering: Deque<Spare>, held: Spare?) -> Bool {
-  after transfer.switch_link(_, _, _, _, _, _) returned spare {
+  after transfer.switch_link(_, _, _, _, _, _, _) returned spare {
     lingering.has(spare) or held == spare or transfer.remove_spare(_, spare) returned _
   }
 }
@@ -137,6 +138,7 @@ pub fn Mover.carry_out(edit self, step: Step, tiles: [Tile], sizes: [Size]) {
     from: @survey.disks[step.from].root,
     to: @survey.disks[step.to].root,
     partner: step.partner.map(partner => tiles[partner].name),
+    notes_copies: true,
   })
 
   @move_tile(name, sizes[step.tile], step.from, step.to)
@@ -253,7 +255,12 @@ pub fn Mover.measure_targets(self) -> List<Int?> {
   measured
 }
 
-pub type Recovery = tidied | finished_swap(bytes: Size) | no_room | mismatch(a: Text, b: Text)
+pub type Recovery =
+  | tidied
+  | finished_swap(bytes: Size)
+  | no_room
+  | name_taken(path: Text)
+  | mismatch(a: Text, b: Text)
 
 pub fn Recovery.message(self) -> Text {
   left_half = "left an interrupted swap half made"
@@ -262,6 +269,7 @@ pub fn Recovery.message(self) -> Text {
     :finished_swap(bytes) =>
       "finished an interrupted swap ({bytes.with_commas()} bytes, outside the budget)"
     :no_room => "{left_half}, since its second tile no longer fits"
+    :name_taken(path) => "{left_half}, since {path} is in the way"
     :mismatch(a, b) => "{left_half}, since {a} and {b} differ in who may enter"
   }
 }
@@ -271,7 +279,7 @@ pub fn Recovery.message(self) -> Text {
 // finished.
 pub fn Mover.recover(edit self) -> Recovery? {
   // Only tiles that are on record are touched, and only the last swap's second tile is copied.
-  claim before Mover.keep_linked_copy(_, name, _, _) {
+  claim before Mover.keep_linked_copy(_, name, _, _, _) {
     any journal.pending(_) returned some(found) { found.record.open.has(name) }
   }
 
@@ -316,7 +324,7 @@ fn Mover.resume(edit self, pending: Pending) -> Recovery {
 
     invariant failure is not none or tracks_switches(@lingering, second_half)
 
-    second_half = @take_over(step, pending.record.open, number == pending.steps.size - 1) catch e {
+    second_half = @take_over(step, pending, number == pending.steps.size - 1) catch e {
       if failure is none { failure = error.other("{e}") }
       none
     }
@@ -333,7 +341,7 @@ fn Mover.resume(edit self, pending: Pending) -> Recovery {
 
 // Only the last step can have been cut short. If it's half a swap, this returns the spare copy of
 // its second tile, which has to stay on record after that has gone.
-fn Mover.take_over(edit self, step: Intent, open: Set<Text>, is_last: Bool) -> Spare? {
+fn Mover.take_over(edit self, step: Intent, pending: Pending, is_last: Bool) -> Spare? {
   claim if succeeds {
     forgets_none(old @lingering, @lingering) and tracks_switches(@lingering, result)
   }
@@ -346,11 +354,14 @@ fn Mover.take_over(edit self, step: Intent, open: Set<Text>, is_last: Bool) -> S
     if step.partner is some(partner) { transfer.remove_drafts(partner, @survey.disks[from]) }
   }
 
-  if open.has(step.tile) { @let_go(@keep_linked_copy(step.tile, from, to)) }
+  open = pending.record.open
+  if open.has(step.tile) {
+    @let_go(@keep_linked_copy(step.tile, from, to, pending.trail_of(step, step.tile)))
+  }
 
   partner = try step.partner
   if not open.has(partner) or (is_last and @locate(step.tile).disk != to) { return none }
-  spare = @keep_linked_copy(partner, to, from)
+  spare = @keep_linked_copy(partner, to, from, pending.trail_of(step, partner))
   if is_last and spare.kept == to { return spare }
   @let_go(spare)
   none
@@ -369,6 +380,8 @@ fn Mover.finish_swap(edit self, name: Str, size: Size, from: Size, to: Size) -> 
     )
   }
 
+  if @survey.disks[to].folder.exists(name) { return :name_taken(@survey.disks[to].path_of(name)) }
+
   @wait_for_room(to, size)
   if not @has_room(to, size) { return :no_room }
   @move_tile(name, size, from, to)
@@ -382,23 +395,29 @@ fn Mover.disk_at(self, root: Str) -> Size {
 
 // This settles the tile even if it has only one copy, since the run that changed its link or
 // removed the other may have been killed before that was durable.
-fn Mover.keep_linked_copy(self, name: Str, a: Size, b: Size) -> Spare {
+fn Mover.keep_linked_copy(self, name: Str, from: Size, to: Size, trail: Trail) -> Spare {
   // The copy that stays is the one that the link already leads to.
-  claim before transfer.switch_link(survey, settled, kept, spare, linger, _) {
+  claim before transfer.switch_link(survey, settled, kept, spare, linger, evidence, _) {
     settled == name
       and (linger == @linger or io.Folder.exists(@survey.disks[spare].folder, name) returned false)
       and identical(survey, @survey)
-      and ((kept == a and spare == b) or (kept == b and spare == a))
+      and ((kept == from and spare == to and evidence == trail.new_copy)
+        or (kept == to and spare == from and evidence == trail.original))
       and any Store.locate(_, located) returned location {
         located == name and location.disk == kept
       }
   }
 
   location = @locate(name)
-  if location.disk != a and location.disk != b { fail has_changed(name) }
-  spare = if location.disk == a { b } else { a }
+  if location.disk != from and location.disk != to { fail has_changed(name) }
+  (spare, evidence) = if location.disk == from {
+    (to, trail.new_copy)
+  } else {
+    (from, trail.original)
+  }
+
   linger = if @survey.disks[spare].folder.exists(name) { @linger } else { 0s }
-  transfer.switch_link(@survey, name, location.disk, spare, linger)
+  transfer.switch_link(@survey, name, location.disk, spare, linger, evidence)
 }
 
 // Fails if something has changed, so that this move is no longer the one that was planned.
@@ -472,7 +491,7 @@ fn Mover.move_tile(edit self, name: Str, size: Size, from: Size, to: Size) {
   require from != to
 
   // The copy goes to the disk that had room for it.
-  claim before transfer.copy_tile(copied, bytes, source, target, _) {
+  claim before transfer.copy_tile(copied, bytes, source, target, _, _) {
     copied == name
       and bytes == size
       and identical(source, (old @survey).disks[from])
@@ -483,15 +502,15 @@ fn Mover.move_tile(edit self, name: Str, size: Size, from: Size, to: Size) {
   claim transfer.copy_tile.calls.size <= 1
 
   // The link goes to the disk that got the copy, and the spare is the one that it was made from.
-  claim before transfer.switch_link(survey, settled, kept, spare, linger, copied) {
-    copied is some(version)
-      and transfer.copy_tile(
-        settled,
-        size,
-        survey.disks[spare],
-        survey.disks[kept],
-        survey.links,
-      ) returned version
+  claim before transfer.switch_link(survey, settled, kept, spare, linger, evidence, copied) {
+    any transfer.copy_tile(tile, bytes, source, target, _, _) returned original {
+      tile == settled
+        and bytes == size
+        and identical(source, survey.disks[spare])
+        and identical(target, survey.disks[kept])
+        and copied == original.version
+        and evidence == :marked(original.mark)
+    }
       and kept == to
       and spare == from
       and identical(survey, old @survey)
@@ -499,8 +518,9 @@ fn Mover.move_tile(edit self, name: Str, size: Size, from: Size, to: Size) {
   }
 
   claim if succeeds {
-    @got_copy[to]
-      and any transfer.switch_link(_, _, _, _, _, _) returned spare { @lingering.last() == spare }
+    @got_copy[to] and any transfer.switch_link(_, _, _, _, _, _, _) returned spare {
+      @lingering.last() == spare
+    }
   }
 
   claim every earlier in old @lingering { @lingering.has(earlier) }
@@ -517,9 +537,17 @@ fn Mover.move_tile(edit self, name: Str, size: Size, from: Size, to: Size) {
 
   if not @has_room(to, size) { fail @no_room(name, to) }
 
-  original = transfer.copy_tile(name, size, @survey.disks[from], @survey.disks[to], @survey.links)
+  original = transfer.copy_tile(
+    name,
+    size,
+    @survey.disks[from],
+    @survey.disks[to],
+    @survey.links,
+    edit @record,
+  )
   @got_copy[to] = true
   if edit @gauges[to] is some(gauge) { gauge.used += size }
 
-  @let_linger(transfer.switch_link(@survey, name, to, from, @linger, original))
+  evidence = marks.Evidence.marked(original.mark)
+  @let_linger(transfer.switch_link(@survey, name, to, from, @linger, evidence, original.version))
 }

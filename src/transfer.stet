@@ -8,6 +8,8 @@ import tasks
 import unix { Metadata, Process }
 import ./attributes { Attributes }
 import ./catalog { work_folder }
+import ./journal { Copied, Record }
+import ./marks { Evidence, Mark }
 import ./store { Place, Store, folders_above }
 
 const draft_link = "{work_folder}/link"
@@ -58,9 +60,19 @@ pub fn remove_all_drafts(disk: Place) {
   }
 }
 
-// Puts a whole, durable copy on `to`, or fails. It writes at most `size` bytes and replaces
-// nothing. Returns the version of the original that it copied.
-pub fn copy_tile(name: Str, size: Size, from: Place, to: Place, links: Place) -> Version {
+// The file that a copy was made from.
+pub data Original { version: Version, mark: Mark }
+
+// Puts a whole, durable copy on `to`, or fails. It writes at most `size` bytes there, and replaces
+// nothing.
+pub fn copy_tile(
+  name: Str,
+  size: Size,
+  from: Place,
+  to: Place,
+  links: Place,
+  edit record: Record,
+) -> Original {
   // Only the draft is written, and it's filled from its start with the original's bytes.
   claim before io.File.write_at(file, at, chunk) {
     file.name == to.folder.name_of(draft_of(name))
@@ -102,6 +114,11 @@ pub fn copy_tile(name: Str, size: Size, from: Place, to: Place, links: Place) ->
       or any Process.user() returned user { user != 0 }
   }
 
+  // It's on record by then, so a recovery can tell it from a file of the user's.
+  claim before io.Folder.rename_new(_, _, new_name, _, _) {
+    new_name != name or any Record.note_copy(_, _, files) returned _ { files.copied == name }
+  }
+
   // A power cut can't take away a folder that the copy is in.
   claim if succeeds {
     every folder in folders_above(name) {
@@ -113,6 +130,7 @@ pub fn copy_tile(name: Str, size: Size, from: Place, to: Place, links: Place) ->
     files.read,
     make_folders_like,
     remove_drafts,
+    Record.note_copy,
     io.Folder.create_new,
     io.File.write_at,
     io.File.sync,
@@ -123,7 +141,7 @@ pub fn copy_tile(name: Str, size: Size, from: Place, to: Place, links: Place) ->
 
   copied = {
     make_folders_like(name, from, to)
-    write_draft(name, size, from, to, links)
+    write_draft(name, size, from, to, links, edit record)
   } catch e {
     // The space shouldn't have to wait for the next run, which removes the draft if this can't.
     remove_drafts(name, to) catch _ {}
@@ -154,7 +172,14 @@ spec fn has_owner(original: Str, draft: Str) -> Bool {
   }
 }
 
-fn write_draft(name: Str, size: Size, from: Place, to: Place, links: Place) -> Version {
+fn write_draft(
+  name: Str,
+  size: Size,
+  from: Place,
+  to: Place,
+  links: Place,
+  edit record: Record,
+) -> Original {
   refuse_if_being_written(name, from)
   refuse_if_mismatched(name, from, to)
   original = from.folder.open(name)
@@ -190,10 +215,18 @@ fn write_draft(name: Str, size: Size, from: Place, to: Place, links: Place) -> V
   }
 
   // A copy that's already out of date is dropped while it's still a draft.
-  copied = version_of(details)
-  refuse_if_replaced(links, from, to)
-  refuse_if_changed(name, from, copied)
+  copied = Original { version: version_of(details), mark: marks.of_original(original) }
+  refuse_if_changed(name, from, copied.version)
   refuse_if_mismatched(name, from, to)
+
+  // So is one that's only on record in a tree that has been replaced.
+  record.note_copy(links, Copied {
+    copied: name,
+    original: copied.mark,
+    draft: marks.of_draft(draft),
+  })
+
+  refuse_if_replaced(links, from, to)
   copied
 }
 
@@ -287,6 +320,7 @@ pub type Spare {
   pub readonly size: Size?,         // none if there was no such copy
   pub readonly due: MonotonicTime,  // when its linger ends
   link: Link?,                      // as it was when the linger began
+  pub readonly evidence: Evidence,  // which file may be removed
 }
 
 // A link that's made again has a new time, even if it leads to the same place.
@@ -305,6 +339,7 @@ pub fn switch_link(
   kept: Size,
   spare: Size,
   linger: Duration,
+  evidence: Evidence,
   copied: Version? = none,
 ) -> Spare {
   // The link is replaced in one durable step, by one that leads to the kept copy.
@@ -329,7 +364,10 @@ pub fn switch_link(
   claim Place.make_link.calls.size <= 1
   claim if succeeds { io.Folder.rename returned _ }
   claim if succeeds {
-    result.name == name and result.kept == kept and result.disk == spare
+    result.name == name
+      and result.kept == kept
+      and result.disk == spare
+      and result.evidence == evidence
   }
 
   // The linger is counted from a time after that.
@@ -348,11 +386,11 @@ pub fn switch_link(
   point_link(name, survey.links, survey.disks[kept], survey.disks[spare], copied)
   link = link_at(name, survey.links)
   size = survey.copy_on(spare, name)?.size
-  Spare { name, disk: spare, kept, size, due: Clock.monotonic() + linger, link }
+  Spare { name, disk: spare, kept, size, due: Clock.monotonic() + linger, link, evidence }
 }
 
 // Waits for the rest of the linger, and then removes the spare copy, unless the two differ. Returns
-// its size, or none if it had already gone.
+// its size, or none if it had already gone. A file that may be the user's is left, and named.
 pub fn remove_spare(survey: Store, spare: Spare) -> ignorable Size? {
   // A file always equals itself, so its only copy would be removed.
   require survey.disks[spare.kept].root != survey.disks[spare.disk].root
@@ -363,18 +401,20 @@ pub fn remove_spare(survey: Store, spare: Spare) -> ignorable Size? {
     identical(folder, survey.disks[spare.disk].folder)
       and removed == spare.name
       and durable
-      and last is_redundant(survey, spare) returned true
+      and last judge(survey, spare) returned :redundant
   }
 
-  claim before is_redundant(_, _) {
+  claim before judge(_, _) {
     any Clock.monotonic() returned now { now >= spare.due }
   }
 
   claim if succeeds {
     io.Folder.remove(survey.disks[spare.disk].folder, spare.name) returned _
+      or judge(survey, spare) returned :gone
+      or judge(survey, spare) returned :not_ours
   }
 
-  claim never uses files except [files.read, io.Folder.remove]
+  claim never uses files except [files.read, io.Folder.remove, io.Folder.sync]
 
   // A reader may have read the old link, and not yet opened the file that it led to.
   loop {
@@ -385,16 +425,34 @@ pub fn remove_spare(survey: Store, spare: Spare) -> ignorable Size? {
     }
   }
 
-  size = survey.copy_on(spare.disk, spare.name)?.size
-  refuse_if_different(survey, spare)
-  survey.disks[spare.disk].folder.remove(spare.name)
-  size
+  (name, disk) = (spare.name, survey.disks[spare.disk])
+  size = survey.copy_on(spare.disk, name)?.size
+  match judge(survey, spare) {
+    :redundant => {
+      disk.folder.remove(name)
+      return size
+    }
+    :different => fail copies_differ(survey, spare)
+    :not_ours => Log.line(
+      "skyspread: kept {disk.path_of(name)}, which isn't known to be a copy that a run left"
+    )
+    :gone => {
+      // The run that removed it may have been killed before that was durable.
+      folder = store.folder_of(name)
+      if disk.folder.stat(folder)?.kind == :folder { disk.folder.sync(folder) }
+    }
+  }
+
+  none
 }
 
 pub fn refuse_if_different(survey: Store, spare: Spare) {
-  if is_redundant(survey, spare) { return }
+  if judge(survey, spare) is :different { fail copies_differ(survey, spare) }
+}
+
+fn copies_differ(survey: Store, spare: Spare) -> error.Error {
   (name, kept, extra) = (spare.name, survey.disks[spare.kept], survey.disks[spare.disk])
-  fail error.other("both {kept.path_of(name)} and {extra.path_of(name)} were kept: they differ")
+  error.other("both {kept.path_of(name)} and {extra.path_of(name)} were kept: they differ")
 }
 
 fn point_link(name: Str, links: Place, kept: Place, spare: Place, copied: Version?) {
@@ -424,23 +482,37 @@ fn may_replace_link(name: Str, links: Place, kept: Place, spare: Place) -> Bool 
   target == kept.path_of(name) or target == spare.path_of(name)
 }
 
-// Whether nothing would be lost if the spare copy were removed.
-fn is_redundant(survey: Store, spare: Spare) -> Bool {
+// What has the spare copy's name. Only if it's `redundant` would nothing be lost by its removal.
+type Verdict = gone | different | not_ours | redundant
+
+fn judge(survey: Store, spare: Spare) -> Verdict {
   claim never uses files except [files.read]
+  claim if succeeds {
+    (result is :gone)
+      == io.Folder.exists(survey.disks[spare.disk].folder, spare.name) returned false
+  }
+
   claim every in_kept: List<u8> {
     every in_spare: List<u8> {
       if succeeds
+          and result is not :gone
           and io.holds(survey.disks[spare.kept].folder.name_of(spare.name), in_kept)
           and io.holds(survey.disks[spare.disk].folder.name_of(spare.name), in_spare) {
-        result
-          == (in_kept == in_spare
-            or io.Folder.exists(survey.disks[spare.disk].folder, spare.name) returned false)
+        (result is :different) == (in_kept != in_spare)
       }
     }
   }
 
+  claim if succeeds and result is :redundant | :not_ours {
+    any Evidence.covers(evidence, file) returned is_ours {
+      evidence == spare.evidence
+        and file.name == survey.disks[spare.disk].folder.name_of(spare.name)
+        and is_ours == (result is :redundant)
+    }
+  }
+
   // The folders, the link and both names are looked at again once the comparison is over.
-  claim if succeeds and result {
+  claim if succeeds and result is not :different {
     are_in_place(survey, spare.kept, spare.disk) and after have_same_bytes(_, _) returned _ {
       are_in_place(survey, spare.kept, spare.disk)
         and refuse_if_relinked(survey, spare) returned _
@@ -452,12 +524,13 @@ fn is_redundant(survey: Store, spare: Spare) -> Bool {
 
   (name, kept, other) = (spare.name, survey.disks[spare.kept], survey.disks[spare.disk])
   refuse_if_replaced(survey.links, kept, other)
-  if not other.folder.exists(name) { return true }
+  if not other.folder.exists(name) { return :gone }
   refuse_if_being_written(name, other)
   (wanted, extra) = (kept.folder.open(name), other.folder.open(name))
   wanted_before = version_of(file_details.metadata_of(wanted))
   extra_before = version_of(file_details.metadata_of(extra))
-  if not have_same_bytes(wanted, extra) { return false }
+  is_ours = spare.evidence.covers(extra)
+  if not have_same_bytes(wanted, extra) { return :different }
 
   // That can take minutes, and an open file doesn't show that its name has gone to another.
   refuse_if_replaced(survey.links, kept, other)
@@ -465,7 +538,7 @@ fn is_redundant(survey: Store, spare: Spare) -> Bool {
   refuse_if_being_written(name, other)
   refuse_if_changed(name, kept, wanted_before)
   refuse_if_changed(name, other, extra_before)
-  true
+  if is_ours { :redundant } else { :not_ours }
 }
 
 // Fails unless the link has led to the kept copy ever since the linger began.

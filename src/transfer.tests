@@ -17,8 +17,16 @@ fn survey_with(contents: [u8]) -> Store {
   survey
 }
 
-fn Store.copy_to_b(self, size: Size) { _ = copy_tile(tile, size, @disks[0], @disks[1], @links) }
-fn Store.settle_on_b(self) { remove_spare(self, switch_link(self, tile, 1, 0, 0s)) }
+fn Store.copy_to_b(self, size: Size) -> ignorable Original {
+  var record = Record()
+  copy_tile(tile, size, @disks[0], @disks[1], @links, edit record)
+}
+
+fn old_copy() -> Evidence { :marked(marks.of_original(io.open("a/r/deep/t"))) }
+
+fn Store.settle_on_b(self) {
+  remove_spare(self, switch_link(self, tile, 1, 0, 0s, old_copy()))
+}
 
 // No two of its chunks are alike.
 fn long_tile(size: Size) -> List<u8> { List.filled_by(size, at => u8(at % 251)) }
@@ -96,10 +104,10 @@ test "an old copy that's open for writing isn't removed, since its next write wo
 
 test "the link stays on a tile that was opened for writing during its copy" {
   survey = survey_with("12345")
-  (a, b) = (survey.disks[0], survey.disks[1])
-  copied = copy_tile(tile, 5, a, b, survey.links)
+  copied = survey.copy_to_b(5).version
   writer = io.open_to_write("a/r/deep/t")
-  expect refusal(() => { _ = switch_link(survey, tile, 1, 0, 0s, copied) }) == being_written
+  expect refusal(() => { _ = switch_link(survey, tile, 1, 0, 0s, old_copy(), copied) })
+    == being_written
   writer.add("6")
   expect survey.locate(tile) == store.Location { disk: 0, size: 6 }
 }

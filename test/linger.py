@@ -1,6 +1,7 @@
 #!/usr/bin/env python3
 """Times real runs in which many old copies linger at once. An argument sets the number of moves."""
 import os
+import shutil
 import signal
 import subprocess
 import sys
@@ -70,3 +71,20 @@ assert report.startswith("cleared up after an interrupted step\ndisk ")
 assert 2 <= seconds < 10 + 5 * moving
 assert tiles_on("old") == tiles_on("new") == moves
 assert not os.path.exists("sky/.skyspread/step.json")
+
+# A real disk tells the files of a move from mine, though it gives mine their inode numbers.
+start_survey(4)
+with subprocess.Popen(line, stdout=subprocess.PIPE) as process:
+    try:
+        moved = [process.stdout.readline().split()[1].decode() for _ in range(4)]
+    finally:
+        process.kill()
+time.sleep(0.05)  # A file's times only move with each tick of the clock.
+os.remove(f"old/{moved[0]}")
+shutil.copy2(f"new/{moved[0]}", "old")
+for name in moved[1:3]:
+    os.remove(f"sky/{name}")
+    os.symlink(os.path.realpath(f"old/{name}"), f"sky/{name}")
+done = subprocess.run(command("apply --neighbors 0 --budget 0", disks), capture_output=True)
+assert done.returncode == 0 and tiles_on("old") == 7 and tiles_on("new") == 2, done
+assert len(done.stderr.splitlines()) == 1 and f"old/{moved[0]},".encode() in done.stderr, done
