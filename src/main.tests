@@ -2406,3 +2406,35 @@ test "two tiles that are one file both lose their old copies" with scenarios {
     expect names_on("a") == "e2 far r/e1"
   })
 }
+
+// Both old copies of the swap are lingering when its run is killed.
+fn with_a_killed_swap(scene: fn()) {
+  with_a_swap_to_make(() => {
+    run = start_command(example_arguments(slow_example))
+    wait(1s)
+    expect run.stdout().starts_with("swap r/w2 on old with r/e1 on new ")
+    run.signal(:kill)
+    _ = run.wait_for_exit(1m)
+    scene()
+  })
+}
+
+test "a swap's second old copy goes, though I've pointed its first link back" with scenarios {
+  with_a_killed_swap(() => {
+    point_link("r/w2", "old")
+    result = run_example(only_recover)
+    expect result.exit_code == 0 and result.stdout.contains("crowding score: 16, unchanged\n")
+    expect result.stdout.starts_with("cleared up after an interrupted step\n")
+    expect names_on("old") == "r/e1 r/w1 r/w2" and names_on("new") == "r/e2"
+  })
+}
+
+test "a swap's second old copy goes, though I've removed its first link" with scenarios {
+  with_a_killed_swap(() => {
+    on_machine(() => io.remove("sky/r/w2"))
+    result = run_example(only_recover)
+    expect result.exit_code == 1 and result.stderr == "skyspread: the tile r/w2 has no link yet\n"
+    expect names_on("old") == "r/e1 r/w1 r/w2" and names_on("new") == "r/e2 r/w2"
+    expect disk_of("r/e1") == "old"
+  })
+}
