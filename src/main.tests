@@ -2336,7 +2336,13 @@ fn back_up(name: Str, disk: Str) {
 }
 
 fn other_disk(name: Str) -> Str {
-  if disk_of(name) == "a" { "b" } else { "a" }
+  match disk_of(name) {
+    "a" => "b"
+    "b" => "a"
+    "old" => "new"
+    "new" => "old"
+    else => panic("the survey has two disks")
+  }
 }
 
 fn kept_line(path: Str) -> Text {
@@ -2437,4 +2443,56 @@ test "a swap's second old copy goes, though I've removed its first link" with sc
     expect names_on("old") == "r/e1 r/w1 r/w2" and names_on("new") == "r/e2 r/w2"
     expect disk_of("r/e1") == "old"
   })
+}
+
+type Mishap = pointed_back | pointed_elsewhere | unlinked | saved_over | copy_removed | copy_edited
+
+fn befall(name: Str, mishap: Mishap) {
+  linked = "{disk_of(name)}/{name}"
+  match mishap {
+    :pointed_back => point_link(name, other_disk(name))
+    :pointed_elsewhere => point_link(name, "c")
+    :unlinked => on_machine(() => io.remove(system.any_path("sky/{name}")))
+    :saved_over => replace_file("sky/{name}", "mine")
+    :copy_removed => remove_file(linked)
+    :copy_edited => write_file(linked, "edited")
+  }
+}
+
+// Returns the first file operation of a swap at which each arrangement of its files is found.
+fn stages_of_a_swap() -> List<Int> {
+  var stages = Map<Text, Int>()
+  for operation in 1..=700 {
+    with_a_swap_to_make(() => {
+      kill_at(operation, example_arguments(apply_example))
+      record = read_file("sky/.skyspread/step.json")
+      if operation == 700 { expect record is none }  // So no operation was left out.
+      lines = record?.lines().size else return
+      stage = "{lines} {files_on("old")} {files_on("new")} {disk_of("r/w2")} {disk_of("r/e1")}"
+      _ = stages.get_or_insert(stage, operation)
+    })
+  }
+
+  stages.values()
+}
+
+fn expect_other_is_cleared(operation: Int, victim: Str, mishap: Mishap, other: Str) {
+  with_a_swap_to_make(() => {
+    kill_at(operation, example_arguments(apply_example))
+    befall(victim, mishap)
+    _ = run_example(only_recover)
+    expect through_link(other) == other.pad_end(1000, '.')
+    expect read_file("{other_disk(other)}/{other}") is none
+    expect not "{names_on("old")} {names_on("new")}".contains(".skyspread")
+  })
+}
+
+test "wherever a swap is killed, each tile is cleared up whatever becomes of the other"
+    with scenarios {
+  for operation in stages_of_a_swap() {
+    for mishap in Mishap.all {
+      expect_other_is_cleared(operation, "r/w2", mishap, "r/e1")
+      expect_other_is_cleared(operation, "r/e1", mishap, "r/w2")
+    }
+  }
 }
