@@ -46,7 +46,8 @@
 - Old copies go in the order of their moves: before a step, when a move needs their room, and after
   the last step. So a swap isn't stopped halfway by copies that differ, unless it needed room.
 - After the last step, and in a recovery, an old copy that can't be removed doesn't hold up the
-  others. The run then fails, and names the first.
+  others, even the other tile of its swap. The run then fails, and names the first.
+- If I point a swap's first link back after an interruption, a second tile that has moved stays moved.
 - If a link is removed or made again while its old copy lingers, both copies stay and the run stops.
 - The tree and the disks of a move have to stay at both the path that I gave and the full path that
   it led to. A disk that has no move left to make or clear up isn't looked for.

@@ -199,7 +199,7 @@ Of a run, from the calls that it makes. The *draft* is a new copy under its hidd
 - The old copy is removed only if it has the same bytes as the new one from start to end, provided
   that neither changes while they're compared.
 - If `apply` succeeds, it has removed the old copy of each tile whose link it replaced, or found it
-  gone, or found another file in its place. That doesn't cover every old copy of an earlier run, and a recovery can miss one (see REVIEWS.md).
+  gone, or found another file in its place.
 - If `apply` succeeds, each disk that it copied to was measured after its last copy, and was then
   within its limit.
 - Only old copies, their tiles' links, drafts and the record are ever removed or replaced. A copy is

@@ -408,7 +408,7 @@ fn apply(options: Options, goal: Goal, tiles: [Tile]) {
   for done, entry in chosen.entries {
     invariant Mover.carry_out.calls.size == done and Mover.carry_out never failed
     invariant mover.marks_targets(worker.got_copy)
-    invariant mover.tracks_switches(worker.lingering, none)
+    invariant mover.tracks_switches(worker.lingering)
 
     worker.carry_out(entry.step, tiles, chosen.storage.sizes)
     io.write_stdout(report.step_line(entry, tiles, disks))

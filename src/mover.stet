@@ -48,10 +48,10 @@ spec fn forgets_none(earlier: Deque<Spare>, lingering: Deque<Spare>) -> Bool {
   }
 }
 
-// The same, of each whose link has been switched, apart from one that's `held` by the caller.
-pub spec fn tracks_switches(lingering: Deque<Spare>, held: Spare?) -> Bool {
+// The same, of each whose link has been switched.
+pub spec fn tracks_switches(lingering: Deque<Spare>) -> Bool {
   after transfer.switch_link(_, _, _, _, _, _, _) returned spare {
-    lingering.has(spare) or held == spare or transfer.remove_spare(_, spare) returned _
+    lingering.has(spare) or transfer.remove_spare(_, spare) returned _
   }
 }
 
@@ -119,7 +119,7 @@ pub fn Mover.carry_out(edit self, step: Step, tiles: [Tile], sizes: [Size]) {
   }
 
   claim if succeeds {
-    forgets_none(old @lingering, @lingering) and tracks_switches(@lingering, none)
+    forgets_none(old @lingering, @lingering) and tracks_switches(@lingering)
   }
 
   name = tiles[step.tile].name
@@ -288,9 +288,7 @@ pub fn Mover.recover(edit self) -> Recovery? {
   }
 
   claim Mover.move_tile.calls.size <= 1
-  claim if succeeds {
-    marks_targets(@got_copy) and tracks_switches(@lingering, none)
-  }
+  claim if succeeds { marks_targets(@got_copy) and tracks_switches(@lingering) }
 
   pending = journal.pending(@survey.links) else {
     // The last run may have removed its record without making that durable.
@@ -314,57 +312,69 @@ pub fn Mover.recover(edit self) -> Recovery? {
 
 // Starts the linger of every copy that's left over, and finishes half a swap meanwhile.
 fn Mover.resume(edit self, pending: Pending) -> Recovery {
-  claim if succeeds { tracks_switches(@lingering, none) }
+  claim if succeeds { tracks_switches(@lingering) }
 
-  var failure: error.Error? = none, second_half: Spare? = none
+  var failure: error.Error? = none, is_half_made = false
   for number, step in pending.steps {
-    invariant if second_half is some(spare) {
-      number == pending.steps.size and pending.steps.last()?.partner == spare.name
+    invariant failure is not none or tracks_switches(@lingering)
+
+    // Only the last step can have been cut short. A tile that fails doesn't hold up any other.
+    is_last = number == pending.steps.size - 1
+    @take_over_tile(step, pending, is_last) catch e {
+      if failure is none { failure = error.other("{e}") }
     }
 
-    invariant failure is not none or tracks_switches(@lingering, second_half)
-
-    second_half = @take_over(step, pending, number == pending.steps.size - 1) catch e {
+    is_half_made = @take_over_partner(step, pending, is_last) catch e {
       if failure is none { failure = error.other("{e}") }
-      none
+      false
     }
   }
 
   if failure is some(first) { fail first }
-  unlinked = second_half else return :tidied
+  swap = pending.steps[pending.steps.size - 1]
+  partner = swap.partner else return :tidied
+  if not is_half_made { return :tidied }
 
   // Nothing more is copied while two copies differ.
   for spare in @lingering { transfer.refuse_if_different(@survey, spare) }
-  @remove_spare(unlinked)
-  @finish_swap(unlinked.name, @locate(unlinked.name).size, unlinked.kept, unlinked.disk)
+  @finish_swap(partner, @locate(partner).size, @disk_at(swap.to), @disk_at(swap.from))
 }
 
-// Only the last step can have been cut short. If it's half a swap, this returns the spare copy of
-// its second tile, which has to stay on record after that has gone.
-fn Mover.take_over(edit self, step: Intent, pending: Pending, is_last: Bool) -> Spare? {
+fn Mover.take_over_tile(edit self, step: Intent, pending: Pending, is_last: Bool) {
   claim if succeeds {
-    forgets_none(old @lingering, @lingering) and tracks_switches(@lingering, result)
+    forgets_none(old @lingering, @lingering) and tracks_switches(@lingering)
   }
-
-  claim if succeeds and result is some(spare) { is_last and step.partner == spare.name }
 
   (from, to) = (@disk_at(step.from), @disk_at(step.to))
-  if is_last {
-    transfer.remove_drafts(step.tile, @survey.disks[to])
-    if step.partner is some(partner) { transfer.remove_drafts(partner, @survey.disks[from]) }
+  if is_last { transfer.remove_drafts(step.tile, @survey.disks[to]) }
+  if not pending.record.open.has(step.tile) { return }
+  @let_go(@keep_linked_copy(step.tile, from, to, pending.trail_of(step, step.tile)))
+}
+
+// Does the same for a swap's second tile. Returns true if only the first half has been made.
+fn Mover.take_over_partner(edit self, step: Intent, pending: Pending, is_last: Bool) -> Bool {
+  claim if succeeds {
+    forgets_none(old @lingering, @lingering) and tracks_switches(@lingering)
   }
 
-  open = pending.record.open
-  if open.has(step.tile) {
-    @let_go(@keep_linked_copy(step.tile, from, to, pending.trail_of(step, step.tile)))
+  partner = step.partner else return false
+  (from, to) = (@disk_at(step.to), @disk_at(step.from))
+  if is_last { transfer.remove_drafts(partner, @survey.disks[to]) }
+  if not pending.record.open.has(partner) { return false }
+
+  // A tile that was never copied is left alone, unless it has yet to move.
+  trail = pending.trail_of(step, partner)
+  if trail.original is :nothing and @locate(step.tile).disk != from { return false }
+
+  spare = @keep_linked_copy(partner, from, to, trail)
+  if not is_last or spare.kept == to {
+    @let_go(spare)
+    return false
   }
 
-  partner = try step.partner
-  if not open.has(partner) or (is_last and @locate(step.tile).disk != to) { return none }
-  spare = @keep_linked_copy(partner, to, from, pending.trail_of(step, partner))
-  if is_last and spare.kept == to { return spare }
-  @let_go(spare)
-  none
+  // It stays on record, so that the swap can be finished.
+  @remove_spare(spare)
+  @locate(step.tile).disk == from
 }
 
 fn Mover.let_go(edit self, spare: Spare) {
@@ -524,7 +534,7 @@ fn Mover.move_tile(edit self, name: Str, size: Size, from: Size, to: Size) {
   }
 
   claim every earlier in old @lingering { @lingering.has(earlier) }
-  claim if succeeds { tracks_switches(@lingering, none) }
+  claim if succeeds { tracks_switches(@lingering) }
 
   // The gauge follows the copy, so a later test for room is right without a new measurement.
   claim if succeeds {
