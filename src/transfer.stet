@@ -506,8 +506,12 @@ fn judge(survey: Store, spare: Spare) -> Verdict {
   claim if succeeds and result is :redundant | :not_ours {
     any Evidence.covers(evidence, file) returned is_ours {
       evidence == spare.evidence
-        and file.name == survey.disks[spare.disk].folder.name_of(spare.name)
         and is_ours == (result is :redundant)
+        and any io.Folder.open(folder, name) returned opened {
+          identical(folder, survey.disks[spare.disk].folder)
+            and name == spare.name
+            and opened.name == file.name
+        }
     }
   }
 
