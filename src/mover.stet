@@ -10,7 +10,7 @@ import ./store { Location, Store }
 import ./transfer { Spare }
 
 // Other programs may add files during a long run, so a disk is measured again before a copy, as
-// often as keeps that to this fraction of the time.
+// often as keeps that one disk's measuring to this fraction of the time.
 const measuring_share = 10
 
 type Gauge { used: Int, trusted_until: MonotonicTime }

@@ -58,6 +58,10 @@ fn refuse_overlap(a: Path, b: Path) {
 }
 
 fn open_place(path: Path, access: Access) -> Place {
+  claim if succeeds {
+    result.path == path and io.real_path(path) returned result.root
+  }
+
   folder = match access {
     :look => io.Folder.open_to_read(path)
     :change => io.Folder.open_to_edit(path)

@@ -34,7 +34,7 @@ def run(words, disks):
 
 
 def start_example(old_disk=None):
-    """Sets up README.md's example in a new folder. `old` is a link to `old_disk`, if that's given."""
+    """Sets up README.md's example in a new folder. `old` is a link to `old_disk`, if given."""
     os.chdir(tempfile.mkdtemp(dir=TOP))
     if old_disk:
         os.symlink(old_disk, "old")
