@@ -26,7 +26,8 @@
     nothing else of mine.
 13. `apply` removes a tile's copy only while its public link, followed by its path, leads to another
     complete one.
-14. A tile that moves keeps its attributes, and its owner if root moves it. Otherwise it doesn't move.
+14. A tile that moves keeps the attributes that README.md counts, and its owner if root moves it.
+    Otherwise it doesn't move.
 
 ## Other rules
 - The crowding score is, for each request, the number of pairs of its tiles that share a disk, added
@@ -41,13 +42,15 @@
 - A plan needn't be the best one possible. The search is greedy, and prefers the most relief for
   each byte.
 - Other programs are taken to seldom write to the disks during a run. A disk is measured again
-  between moves, for up to a tenth of the run's time, so a file that arrives between a measurement
-  and the end of a copy can still take it over its limit. That copy stays.
+  before a copy, once ten times as long as its last measurement took has passed. That's for each
+  disk, so with many disks measuring can take most of a run. A file that arrives between a
+  measurement and the end of a copy can still take a disk over its limit. That copy stays.
 - Old copies go in the order of their moves: before a step, when a move needs their room, and after
   the last step. So a swap isn't stopped halfway by copies that differ, unless it needed room.
 - After the last step, and in a recovery, an old copy that can't be removed doesn't hold up the
   others, even the other tile of its swap. The run then fails, and names the first.
-- If I point a swap's first link back after an interruption, a second tile that has moved stays moved.
+- If I point a swap's first link back after an interruption, a second tile that has moved stays
+  moved.
 - If a link is removed or made again while its old copy lingers, both copies stay and the run stops.
 - The tree and the disks of a move have to stay at both the path that I gave and the full path that
   it led to. A disk that has no move left to make or clear up isn't looked for.
@@ -69,8 +72,6 @@
   and `apply` does nothing else.
 - Each folder is a disk of its own, even if two are on one device. The score then falls with no gain
   in speed.
-- `check` doesn't look inside the tiles, since no sizes or checksums are kept. A tile that another
-  program has cut short passes.
 - A plan moves a tile at most once. A second run may find a little more relief.
 - A swap is two moves, so one of its disks needs room for a whole tile. Two full disks can't swap.
 - If the budget is tight, the search also tries the most relief for each step, whatever its bytes,
@@ -99,8 +100,9 @@
   it's only taken by old copies that linger.
 - `plan` and `apply` refuse to start unless every tile's link holds the full path of its copy on a
   listed disk. `link` never changes an existing link, and skips a tile that's on several disks.
-- A disk belongs to one tree, which its link `.skyspread/owner` names. `apply` refuses a disk without
-  one, since it may not be mounted. After moving the tree, remove those links and run `link`.
+- A disk belongs to one tree, which its link `.skyspread/owner` names. `apply` refuses a disk
+  without one, since it may not be mounted. After moving the tree, remove those links and run
+  `link`.
 - `link` notes each disk's path in the tree, and refuses to run if such a disk has lost its
   `.skyspread` folder. After putting a new disk at an old one's path, make that folder on it.
 - The disks and the tree can't be inside one another. `link` also refuses a new disk that's above or

@@ -114,15 +114,15 @@ look at both, put the one that you want where the link leads, and remove the oth
 interrupted steps instead, remove `.skyspread/step.json` from the tree. Every second copy that
 they've left then stays, so first let `apply` clear up those that it can.
 
-`apply` removes only the two files of a move, the original or the copy that it made. It knows them by
-their inode numbers and their times of creation and modification. If any other file has one of their
-names and the tile's bytes, it's kept and named on standard error, and the run goes on. On a disk
-that keeps no time of creation, as NFS may not, a `cp -p` of yours can pass for a new copy that has
-gone, if it gets the same inode number. So it can for an original that had several hard links.
+`apply` removes only the two files of a move, the original or the copy that it made. It knows them
+by their inode numbers and their times of creation and modification. If any other file has one of
+their names and the tile's bytes, it's kept and named on standard error, and the run goes on. That
+includes the old copies on a disk that you've since replaced with a copy of it.
 
-If the tree or either disk of a move is no longer the folder at its path, as when it has been renamed
-or a copy put in its place, `apply` neither changes that tile's link nor removes its old copy. It
-names the folder, and exits with 1. **A change in the instant before either may go unseen.**
+If the tree or either disk of a move is no longer the folder at its path, as when it has been
+renamed or a copy put in its place, `apply` neither changes that tile's link nor removes its old
+copy. It names the folder, and exits with 1. **A change in the instant before either may go
+unseen.**
 
 Half a swap is finished whatever the budget, and the run then begins with a line such as
 `finished an interrupted swap (1,000 bytes, outside the budget)`. "bytes copied" counts only the
@@ -146,21 +146,33 @@ error, and use the other disks as usual. If folders stop matching after the plan
 stops, and the tile stays where it is. If the second half of an interrupted swap no longer matches,
 the swap is left half made, and the run says why.
 
-What an ACL says isn't compared, nor are the folders above a disk. Only a POSIX access ACL counts as
-one, and not a default ACL. In the third case the owners aren't compared, so a folder's owner who
-isn't in its group can gain or lose a tile.
+Only a POSIX access ACL counts as one, and not a default ACL. In the third case the owners aren't
+compared, so a folder's owner who isn't in its group can gain or lose a tile. See "Limits" too.
 
 ## What a tile keeps
-If a copy can't be given all of its tile's extended attributes, or they can't be read, the tile stays
-where it is. So it does if root moves it, and the copy can't have the tile's owner. `apply` removes
-the copy, names the tile, and exits with 1. The old copies of its earlier moves may be left for the
-next `apply`. An ordinary user's copy belongs to that user.
+If a copy can't be given all of its tile's extended attributes, or they can't be read, the tile
+stays where it is. So it does if root moves it, and the copy can't have the tile's owner. `apply`
+removes the copy, names the tile, and exits with 1. The old copies of its earlier moves may be left
+for the next `apply`. An ordinary user's copy belongs to that user.
 
 Every attribute that the user who runs `apply` can list counts, a POSIX ACL too. Only root can list
 those in `trusted.`, so an ordinary user's move loses them. A file capability is never copied, so a
 tile that has one stays. These don't count, since the system puts them on every file:
 - `security.selinux`, `security.SMACK64`, `security.ima` and `security.evm`;
 - `system.nfs4_acl`, if it names no user or group.
+
+## Limits
+- **A recovery waits only its own `--linger`,** and not that of the run that was stopped. Give it
+  the same one, or old copies may go while readers still hold their links.
+- **What an ACL says isn't compared, nor are the folders above a disk,** nor the ACL of a folder
+  whose mode lets everyone in. So a move can let in a user whom such an ACL shut out, or the
+  reverse.
+- **`check` keeps no sizes,** so it passes a tile that another program has cut short.
+- **Measuring can take most of a run** with many disks and small tiles, since a whole disk may then
+  be listed for each move. 4,000 moves among 500,000 tiles took 281 s on 16 disks, and 17 s on 4.
+- **A `cp -p` of yours can pass for a file of an unfinished move,** and be removed, if you write it
+  over that file. On a disk that keeps no time of creation, as NFS may not, it also can if it gets
+  the inode number of a new copy that has gone, or of an original that had several hard links.
 
 ## What's proved
 Given the tiles in each patch, which patches are assumed, where the tiles are, their sizes, each
@@ -193,6 +205,8 @@ Of a run, from the calls that it makes. The *draft* is a new copy under its hidd
 - The link is then replaced, by one rename, with one to the disk that got the copy, and only once
   the tile's folders have been compared again. A recovery keeps the copy that the link already leads
   to.
+- A link is replaced, or an old copy removed, only after the tree and both disks were found at their
+  paths. For a removal, that look comes after the comparison.
 - The old copy is removed only after a linger, counted from the change of its link. A recovery skips
   the wait only where it finds no second copy. That the linger is as long as your `--linger` is only
   tested.
@@ -206,17 +220,18 @@ Of a run, from the calls that it makes. The *draft* is a new copy under its hidd
   removed only if it was found to be a file of its move, and a draft is in the record before it gets
   its tile's name. Telling one file from another is only tested.
 - `plan` and `check` only read and lock.
-- The only paths that any command opens are its tables, its tree and its disks, and it reaches all
-  else from inside those folders. The one exception is that `link` asks whether `.skyspread/owner`
-  exists above a new disk. For that, package.stet has to allow any read, so the runtime doesn't
-  enforce this.
+- The only paths that any command opens or looks at are its tables, its tree and its disks, and it
+  reaches all else from inside those folders. The one exception is that `link` asks whether
+  `.skyspread/owner` exists above a new disk. For that, package.stet has to allow any read, so the
+  runtime doesn't enforce this.
 
 These proofs stop at the library's file calls. They don't say what a crash or another program does.
 
 ## What's only tested
 - Reading the tables, finding a patch's tiles and a tile's neighbors across the wrap and the poles,
   which requests are assumed or left out, the test for overflow, and the report.
-- Listing a disk's files, how often that's done again, and turning a tile's name into a link and back.
+- Listing a disk's files, how often that's done again, and turning a tile's name into a link and
+  back.
 - Reading who may enter a folder, finding the folders that differ and the tiles in them, and the
   warnings.
 - That the search finds good steps, or any. On small generated surveys it stops only when no move or

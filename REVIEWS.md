@@ -1,4 +1,5 @@
 # Reviews
+Bugs 1 to 5 have since been fixed. README.md gives bug 6 and the owner's questions as limits.
 
 ## 2027-01-09, at 9aa6338
 Three bugs, worst first. Each starts from README.md's example, after `link`.
