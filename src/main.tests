@@ -2199,6 +2199,18 @@ test "once a folder has left its path, a move stops, unless that's in its last i
   expect switches <= 20 and removals <= 20
 }
 
+test "a run doesn't forget an old copy whose disk is replaced just as it's removed" with scenarios {
+  with_links(() => {
+    was_replaced = disturb_a_move(() => {
+      is_lingering = disk_of("r/w1") == "b" and read_file("a/r/w1") is not none
+      if is_lingering { replace_with_copy("a") }
+      is_lingering
+    })
+
+    if was_replaced { expect skyspread(only_recover).stderr == kept_line("a/r/w1") }
+  })
+}
+
 test "a folder that's named by a link has to stay at both of its paths" with scenarios {
   with_links(() => {
     root = each(Root.all).name

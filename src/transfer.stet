@@ -430,6 +430,9 @@ pub fn remove_spare(survey: Store, spare: Spare) -> ignorable Size? {
   match judge(survey, spare) {
     :redundant => {
       disk.folder.remove(name)
+
+      // A disk that was replaced in the last instant still has this copy, so it stays on record.
+      disk.refuse_if_replaced()
       return size
     }
     :different => fail copies_differ(survey, spare)
