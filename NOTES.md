@@ -3,6 +3,9 @@
 ## Open questions
 - **Should a recovery clear up on a disk that I've replaced with a copy?** Every file there is a new
   one, so it can't tell an old copy from a file of mine. It keeps and names each, and exits with 0.
+- **Which half of rule 12 gives way on a disk that keeps no time of creation?** An old copy whose
+  time of change has moved, by a `chmod` or by a removal that a power cut undid, looks just like a
+  `cp -p` of mine. It's kept and named, as the ticket asks where a recovery can't tell.
 
 ## Rules that must always hold
 1. A tile's public link leads to a complete copy at all times, even after a crash or a power cut.

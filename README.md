@@ -173,6 +173,8 @@ tile that has one stays. These don't count, since the system puts them on every 
 - **A `cp -p` of yours can pass for a file of an unfinished move,** and be removed, if you write it
   over that file. On a disk that keeps no time of creation, as NFS may not, it also can if it gets
   the inode number of a new copy that has gone, or of an original that had several hard links.
+- **On such a disk, an old copy may be kept and named** if its permissions have changed, or if a
+  power cut undid its removal.
 
 ## What's proved
 Given the tiles in each patch, which patches are assumed, where the tiles are, their sizes, each

@@ -353,8 +353,29 @@ fn expect_rules_hold(limits: (Int, Int)) {
   expect bytes_on("a") <= limits.0 and bytes_on("b") <= limits.1
 }
 
+// When each file on these disks last changed, by its path.
+fn change_times(disks: [Str]) -> Map<Text, system.FileTime?> {
+  paths = disks.flat_map(disk => files_on(disk).map(file => "{disk}/{file.0}"))
+  on_machine(() => Map.of(paths, path => {
+    (path, file_details.metadata(system.any_path(path), false)?.changed)
+  }))
+}
+
+// A power cut can undo a removal, and yet keep the time of change that it gave the file. These
+// disks keep no time of creation, so that file can't be told from one of mine, and I have to remove
+// it.
+fn finish_torn_removal(before: Map<Text, system.FileTime?>, disks: [Str]) {
+  for path, changed in change_times(disks) {
+    if before.get(path) is none or before.get(path) == some(changed) { continue }
+    (disk, some(name)) = path.cut('/') else panic("it's on a disk")
+    expect disk_of(name) != disk
+    remove_file(path)
+  }
+}
+
 // `simulate` kills the run, cuts the power or fails the disk at each of its file operations.
 fn interrupt_and_rerun(limits: (Int, Int)) {
+  before = change_times(["a", "b"])
   _ = simulate(() => skyspread(apply_all, limits))
   expect_rules_hold(limits)
   if each(false, true) {
@@ -362,6 +383,7 @@ fn interrupt_and_rerun(limits: (Int, Int)) {
     expect_rules_hold(limits)
   }
 
+  finish_torn_removal(before, ["a", "b"])
   expect skyspread(apply_all, limits).exit_code == 0
   power_loss()
   expect_rules_hold(limits)
@@ -1506,7 +1528,9 @@ test "whatever fails in a swap, both tiles keep all their extended attributes" w
       set_attribute("sky/{name}", "user.empty", [])
     }
 
+    before = change_times(["a", "b"])
     _ = simulate(() => skyspread(apply_all, tight))
+    finish_torn_removal(before, ["a", "b"])
     expect skyspread(apply_all, tight).exit_code == 0 and names_on("b") == "r/w1"
     power_loss()
     for name in names {
@@ -2041,8 +2065,10 @@ test "whatever fails as moves and swaps overlap, the next run clears up" with sc
     expect planned.starts_with("move ") and planned.contains("\nswap ")
     expect rounds.size > 1 and rounds[0].size > 1
 
+    before = change_times(["a", "b", "c"])
     _ = simulate(() => run_example("apply {spread_crowd}", disks))
     crowd.expect_rules_hold()
+    finish_torn_removal(before, ["a", "b", "c"])
     expect run_example("apply --neighbors 2 --budget 0", disks).exit_code == 0
     power_loss()
     crowd.expect_no_old_copies()
@@ -2413,6 +2439,23 @@ test "half a swap is left if a copy of mine has its second tile's new name" with
     expect result.stdout.lines()[0]
       == "left an interrupted swap half made, since /here/b/r/w1 is in the way"
     expect names_on("b") == "r/w1" and disk_of("r/w1") == "a"
+  })
+}
+
+test "an old copy that a power cut brings back is removed, or named if it looks newer"
+    with scenarios {
+  with_links(() => {
+    kill_after(3s, arguments("{apply_all} --linger 10s"))
+    before = change_times(["a"])
+    on_machine(() => io.remove("a/r/w1", durable: false))
+    seed = each(0..8)
+    main_host().edit_disk((edit disk) => disk.restart(seed))
+    is_newer =
+      change_times(["a"]).get("a/r/w1") is some(time) and some(time) != before.get("a/r/w1")
+
+    result = skyspread(only_recover)
+    expect result.exit_code == 0 and (read_file("a/r/w1") is not none) == is_newer
+    expect result.stderr == if is_newer { kept_line("a/r/w1") } else { "" }
   })
 }
 

@@ -6,7 +6,8 @@ import system { FileTime }
 import unix { FileInfo }
 
 // A device's number can change when the machine restarts, so that's left out. An inode's is reused
-// once its file has gone, so `created` or else `changed` tells the two apart.
+// once its file has gone, so `created` or else `changed` tells the two apart. `changed` can move
+// for other reasons, and the file is then kept.
 pub type Mark { inode: Int, modified: FileTime, created: Int?, changed: FileTime? }
 
 pub Mark is Json { is_saved = true }
