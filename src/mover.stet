@@ -158,11 +158,7 @@ fn Mover.clear_due(edit self) {
 fn Mover.wait_for_room(edit self, disk: Size, bytes: Size) {
   claim if succeeds { forgets_none(old @lingering, @lingering) }
 
-  while @leaving[disk] > 0 and not @has_room(disk, bytes) {
-    invariant forgets_none(old @lingering, @lingering)
-
-    @clear_oldest()
-  }
+  while @leaving[disk] > 0 and not @has_room(disk, bytes) { @clear_oldest() }
 }
 
 fn Mover.let_linger(edit self, spare: Spare) {

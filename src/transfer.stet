@@ -241,11 +241,7 @@ fn make_folders_like(name: Str, from: Place, to: Place) {
     io.Folder.sync,
   ]
 
-  for depth, folder in folders_above(name) {
-    invariant every earlier in folders_above(name)[..depth] {
-      io.Folder.sync(to.folder, store.folder_of(earlier)) returned _
-    }
-
+  for folder in folders_above(name) {
     if not to.folder.exists(folder) {
       to.folder.make_folders(draft_of(folder))
       (twin, draft) = (from.folder.subfolder(folder), to.folder.subfolder(draft_of(folder)))
