@@ -1,15 +1,26 @@
 # skyspread
 
-Moves a survey's sky tiles among storage folders, so that tiles that are read together sit on
-different disks. Astronomers read through a tree of symbolic links, which stays the same while the
-tiles move behind it. It runs on Linux.
+A sky survey is stored as many files, called *tiles*, each of which covers a small part of the sky.
+Astronomers read it in *patches*, which are circles on the sky, and a patch loads slowly when its
+tiles share one disk. skyspread moves tiles among your disks so that those which are read together
+sit on different ones, and it copies no more bytes than you allow.
+
+Astronomers read through the *tree*, a folder that has a symbolic link for each tile. Their paths
+stay the same, and keep working, while the tiles move behind them. The program runs on Linux.
 
 ## Try it
-Build it with `stet build`, which writes tmp/main. This makes four tiles around right ascension 0,
-all on one disk, and then spreads them over a new one.
+First build the program, from the top of this project.
 
 ```sh
+stet build
 skyspread=$PWD/tmp/main
+```
+
+Then make a small survey in a new folder. It has four tiles around right ascension 0, all on the
+disk `old`, and an empty disk, `new`. A *disk* is any folder that you list with `--disk`, and its
+*limit* is the most that it may hold. The *log* says which patches were requested, and how often.
+
+```sh
 cd "$(mktemp -d)"
 mkdir -p old/r new
 for tile in w2 w1 e1 e2; do head -c 1000 /dev/urandom > old/r/$tile; done
@@ -17,13 +28,18 @@ printf '%s\n' name,ra,dec r/w2,358.5,0 r/w1,359.5,0 r/e1,0.5,0 r/e2,1.5,0 > tile
 printf '%s\n' ra,dec,radius,count 0,0,2,1 0,0,1,5 > log.csv
 
 survey() { "$skyspread" --tiles tiles.csv --links sky --disk old --limit 1M --disk new --limit 1M "$@"; }
-survey link                                 # enroll the disks, and make sky/r/w1 and the rest
+survey link   # enroll the disks, and make the tree, with sky/r/w1 and the rest
+```
+
+Now spread the tiles over both disks. The *budget* is the most that a run may copy.
+
+```sh
 survey plan --patches log.csv --budget 5k   # print the moves, and change nothing
 survey apply --patches log.csv --budget 5k  # make them
 survey check                                # test every link and limit
 ```
 
-`plan` and `apply` both print:
+`plan` and `apply` both print this report.
 
 ```text
 move r/w1 from old to new (1,000 bytes, score 3)
@@ -39,29 +55,51 @@ crowding score: 11 -> 2 (-81.8%)
 reads from each request's busiest disk: 14 -> 7 (-50.0%)
 ```
 
-To add a disk or some tiles, list them and run `link` again. The exit code is 0 for success, 2 for
-a bad command line or table, and 1 for anything else, such as a failed check.
+- A *step* is either a *move*, which takes one tile to another disk, or a *swap*, in which two tiles
+  trade disks by two moves. A *plan* is a list of steps, and the report has a line for each.
+- The *crowding score* counts, for each request, the pairs of its tiles that share a disk. Every
+  step lowers it. The search greedily takes the steps that lower it most for each byte copied.
+- The *reads* add up each request's tiles on its busiest disk, which is roughly how long the
+  requests take to load.
+
+## Using it on your own survey
+- The table of tiles is a CSV file with the columns `name`, `ra`, `dec` and, optionally, `radius`.
+  The name is the tile's path below its disk, and below the tree. Angles are in degrees.
+- The log is a CSV file with the columns `ra`, `dec`, `radius` and, optionally, `count`, the number
+  of times that the patch was requested. A patch has every tile whose circle touches its own.
+- Sizes are written as `4096`, `500G` (powers of 1,000) or `4TiB` (powers of 1,024). The first
+  `--limit` is for the first `--disk`, and so on.
+- To add a disk or some tiles, list them and run `link` again.
+- `link` makes the tree's folders under your umask. With a umask of 077, only you can enter them.
+- `apply` has to be able to write to the tiles' folders on both disks, since it makes a copy on one
+  and removes the original from the other.
+- The exit code is 0 for success, 2 for a bad command line or table, and 1 for anything else, such
+  as a failed check.
+
+Planning for 500,000 tiles and 500,000 requests on eight disks takes about 40 seconds and 750 MB.
+It takes a few times as long if all the disks are nearly full, and longer for patches of hundreds of
+tiles.
 
 ## Planning for the requests to come
-A plan that only fits last month's log leaves the neighbors that nobody asked for together. `plan`
+A plan that only fits last month's log leaves together the neighbors that nobody asked for. `plan`
 and `apply` have three options for that, which work alone or together. Angles are from 0 to 180.
 - **`--neighbors DEGREES`** assumes one more request of that radius, centered on each tile. The
-  score counts those with the logged ones. No step may raise the *logged part*, which is what the
-  logged requests add to it. For a new survey, leave out `--patches`.
+  score counts those with the logged ones, but the reads don't. No step may raise the *logged part*,
+  which is what the logged requests add to the score. For a new survey, leave out `--patches`.
 - **`--widest DEGREES`** leaves logged requests of a greater radius out of the score, so that a
   request for the whole sky doesn't take over the budget. They still count in the reads, which may
   then rise.
 - **`--trial FILE`** is a second log, such as a month that you held back. All of it is reported on,
   and none of it changes the plan, so you can compare settings before you copy anything.
 
-In the example above, just after `link`:
+To try them, make the small survey again with the second block above, and then run these commands.
 
 ```sh
 printf '%s\n' ra,dec,radius,count 359,0,0.6,2 1,0,0.6,1 > next.csv
 survey plan --patches log.csv --neighbors 1 --widest 2 --trial next.csv --budget 5k
 ```
 
-The report ends with:
+The report ends with these lines.
 
 ```text
 bytes copied: 2,000 of 5,000
@@ -76,25 +114,20 @@ reads in the trial log: 6 -> 3 (-50.0%)
 centers,** less the tiles' own radius if the table gives one. That reaches the six to eight tiles
 around each. Then try a few radii with `plan --trial`. One that reaches no other tile does nothing.
 A much larger one is slower, and lets the guesses outweigh the log when the plan picks its steps. An
-assumed request of over 512 tiles is refused.
+assumed request of over 512 tiles is refused. Planning for 200,000 tiles of ten neighbors each and
+200,000 requests takes 20 to 40 seconds.
 
-## Input
-- **Tiles** are a CSV file with the columns `name`, `ra`, `dec` and, optionally, `radius`. The name
-  is the tile's path below its disk, and below the tree of links. Angles are in degrees.
-- **Patches** are a CSV file with `ra`, `dec`, `radius` and, optionally, `count`, the number of
-  times it was requested. A patch has every tile whose circle touches its own.
-- **Sizes** are written as `4096`, `500G` (powers of 1,000) or `4TiB` (powers of 1,024). The first
-  `--limit` is for the first `--disk`, and so on.
+**On a tight budget, `--neighbors` can serve next month worse than the log alone.** One measurement
+found 8% more reads. So run `plan --trial` both with it and without it, and compare the reads.
 
-## How it works
-The **crowding score** counts, for each request, the pairs of its tiles that share a disk. The search
-greedily takes the moves and swaps that lower it most for each byte copied. The report's lines of
-reads add up each request's tiles on its busiest disk, which is roughly how long they take to load.
-Assumed requests aren't in those.
+## How a tile moves
+`apply` first writes the step in the *record*, which is the file `.skyspread/step.json` in the tree.
+It copies the tile to a *draft*, a file with a hidden name on the new disk. It syncs the draft,
+gives it the tile's name, and replaces the link by one rename.
 
-A move copies the tile under a hidden name, syncs it, renames it, and replaces the link in one step.
-The old copy then stays for `--linger` (100ms), for readers who have just read the old link. On NFS,
-set `--linger` above the time that clients cache links.
+The original, which is now the *old copy*, stays for a while for readers who have just read the old
+link. That wait is the *linger*. It's 100ms, unless you give another time with `--linger`. On NFS,
+set it above the time for which clients cache links.
 
 Meanwhile `apply` prints the step's line and goes on to the next move, so the waits overlap. Once an
 old copy's linger is over, `apply` compares it with the new one and removes it, between two moves or
@@ -103,67 +136,75 @@ for it. So a run with room to spare waits about one linger in all, but one on ne
 wait at every move.
 
 When all its old copies have gone, `apply` measures each disk that it copied to, and its table shows
-those bytes. If another program has taken one of them over its limit, `apply` prints the whole
-report, says so on standard error, and exits with 1. The other disks are shown as planned, and don't
-fail the run.
+those bytes. The other disks are shown as planned, and don't fail the run.
 
-It's safe to stop a run at any point. One that's stopped or fails may leave several old copies, and
-the next `apply` clears them all up after one wait, of its own `--linger`. If a run finds two copies
-that differ, it keeps both, begins no further step, and exits with 1. Either may be the newer, so
-look at both, put the one that you want where the link leads, and remove the other. To abandon the
-interrupted steps instead, remove `.skyspread/step.json` from the tree. Every second copy that
-they've left then stays, so first let `apply` clear up those that it can.
+### Who can read a tile
+A folder's *twin* is the folder of the same name on another disk. A tile goes to a disk only if that
+disk's top folder, and each of the tile's folders that's already there, matches its twin on the
+tile's present disk. That includes a folder that an earlier step makes. Two folders *match* if their
+three search (x) bits are the same, and one of these holds:
+- Everyone may enter them.
+- Only the owner may enter, and they have the same owner.
+- Their bits are any others, they have the same group, and both or neither has an ACL.
 
-`apply` removes only the two files of a move, the original or the copy that it made. It knows them
-by their inode numbers and their times of creation and modification. If any other file has one of
-their names and the tile's bytes, it's kept and named on standard error, and the run goes on. That
-includes the old copies on a disk that you've since replaced with a copy of it.
-
-If the tree or either disk of a move is no longer the folder at its path, as when it has been
-renamed or a copy put in its place, `apply` neither changes that tile's link nor removes its old
-copy. It names the folder, and exits with 1. **A change in the instant before either may go
-unseen.**
-
-Half a swap is finished whatever the budget, and the run then begins with a line such as
-`finished an interrupted swap (1,000 bytes, outside the budget)`. "bytes copied" counts only the
-run's own plan.
-
-Planning for 500,000 tiles and 500,000 requests on eight disks takes about 40 seconds and 750 MB.
-It takes a few times as long if all the disks are nearly full, and longer for patches of hundreds of
-tiles. With `--neighbors`, 200,000 tiles of ten neighbors each and 200,000 requests take 20 to 40
-seconds.
-
-## Who can read a tile
-A tile goes to a disk only if that disk's top folder, and each of the tile's folders that's already
-there, matches its twin on the tile's present disk. That includes a folder that an earlier step
-makes. Two folders match if their three search (x) bits are the same, and:
-- if everyone may enter, nothing more is needed;
-- if only the owner may, they have the same owner;
-- otherwise they have the same group, and both or neither has an ACL.
-
-For each pair of disks with such a mismatch, `plan` and `apply` name two of the folders on standard
-error, and use the other disks as usual. If folders stop matching after the plan is made, `apply`
-stops, and the tile stays where it is. If the second half of an interrupted swap no longer matches,
-the swap is left half made, and the run says why.
+For each pair of disks with a mismatch, `plan` and `apply` name two of the folders on standard
+error, and use the other disks as usual.
 
 Only a POSIX access ACL counts as one, and not a default ACL. In the third case the owners aren't
 compared, so a folder's owner who isn't in its group can gain or lose a tile. See "Limits" too.
 
-## What a tile keeps
-If a copy can't be given all of its tile's extended attributes, or they can't be read, the tile
-stays where it is. So it does if root moves it, and the copy can't have the tile's owner. `apply`
-removes the copy, names the tile, and exits with 1. The old copies of its earlier moves may be left
-for the next `apply`. An ordinary user's copy belongs to that user.
+### What a tile keeps
+A tile moves only if its copy can have all of its extended attributes, and its owner too if root
+moves it. An ordinary user's copy belongs to that user. **So an ordinary user's move can shut out a
+former owner who isn't in the tile's group.**
 
 Every attribute that the user who runs `apply` can list counts, a POSIX ACL too. Only root can list
 those in `trusted.`, so an ordinary user's move loses them. A file capability is never copied, so a
-tile that has one stays. These don't count, since the system puts them on every file:
-- `security.selinux`, `security.SMACK64`, `security.ima` and `security.evm`;
-- `system.nfs4_acl`, if it names no user or group.
+tile that has one stays. The system puts some attributes on every file, and those don't count. They
+are `security.selinux`, `security.SMACK64`, `security.ima`, `security.evm`, and a `system.nfs4_acl`
+that names no user or group.
+
+## After a failed run
+It's safe to stop a run at any point, and the links still work. A run that's stopped or fails may
+leave several old copies. **Mend what it names, if anything, and run `apply` again with the same
+`--linger`.** That run begins with a *recovery*, which clears up all the old copies after one wait.
+It waits only its own linger, so with a shorter one they may go while readers still hold their
+links. To recover and make no new moves, give `--budget 0`.
+
+A recovery also finishes a swap that's half made, whatever its budget and its other options, and
+`apply` does nothing else until it has. It then prints a line such as
+`finished an interrupted swap (1,000 bytes, outside the budget)`, and "bytes copied" leaves that
+tile out. If the second tile no longer fits, its folders no longer match, or a copy of yours has its
+new name, the swap is left half made. The run says why, and goes on.
+
+In each of these cases, `apply` says what's wrong on standard error, and exits with 1.
+- **Two copies of a tile differ.** It keeps both, and begins no further step. Either may be the
+  newer, so look at both, put the one that you want where the link leads, and remove the other.
+- **Access to an old copy is denied.** The tile has moved, but its old folder can't be written to.
+  Make the folder writable, and the next `apply` removes the old copy.
+- **A tile's copy can't have its attributes, its group or its owner,** or its attributes can't be
+  read. The copy is removed, and the tile stays where it is. No plan goes around that tile. If it's
+  the second of a swap, each later `apply` tries it again, until it can move or you abandon the
+  step.
+- **Folders have stopped matching since the plan was made.** The tile stays where it is, and the
+  next plan allows for them.
+- **The tree or a disk is no longer the folder at its path,** as when it has been renamed or a copy
+  has been put in its place. `apply` neither changes that tile's link nor removes its old copy,
+  though a change in the instant before either may go unseen. Run it again once the right folder is
+  at that path.
+- **Another program has taken a disk over its limit,** and the run copied to that disk. The steps
+  have all been made, and the whole report is printed. Free some room, or raise the limit.
+
+`apply` removes only the two files of a move, the original or the copy that it made. It knows them
+by their inode numbers and their times of creation and modification. If any other file has one of
+their names and the tile's bytes, it's kept and named once on standard error, and the run goes on.
+That happens to an old copy that you've touched, and to those on a disk that you've replaced with a
+copy. Such a file counts toward its disk's limit, so remove it yourself if it isn't yours.
+
+To abandon the interrupted steps, remove the record. Every second copy that they've left then stays,
+so first let `apply` clear up those that it can.
 
 ## Limits
-- **A recovery waits only its own `--linger`,** and not that of the run that was stopped. Give it
-  the same one, or old copies may go while readers still hold their links.
 - **What an ACL says isn't compared, nor are the folders above a disk,** nor the ACL of a folder
   whose mode lets everyone in. So a move can let in a user whom such an ACL shut out, or the
   reverse.
@@ -176,9 +217,23 @@ tile that has one stays. These don't count, since the system puts them on every 
 - **On such a disk, an old copy may be kept and named** if its permissions have changed, or if a
   power cut undid its removal.
 
-## What's proved
-Given the tiles in each patch, which patches are assumed, where the tiles are, their sizes, each
-disk's room, and who may enter the folders that differ between disks:
+## What's proved, and what's only tested
+Stet's compiler proves these for every input, given what the program has read from its tables and
+its disks.
+- Every step of a plan lowers the crowding score, fits its disks, and stays between folders that
+  match. The plan fits your budget, and the trial log has no part in it.
+- `apply` makes that plan's steps. It points a link at a new copy only once that copy is whole and
+  synced. It removes an old copy only after a linger, and after finding that it has the same bytes.
+- `plan` and `check` change nothing.
+
+The proofs don't say what a crash or another program does. So it's only tested that the links and
+the limits hold through kills, power cuts and failing disks, and that a recovery clears up. Reading
+the tables, finding a patch's tiles, how good a plan is, and the report are only tested too. The
+rest of this section has the fine points.
+
+### What's proved of a plan
+These take as given the tiles in each patch, which patches are assumed, where the tiles are, their
+sizes, each disk's room, and who may enter the folders that differ between disks.
 - The score that the planner keeps is the number of crowded pairs, and its logged part is those of
   the logged requests.
 - Each move or swap in a plan strictly lowers that score, and doesn't raise its logged part.
@@ -186,8 +241,8 @@ disk's room, and who may enter the folders that differ between disks:
 - A plan's bytes fit its budget.
 - No step takes a tile between folders that don't match, counting those that earlier steps make.
 
-Of a run, from the calls that it makes. The *draft* is a new copy under its hidden name, and the
-*record* is `.skyspread/step.json`.
+### What's proved of a run
+These are about the calls that a run makes, and stop at the library's file calls.
 - The planner gets the patches read from `--patches` and those assumed, and none from the trial log.
   `apply` has them before it opens the tree.
 - `apply` makes the steps of one such plan, in order, and all of them unless it fails. The plan is
@@ -227,38 +282,41 @@ Of a run, from the calls that it makes. The *draft* is a new copy under its hidd
   `.skyspread/owner` exists above a new disk. For that, package.stet has to allow any read, so the
   runtime doesn't enforce this.
 
-These proofs stop at the library's file calls. They don't say what a crash or another program does.
+### What's only tested
+- Tests cover reading the tables, finding a patch's tiles and a tile's neighbors across the wrap and
+  the poles, which requests are assumed or left out, the check for overflow, and the report.
+- They cover listing a disk's files, how often that's done again, and turning a tile's name into a
+  link and back.
+- They cover reading who may enter a folder, finding the folders that differ and the tiles in them,
+  and the warnings.
+- Nothing proves that the search finds good steps, or any, and it doesn't promise the best layout.
+  On small generated surveys it stops only when no move or swap is left, also where the logged part
+  bars some.
+- Tests show that a step which fits is carried out, and that a copy keeps its permissions and time.
+- They show that the waits overlap, and that a move waits only for room. Small generated surveys are
+  timed against a model, and a script times real runs.
+- They show that `link` publishes the right copy, and refuses a disk that's offline or overlaps
+  another.
+- They cover writing and reading the record, that a recovery finds every old copy and nothing else,
+  and which way an interrupted step is settled.
+- They show that every link leads to a complete copy, and every disk is within its limit,
+  throughout. They stop the program at each file operation, on a simulated machine with kills, power
+  cuts, failing disks and another program that writes. A script also kills the real program while a
+  reader uses the links.
 
-## What's only tested
-- Reading the tables, finding a patch's tiles and a tile's neighbors across the wrap and the poles,
-  which requests are assumed or left out, the test for overflow, and the report.
-- Listing a disk's files, how often that's done again, and turning a tile's name into a link and
-  back.
-- Reading who may enter a folder, finding the folders that differ and the tiles in them, and the
-  warnings.
-- That the search finds good steps, or any. On small generated surveys it stops only when no move or
-  swap is left, also where the logged part bars some. It doesn't promise the best layout.
-- That a step which fits is carried out, and a copy's permissions and time.
-- That the waits overlap, and a move waits only for room. Small generated surveys are timed against
-  a model, and a script times real runs.
-- That `link` publishes the right copy, and refuses a disk that's offline or overlaps another.
-- Writing and reading the record, that a recovery finds every old copy and nothing else, and which
-  way an interrupted step is settled.
-- That every link leads to a complete copy and every disk is within its limit throughout. The tests
-  stop the program at each file operation, on a simulated machine with kills, power cuts, failing
-  disks and another program that writes. A script also kills the real program while a reader uses
-  the links.
-
-## What's checked at run time
-A run stops if one of these fails. None can see a change that comes just after it.
-- Before a step: its tiles and the room are still as planned, and neither tile is open for writing.
-- Before a step, on both sides of a copy, and before a link is replaced: the tile's folders match.
-- Before a step, after a copy, before a link is replaced, and on both sides of the comparison: the
-  tree and both disks are still the folders at their paths.
-- Before a link is replaced: the original is still the file that was copied, with no change to its
-  bytes or permissions, and isn't open for writing. Nothing else has replaced the link.
-- After the comparison: both copies are still there unchanged, and the old one isn't open for
-  writing. The link is still the one that was made when the linger began.
+### What's checked at run time
+A run stops if one of these checks fails. None can see a change that comes just after it.
+- Before a step, it checks that the tiles and the room are still as planned, and that neither tile
+  is open for writing.
+- Before a step, on both sides of a copy, and before a link is replaced, it checks that the tile's
+  folders match.
+- Before a step, after a copy, before a link is replaced, and on both sides of the comparison, it
+  checks that the tree and both disks are still the folders at their paths.
+- Before a link is replaced, it checks that the original is still the file that was copied, with no
+  change to its bytes or permissions, and isn't open for writing. It also checks that nothing else
+  has replaced the link.
+- After the comparison, it checks that both copies are still there unchanged, that the old one isn't
+  open for writing, and that the link is still the one that was made when the linger began.
 
 Linux can only tell that a file is open for writing if it's on a local disk, and is yours or you're
 root. Otherwise that check passes.
