@@ -2,10 +2,16 @@
 import file_details
 import io
 import sim
+import system
 import unix { FileControl, FileInfo }
 import server/scenarios {
   CommandResult, check_concurrent, main_host, power_loss, read_file, remove_file, run_command,
   start_command, wait, write_file,
+}
+import ./scenes/machine {
+  back_up, bytes_on, change_times, disk_of, exit_after, files_on, finish_torn_removal, kept_line,
+  kill_after, names_on, on_machine, other_disk, overwrite_old_copy, point_link, replace_file,
+  set_folder, through_link,
 }
 
 // Four neighbors around right ascension 0, and a tile that nobody asks for.
@@ -31,10 +37,6 @@ fn with_disks(scene: fn()) {
   )
 }
 
-fn on_machine<T: Owned>(work: fn() -> T fails io.Error) -> T {
-  main_host().run_function(() => work() catch e { panic("{e}") })
-}
-
 fn arguments(command: Str, limits: (Int, Int) = (100, 100)) -> Text {
   "{command} --tiles tiles.csv --links sky --disk a --limit {limits.0} --disk b --limit {limits.1}"
 }
@@ -47,13 +49,6 @@ fn with_links(scene: fn()) {
   with_disks(() => {
     expect skyspread("link").exit_code == 0
     scene()
-  })
-}
-
-// Reads a tile as an astronomer would.
-fn through_link(name: Str) -> Text? {
-  main_host().run_function(() => {
-    io.read_text(system.any_path("sky/{name}")) catch _ { return none }
   })
 }
 
@@ -257,15 +252,6 @@ test "plan refuses a survey with an unsound link, as when a disk was left out" w
 
 const apply_all = "apply --patches log.csv --budget 1k"
 
-fn files_on(disk: Str) -> List<(Text, Int)> {
-  on_machine(() => {
-    entries = io.walk(system.any_path(disk), _ => true).filter(entry => entry.stat.kind is :file)
-    entries.map(entry => (entry.name, entry.stat.size))
-  })
-}
-
-fn names_on(disk: Str) -> Text { files_on(disk).map(file => file.0).join(" ") }
-
 test "apply makes the moves that plan printed, and then has nothing to do" with scenarios {
   with_links(() => {
     expect skyspread(apply_all) == CommandResult { stdout: expected_report }
@@ -346,31 +332,9 @@ test "two commands at once act as if one ran after the other" with scenarios {
   })
 }
 
-fn bytes_on(disk: Str) -> Int { files_on(disk).sum(file => file.1) }
-
 fn expect_rules_hold(limits: (Int, Int)) {
   expect_whole_tiles()
   expect bytes_on("a") <= limits.0 and bytes_on("b") <= limits.1
-}
-
-// When each file on these disks last changed, by its path.
-fn change_times(disks: [Str]) -> Map<Text, system.FileTime?> {
-  paths = disks.flat_map(disk => files_on(disk).map(file => "{disk}/{file.0}"))
-  on_machine(() => Map.of(paths, path => {
-    (path, file_details.metadata(system.any_path(path), false)?.changed)
-  }))
-}
-
-// A power cut can undo a removal, and yet keep the time of change that it gave the file. These
-// disks keep no time of creation, so that file can't be told from one of mine, and I have to remove
-// it.
-fn finish_torn_removal(before: Map<Text, system.FileTime?>, disks: [Str]) {
-  for path, changed in change_times(disks) {
-    if before.get(path) is none or before.get(path) == some(changed) { continue }
-    (disk, some(name)) = path.cut('/') else panic("it's on a disk")
-    expect disk_of(name) != disk
-    remove_file(path)
-  }
 }
 
 // `simulate` kills the run, cuts the power or fails the disk at each of its file operations.
@@ -710,13 +674,6 @@ test "the old copy lingers for a reader who has only read the link" with scenari
   })
 }
 
-fn point_link(name: Str, disk: Str) {
-  on_machine(() => {
-    io.remove(system.any_path("sky/{name}"))
-    file_details.make_symlink(system.any_path("/here/{disk}/{name}"), system.any_path("sky/{name}"))
-  })
-}
-
 type LinkChange = pointed_back | back_and_forth | saved_over | removed
 
 test "an old copy stays if its link hasn't led to the new one for the whole linger" with scenarios {
@@ -756,14 +713,6 @@ test "a tile that's edited during its move keeps the edit" with scenarios {
     }
 
     expect through_link("r/w1") is some(text) and text.starts_with(contents_of("r/w1"))
-  })
-}
-
-// Saves a file as an editor or rsync does, by renaming a new one over the name.
-fn replace_file(path: Str, text: Str) {
-  on_machine(() => {
-    io.save_new(system.any_path("{path}.new"), text)
-    io.rename(system.any_path("{path}.new"), system.any_path(path))
   })
 }
 
@@ -816,11 +765,6 @@ test "an old copy that's replaced during the comparison is kept" with scenarios 
 test "an old copy is kept if the new one is removed during the comparison" with scenarios {
   // The last look at the old copy comes after the one at the new copy.
   expect count_losses(() => remove_file("b/r/w1")) == 3
-}
-
-// This keeps the tile's size, so only its time shows the change.
-fn overwrite_old_copy() {
-  on_machine(() => io.open_to_write("a/r/w1", create: false).write_at(0, "new text!!"))
 }
 
 test "an old copy that's overwritten during the comparison is kept" with scenarios {
@@ -1099,15 +1043,6 @@ fn expect_whole_example() {
   for name in example_names { expect through_link(name) == name.pad_end(1000, '.') }
 }
 
-// Makes the folder, if it isn't there.
-fn set_folder(path: Str, mode: Int, user: Int = 0, group: Int = 0) {
-  on_machine(() => {
-    io.make_folders(system.any_path(path))
-    file_details.chmod(system.any_path(path), mode)
-    file_details.chown(system.any_path(path), user, group)
-  })
-}
-
 fn mismatch_line(a: Str, b: Str) -> Text {
   "skyspread: {a} and {b} differ in who may enter, so no tile moves between them\n"
 }
@@ -1210,11 +1145,6 @@ fn model_match(a: Rights, b: Rights) -> Bool {
 // Those of the disk's top folder, and of each folder on the way down to the tile.
 fn rights_above(disk: Str, name: Str) -> List<Rights?> {
   store.folders_above("{disk}/{name}").map(folder => rights_at(folder))
-}
-
-fn disk_of(name: Str) -> Text {
-  target = on_machine(() => io.real_path(system.any_path("sky/{name}")))
-  target.trim_prefix("/here/").trim_suffix("/{name}")
 }
 
 // Whether a member of the first group, of the second or of neither can reach the tile.
@@ -1796,13 +1726,6 @@ fn expect_example_is_spread() {
   expect_whole_example()
 }
 
-// Fails unless the run ends in the second after this much more time, and returns its exit code.
-fn exit_after(run: scenarios.HostProcess, time: Duration) -> Int? {
-  wait(time - 10ms)
-  expect run.exit_code() is none
-  run.wait_for_exit(1s)
-}
-
 test "two old copies linger at once" with scenarios {
   with_example(() => {
     run = start_command(example_arguments(slow_example))
@@ -2108,13 +2031,6 @@ fn replaced_line(folder: Str) -> Text {
   "skyspread: the folder /here/{folder} is no longer the one that this run opened\n"
 }
 
-fn kill_after(time: Duration, command: Str) {
-  run = start_command(command)
-  wait(time)
-  run.signal(:kill)
-  _ = run.wait_for_exit(1m)
-}
-
 test "a run stops if a copy is put in place of its new disk or its tree" with scenarios {
   with_example(() => {
     kill_after(1s, example_arguments("apply --patches log.csv --budget 1k --linger 3s"))
@@ -2363,28 +2279,6 @@ test "my own copy stays, after a run was killed as it copied that tile" with sce
     expect result.exit_code == 0 and result.stdout.contains("crowding score: 11, unchanged\n")
     expect names_on("new") == "r/w1 r/w2" and example_names.all(name => disk_of(name) == "old")
   })
-}
-
-// As `cp -p` does. The simulated disk keeps no time of creation, and reuses inode numbers at once.
-fn back_up(name: Str, disk: Str) {
-  on_machine(() => {
-    io.make_folders(system.any_path(store.folder_of("{disk}/{name}")))
-    file_details.copy_new(system.any_path("sky/{name}"), system.any_path("{disk}/{name}"))
-  })
-}
-
-fn other_disk(name: Str) -> Str {
-  match disk_of(name) {
-    "a" => "b"
-    "b" => "a"
-    "old" => "new"
-    "new" => "old"
-    else => panic("the survey has two disks")
-  }
-}
-
-fn kept_line(path: Str) -> Text {
-  "skyspread: kept /here/{path}, which isn't known to be a copy that a run left\n"
 }
 
 test "wherever a run is killed, the next removes its copies and none of mine" with scenarios {
