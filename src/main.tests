@@ -13,63 +13,29 @@ import ./scenes/machine {
   kill_after, names_on, on_machine, other_disk, overwrite_old_copy, point_link, replace_file,
   set_folder, through_link,
 }
-
-// Four neighbors around right ascension 0, and a tile that nobody asks for.
-const tiles_csv = "name,ra,dec\nr/w2,358.5,0\nr/w1,359.5,0\nr/e1,0.5,0\ne2,1.5,0\nfar,180,0\n"
-const patches_csv = "ra,dec,radius,count\n0,0,2,1\n0,0,1,5\n"
-const names: List<Text> = ["r/w2", "r/w1", "r/e1", "e2", "far"]
-
-// Every tile has 10 bytes.
-fn contents_of(name: Str) -> Text { name.pad_end(10, '.') }
-
-// Starts with every tile on disk a, and disk b new and empty.
-fn with_disks(scene: fn()) {
-  scenarios.run(
-    main,
-    autostart: false,
-    files: [("tiles.csv", tiles_csv), ("log.csv", patches_csv)],
-    () => {
-      for name in names { write_file("a/{name}", contents_of(name)) }
-      on_machine(() => io.make_folders("b"))
-      main_host().edit_disk((edit disk) => disk.mount("b"))
-      scene()
-    },
-  )
+import ./scenes/surveys {
+  SampleDisk, Survey, apply_all, apply_one_move, only_recover, plan_all, small, small_report, snug,
+  tight,
 }
 
-fn arguments(command: Str, limits: (Int, Int) = (100, 100)) -> Text {
-  "{command} --tiles tiles.csv --links sky --disk a --limit {limits.0} --disk b --limit {limits.1}"
-}
-
-fn skyspread(command: Str, limits: (Int, Int) = (100, 100)) -> CommandResult {
-  run_command(arguments(command, limits))
-}
-
-fn with_links(scene: fn()) {
-  with_disks(() => {
-    expect skyspread("link").exit_code == 0
-    scene()
-  })
-}
-
-fn expect_whole_tiles() {
-  for name in names { expect through_link(name) == contents_of(name) }
+pub fn on_a_new_machine(files: [(Str, [u8])], scene: fn()) {
+  scenarios.run(main, autostart: false, files: files, scene)
 }
 
 test "link publishes each tile once" with scenarios {
-  with_disks(() => {
-    expect skyspread("link") == CommandResult { stdout: "linked 5 new tiles\n" }
-    expect_whole_tiles()
-    expect skyspread("link") == CommandResult { stdout: "linked 0 new tiles\n" }
+  small.before_link(() => {
+    expect small.run("link") == CommandResult { stdout: "linked 5 new tiles\n" }
+    small.expect_whole_tiles()
+    expect small.run("link") == CommandResult { stdout: "linked 0 new tiles\n" }
   })
 }
 
 test "link doesn't guess, and never replaces what's in the tree" with scenarios {
-  with_disks(() => {
+  small.before_link(() => {
     remove_file("a/far")
     write_file("b/e2", "another e2")
     write_file("sky/r/e1", "mine")
-    expect skyspread("link") == CommandResult {
+    expect small.run("link") == CommandResult {
       exit_code: 1,
       stdout: "linked 2 new tiles\n",
       stderr: """
@@ -86,22 +52,22 @@ test "link doesn't guess, and never replaces what's in the tree" with scenarios 
 }
 
 test "a link doesn't outlast a tile that had only just arrived" with scenarios {
-  with_links(() => {
-    write_file("tiles.csv", "{tiles_csv}g/new/t,90,0\n")
+  small.after_link(() => {
+    write_file("tiles.csv", "{small.tiles_table()}g/new/t,90,0\n")
     on_machine(() => {
       io.make_folders("b/g/new", durable: false)
       io.create_new("b/g/new/t", replacing: none).add("not yet synced")
     })
 
-    expect skyspread("link").stdout == "linked 1 new tile\n"
+    expect small.run("link").stdout == "linked 1 new tile\n"
     main_host().edit_disk((edit disk) => disk.restart(0))  // All that wasn't synced is lost.
     expect through_link("g/new/t") == "not yet synced"
   })
 }
 
 test "a disk belongs to one tree of links" with scenarios {
-  with_disks(() => {
-    expect skyspread("link").exit_code == 0
+  small.before_link(() => {
+    expect small.run("link").exit_code == 0
     on_machine(() => io.make_folders("other"))
     command = each("link", "check", plan_all, apply_all)
     expect run_command("{command} --tiles tiles.csv --links other --disk a --limit 1").stderr
@@ -110,7 +76,7 @@ test "a disk belongs to one tree of links" with scenarios {
 }
 
 test "folders that overlap are refused" with scenarios {
-  with_disks(() => {
+  small.before_link(() => {
     (links, disk) = each(("sky", "./a"), ("sky", "a/r"), ("a/sky", "b"), (".", "b"))
     result = run_command(
       "link --tiles tiles.csv --links {links} --disk a --limit 1 --disk {disk} --limit 1"
@@ -120,18 +86,18 @@ test "folders that overlap are refused" with scenarios {
 }
 
 test "a disk can't be listed twice, with another in between" with scenarios {
-  with_links(() => {
-    result = skyspread("check --disk {each("b/", "b/.skyspread")} --limit 1")
+  small.after_link(() => {
+    result = small.run("check --disk {each("b/", "b/.skyspread")} --limit 1")
     expect result.exit_code == 1 and result.stderr.contains("have to be separate folders")
   })
 }
 
 test "a bad table or command line exits with 2" with scenarios {
-  with_disks(() => {
+  small.before_link(() => {
     disks = each("", "--disk a", "--disk a --limit lots", "--disk a --limit=-1")
     expect run_command("link --tiles tiles.csv --links sky {disks}").exit_code == 2
     write_file("tiles.csv", "name,ra\n")
-    expect skyspread("link") == CommandResult {
+    expect small.run("link") == CommandResult {
       exit_code: 2,
       stderr: "skyspread: tiles.csv: the first line has no column named dec\n",
     }
@@ -139,9 +105,9 @@ test "a bad table or command line exits with 2" with scenarios {
 }
 
 test "check counts every file toward a disk's limit" with scenarios {
-  with_links(() => {
+  small.after_link(() => {
     write_file("b/notes/readme", "not a tile")
-    expect skyspread("check", (50, 10)) == CommandResult {
+    expect small.with_limits([50, 10]).run("check") == CommandResult {
       stdout: """
         disk  tiles  bytes  limit
         a         5     50     50
@@ -151,13 +117,13 @@ test "check counts every file toward a disk's limit" with scenarios {
         """,
     }
 
-    over = skyspread("check", (50, 9))
+    over = small.with_limits([50, 9]).run("check")
     expect over.exit_code == 1 and over.stdout.ends_with("9  over its limit\n")
   })
 }
 
 test "check names each tile whose link is unsound" with scenarios {
-  with_links(() => {
+  small.after_link(() => {
     remove_file("a/r/w1")
     on_machine(() => {
       io.remove("sky/e2")
@@ -165,7 +131,7 @@ test "check names each tile whose link is unsound" with scenarios {
       file_details.make_symlink("/here/a/e2", "sky/far")
     })
 
-    result = skyspread("check")
+    result = small.run("check")
     expect result.exit_code == 1
     expect result.stderr == """
       skyspread: r/w1 has a link that leads to no file
@@ -177,57 +143,40 @@ test "check names each tile whose link is unsound" with scenarios {
   })
 }
 
-const plan_all = "plan --patches log.csv --budget 1k"
-
-const expected_report = """
-  move r/w1 from a to b (10 bytes, score 3)
-  move r/w2 from a to b (10 bytes, score 2)
-
-  disk  tiles  bytes  limit
-  a         3     30    100
-  b         2     20    100
-
-  steps: 2 moves, 0 swaps
-  bytes copied: 20 of 1,000
-  crowding score: 11 -> 2 (-81.8%)
-  reads from each request's busiest disk: 14 -> 7 (-50.0%)
-
-  """
-
 test "plan prints the moves and the improvement, and changes nothing" with scenarios {
-  with_links(() => {
+  small.after_link(() => {
     changes = main_host().edit_disk((edit disk) => disk.changes_tried)
-    expect skyspread(plan_all) == CommandResult { stdout: expected_report }
+    expect small.run(plan_all) == CommandResult { stdout: small_report }
     expect main_host().edit_disk((edit disk) => disk.changes_tried) == changes
   })
 }
 
 test "plan keeps to the budget, and to the room that other files leave" with scenarios {
-  with_links(() => {
-    expect skyspread("plan --patches log.csv --budget 19").stdout.contains("copied: 10 of 19\n")
-    expect skyspread("plan --patches log.csv --budget 0").stdout.contains("score: 11, unchanged\n")
+  small.after_link(() => {
+    expect small.run("plan --patches log.csv --budget 19").stdout.contains("copied: 10 of 19\n")
+    expect small.run("plan --patches log.csv --budget 0").stdout.contains("score: 11, unchanged\n")
     write_file("b/other", "x")
-    expect skyspread(plan_all, (100, 20)).stdout.contains("steps: 1 move, 0 swaps\n")
+    expect small.with_limits([100, 20]).run(plan_all).stdout.contains("steps: 1 move, 0 swaps\n")
   })
 }
 
 test "plan scores a tile that only reaches into a patch" with scenarios {
-  with_links(() => {
+  small.after_link(() => {
     write_file("tiles.csv", "name,ra,dec,radius\nr/w2,358.5,0,1\ne2,1.5,0,1\nfar,180,0,1\n")
     write_file("log.csv", "ra,dec,radius,count\n0,0,0.6,7\n")
-    expect skyspread(plan_all).stdout.contains("crowding score: 7 -> 0 (-100.0%)\n")
+    expect small.run(plan_all).stdout.contains("crowding score: 7 -> 0 (-100.0%)\n")
   })
 }
 
 test "plan has the exact score for the most requests that it accepts" with scenarios {
-  with_full_disk(() => {
+  tight.after_link(() => {
     most = Int.max_value() / 32
     write_file("log.csv", "ra,dec,radius,count\n0,0,2,{most}\n")
-    expect skyspread(plan_all, tight).stdout
+    expect tight.run(plan_all).stdout
       .contains("score: {(6 * most).with_commas()} -> {(3 * most).with_commas()} (-50.0%)\n")
 
     write_file("log.csv", "ra,dec,radius,count\n0,0,2,{most + 1}\n")
-    expect skyspread(plan_all, tight) == CommandResult {
+    expect tight.run(plan_all) == CommandResult {
       exit_code: 2,
       stderr: "skyspread: log.csv: line 2: the crowding score could overflow 63 bits\n",
     }
@@ -235,56 +184,42 @@ test "plan has the exact score for the most requests that it accepts" with scena
 }
 
 test "plan sends no tile to a name that's taken" with scenarios {
-  with_links(() => {
+  small.after_link(() => {
     write_file("b/r", "a file, where the tiles would need a folder")
     write_file("b/e2/mine", "")
-    expect skyspread(plan_all).stdout.contains("steps: 0 moves, 0 swaps\n")
+    expect small.run(plan_all).stdout.contains("steps: 0 moves, 0 swaps\n")
   })
 }
 
 test "plan refuses a survey with an unsound link, as when a disk was left out" with scenarios {
-  with_links(() => {
+  small.after_link(() => {
     result = run_command("{plan_all} --tiles tiles.csv --links sky --disk b --limit 1k")
     expect result.exit_code == 1 and result.stdout == ""
     expect result.stderr.ends_with("tiles without a sound link: 5\n")
   })
 }
 
-const apply_all = "apply --patches log.csv --budget 1k"
-
 test "apply makes the moves that plan printed, and then has nothing to do" with scenarios {
-  with_links(() => {
-    expect skyspread(apply_all) == CommandResult { stdout: expected_report }
+  small.after_link(() => {
+    expect small.run(apply_all) == CommandResult { stdout: small_report }
     power_loss()
-    expect_whole_tiles()
+    small.expect_whole_tiles()
     expect names_on("a") == "e2 far r/e1" and names_on("b") == "r/w1 r/w2"
-    expect skyspread(apply_all).stdout.contains("crowding score: 2, unchanged\n")
-  })
-}
-
-// Disk b is full, with a tile that nobody reads, and disk a has room for just that tile.
-const tight = (50, 10)
-
-fn with_full_disk(scene: fn()) {
-  with_disks(() => {
-    remove_file("a/far")
-    write_file("b/far", contents_of("far"))
-    expect skyspread("link").exit_code == 0
-    scene()
+    expect small.run(apply_all).stdout.contains("crowding score: 2, unchanged\n")
   })
 }
 
 test "apply swaps in the order that fits" with scenarios {
-  with_full_disk(() => {
-    expect skyspread(apply_all, tight).stdout
+  tight.after_link(() => {
+    expect tight.run(apply_all).stdout
       .starts_with("swap far on b with r/w1 on a (20 bytes, score 3)\n")
-    expect_whole_tiles()
+    tight.expect_whole_tiles()
     expect names_on("a") == "e2 far r/e1 r/w2" and names_on("b") == "r/w1"
   })
 }
 
 test "whatever fails, a moved tile keeps its permissions and its time" with scenarios {
-  with_links(() => {
+  small.after_link(() => {
     old_time = system.FileTime.of(Moment.from_seconds(1_000_000))
     on_machine(() => {
       file_details.set_times("a/r/w1", old_time, old_time)
@@ -293,8 +228,8 @@ test "whatever fails, a moved tile keeps its permissions and its time" with scen
     })
 
     on_machine(() => io.sync_tree("a"))
-    _ = simulate(() => skyspread(apply_all))
-    expect skyspread(apply_all).exit_code == 0
+    _ = simulate(() => small.run(apply_all))
+    expect small.run(apply_all).exit_code == 0
     power_loss()
     tile = on_machine(() => file_details.metadata("b/r/w1", false))
     expect tile?.mode == 0o464 and tile?.modified == old_time
@@ -303,9 +238,9 @@ test "whatever fails, a moved tile keeps its permissions and its time" with scen
 }
 
 test "apply won't fill the empty mount point of a disk that's offline" with scenarios {
-  with_links(() => {
+  small.after_link(() => {
     on_machine(() => io.remove_tree("b/.skyspread"))
-    expect skyspread(apply_all) == CommandResult {
+    expect small.run(apply_all) == CommandResult {
       exit_code: 1,
       stderr: "skyspread: is /here/b mounted? If it's a new disk, run the link command first\n",
     }
@@ -313,68 +248,62 @@ test "apply won't fill the empty mount point of a disk that's offline" with scen
 }
 
 test "a copy that fails leaves nothing behind" with scenarios {
-  with_disks(() => {
-    for name in names { write_file("a/{name}", name.pad_end(5000, '.')) }
-    expect skyspread("link").exit_code == 0
+  survey = small.with_tile_size(5000).with_limits([99_000, 99_000])
+  survey.after_link(() => {
     main_host().edit_disk((edit disk) => disk.free_bytes = 3000)
-    result = skyspread("apply --patches log.csv --budget 1M", (99_000, 99_000))
+    result = survey.run("apply --patches log.csv --budget 1M")
     expect result.exit_code == 1 and result.stdout == "" and result.stderr.contains("full")
     expect names_on("b") == "" and through_link("r/w1")?.size == 5000
   })
 }
 
 test "two commands at once act as if one ran after the other" with scenarios {
-  with_links(() => {
-    other = arguments(each(apply_all, "check", "link"))
-    check_concurrent(arguments(apply_all), other, reads: [arguments("check")], busy: [
+  small.after_link(() => {
+    other = small.arguments(each(apply_all, "check", "link"))
+    check_concurrent(small.arguments(apply_all), other, reads: [small.arguments("check")], busy: [
       "another run",
     ])
   })
 }
 
-fn expect_rules_hold(limits: (Int, Int)) {
-  expect_whole_tiles()
-  expect bytes_on("a") <= limits.0 and bytes_on("b") <= limits.1
-}
-
 // `simulate` kills the run, cuts the power or fails the disk at each of its file operations.
-fn interrupt_and_rerun(limits: (Int, Int)) {
+fn interrupt_and_rerun(survey: Survey) {
   before = change_times(["a", "b"])
-  _ = simulate(() => skyspread(apply_all, limits))
-  expect_rules_hold(limits)
+  _ = simulate(() => survey.run(apply_all))
+  survey.expect_rules_hold()
   if each(false, true) {
     power_loss()
-    expect_rules_hold(limits)
+    survey.expect_rules_hold()
   }
 
   finish_torn_removal(before, ["a", "b"])
-  expect skyspread(apply_all, limits).exit_code == 0
+  expect survey.run(apply_all).exit_code == 0
   power_loss()
-  expect_rules_hold(limits)
+  survey.expect_rules_hold()
   expect read_file("sky/.skyspread/step.json") is none
 }
 
 test "whatever fails in a move, the links hold and the next run finishes" with scenarios {
-  with_links(() => {
-    interrupt_and_rerun((50, 20))
+  small.after_link(() => {
+    interrupt_and_rerun(snug)
     expect names_on("a") == "e2 far r/e1" and names_on("b") == "r/w1 r/w2"
   })
 }
 
 test "whatever fails in a swap, the links hold and the next run finishes" with scenarios {
-  with_full_disk(() => {
+  tight.after_link(() => {
     interrupt_and_rerun(tight)
     expect names_on("a") == "e2 far r/e1 r/w2" and names_on("b") == "r/w1"
   })
 }
 
 test "whatever fails in link, the next run finishes" with scenarios {
-  with_disks(() => {
-    _ = simulate(() => skyspread("link"))
-    expect skyspread("link").exit_code == 0
+  small.before_link(() => {
+    _ = simulate(() => small.run("link"))
+    expect small.run("link").exit_code == 0
     power_loss()
-    expect_whole_tiles()
-    expect skyspread(apply_all).exit_code == 0
+    small.expect_whole_tiles()
+    expect small.run(apply_all).exit_code == 0
   })
 }
 
@@ -382,61 +311,61 @@ const swap_record = `{"tile":"far","from":"/here/b","to":"/here/a","partner":"r/
 
 // Plays a run that stopped after the first half of a swap: far went from b to a, and r/w1 is next.
 fn with_half_a_swap(scene: fn()) {
-  with_links(() => {
+  small.after_link(() => {
     write_file("sky/.skyspread/step.json", swap_record)
     scene()
   })
 }
 
 fn with_half_a_swap_and_its_old_copy(scene: fn()) {
-  with_links(() => {
-    write_file("b/far", contents_of("far"))
+  small.after_link(() => {
+    write_file("b/far", small.contents_of("far"))
     write_file("sky/.skyspread/step.json", swap_record)
     scene()
   })
 }
 
-const only_recover = "apply --patches log.csv --budget 0"
-
 test "half a swap is finished, on the budget of the run that began it" with scenarios {
   with_half_a_swap(() => {
-    expect skyspread("check").stderr
+    expect small.run("check").stderr
       == "skyspread: the move of far was interrupted, and apply will deal with it\n"
-    expect skyspread(only_recover).stdout
+    expect small.run(only_recover).stdout
       .starts_with("finished an interrupted swap (10 bytes, outside the budget)\n")
     expect names_on("b") == "r/w1"
-    expect_whole_tiles()
+    small.expect_whole_tiles()
   })
 }
 
 test "half a swap is left if the rest would break a limit" with scenarios {
   with_half_a_swap(() => {
-    expect skyspread(only_recover, (50, 9)).stdout.starts_with("left an interrupted swap half made")
-    expect_rules_hold((50, 9))
+    expect small.with_limits([50, 9])
+      .run(only_recover).stdout
+      .starts_with("left an interrupted swap half made")
+    small.with_limits([50, 9]).expect_rules_hold()
   })
 }
 
 test "a swap whose first link hadn't changed is undone, and not finished" with scenarios {
-  after_each_kill(with_full_disk, arguments(apply_all, tight), () => {
+  after_each_kill(scene => tight.after_link(scene), tight.arguments(apply_all), () => {
     if disk_of("far") != "b" { return }
-    result = skyspread(only_recover)
+    result = small.run(only_recover)
     expect result.stdout.starts_with("cleared up after an interrupted step\n")
       and result.stderr == ""
     expect names_on("a") == "e2 r/e1 r/w1 r/w2" and names_on("b") == "far"
-    expect_whole_tiles()
+    tight.expect_whole_tiles()
   })
 }
 
 test "a new copy is kept and named if an earlier version's record doesn't say whose it is"
     with scenarios {
-  with_full_disk(() => {
-    write_file("a/far", contents_of("far"))
+  tight.after_link(() => {
+    write_file("a/far", small.contents_of("far"))
     write_file("sky/.skyspread/step.json", swap_record)
-    result = skyspread(only_recover)
+    result = small.run(only_recover)
     expect result.stdout.starts_with("cleared up after an interrupted step\n")
     expect result.exit_code == 0 and result.stderr == kept_line("a/far")
     expect names_on("a") == "e2 far r/e1 r/w1 r/w2" and names_on("b") == "far"
-    expect_whole_tiles()
+    tight.expect_whole_tiles()
   })
 }
 
@@ -445,7 +374,7 @@ test "a step is recovered on its own disks, in whatever order they're listed" wi
     disks = "--disk b --limit 10 --disk a --limit 50"
     expect run_command("{only_recover} --tiles tiles.csv --links sky {disks}").exit_code == 0
     expect names_on("a") == "e2 far r/e1 r/w2" and names_on("b") == "r/w1"
-    expect_whole_tiles()
+    small.expect_whole_tiles()
   })
 }
 
@@ -462,14 +391,14 @@ test "a step isn't recovered without both of its disks" with scenarios {
 }
 
 test "a damaged record stops the run, and is kept" with scenarios {
-  with_links(() => {
+  small.after_link(() => {
     record = each(
       "",
       `{"tile":"far","from":"/here/a","to":"/here/a"}`,
       `{"tile":"../far","from":"/here/a","to":"/here/b"}`,
     )
     write_file("sky/.skyspread/step.json", record)
-    result = skyspread(apply_all)
+    result = small.run(apply_all)
     expect result.exit_code == 1 and result.stderr.contains("step.json can't be read")
     expect read_file("sky/.skyspread/step.json") == record and names_on("b") == ""
   })
@@ -477,9 +406,9 @@ test "a damaged record stops the run, and is kept" with scenarios {
 
 test "a recovery lingers too, since the link may have only just changed" with scenarios {
   with_half_a_swap_and_its_old_copy(() => {
-    run = start_command(arguments("{only_recover} --linger 10s"))
+    run = small.start("{only_recover} --linger 10s")
     wait(9s)
-    expect read_file("b/far") == contents_of("far")
+    expect read_file("b/far") == small.contents_of("far")
     expect run.wait_for_exit(1m) == 0 and read_file("b/far") is none
   })
 }
@@ -494,7 +423,7 @@ test "whatever fails in a recovery, the next one finishes" with scenarios {
 test "a second copy is kept if it differs from the linked one" with scenarios {
   with_half_a_swap(() => {
     write_file("b/far", "far......!")
-    expect skyspread(only_recover) == CommandResult {
+    expect small.run(only_recover) == CommandResult {
       exit_code: 1,
       stderr: "skyspread: both /here/a/far and /here/b/far were kept: they differ\n",
     }
@@ -507,7 +436,7 @@ test "a second copy is kept if it differs from the linked one" with scenarios {
 fn leave_old_copies(moved: [Str]) {
   var record = ""
   for name in moved {
-    write_file("b/{name}", contents_of(name))
+    write_file("b/{name}", small.contents_of(name))
     point_link(name, "b")
     record.add("\{\"tile\":\"{name}\",\"from\":\"/here/a\",\"to\":\"/here/b\"}\n")
   }
@@ -517,9 +446,9 @@ fn leave_old_copies(moved: [Str]) {
 }
 
 test "several old copies are cleared up with one wait" with scenarios {
-  with_links(() => {
+  small.after_link(() => {
     leave_old_copies(["r/w1", "r/w2", "e2"])
-    run = start_command(arguments("{only_recover} --linger 10s"))
+    run = small.start("{only_recover} --linger 10s")
     wait(9900ms)
     expect names_on("a") == "e2 far r/e1 r/w1 r/w2"
     expect run.wait_for_exit(1s) == 0 and names_on("a") == "far r/e1"
@@ -529,62 +458,61 @@ test "several old copies are cleared up with one wait" with scenarios {
 }
 
 test "an old copy that has to stay doesn't hold up the others" with scenarios {
-  with_links(() => {
+  small.after_link(() => {
     leave_old_copies(["r/w1", "r/w2", "e2"])
     stuck = each("r/w1", "r/w2", "e2")
     if each(false, true) { write_file("a/{stuck}", "edited") } else { point_link(stuck, "c") }
-    result = skyspread(apply_all)
+    result = small.run(apply_all)
     expect result.exit_code == 1 and result.stdout == "" and result.stderr.contains(stuck)
     for name in ["r/w1", "r/w2", "e2"] {
       expect (read_file("a/{name}") is not none) == (name == stuck)
     }
 
-    expect skyspread("check").stderr.starts_with("skyspread: the move of {stuck} was interrupted")
+    expect small.run("check").stderr.starts_with("skyspread: the move of {stuck} was interrupted")
   })
 }
 
 test "a copy of mine is kept, even where an old one was cleared up" with scenarios {
-  with_links(() => {
+  small.after_link(() => {
     leave_old_copies(["r/w1", "r/w2"])
     write_file("a/r/w2", "edited")
-    expect skyspread(only_recover).exit_code == 1
+    expect small.run(only_recover).exit_code == 1
 
-    write_file("a/r/w1", contents_of("r/w1"))
+    write_file("a/r/w1", small.contents_of("r/w1"))
     if each(false, true) { remove_file("a/r/w2") } else { remove_file("sky/.skyspread/step.json") }
-    expect skyspread(only_recover).exit_code == 0 and read_file("a/r/w1") == contents_of("r/w1")
+    expect small.run(only_recover).exit_code == 0
+      and read_file("a/r/w1") == small.contents_of("r/w1")
   })
 }
 
 test "old copies are cleared up after they have filled the file system" with scenarios {
-  with_disks(() => {
-    for name in names { write_file("a/{name}", name.pad_end(5000, '.')) }
-    expect skyspread("link").exit_code == 0
+  survey = small.with_tile_size(5000).with_limits([99_000, 99_000])
+  survey.after_link(() => {
     main_host().edit_disk((edit disk) => disk.free_bytes = 8000)
     command = "apply --patches log.csv --budget 1M"
-    limits = (99_000, 99_000)
-    result = skyspread(command, limits)
+    result = survey.run(command)
     expect result.exit_code == 1 and result.stderr.contains("full") and names_on("b") == "r/w1"
-    expect skyspread(command, limits).exit_code == 0
+    expect survey.run(command).exit_code == 0
     expect names_on("a") == "e2 far r/e1" and names_on("b") == "r/w1 r/w2"
   })
 }
 
 test "whatever fails as several old copies are cleared up, the next run finishes" with scenarios {
-  with_links(() => {
+  small.after_link(() => {
     leave_old_copies(["r/w1", "r/w2"])
-    interrupt_and_rerun((50, 20))
+    interrupt_and_rerun(snug)
     expect names_on("a") == "e2 far r/e1" and names_on("b") == "r/w1 r/w2"
   })
 }
 
 test "the rules hold at every moment of a swap" with scenarios {
-  with_full_disk(() => {
+  tight.after_link(() => {
     operation = each(1..=600)
     (result, paused) = sim.pause_at_file_operation(
       operation,
       1m,
-      () => skyspread(apply_all, tight),
-      _ => expect_rules_hold(tight),
+      () => tight.run(apply_all),
+      _ => tight.expect_rules_hold(),
     )
     expect result.exit_code == 0
     if operation == 600 { expect paused is none }  // So no operation was left out.
@@ -595,26 +523,22 @@ test "the rules hold at every moment of a swap" with scenarios {
 // Returns whether `disturb` says that it did anything.
 fn disturb_a_move(disturb: concurrent fn() -> Bool) -> Bool {
   operation = each(1..=400)
-  (_, acted) = sim.pause_at_file_operation(
-    operation,
-    1m,
-    () => skyspread("apply --patches log.csv --budget 10"),
-    _ => disturb(),
-  )
+  (_, acted) =
+    sim.pause_at_file_operation(operation, 1m, () => small.run(apply_one_move), _ => disturb())
   if operation == 400 { expect acted is none }
   acted == true
 }
 
 test "a file that appears at the tile's new name is never replaced or removed" with scenarios {
-  with_links(() => {
+  small.after_link(() => {
     was_written = disturb_a_move(() => {
       if read_file("b/r/w1") is not none { return false }
       write_file("b/r/w1", "mine")
       true
     })
 
-    _ = skyspread(apply_all)
-    expect_whole_tiles()
+    _ = small.run(apply_all)
+    small.expect_whole_tiles()
     if was_written { expect read_file("b/r/w1") == "mine" }
   })
 }
@@ -650,26 +574,26 @@ fn between_moves(
 }
 
 test "a file that arrives during one move counts toward the limit in the next" with scenarios {
-  command = arguments(apply_all, (100, 20))
+  command = small.with_limits([100, 20]).arguments(apply_all)
   between_moves(
-    with_links,
+    scene => small.after_link(scene),
     command,
     () => write_file("b/new", "x"),
     result => {
       expect result.exit_code == 1
       expect result.stderr == "skyspread: the disk /here/b no longer has room for r/w2\n"
-      expect_rules_hold((100, 20))
+      small.with_limits([100, 20]).expect_rules_hold()
     },
   )
 }
 
 test "the old copy lingers for a reader who has only read the link" with scenarios {
-  with_links(() => {
+  small.after_link(() => {
     (option, nearly_over) = each(("--linger 10s", 9900ms), ("", 90ms))
-    run = start_command(arguments("{apply_all} {option}"))
+    run = small.start("{apply_all} {option}")
     while on_machine(() => io.real_path("sky/r/w1")) != "/here/b/r/w1" { wait(1ms) }
     wait(nearly_over)
-    expect read_file("a/r/w1") == contents_of("r/w1")
+    expect read_file("a/r/w1") == small.contents_of("r/w1")
     expect run.wait_for_exit(1m) == 0
   })
 }
@@ -677,8 +601,8 @@ test "the old copy lingers for a reader who has only read the link" with scenari
 type LinkChange = pointed_back | back_and_forth | saved_over | removed
 
 test "an old copy stays if its link hasn't led to the new one for the whole linger" with scenarios {
-  with_links(() => {
-    run = start_command(arguments("apply --patches log.csv --budget 10 --linger 10s"))
+  small.after_link(() => {
+    run = small.start("{apply_one_move} --linger 10s")
     wait(5s)
     change = each(LinkChange.all)
     match change {
@@ -692,32 +616,33 @@ test "an old copy stays if its link hasn't led to the new one for the whole ling
     expect run.wait_for_exit(1m) == 1
     expect run.stderr()
       == "skyspread: the link /here/sky/r/w1 was replaced during its move, so both copies were kept\n"
-    expect read_file("a/r/w1") == contents_of("r/w1") and read_file("b/r/w1") == contents_of("r/w1")
+    expect read_file("a/r/w1") == small.contents_of("r/w1")
+      and read_file("b/r/w1") == small.contents_of("r/w1")
 
     point_link("r/w1", "a")
-    expect skyspread(only_recover).exit_code == 0 and names_on("b") == ""
-    expect_whole_tiles()
+    expect small.run(only_recover).exit_code == 0 and names_on("b") == ""
+    small.expect_whole_tiles()
   })
 }
 
 test "a tile that's edited during its move keeps the edit" with scenarios {
-  with_links(() => {
+  small.after_link(() => {
     was_edited = disturb_a_move(() => on_machine(() => {
       io.open_to_write("sky/r/w1", create: false).add("!")
       true
     }))
 
-    edited = "{contents_of("r/w1")}!"
+    edited = "{small.contents_of("r/w1")}!"
     if was_edited {
       expect read_file("a/r/w1") == edited or read_file("b/r/w1") == edited
     }
 
-    expect through_link("r/w1") is some(text) and text.starts_with(contents_of("r/w1"))
+    expect through_link("r/w1") is some(text) and text.starts_with(small.contents_of("r/w1"))
   })
 }
 
 test "a file that's saved in place of the link during a copy is kept" with scenarios {
-  with_links(() => {
+  small.after_link(() => {
     was_saved = disturb_a_move(() => {
       // Once the new link has been drafted, only the last look and the rename are left.
       if on_machine(() => io.stat_no_follow("sky/.skyspread/link")) is not none { return false }
@@ -725,7 +650,7 @@ test "a file that's saved in place of the link during a copy is kept" with scena
       true
     })
 
-    _ = skyspread(apply_all)
+    _ = small.run(apply_all)
     if was_saved { expect read_file("sky/r/w1") == "mine" }
   })
 }
@@ -735,11 +660,11 @@ test "a file that's saved in place of the link during a copy is kept" with scena
 fn count_losses(meddle: concurrent fn()) -> Int {
   var losses = 0, operation = 1, has_ended = false
   while not has_ended {
-    with_links(() => {
+    small.after_link(() => {
       (_, paused) = sim.pause_at_file_operation(
         operation,
         1m,
-        () => skyspread("apply --patches log.csv --budget 10"),
+        () => small.run(apply_one_move),
         _ => {
           had_both = read_file("a/r/w1") is not none and read_file("b/r/w1") is not none
           if had_both { meddle() }
@@ -772,7 +697,7 @@ test "an old copy that's overwritten during the comparison is kept" with scenari
 }
 
 test "the link isn't pointed at a copy that was overwritten as it was read" with scenarios {
-  with_links(() => {
+  small.after_link(() => {
     was_overwritten = disturb_a_move(() => {
       if bytes_on("b") > 0 { return false }
       overwrite_old_copy()
@@ -784,7 +709,7 @@ test "the link isn't pointed at a copy that was overwritten as it was read" with
 }
 
 test "a version that's renamed over a tile during its copy stays the public one" with scenarios {
-  with_links(() => {
+  small.after_link(() => {
     was_replaced = disturb_a_move(() => {
       if read_file("b/r/.skyspread-draft") != "" { return false }
       replace_file("a/r/w1", "version two")
@@ -793,7 +718,7 @@ test "a version that's renamed over a tile during its copy stays the public one"
 
     if was_replaced {
       expect through_link("r/w1") == "version two" and names_on("b") == ""
-      expect skyspread(apply_all).exit_code == 0 and through_link("r/w1") == "version two"
+      expect small.run(apply_all).exit_code == 0 and through_link("r/w1") == "version two"
     }
   })
 }
@@ -824,13 +749,13 @@ fn as_published() -> (Text?, Int?, Int?) {
 }
 
 test "a move undoes no change that readers have seen" with scenarios {
-  with_links(() => {
+  small.after_link(() => {
     change = each(TileChange.all)
     operation = each(1..=400)
     (_, paused) = sim.pause_at_file_operation(
       operation,
       1m,
-      () => skyspread("apply --patches log.csv --budget 10"),
+      () => small.run(apply_one_move),
       _ => {
         // Once the new link has been drafted, only the last look and the rename are left.
         is_too_late = on_machine(() => {
@@ -847,7 +772,7 @@ test "a move undoes no change that readers have seen" with scenarios {
     if operation == 400 { expect paused is none }
     if paused is some(some(seen)) {
       expect as_published() == seen
-      _ = skyspread(apply_all)
+      _ = small.run(apply_all)
       expect as_published() == seen
     }
   })
@@ -870,67 +795,67 @@ fn with_disk_offline(disk: Str, scene: fn()) {
 test "link doesn't let a swap be finished into the mount point of an offline disk" with scenarios {
   with_half_a_swap(() => {
     with_disk_offline("b", () => {
-      _ = skyspread("link")
-      _ = skyspread(only_recover)
+      _ = small.run("link")
+      _ = small.run(only_recover)
     })
 
-    expect_whole_tiles()
+    small.expect_whole_tiles()
   })
 }
 
 type Stage = nothing_moved | all_moved | half_a_swap
 
 test "no command writes to the mount point of an offline disk" with scenarios {
-  with_links(() => {
+  small.after_link(() => {
     match each(Stage.all) {
       :nothing_moved => {}
-      :all_moved => expect skyspread(apply_all).exit_code == 0
+      :all_moved => expect small.run(apply_all).exit_code == 0
       :half_a_swap => write_file("sky/.skyspread/step.json", swap_record)
     }
 
     disk = each("a", "b")
     with_disk_offline(disk, () => {
       for _ in 0..2 {
-        _ = skyspread(each("link", "check", plan_all, apply_all))
+        _ = small.run(each("link", "check", plan_all, apply_all))
         expect on_machine(() => io.list_names(system.any_path(disk))).is_empty()
       }
     })
 
-    expect skyspread("link").exit_code == 0 and skyspread(apply_all).exit_code == 0
-    expect_whole_tiles()
+    expect small.run("link").exit_code == 0 and small.run(apply_all).exit_code == 0
+    small.expect_whole_tiles()
   })
 }
 
 test "link enrolls a disk at an old one's path once it has been told to" with scenarios {
-  with_links(() => {
+  small.after_link(() => {
     on_machine(() => io.remove_tree("b/.skyspread"))
-    expect skyspread("link") == CommandResult {
+    expect small.run("link") == CommandResult {
       exit_code: 1,
       stderr: "skyspread: is /here/b mounted? "
         + "If it's a new disk in place of the old, make .skyspread in it\n",
     }
 
     on_machine(() => io.make_folders("b/.skyspread"))
-    expect skyspread("link").exit_code == 0
-    expect skyspread(apply_all) == CommandResult { stdout: expected_report }
+    expect small.run("link").exit_code == 0
+    expect small.run(apply_all) == CommandResult { stdout: small_report }
   })
 }
 
 test "a tree that has been moved gets its disks back" with scenarios {
-  with_links(() => {
+  small.after_link(() => {
     on_machine(() => {
       io.rename("sky", "moved")
       io.remove("a/.skyspread/owner")
       io.remove("b/.skyspread/owner")
     })
 
-    expect run_command(arguments("link").replace("sky", "moved")).exit_code == 0
-    expect run_command(arguments(apply_all).replace("sky", "moved")).stdout == expected_report
+    expect run_command(small.arguments("link").replace("sky", "moved")).exit_code == 0
+    expect run_command(small.arguments(apply_all).replace("sky", "moved")).stdout == small_report
   })
 }
 
 test "a tree over part of another's disk doesn't move that one's tiles" with scenarios {
-  with_links(() => {
+  small.after_link(() => {
     write_file("part.csv", "name,ra,dec\nw1,359.5,0\ne1,0.5,0\n")
     on_machine(() => io.make_folders("c"))
     for command in ["link", apply_all] {
@@ -939,12 +864,12 @@ test "a tree over part of another's disk doesn't move that one's tiles" with sce
       )
     }
 
-    expect_whole_tiles()
+    small.expect_whole_tiles()
   })
 }
 
 test "two trees can have two disks just if neither is inside the other" with scenarios {
-  with_disks(() => {
+  small.before_link(() => {
     folders: List<Text> = ["d", "d/x", "d/x/y", "d/xy", "b"]
     (first, second) = (each(folders), each(folders))
     write_file("none.csv", "name,ra,dec\n")
@@ -966,28 +891,28 @@ test "two trees can have two disks just if neither is inside the other" with sce
 }
 
 test "a new folder gets the whole mode of its twin" with scenarios {
-  with_links(() => {
+  small.after_link(() => {
     mode = 0o1000 * each(0..8) + each(0o777, 0o750)
     on_machine(() => file_details.chmod("a/r", mode))
-    expect skyspread(apply_all).exit_code == 0
+    expect small.run(apply_all).exit_code == 0
     power_loss()
     expect on_machine(() => file_details.metadata("b/r", false))?.mode == mode
   })
 }
 
 test "the draft of an abandoned step doesn't stop the next run" with scenarios {
-  with_links(() => {
+  small.after_link(() => {
     write_file("b/r/.skyspread-draft", "r/w1.")
-    expect skyspread(apply_all) == CommandResult { stdout: expected_report }
+    expect small.run(apply_all) == CommandResult { stdout: small_report }
   })
 }
 
 test "wherever a step is abandoned, the next run succeeds" with scenarios {
-  with_links(() => {
-    _ = simulate(() => skyspread("apply --patches log.csv --budget 10"))
+  small.after_link(() => {
+    _ = simulate(() => small.run(apply_one_move))
     on_machine(() => io.remove("sky/.skyspread/step.json"))
-    expect skyspread(apply_all).exit_code == 0
-    expect_whole_tiles()
+    expect small.run(apply_all).exit_code == 0
+    small.expect_whole_tiles()
     expect not names_on("b").contains(".skyspread")
   })
 }
@@ -1023,7 +948,7 @@ fn run_example(command: Str, disks: Str = example_disks) -> CommandResult {
 
 // The western tiles start on `old`, and the eastern ones on `east`.
 fn with_example(east: Str = "old", disks: Str = example_disks, scene: fn()) {
-  files: List<(Str, [u8])> = [("tiles.csv", example_tiles), ("log.csv", patches_csv)]
+  files: List<(Str, [u8])> = [("tiles.csv", example_tiles), ("log.csv", small.log)]
   scenarios.run(main, autostart: false, files: files, () => {
     for name in example_names {
       disk = if name.starts_with("r/e") { east } else { "old" }
@@ -1180,7 +1105,7 @@ fn lay_out(layout: Layout) -> Text {
   main_host().edit_disk((edit disk) => disk.ignores_modes = true)
   var rows = "name,ra,dec\n", chosen = Map<Text, Rights>(), options = ""
   for tile, name in nested_names {
-    write_file("{three_disks[layout.homes[tile]]}/{name}", contents_of(name))
+    write_file("{three_disks[layout.homes[tile]]}/{name}", name.pad_end(10, '.'))
     rows.add("{name},{tile},0\n")
   }
 
@@ -1233,14 +1158,14 @@ test "whatever the folders, each tile keeps its readers" (layout: Layout) with s
 }
 
 test "a folder that's made private during a move doesn't change a tile's readers" with scenarios {
-  with_links(() => {
+  small.after_link(() => {
     set_folder("b/r", 0o755)
     folder = each("a", "a/r", "b", "b/r")
     operation = each(1..=500)
     (_, paused) = sim.pause_at_file_operation(
       operation,
       1m,
-      () => skyspread("apply --patches log.csv --budget 10"),
+      () => small.run(apply_one_move),
       _ => {
         // Once the new link has been drafted, only the last look and the rename are left.
         has_draft = on_machine(() => io.stat_no_follow("sky/.skyspread/link")) is not none
@@ -1253,14 +1178,14 @@ test "a folder that's made private during a move doesn't change a tile's readers
     if operation == 500 { expect paused is none }
     if paused is some(some(readers)) {
       expect readers_of("r/w1") == readers
-      expect skyspread(apply_all).exit_code == 0
+      expect small.run(apply_all).exit_code == 0
       expect readers_of("r/w1") == readers and not names_on("b").contains("r/")
     }
   })
 }
 
 test "no copy is left in a public folder if its twin is made private meanwhile" with scenarios {
-  with_links(() => {
+  small.after_link(() => {
     was_made_private = disturb_a_move(() => {
       if read_file("b/r/.skyspread-draft") != "" { return false }
       set_folder("a/r", 0o700)
@@ -1292,18 +1217,18 @@ test "apply stops before a step whose folders have stopped matching" with scenar
 }
 
 test "half a swap is left if its second half no longer matches" with scenarios {
-  with_full_disk(() => {
-    run = start_command(arguments("{apply_all} --linger 10s", tight))
+  tight.after_link(() => {
+    run = tight.start("{apply_all} --linger 10s")
     wait(5s)
     set_folder("b/r", 0o700)
     if each(false, true) { run.signal(:kill) } else { expect run.wait_for_exit(1m) == 1 }
 
-    result = skyspread(only_recover, tight)
+    result = tight.run(only_recover)
     expect result.exit_code == 0
     expect result.stdout.lines()[0]
       == "left an interrupted swap half made, since /here/a/r and /here/b/r differ in who may enter"
     expect names_on("b") == "" and read_file("sky/.skyspread/step.json") is none
-    expect_whole_tiles()
+    tight.expect_whole_tiles()
   })
 }
 
@@ -1328,10 +1253,14 @@ test "a file that arrives during the last move is in the report, and fails the r
 
 type Work = two_moves | one_swap | second_half
 
+fn survey_for(work: Work) -> Survey {
+  if work is :one_swap { tight } else { snug }
+}
+
 fn with_work(work: Work, scene: fn()) {
   match work {
-    :two_moves => with_links(scene)
-    :one_swap => with_full_disk(scene)
+    :two_moves => small.after_link(scene)
+    :one_swap => tight.after_link(scene)
     :second_half => with_half_a_swap(scene)
   }
 }
@@ -1339,10 +1268,11 @@ fn with_work(work: Work, scene: fn()) {
 test "whatever arrives, the report is true of each disk that got a copy" with scenarios {
   work = each(Work.all)
   with_work(work, () => {
-    (limits, homes) =
-      (if work is :one_swap { tight } else { (50, 20) }, names.map(name => disk_of(name)))
+    survey = survey_for(work)
+    names = survey.names()
+    homes = names.map(name => disk_of(name))
     command = if work is :second_half { only_recover } else { apply_all }
-    run = start_command(arguments("{command} --linger 10s", limits))
+    run = survey.start("{command} --linger 10s")
 
     // This is in the last move's linger. The swap's second half first waits for room.
     wait(if work is :one_swap { 15s } else { 5s })
@@ -1354,7 +1284,7 @@ test "whatever arrives, the report is true of each disk that got a copy" with sc
     exit_code = run.wait_for_exit(1m)
 
     var first_over: Text? = none
-    for (disk, limit) in [("a", limits.0), ("b", limits.1)] {
+    for SampleDisk { folder: disk, limit, .. } in survey.disks {
       got_copy = any tile in 0..names.size { homes[tile] != disk and disk_of(names[tile]) == disk }
       if not got_copy { continue }
       row = run.stdout().lines().first_where(line => line.starts_with("{disk} "))
@@ -1403,18 +1333,17 @@ fn bytes_listed(lines: [Str]) -> Int {
 }
 
 test "wherever a swap was stopped, the next run reports each byte that it copies" with scenarios {
-  with_disks(() => {
+  tight.before_link(() => {
     // The swap's tiles differ in size, so the report can't give one for the other.
-    remove_file("a/far")
     write_file("b/far", "thirteen long")
-    limits = (53, 13)
-    expect skyspread("link").exit_code == 0
-    _ = simulate(() => skyspread(apply_all, limits))
+    survey = tight.with_limits([53, 13])
+    expect survey.run("link").exit_code == 0
+    _ = simulate(() => survey.run(apply_all))
 
-    homes = names.map(name => disk_of(name))
-    result = skyspread(each(apply_all, only_recover), limits)
+    homes = survey.names().map(name => disk_of(name))
+    result = survey.run(each(apply_all, only_recover))
     var copied = 0
-    for tile, name in names {
+    for tile, name in survey.names() {
       if disk_of(name) != homes[tile] {
         copied += through_link(name)?.size else panic("it's whole")
       }
@@ -1452,18 +1381,18 @@ test "a moved tile keeps an extended attribute" with scenarios {
 }
 
 test "whatever fails in a swap, both tiles keep all their extended attributes" with scenarios {
-  with_full_disk(() => {
-    for name in names {
+  tight.after_link(() => {
+    for name in small.names() {
       set_attribute("sky/{name}", "user.name", name)
       set_attribute("sky/{name}", "user.empty", [])
     }
 
     before = change_times(["a", "b"])
-    _ = simulate(() => skyspread(apply_all, tight))
+    _ = simulate(() => tight.run(apply_all))
     finish_torn_removal(before, ["a", "b"])
-    expect skyspread(apply_all, tight).exit_code == 0 and names_on("b") == "r/w1"
+    expect tight.run(apply_all).exit_code == 0 and names_on("b") == "r/w1"
     power_loss()
-    for name in names {
+    for name in small.names() {
       expect attribute_of("sky/{name}", "user.name") == name.bytes
       expect attribute_of("sky/{name}", "user.empty")?.size == 0
     }
@@ -1492,7 +1421,7 @@ test "a trial log adds a line to the report, and changes no step" with scenarios
   with_example(() => {
     (log, reads) = each(
       (next_csv, "6, unchanged"),
-      (patches_csv, "14 -> 7 (-50.0%)"),
+      (small.log, "14 -> 7 (-50.0%)"),
       ("ra,dec,radius,count\n0,0,180,1000\n", "4,000 -> 2,000 (-50.0%)"),
       ("ra,dec,radius\n", "0, unchanged"),
     )
@@ -1778,7 +1707,7 @@ test "a swap takes one linger, or two if its second half needs the first's room"
 test "a recovery finishes half a swap during its one wait, if there's room" with scenarios {
   with_half_a_swap_and_its_old_copy(() => {
     (limit, time) = each((20, 10s), (19, 20s))
-    run = start_command(arguments("{only_recover} --linger 10s", (50, limit)))
+    run = small.with_limits([50, limit]).start("{only_recover} --linger 10s")
     expect exit_after(run, time) == 0 and run.stdout().starts_with("finished an interrupted swap")
     expect names_on("a") == "e2 far r/e1 r/w2" and names_on("b") == "r/w1"
   })
@@ -1787,7 +1716,7 @@ test "a recovery finishes half a swap during its one wait, if there's room" with
 test "a swap that can't be finished doesn't keep an old copy from going" with scenarios {
   with_half_a_swap_and_its_old_copy(() => {
     write_file("b/r/w1", "mine")
-    expect skyspread(only_recover).exit_code == 1
+    expect small.run(only_recover).exit_code == 1
     expect names_on("b") == "r/w1" and read_file("b/r/w1") == "mine"
   })
 }
@@ -1823,8 +1752,8 @@ test "an old copy that's changed while it lingers is kept" with scenarios {
 }
 
 test "no further step begins once two copies are found to differ" with scenarios {
-  command = arguments("{apply_all} --linger 0s")
-  between_moves(with_links, command, overwrite_old_copy, result => {
+  command = small.arguments("{apply_all} --linger 0s")
+  between_moves(scene => small.after_link(scene), command, overwrite_old_copy, result => {
     expect result.exit_code == 1 and result.stderr.ends_with("/a/r/w1 were kept: they differ\n")
     expect names_on("b") == "r/w1" and read_file("a/r/w1") == "new text!!"
   })
@@ -2076,21 +2005,21 @@ test "whenever a folder is replaced by a copy, the links hold and the next run c
   operation: Operation,
 ) with scenarios {
   with_work(work, () => {
-    limits = if work is :one_swap { tight } else { (50, 20) }
+    survey = survey_for(work)
     _ = sim.pause_at_file_operation(
       operation,
       1m,
-      () => skyspread(apply_all, limits),
+      () => survey.run(apply_all),
       _ => replace_with_copy(root.name),
     )
 
-    expect_rules_hold(limits)
-    result = skyspread(only_recover, limits)
+    survey.expect_rules_hold()
+    result = survey.run(only_recover)
     expect result.exit_code == 0
-    expect_rules_hold(limits)
+    survey.expect_rules_hold()
 
     // On a disk that was copied, no file is one that the run left.
-    for name in names {
+    for name in small.names() {
       second = "{other_disk(name)}/{name}"
       if read_file(second) is none { continue }
       expect other_disk(name) == root.name and result.stderr.contains(kept_line(second))
@@ -2111,11 +2040,11 @@ test "once a folder has left its path, a move stops, unless that's in its last i
     (if root == "sky" { "sky.was" } else { "sky" }, if root == "a" { "a.was" } else { "a" })
   var switches = 0, removals = 0, operation = 1, has_ended = false
   while not has_ended {
-    with_links(() => {
+    small.after_link(() => {
       (result, paused) = sim.pause_at_file_operation(
         operation,
         1m,
-        () => skyspread("apply --patches log.csv --budget 10"),
+        () => small.run(apply_one_move),
         _ => {
           has_begun = read_file("sky/.skyspread/step.json") is not none
           progress = progress_of_move("sky", "a")
@@ -2142,22 +2071,22 @@ test "once a folder has left its path, a move stops, unless that's in its last i
 }
 
 test "a run doesn't forget an old copy whose disk is replaced just as it's removed" with scenarios {
-  with_links(() => {
+  small.after_link(() => {
     was_replaced = disturb_a_move(() => {
       is_lingering = disk_of("r/w1") == "b" and read_file("a/r/w1") is not none
       if is_lingering { replace_with_copy("a") }
       is_lingering
     })
 
-    if was_replaced { expect skyspread(only_recover).stderr == kept_line("a/r/w1") }
+    if was_replaced { expect small.run(only_recover).stderr == kept_line("a/r/w1") }
   })
 }
 
 test "a folder that's named by a link has to stay at both of its paths" with scenarios {
-  with_links(() => {
+  small.after_link(() => {
     root = each(Root.all).name
     on_machine(() => file_details.make_symlink(system.any_path("/here/{root}"), "alias"))
-    run = start_command(arguments("{apply_all} --linger 10s").replace(" {root} ", " alias "))
+    run = start_command(small.arguments("{apply_all} --linger 10s").replace(" {root} ", " alias "))
     wait(5s)
 
     // One of the two paths still leads to the folder that the run opened.
@@ -2173,17 +2102,17 @@ test "a folder that's named by a link has to stay at both of its paths" with sce
 }
 
 test "whichever call fails, a tile keeps its attributes and its owner" with scenarios {
-  with_links(() => {
+  small.after_link(() => {
     on_machine(() => file_details.chown("a/r/w1", 1234, none))
     for name in ["user.first", "user.second"] { set_attribute("a/r/w1", name, name) }
     calls = each(0..=400)
     main_host().edit_disk((edit disk) => disk.failing_calls = [calls])
-    result = skyspread("apply --patches log.csv --budget 10")
+    result = small.run(apply_one_move)
     unused = main_host().edit_disk((edit disk) => replace(edit disk.failing_calls, []))
     if calls == 400 { expect not unused.is_empty() }  // So no call was left out.
 
     if result.exit_code == 0 { expect disk_of("r/w1") == "b" }
-    expect skyspread(apply_all).exit_code == 0 and disk_of("r/w1") == "b"
+    expect small.run(apply_all).exit_code == 0 and disk_of("r/w1") == "b"
     expect owner_of("sky/r/w1") == 1234
     for name in ["user.first", "user.second"] {
       expect attribute_of("sky/r/w1", name) == name.bytes
@@ -2201,7 +2130,7 @@ fn squash_root(user: Int?) {
 }
 
 test "whoever owns a tile and its folder, root's move shuts neither of them out" with scenarios {
-  with_links(() => {
+  small.after_link(() => {
     (tile_owner, folder_owner) = (each(0, 1234, 65534), each(0, 1234, 65534))
     (tile_mode, mode) = (each(0o600, 0o644), each(0o700, 0o750, 0o755))
     set_folder("a/r", mode, folder_owner)
@@ -2211,7 +2140,7 @@ test "whoever owns a tile and its folder, root's move shuts neither of them out"
     })
 
     squash_root(65534)
-    result = skyspread("apply --patches log.csv --budget 10")
+    result = small.run(apply_one_move)
     expect owner_of("sky/r/w1") == tile_owner
     if tile_owner == 65534 and (folder_owner == 65534 or mode == 0o755) {
       expect result.exit_code == 0 and disk_of("r/w1") == "b"
@@ -2221,7 +2150,7 @@ test "whoever owns a tile and its folder, root's move shuts neither of them out"
     }
 
     squash_root(none)
-    expect skyspread(apply_all).exit_code == 0 and names_on("b") == "r/w1 r/w2"
+    expect small.run(apply_all).exit_code == 0 and names_on("b") == "r/w1 r/w2"
     expect owner_of("sky/r/w1") == tile_owner
     expect mode == 0o755 or owner_of("b/r") == folder_owner
   })
@@ -2231,21 +2160,21 @@ test "a tile that's refused again doesn't keep an earlier move's old copy from g
     with scenarios {
   (work, refused, moved) = each((Work.two_moves, "r/w2", "r/w1"), (Work.one_swap, "r/w1", "far"))
   with_work(work, () => {
-    limits = if work is :one_swap { tight } else { (50, 20) }
+    survey = survey_for(work)
     home = disk_of(moved)
     on_machine(() => file_details.chown(system.any_path("{home}/{moved}"), 65534, none))
     squash_root(65534)
     for _ in 0..2 {
-      result = skyspread(apply_all, limits)
+      result = survey.run(apply_all)
       expect result.exit_code == 1
         and result.stderr
           == "skyspread: the tile {refused} can't move, since its copy on /here/b can't have its owner\n"
       expect disk_of(refused) == "a" and read_file("b/{refused}") is none
     }
 
-    expect disk_of(moved) != home and files_on("a").size + files_on("b").size == names.size
+    expect disk_of(moved) != home and files_on("a").size + files_on("b").size == small.names().size
     squash_root(none)
-    expect skyspread(apply_all, limits).exit_code == 0 and disk_of(refused) == "b"
+    expect survey.run(apply_all).exit_code == 0 and disk_of(refused) == "b"
   })
 }
 
@@ -2284,14 +2213,14 @@ test "my own copy stays, after a run was killed as it copied that tile" with sce
 test "wherever a run is killed, the next removes its copies and none of mine" with scenarios {
   work = each(Work.all)
   command = if work is :second_half { only_recover } else { "apply --patches log.csv --budget 20" }
-  limits = if work is :one_swap { tight } else { (100, 100) }
-  after_each_kill(scene => with_work(work, scene), arguments(command, limits), () => {
-    mine = names.filter(name => read_file("{other_disk(name)}/{name}") is none)
+  survey = if work is :one_swap { tight } else { small }
+  after_each_kill(scene => with_work(work, scene), survey.arguments(command), () => {
+    mine = small.names().filter(name => read_file("{other_disk(name)}/{name}") is none)
     for name in mine { back_up(name, other_disk(name)) }
-    result = skyspread(only_recover, (200, 200))
+    result = small.with_limits([200, 200]).run(only_recover)
     expect result.exit_code == 0 and read_file("sky/.skyspread/step.json") is none
-    expect_whole_tiles()
-    for name in names {
+    small.expect_whole_tiles()
+    for name in small.names() {
       expect (read_file("{other_disk(name)}/{name}") is not none) == mine.has(name)
     }
   })
@@ -2300,8 +2229,8 @@ test "wherever a run is killed, the next removes its copies and none of mine" wi
 type Meanwhile = first_run | no_run | recovery
 
 test "a copy of mine that takes the place of an old one is kept, and named" with scenarios {
-  with_links(() => {
-    (command, meanwhile) = (arguments("{apply_all} --linger 10s"), each(Meanwhile.all))
+  small.after_link(() => {
+    (command, meanwhile) = (small.arguments("{apply_all} --linger 10s"), each(Meanwhile.all))
     if meanwhile is not :first_run { kill_after(3s, command) }
     running = if meanwhile is :no_run { none } else { some(start_command(command)) }
     wait(3s)
@@ -2310,16 +2239,16 @@ test "a copy of mine that takes the place of an old one is kept, and named" with
     run = running else start_command(command)
     expect run.wait_for_exit(1m) == 0 and run.stderr() == kept_line("a/r/w1")
     expect names_on("a") == "e2 far r/e1 r/w1" and names_on("b") == "r/w1 r/w2"
-    expect skyspread(only_recover).stderr == "" and read_file("a/r/w1") is not none
+    expect small.run(only_recover).stderr == "" and read_file("a/r/w1") is not none
   })
 }
 
 test "the original stays if I finish a killed run's move myself" with scenarios {
-  after_each_kill(with_links, arguments("apply --patches log.csv --budget 10"), () => {
+  after_each_kill(scene => small.after_link(scene), small.arguments(apply_one_move), () => {
     if read_file("b/r/.skyspread-draft") != "" { return }
     back_up("r/w1", "b")
     point_link("r/w1", "b")
-    result = skyspread(only_recover)
+    result = small.run(only_recover)
     expect result.exit_code == 0 and result.stderr == kept_line("a/r/w1")
     expect names_on("a") == "e2 far r/e1 r/w1 r/w2" and names_on("b") == "r/w1"
   })
@@ -2328,7 +2257,7 @@ test "the original stays if I finish a killed run's move myself" with scenarios 
 test "half a swap is left if a copy of mine has its second tile's new name" with scenarios {
   with_half_a_swap(() => {
     back_up("r/w1", "b")
-    result = skyspread(only_recover)
+    result = small.run(only_recover)
     expect result.exit_code == 0 and result.stderr == kept_line("b/r/w1")
     expect result.stdout.lines()[0]
       == "left an interrupted swap half made, since /here/b/r/w1 is in the way"
@@ -2338,8 +2267,8 @@ test "half a swap is left if a copy of mine has its second tile's new name" with
 
 test "an old copy that a power cut brings back is removed, or named if it looks newer"
     with scenarios {
-  with_links(() => {
-    kill_after(3s, arguments("{apply_all} --linger 10s"))
+  small.after_link(() => {
+    kill_after(3s, small.arguments("{apply_all} --linger 10s"))
     before = change_times(["a"])
     on_machine(() => io.remove("a/r/w1", durable: false))
     seed = each(0..8)
@@ -2347,17 +2276,17 @@ test "an old copy that a power cut brings back is removed, or named if it looks 
     is_newer =
       change_times(["a"]).get("a/r/w1") is some(time) and some(time) != before.get("a/r/w1")
 
-    result = skyspread(only_recover)
+    result = small.run(only_recover)
     expect result.exit_code == 0 and (read_file("a/r/w1") is not none) == is_newer
     expect result.stderr == if is_newer { kept_line("a/r/w1") } else { "" }
   })
 }
 
 test "two tiles that are one file both lose their old copies" with scenarios {
-  with_links(() => {
+  small.after_link(() => {
     remove_file("a/r/w2")
     on_machine(() => file_details.make_hard_link("a/r/w1", "a/r/w2"))
-    expect skyspread(apply_all) == CommandResult { stdout: expected_report }
+    expect small.run(apply_all) == CommandResult { stdout: small_report }
     expect names_on("a") == "e2 far r/e1"
   })
 }
