@@ -14,8 +14,9 @@ import ./scenes/machine {
   set_folder, through_link,
 }
 import ./scenes/surveys {
-  SampleDisk, Survey, apply_all, apply_one_move, only_recover, plan_all, small, small_report, snug,
-  tight,
+  SampleDisk, SampleTile, Survey, apply_all, apply_example, apply_one_move, example, example_report,
+  expect_example_is_spread, old_is_full, only_recover, plan_all, plan_example, slow_example, small,
+  small_report, snug, swap_example, tight, tiles_on,
 }
 
 pub fn on_a_new_machine(files: [(Str, [u8])], scene: fn()) {
@@ -917,66 +918,15 @@ test "wherever a step is abandoned, the next run succeeds" with scenarios {
   })
 }
 
-// README.md's example, whose tiles have 1,000 bytes each.
-const example_names: List<Text> = ["r/w2", "r/w1", "r/e1", "r/e2"]
-const example_tiles = "name,ra,dec\nr/w2,358.5,0\nr/w1,359.5,0\nr/e1,0.5,0\nr/e2,1.5,0\n"
-const example_disks = "--disk old --limit 1M --disk new --limit 1M"
-const apply_example = "apply --patches log.csv --budget 5k"
-
-const example_report = """
-  move r/w1 from old to new (1,000 bytes, score 3)
-  move r/w2 from old to new (1,000 bytes, score 2)
-
-  disk  tiles  bytes      limit
-  old       2  2,000  1,000,000
-  new       2  2,000  1,000,000
-
-  steps: 2 moves, 0 swaps
-  bytes copied: 2,000 of 5,000
-  crowding score: 11 -> 2 (-81.8%)
-  reads from each request's busiest disk: 14 -> 7 (-50.0%)
-
-  """
-
-fn example_arguments(command: Str, disks: Str = example_disks) -> Text {
-  "{command} --tiles tiles.csv --links sky {disks}"
-}
-
-fn run_example(command: Str, disks: Str = example_disks) -> CommandResult {
-  run_command(example_arguments(command, disks))
-}
-
-// The western tiles start on `old`, and the eastern ones on `east`.
-fn with_example(east: Str = "old", disks: Str = example_disks, scene: fn()) {
-  files: List<(Str, [u8])> = [("tiles.csv", example_tiles), ("log.csv", small.log)]
-  scenarios.run(main, autostart: false, files: files, () => {
-    for name in example_names {
-      disk = if name.starts_with("r/e") { east } else { "old" }
-      write_file("{disk}/{name}", name.pad_end(1000, '.'))
-    }
-
-    on_machine(() => {
-      for disk in ["new", "more"] { io.make_folders(system.any_path(disk)) }
-    })
-
-    expect run_example("link", disks).exit_code == 0
-    scene()
-  })
-}
-
-fn expect_whole_example() {
-  for name in example_names { expect through_link(name) == name.pad_end(1000, '.') }
-}
-
 fn mismatch_line(a: Str, b: Str) -> Text {
   "skyspread: {a} and {b} differ in who may enter, so no tile moves between them\n"
 }
 
 test "no tile moves between a private folder and a public one" with scenarios {
-  with_example(() => {
+  example.after_link(() => {
     set_folder("new/r", 0o755)
     set_folder(each("old/r", "new/r"), 0o700)
-    result = run_example("{each("plan", "apply")} --patches log.csv --budget 5k")
+    result = example.run("{each("plan", "apply")} --patches log.csv --budget 5k")
     expect result.stdout.contains("steps: 0 moves, 0 swaps\n")
     expect result.stdout.contains("crowding score: 11, unchanged\n")
     expect result.exit_code == 0 and result.stderr == mismatch_line("old/r", "new/r")
@@ -985,10 +935,10 @@ test "no tile moves between a private folder and a public one" with scenarios {
 }
 
 test "a disk whose top folder is private is passed over for another" with scenarios {
-  disks = "{example_disks} --disk more --limit 1M"
-  with_example("old", disks, () => {
+  survey = example.with_disk("more")
+  survey.after_link(() => {
     set_folder("new", 0o700)
-    result = run_example(apply_example, disks)
+    result = survey.run(apply_example)
     expect names_on("new") == "" and names_on("more") == "r/w1 r/w2"
     expect result.stdout.contains("crowding score: 11 -> 2 ")
     expect result.exit_code == 0 and result.stderr == mismatch_line("old", "new")
@@ -996,20 +946,20 @@ test "a disk whose top folder is private is passed over for another" with scenar
 }
 
 test "folders that let the same people in needn't be alike otherwise" with scenarios {
-  with_example(() => {
+  example.after_link(() => {
     (old_mode, new_mode, group) = each((0o755, 0o775, 77), (0o750, 0o750, 0), (0o700, 0o740, 77))
     set_folder("old/r", old_mode)
     set_folder("new/r", new_mode, group: group)
-    expect run_example(apply_example) == CommandResult { stdout: example_report }
+    expect example.run(apply_example) == CommandResult { stdout: example_report }
   })
 }
 
 test "no tile moves to a folder of the same mode that's for other people" with scenarios {
-  with_example(() => {
+  example.after_link(() => {
     (mode, user, group) = each((0o750, 0, 77), (0o700, 1000, 0))
     set_folder("old/r", mode)
     set_folder("new/r", mode, user, group)
-    result = run_example(apply_example)
+    result = example.run(apply_example)
     expect names_on("new") == ""
     expect result.exit_code == 0 and result.stderr == mismatch_line("old/r", "new/r")
   })
@@ -1024,16 +974,16 @@ fn folder_mode(name: Str) -> Int? {
 }
 
 test "a folder that's made for a private tile gets no public one, or the reverse" with scenarios {
-  disks = "{example_disks} --disk other --limit 1M"
-  with_example("other", disks, () => {
+  survey = example.with_disk("other").with_tiles_on("other", ["r/e1", "r/e2"])
+  survey.after_link(() => {
     write_file("log.csv", "ra,dec,radius,count\n359,0,0.6,1\n1,0,0.6,1\n")
     (west, east) = each((0o700, 0o755), (0o755, 0o700))
     set_folder("old/r", west)
     set_folder("other/r", east)
-    result = run_example(apply_example, disks)
-    expect example_names.map(name => folder_mode(name) else 0) == [west, west, east, east]
+    result = survey.run(apply_example)
+    expect example.names().map(name => folder_mode(name) else 0) == [west, west, east, east]
     expect result.exit_code == 0 and result.stdout.contains("steps: 1 move, 0 swaps\n")
-    expect_whole_example()
+    survey.expect_whole_tiles()
   })
 }
 
@@ -1100,43 +1050,48 @@ data Layout {
 
 type FolderNumber = Size where it < 4
 
-// Returns the options that name the disks.
-fn lay_out(layout: Layout) -> Text {
-  main_host().edit_disk((edit disk) => disk.ignores_modes = true)
-  var rows = "name,ra,dec\n", chosen = Map<Text, Rights>(), options = ""
-  for tile, name in nested_names {
-    write_file("{three_disks[layout.homes[tile]]}/{name}", name.pad_end(10, '.'))
-    rows.add("{name},{tile},0\n")
-  }
+fn Layout.survey(self) -> Survey {
+  tiles = List.filled_by(nested_names.size, tile => SampleTile {
+    name: nested_names[tile],
+    ra: F64(tile),
+    disk: three_disks[@homes[tile]],
+    contents: nested_names[tile].pad_end(10, '.'),
+  })
 
-  write_file("tiles.csv", rows)
-  write_file("log.csv", "ra,dec,radius,count\n2,0,9,2\n1.5,0,1,1\n3.5,0,1,1\n")
-  for (disk, folder, kind) in layout.exceptions.first_items(4) {
-    chosen["{three_disks[disk]}{nested_folders[folder]}"] = layout.unusual[kind]
+  disks = List.filled_by(3, disk => SampleDisk {
+    folder: three_disks[disk],
+    limit: if @is_full[disk] { 10 * @homes.count(home => home == disk) } else { 99 },
+  })
+
+  Survey { tiles, disks, log: "ra,dec,radius,count\n2,0,9,2\n1.5,0,1,1\n3.5,0,1,1\n" }
+}
+
+fn Layout.set_folders(self) {
+  main_host().edit_disk((edit disk) => disk.ignores_modes = true)
+  var chosen = Map<Text, Rights>()
+  for (disk, folder, kind) in @exceptions.first_items(4) {
+    chosen["{three_disks[disk]}{nested_folders[folder]}"] = @unusual[kind]
   }
 
   for path in three_disks + chosen.keys() { set_folder(path, 0o755) }
-  for number, disk in three_disks {
+  for disk in three_disks {
     for folder in nested_folders {
       path = "{disk}{folder}"
-      if rights_at(path) is not none { give_rights(path, chosen.get(path) else layout.usual) }
+      if rights_at(path) is not none { give_rights(path, chosen.get(path) else @usual) }
     }
-
-    options.add(" --disk {disk} --limit {if layout.is_full[number] { bytes_on(disk) } else { 99 }}")
   }
-
-  options
 }
 
 test "whatever the folders, each tile keeps its readers" (layout: Layout) with scenarios {
-  scenarios.run(main, autostart: false, () => {
-    disks = lay_out(layout)
-    expect run_example("link", disks).exit_code == 0
+  survey = layout.survey()
+  survey.before_link(() => {
+    layout.set_folders()
+    expect survey.run("link").exit_code == 0
     homes = nested_names.map(name => disk_of(name))
     readers = nested_names.map(name => readers_of(name))
 
-    planned = run_example(plan_all, disks)
-    expect planned.exit_code == 0 and run_example(apply_all, disks) == planned
+    planned = survey.run(plan_all)
+    expect planned.exit_code == 0 and survey.run(apply_all) == planned
     expect nested_names.map(name => readers_of(name)) == readers
 
     // Emptied folders stay, so each tile's old ones can still be compared with any disk's.
@@ -1198,9 +1153,9 @@ test "no copy is left in a public folder if its twin is made private meanwhile" 
 
 test "apply stops before a step whose folders have stopped matching" with scenarios {
   linger = each("0s", "10s")
-  command = example_arguments("{apply_example} --linger {linger}")
+  command = example.arguments("{apply_example} --linger {linger}")
   between_moves(
-    scene => with_example(scene),
+    scene => example.after_link(scene),
     command,
     () => set_folder("old/r", 0o700),
     result => {
@@ -1208,10 +1163,10 @@ test "apply stops before a step whose folders have stopped matching" with scenar
       expect result.stderr
         == "skyspread: the tile r/w2 can't move, "
           + "since /here/old/r and /here/new/r now differ in who may enter\n"
-      if linger != "0s" { expect run_example(only_recover).exit_code == 0 }
+      if linger != "0s" { expect example.run(only_recover).exit_code == 0 }
       expect names_on("new") == "r/w1" and read_file("sky/.skyspread/step.json") is none
       expect names_on("old") == "r/e1 r/e2 r/w2"
-      expect_whole_example()
+      example.expect_whole_tiles()
     },
   )
 }
@@ -1233,9 +1188,9 @@ test "half a swap is left if its second half no longer matches" with scenarios {
 }
 
 test "a file that arrives during the last move is in the report, and fails the run" with scenarios {
-  disks = "--disk old --limit 1M --disk new --limit 2500"
-  with_example("old", disks, () => {
-    run = start_command(example_arguments("{apply_example} --linger 10s", disks))
+  survey = example.with_limits([1_000_000, 2500])
+  survey.after_link(() => {
+    run = survey.start("{apply_example} --linger 10s")
     wait(5s)
     write_file("new/other", "x".repeat(1000))
     expect run.wait_for_exit(1m) == 1
@@ -1245,8 +1200,8 @@ test "a file that arrives during the last move is in the report, and fails the r
     )
 
     expect run.stderr() == "skyspread: the disk new got a copy, and is now over its limit\n"
-    expect_whole_example()
-    again = run_example(only_recover, disks)
+    survey.expect_whole_tiles()
+    again = survey.run(only_recover)
     expect again.exit_code == 0 and again.stdout.contains("bytes copied: 0 of 0\n")
   })
 }
@@ -1304,24 +1259,21 @@ test "whatever arrives, the report is true of each disk that got a copy" with sc
   })
 }
 
-// With two tiles on each disk, a swap's second half has to wait for the first's old copy to go.
-const old_is_full = "--disk old --limit 2000 --disk new --limit 1M"
-
 test "the copy that finishes a swap is reported, outside the budget" with scenarios {
-  with_a_swap_to_make(() => {
-    planned = run_example("plan --patches log.csv --budget 5k").stdout
+  swap_example.after_link(() => {
+    planned = swap_example.run("plan --patches log.csv --budget 5k").stdout
     expect planned.contains("steps: 0 moves, 1 swap\n") and planned.contains("score: 12 -> 10 ")
 
-    run = start_command(example_arguments("{apply_example} --linger 10s", old_is_full))
+    run = swap_example.with_limits(old_is_full).start("{apply_example} --linger 10s")
     wait(5s)
     run.signal(:kill)
-    result = run_example(only_recover)
+    result = swap_example.run(only_recover)
     expect result.stdout.starts_with(
       "finished an interrupted swap (1,000 bytes, outside the budget)\n"
     )
     expect result.stdout.contains("bytes copied: 0 of 0\ncrowding score: 10, unchanged\n")
     expect result.exit_code == 0
-    expect_whole_example()
+    swap_example.expect_whole_tiles()
   })
 }
 
@@ -1373,9 +1325,9 @@ fn attribute_of(path: Str, name: Str) -> List<u8>? {
 }
 
 test "a moved tile keeps an extended attribute" with scenarios {
-  with_example(() => {
+  example.after_link(() => {
     set_attribute("old/r/w1", "user.sum", "abc")
-    expect run_example(apply_example) == CommandResult { stdout: example_report }
+    expect example.run(apply_example) == CommandResult { stdout: example_report }
     expect attribute_of("new/r/w1", "user.sum") == "abc".bytes
   })
 }
@@ -1400,13 +1352,15 @@ test "whatever fails in a swap, both tiles keep all their extended attributes" w
 }
 
 test "no command reads a file that lies beside the disks" with scenarios {
-  disks = "{example_disks} --disk more --limit 1M"
-  with_example(() => {
+  survey = example.with_disk("more")
+  example.after_link(() => {
+    on_machine(() => io.make_folders("more"))
+
     // From here on, a run that touched the file would wait for ever.
     write_file("private.txt", "secret")
     expect main_host().edit_disk((edit disk) => disk.stall("private.txt"))
     for command in ["link", "check", plan_all, apply_example] {
-      expect start_command(example_arguments(command, disks)).wait_for_exit(1m) == 0
+      expect survey.start(command).wait_for_exit(1m) == 0
     }
 
     second_tree = run_command("link --tiles tiles.csv --links other --disk old/r --limit 1M")
@@ -1414,42 +1368,41 @@ test "no command reads a file that lies beside the disks" with scenarios {
   })
 }
 
-const plan_example = "plan --patches log.csv --budget 5k"
 const next_csv = "ra,dec,radius,count\n359,0,0.6,2\n1,0,0.6,1\n"
 
 test "a trial log adds a line to the report, and changes no step" with scenarios {
-  with_example(() => {
+  example.after_link(() => {
     (log, reads) = each(
       (next_csv, "6, unchanged"),
-      (small.log, "14 -> 7 (-50.0%)"),
+      (example.log, "14 -> 7 (-50.0%)"),
       ("ra,dec,radius,count\n0,0,180,1000\n", "4,000 -> 2,000 (-50.0%)"),
       ("ra,dec,radius\n", "0, unchanged"),
     )
     write_file("next.csv", log)
-    expect run_example("{each(plan_example, apply_example)} --trial next.csv")
+    expect example.run("{each(plan_example, apply_example)} --trial next.csv")
       == CommandResult { stdout: "{example_report}reads in the trial log: {reads}\n" }
   })
 }
 
 test "a trial log that's missing or bad exits with 2" with scenarios {
-  with_example(() => {
+  example.after_link(() => {
     write_file("bad.csv", "ra,dec,radius\n0,91,1\n")
     write_file("huge.csv", "ra,dec,radius,count\n0,0,2,{Int.max_value()}\n")
     file = each("missing.csv", "bad.csv", "huge.csv")
-    result = run_example("{each(plan_example, apply_example)} --trial {file}")
+    result = example.run("{each(plan_example, apply_example)} --trial {file}")
     expect result.exit_code == 2 and result.stdout == "" and result.stderr.contains(file)
     expect names_on("new") == ""
   })
 }
 
 test "a request that's too wide is left out of the score, but not of the reads" with scenarios {
-  with_example(() => {
+  example.after_link(() => {
     (widest, steps, bytes, left_out, score, reads) = each(
       ("1", "1 move", "1,000", 1, "5 -> 0 (-100.0%)", "14 -> 8 (-42.9%)"),
       ("0.5", "0 moves", "0", 6, "0, unchanged", "14, unchanged"),
       ("2", "2 moves", "2,000", 0, "11 -> 2 (-81.8%)", "14 -> 7 (-50.0%)"),
     )
-    result = run_example("{each(plan_example, apply_example)} --widest {widest}")
+    result = example.run("{each(plan_example, apply_example)} --widest {widest}")
     expect result.exit_code == 0 and result.stdout.ends_with("""
       steps: {steps}, 0 swaps
       bytes copied: {bytes} of 5,000
@@ -1462,28 +1415,28 @@ test "a request that's too wide is left out of the score, but not of the reads" 
 }
 
 test "every request of a trial log counts, however wide" with scenarios {
-  with_example(() => {
-    expect run_example("{plan_example} --widest 1 --trial log.csv").stdout
+  example.after_link(() => {
+    expect example.run("{plan_example} --widest 1 --trial log.csv").stdout
       .ends_with("disk: 14 -> 8 (-42.9%)\nreads in the trial log: 14 -> 8 (-42.9%)\n")
   })
 }
 
 test "an angle is from 0 to 180 degrees" with scenarios {
-  with_example(() => {
+  example.after_link(() => {
     command = "{apply_example} {each("--widest", "--neighbors")}"
     for angle in ["-1", "181", "180.001", "NaN", "inf", "wide"] {
-      expect run_example("{command} {angle}").exit_code == 2 and names_on("new") == ""
+      expect example.run("{command} {angle}").exit_code == 2 and names_on("new") == ""
     }
 
-    expect run_example("{command} {each(0, 180)}").exit_code == 0
+    expect example.run("{command} {each(0, 180)}").exit_code == 0
   })
 }
 
 test "a survey with no log is spread by its neighbors, wherever it lies" with scenarios {
-  with_example(() => {
+  example.after_link(() => {
     over_the_pole = "name,ra,dec\nr/w2,0,88.5\nr/w1,0,89.5\nr/e1,180,89.5\nr/e2,180,88.5\n"
-    write_file("tiles.csv", each(example_tiles, over_the_pole))
-    result = run_example("apply --neighbors 1 --budget 5k")
+    write_file("tiles.csv", each(example.tiles_table(), over_the_pole))
+    result = example.run("apply --neighbors 1 --budget 5k")
     lines = result.stdout.lines()
     expect lines[0].ends_with(" score 3)") and lines[1].ends_with(" score 2)")
     expect result.exit_code == 0 and result.stdout.ends_with("""
@@ -1494,16 +1447,16 @@ test "a survey with no log is spread by its neighbors, wherever it lies" with sc
       reads from each request's busiest disk: 0, unchanged
 
       """)
-    expect_whole_example()
+    example.expect_whole_tiles()
   })
 }
 
 test "the three options work together" with scenarios {
-  with_example(() => {
+  example.after_link(() => {
     write_file("next.csv", next_csv)
     options = "--neighbors 1 --widest 2 --trial next.csv"
-    planned = run_example("{plan_example} {options}")
-    expect run_example("{apply_example} {options}") == planned
+    planned = example.run("{plan_example} {options}")
+    expect example.run("{apply_example} {options}") == planned
     lines = planned.stdout.lines()
     expect lines[0].ends_with(" score 6)") and lines[1].ends_with(" score 4)")
     expect planned.exit_code == 0 and planned.stdout.ends_with("""
@@ -1521,36 +1474,35 @@ test "the three options work together" with scenarios {
 }
 
 test "an assumed request is never left out as too wide" with scenarios {
-  with_example(() => {
-    expect run_example("plan --neighbors 1 --widest 0 --budget 5k").stdout
+  example.after_link(() => {
+    expect example.run("plan --neighbors 1 --widest 0 --budget 5k").stdout
       .contains("too wide: 0\ncrowding score: 8 -> 2 (-75.0%)\n")
   })
 }
 
 // Two neighbors are on `old`, and one logged request has them and the two tiles on `new`.
-fn with_balanced_log(scene: fn()) {
-  with_example("new", () => {
-    write_file("tiles.csv", "name,ra,dec\nr/w2,0,0\nr/w1,0.5,0\nr/e1,10,0\nr/e2,20,0\n")
-    write_file("log.csv", "ra,dec,radius,count\n10,0,11,1\n")
-    scene()
-  })
+const balanced = Survey {
+  ..example,
+  tiles: tiles_on("old", 1000, [("r/w2", 0.0), ("r/w1", 0.5)])
+    + tiles_on("new", 1000, [("r/e1", 10.0), ("r/e2", 20.0)]),
+  log: "ra,dec,radius,count\n10,0,11,1\n",
 }
 
 test "a move that would raise the logged part isn't made, but a swap is" with scenarios {
-  with_balanced_log(() => {
-    barred = run_example("apply --patches log.csv --neighbors 1 --budget 1000").stdout
+  balanced.after_link(() => {
+    barred = balanced.run("apply --patches log.csv --neighbors 1 --budget 1000").stdout
     expect barred.contains("steps: 0 moves, 0 swaps\n") and barred.contains("score: 4, unchanged\n")
 
-    swapped = run_example("{apply_example} --neighbors 1").stdout
+    swapped = balanced.run("{apply_example} --neighbors 1").stdout
     expect swapped.contains("steps: 0 moves, 1 swap\n")
     expect swapped.contains("crowding score: 4 -> 2 (-50.0%)\nof which logged: 2, unchanged\n")
-    expect_whole_example()
+    balanced.expect_whole_tiles()
   })
 }
 
 test "a request that's left out bars no move, and its reads may rise" with scenarios {
-  with_balanced_log(() => {
-    result = run_example("apply --patches log.csv --neighbors 1 --widest 10 --budget 1000")
+  balanced.after_link(() => {
+    result = balanced.run("apply --patches log.csv --neighbors 1 --widest 10 --budget 1000")
     expect result.exit_code == 0 and result.stdout.ends_with("""
       steps: 1 move, 0 swaps
       bytes copied: 1,000 of 1,000
@@ -1564,10 +1516,8 @@ test "a request that's left out bars no move, and its reads may rise" with scena
 }
 
 test "bad input leaves half a swap as it is, and other options finish it" with scenarios {
-  with_balanced_log(() => {
-    run = start_command(
-      example_arguments("{apply_example} --neighbors 1 --linger 10s", old_is_full)
-    )
+  balanced.after_link(() => {
+    run = balanced.with_limits(old_is_full).start("{apply_example} --neighbors 1 --linger 10s")
     wait(5s)
     run.signal(:kill)
     _ = run.wait_for_exit(1m)
@@ -1576,26 +1526,26 @@ test "bad input leaves half a swap as it is, and other options finish it" with s
     write_file("huge.csv", "ra,dec,radius,count\n10,0,11,{Int.max_value() / 32}\n")
     changes = main_host().edit_disk((edit disk) => disk.changes_tried)
     bad = each("log.csv --trial bad.csv", "log.csv --widest 181", "huge.csv --neighbors 20")
-    expect run_example("apply --budget 5k --patches {bad}").exit_code == 2
+    expect balanced.run("apply --budget 5k --patches {bad}").exit_code == 2
     expect main_host().edit_disk((edit disk) => disk.changes_tried) == changes
 
-    result = run_example(only_recover)
+    result = balanced.run(only_recover)
     expect result.exit_code == 0 and result.stdout.starts_with("finished an interrupted swap (")
     expect result.stdout.contains("crowding score: 2, unchanged\n")
-    expect_whole_example()
+    balanced.expect_whole_tiles()
   })
 }
 
 test "the logged and the assumed requests count together toward an overflow" with scenarios {
-  with_example(() => {
+  example.after_link(() => {
     // The four assumed requests have the same tiles as the logged ones.
     most = Int.max_value() / 32
     write_file("log.csv", "ra,dec,radius,count\n0,0,2,{most - 4}\n")
-    expect run_example("{plan_example} --neighbors 3").stdout
+    expect example.run("{plan_example} --neighbors 3").stdout
       .contains("score: {(6 * most).with_commas()} -> {(2 * most).with_commas()} (-66.7%)\n")
 
     write_file("log.csv", "ra,dec,radius,count\n0,0,2,{most - 3}\n")
-    expect run_example("{plan_example} --neighbors 3") == CommandResult {
+    expect example.run("{plan_example} --neighbors 3") == CommandResult {
       exit_code: 2,
       stderr: "skyspread: --neighbors: the crowding score could overflow 63 bits\n",
     }
@@ -1603,25 +1553,25 @@ test "the logged and the assumed requests count together toward an overflow" wit
 }
 
 test "a plan needs a log or neighbors" with scenarios {
-  with_example(() => {
+  example.after_link(() => {
     others = each("", "--widest 2 --trial log.csv")
-    result = run_example("{each("plan", "apply")} --budget 5k {others}")
+    result = example.run("{each("plan", "apply")} --budget 5k {others}")
     expect result.exit_code == 2 and result.stderr.contains("give --patches, --neighbors or both")
   })
 }
 
 test "an assumed request may have 512 tiles, and the first with more is named" with scenarios {
-  with_example(() => {
+  example.after_link(() => {
     count = each(512, 513)
-    var table_text = Text(example_tiles)
+    var table_text = example.tiles_table()
     for number in reverse 0..count {
       table_text.add("pile/{number},90,45\n")
       write_file("old/pile/{number}", "x")
     }
 
     write_file("tiles.csv", table_text)
-    expect run_example("link").exit_code == 0
-    result = run_example("plan --neighbors 0 --budget 5k")
+    expect example.run("link").exit_code == 0
+    result = example.run("plan --neighbors 0 --budget 5k")
     if count == 512 {
       expect result.exit_code == 0 and result.stdout.contains("steps: 256 moves, 0 swaps\n")
     } else {
@@ -1636,31 +1586,23 @@ test "an assumed request may have 512 tiles, and the first with more is named" w
 test "whatever the trial log, the steps and the rest of the report are the same" (
   rows: List<(u8, u8, u16)>,
 ) with scenarios {
-  with_balanced_log(() => {
+  balanced.after_link(() => {
     var log = "ra,dec,radius,count\n"
     for (ra, radius, count) in rows { log.add("{ra % 24},0,{radius % 24},{Int(count) + 1}\n") }
     write_file("next.csv", log)
     options = each("", "--neighbors 1", "--neighbors 1 --widest 10")
-    without = run_example("{plan_example} {options}").stdout
-    expect run_example("{apply_example} {options} --trial next.csv").stdout
+    without = balanced.run("{plan_example} {options}").stdout
+    expect balanced.run("{apply_example} {options} --trial next.csv").stdout
       .starts_with("{without}reads in the trial log: ")
   })
 }
 
-const slow_example = "{apply_example} --linger 3s"
-
-fn expect_example_is_spread() {
-  expect names_on("old") == "r/e1 r/e2" and names_on("new") == "r/w1 r/w2"
-  expect read_file("sky/.skyspread/step.json") is none
-  expect_whole_example()
-}
-
 test "two old copies linger at once" with scenarios {
-  with_example(() => {
-    run = start_command(example_arguments(slow_example))
+  example.after_link(() => {
+    run = example.start(slow_example)
     wait(1500ms)
     for name in ["r/w1", "r/w2"] {
-      expect disk_of(name) == "new" and read_file("old/{name}") == name.pad_end(1000, '.')
+      expect disk_of(name) == "new" and read_file("old/{name}") == example.contents_of(name)
     }
 
     expect exit_after(run, 1500ms) == 0 and run.stdout() == example_report and run.stderr() == ""
@@ -1669,35 +1611,27 @@ test "two old copies linger at once" with scenarios {
 }
 
 test "twenty moves take one linger" with scenarios {
-  scenarios.run(main, autostart: false, () => {
-    var rows = "name,ra,dec\n"
-    for tile in 0..40 {
-      rows.add("t{tile},{tile / 2},0\n")
-      write_file("old/t{tile}", "{tile}".pad_end(1000, '.'))
-    }
+  tiles = List.filled_by(40, tile => SampleTile {
+    name: "t{tile}",
+    ra: F64(tile / 2),
+    disk: "old",
+    contents: "{tile}".pad_end(1000, '.'),
+  })
 
-    write_file("tiles.csv", rows)
-    on_machine(() => io.make_folders("new"))
-    expect run_example("link").exit_code == 0
-    run = start_command(example_arguments("apply --neighbors 0 --budget 1M --linger 2s"))
+  survey = Survey { ..example, tiles }
+  survey.after_link(() => {
+    run = survey.start("apply --neighbors 0 --budget 1M --linger 2s")
     expect exit_after(run, 2s) == 0 and run.stdout().contains("steps: 20 moves, 0 swaps\n")
     expect run.stdout().contains("crowding score: 40 -> 0 (-100.0%)\n")
     expect bytes_on("old") == 20_000 and bytes_on("new") == 20_000
   })
 }
 
-fn with_a_swap_to_make(scene: fn()) {
-  with_example("new", () => {
-    write_file("log.csv", "ra,dec,radius,count\n359,0,0.6,1\n1,0,0.6,1\n0,0,2,5\n")
-    scene()
-  })
-}
-
 test "a swap takes one linger, or two if its second half needs the first's room" with scenarios {
-  with_a_swap_to_make(() => {
+  swap_example.after_link(() => {
     (limit, time) = each((1_000_000, 3s), (3000, 3s), (2999, 6s))
-    disks = "--disk old --limit {limit} --disk new --limit 1M"
-    run = start_command(example_arguments(slow_example, disks))
+    survey = swap_example.with_limits([limit, 1_000_000])
+    run = survey.start(slow_example)
     expect exit_after(run, time) == 0 and run.stdout().contains("steps: 0 moves, 1 swap\n")
     expect run.stdout().contains("crowding score: 12 -> 10 (-16.7%)\n")
     expect bytes_on("old") == 2000 and bytes_on("new") == 2000
@@ -1722,11 +1656,11 @@ test "a swap that can't be finished doesn't keep an old copy from going" with sc
 }
 
 test "the old copies of a killed run are cleared up together" with scenarios {
-  with_example(() => {
-    killed = start_command(example_arguments(slow_example))
+  example.after_link(() => {
+    killed = example.start(slow_example)
     wait(1500ms)
     killed.signal(:kill)
-    run = start_command(example_arguments("{only_recover} --linger 3s"))
+    run = example.start("{only_recover} --linger 3s")
     expect exit_after(run, 3s) == 0
     expect run.stdout().starts_with("cleared up after an interrupted step\ndisk ")
     expect run.stdout().contains("crowding score: 2, unchanged\n")
@@ -1735,18 +1669,18 @@ test "the old copies of a killed run are cleared up together" with scenarios {
 }
 
 test "an old copy that's changed while it lingers is kept" with scenarios {
-  with_example(() => {
-    run = start_command(example_arguments(slow_example))
+  example.after_link(() => {
+    run = example.start(slow_example)
     wait(1500ms)
     on_machine(() => io.open_to_write("old/r/w1", create: false).write_at(0, "!"))
     expect run.wait_for_exit(1m) == 1
     expect run.stderr()
       == "skyspread: both /here/new/r/w1 and /here/old/r/w1 were kept: they differ\n"
     expect read_file("old/r/w1") == "!/w1".pad_end(1000, '.') and disk_of("r/w1") == "new"
-    expect_whole_example()
+    example.expect_whole_tiles()
 
     remove_file("old/r/w1")
-    expect run_example(slow_example).exit_code == 0
+    expect example.run(slow_example).exit_code == 0
     expect_example_is_spread()
   })
 }
@@ -1764,8 +1698,6 @@ type TileSize = Size where it <= 9
 // Eight tiles in a row, on three disks that have little room to spare.
 data Crowd { homes: [OneOfThree; 8], sizes: [TileSize; 8], spare_room: [TileSize; 3] }
 
-fn Crowd.contents(self, tile: Size) -> Text { "{tile}".repeat(@sizes[tile]) }
-
 fn Crowd.held(self, disk: Size) -> Int {
   var total = 0
   for tile in 0..8 {
@@ -1777,35 +1709,16 @@ fn Crowd.held(self, disk: Size) -> Int {
 
 fn Crowd.limit(self, disk: Size) -> Int { @held(disk) + @spare_room[disk] }
 
-// The scene gets the options that name the disks.
-fn with_crowd(crowd: Crowd, scene: fn(Str)) {
-  scenarios.run(main, autostart: false, () => {
-    var rows = "name,ra,dec\n", disks = ""
-    for tile in 0..8 {
-      rows.add("t{tile},{tile},0\n")
-      write_file("{three_disks[crowd.homes[tile]]}/t{tile}", crowd.contents(tile))
-    }
-
-    for number, disk in three_disks {
-      on_machine(() => io.make_folders(system.any_path(disk)))
-      disks.add(" --disk {disk} --limit {crowd.limit(number)}")
-    }
-
-    write_file("tiles.csv", rows)
-    expect run_example("link", disks).exit_code == 0
-    scene(disks)
+fn Crowd.survey(self) -> Survey {
+  tiles = List.filled_by(8, tile => SampleTile {
+    name: "t{tile}",
+    ra: F64(tile),
+    disk: three_disks[@homes[tile]],
+    contents: "{tile}".repeat(@sizes[tile]),
   })
-}
 
-fn Crowd.expect_rules_hold(self) {
-  for tile in 0..8 { expect through_link("t{tile}") == @contents(tile) }
-  for number, disk in three_disks { expect bytes_on(disk) <= @limit(number) }
-}
-
-fn Crowd.expect_no_old_copies(self) {
-  @expect_rules_hold()
-  expect three_disks.sum(disk => files_on(disk).size) == 8
-  expect read_file("sky/.skyspread/step.json") is none
+  disks = List.filled_by(3, disk => SampleDisk { folder: three_disks[disk], limit: @limit(disk) })
+  Survey { tiles, disks, log: "" }
 }
 
 // Returns each move in a report, as a tile and the disks that it goes from and to.
@@ -1851,17 +1764,18 @@ const spread_crowd = "--neighbors 2 --budget 1k --linger 1m"
 
 test "each old copy has its whole linger, and a move only waits for room" (crowd: Crowd)
     with scenarios {
-  with_crowd(crowd, disks => {
-    planned = run_example("plan {spread_crowd}", disks).stdout
+  survey = crowd.survey()
+  survey.after_link(() => {
+    planned = survey.run("plan {spread_crowd}").stdout
     rounds = model_rounds(crowd, moves_in(planned))
-    run = start_command(example_arguments("apply {spread_crowd}", disks))
+    run = survey.start("apply {spread_crowd}")
     wait(1s)
     for number, round in rounds {
       for pause in [58s, 2s] {
-        crowd.expect_rules_hold()
+        survey.expect_rules_hold()
         for (tile, from, to) in round {
           expect disk_of("t{tile}") == three_disks[to]
-          expect read_file("{three_disks[from]}/t{tile}") == crowd.contents(tile)
+          expect read_file("{three_disks[from]}/t{tile}") == survey.tiles[tile].contents
         }
 
         if rounds.get(number + 1)?.first() is some((tile, from, _)) {
@@ -1873,7 +1787,7 @@ test "each old copy has its whole linger, and a move only waits for room" (crowd
     }
 
     expect run.exit_code() == 0 and run.stdout() == planned
-    crowd.expect_no_old_copies()
+    survey.expect_no_old_copies()
   })
 }
 
@@ -1891,16 +1805,17 @@ test "wherever runs are killed, the next clears up their old copies" (
   crowd: Crowd,
   stops: [(u8, u8, Bool); 3],
 ) with scenarios {
-  with_crowd(crowd, disks => {
+  survey = crowd.survey()
+  survey.after_link(() => {
     for (coarse, fine, cuts_power) in stops {
-      kill_at(1 + 4 * Int(coarse) + fine % 4, example_arguments("apply {spread_crowd}", disks))
+      kill_at(1 + 4 * Int(coarse) + fine % 4, survey.arguments("apply {spread_crowd}"))
       if cuts_power { power_loss() }
-      crowd.expect_rules_hold()
+      survey.expect_rules_hold()
     }
 
-    expect run_example("apply --neighbors 2 --budget 0", disks).exit_code == 0
+    expect survey.run("apply --neighbors 2 --budget 0").exit_code == 0
     power_loss()
-    crowd.expect_no_old_copies()
+    survey.expect_no_old_copies()
   })
 }
 
@@ -1911,19 +1826,20 @@ test "whatever fails as moves and swaps overlap, the next run clears up" with sc
     spare_room: [6, 0, 3],
   }
 
-  with_crowd(crowd, disks => {
-    planned = run_example("plan {spread_crowd}", disks).stdout
+  survey = crowd.survey()
+  survey.after_link(() => {
+    planned = survey.run("plan {spread_crowd}").stdout
     rounds = model_rounds(crowd, moves_in(planned))
     expect planned.starts_with("move ") and planned.contains("\nswap ")
     expect rounds.size > 1 and rounds[0].size > 1
 
     before = change_times(["a", "b", "c"])
-    _ = simulate(() => run_example("apply {spread_crowd}", disks))
-    crowd.expect_rules_hold()
+    _ = simulate(() => survey.run("apply {spread_crowd}"))
+    survey.expect_rules_hold()
     finish_torn_removal(before, ["a", "b", "c"])
-    expect run_example("apply --neighbors 2 --budget 0", disks).exit_code == 0
+    expect survey.run("apply --neighbors 2 --budget 0").exit_code == 0
     power_loss()
-    crowd.expect_no_old_copies()
+    survey.expect_no_old_copies()
   })
 }
 
@@ -1961,32 +1877,32 @@ fn replaced_line(folder: Str) -> Text {
 }
 
 test "a run stops if a copy is put in place of its new disk or its tree" with scenarios {
-  with_example(() => {
-    kill_after(1s, example_arguments("apply --patches log.csv --budget 1k --linger 3s"))
-    run = start_command(example_arguments(slow_example))
+  example.after_link(() => {
+    kill_after(1s, example.arguments("apply --patches log.csv --budget 1k --linger 3s"))
+    run = example.start(slow_example)
     wait(1s)
     folder = each("new", "sky")
     replace_with_copy(folder)
     exit_code = run.wait_for_exit(1m)
-    expect_whole_example()
+    example.expect_whole_tiles()
     expect exit_code == 1 and run.stderr() == replaced_line(folder)
     expect read_file("old/r/w2") is not none
 
-    expect run_example(apply_example).exit_code == 0
+    expect example.run(apply_example).exit_code == 0
     expect_example_is_spread()
   })
 }
 
 test "the old copies stay while their new disk is away from its path" with scenarios {
-  with_example(() => {
-    run = start_command(example_arguments(slow_example))
+  example.after_link(() => {
+    run = example.start(slow_example)
     wait(1s)
     take_away("new")
     expect run.wait_for_exit(1m) == 1 and run.stderr() == replaced_line("new")
     expect names_on("old") == "r/e1 r/e2 r/w1 r/w2"
 
     on_machine(() => io.rename("new.was", "new"))
-    expect run_example(apply_example).exit_code == 0
+    expect example.run(apply_example).exit_code == 0
     expect_example_is_spread()
   })
 }
@@ -2201,12 +2117,12 @@ fn after_each_kill(with_survey: fn(fn()), command: Str, scene: fn()) {
 }
 
 test "my own copy stays, after a run was killed as it copied that tile" with scenarios {
-  after_each_kill(scene => with_example(scene), example_arguments(apply_example), () => {
+  after_each_kill(scene => example.after_link(scene), example.arguments(apply_example), () => {
     if read_file("new/r/.skyspread-draft") is none or read_file("new/r/w1") is not none { return }
-    for name in ["r/w1", "r/w2"] { write_file("new/{name}", name.pad_end(1000, '.')) }
-    result = run_example(only_recover)
+    for name in ["r/w1", "r/w2"] { write_file("new/{name}", example.contents_of(name)) }
+    result = example.run(only_recover)
     expect result.exit_code == 0 and result.stdout.contains("crowding score: 11, unchanged\n")
-    expect names_on("new") == "r/w1 r/w2" and example_names.all(name => disk_of(name) == "old")
+    expect names_on("new") == "r/w1 r/w2" and example.names().all(name => disk_of(name) == "old")
   })
 }
 
@@ -2293,8 +2209,8 @@ test "two tiles that are one file both lose their old copies" with scenarios {
 
 // Both old copies of the swap are lingering when its run is killed.
 fn with_a_killed_swap(scene: fn()) {
-  with_a_swap_to_make(() => {
-    run = start_command(example_arguments(slow_example))
+  swap_example.after_link(() => {
+    run = swap_example.start(slow_example)
     wait(1s)
     expect run.stdout().starts_with("swap r/w2 on old with r/e1 on new ")
     run.signal(:kill)
@@ -2306,7 +2222,7 @@ fn with_a_killed_swap(scene: fn()) {
 test "a swap's second old copy goes, though I've pointed its first link back" with scenarios {
   with_a_killed_swap(() => {
     point_link("r/w2", "old")
-    result = run_example(only_recover)
+    result = swap_example.run(only_recover)
     expect result.exit_code == 0 and result.stdout.contains("crowding score: 16, unchanged\n")
     expect result.stdout.starts_with("cleared up after an interrupted step\n")
     expect names_on("old") == "r/e1 r/w1 r/w2" and names_on("new") == "r/e2"
@@ -2316,7 +2232,7 @@ test "a swap's second old copy goes, though I've pointed its first link back" wi
 test "a swap's second old copy goes, though I've removed its first link" with scenarios {
   with_a_killed_swap(() => {
     on_machine(() => io.remove("sky/r/w2"))
-    result = run_example(only_recover)
+    result = swap_example.run(only_recover)
     expect result.exit_code == 1 and result.stderr == "skyspread: the tile r/w2 has no link yet\n"
     expect names_on("old") == "r/e1 r/w1 r/w2" and names_on("new") == "r/e2 r/w2"
     expect disk_of("r/e1") == "old"
@@ -2341,8 +2257,8 @@ fn befall(name: Str, mishap: Mishap) {
 fn stages_of_a_swap() -> List<Int> {
   var stages = Map<Text, Int>()
   for operation in 1..=700 {
-    with_a_swap_to_make(() => {
-      kill_at(operation, example_arguments(apply_example))
+    swap_example.after_link(() => {
+      kill_at(operation, swap_example.arguments(apply_example))
       record = read_file("sky/.skyspread/step.json")
       if operation == 700 { expect record is none }  // So no operation was left out.
       lines = record?.lines().size else return
@@ -2355,11 +2271,11 @@ fn stages_of_a_swap() -> List<Int> {
 }
 
 fn expect_other_is_cleared(operation: Int, victim: Str, mishap: Mishap, other: Str) {
-  with_a_swap_to_make(() => {
-    kill_at(operation, example_arguments(apply_example))
+  swap_example.after_link(() => {
+    kill_at(operation, swap_example.arguments(apply_example))
     befall(victim, mishap)
-    _ = run_example(only_recover)
-    expect through_link(other) == other.pad_end(1000, '.')
+    _ = swap_example.run(only_recover)
+    expect through_link(other) == swap_example.contents_of(other)
     expect read_file("{other_disk(other)}/{other}") is none
     expect not "{names_on("old")} {names_on("new")}".contains(".skyspread")
   })

@@ -2,10 +2,10 @@
 import io
 import system
 import server/scenarios {
-  CommandResult, HostProcess, main_host, run_command, start_command, write_file,
+  CommandResult, HostProcess, main_host, read_file, run_command, start_command, write_file,
 }
 import ../main { on_a_new_machine }
-import ./machine { bytes_on, on_machine, through_link }
+import ./machine { bytes_on, files_on, names_on, on_machine, through_link }
 
 pub data SampleTile { name: Text, ra: F64, disk: Text, contents: Text }
 pub data SampleDisk { folder: Text, limit: Int, is_mount_point: Bool = false }
@@ -22,6 +22,10 @@ pub fn Survey.with_limits(self, limits: [Int]) -> Survey {
   var changed = self
   for disk, limit in limits { changed.disks[disk].limit = limit }
   changed
+}
+
+pub fn Survey.with_disk(self, folder: Str) -> Survey {
+  Survey { ..self, disks: @disks + [SampleDisk { folder, limit: 1_000_000 }] }
 }
 
 pub fn Survey.with_tiles_on(self, disk: Str, moved: [Str]) -> Survey {
@@ -89,6 +93,12 @@ pub fn Survey.expect_rules_hold(self) {
   for disk in @disks { expect bytes_on(disk.folder) <= disk.limit }
 }
 
+pub fn Survey.expect_no_old_copies(self) {
+  @expect_rules_hold()
+  expect @disks.sum(disk => files_on(disk.folder).size) == @tiles.size
+  expect read_file("sky/.skyspread/step.json") is none
+}
+
 pub const only_recover = "apply --patches log.csv --budget 0"
 
 // Four neighbors around right ascension 0, and a tile that nobody asks for. Disk b is empty.
@@ -134,3 +144,46 @@ pub const small_report = """
   reads from each request's busiest disk: 14 -> 7 (-50.0%)
 
   """
+
+// README.md's example.
+pub const example = Survey {
+  tiles: tiles_on("old", 1000, [("r/w2", 358.5), ("r/w1", 359.5), ("r/e1", 0.5), ("r/e2", 1.5)]),
+  disks: [
+    SampleDisk { folder: "old", limit: 1_000_000 },
+    SampleDisk { folder: "new", limit: 1_000_000 },
+  ],
+  log: "ra,dec,radius,count\n0,0,2,1\n0,0,1,5\n",
+}
+
+pub const plan_example = "plan --patches log.csv --budget 5k"
+pub const apply_example = "apply --patches log.csv --budget 5k"
+pub const slow_example = "{apply_example} --linger 3s"
+
+pub const example_report = """
+  move r/w1 from old to new (1,000 bytes, score 3)
+  move r/w2 from old to new (1,000 bytes, score 2)
+
+  disk  tiles  bytes      limit
+  old       2  2,000  1,000,000
+  new       2  2,000  1,000,000
+
+  steps: 2 moves, 0 swaps
+  bytes copied: 2,000 of 5,000
+  crowding score: 11 -> 2 (-81.8%)
+  reads from each request's busiest disk: 14 -> 7 (-50.0%)
+
+  """
+
+pub fn expect_example_is_spread() {
+  expect names_on("old") == "r/e1 r/e2" and names_on("new") == "r/w1 r/w2"
+  example.expect_no_old_copies()
+}
+
+// The plan is a swap of r/w2 on `old` with r/e1 on `new`.
+pub const swap_example = Survey {
+  ..example.with_tiles_on("new", ["r/e1", "r/e2"]),
+  log: "ra,dec,radius,count\n359,0,0.6,1\n1,0,0.6,1\n0,0,2,5\n",
+}
+
+// With two tiles on each disk, a swap's second half has to wait for the first's old copy to go.
+pub const old_is_full = [2000, 1_000_000]
