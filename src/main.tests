@@ -1,7 +1,6 @@
 // These tests run the real main on a simulated machine.
 import file_details
 import io
-import sim
 import system
 import unix { FileControl, FileInfo }
 import server/scenarios {
@@ -9,9 +8,12 @@ import server/scenarios {
   start_command, wait, write_file,
 }
 import ./scenes/machine {
-  back_up, bytes_on, change_times, disk_of, exit_after, files_on, finish_torn_removal, kept_line,
-  kill_after, names_on, on_machine, other_disk, overwrite_old_copy, point_link, replace_file,
-  set_folder, through_link,
+  back_up, bytes_on, change_times, disk_of, exit_after, files_on, finish_torn_removal,
+  has_drafted_link, kept_line, kill_after, names_on, on_machine, other_disk, overwrite_old_copy,
+  point_link, replace_file, set_folder, through_link,
+}
+import ./scenes/pauses {
+  after_each_kill, at_each_operation, between_moves, disturb_a_move, kill_at, try_operations,
 }
 import ./scenes/surveys {
   SampleDisk, SampleTile, Survey, apply_all, apply_example, apply_one_move, example, example_report,
@@ -507,83 +509,39 @@ test "whatever fails as several old copies are cleared up, the next run finishes
 }
 
 test "the rules hold at every moment of a swap" with scenarios {
-  tight.after_link(() => {
-    operation = each(1..=600)
-    (result, paused) = sim.pause_at_file_operation(
-      operation,
-      1m,
-      () => tight.run(apply_all),
-      _ => tight.expect_rules_hold(),
-    )
-    expect result.exit_code == 0
-    if operation == 600 { expect paused is none }  // So no operation was left out.
-  })
-}
-
-// Runs one move, of r/w1 to disk b, and has another program act before each file operation in turn.
-// Returns whether `disturb` says that it did anything.
-fn disturb_a_move(disturb: concurrent fn() -> Bool) -> Bool {
-  operation = each(1..=400)
-  (_, acted) =
-    sim.pause_at_file_operation(operation, 1m, () => small.run(apply_one_move), _ => disturb())
-  if operation == 400 { expect acted is none }
-  acted == true
+  at_each_operation(
+    scene => tight.after_link(scene),
+    tight.arguments(apply_all),
+    () => tight.expect_rules_hold(),
+    (result, _) => { expect result.exit_code == 0 },
+  )
 }
 
 test "a file that appears at the tile's new name is never replaced or removed" with scenarios {
-  small.after_link(() => {
-    was_written = disturb_a_move(() => {
+  disturb_a_move(
+    () => {
       if read_file("b/r/w1") is not none { return false }
       write_file("b/r/w1", "mine")
       true
-    })
-
-    _ = small.run(apply_all)
-    small.expect_whole_tiles()
-    if was_written { expect read_file("b/r/w1") == "mine" }
-  })
-}
-
-// Has another program act just after the link of r/w1 has changed, before the run's next move.
-fn between_moves(
-  with_survey: fn(fn()),
-  command: Str,
-  meddle: concurrent fn(),
-  check_result: fn(CommandResult),
-) {
-  var operation = 1, has_acted = false
-  while not has_acted {
-    with_survey(() => {
-      home = disk_of("r/w1")
-      (result, acted) = sim.pause_at_file_operation(
-        operation,
-        1m,
-        () => run_command(command),
-        _ => {
-          has_moved = disk_of("r/w1") != home
-          if has_moved { meddle() }
-          has_moved
-        },
-      )
-
-      has_acted = acted else panic("the tile moves")
-      if has_acted { check_result(result) }
-    })
-
-    operation += 1
-  }
+    },
+    was_written => {
+      _ = small.run(apply_all)
+      small.expect_whole_tiles()
+      if was_written { expect read_file("b/r/w1") == "mine" }
+    },
+  )
 }
 
 test "a file that arrives during one move counts toward the limit in the next" with scenarios {
-  command = small.with_limits([100, 20]).arguments(apply_all)
+  survey = small.with_limits([100, 20])
   between_moves(
-    scene => small.after_link(scene),
-    command,
+    survey,
+    apply_all,
     () => write_file("b/new", "x"),
     result => {
       expect result.exit_code == 1
       expect result.stderr == "skyspread: the disk /here/b no longer has room for r/w2\n"
-      small.with_limits([100, 20]).expect_rules_hold()
+      survey.expect_rules_hold()
     },
   )
 }
@@ -627,58 +585,50 @@ test "an old copy stays if its link hasn't led to the new one for the whole ling
 }
 
 test "a tile that's edited during its move keeps the edit" with scenarios {
-  small.after_link(() => {
-    was_edited = disturb_a_move(() => on_machine(() => {
+  disturb_a_move(
+    () => on_machine(() => {
       io.open_to_write("sky/r/w1", create: false).add("!")
       true
-    }))
+    }),
+    was_edited => {
+      edited = "{small.contents_of("r/w1")}!"
+      if was_edited {
+        expect read_file("a/r/w1") == edited or read_file("b/r/w1") == edited
+      }
 
-    edited = "{small.contents_of("r/w1")}!"
-    if was_edited {
-      expect read_file("a/r/w1") == edited or read_file("b/r/w1") == edited
-    }
-
-    expect through_link("r/w1") is some(text) and text.starts_with(small.contents_of("r/w1"))
-  })
+      expect through_link("r/w1") is some(text) and text.starts_with(small.contents_of("r/w1"))
+    },
+  )
 }
 
 test "a file that's saved in place of the link during a copy is kept" with scenarios {
-  small.after_link(() => {
-    was_saved = disturb_a_move(() => {
-      // Once the new link has been drafted, only the last look and the rename are left.
-      if on_machine(() => io.stat_no_follow("sky/.skyspread/link")) is not none { return false }
+  disturb_a_move(
+    () => {
+      if has_drafted_link() { return false }
       replace_file("sky/r/w1", "mine")
       true
-    })
-
-    _ = small.run(apply_all)
-    if was_saved { expect read_file("sky/r/w1") == "mine" }
-  })
+    },
+    was_saved => {
+      _ = small.run(apply_all)
+      if was_saved { expect read_file("sky/r/w1") == "mine" }
+    },
+  )
 }
 
 // Counts the file operations of a move before which `meddle` goes unnoticed, so that the old copy
 // is still removed. Those between the program's last look and the removal always are.
 fn count_losses(meddle: concurrent fn()) -> Int {
-  var losses = 0, operation = 1, has_ended = false
-  while not has_ended {
-    small.after_link(() => {
-      (_, paused) = sim.pause_at_file_operation(
-        operation,
-        1m,
-        () => small.run(apply_one_move),
-        _ => {
-          had_both = read_file("a/r/w1") is not none and read_file("b/r/w1") is not none
-          if had_both { meddle() }
-          had_both
-        },
-      )
-
-      if paused == true and read_file("a/r/w1") is none { losses += 1 }
-      has_ended = paused is none
-    })
-
-    operation += 1
-  }
+  var losses = 0
+  disturb_a_move(
+    () => {
+      had_both = read_file("a/r/w1") is not none and read_file("b/r/w1") is not none
+      if had_both { meddle() }
+      had_both
+    },
+    has_meddled => {
+      if has_meddled and read_file("a/r/w1") is none { losses += 1 }
+    },
+  )
 
   losses
 }
@@ -698,30 +648,32 @@ test "an old copy that's overwritten during the comparison is kept" with scenari
 }
 
 test "the link isn't pointed at a copy that was overwritten as it was read" with scenarios {
-  small.after_link(() => {
-    was_overwritten = disturb_a_move(() => {
+  disturb_a_move(
+    () => {
       if bytes_on("b") > 0 { return false }
       overwrite_old_copy()
       true
-    })
-
-    if was_overwritten { expect through_link("r/w1") == "new text!!" }
-  })
+    },
+    was_overwritten => {
+      if was_overwritten { expect through_link("r/w1") == "new text!!" }
+    },
+  )
 }
 
 test "a version that's renamed over a tile during its copy stays the public one" with scenarios {
-  small.after_link(() => {
-    was_replaced = disturb_a_move(() => {
+  disturb_a_move(
+    () => {
       if read_file("b/r/.skyspread-draft") != "" { return false }
       replace_file("a/r/w1", "version two")
       true
-    })
-
-    if was_replaced {
-      expect through_link("r/w1") == "version two" and names_on("b") == ""
-      expect small.run(apply_all).exit_code == 0 and through_link("r/w1") == "version two"
-    }
-  })
+    },
+    was_replaced => {
+      if was_replaced {
+        expect through_link("r/w1") == "version two" and names_on("b") == ""
+        expect small.run(apply_all).exit_code == 0 and through_link("r/w1") == "version two"
+      }
+    },
+  )
 }
 
 type TileChange = replaced | overwritten | restored | extended | made_private | given_away | removed
@@ -750,33 +702,22 @@ fn as_published() -> (Text?, Int?, Int?) {
 }
 
 test "a move undoes no change that readers have seen" with scenarios {
-  small.after_link(() => {
-    change = each(TileChange.all)
-    operation = each(1..=400)
-    (_, paused) = sim.pause_at_file_operation(
-      operation,
-      1m,
-      () => small.run(apply_one_move),
-      _ => {
-        // Once the new link has been drafted, only the last look and the rename are left.
-        is_too_late = on_machine(() => {
-          io.stat_no_follow("sky/.skyspread/link") is not none
-            or io.real_path("sky/r/w1") != "/here/a/r/w1"
-        })
-
-        if is_too_late { return none }
-        change_old_copy(change)
-        some(as_published())
-      },
-    )
-
-    if operation == 400 { expect paused is none }
-    if paused is some(some(seen)) {
+  change = each(TileChange.all)
+  at_each_operation(
+    scene => small.after_link(scene),
+    small.arguments(apply_one_move),
+    () => {
+      if has_drafted_link() or disk_of("r/w1") != "a" { return none }
+      change_old_copy(change)
+      some(as_published())
+    },
+    (_, paused) => {
+      some(some(seen)) = paused else return
       expect as_published() == seen
       _ = small.run(apply_all)
       expect as_published() == seen
-    }
-  })
+    },
+  )
 }
 
 // Leaves an empty mount point in place of a disk, for the length of the scene.
@@ -1113,50 +1054,45 @@ test "whatever the folders, each tile keeps its readers" (layout: Layout) with s
 }
 
 test "a folder that's made private during a move doesn't change a tile's readers" with scenarios {
-  small.after_link(() => {
-    set_folder("b/r", 0o755)
-    folder = each("a", "a/r", "b", "b/r")
-    operation = each(1..=500)
-    (_, paused) = sim.pause_at_file_operation(
-      operation,
-      1m,
-      () => small.run(apply_one_move),
-      _ => {
-        // Once the new link has been drafted, only the last look and the rename are left.
-        has_draft = on_machine(() => io.stat_no_follow("sky/.skyspread/link")) is not none
-        if has_draft or disk_of("r/w1") != "a" { return none }
-        set_folder(folder, 0o700)
-        some(readers_of("r/w1"))
-      },
-    )
-
-    if operation == 500 { expect paused is none }
-    if paused is some(some(readers)) {
+  folder = each("a", "a/r", "b", "b/r")
+  at_each_operation(
+    scene => small.after_link(() => {
+      set_folder("b/r", 0o755)
+      scene()
+    }),
+    small.arguments(apply_one_move),
+    () => {
+      if has_drafted_link() or disk_of("r/w1") != "a" { return none }
+      set_folder(folder, 0o700)
+      some(readers_of("r/w1"))
+    },
+    (_, paused) => {
+      some(some(readers)) = paused else return
       expect readers_of("r/w1") == readers
       expect small.run(apply_all).exit_code == 0
       expect readers_of("r/w1") == readers and not names_on("b").contains("r/")
-    }
-  })
+    },
+  )
 }
 
 test "no copy is left in a public folder if its twin is made private meanwhile" with scenarios {
-  small.after_link(() => {
-    was_made_private = disturb_a_move(() => {
+  disturb_a_move(
+    () => {
       if read_file("b/r/.skyspread-draft") != "" { return false }
       set_folder("a/r", 0o700)
       true
-    })
-
-    if was_made_private { expect names_on("b") == "" and disk_of("r/w1") == "a" }
-  })
+    },
+    was_made_private => {
+      if was_made_private { expect names_on("b") == "" and disk_of("r/w1") == "a" }
+    },
+  )
 }
 
 test "apply stops before a step whose folders have stopped matching" with scenarios {
   linger = each("0s", "10s")
-  command = example.arguments("{apply_example} --linger {linger}")
   between_moves(
-    scene => example.after_link(scene),
-    command,
+    example,
+    "{apply_example} --linger {linger}",
     () => set_folder("old/r", 0o700),
     result => {
       expect result.exit_code == 1
@@ -1686,8 +1622,7 @@ test "an old copy that's changed while it lingers is kept" with scenarios {
 }
 
 test "no further step begins once two copies are found to differ" with scenarios {
-  command = small.arguments("{apply_all} --linger 0s")
-  between_moves(scene => small.after_link(scene), command, overwrite_old_copy, result => {
+  between_moves(small, "{apply_all} --linger 0s", overwrite_old_copy, result => {
     expect result.exit_code == 1 and result.stderr.ends_with("/a/r/w1 were kept: they differ\n")
     expect names_on("b") == "r/w1" and read_file("a/r/w1") == "new text!!"
   })
@@ -1789,16 +1724,6 @@ test "each old copy has its whole linger, and a move only waits for room" (crowd
     expect run.exit_code() == 0 and run.stdout() == planned
     survey.expect_no_old_copies()
   })
-}
-
-// Kills the run before one of its file operations, if it gets that far.
-fn kill_at(operation: Int, command: Str) {
-  _ = sim.pause_at_file_operation(
-    operation,
-    1m,
-    () => run_command(command),
-    caller => { sim.kill(caller) },
-  )
 }
 
 test "wherever runs are killed, the next clears up their old copies" (
@@ -1913,34 +1838,29 @@ table Root {
   b
 }
 
-type Operation = Int where 1 <= it <= 800
+test "whenever a folder is replaced by a copy, the links hold and the next run clears up"
+    with scenarios {
+  set_time_limit(120s)
+  (work, root) = (each(Work.all), each(Root.all).name)
+  survey = survey_for(work)
+  at_each_operation(
+    scene => with_work(work, scene),
+    survey.arguments(apply_all),
+    () => replace_with_copy(root),
+    (_, _) => {
+      survey.expect_rules_hold()
+      result = survey.run(only_recover)
+      expect result.exit_code == 0
+      survey.expect_rules_hold()
 
-test "whenever a folder is replaced by a copy, the links hold and the next run clears up" (
-  work: Work,
-  root: Root,
-  operation: Operation,
-) with scenarios {
-  with_work(work, () => {
-    survey = survey_for(work)
-    _ = sim.pause_at_file_operation(
-      operation,
-      1m,
-      () => survey.run(apply_all),
-      _ => replace_with_copy(root.name),
-    )
-
-    survey.expect_rules_hold()
-    result = survey.run(only_recover)
-    expect result.exit_code == 0
-    survey.expect_rules_hold()
-
-    // On a disk that was copied, no file is one that the run left.
-    for name in small.names() {
-      second = "{other_disk(name)}/{name}"
-      if read_file(second) is none { continue }
-      expect other_disk(name) == root.name and result.stderr.contains(kept_line(second))
-    }
-  })
+      // On a disk that was copied, no file is one that the run left.
+      for name in survey.names() {
+        second = "{other_disk(name)}/{name}"
+        if read_file(second) is none { continue }
+        expect other_disk(name) == root and result.stderr.contains(kept_line(second))
+      }
+    },
+  )
 }
 
 // Whether the link of r/w1 has changed, and whether its old copy has gone.
@@ -1954,48 +1874,41 @@ test "once a folder has left its path, a move stops, unless that's in its last i
   root = each(Root.all).name
   (tree, old_disk) =
     (if root == "sky" { "sky.was" } else { "sky" }, if root == "a" { "a.was" } else { "a" })
-  var switches = 0, removals = 0, operation = 1, has_ended = false
-  while not has_ended {
-    small.after_link(() => {
-      (result, paused) = sim.pause_at_file_operation(
-        operation,
-        1m,
-        () => small.run(apply_one_move),
-        _ => {
-          has_begun = read_file("sky/.skyspread/step.json") is not none
-          progress = progress_of_move("sky", "a")
-          take_away(root)
-          (has_begun, progress)
-        },
-      )
-
-      has_ended = paused is none
-      if paused is some((has_begun, (had_switched, had_removed))) {
-        (has_switched, has_removed) = progress_of_move(tree, old_disk)
-        switches += Int(has_switched and not had_switched)
-        removals += Int(has_removed and not had_removed)
-        if not has_removed { expect result.exit_code == 1 }
-        if has_begun and not has_removed { expect result.stderr == replaced_line(root) }
-      }
-    })
-
-    operation += 1
-  }
+  var switches = 0, removals = 0
+  at_each_operation(
+    scene => small.after_link(scene),
+    small.arguments(apply_one_move),
+    () => {
+      has_begun = read_file("sky/.skyspread/step.json") is not none
+      progress = progress_of_move("sky", "a")
+      take_away(root)
+      (has_begun, progress)
+    },
+    (result, paused) => {
+      (has_begun, (had_switched, had_removed)) = paused else return
+      (has_switched, has_removed) = progress_of_move(tree, old_disk)
+      switches += Int(has_switched and not had_switched)
+      removals += Int(has_removed and not had_removed)
+      if not has_removed { expect result.exit_code == 1 }
+      if has_begun and not has_removed { expect result.stderr == replaced_line(root) }
+    },
+  )
 
   // The run has hundreds of file operations. These few are its last looks, and the change itself.
   expect switches <= 20 and removals <= 20
 }
 
 test "a run doesn't forget an old copy whose disk is replaced just as it's removed" with scenarios {
-  small.after_link(() => {
-    was_replaced = disturb_a_move(() => {
+  disturb_a_move(
+    () => {
       is_lingering = disk_of("r/w1") == "b" and read_file("a/r/w1") is not none
       if is_lingering { replace_with_copy("a") }
       is_lingering
-    })
-
-    if was_replaced { expect small.run(only_recover).stderr == kept_line("a/r/w1") }
-  })
+    },
+    was_replaced => {
+      if was_replaced { expect small.run(only_recover).stderr == kept_line("a/r/w1") }
+    },
+  )
 }
 
 test "a folder that's named by a link has to stay at both of its paths" with scenarios {
@@ -2092,28 +2005,6 @@ test "a tile that's refused again doesn't keep an earlier move's old copy from g
     squash_root(none)
     expect survey.run(apply_all).exit_code == 0 and disk_of(refused) == "b"
   })
-}
-
-// Runs the scene after each kill, if `command` is killed before each of its file operations in
-// turn.
-fn after_each_kill(with_survey: fn(fn()), command: Str, scene: fn()) {
-  var operation = 1, has_ended = false
-  while not has_ended {
-    with_survey(() => {
-      (_, killed) = sim.pause_at_file_operation(
-        operation,
-        1m,
-        () => run_command(command),
-        caller => { sim.kill(caller) },
-      )
-
-      has_ended = killed is none
-      wait(1s)
-      if read_file("sky/.skyspread/step.json") is not none { scene() }
-    })
-
-    operation += 1
-  }
 }
 
 test "my own copy stays, after a run was killed as it copied that tile" with scenarios {
@@ -2256,16 +2147,19 @@ fn befall(name: Str, mishap: Mishap) {
 // Returns the first file operation of a swap at which each arrangement of its files is found.
 fn stages_of_a_swap() -> List<Int> {
   var stages = Map<Text, Int>()
-  for operation in 1..=700 {
-    swap_example.after_link(() => {
-      kill_at(operation, swap_example.arguments(apply_example))
-      record = read_file("sky/.skyspread/step.json")
-      if operation == 700 { expect record is none }  // So no operation was left out.
-      lines = record?.lines().size else return
-      stage = "{lines} {files_on("old")} {files_on("new")} {disk_of("r/w2")} {disk_of("r/e1")}"
-      _ = stages.get_or_insert(stage, operation)
-    })
-  }
+  try_operations(
+    scene => swap_example.after_link(scene),
+    operation => {
+      was_killed = kill_at(operation, swap_example.arguments(apply_example))
+      if read_file("sky/.skyspread/step.json")?.lines().size is some(lines) {
+        stage = "{lines} {files_on("old")} {files_on("new")} {disk_of("r/w2")} {disk_of("r/e1")}"
+        _ = stages.get_or_insert(stage, operation)
+        expect was_killed  // A run that ends leaves no record.
+      }
+
+      was_killed
+    },
+  )
 
   stages.values()
 }

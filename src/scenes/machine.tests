@@ -117,3 +117,8 @@ pub fn kill_after(time: Duration, command: Str) {
 pub fn kept_line(path: Str) -> Text {
   "skyspread: kept /here/{path}, which isn't known to be a copy that a run left\n"
 }
+
+// Once the new link has been drafted, only the last look and the rename are left.
+pub fn has_drafted_link() -> Bool {
+  on_machine(() => io.stat_no_follow("sky/.skyspread/link")) is not none
+}
