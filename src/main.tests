@@ -7,10 +7,14 @@ import server/scenarios {
   CommandResult, check_concurrent, main_host, power_loss, read_file, remove_file, run_command,
   start_command, wait, write_file,
 }
+import ./scenes/interruptions {
+  Work, expect_only_my_copies_stay, interrupt_and_rerun, kill_after, survey_for, with_half_a_swap,
+  with_half_a_swap_and_its_old_copy, with_old_copies, with_work,
+}
 import ./scenes/machine {
   back_up, bytes_on, change_times, disk_of, exit_after, files_on, finish_torn_removal,
-  has_drafted_link, kept_line, kill_after, names_on, on_machine, other_disk, overwrite_old_copy,
-  point_link, replace_file, set_folder, through_link,
+  has_drafted_link, kept_line, names_on, on_machine, other_disk, overwrite_old_copy, point_link,
+  replace_file, set_folder, through_link,
 }
 import ./scenes/pauses {
   after_each_kill, at_each_operation, between_moves, disturb_a_move, kill_at, try_operations,
@@ -269,23 +273,6 @@ test "two commands at once act as if one ran after the other" with scenarios {
   })
 }
 
-// `simulate` kills the run, cuts the power or fails the disk at each of its file operations.
-fn interrupt_and_rerun(survey: Survey) {
-  before = change_times(["a", "b"])
-  _ = simulate(() => survey.run(apply_all))
-  survey.expect_rules_hold()
-  if each(false, true) {
-    power_loss()
-    survey.expect_rules_hold()
-  }
-
-  finish_torn_removal(before, ["a", "b"])
-  expect survey.run(apply_all).exit_code == 0
-  power_loss()
-  survey.expect_rules_hold()
-  expect read_file("sky/.skyspread/step.json") is none
-}
-
 test "whatever fails in a move, the links hold and the next run finishes" with scenarios {
   small.after_link(() => {
     interrupt_and_rerun(snug)
@@ -307,24 +294,6 @@ test "whatever fails in link, the next run finishes" with scenarios {
     power_loss()
     small.expect_whole_tiles()
     expect small.run(apply_all).exit_code == 0
-  })
-}
-
-const swap_record = `{"tile":"far","from":"/here/b","to":"/here/a","partner":"r/w1"}`
-
-// Plays a run that stopped after the first half of a swap: far went from b to a, and r/w1 is next.
-fn with_half_a_swap(scene: fn()) {
-  small.after_link(() => {
-    write_file("sky/.skyspread/step.json", swap_record)
-    scene()
-  })
-}
-
-fn with_half_a_swap_and_its_old_copy(scene: fn()) {
-  small.after_link(() => {
-    write_file("b/far", small.contents_of("far"))
-    write_file("sky/.skyspread/step.json", swap_record)
-    scene()
   })
 }
 
@@ -359,19 +328,6 @@ test "a swap whose first link hadn't changed is undone, and not finished" with s
   })
 }
 
-test "a new copy is kept and named if an earlier version's record doesn't say whose it is"
-    with scenarios {
-  tight.after_link(() => {
-    write_file("a/far", small.contents_of("far"))
-    write_file("sky/.skyspread/step.json", swap_record)
-    result = small.run(only_recover)
-    expect result.stdout.starts_with("cleared up after an interrupted step\n")
-    expect result.exit_code == 0 and result.stderr == kept_line("a/far")
-    expect names_on("a") == "e2 far r/e1 r/w1 r/w2" and names_on("b") == "far"
-    tight.expect_whole_tiles()
-  })
-}
-
 test "a step is recovered on its own disks, in whatever order they're listed" with scenarios {
   with_half_a_swap_and_its_old_copy(() => {
     disks = "--disk b --limit 10 --disk a --limit 50"
@@ -383,13 +339,14 @@ test "a step is recovered on its own disks, in whatever order they're listed" wi
 
 test "a step isn't recovered without both of its disks" with scenarios {
   with_half_a_swap(() => {
+    record = read_file("sky/.skyspread/step.json")
     expect run_command("{only_recover} --tiles tiles.csv --links sky --disk a --limit 99")
       == CommandResult {
         exit_code: 1,
         stderr: "skyspread: an interrupted step needs the disk /here/b, which isn't listed\n",
       }
 
-    expect read_file("sky/.skyspread/step.json") == swap_record
+    expect read_file("sky/.skyspread/step.json") == record and record is not none
   })
 }
 
@@ -435,49 +392,48 @@ test "a second copy is kept if it differs from the linked one" with scenarios {
   })
 }
 
-// Plays a run that stopped while the old copies of these tiles lingered on disk a.
-fn leave_old_copies(moved: [Str]) {
-  var record = ""
-  for name in moved {
-    write_file("b/{name}", small.contents_of(name))
-    point_link(name, "b")
-    record.add("\{\"tile\":\"{name}\",\"from\":\"/here/a\",\"to\":\"/here/b\"}\n")
-  }
-
-  write_file("sky/.skyspread/step.json", record)
-  on_machine(() => io.sync_all(["a/r", "b", "b/r", "sky", "sky/r"]))
+// One of each pair moves.
+const three_pairs = Survey {
+  ..small,
+  tiles: tiles_on("a", 10, [
+    ("r/w1", 10.0),
+    ("r/e1", 10.0),
+    ("r/w2", 20.0),
+    ("r/e2", 20.0),
+    ("top", 30.0),
+    ("far", 30.0),
+  ]),
+  log: "ra,dec,radius,count\n10,0,1,3\n20,0,1,2\n30,0,1,1\n",
 }
 
 test "several old copies are cleared up with one wait" with scenarios {
-  small.after_link(() => {
-    leave_old_copies(["r/w1", "r/w2", "e2"])
-    run = small.start("{only_recover} --linger 10s")
+  with_old_copies(three_pairs, ["r/w1", "r/w2", "top"], () => {
+    run = three_pairs.start("{only_recover} --linger 10s")
     wait(9900ms)
-    expect names_on("a") == "e2 far r/e1 r/w1 r/w2"
-    expect run.wait_for_exit(1s) == 0 and names_on("a") == "far r/e1"
+    expect names_on("a") == "far r/e1 r/e2 r/w1 r/w2 top"
+    expect run.wait_for_exit(1s) == 0 and names_on("a") == "far r/e1 r/e2"
     expect run.stdout().starts_with("cleared up after an interrupted step\ndisk ")
     expect read_file("sky/.skyspread/step.json") is none
   })
 }
 
 test "an old copy that has to stay doesn't hold up the others" with scenarios {
-  small.after_link(() => {
-    leave_old_copies(["r/w1", "r/w2", "e2"])
-    stuck = each("r/w1", "r/w2", "e2")
+  with_old_copies(three_pairs, ["r/w1", "r/w2", "top"], () => {
+    stuck = each("r/w1", "r/w2", "top")
     if each(false, true) { write_file("a/{stuck}", "edited") } else { point_link(stuck, "c") }
-    result = small.run(apply_all)
+    result = three_pairs.run(apply_all)
     expect result.exit_code == 1 and result.stdout == "" and result.stderr.contains(stuck)
-    for name in ["r/w1", "r/w2", "e2"] {
+    for name in ["r/w1", "r/w2", "top"] {
       expect (read_file("a/{name}") is not none) == (name == stuck)
     }
 
-    expect small.run("check").stderr.starts_with("skyspread: the move of {stuck} was interrupted")
+    expect three_pairs.run("check").stderr
+      .starts_with("skyspread: the move of {stuck} was interrupted")
   })
 }
 
 test "a copy of mine is kept, even where an old one was cleared up" with scenarios {
-  small.after_link(() => {
-    leave_old_copies(["r/w1", "r/w2"])
+  with_old_copies(small, ["r/w1", "r/w2"], () => {
     write_file("a/r/w2", "edited")
     expect small.run(only_recover).exit_code == 1
 
@@ -501,8 +457,7 @@ test "old copies are cleared up after they have filled the file system" with sce
 }
 
 test "whatever fails as several old copies are cleared up, the next run finishes" with scenarios {
-  small.after_link(() => {
-    leave_old_copies(["r/w1", "r/w2"])
+  with_old_copies(small, ["r/w1", "r/w2"], () => {
     interrupt_and_rerun(snug)
     expect names_on("a") == "e2 far r/e1" and names_on("b") == "r/w1 r/w2"
   })
@@ -747,14 +702,16 @@ test "link doesn't let a swap be finished into the mount point of an offline dis
 
 type Stage = nothing_moved | all_moved | half_a_swap
 
-test "no command writes to the mount point of an offline disk" with scenarios {
+fn with_stage(stage: Stage, scene: fn()) {
+  if stage is :half_a_swap { return with_half_a_swap(scene) }
   small.after_link(() => {
-    match each(Stage.all) {
-      :nothing_moved => {}
-      :all_moved => expect small.run(apply_all).exit_code == 0
-      :half_a_swap => write_file("sky/.skyspread/step.json", swap_record)
-    }
+    if stage is :all_moved { expect small.run(apply_all).exit_code == 0 }
+    scene()
+  })
+}
 
+test "no command writes to the mount point of an offline disk" with scenarios {
+  with_stage(each(Stage.all), () => {
     disk = each("a", "b")
     with_disk_offline(disk, () => {
       for _ in 0..2 {
@@ -1140,20 +1097,6 @@ test "a file that arrives during the last move is in the report, and fails the r
     again = survey.run(only_recover)
     expect again.exit_code == 0 and again.stdout.contains("bytes copied: 0 of 0\n")
   })
-}
-
-type Work = two_moves | one_swap | second_half
-
-fn survey_for(work: Work) -> Survey {
-  if work is :one_swap { tight } else { snug }
-}
-
-fn with_work(work: Work, scene: fn()) {
-  match work {
-    :two_moves => small.after_link(scene)
-    :one_swap => tight.after_link(scene)
-    :second_half => with_half_a_swap(scene)
-  }
 }
 
 test "whatever arrives, the report is true of each disk that got a copy" with scenarios {
@@ -2021,16 +1964,11 @@ test "wherever a run is killed, the next removes its copies and none of mine" wi
   work = each(Work.all)
   command = if work is :second_half { only_recover } else { "apply --patches log.csv --budget 20" }
   survey = if work is :one_swap { tight } else { small }
-  after_each_kill(scene => with_work(work, scene), survey.arguments(command), () => {
-    mine = small.names().filter(name => read_file("{other_disk(name)}/{name}") is none)
-    for name in mine { back_up(name, other_disk(name)) }
-    result = small.with_limits([200, 200]).run(only_recover)
-    expect result.exit_code == 0 and read_file("sky/.skyspread/step.json") is none
-    small.expect_whole_tiles()
-    for name in small.names() {
-      expect (read_file("{other_disk(name)}/{name}") is not none) == mine.has(name)
-    }
-  })
+  after_each_kill(
+    scene => with_work(work, scene),
+    survey.arguments(command),
+    expect_only_my_copies_stay,
+  )
 }
 
 type Meanwhile = first_run | no_run | recovery

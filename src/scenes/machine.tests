@@ -2,7 +2,7 @@
 import file_details
 import io
 import system
-import server/scenarios { HostProcess, main_host, remove_file, start_command, wait }
+import server/scenarios { HostProcess, main_host, remove_file, wait }
 import ../store
 
 pub fn on_machine<T: Owned>(work: fn() -> T fails io.Error) -> T {
@@ -105,13 +105,6 @@ pub fn exit_after(run: HostProcess, time: Duration) -> Int? {
   wait(time - 10ms)
   expect run.exit_code() is none
   run.wait_for_exit(1s)
-}
-
-pub fn kill_after(time: Duration, command: Str) {
-  run = start_command(command)
-  wait(time)
-  run.signal(:kill)
-  _ = run.wait_for_exit(1m)
 }
 
 pub fn kept_line(path: Str) -> Text {
