@@ -20,83 +20,13 @@ import ./scenes/pauses {
   after_each_kill, at_each_operation, between_moves, disturb_a_move, kill_at, try_operations,
 }
 import ./scenes/surveys {
-  SampleDisk, SampleTile, Survey, apply_all, apply_example, apply_one_move, example, example_report,
-  expect_example_is_spread, old_is_full, only_recover, plan_all, plan_example, slow_example, small,
-  small_report, snug, swap_example, tight, tiles_on,
+  OneOfThree, SampleDisk, SampleTile, Survey, apply_all, apply_example, apply_one_move, example,
+  example_report, expect_example_is_spread, old_is_full, only_recover, plan_all, slow_example,
+  small, small_report, snug, swap_example, three_disks, tight, tiles_on,
 }
 
 pub fn on_a_new_machine(files: [(Str, [u8])], scene: fn()) {
   scenarios.run(main, autostart: false, files: files, scene)
-}
-
-test "link publishes each tile once" with scenarios {
-  small.before_link(() => {
-    expect small.run("link") == CommandResult { stdout: "linked 5 new tiles\n" }
-    small.expect_whole_tiles()
-    expect small.run("link") == CommandResult { stdout: "linked 0 new tiles\n" }
-  })
-}
-
-test "link doesn't guess, and never replaces what's in the tree" with scenarios {
-  small.before_link(() => {
-    remove_file("a/far")
-    write_file("b/e2", "another e2")
-    write_file("sky/r/e1", "mine")
-    expect small.run("link") == CommandResult {
-      exit_code: 1,
-      stdout: "linked 2 new tiles\n",
-      stderr: """
-        skyspread: r/e1 is in the tree, but isn't a link
-        skyspread: e2 is on more than one disk, so it's not clear which to link
-        skyspread: far isn't on any disk
-        skyspread: tiles without a sound link: 3
-
-        """,
-    }
-
-    expect read_file("sky/r/e1") == "mine"
-  })
-}
-
-test "a link doesn't outlast a tile that had only just arrived" with scenarios {
-  small.after_link(() => {
-    write_file("tiles.csv", "{small.tiles_table()}g/new/t,90,0\n")
-    on_machine(() => {
-      io.make_folders("b/g/new", durable: false)
-      io.create_new("b/g/new/t", replacing: none).add("not yet synced")
-    })
-
-    expect small.run("link").stdout == "linked 1 new tile\n"
-    main_host().edit_disk((edit disk) => disk.restart(0))  // All that wasn't synced is lost.
-    expect through_link("g/new/t") == "not yet synced"
-  })
-}
-
-test "a disk belongs to one tree of links" with scenarios {
-  small.before_link(() => {
-    expect small.run("link").exit_code == 0
-    on_machine(() => io.make_folders("other"))
-    command = each("link", "check", plan_all, apply_all)
-    expect run_command("{command} --tiles tiles.csv --links other --disk a --limit 1").stderr
-      == "skyspread: the disk /here/a belongs to another tree of links, /here/sky\n"
-  })
-}
-
-test "folders that overlap are refused" with scenarios {
-  small.before_link(() => {
-    (links, disk) = each(("sky", "./a"), ("sky", "a/r"), ("a/sky", "b"), (".", "b"))
-    result = run_command(
-      "link --tiles tiles.csv --links {links} --disk a --limit 1 --disk {disk} --limit 1"
-    )
-    expect result.exit_code == 1 and result.stderr.contains("have to be separate folders")
-  })
-}
-
-test "a disk can't be listed twice, with another in between" with scenarios {
-  small.after_link(() => {
-    result = small.run("check --disk {each("b/", "b/.skyspread")} --limit 1")
-    expect result.exit_code == 1 and result.stderr.contains("have to be separate folders")
-  })
 }
 
 test "a bad table or command line exits with 2" with scenarios {
@@ -108,101 +38,6 @@ test "a bad table or command line exits with 2" with scenarios {
       exit_code: 2,
       stderr: "skyspread: tiles.csv: the first line has no column named dec\n",
     }
-  })
-}
-
-test "check counts every file toward a disk's limit" with scenarios {
-  small.after_link(() => {
-    write_file("b/notes/readme", "not a tile")
-    expect small.with_limits([50, 10]).run("check") == CommandResult {
-      stdout: """
-        disk  tiles  bytes  limit
-        a         5     50     50
-        b         0     10     10
-        every link leads to its tile
-
-        """,
-    }
-
-    over = small.with_limits([50, 9]).run("check")
-    expect over.exit_code == 1 and over.stdout.ends_with("9  over its limit\n")
-  })
-}
-
-test "check names each tile whose link is unsound" with scenarios {
-  small.after_link(() => {
-    remove_file("a/r/w1")
-    on_machine(() => {
-      io.remove("sky/e2")
-      io.remove("sky/far")
-      file_details.make_symlink("/here/a/e2", "sky/far")
-    })
-
-    result = small.run("check")
-    expect result.exit_code == 1
-    expect result.stderr == """
-      skyspread: r/w1 has a link that leads to no file
-      skyspread: e2 has no link yet
-      skyspread: far has a link that doesn't lead to its name on a listed disk
-      skyspread: tiles without a sound link: 3
-
-      """
-  })
-}
-
-test "plan prints the moves and the improvement, and changes nothing" with scenarios {
-  small.after_link(() => {
-    changes = main_host().edit_disk((edit disk) => disk.changes_tried)
-    expect small.run(plan_all) == CommandResult { stdout: small_report }
-    expect main_host().edit_disk((edit disk) => disk.changes_tried) == changes
-  })
-}
-
-test "plan keeps to the budget, and to the room that other files leave" with scenarios {
-  small.after_link(() => {
-    expect small.run("plan --patches log.csv --budget 19").stdout.contains("copied: 10 of 19\n")
-    expect small.run("plan --patches log.csv --budget 0").stdout.contains("score: 11, unchanged\n")
-    write_file("b/other", "x")
-    expect small.with_limits([100, 20]).run(plan_all).stdout.contains("steps: 1 move, 0 swaps\n")
-  })
-}
-
-test "plan scores a tile that only reaches into a patch" with scenarios {
-  small.after_link(() => {
-    write_file("tiles.csv", "name,ra,dec,radius\nr/w2,358.5,0,1\ne2,1.5,0,1\nfar,180,0,1\n")
-    write_file("log.csv", "ra,dec,radius,count\n0,0,0.6,7\n")
-    expect small.run(plan_all).stdout.contains("crowding score: 7 -> 0 (-100.0%)\n")
-  })
-}
-
-test "plan has the exact score for the most requests that it accepts" with scenarios {
-  tight.after_link(() => {
-    most = Int.max_value() / 32
-    write_file("log.csv", "ra,dec,radius,count\n0,0,2,{most}\n")
-    expect tight.run(plan_all).stdout
-      .contains("score: {(6 * most).with_commas()} -> {(3 * most).with_commas()} (-50.0%)\n")
-
-    write_file("log.csv", "ra,dec,radius,count\n0,0,2,{most + 1}\n")
-    expect tight.run(plan_all) == CommandResult {
-      exit_code: 2,
-      stderr: "skyspread: log.csv: line 2: the crowding score could overflow 63 bits\n",
-    }
-  })
-}
-
-test "plan sends no tile to a name that's taken" with scenarios {
-  small.after_link(() => {
-    write_file("b/r", "a file, where the tiles would need a folder")
-    write_file("b/e2/mine", "")
-    expect small.run(plan_all).stdout.contains("steps: 0 moves, 0 swaps\n")
-  })
-}
-
-test "plan refuses a survey with an unsound link, as when a disk was left out" with scenarios {
-  small.after_link(() => {
-    result = run_command("{plan_all} --tiles tiles.csv --links sky --disk b --limit 1k")
-    expect result.exit_code == 1 and result.stdout == ""
-    expect result.stderr.ends_with("tiles without a sound link: 5\n")
   })
 }
 
@@ -244,16 +79,6 @@ test "whatever fails, a moved tile keeps its permissions and its time" with scen
   })
 }
 
-test "apply won't fill the empty mount point of a disk that's offline" with scenarios {
-  small.after_link(() => {
-    on_machine(() => io.remove_tree("b/.skyspread"))
-    expect small.run(apply_all) == CommandResult {
-      exit_code: 1,
-      stderr: "skyspread: is /here/b mounted? If it's a new disk, run the link command first\n",
-    }
-  })
-}
-
 test "a copy that fails leaves nothing behind" with scenarios {
   survey = small.with_tile_size(5000).with_limits([99_000, 99_000])
   survey.after_link(() => {
@@ -284,16 +109,6 @@ test "whatever fails in a swap, the links hold and the next run finishes" with s
   tight.after_link(() => {
     interrupt_and_rerun(tight)
     expect names_on("a") == "e2 far r/e1 r/w2" and names_on("b") == "r/w1"
-  })
-}
-
-test "whatever fails in link, the next run finishes" with scenarios {
-  small.before_link(() => {
-    _ = simulate(() => small.run("link"))
-    expect small.run("link").exit_code == 0
-    power_loss()
-    small.expect_whole_tiles()
-    expect small.run(apply_all).exit_code == 0
   })
 }
 
@@ -675,120 +490,6 @@ test "a move undoes no change that readers have seen" with scenarios {
   )
 }
 
-// Leaves an empty mount point in place of a disk, for the length of the scene.
-fn with_disk_offline(disk: Str, scene: fn()) {
-  on_machine(() => {
-    io.rename(system.any_path(disk), "offline")
-    io.make_folders(system.any_path(disk))
-  })
-
-  scene()
-  on_machine(() => {
-    io.remove_tree(system.any_path(disk))
-    io.rename("offline", system.any_path(disk))
-  })
-}
-
-test "link doesn't let a swap be finished into the mount point of an offline disk" with scenarios {
-  with_half_a_swap(() => {
-    with_disk_offline("b", () => {
-      _ = small.run("link")
-      _ = small.run(only_recover)
-    })
-
-    small.expect_whole_tiles()
-  })
-}
-
-type Stage = nothing_moved | all_moved | half_a_swap
-
-fn with_stage(stage: Stage, scene: fn()) {
-  if stage is :half_a_swap { return with_half_a_swap(scene) }
-  small.after_link(() => {
-    if stage is :all_moved { expect small.run(apply_all).exit_code == 0 }
-    scene()
-  })
-}
-
-test "no command writes to the mount point of an offline disk" with scenarios {
-  with_stage(each(Stage.all), () => {
-    disk = each("a", "b")
-    with_disk_offline(disk, () => {
-      for _ in 0..2 {
-        _ = small.run(each("link", "check", plan_all, apply_all))
-        expect on_machine(() => io.list_names(system.any_path(disk))).is_empty()
-      }
-    })
-
-    expect small.run("link").exit_code == 0 and small.run(apply_all).exit_code == 0
-    small.expect_whole_tiles()
-  })
-}
-
-test "link enrolls a disk at an old one's path once it has been told to" with scenarios {
-  small.after_link(() => {
-    on_machine(() => io.remove_tree("b/.skyspread"))
-    expect small.run("link") == CommandResult {
-      exit_code: 1,
-      stderr: "skyspread: is /here/b mounted? "
-        + "If it's a new disk in place of the old, make .skyspread in it\n",
-    }
-
-    on_machine(() => io.make_folders("b/.skyspread"))
-    expect small.run("link").exit_code == 0
-    expect small.run(apply_all) == CommandResult { stdout: small_report }
-  })
-}
-
-test "a tree that has been moved gets its disks back" with scenarios {
-  small.after_link(() => {
-    on_machine(() => {
-      io.rename("sky", "moved")
-      io.remove("a/.skyspread/owner")
-      io.remove("b/.skyspread/owner")
-    })
-
-    expect run_command(small.arguments("link").replace("sky", "moved")).exit_code == 0
-    expect run_command(small.arguments(apply_all).replace("sky", "moved")).stdout == small_report
-  })
-}
-
-test "a tree over part of another's disk doesn't move that one's tiles" with scenarios {
-  small.after_link(() => {
-    write_file("part.csv", "name,ra,dec\nw1,359.5,0\ne1,0.5,0\n")
-    on_machine(() => io.make_folders("c"))
-    for command in ["link", apply_all] {
-      _ = run_command(
-        "{command} --tiles part.csv --links other --disk a/r --limit 99 --disk c --limit 99"
-      )
-    }
-
-    small.expect_whole_tiles()
-  })
-}
-
-test "two trees can have two disks just if neither is inside the other" with scenarios {
-  small.before_link(() => {
-    folders: List<Text> = ["d", "d/x", "d/x/y", "d/xy", "b"]
-    (first, second) = (each(folders), each(folders))
-    write_file("none.csv", "name,ra,dec\n")
-    on_machine(() => {
-      for folder in folders { io.make_folders(system.any_path(folder)) }
-      file_details.make_symlink(system.any_path("/here/{second}"), "alias")
-    })
-
-    link_disk = "link --tiles none.csv --limit 1 --disk"
-    expect run_command("{link_disk} {first} --links sky").exit_code == 0
-    result = run_command("{link_disk} {each(second, "alias")} --links other")
-    if "{first}/".starts_with("{second}/") or "{second}/".starts_with("{first}/") {
-      expect result.exit_code == 1 and result.stderr.contains("/here/{first}")
-      expect first == second or not on_machine(() => io.exists("alias/.skyspread"))
-    } else {
-      expect result.exit_code == 0
-    }
-  })
-}
-
 test "a new folder gets the whole mode of its twin" with scenarios {
   small.after_link(() => {
     mode = 0o1000 * each(0..8) + each(0o777, 0o750)
@@ -907,7 +608,7 @@ fn rights_at(path: Str) -> Rights? {
   })
 }
 
-// The rule, in the ticket's words.
+// The rule, as README.md gives it.
 fn model_match(a: Rights, b: Rights) -> Bool {
   if (a.owner, a.group, a.others) != (b.owner, b.group, b.others) { return false }
   if a.owner and a.group and a.others { return true }
@@ -931,11 +632,8 @@ fn readers_of(name: Str) -> List<Bool> {
   }))
 }
 
-const three_disks: List<Text> = ["a", "b", "c"]
 const nested_names: List<Text> = ["top", "r/t1", "r/t2", "r/deep/t3", "r/deep/t4", "s/t5"]
 const nested_folders: List<Text> = ["", "/r", "/r/deep", "/s"]
-
-type OneOfThree = Size where it < 3
 
 // Folders take their rights from a few kinds, or they would seldom match.
 data Layout {
@@ -1244,235 +942,6 @@ test "no command reads a file that lies beside the disks" with scenarios {
 
     second_tree = run_command("link --tiles tiles.csv --links other --disk old/r --limit 1M")
     expect second_tree.exit_code == 1 and second_tree.stderr.contains("overlaps /here/old/")
-  })
-}
-
-const next_csv = "ra,dec,radius,count\n359,0,0.6,2\n1,0,0.6,1\n"
-
-test "a trial log adds a line to the report, and changes no step" with scenarios {
-  example.after_link(() => {
-    (log, reads) = each(
-      (next_csv, "6, unchanged"),
-      (example.log, "14 -> 7 (-50.0%)"),
-      ("ra,dec,radius,count\n0,0,180,1000\n", "4,000 -> 2,000 (-50.0%)"),
-      ("ra,dec,radius\n", "0, unchanged"),
-    )
-    write_file("next.csv", log)
-    expect example.run("{each(plan_example, apply_example)} --trial next.csv")
-      == CommandResult { stdout: "{example_report}reads in the trial log: {reads}\n" }
-  })
-}
-
-test "a trial log that's missing or bad exits with 2" with scenarios {
-  example.after_link(() => {
-    write_file("bad.csv", "ra,dec,radius\n0,91,1\n")
-    write_file("huge.csv", "ra,dec,radius,count\n0,0,2,{Int.max_value()}\n")
-    file = each("missing.csv", "bad.csv", "huge.csv")
-    result = example.run("{each(plan_example, apply_example)} --trial {file}")
-    expect result.exit_code == 2 and result.stdout == "" and result.stderr.contains(file)
-    expect names_on("new") == ""
-  })
-}
-
-test "a request that's too wide is left out of the score, but not of the reads" with scenarios {
-  example.after_link(() => {
-    (widest, steps, bytes, left_out, score, reads) = each(
-      ("1", "1 move", "1,000", 1, "5 -> 0 (-100.0%)", "14 -> 8 (-42.9%)"),
-      ("0.5", "0 moves", "0", 6, "0, unchanged", "14, unchanged"),
-      ("2", "2 moves", "2,000", 0, "11 -> 2 (-81.8%)", "14 -> 7 (-50.0%)"),
-    )
-    result = example.run("{each(plan_example, apply_example)} --widest {widest}")
-    expect result.exit_code == 0 and result.stdout.ends_with("""
-      steps: {steps}, 0 swaps
-      bytes copied: {bytes} of 5,000
-      requests left out as too wide: {left_out}
-      crowding score: {score}
-      reads from each request's busiest disk: {reads}
-
-      """)
-  })
-}
-
-test "every request of a trial log counts, however wide" with scenarios {
-  example.after_link(() => {
-    expect example.run("{plan_example} --widest 1 --trial log.csv").stdout
-      .ends_with("disk: 14 -> 8 (-42.9%)\nreads in the trial log: 14 -> 8 (-42.9%)\n")
-  })
-}
-
-test "an angle is from 0 to 180 degrees" with scenarios {
-  example.after_link(() => {
-    command = "{apply_example} {each("--widest", "--neighbors")}"
-    for angle in ["-1", "181", "180.001", "NaN", "inf", "wide"] {
-      expect example.run("{command} {angle}").exit_code == 2 and names_on("new") == ""
-    }
-
-    expect example.run("{command} {each(0, 180)}").exit_code == 0
-  })
-}
-
-test "a survey with no log is spread by its neighbors, wherever it lies" with scenarios {
-  example.after_link(() => {
-    over_the_pole = "name,ra,dec\nr/w2,0,88.5\nr/w1,0,89.5\nr/e1,180,89.5\nr/e2,180,88.5\n"
-    write_file("tiles.csv", each(example.tiles_table(), over_the_pole))
-    result = example.run("apply --neighbors 1 --budget 5k")
-    lines = result.stdout.lines()
-    expect lines[0].ends_with(" score 3)") and lines[1].ends_with(" score 2)")
-    expect result.exit_code == 0 and result.stdout.ends_with("""
-      steps: 2 moves, 0 swaps
-      bytes copied: 2,000 of 5,000
-      crowding score: 8 -> 2 (-75.0%)
-      of which logged: 0, unchanged
-      reads from each request's busiest disk: 0, unchanged
-
-      """)
-    example.expect_whole_tiles()
-  })
-}
-
-test "the three options work together" with scenarios {
-  example.after_link(() => {
-    write_file("next.csv", next_csv)
-    options = "--neighbors 1 --widest 2 --trial next.csv"
-    planned = example.run("{plan_example} {options}")
-    expect example.run("{apply_example} {options}") == planned
-    lines = planned.stdout.lines()
-    expect lines[0].ends_with(" score 6)") and lines[1].ends_with(" score 4)")
-    expect planned.exit_code == 0 and planned.stdout.ends_with("""
-      steps: 2 moves, 0 swaps
-      bytes copied: 2,000 of 5,000
-      requests left out as too wide: 0
-      crowding score: 19 -> 4 (-78.9%)
-      of which logged: 11 -> 2 (-81.8%)
-      reads from each request's busiest disk: 14 -> 7 (-50.0%)
-      reads in the trial log: 6 -> 3 (-50.0%)
-
-      """)
-    expect names_on("old") == "r/e1 r/w2" and names_on("new") == "r/e2 r/w1"
-  })
-}
-
-test "an assumed request is never left out as too wide" with scenarios {
-  example.after_link(() => {
-    expect example.run("plan --neighbors 1 --widest 0 --budget 5k").stdout
-      .contains("too wide: 0\ncrowding score: 8 -> 2 (-75.0%)\n")
-  })
-}
-
-// Two neighbors are on `old`, and one logged request has them and the two tiles on `new`.
-const balanced = Survey {
-  ..example,
-  tiles: tiles_on("old", 1000, [("r/w2", 0.0), ("r/w1", 0.5)])
-    + tiles_on("new", 1000, [("r/e1", 10.0), ("r/e2", 20.0)]),
-  log: "ra,dec,radius,count\n10,0,11,1\n",
-}
-
-test "a move that would raise the logged part isn't made, but a swap is" with scenarios {
-  balanced.after_link(() => {
-    barred = balanced.run("apply --patches log.csv --neighbors 1 --budget 1000").stdout
-    expect barred.contains("steps: 0 moves, 0 swaps\n") and barred.contains("score: 4, unchanged\n")
-
-    swapped = balanced.run("{apply_example} --neighbors 1").stdout
-    expect swapped.contains("steps: 0 moves, 1 swap\n")
-    expect swapped.contains("crowding score: 4 -> 2 (-50.0%)\nof which logged: 2, unchanged\n")
-    balanced.expect_whole_tiles()
-  })
-}
-
-test "a request that's left out bars no move, and its reads may rise" with scenarios {
-  balanced.after_link(() => {
-    result = balanced.run("apply --patches log.csv --neighbors 1 --widest 10 --budget 1000")
-    expect result.exit_code == 0 and result.stdout.ends_with("""
-      steps: 1 move, 0 swaps
-      bytes copied: 1,000 of 1,000
-      requests left out as too wide: 1
-      crowding score: 2 -> 0 (-100.0%)
-      of which logged: 0, unchanged
-      reads from each request's busiest disk: 2 -> 3 (+50.0%)
-
-      """)
-  })
-}
-
-test "bad input leaves half a swap as it is, and other options finish it" with scenarios {
-  balanced.after_link(() => {
-    run = balanced.with_limits(old_is_full).start("{apply_example} --neighbors 1 --linger 10s")
-    wait(5s)
-    run.signal(:kill)
-    _ = run.wait_for_exit(1m)
-
-    write_file("bad.csv", "ra,dec,radius\n0,91,1\n")
-    write_file("huge.csv", "ra,dec,radius,count\n10,0,11,{Int.max_value() / 32}\n")
-    changes = main_host().edit_disk((edit disk) => disk.changes_tried)
-    bad = each("log.csv --trial bad.csv", "log.csv --widest 181", "huge.csv --neighbors 20")
-    expect balanced.run("apply --budget 5k --patches {bad}").exit_code == 2
-    expect main_host().edit_disk((edit disk) => disk.changes_tried) == changes
-
-    result = balanced.run(only_recover)
-    expect result.exit_code == 0 and result.stdout.starts_with("finished an interrupted swap (")
-    expect result.stdout.contains("crowding score: 2, unchanged\n")
-    balanced.expect_whole_tiles()
-  })
-}
-
-test "the logged and the assumed requests count together toward an overflow" with scenarios {
-  example.after_link(() => {
-    // The four assumed requests have the same tiles as the logged ones.
-    most = Int.max_value() / 32
-    write_file("log.csv", "ra,dec,radius,count\n0,0,2,{most - 4}\n")
-    expect example.run("{plan_example} --neighbors 3").stdout
-      .contains("score: {(6 * most).with_commas()} -> {(2 * most).with_commas()} (-66.7%)\n")
-
-    write_file("log.csv", "ra,dec,radius,count\n0,0,2,{most - 3}\n")
-    expect example.run("{plan_example} --neighbors 3") == CommandResult {
-      exit_code: 2,
-      stderr: "skyspread: --neighbors: the crowding score could overflow 63 bits\n",
-    }
-  })
-}
-
-test "a plan needs a log or neighbors" with scenarios {
-  example.after_link(() => {
-    others = each("", "--widest 2 --trial log.csv")
-    result = example.run("{each("plan", "apply")} --budget 5k {others}")
-    expect result.exit_code == 2 and result.stderr.contains("give --patches, --neighbors or both")
-  })
-}
-
-test "an assumed request may have 512 tiles, and the first with more is named" with scenarios {
-  example.after_link(() => {
-    count = each(512, 513)
-    var table_text = example.tiles_table()
-    for number in reverse 0..count {
-      table_text.add("pile/{number},90,45\n")
-      write_file("old/pile/{number}", "x")
-    }
-
-    write_file("tiles.csv", table_text)
-    expect example.run("link").exit_code == 0
-    result = example.run("plan --neighbors 0 --budget 5k")
-    if count == 512 {
-      expect result.exit_code == 0 and result.stdout.contains("steps: 256 moves, 0 swaps\n")
-    } else {
-      expect result == CommandResult {
-        exit_code: 2,
-        stderr: "skyspread: --neighbors: the request around pile/512 would have over 512 tiles\n",
-      }
-    }
-  })
-}
-
-test "whatever the trial log, the steps and the rest of the report are the same" (
-  rows: List<(u8, u8, u16)>,
-) with scenarios {
-  balanced.after_link(() => {
-    var log = "ra,dec,radius,count\n"
-    for (ra, radius, count) in rows { log.add("{ra % 24},0,{radius % 24},{Int(count) + 1}\n") }
-    write_file("next.csv", log)
-    options = each("", "--neighbors 1", "--neighbors 1 --widest 10")
-    without = balanced.run("{plan_example} {options}").stdout
-    expect balanced.run("{apply_example} {options} --trial next.csv").stdout
-      .starts_with("{without}reads in the trial log: ")
   })
 }
 

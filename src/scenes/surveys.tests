@@ -187,3 +187,7 @@ pub const swap_example = Survey {
 
 // With two tiles on each disk, a swap's second half has to wait for the first's old copy to go.
 pub const old_is_full = [2000, 1_000_000]
+
+// These are for generated surveys.
+pub const three_disks: List<Text> = ["a", "b", "c"]
+pub type OneOfThree = Size where it < 3
