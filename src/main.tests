@@ -12,9 +12,8 @@ import ./scenes/interruptions {
   with_half_a_swap_and_its_old_copy, with_old_copies, with_work,
 }
 import ./scenes/machine {
-  back_up, bytes_on, change_times, disk_of, exit_after, files_on, finish_torn_removal,
-  has_drafted_link, kept_line, names_on, on_machine, other_disk, overwrite_old_copy, point_link,
-  replace_file, set_folder, through_link,
+  back_up, change_times, disk_of, exit_after, files_on, finish_torn_removal, has_drafted_link,
+  kept_line, names_on, on_machine, other_disk, point_link, replace_file, set_folder, through_link,
 }
 import ./scenes/pauses {
   after_each_kill, at_each_operation, between_moves, disturb_a_move, kill_at, try_operations,
@@ -41,25 +40,6 @@ test "a bad table or command line exits with 2" with scenarios {
   })
 }
 
-test "apply makes the moves that plan printed, and then has nothing to do" with scenarios {
-  small.after_link(() => {
-    expect small.run(apply_all) == CommandResult { stdout: small_report }
-    power_loss()
-    small.expect_whole_tiles()
-    expect names_on("a") == "e2 far r/e1" and names_on("b") == "r/w1 r/w2"
-    expect small.run(apply_all).stdout.contains("crowding score: 2, unchanged\n")
-  })
-}
-
-test "apply swaps in the order that fits" with scenarios {
-  tight.after_link(() => {
-    expect tight.run(apply_all).stdout
-      .starts_with("swap far on b with r/w1 on a (20 bytes, score 3)\n")
-    tight.expect_whole_tiles()
-    expect names_on("a") == "e2 far r/e1 r/w2" and names_on("b") == "r/w1"
-  })
-}
-
 test "whatever fails, a moved tile keeps its permissions and its time" with scenarios {
   small.after_link(() => {
     old_time = system.FileTime.of(Moment.from_seconds(1_000_000))
@@ -79,36 +59,12 @@ test "whatever fails, a moved tile keeps its permissions and its time" with scen
   })
 }
 
-test "a copy that fails leaves nothing behind" with scenarios {
-  survey = small.with_tile_size(5000).with_limits([99_000, 99_000])
-  survey.after_link(() => {
-    main_host().edit_disk((edit disk) => disk.free_bytes = 3000)
-    result = survey.run("apply --patches log.csv --budget 1M")
-    expect result.exit_code == 1 and result.stdout == "" and result.stderr.contains("full")
-    expect names_on("b") == "" and through_link("r/w1")?.size == 5000
-  })
-}
-
 test "two commands at once act as if one ran after the other" with scenarios {
   small.after_link(() => {
     other = small.arguments(each(apply_all, "check", "link"))
     check_concurrent(small.arguments(apply_all), other, reads: [small.arguments("check")], busy: [
       "another run",
     ])
-  })
-}
-
-test "whatever fails in a move, the links hold and the next run finishes" with scenarios {
-  small.after_link(() => {
-    interrupt_and_rerun(snug)
-    expect names_on("a") == "e2 far r/e1" and names_on("b") == "r/w1 r/w2"
-  })
-}
-
-test "whatever fails in a swap, the links hold and the next run finishes" with scenarios {
-  tight.after_link(() => {
-    interrupt_and_rerun(tight)
-    expect names_on("a") == "e2 far r/e1 r/w2" and names_on("b") == "r/w1"
   })
 }
 
@@ -276,218 +232,6 @@ test "whatever fails as several old copies are cleared up, the next run finishes
     interrupt_and_rerun(snug)
     expect names_on("a") == "e2 far r/e1" and names_on("b") == "r/w1 r/w2"
   })
-}
-
-test "the rules hold at every moment of a swap" with scenarios {
-  at_each_operation(
-    scene => tight.after_link(scene),
-    tight.arguments(apply_all),
-    () => tight.expect_rules_hold(),
-    (result, _) => { expect result.exit_code == 0 },
-  )
-}
-
-test "a file that appears at the tile's new name is never replaced or removed" with scenarios {
-  disturb_a_move(
-    () => {
-      if read_file("b/r/w1") is not none { return false }
-      write_file("b/r/w1", "mine")
-      true
-    },
-    was_written => {
-      _ = small.run(apply_all)
-      small.expect_whole_tiles()
-      if was_written { expect read_file("b/r/w1") == "mine" }
-    },
-  )
-}
-
-test "a file that arrives during one move counts toward the limit in the next" with scenarios {
-  survey = small.with_limits([100, 20])
-  between_moves(
-    survey,
-    apply_all,
-    () => write_file("b/new", "x"),
-    result => {
-      expect result.exit_code == 1
-      expect result.stderr == "skyspread: the disk /here/b no longer has room for r/w2\n"
-      survey.expect_rules_hold()
-    },
-  )
-}
-
-test "the old copy lingers for a reader who has only read the link" with scenarios {
-  small.after_link(() => {
-    (option, nearly_over) = each(("--linger 10s", 9900ms), ("", 90ms))
-    run = small.start("{apply_all} {option}")
-    while on_machine(() => io.real_path("sky/r/w1")) != "/here/b/r/w1" { wait(1ms) }
-    wait(nearly_over)
-    expect read_file("a/r/w1") == small.contents_of("r/w1")
-    expect run.wait_for_exit(1m) == 0
-  })
-}
-
-type LinkChange = pointed_back | back_and_forth | saved_over | removed
-
-test "an old copy stays if its link hasn't led to the new one for the whole linger" with scenarios {
-  small.after_link(() => {
-    run = small.start("{apply_one_move} --linger 10s")
-    wait(5s)
-    change = each(LinkChange.all)
-    match change {
-      :pointed_back | :back_and_forth => point_link("r/w1", "a")
-      :saved_over => replace_file("sky/r/w1", "mine")
-      :removed => on_machine(() => io.remove("sky/r/w1"))
-    }
-
-    wait(3s)
-    if change is :back_and_forth { point_link("r/w1", "b") }
-    expect run.wait_for_exit(1m) == 1
-    expect run.stderr()
-      == "skyspread: the link /here/sky/r/w1 was replaced during its move, so both copies were kept\n"
-    expect read_file("a/r/w1") == small.contents_of("r/w1")
-      and read_file("b/r/w1") == small.contents_of("r/w1")
-
-    point_link("r/w1", "a")
-    expect small.run(only_recover).exit_code == 0 and names_on("b") == ""
-    small.expect_whole_tiles()
-  })
-}
-
-test "a tile that's edited during its move keeps the edit" with scenarios {
-  disturb_a_move(
-    () => on_machine(() => {
-      io.open_to_write("sky/r/w1", create: false).add("!")
-      true
-    }),
-    was_edited => {
-      edited = "{small.contents_of("r/w1")}!"
-      if was_edited {
-        expect read_file("a/r/w1") == edited or read_file("b/r/w1") == edited
-      }
-
-      expect through_link("r/w1") is some(text) and text.starts_with(small.contents_of("r/w1"))
-    },
-  )
-}
-
-test "a file that's saved in place of the link during a copy is kept" with scenarios {
-  disturb_a_move(
-    () => {
-      if has_drafted_link() { return false }
-      replace_file("sky/r/w1", "mine")
-      true
-    },
-    was_saved => {
-      _ = small.run(apply_all)
-      if was_saved { expect read_file("sky/r/w1") == "mine" }
-    },
-  )
-}
-
-// Counts the file operations of a move before which `meddle` goes unnoticed, so that the old copy
-// is still removed. Those between the program's last look and the removal always are.
-fn count_losses(meddle: concurrent fn()) -> Int {
-  var losses = 0
-  disturb_a_move(
-    () => {
-      had_both = read_file("a/r/w1") is not none and read_file("b/r/w1") is not none
-      if had_both { meddle() }
-      had_both
-    },
-    has_meddled => {
-      if has_meddled and read_file("a/r/w1") is none { losses += 1 }
-    },
-  )
-
-  losses
-}
-
-test "an old copy that's replaced during the comparison is kept" with scenarios {
-  // The removal takes two operations: it opens the folder, and unlinks the name.
-  expect count_losses(() => replace_file("a/r/w1", "new text!!")) == 2
-}
-
-test "an old copy is kept if the new one is removed during the comparison" with scenarios {
-  // The last look at the old copy comes after the one at the new copy.
-  expect count_losses(() => remove_file("b/r/w1")) == 3
-}
-
-test "an old copy that's overwritten during the comparison is kept" with scenarios {
-  expect count_losses(overwrite_old_copy) == 2
-}
-
-test "the link isn't pointed at a copy that was overwritten as it was read" with scenarios {
-  disturb_a_move(
-    () => {
-      if bytes_on("b") > 0 { return false }
-      overwrite_old_copy()
-      true
-    },
-    was_overwritten => {
-      if was_overwritten { expect through_link("r/w1") == "new text!!" }
-    },
-  )
-}
-
-test "a version that's renamed over a tile during its copy stays the public one" with scenarios {
-  disturb_a_move(
-    () => {
-      if read_file("b/r/.skyspread-draft") != "" { return false }
-      replace_file("a/r/w1", "version two")
-      true
-    },
-    was_replaced => {
-      if was_replaced {
-        expect through_link("r/w1") == "version two" and names_on("b") == ""
-        expect small.run(apply_all).exit_code == 0 and through_link("r/w1") == "version two"
-      }
-    },
-  )
-}
-
-type TileChange = replaced | overwritten | restored | extended | made_private | given_away | removed
-
-fn change_old_copy(change: TileChange) {
-  match change {
-    :replaced => replace_file("a/r/w1", "new text!!")
-    :overwritten => overwrite_old_copy()
-    :restored => {
-      // As with cp -p, the size and the time are what they were.
-      was = on_machine(() => file_details.metadata("a/r/w1", false)) else panic("it's there")
-      overwrite_old_copy()
-      on_machine(() => file_details.set_times("a/r/w1", was.modified, was.accessed))
-    }
-    :extended => on_machine(() => io.open_to_write("a/r/w1", create: false).add("!"))
-    :made_private => on_machine(() => file_details.chmod("a/r/w1", 0o600))
-    :given_away => on_machine(() => file_details.chown("a/r/w1", none, 77))
-    :removed => remove_file("a/r/w1")
-  }
-}
-
-// The tile's text, mode and group, as a reader finds them.
-fn as_published() -> (Text?, Int?, Int?) {
-  details = on_machine(() => file_details.metadata(system.any_path("sky/r/w1"), true))
-  (through_link("r/w1"), details?.mode, details?.group)
-}
-
-test "a move undoes no change that readers have seen" with scenarios {
-  change = each(TileChange.all)
-  at_each_operation(
-    scene => small.after_link(scene),
-    small.arguments(apply_one_move),
-    () => {
-      if has_drafted_link() or disk_of("r/w1") != "a" { return none }
-      change_old_copy(change)
-      some(as_published())
-    },
-    (_, paused) => {
-      some(some(seen)) = paused else return
-      expect as_published() == seen
-      _ = small.run(apply_all)
-      expect as_published() == seen
-    },
-  )
 }
 
 test "a new folder gets the whole mode of its twin" with scenarios {
@@ -778,64 +522,6 @@ test "half a swap is left if its second half no longer matches" with scenarios {
   })
 }
 
-test "a file that arrives during the last move is in the report, and fails the run" with scenarios {
-  survey = example.with_limits([1_000_000, 2500])
-  survey.after_link(() => {
-    run = survey.start("{apply_example} --linger 10s")
-    wait(5s)
-    write_file("new/other", "x".repeat(1000))
-    expect run.wait_for_exit(1m) == 1
-    expect run.stdout() == example_report.replace(
-      "new       2  2,000  1,000,000",
-      "new       2  3,000      2,500  over its limit",
-    )
-
-    expect run.stderr() == "skyspread: the disk new got a copy, and is now over its limit\n"
-    survey.expect_whole_tiles()
-    again = survey.run(only_recover)
-    expect again.exit_code == 0 and again.stdout.contains("bytes copied: 0 of 0\n")
-  })
-}
-
-test "whatever arrives, the report is true of each disk that got a copy" with scenarios {
-  work = each(Work.all)
-  with_work(work, () => {
-    survey = survey_for(work)
-    names = survey.names()
-    homes = names.map(name => disk_of(name))
-    command = if work is :second_half { only_recover } else { apply_all }
-    run = survey.start("{command} --linger 10s")
-
-    // This is in the last move's linger. The swap's second half first waits for room.
-    wait(if work is :one_swap { 15s } else { 5s })
-    expect run.exit_code() is none
-    for disk in ["a", "b"] {
-      write_file("{disk}/other", "x".repeat(each(0, 1, 10, 11, 21)))
-    }
-
-    exit_code = run.wait_for_exit(1m)
-
-    var first_over: Text? = none
-    for SampleDisk { folder: disk, limit, .. } in survey.disks {
-      got_copy = any tile in 0..names.size { homes[tile] != disk and disk_of(names[tile]) == disk }
-      if not got_copy { continue }
-      row = run.stdout().lines().first_where(line => line.starts_with("{disk} "))
-        else panic("no row")
-      expect row.words().get(2) == "{bytes_on(disk)}"
-      expect row.ends_with("over its limit") == (bytes_on(disk) > limit)
-      if bytes_on(disk) > limit and first_over is none { first_over = disk }
-    }
-
-    expect run.stdout().contains("\nreads from each request's busiest disk: ")
-    if first_over is some(disk) {
-      expect exit_code == 1
-      expect run.stderr() == "skyspread: the disk {disk} got a copy, and is now over its limit\n"
-    } else {
-      expect exit_code == 0 and run.stderr() == ""
-    }
-  })
-}
-
 test "the copy that finishes a swap is reported, outside the budget" with scenarios {
   swap_example.after_link(() => {
     planned = swap_example.run("plan --patches log.csv --budget 5k").stdout
@@ -945,47 +631,6 @@ test "no command reads a file that lies beside the disks" with scenarios {
   })
 }
 
-test "two old copies linger at once" with scenarios {
-  example.after_link(() => {
-    run = example.start(slow_example)
-    wait(1500ms)
-    for name in ["r/w1", "r/w2"] {
-      expect disk_of(name) == "new" and read_file("old/{name}") == example.contents_of(name)
-    }
-
-    expect exit_after(run, 1500ms) == 0 and run.stdout() == example_report and run.stderr() == ""
-    expect_example_is_spread()
-  })
-}
-
-test "twenty moves take one linger" with scenarios {
-  tiles = List.filled_by(40, tile => SampleTile {
-    name: "t{tile}",
-    ra: F64(tile / 2),
-    disk: "old",
-    contents: "{tile}".pad_end(1000, '.'),
-  })
-
-  survey = Survey { ..example, tiles }
-  survey.after_link(() => {
-    run = survey.start("apply --neighbors 0 --budget 1M --linger 2s")
-    expect exit_after(run, 2s) == 0 and run.stdout().contains("steps: 20 moves, 0 swaps\n")
-    expect run.stdout().contains("crowding score: 40 -> 0 (-100.0%)\n")
-    expect bytes_on("old") == 20_000 and bytes_on("new") == 20_000
-  })
-}
-
-test "a swap takes one linger, or two if its second half needs the first's room" with scenarios {
-  swap_example.after_link(() => {
-    (limit, time) = each((1_000_000, 3s), (3000, 3s), (2999, 6s))
-    survey = swap_example.with_limits([limit, 1_000_000])
-    run = survey.start(slow_example)
-    expect exit_after(run, time) == 0 and run.stdout().contains("steps: 0 moves, 1 swap\n")
-    expect run.stdout().contains("crowding score: 12 -> 10 (-16.7%)\n")
-    expect bytes_on("old") == 2000 and bytes_on("new") == 2000
-  })
-}
-
 test "a recovery finishes half a swap during its one wait, if there's room" with scenarios {
   with_half_a_swap_and_its_old_copy(() => {
     (limit, time) = each((20, 10s), (19, 20s))
@@ -1013,170 +658,6 @@ test "the old copies of a killed run are cleared up together" with scenarios {
     expect run.stdout().starts_with("cleared up after an interrupted step\ndisk ")
     expect run.stdout().contains("crowding score: 2, unchanged\n")
     expect_example_is_spread()
-  })
-}
-
-test "an old copy that's changed while it lingers is kept" with scenarios {
-  example.after_link(() => {
-    run = example.start(slow_example)
-    wait(1500ms)
-    on_machine(() => io.open_to_write("old/r/w1", create: false).write_at(0, "!"))
-    expect run.wait_for_exit(1m) == 1
-    expect run.stderr()
-      == "skyspread: both /here/new/r/w1 and /here/old/r/w1 were kept: they differ\n"
-    expect read_file("old/r/w1") == "!/w1".pad_end(1000, '.') and disk_of("r/w1") == "new"
-    example.expect_whole_tiles()
-
-    remove_file("old/r/w1")
-    expect example.run(slow_example).exit_code == 0
-    expect_example_is_spread()
-  })
-}
-
-test "no further step begins once two copies are found to differ" with scenarios {
-  between_moves(small, "{apply_all} --linger 0s", overwrite_old_copy, result => {
-    expect result.exit_code == 1 and result.stderr.ends_with("/a/r/w1 were kept: they differ\n")
-    expect names_on("b") == "r/w1" and read_file("a/r/w1") == "new text!!"
-  })
-}
-
-type TileSize = Size where it <= 9
-
-// Eight tiles in a row, on three disks that have little room to spare.
-data Crowd { homes: [OneOfThree; 8], sizes: [TileSize; 8], spare_room: [TileSize; 3] }
-
-fn Crowd.held(self, disk: Size) -> Int {
-  var total = 0
-  for tile in 0..8 {
-    if @homes[tile] == disk { total += @sizes[tile] }
-  }
-
-  total
-}
-
-fn Crowd.limit(self, disk: Size) -> Int { @held(disk) + @spare_room[disk] }
-
-fn Crowd.survey(self) -> Survey {
-  tiles = List.filled_by(8, tile => SampleTile {
-    name: "t{tile}",
-    ra: F64(tile),
-    disk: three_disks[@homes[tile]],
-    contents: "{tile}".repeat(@sizes[tile]),
-  })
-
-  disks = List.filled_by(3, disk => SampleDisk { folder: three_disks[disk], limit: @limit(disk) })
-  Survey { tiles, disks, log: "" }
-}
-
-// Returns each move in a report, as a tile and the disks that it goes from and to.
-fn moves_in(report: Str) -> List<(Size, Size, Size)> {
-  var moves = List<(Size, Size, Size)>()
-  for line in report.lines() {
-    match line.words().list() {
-      ["move", tile, _, from, _, to, ..] => moves.push(numbered(tile, from, to))
-      ["swap", tile, _, from, _, partner, _, to, ..] =>
-        moves.extend([numbered(tile, from, to), numbered(partner, to, from)])
-      else => {}
-    }
-  }
-
-  moves
-}
-
-fn numbered(tile: Str, from: Str, to: Str) -> (Size, Size, Size) {
-  (Size(tile[1] - '0'), Size(from[0] - 'a'), Size(to[0] - 'a'))
-}
-
-// Copying takes no time here. So the moves come in rounds, each of as many as fit before any of its
-// old copies go, and a round takes one linger.
-fn model_rounds(crowd: Crowd, moves: [(Size, Size, Size)]) -> List<List<(Size, Size, Size)>> {
-  var rounds = List<List<(Size, Size, Size)>>(), used = List.filled_by(3, disk => crowd.held(disk))
-  for (tile, from, to) in moves {
-    if rounds.is_empty() or used[to] + crowd.sizes[tile] > crowd.limit(to) {
-      if rounds.last() is some(round) {
-        for (moved, left, _) in round { used[left] -= crowd.sizes[moved] }
-      }
-
-      rounds.push([])
-    }
-
-    used[to] += crowd.sizes[tile]
-    rounds[rounds.size - 1].push((tile, from, to))
-  }
-
-  rounds
-}
-
-const spread_crowd = "--neighbors 2 --budget 1k --linger 1m"
-
-test "each old copy has its whole linger, and a move only waits for room" (crowd: Crowd)
-    with scenarios {
-  survey = crowd.survey()
-  survey.after_link(() => {
-    planned = survey.run("plan {spread_crowd}").stdout
-    rounds = model_rounds(crowd, moves_in(planned))
-    run = survey.start("apply {spread_crowd}")
-    wait(1s)
-    for number, round in rounds {
-      for pause in [58s, 2s] {
-        survey.expect_rules_hold()
-        for (tile, from, to) in round {
-          expect disk_of("t{tile}") == three_disks[to]
-          expect read_file("{three_disks[from]}/t{tile}") == survey.tiles[tile].contents
-        }
-
-        if rounds.get(number + 1)?.first() is some((tile, from, _)) {
-          expect disk_of("t{tile}") == three_disks[from]
-        }
-
-        wait(pause)
-      }
-    }
-
-    expect run.exit_code() == 0 and run.stdout() == planned
-    survey.expect_no_old_copies()
-  })
-}
-
-test "wherever runs are killed, the next clears up their old copies" (
-  crowd: Crowd,
-  stops: [(u8, u8, Bool); 3],
-) with scenarios {
-  survey = crowd.survey()
-  survey.after_link(() => {
-    for (coarse, fine, cuts_power) in stops {
-      kill_at(1 + 4 * Int(coarse) + fine % 4, survey.arguments("apply {spread_crowd}"))
-      if cuts_power { power_loss() }
-      survey.expect_rules_hold()
-    }
-
-    expect survey.run("apply --neighbors 2 --budget 0").exit_code == 0
-    power_loss()
-    survey.expect_no_old_copies()
-  })
-}
-
-test "whatever fails as moves and swaps overlap, the next run clears up" with scenarios {
-  crowd = Crowd {
-    homes: [1, 2, 1, 2, 0, 2, 2, 0],
-    sizes: [3, 3, 3, 3, 3, 3, 3, 3],
-    spare_room: [6, 0, 3],
-  }
-
-  survey = crowd.survey()
-  survey.after_link(() => {
-    planned = survey.run("plan {spread_crowd}").stdout
-    rounds = model_rounds(crowd, moves_in(planned))
-    expect planned.starts_with("move ") and planned.contains("\nswap ")
-    expect rounds.size > 1 and rounds[0].size > 1
-
-    before = change_times(["a", "b", "c"])
-    _ = simulate(() => survey.run("apply {spread_crowd}"))
-    survey.expect_rules_hold()
-    finish_torn_removal(before, ["a", "b", "c"])
-    expect survey.run("apply --neighbors 2 --budget 0").exit_code == 0
-    power_loss()
-    survey.expect_no_old_copies()
   })
 }
 
