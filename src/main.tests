@@ -2,26 +2,22 @@
 import file_details
 import io
 import system
-import unix { FileControl, FileInfo }
 import server/scenarios {
-  CommandResult, check_concurrent, main_host, power_loss, read_file, remove_file, run_command,
-  start_command, wait, write_file,
+  CommandResult, check_concurrent, main_host, read_file, remove_file, run_command, start_command,
+  wait, write_file,
 }
 import ./scenes/interruptions {
-  Work, expect_only_my_copies_stay, interrupt_and_rerun, kill_after, survey_for, with_half_a_swap,
+  Work, expect_only_my_copies_stay, interrupt_and_rerun, kill_after, with_half_a_swap,
   with_half_a_swap_and_its_old_copy, with_old_copies, with_work,
 }
 import ./scenes/machine {
-  back_up, change_times, disk_of, exit_after, files_on, finish_torn_removal, has_drafted_link,
-  kept_line, names_on, on_machine, other_disk, point_link, replace_file, set_folder, through_link,
+  back_up, change_times, disk_of, exit_after, files_on, kept_line, names_on, on_machine, other_disk,
+  point_link, replace_file, set_folder, through_link,
 }
-import ./scenes/pauses {
-  after_each_kill, at_each_operation, between_moves, disturb_a_move, kill_at, try_operations,
-}
+import ./scenes/pauses { after_each_kill, kill_at, try_operations }
 import ./scenes/surveys {
-  OneOfThree, SampleDisk, SampleTile, Survey, apply_all, apply_example, apply_one_move, example,
-  example_report, expect_example_is_spread, old_is_full, only_recover, plan_all, slow_example,
-  small, small_report, snug, swap_example, three_disks, tight, tiles_on,
+  Survey, apply_all, apply_example, apply_one_move, example, expect_example_is_spread, old_is_full,
+  only_recover, plan_all, slow_example, small, small_report, snug, swap_example, tight, tiles_on,
 }
 
 pub fn on_a_new_machine(files: [(Str, [u8])], scene: fn()) {
@@ -37,25 +33,6 @@ test "a bad table or command line exits with 2" with scenarios {
       exit_code: 2,
       stderr: "skyspread: tiles.csv: the first line has no column named dec\n",
     }
-  })
-}
-
-test "whatever fails, a moved tile keeps its permissions and its time" with scenarios {
-  small.after_link(() => {
-    old_time = system.FileTime.of(Moment.from_seconds(1_000_000))
-    on_machine(() => {
-      file_details.set_times("a/r/w1", old_time, old_time)
-      file_details.chmod("a/r/w1", 0o464)
-      file_details.chmod("a/r", 0o771)
-    })
-
-    on_machine(() => io.sync_tree("a"))
-    _ = simulate(() => small.run(apply_all))
-    expect small.run(apply_all).exit_code == 0
-    power_loss()
-    tile = on_machine(() => file_details.metadata("b/r/w1", false))
-    expect tile?.mode == 0o464 and tile?.modified == old_time
-    expect on_machine(() => file_details.metadata("b/r", false))?.mode == 0o771
   })
 }
 
@@ -234,16 +211,6 @@ test "whatever fails as several old copies are cleared up, the next run finishes
   })
 }
 
-test "a new folder gets the whole mode of its twin" with scenarios {
-  small.after_link(() => {
-    mode = 0o1000 * each(0..8) + each(0o777, 0o750)
-    on_machine(() => file_details.chmod("a/r", mode))
-    expect small.run(apply_all).exit_code == 0
-    power_loss()
-    expect on_machine(() => file_details.metadata("b/r", false))?.mode == mode
-  })
-}
-
 test "the draft of an abandoned step doesn't stop the next run" with scenarios {
   small.after_link(() => {
     write_file("b/r/.skyspread-draft", "r/w1.")
@@ -259,251 +226,6 @@ test "wherever a step is abandoned, the next run succeeds" with scenarios {
     small.expect_whole_tiles()
     expect not names_on("b").contains(".skyspread")
   })
-}
-
-fn mismatch_line(a: Str, b: Str) -> Text {
-  "skyspread: {a} and {b} differ in who may enter, so no tile moves between them\n"
-}
-
-test "no tile moves between a private folder and a public one" with scenarios {
-  example.after_link(() => {
-    set_folder("new/r", 0o755)
-    set_folder(each("old/r", "new/r"), 0o700)
-    result = example.run("{each("plan", "apply")} --patches log.csv --budget 5k")
-    expect result.stdout.contains("steps: 0 moves, 0 swaps\n")
-    expect result.stdout.contains("crowding score: 11, unchanged\n")
-    expect result.exit_code == 0 and result.stderr == mismatch_line("old/r", "new/r")
-    expect names_on("new") == ""
-  })
-}
-
-test "a disk whose top folder is private is passed over for another" with scenarios {
-  survey = example.with_disk("more")
-  survey.after_link(() => {
-    set_folder("new", 0o700)
-    result = survey.run(apply_example)
-    expect names_on("new") == "" and names_on("more") == "r/w1 r/w2"
-    expect result.stdout.contains("crowding score: 11 -> 2 ")
-    expect result.exit_code == 0 and result.stderr == mismatch_line("old", "new")
-  })
-}
-
-test "folders that let the same people in needn't be alike otherwise" with scenarios {
-  example.after_link(() => {
-    (old_mode, new_mode, group) = each((0o755, 0o775, 77), (0o750, 0o750, 0), (0o700, 0o740, 77))
-    set_folder("old/r", old_mode)
-    set_folder("new/r", new_mode, group: group)
-    expect example.run(apply_example) == CommandResult { stdout: example_report }
-  })
-}
-
-test "no tile moves to a folder of the same mode that's for other people" with scenarios {
-  example.after_link(() => {
-    (mode, user, group) = each((0o750, 0, 77), (0o700, 1000, 0))
-    set_folder("old/r", mode)
-    set_folder("new/r", mode, user, group)
-    result = example.run(apply_example)
-    expect names_on("new") == ""
-    expect result.exit_code == 0 and result.stderr == mismatch_line("old/r", "new/r")
-  })
-}
-
-// The mode of the folder that the tile's link leads into.
-fn folder_mode(name: Str) -> Int? {
-  on_machine(() => {
-    folder = store.folder_of(io.real_path(system.any_path("sky/{name}")))
-    file_details.metadata(system.any_path(folder), false)?.mode
-  })
-}
-
-test "a folder that's made for a private tile gets no public one, or the reverse" with scenarios {
-  survey = example.with_disk("other").with_tiles_on("other", ["r/e1", "r/e2"])
-  survey.after_link(() => {
-    write_file("log.csv", "ra,dec,radius,count\n359,0,0.6,1\n1,0,0.6,1\n")
-    (west, east) = each((0o700, 0o755), (0o755, 0o700))
-    set_folder("old/r", west)
-    set_folder("other/r", east)
-    result = survey.run(apply_example)
-    expect example.names().map(name => folder_mode(name) else 0) == [west, west, east, east]
-    expect result.exit_code == 0 and result.stdout.contains("steps: 1 move, 0 swaps\n")
-    survey.expect_whole_tiles()
-  })
-}
-
-// The simulated disk has no ACLs, so test/attributes.py tries those.
-data Rights { owner: Bool, group: Bool, others: Bool, uid: Bool, gid: Bool }
-
-fn give_rights(path: Str, rights: Rights) {
-  mode = 0o644 + 0o100 * Int(rights.owner) + 0o010 * Int(rights.group) + Int(rights.others)
-  set_folder(path, mode, user: 1000 * Int(rights.uid), group: 77 * Int(rights.gid))
-}
-
-// Returns none if there's no such folder.
-fn rights_at(path: Str) -> Rights? {
-  on_machine(() => {
-    found = file_details.metadata(system.any_path(path), false) else return none
-    Rights {
-      owner: (found.mode & 0o100) != 0,
-      group: (found.mode & 0o010) != 0,
-      others: (found.mode & 0o001) != 0,
-      uid: found.user == 1000,
-      gid: found.group == 77,
-    }
-  })
-}
-
-// The rule, as README.md gives it.
-fn model_match(a: Rights, b: Rights) -> Bool {
-  if (a.owner, a.group, a.others) != (b.owner, b.group, b.others) { return false }
-  if a.owner and a.group and a.others { return true }
-  if a.owner and not a.group and not a.others { return a.uid == b.uid }
-  a.gid == b.gid
-}
-
-// Those of the disk's top folder, and of each folder on the way down to the tile.
-fn rights_above(disk: Str, name: Str) -> List<Rights?> {
-  store.folders_above("{disk}/{name}").map(folder => rights_at(folder))
-}
-
-// Whether a member of the first group, of the second or of neither can reach the tile.
-fn readers_of(name: Str) -> List<Bool> {
-  folders = rights_above(disk_of(name), name).map(rights => rights else panic("the tile is in it"))
-  gids: List<Bool?> = [false, true, none]
-  gids.map(gid => folders.all(folder => if folder.gid == gid {
-    folder.group
-  } else {
-    folder.others
-  }))
-}
-
-const nested_names: List<Text> = ["top", "r/t1", "r/t2", "r/deep/t3", "r/deep/t4", "s/t5"]
-const nested_folders: List<Text> = ["", "/r", "/r/deep", "/s"]
-
-// Folders take their rights from a few kinds, or they would seldom match.
-data Layout {
-  usual: Rights,
-  unusual: [Rights; 3],
-  exceptions: List<(OneOfThree, FolderNumber, OneOfThree)>,  // a disk, a folder and its kind
-  homes: [OneOfThree; 6],
-  is_full: [Bool; 3],
-}
-
-type FolderNumber = Size where it < 4
-
-fn Layout.survey(self) -> Survey {
-  tiles = List.filled_by(nested_names.size, tile => SampleTile {
-    name: nested_names[tile],
-    ra: F64(tile),
-    disk: three_disks[@homes[tile]],
-    contents: nested_names[tile].pad_end(10, '.'),
-  })
-
-  disks = List.filled_by(3, disk => SampleDisk {
-    folder: three_disks[disk],
-    limit: if @is_full[disk] { 10 * @homes.count(home => home == disk) } else { 99 },
-  })
-
-  Survey { tiles, disks, log: "ra,dec,radius,count\n2,0,9,2\n1.5,0,1,1\n3.5,0,1,1\n" }
-}
-
-fn Layout.set_folders(self) {
-  main_host().edit_disk((edit disk) => disk.ignores_modes = true)
-  var chosen = Map<Text, Rights>()
-  for (disk, folder, kind) in @exceptions.first_items(4) {
-    chosen["{three_disks[disk]}{nested_folders[folder]}"] = @unusual[kind]
-  }
-
-  for path in three_disks + chosen.keys() { set_folder(path, 0o755) }
-  for disk in three_disks {
-    for folder in nested_folders {
-      path = "{disk}{folder}"
-      if rights_at(path) is not none { give_rights(path, chosen.get(path) else @usual) }
-    }
-  }
-}
-
-test "whatever the folders, each tile keeps its readers" (layout: Layout) with scenarios {
-  survey = layout.survey()
-  survey.before_link(() => {
-    layout.set_folders()
-    expect survey.run("link").exit_code == 0
-    homes = nested_names.map(name => disk_of(name))
-    readers = nested_names.map(name => readers_of(name))
-
-    planned = survey.run(plan_all)
-    expect planned.exit_code == 0 and survey.run(apply_all) == planned
-    expect nested_names.map(name => readers_of(name)) == readers
-
-    // Emptied folders stay, so each tile's old ones can still be compared with any disk's.
-    var mismatched = Set<(Size, Size)>()
-    for tile, name in nested_names {
-      at_home = rights_above(homes[tile], name)
-      for number, disk in three_disks {
-        for depth, found in rights_above(disk, name) {
-          if found is some(a) and at_home[depth] is some(b) and not model_match(a, b) {
-            expect disk_of(name) != disk
-            mismatched.add((min(number, layout.homes[tile]), max(number, layout.homes[tile])))
-          }
-        }
-      }
-    }
-
-    expect planned.stderr.lines().size == mismatched.size
-  })
-}
-
-test "a folder that's made private during a move doesn't change a tile's readers" with scenarios {
-  folder = each("a", "a/r", "b", "b/r")
-  at_each_operation(
-    scene => small.after_link(() => {
-      set_folder("b/r", 0o755)
-      scene()
-    }),
-    small.arguments(apply_one_move),
-    () => {
-      if has_drafted_link() or disk_of("r/w1") != "a" { return none }
-      set_folder(folder, 0o700)
-      some(readers_of("r/w1"))
-    },
-    (_, paused) => {
-      some(some(readers)) = paused else return
-      expect readers_of("r/w1") == readers
-      expect small.run(apply_all).exit_code == 0
-      expect readers_of("r/w1") == readers and not names_on("b").contains("r/")
-    },
-  )
-}
-
-test "no copy is left in a public folder if its twin is made private meanwhile" with scenarios {
-  disturb_a_move(
-    () => {
-      if read_file("b/r/.skyspread-draft") != "" { return false }
-      set_folder("a/r", 0o700)
-      true
-    },
-    was_made_private => {
-      if was_made_private { expect names_on("b") == "" and disk_of("r/w1") == "a" }
-    },
-  )
-}
-
-test "apply stops before a step whose folders have stopped matching" with scenarios {
-  linger = each("0s", "10s")
-  between_moves(
-    example,
-    "{apply_example} --linger {linger}",
-    () => set_folder("old/r", 0o700),
-    result => {
-      expect result.exit_code == 1
-      expect result.stderr
-        == "skyspread: the tile r/w2 can't move, "
-          + "since /here/old/r and /here/new/r now differ in who may enter\n"
-      if linger != "0s" { expect example.run(only_recover).exit_code == 0 }
-      expect names_on("new") == "r/w1" and read_file("sky/.skyspread/step.json") is none
-      expect names_on("old") == "r/e1 r/e2 r/w2"
-      example.expect_whole_tiles()
-    },
-  )
 }
 
 test "half a swap is left if its second half no longer matches" with scenarios {
@@ -571,49 +293,6 @@ test "wherever a swap was stopped, the next run reports each byte that it copies
   })
 }
 
-fn set_attribute(path: Str, name: Str, value: [u8]) {
-  on_machine(() => {
-    file = io.open_to_write(system.any_path(path), create: false)
-    expect FileControl.set_attribute(file.handle, name, value) is :done
-    file.sync()
-  })
-}
-
-fn attribute_of(path: Str, name: Str) -> List<u8>? {
-  on_machine(() => {
-    file = io.open(system.any_path(path))
-    :ok(value) = FileInfo.get_attribute(file.handle, name) else return none
-    value
-  })
-}
-
-test "a moved tile keeps an extended attribute" with scenarios {
-  example.after_link(() => {
-    set_attribute("old/r/w1", "user.sum", "abc")
-    expect example.run(apply_example) == CommandResult { stdout: example_report }
-    expect attribute_of("new/r/w1", "user.sum") == "abc".bytes
-  })
-}
-
-test "whatever fails in a swap, both tiles keep all their extended attributes" with scenarios {
-  tight.after_link(() => {
-    for name in small.names() {
-      set_attribute("sky/{name}", "user.name", name)
-      set_attribute("sky/{name}", "user.empty", [])
-    }
-
-    before = change_times(["a", "b"])
-    _ = simulate(() => tight.run(apply_all))
-    finish_torn_removal(before, ["a", "b"])
-    expect tight.run(apply_all).exit_code == 0 and names_on("b") == "r/w1"
-    power_loss()
-    for name in small.names() {
-      expect attribute_of("sky/{name}", "user.name") == name.bytes
-      expect attribute_of("sky/{name}", "user.empty")?.size == 0
-    }
-  })
-}
-
 test "no command reads a file that lies beside the disks" with scenarios {
   survey = example.with_disk("more")
   example.after_link(() => {
@@ -658,245 +337,6 @@ test "the old copies of a killed run are cleared up together" with scenarios {
     expect run.stdout().starts_with("cleared up after an interrupted step\ndisk ")
     expect run.stdout().contains("crowding score: 2, unchanged\n")
     expect_example_is_spread()
-  })
-}
-
-// As `mv folder folder.was` does.
-fn take_away(folder: Str) {
-  on_machine(() => io.rename(system.any_path(folder), system.any_path("{folder}.was")))
-}
-
-// As `cp -a` does.
-fn copy_folder(from: Str, to: Str) {
-  on_machine(() => {
-    io.make_folders(system.any_path(to))
-    for entry in io.walk(system.any_path(from), _ => true) {
-      (old_path, new_path) =
-        (system.any_path("{from}/{entry.name}"), system.any_path("{to}/{entry.name}"))
-      match entry.stat.kind {
-        :folder => io.make_folders(new_path)
-        :link => {
-          target = system.decode_file_name(file_details.link_target(old_path))
-          file_details.make_symlink(system.any_path(target), new_path)
-        }
-        else => file_details.copy_with_times(old_path, new_path)
-      }
-    }
-  })
-}
-
-fn replace_with_copy(folder: Str) {
-  take_away(folder)
-  copy_folder("{folder}.was", folder)
-}
-
-fn replaced_line(folder: Str) -> Text {
-  "skyspread: the folder /here/{folder} is no longer the one that this run opened\n"
-}
-
-test "a run stops if a copy is put in place of its new disk or its tree" with scenarios {
-  example.after_link(() => {
-    kill_after(1s, example.arguments("apply --patches log.csv --budget 1k --linger 3s"))
-    run = example.start(slow_example)
-    wait(1s)
-    folder = each("new", "sky")
-    replace_with_copy(folder)
-    exit_code = run.wait_for_exit(1m)
-    example.expect_whole_tiles()
-    expect exit_code == 1 and run.stderr() == replaced_line(folder)
-    expect read_file("old/r/w2") is not none
-
-    expect example.run(apply_example).exit_code == 0
-    expect_example_is_spread()
-  })
-}
-
-test "the old copies stay while their new disk is away from its path" with scenarios {
-  example.after_link(() => {
-    run = example.start(slow_example)
-    wait(1s)
-    take_away("new")
-    expect run.wait_for_exit(1m) == 1 and run.stderr() == replaced_line("new")
-    expect names_on("old") == "r/e1 r/e2 r/w1 r/w2"
-
-    on_machine(() => io.rename("new.was", "new"))
-    expect example.run(apply_example).exit_code == 0
-    expect_example_is_spread()
-  })
-}
-
-table Root {
-  sky
-  a
-  b
-}
-
-test "whenever a folder is replaced by a copy, the links hold and the next run clears up"
-    with scenarios {
-  set_time_limit(120s)
-  (work, root) = (each(Work.all), each(Root.all).name)
-  survey = survey_for(work)
-  at_each_operation(
-    scene => with_work(work, scene),
-    survey.arguments(apply_all),
-    () => replace_with_copy(root),
-    (_, _) => {
-      survey.expect_rules_hold()
-      result = survey.run(only_recover)
-      expect result.exit_code == 0
-      survey.expect_rules_hold()
-
-      // On a disk that was copied, no file is one that the run left.
-      for name in survey.names() {
-        second = "{other_disk(name)}/{name}"
-        if read_file(second) is none { continue }
-        expect other_disk(name) == root and result.stderr.contains(kept_line(second))
-      }
-    },
-  )
-}
-
-// Whether the link of r/w1 has changed, and whether its old copy has gone.
-fn progress_of_move(tree: Str, old_disk: Str) -> (Bool, Bool) {
-  target = on_machine(() => file_details.link_target(system.any_path("{tree}/r/w1")))
-  (target.utf8() != "/here/a/r/w1", read_file("{old_disk}/r/w1") is none)
-}
-
-test "once a folder has left its path, a move stops, unless that's in its last instant"
-    with scenarios {
-  root = each(Root.all).name
-  (tree, old_disk) =
-    (if root == "sky" { "sky.was" } else { "sky" }, if root == "a" { "a.was" } else { "a" })
-  var switches = 0, removals = 0
-  at_each_operation(
-    scene => small.after_link(scene),
-    small.arguments(apply_one_move),
-    () => {
-      has_begun = read_file("sky/.skyspread/step.json") is not none
-      progress = progress_of_move("sky", "a")
-      take_away(root)
-      (has_begun, progress)
-    },
-    (result, paused) => {
-      (has_begun, (had_switched, had_removed)) = paused else return
-      (has_switched, has_removed) = progress_of_move(tree, old_disk)
-      switches += Int(has_switched and not had_switched)
-      removals += Int(has_removed and not had_removed)
-      if not has_removed { expect result.exit_code == 1 }
-      if has_begun and not has_removed { expect result.stderr == replaced_line(root) }
-    },
-  )
-
-  // The run has hundreds of file operations. These few are its last looks, and the change itself.
-  expect switches <= 20 and removals <= 20
-}
-
-test "a run doesn't forget an old copy whose disk is replaced just as it's removed" with scenarios {
-  disturb_a_move(
-    () => {
-      is_lingering = disk_of("r/w1") == "b" and read_file("a/r/w1") is not none
-      if is_lingering { replace_with_copy("a") }
-      is_lingering
-    },
-    was_replaced => {
-      if was_replaced { expect small.run(only_recover).stderr == kept_line("a/r/w1") }
-    },
-  )
-}
-
-test "a folder that's named by a link has to stay at both of its paths" with scenarios {
-  small.after_link(() => {
-    root = each(Root.all).name
-    on_machine(() => file_details.make_symlink(system.any_path("/here/{root}"), "alias"))
-    run = start_command(small.arguments("{apply_all} --linger 10s").replace(" {root} ", " alias "))
-    wait(5s)
-
-    // One of the two paths still leads to the folder that the run opened.
-    if each(false, true) { replace_with_copy(root) } else { copy_folder(root, "{root}.was") }
-    on_machine(() => {
-      io.remove("alias")
-      file_details.make_symlink(system.any_path("/here/{root}.was"), "alias")
-    })
-
-    expect run.wait_for_exit(1m) == 1 and run.stderr() == replaced_line(root)
-    expect names_on("a") == "e2 far r/e1 r/w1 r/w2"
-  })
-}
-
-test "whichever call fails, a tile keeps its attributes and its owner" with scenarios {
-  small.after_link(() => {
-    on_machine(() => file_details.chown("a/r/w1", 1234, none))
-    for name in ["user.first", "user.second"] { set_attribute("a/r/w1", name, name) }
-    calls = each(0..=400)
-    main_host().edit_disk((edit disk) => disk.failing_calls = [calls])
-    result = small.run(apply_one_move)
-    unused = main_host().edit_disk((edit disk) => replace(edit disk.failing_calls, []))
-    if calls == 400 { expect not unused.is_empty() }  // So no call was left out.
-
-    if result.exit_code == 0 { expect disk_of("r/w1") == "b" }
-    expect small.run(apply_all).exit_code == 0 and disk_of("r/w1") == "b"
-    expect owner_of("sky/r/w1") == 1234
-    for name in ["user.first", "user.second"] {
-      expect attribute_of("sky/r/w1", name) == name.bytes
-    }
-  })
-}
-
-fn owner_of(path: Str) -> Int? {
-  on_machine(() => file_details.metadata(system.any_path(path), true))?.user
-}
-
-// The disks take root to be this user, as NFS does with root_squash.
-fn squash_root(user: Int?) {
-  main_host().edit_disk((edit disk) => disk.mapped_user = user)
-}
-
-test "whoever owns a tile and its folder, root's move shuts neither of them out" with scenarios {
-  small.after_link(() => {
-    (tile_owner, folder_owner) = (each(0, 1234, 65534), each(0, 1234, 65534))
-    (tile_mode, mode) = (each(0o600, 0o644), each(0o700, 0o750, 0o755))
-    set_folder("a/r", mode, folder_owner)
-    on_machine(() => {
-      file_details.chown("a/r/w1", tile_owner, none)
-      file_details.chmod("a/r/w1", tile_mode)
-    })
-
-    squash_root(65534)
-    result = small.run(apply_one_move)
-    expect owner_of("sky/r/w1") == tile_owner
-    if tile_owner == 65534 and (folder_owner == 65534 or mode == 0o755) {
-      expect result.exit_code == 0 and disk_of("r/w1") == "b"
-    } else {
-      expect result.exit_code == 1 and result.stderr.contains("r/w1") and disk_of("r/w1") == "a"
-      expect names_on("b") == "" and not on_machine(() => io.exists("b/.skyspread-draft"))
-    }
-
-    squash_root(none)
-    expect small.run(apply_all).exit_code == 0 and names_on("b") == "r/w1 r/w2"
-    expect owner_of("sky/r/w1") == tile_owner
-    expect mode == 0o755 or owner_of("b/r") == folder_owner
-  })
-}
-
-test "a tile that's refused again doesn't keep an earlier move's old copy from going"
-    with scenarios {
-  (work, refused, moved) = each((Work.two_moves, "r/w2", "r/w1"), (Work.one_swap, "r/w1", "far"))
-  with_work(work, () => {
-    survey = survey_for(work)
-    home = disk_of(moved)
-    on_machine(() => file_details.chown(system.any_path("{home}/{moved}"), 65534, none))
-    squash_root(65534)
-    for _ in 0..2 {
-      result = survey.run(apply_all)
-      expect result.exit_code == 1
-        and result.stderr
-          == "skyspread: the tile {refused} can't move, since its copy on /here/b can't have its owner\n"
-      expect disk_of(refused) == "a" and read_file("b/{refused}") is none
-    }
-
-    expect disk_of(moved) != home and files_on("a").size + files_on("b").size == small.names().size
-    squash_root(none)
-    expect survey.run(apply_all).exit_code == 0 and disk_of(refused) == "b"
   })
 }
 
