@@ -1,25 +1,18 @@
 #!/usr/bin/env python3
 """Tries README.md's example with real attributes. The simulated disk has no ACLs."""
-import errno
 import itertools
 import os
-import struct
 import subprocess
 import sys
-import tempfile
 
 sys.dont_write_bytecode = True
-from survey import EXAMPLE_DISKS, command, start_example
+from survey import ACL, DEFAULT_ACL, EXAMPLE_DISKS, can_hold, command, pack_acl, skip, start_example
 
-ACL, DEFAULT_ACL = "system.posix_acl_access", "system.posix_acl_default"
-top = os.getcwd()
+GUEST_MAY_ENTER = pack_acl(owner=7, readers=5)
 
 
 def give_acl(path, kind=ACL):
-    """Lets user 2000 in. The entries are the owner, that user, the group, the mask and others."""
-    entries = [(0x01, 7, -1), (0x02, 5, 2000), (0x04, 5, -1), (0x10, 5, -1), (0x20, 0, -1)]
-    packed = b"".join(struct.pack("<HHi", *entry) for entry in entries)
-    os.setxattr(path, kind, struct.pack("<I", 2) + packed)
+    os.setxattr(path, kind, GUEST_MAY_ENTER)
 
 
 def expect_moves(should_move, case):
@@ -30,15 +23,8 @@ def expect_moves(should_move, case):
     assert len(done.stderr.splitlines()) == (0 if should_move else 1), (case, done.stderr)
 
 
-try:
-    give_acl(tempfile.mkdtemp(dir=top))
-    os.setxattr(top, "user.sum", b"")
-except OSError as error:
-    if error.errno != errno.ENOTSUP:
-        raise
-    with open(os.environ["SKIP_FILE"], "w") as reason:
-        reason.write("this file system has no ACLs, or no attributes for users")
-    sys.exit(0)
+if not can_hold(".", ACL, GUEST_MAY_ENTER) or not can_hold(".", "user.sum", b""):
+    skip("this file system has no ACLs, or no attributes for users")
 
 # An ACL only counts where some may enter and some may not, other than by being the owner.
 kinds = [None, ACL, DEFAULT_ACL]

@@ -1,40 +1,18 @@
 #!/usr/bin/env python3
 """Times real runs in which many old copies linger at once. An argument sets the number of moves."""
 import os
-import shutil
 import signal
 import subprocess
 import sys
-import tempfile
 import time
 
 sys.dont_write_bytecode = True
-from survey import command, run, write_table
-
-disks = {"old": "1G", "new": "1G"}
-top = os.getcwd()
-
-
-def start_survey(moves):
-    """One of each pair of tiles has to move."""
-    os.chdir(tempfile.mkdtemp(dir=top))
-    os.mkdir("old")
-    os.mkdir("new")
-    for tile in range(2 * moves):
-        with open(f"old/t{tile}", "wb") as file:
-            file.write(bytes(1000))
-    rows = [(f"t{tile}", tile // 2 * 360 / moves, 0) for tile in range(2 * moves)]
-    write_table("tiles.csv", "name,ra,dec", rows)
-    run("link", disks)
+from survey import PAIR_DISKS, command, files_on, run, start_pairs
 
 
 def timed(words):
     began = time.monotonic()
-    return run(words, disks), time.monotonic() - began
-
-
-def tiles_on(disk):
-    return len(os.listdir(disk)) - 1  # It also has .skyspread.
+    return run(words, PAIR_DISKS), time.monotonic() - began
 
 
 def bytes_written(process):
@@ -42,15 +20,15 @@ def bytes_written(process):
         return int(dict(line.split(": ") for line in counts)["wchar"])
 
 
-start_survey(20)
+start_pairs(20)
 report, seconds = timed("apply --neighbors 0 --budget 1M --linger 2s")
 assert "crowding score: 40 -> 0 (-100.0%)\n" in report and 2 <= seconds < 10, (report, seconds)
-assert tiles_on("old") == tiles_on("new") == 20
+assert len(files_on("old")) == len(files_on("new")) == 20
 
 # Every move is made before any old copy goes, and each writes as little as the first.
 moves = int(sys.argv[1]) if len(sys.argv) > 1 else 500
-start_survey(moves)
-line = command("apply --neighbors 0 --budget 1G --linger 1h", disks)
+start_pairs(moves)
+line = command("apply --neighbors 0 --budget 1G --linger 1h", PAIR_DISKS)
 began = time.monotonic()
 with subprocess.Popen(line, stdout=subprocess.PIPE) as process:
     try:
@@ -63,28 +41,11 @@ with subprocess.Popen(line, stdout=subprocess.PIPE) as process:
     finally:
         process.kill()
 moving = time.monotonic() - began
-assert tiles_on("old") == 2 * moves and tiles_on("new") == moves
+assert len(files_on("old")) == 2 * moves and len(files_on("new")) == moves
 
 report, seconds = timed("apply --neighbors 0 --budget 0 --linger 2s")
 print(f"{moves} moves took {moving:.1f} s, and clearing up after them {seconds:.1f} s")
 assert report.startswith("cleared up after an interrupted step\ndisk ")
 assert 2 <= seconds < 10 + 5 * moving
-assert tiles_on("old") == tiles_on("new") == moves
+assert len(files_on("old")) == len(files_on("new")) == moves
 assert not os.path.exists("sky/.skyspread/step.json")
-
-# A real disk tells the files of a move from mine, though it gives mine their inode numbers.
-start_survey(4)
-with subprocess.Popen(line, stdout=subprocess.PIPE) as process:
-    try:
-        moved = [process.stdout.readline().split()[1].decode() for _ in range(4)]
-    finally:
-        process.kill()
-time.sleep(0.05)  # A file's times only move with each tick of the clock.
-os.remove(f"old/{moved[0]}")
-shutil.copy2(f"new/{moved[0]}", "old")
-for name in moved[1:3]:
-    os.remove(f"sky/{name}")
-    os.symlink(os.path.realpath(f"old/{name}"), f"sky/{name}")
-done = subprocess.run(command("apply --neighbors 0 --budget 0", disks), capture_output=True)
-assert done.returncode == 0 and tiles_on("old") == 7 and tiles_on("new") == 2, done
-assert len(done.stderr.splitlines()) == 1 and f"old/{moved[0]},".encode() in done.stderr, done

@@ -1,6 +1,5 @@
 #!/usr/bin/env python3
 """Tries README.md's example on disks that refuse part of a tile. strace plays their errors."""
-import errno
 import itertools
 import os
 import shutil
@@ -10,7 +9,10 @@ import sys
 import tempfile
 
 sys.dont_write_bytecode = True
-from survey import EXAMPLE_DISKS, EXAMPLE_TILES, command, run, start_example
+from survey import (
+    ACL, EXAMPLE_DISKS, EXAMPLE_TILES, can_hold, command, files_on, pack_acl, run, skip,
+    start_example,
+)
 
 APPLY = "apply --patches log.csv --budget 5k --linger 0s"
 STRACE = ["strace", "-f", "-o", "trace"]
@@ -30,21 +32,6 @@ def was_injected():
 
 def attributes_of(path):
     return {name: os.getxattr(path, name) for name in os.listxattr(path)}
-
-
-def can_hold(folder, name, value):
-    with tempfile.NamedTemporaryFile(dir=folder) as file:
-        try:
-            os.setxattr(file.name, name, value)
-        except OSError as error:
-            if error.errno not in (errno.ENOTSUP, errno.ENOSPC, errno.E2BIG, errno.EPERM):
-                raise
-            return False
-    return True
-
-
-def files_on(disk):
-    return sorted(name for _, _, names in os.walk(disk) for name in names)
 
 
 def expect_nothing_moved(done, case):
@@ -67,9 +54,7 @@ def expect_header_stays(header, *faults):
 
 can_trace = shutil.which("strace") and subprocess.run(STRACE + ["true"]).returncode == 0
 if not can_trace or not can_hold(".", "user.sum", b"x"):
-    with open(os.environ["SKIP_FILE"], "w") as reason:
-        reason.write("strace can't run here, or this file system has no attributes for users")
-    sys.exit(0)
+    skip("strace can't run here, or this file system has no attributes for users")
 
 # A tile stays if the new disk can't hold its attribute. tmpfs holds more than ext4 does.
 header = b"x" * 5760
@@ -101,15 +86,13 @@ assert (done.returncode, done.stdout, done.stderr) == (0, planned, ""), done
 expect_spread("no attributes")
 
 # Whatever its attributes, and whichever call on them fails, a tile either has them all or stays.
-acl_entries = [(0x01, 6, -1), (0x02, 4, 2000), (0x04, 4, -1), (0x10, 4, -1), (0x20, 0, -1)]
-acl = struct.pack("<I", 2) + b"".join(struct.pack("<HHi", *entry) for entry in acl_entries)
 kinds = {
     "user.sum": b"abc",
     "user.empty": b"",
     os.fsdecode(b"user.not\xffutf8"): b"x",
     "trusted.origin": b"x",
     "security.signed": b"x",
-    "system.posix_acl_access": acl,
+    ACL: pack_acl(owner=6, readers=4),
 }
 kinds = {name: value for name, value in kinds.items() if can_hold(".", name, value)}
 calls, errors = ["flistxattr", "fgetxattr", "fsetxattr"], ["EIO", "ENOSPC", "EPERM"]
