@@ -115,3 +115,8 @@ pub fn kept_line(path: Str) -> Text {
 pub fn has_drafted_link() -> Bool {
   on_machine(() => io.stat_no_follow("sky/.skyspread/link")) is not none
 }
+
+// Returns the cells of the disk's row in a report's table, with one space between them.
+pub fn row_of(disk: Str, report: Str) -> Text? {
+  report.lines().first_where(line => line.starts_with("{disk} "))?.words().list().join(" ")
+}

@@ -1,11 +1,11 @@
 // Moves and swaps, and the disks' limits, whatever fails or arrives meanwhile.
 import server/scenarios { CommandResult, main_host, power_loss, wait, write_file }
 import ./interruptions { Work, interrupt_and_rerun, survey_for, with_work }
-import ./machine { bytes_on, disk_of, names_on, through_link }
+import ./machine { bytes_on, disk_of, names_on, row_of, through_link }
 import ./pauses { at_each_operation, between_moves }
 import ./surveys {
-  SampleDisk, apply_all, apply_example, example, example_report, only_recover, small, small_report,
-  snug, tight,
+  SampleDisk, apply_all, apply_example, example, example_report, expect_example_is_spread,
+  only_recover, small, small_report, snug, tight,
 }
 
 test "apply makes the moves that plan printed, and then has nothing to do" with scenarios {
@@ -129,5 +129,26 @@ test "whatever arrives, the report is true of each disk that got a copy" with sc
     } else {
       expect exit_code == 0 and run.stderr() == ""
     }
+  })
+}
+
+test "a tile that's taken out of the table stays, and still counts toward its disk" with scenarios {
+  example.after_link(() => {
+    write_file("tiles.csv", example.tiles_table().replace("r/e2,1.5,0\n", ""))
+    result = example.run(apply_example)
+    expect result.exit_code == 0 and result.stdout.contains("crowding score: 8 -> 1 (-87.5%)\n")
+    expect row_of("old", result.stdout) == "old 2 3,000 1,000,000"
+    expect names_on("new") == "r/w1" and disk_of("r/e2") == "old"
+  })
+}
+
+test "a disk that's over its limit doesn't fail a run that only takes from it" with scenarios {
+  survey = example.with_limits([1500, 1_000_000])
+  survey.after_link(() => {
+    result = survey.run(apply_example)
+    expect result.exit_code == 0 and result.stderr == ""
+    expect row_of("old", result.stdout) == "old 2 2,000 1,500 over its limit"
+    expect_example_is_spread()
+    expect survey.run("check").exit_code == 1
   })
 }

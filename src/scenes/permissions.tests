@@ -8,7 +8,10 @@ import ./interruptions { Work, survey_for, with_work }
 import ./machine {
   change_times, disk_of, files_on, finish_torn_removal, names_on, on_machine, set_folder,
 }
-import ./surveys { apply_all, apply_example, apply_one_move, example, example_report, small, tight }
+import ./surveys {
+  apply_all, apply_example, apply_one_move, example, example_report, expect_example_is_spread,
+  only_recover, small, tight,
+}
 
 test "whatever fails, a moved tile keeps its permissions and its time" with scenarios {
   small.after_link(() => {
@@ -156,5 +159,44 @@ test "a tile that's refused again doesn't keep an earlier move's old copy from g
     expect disk_of(moved) != home and files_on("a").size + files_on("b").size == small.names().size
     squash_root(none)
     expect survey.run(apply_all).exit_code == 0 and disk_of(refused) == "b"
+  })
+}
+
+fn mode_of(path: Str) -> Int? {
+  on_machine(() => file_details.metadata(system.any_path(path), true))?.mode
+}
+
+test "my umask applies to the tree's folders, and not to a disk's or to a tile" with scenarios {
+  example.before_link(() => {
+    expect mode_of("old/r") == 0o755 and mode_of("old/r/w1") == 0o644
+    main_host().edit_disk((edit disk) => disk.default_umask = 0o077)
+    expect example.run("link").exit_code == 0
+    expect example.run(apply_example) == CommandResult { stdout: example_report }
+    expect mode_of("sky") == 0o700 and mode_of("sky/r") == 0o700 and mode_of("new/r") == 0o755
+    expect mode_of("new/r/w1") == 0o644 and mode_of("new/r/w2") == 0o644
+  })
+}
+
+test "old copies stay until I may write to their folder" with scenarios {
+  example.before_link(() => {
+    for folder in ["old", "new", "new/r"] { set_folder(folder, 0o755, user: 1000, group: 1000) }
+    set_folder("old/r", 0o555, user: 1000, group: 1000)
+    for name in example.names() {
+      on_machine(() => file_details.chown(system.any_path("old/{name}"), 1000, 1000))
+    }
+
+    main_host().edit_disk((edit disk) => (disk.user, disk.group) = (1000, 1000))
+    expect example.run("link").exit_code == 0
+    result = example.run(apply_example)
+    expect result.exit_code == 1 and result.stdout.lines() == example_report.lines()[..2]
+    expect result.stderr.contains("old/r/w1") and result.stderr.contains("denied")
+    expect disk_of("r/w1") == "new" and disk_of("r/w2") == "new"
+    expect names_on("old") == "r/e1 r/e2 r/w1 r/w2"
+
+    on_machine(() => file_details.chmod("old/r", 0o755))
+    again = example.run(only_recover)
+    expect again.exit_code == 0
+    expect again.stdout.starts_with("cleared up after an interrupted step\n")
+    expect_example_is_spread()
   })
 }

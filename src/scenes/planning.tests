@@ -1,6 +1,6 @@
 // What `plan` prints for a log.
 import server/scenarios { CommandResult, main_host, run_command, write_file }
-import ./surveys { plan_all, small, small_report, tight }
+import ./surveys { example, example_report, plan_all, small, small_report, tight }
 
 test "plan prints the moves and the improvement, and changes nothing" with scenarios {
   small.after_link(() => {
@@ -55,5 +55,15 @@ test "plan refuses a survey with an unsound link, as when a disk was left out" w
     result = run_command("{plan_all} --tiles tiles.csv --links sky --disk b --limit 1k")
     expect result.exit_code == 1 and result.stdout == ""
     expect result.stderr.ends_with("tiles without a sound link: 5\n")
+  })
+}
+
+test "a budget may have a fraction, or a binary unit" with scenarios {
+  example.after_link(() => {
+    one = example.run("plan --patches log.csv --budget 1.5k").stdout
+    expect one.starts_with("move r/w1 from old to new (1,000 bytes, score 3)\n\n")
+    expect one.contains("bytes copied: 1,000 of 1,500\ncrowding score: 11 -> 3 (-72.7%)\n")
+    expect example.run("plan --patches log.csv --budget 2KiB").stdout
+      == example_report.replace("2,000 of 5,000", "2,000 of 2,048")
   })
 }
