@@ -1,6 +1,6 @@
 // Who may enter the tiles' folders. A tile only moves between folders that let the same people in.
 import ./rules { adds_to, has_same_gates }
-import ./store { tile_folders }
+import ./tile_paths { tile_folders }
 
 // Who may enter a folder. Two folders match if their gates are equal.
 pub type Gate = everyone | owner(user: Int) | group(search_bits: Int, group: Int, has_acl: Bool)

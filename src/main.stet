@@ -17,6 +17,7 @@ import ./sky
 import ./stock
 import ./store { Fault, Store }
 import ./transfer
+import ./tile_paths { Twins }
 
 // These are the only ways in which a file is changed. Those that are ours have claims of their own.
 claim never uses files except [
@@ -323,8 +324,7 @@ fn starting_point(
 // The plan's gates are used, since a folder that it makes for one disk's tiles may bar another's.
 fn warn_of_mismatches(disks: [Str], start: Plan, chosen: Plan) {
   for mismatch in chosen.storage.gates.mismatches(start.crowding.homes, disks.size) {
-    a = store.path_in(disks[mismatch.disks.0], mismatch.folder)
-    b = store.path_in(disks[mismatch.disks.1], mismatch.folder)
+    Twins { a, b } = Twins(mismatch.folder, disks[mismatch.disks.0], disks[mismatch.disks.1])
     Log.line("skyspread: {a} and {b} differ in who may enter, so no tile moves between them")
   }
 }

@@ -8,6 +8,7 @@ import ./plan { Step }
 import ./stock
 import ./store { Location, Store }
 import ./transfer { Spare }
+import ./tile_paths { Twins }
 
 // Other programs may add files during a long run, so a disk is measured again before a copy, as
 // often as keeps that one disk's measuring to this fraction of the time.
@@ -256,7 +257,7 @@ pub type Recovery =
   | finished_swap(bytes: Size)
   | no_room
   | name_taken(path: Text)
-  | mismatch(a: Text, b: Text)
+  | mismatch(Twins)
 
 pub fn Recovery.message(self) -> Text {
   left_half = "left an interrupted swap half made"
@@ -266,7 +267,7 @@ pub fn Recovery.message(self) -> Text {
       "finished an interrupted swap ({bytes.with_commas()} bytes, outside the budget)"
     :no_room => "{left_half}, since its second tile no longer fits"
     :name_taken(path) => "{left_half}, since {path} is in the way"
-    :mismatch(a, b) => "{left_half}, since {a} and {b} differ in who may enter"
+    :mismatch(Twins { a, b }) => "{left_half}, since {a} and {b} differ in who may enter"
   }
 }
 
@@ -379,11 +380,8 @@ fn Mover.let_go(edit self, spare: Spare) {
 
 // Makes the second move of a swap, if it's still allowed.
 fn Mover.finish_swap(edit self, name: Str, size: Size, from: Size, to: Size) -> Recovery {
-  if store.mismatched_folder(name, @survey.disks[from], @survey.disks[to]) is some(folder) {
-    return :mismatch(
-      a: store.path_in(@survey.disks[from].root, folder),
-      b: store.path_in(@survey.disks[to].root, folder),
-    )
+  if store.mismatched_folder(name, @survey.disks[from], @survey.disks[to]) is some(twins) {
+    return :mismatch(twins)
   }
 
   if @survey.disks[to].folder.exists(name) { return :name_taken(@survey.disks[to].path_of(name)) }

@@ -2,6 +2,7 @@
 import io
 import ./catalog { Tile }
 import ./store { Fault, Store }
+import ./tile_paths { folders_above }
 
 pub data Outcome { new_links: Int, faults: List<(Text, Fault)> }
 
@@ -27,7 +28,7 @@ pub fn link_tiles(survey: Store, tiles: [Tile]) -> Outcome {
 
   for number, names in new_on {
     disk = survey.disks[number]
-    folders = Set.of(names.flat_map(name => store.folders_above(name).map(folder => Text(folder))))
+    folders = Set.of(names.flat_map(name => folders_above(name).map(folder => Text(folder))))
 
     // A tile may have only just arrived, and its link mustn't outlast it in a power cut.
     disk.folder.sync_all(names + folders.keys() + [""])

@@ -3,6 +3,7 @@ import io
 import ./catalog { Tile }
 import ./gates { Gate, Gates }
 import ./store { Fault, Location, Place, Store }
+import ./tile_paths { folders_above }
 
 // `locations` has one for each tile, in the catalog's order, only if there are no `faults`.
 pub data Stock {
@@ -25,7 +26,7 @@ pub fn take_stock(survey: Store, tiles: [Tile]) -> Stock {
     found.push(tile.name)
   }
 
-  folders = Set.of(found.flat_map(name => store.folders_above(name).map(folder => Text(folder))))
+  folders = Set.of(found.flat_map(name => folders_above(name).map(folder => Text(folder))))
   var gates_on = List<Map<Text, Gate>>()
   for number, disk in survey.disks {
     entries = disk.list_all()
@@ -74,5 +75,5 @@ fn total_bytes(disk: Place, entries: [io.Entry]) -> Int {
 
 // Whether a file with this name would replace something, or need a folder where there can't be one.
 fn is_taken(name: Str, is_folder: Map<Text, Bool>) -> Bool {
-  is_folder.has(name) or store.folders_above(name).any(folder => is_folder.get(folder) == false)
+  is_folder.has(name) or folders_above(name).any(folder => is_folder.get(folder) == false)
 }

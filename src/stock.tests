@@ -45,7 +45,7 @@ test "a tile is barred from just the disk where its name or its folder's is take
   if each(false, true) {
     Fs.write_file("c/{path}", "mine")
   } else {
-    for folder in store.folders_above(path) { survey.disks[2].folder.make_folders(folder) }
+    for folder in folders_above(path) { survey.disks[2].folder.make_folders(folder) }
     survey.disks[2].make_link(path, "/nowhere")
   }
 

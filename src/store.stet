@@ -9,6 +9,7 @@ import system
 import unix { FileControl, Metadata }
 import ./catalog { work_folder }
 import ./gates { Gate }
+import ./tile_paths { Twins, folders_above, tile_folders }
 
 // A link on each disk, to the tree that it belongs to. Without it, a run with another tree could
 // move tiles from under this one's links, or fill the empty mount point of a disk that's offline.
@@ -124,7 +125,7 @@ pub fn Place.gate_of(self, name: Str) -> Gate? {
 }
 
 // Returns the first of the tile's folders that's on `to`, and doesn't match its twin on `from`.
-pub fn mismatched_folder(name: Str, from: Place, to: Place) -> Text? {
+pub fn mismatched_folder(name: Str, from: Place, to: Place) -> Twins? {
   claim if succeeds and result is none {
     every folder in tile_folders(name) {
       Place.gate_of(to, folder) returned none
@@ -135,7 +136,9 @@ pub fn mismatched_folder(name: Str, from: Place, to: Place) -> Text? {
   }
 
   for folder in tile_folders(name) {
-    if to.gate_of(folder) is some(gate) and from.gate_of(folder) != gate { return folder }
+    if to.gate_of(folder) is some(gate) and from.gate_of(folder) != gate {
+      return Twins(folder, from.root, to.root)
+    }
   }
 
   none
@@ -247,29 +250,3 @@ pub fn Store.copy_on(self, disk: Size, name: Str) -> Location? {
   if stat.kind != :file { return none }
   Location { disk, size: Size.of(stat.size) else fail @disks[disk].folder.error(name, :too_large) }
 }
-
-// Returns the folders above a name, outermost first, as in a and a/b for a/b/c.
-pub fn folders_above(name: Str) -> List<Str> {
-  claim every folder in result { folder.size < name.size }
-  claim result.map(folder => folder.size) == range_list(0, name.size).filter(at => name[at] == '/')
-  claim every folder in result { name.starts_with(folder) }
-
-  var folders = List<Str>()
-  for at, byte in name.bytes {
-    if byte == '/' { folders.push(name[..at]) }
-  }
-
-  folders
-}
-
-// Returns the folders that a reader of the tile has to enter. The first is its disk's top folder.
-pub fn tile_folders(name: Str) -> List<Str> { [""] + folders_above(name) }
-
-pub fn path_in(disk: Str, folder: Str) -> Text {
-  if folder.is_empty() { disk } else { "{disk.trim_suffix("/")}/{folder}" }
-}
-
-pub fn folder_of(name: Str) -> Str { folders_above(name).last() else "" }
-
-expect folders_above("a/b/c") == ["a", "a/b"] and folders_above("c").is_empty()
-expect folder_of("a/b/c") == "a/b" and folder_of("c") == ""

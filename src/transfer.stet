@@ -10,7 +10,8 @@ import ./attributes { Attributes }
 import ./catalog { work_folder }
 import ./journal { Copied, Record }
 import ./marks { Evidence, Mark }
-import ./store { Place, Store, folders_above }
+import ./store { Place, Store }
+import ./tile_paths { Twins, folder_of, folders_above }
 
 const draft_link = "{work_folder}/link"
 const draft_name = "{work_folder}-draft"
@@ -33,7 +34,7 @@ fn version_of(file: Metadata) -> Version {
 // A file or a folder is finished under this name, and then renamed. It's in the same folder,
 // because a power cut can leave both names after a rename between two.
 fn draft_of(name: Str) -> Text {
-  folder = store.folder_of(name)
+  folder = folder_of(name)
   if folder.is_empty() { draft_name } else { "{folder}/{draft_name}" }
 }
 
@@ -121,9 +122,7 @@ pub fn copy_tile(
 
   // A power cut can't take away a folder that the copy is in.
   claim if succeeds {
-    every folder in folders_above(name) {
-      io.Folder.sync(to.folder, store.folder_of(folder)) returned _
-    }
+    every folder in folders_above(name) { io.Folder.sync(to.folder, folder_of(folder)) returned _ }
   }
 
   claim never uses files except [
@@ -263,7 +262,7 @@ fn make_folders_like(name: Str, from: Place, to: Place) {
     }
 
     // Even one that was there may not be durable, if the run that made it was killed.
-    to.folder.sync(store.folder_of(folder))
+    to.folder.sync(folder_of(folder))
   }
 }
 
@@ -302,8 +301,7 @@ pub fn refuse_if_being_written(name: Str, disk: Place) {
 pub fn refuse_if_mismatched(name: Str, from: Place, to: Place) {
   claim if succeeds { store.mismatched_folder(name, from, to) returned none }
 
-  folder = store.mismatched_folder(name, from, to) else return
-  (a, b) = (store.path_in(from.root, folder), store.path_in(to.root, folder))
+  Twins { a, b } = store.mismatched_folder(name, from, to) else return
   fail error.other("the tile {name} can't move, since {a} and {b} now differ in who may enter")
 }
 
@@ -437,7 +435,7 @@ pub fn remove_spare(survey: Store, spare: Spare) -> ignorable Size? {
     )
     :gone => {
       // The run that removed it may have been killed before that was durable.
-      folder = store.folder_of(name)
+      folder = folder_of(name)
       if disk.folder.stat(folder)?.kind == :folder { disk.folder.sync(folder) }
     }
   }

@@ -3,7 +3,7 @@ import file_details
 import io
 import system
 import server/scenarios { HostProcess, main_host, remove_file, wait }
-import ../store
+import ../tile_paths
 
 pub fn on_machine<T: Owned>(work: fn() -> T fails io.Error) -> T {
   main_host().run_function(() => work() catch e { panic("{e}") })
@@ -66,7 +66,7 @@ pub fn overwrite_old_copy() {
 // As `cp -p` does. The simulated disk keeps no time of creation, and reuses inode numbers at once.
 pub fn back_up(name: Str, disk: Str) {
   on_machine(() => {
-    io.make_folders(system.any_path(store.folder_of("{disk}/{name}")))
+    io.make_folders(system.any_path(tile_paths.folder_of("{disk}/{name}")))
     file_details.copy_new(system.any_path("sky/{name}"), system.any_path("{disk}/{name}"))
   })
 }

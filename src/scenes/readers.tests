@@ -3,13 +3,13 @@ import file_details
 import io
 import system
 import server/scenarios { CommandResult, main_host, read_file, write_file }
-import ../store
 import ./machine { disk_of, has_drafted_link, names_on, on_machine, set_folder }
 import ./pauses { at_each_operation, between_moves, disturb_a_move }
 import ./surveys {
   OneOfThree, SampleDisk, SampleTile, Survey, apply_all, apply_example, apply_one_move, example,
   example_report, only_recover, plan_all, small, three_disks,
 }
+import ../tile_paths
 
 fn mismatch_line(a: Str, b: Str) -> Text {
   "skyspread: {a} and {b} differ in who may enter, so no tile moves between them\n"
@@ -61,7 +61,7 @@ test "no tile moves to a folder of the same mode that's for other people" with s
 // The mode of the folder that the tile's link leads into.
 fn folder_mode(name: Str) -> Int? {
   on_machine(() => {
-    folder = store.folder_of(io.real_path(system.any_path("sky/{name}")))
+    folder = tile_paths.folder_of(io.real_path(system.any_path("sky/{name}")))
     file_details.metadata(system.any_path(folder), false)?.mode
   })
 }
@@ -112,7 +112,7 @@ fn model_match(a: Rights, b: Rights) -> Bool {
 
 // Those of the disk's top folder, and of each folder on the way down to the tile.
 fn rights_above(disk: Str, name: Str) -> List<Rights?> {
-  store.folders_above("{disk}/{name}").map(folder => rights_at(folder))
+  tile_paths.folders_above("{disk}/{name}").map(folder => rights_at(folder))
 }
 
 // Whether a member of the first group, of the second or of neither can reach the tile.
