@@ -9,11 +9,10 @@ import ./mover { Mover }
 import ./options { Goal, Options }
 import ./plan { Plan, Storage }
 import ./publish
-import ./report { DiskRow, Extras }
+import ./report { Extras }
 import ./search
 import ./stock
 import ./store { Fault, Store }
-import ./tile_paths { Twins }
 import ./transfer
 
 fn open_store(options: Options, access: store.Access) -> Store {
@@ -50,20 +49,11 @@ pub fn link(options: Options, tiles: [Tile]) {
   fail_for_faults(outcome.faults)
 }
 
-fn disk_rows(options: Options, homes: [Size], used: [Int]) -> List<DiskRow> {
-  List.filled_by(options.disks.size, disk => DiskRow {
-    folder: options.disks[disk].text(),
-    tiles: homes.count(home => home == disk),
-    used: used[disk],
-    limit: options.limits[disk].bytes,
-  })
-}
-
 pub fn check(options: Options, tiles: [Tile]) {
   claim never uses files except [files.read, store.open]
 
   found = stock.take_stock(open_to_look(options), tiles)
-  rows = disk_rows(options, found.locations.map(location => location.disk), found.used)
+  rows = report.disk_rows(options, found.locations.map(location => location.disk), found.used)
   io.write_stdout(report.disk_table(rows))
   fail_for_faults(found.faults)
   if rows.any(row => row.used > row.limit) { fail error.other("a disk is over its limit") }
@@ -107,22 +97,24 @@ fn starting_point(
   Plan(Crowding(patches, homes, survey.disks.size), storage, budget)
 }
 
-// The plan's gates are used, since a folder that it makes for one disk's tiles may bar another's.
-fn warn_of_mismatches(disks: [Str], start: Plan, chosen: Plan) {
-  for mismatch in chosen.storage.gates.mismatches(start.crowding.homes, disks.size) {
-    Twins { a, b } = Twins(mismatch.folder, disks[mismatch.disks.0], disks[mismatch.disks.1])
-    Log.line("skyspread: {a} and {b} differ in who may enter, so no tile moves between them")
-  }
+// Returns the starting point, and the plan that the search makes from there.
+fn make_plan(
+  options: Options,
+  goal: Goal,
+  survey: Store,
+  tiles: [Tile],
+  take patches: List<Patch>,
+) -> (Plan, Plan) {
+  start = starting_point(options, survey, tiles, patches, goal.budget.bytes)
+  chosen = search.best_plan(start)
+  report.warn_of_mismatches(options.disk_names(), start, chosen)
+  (start, chosen)
 }
 
-// A disk that wasn't `measured` is shown as the plan leaves it.
-fn print_outcome(options: Options, start: Plan, chosen: Plan, extras: Extras, measured: [Int?]) {
+// Returns the bytes that the plan leaves on each disk.
+fn planned_bytes(options: Options, chosen: Plan) -> List<Int> {
   room = chosen.storage.room
-  used =
-    List.filled_by(room.size, disk => measured[disk] else (options.limits[disk].bytes - room[disk]))
-  disks = report.disk_table(disk_rows(options, chosen.crowding.homes, used))
-  gap = if chosen.entries.is_empty() { "" } else { "\n" }
-  io.write_stdout("{gap}{disks}\n{report.improvement(start.crowding, chosen, extras)}")
+  List.filled_by(room.size, disk => options.limits[disk].bytes - room[disk])
 }
 
 pub fn preview(options: Options, goal: Goal, tiles: [Tile]) {
@@ -130,12 +122,10 @@ pub fn preview(options: Options, goal: Goal, tiles: [Tile]) {
   claim before starting_point(_, _, _, scored, _) { is_score_of_run(scored) }
 
   (patches, extras) = read_requests(goal, tiles)
-  start = starting_point(options, open_to_look(options), tiles, patches, goal.budget.bytes)
-  chosen = search.best_plan(start)
-  disks = options.disks.map(disk => disk.text())
-  warn_of_mismatches(disks, start, chosen)
+  (start, chosen) = make_plan(options, goal, open_to_look(options), tiles, patches)
+  disks = options.disk_names()
   for entry in chosen.entries { io.write_stdout(report.step_line(entry, tiles, disks)) }
-  print_outcome(options, start, chosen, extras, measured: List<Int?>.filled(disks.size, none))
+  io.write_stdout(report.outcome(options, start, chosen, extras, planned_bytes(options, chosen)))
 }
 
 pub fn apply(options: Options, goal: Goal, tiles: [Tile]) {
@@ -187,10 +177,8 @@ pub fn apply(options: Options, goal: Goal, tiles: [Tile]) {
   var worker = Mover(open_store(options, :change), limits, goal.linger)
   if worker.recover() is some(recovery) { io.write_stdout("{recovery.message()}\n") }
 
-  start = starting_point(options, worker.survey, tiles, patches, goal.budget.bytes)
-  chosen = search.best_plan(start)
-  disks = options.disks.map(disk => disk.text())
-  warn_of_mismatches(disks, start, chosen)
+  (start, chosen) = make_plan(options, goal, worker.survey, tiles, patches)
+  disks = options.disk_names()
   for done, entry in chosen.entries {
     invariant Mover.carry_out.calls.size == done and Mover.carry_out never failed
     invariant mover.marks_targets(worker.got_copy)
@@ -216,7 +204,9 @@ fn report_run(options: Options, worker: Mover, start: Plan, chosen: Plan, extras
   }
 
   measured = worker.measure_targets()
-  print_outcome(options, start, chosen, extras, measured)
+  planned = planned_bytes(options, chosen)
+  shown = List.filled_by(planned.size, disk => measured[disk] else planned[disk])
+  io.write_stdout(report.outcome(options, start, chosen, extras, shown))
   for disk, bytes in measured {
     if bytes is some(used) and used > options.limits[disk].bytes {
       fail error.other(

@@ -14,6 +14,9 @@ pub data Options {
   where disks.size > 0 and limits.size == disks.size,
     "give at least one --disk, and one --limit for each"
 
+// As the user wrote them.
+pub fn Options.disk_names(self) -> List<Str> { @disks.map(disk => disk.text()) }
+
 pub type Command =
   | link         // enroll new disks, and link the tiles that have no link yet
   | check        // check every link and limit

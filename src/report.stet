@@ -2,9 +2,20 @@
 import unicode
 import ./catalog { Patch, Tile }
 import ./crowding { Crowding }
+import ./options { Options }
 import ./plan { Entry, Plan }
+import ./tile_paths { Twins }
 
 pub data DiskRow { folder: Text, tiles: Int, used: Int, limit: Int }
+
+pub fn disk_rows(options: Options, homes: [Size], used: [Int]) -> List<DiskRow> {
+  List.filled_by(options.disks.size, disk => DiskRow {
+    folder: options.disks[disk].text(),
+    tiles: homes.count(home => home == disk),
+    used: used[disk],
+    limit: options.limits[disk].bytes,
+  })
+}
 
 pub fn disk_table(disks: [DiskRow]) -> Text {
   var rows: List<List<Text>> = [["disk", "tiles", "bytes", "limit"]]
@@ -16,6 +27,14 @@ pub fn disk_table(disks: [DiskRow]) -> Text {
   }
 
   unicode.format_table(rows, [:left, :right, :right, :right])
+}
+
+// The plan's gates are used, since a folder that it makes for one disk's tiles may bar another's.
+pub fn warn_of_mismatches(disks: [Str], start: Plan, chosen: Plan) {
+  for mismatch in chosen.storage.gates.mismatches(start.crowding.homes, disks.size) {
+    Twins { a, b } = Twins(mismatch.folder, disks[mismatch.disks.0], disks[mismatch.disks.1])
+    Log.line("skyspread: {a} and {b} differ in who may enter, so no tile moves between them")
+  }
 }
 
 pub fn step_line(entry: Entry, tiles: [Tile], disks: [Str]) -> Text {
@@ -33,7 +52,14 @@ pub fn step_line(entry: Entry, tiles: [Tile], disks: [Str]) -> Text {
 // What the report tells of besides the plan. A line is printed only if its option was given.
 pub data Extras { too_wide: List<Patch>, left_out: Int?, shows_logged: Bool, trial: List<Patch>? }
 
-pub fn improvement(before: Crowding, plan: Plan, extras: Extras) -> Text {
+// What follows the lines of the steps. `used` has each disk's bytes.
+pub fn outcome(options: Options, start: Plan, chosen: Plan, extras: Extras, used: [Int]) -> Text {
+  disks = disk_table(disk_rows(options, chosen.crowding.homes, used))
+  gap = if chosen.entries.is_empty() { "" } else { "\n" }
+  "{gap}{disks}\n{improvement(start.crowding, chosen, extras)}"
+}
+
+fn improvement(before: Crowding, plan: Plan, extras: Extras) -> Text {
   after = plan.crowding
   swaps = plan.entries.count(entry => entry.step.partner is not none)
   moves = plan.entries.size - swaps
