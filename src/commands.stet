@@ -181,7 +181,7 @@ pub fn apply(options: Options, goal: Goal, tiles: [Tile]) {
   disks = options.disk_names()
   for done, entry in chosen.entries {
     invariant Mover.carry_out.calls.size == done and Mover.carry_out never failed
-    invariant mover.marks_targets(worker.got_copy)
+    invariant mover.tracks_targets(worker.got_copy)
     invariant mover.tracks_switches(worker.lingering)
 
     worker.carry_out(entry.step, tiles, chosen.storage.sizes)

@@ -9,7 +9,7 @@ import io
 import json { Json }
 import system { FileTime }
 import ./catalog { TileName, work_folder }
-import ./marks { Evidence, Mark }
+import ./identity { Evidence, Mark, Trail }
 import ./store { Place }
 
 pub const file = "{work_folder}/step.json"
@@ -25,10 +25,14 @@ pub data Intent {
 
 pub Intent is Json { is_saved = true }
 
-// The two files of a tile's move. It's on record before the draft gets the tile's name.
-pub data Copied { copied: TileName, original: Mark, draft: Mark }
+// The marks of the two files of a tile's move. It's on record before the draft gets the tile's
+// name.
+pub data Copied { tile: TileName, original: Mark, draft: Mark }
 
-pub Copied is Json { is_saved = true }
+pub Copied is Json {
+  is_saved = true
+  tile as "copied"
+}
 
 // This tile's move is over, so a second copy that turns up later is someone else's.
 data Cleared { cleared: TileName }
@@ -119,16 +123,12 @@ pub data Pending {
   written: FileTime,
 } where steps.size > 0
 
-// What's known of a move's files on the disk that it was from, and on the one that it was to.
-pub data Trail { original: Evidence, new_copy: Evidence }
-
 pub fn Pending.trail_of(self, step: Intent, name: Str) -> Trail {
   if @copies.get(name) is some(files) {
     return Trail { original: :marked(files.original), new_copy: :marked(files.draft) }
   }
 
-  // An earlier version kept no marks. But a file that was put in an original's place after that run
-  // is newer than its record.
+  // The tile was never copied, unless it was by an earlier version, which didn't say.
   original: Evidence = if step.notes_copies { :nothing } else { :unchanged_since(@written) }
   Trail { original, new_copy: :nothing }
 }
@@ -160,7 +160,7 @@ fn parse(saved: [u8], written: FileTime) -> Pending? {
         record.open_tiles(intent)
         steps.push(intent)
       }
-      :copied(files) => copies[files.copied] = files
+      :copied(files) => copies[files.tile] = files
       :cleared(name) => record.open.swap_remove(name)
     }
   }

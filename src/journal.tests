@@ -53,3 +53,9 @@ test "a line that's damaged isn't taken for a torn end" {
   links.folder.save(file, "{json.encode(move)}\n{each("", "\{", "\{}")}\n{json.encode(swap)}\n")
   expect pending(links) fails error.Error
 }
+
+test "the line of a copy is read and written as it always was" {
+  line = `{"copied":"r/w1","original":{"inode":7,"modified":"1799509113963536174","created":3},`
+    + `"draft":{"inode":8,"modified":"1799509113963536174","created":4}}`
+  expect parse_line(line) is :copied(files) and files.tile == "r/w1" and json.encode(files) == line
+}

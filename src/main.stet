@@ -64,8 +64,8 @@ claim never uses Mover.move_tile except [Mover.carry_out, Mover.recover]
 claim never uses Mover.keep_linked_copy except [Mover.recover]
 claim never uses Mover.carry_out except [commands.apply]
 
-// The program reads only its tables, its tree and its disks, apart from the look for a mark above a
-// new disk. package.stet has to allow any read for that look, so these claims limit the rest.
+// The program reads only its tables, its tree and its disks, apart from the look for an owner link
+// above a new disk. package.stet has to allow any read for that, so these claims limit the rest.
 claim never uses files except [
   // These can't leave a folder or a file that's already open.
   io.File.read_exact,
@@ -121,8 +121,8 @@ claim before io.is_within(a, b) { is_tree_or_disk(a) and is_tree_or_disk(b) }
 claim before io.make_folders(path, _) { is_tree_or_disk(path) }
 claim before io.real_path(path) { is_tree_or_disk(path) }
 claim never uses file_details.metadata except [store.Place.refuse_if_replaced]
-claim never uses io.exists except [store.has_mark]
-claim never uses store.has_mark except [Store.enroll_disks]
+claim never uses io.exists except [store.has_owner_link]
+claim never uses store.has_owner_link except [Store.enroll_disks]
 
 spec fn is_table(path: Path) -> Bool {
   any cli.read<Options>(_, _, _, _, _) returned options {

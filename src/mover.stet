@@ -2,8 +2,8 @@
 import error
 import io
 import ./catalog { Tile, work_folder }
-import ./journal { Intent, Pending, Record, Trail }
-import ./marks
+import ./identity { Evidence, Trail }
+import ./journal { Intent, Pending, Record }
 import ./plan { Step }
 import ./stock
 import ./store { Location, Store }
@@ -37,8 +37,8 @@ pub type Mover {
     }
   }
 
-// Whether each disk that a tile has been moved to is marked.
-pub spec fn marks_targets(got_copy: [Bool]) -> Bool {
+// Whether `got_copy` is true of each disk that a tile has been moved to.
+pub spec fn tracks_targets(got_copy: [Bool]) -> Bool {
   every Mover.move_tile(_, _, _, _, to) returned _ { got_copy.get(to) == true }
 }
 
@@ -116,7 +116,7 @@ pub fn Mover.carry_out(edit self, step: Step, tiles: [Tile], sizes: [Size]) {
   claim if succeeds {
     Mover.move_tile never failed
       and Mover.move_tile.calls.size == 1 + Int(step.partner is not none)
-      and marks_targets(@got_copy)
+      and tracks_targets(@got_copy)
   }
 
   claim if succeeds {
@@ -285,7 +285,7 @@ pub fn Mover.recover(edit self) -> Recovery? {
   }
 
   claim Mover.move_tile.calls.size <= 1
-  claim if succeeds { marks_targets(@got_copy) and tracks_switches(@lingering) }
+  claim if succeeds { tracks_targets(@got_copy) and tracks_switches(@lingering) }
 
   pending = journal.pending(@survey.links) else {
     // The last run may have removed its record without making that durable.
@@ -495,8 +495,8 @@ fn Mover.move_tile(edit self, name: Str, size: Size, from: Size, to: Size) {
   require from != to
 
   // The copy goes to the disk that had room for it.
-  claim before transfer.copy_tile(copied, bytes, source, target, _, _) {
-    copied == name
+  claim before transfer.copy_tile(tile, bytes, source, target, _, _) {
+    tile == name
       and bytes == size
       and identical(source, (old @survey).disks[from])
       and identical(target, (old @survey).disks[to])
@@ -506,13 +506,13 @@ fn Mover.move_tile(edit self, name: Str, size: Size, from: Size, to: Size) {
   claim transfer.copy_tile.calls.size <= 1
 
   // The link goes to the disk that got the copy, and the spare is the one that it was made from.
-  claim before transfer.switch_link(survey, settled, kept, spare, linger, evidence, copied) {
+  claim before transfer.switch_link(survey, settled, kept, spare, linger, evidence, version) {
     any transfer.copy_tile(tile, bytes, source, target, _, _) returned original {
       tile == settled
         and bytes == size
         and identical(source, survey.disks[spare])
         and identical(target, survey.disks[kept])
-        and copied == original.version
+        and version == original.version
         and evidence == :marked(original.mark)
     }
       and kept == to
@@ -552,6 +552,6 @@ fn Mover.move_tile(edit self, name: Str, size: Size, from: Size, to: Size) {
   @got_copy[to] = true
   if edit @gauges[to] is some(gauge) { gauge.used += size }
 
-  evidence = marks.Evidence.marked(original.mark)
+  evidence = Evidence.marked(original.mark)
   @let_linger(transfer.switch_link(@survey, name, to, from, @linger, evidence, original.version))
 }

@@ -167,7 +167,7 @@ pub fn Place.is_enrolled(self) -> Bool { @target_of(owner_link) is not none }
 
 // The tree has a folder of this name for each disk that it has enrolled. Nothing else tells a new
 // disk from the mount point of one that's offline.
-fn record_of(disk: Place) -> Text { "{work_folder}/disks{disk.root}/{work_folder}" }
+fn enrollment_of(disk: Place) -> Text { "{work_folder}/disks{disk.root}/{work_folder}" }
 
 pub fn Store.enroll_disks(self) {
   claim never uses files except [
@@ -177,12 +177,12 @@ pub fn Store.enroll_disks(self) {
     io.Folder.sync,
   ]
 
-  claim before has_mark(folder) {
+  claim before has_owner_link(folder) {
     any Place.is_enrolled(disk) returned false { disk.root.starts_with(folder) }
   }
 
   for disk in @disks {
-    if @links.folder.exists(record_of(disk)) and not disk.folder.exists(work_folder) {
+    if @links.folder.exists(enrollment_of(disk)) and not disk.folder.exists(work_folder) {
       fail error.other(
         "is {disk.root} mounted? If it's a new disk in place of the old, make {work_folder} in it"
       )
@@ -197,7 +197,7 @@ pub fn Store.enroll_disks(self) {
     disk.folder.make_folders(work_folder)
     if not disk.is_enrolled() { disk.make_link(owner_link, @links.root) }
     disk.folder.sync(work_folder)
-    @links.folder.make_folders(record_of(disk))
+    @links.folder.make_folders(enrollment_of(disk))
   }
 }
 
@@ -205,7 +205,7 @@ pub fn Store.enroll_disks(self) {
 // a move would only change one.
 fn nested_disk(disk: Place) -> Text? {
   for folder in folders_above(disk.root) {
-    if has_mark(folder) { return "{folder}/" }
+    if has_owner_link(folder) { return "{folder}/" }
   }
 
   for entry in disk.list_all() {
@@ -216,7 +216,7 @@ fn nested_disk(disk: Place) -> Text? {
 }
 
 // This is the only look outside the tables, the tree and the disks.
-fn has_mark(folder: Str) -> Bool {
+fn has_owner_link(folder: Str) -> Bool {
   claim before io.exists(path) { path == system.any_path("{folder}/{owner_link}") }
 
   io.exists(system.any_path("{folder}/{owner_link}"))

@@ -8,28 +8,14 @@ import tasks
 import unix { Metadata, Process }
 import ./attributes { Attributes }
 import ./catalog { work_folder }
+import ./identity { Evidence, Original, Version, version_of }
 import ./journal { Copied, Record }
-import ./marks { Evidence, Mark }
 import ./store { Place, Store }
 import ./tile_paths { Twins, folder_of, folders_above }
 
 const draft_link = "{work_folder}/link"
 const draft_name = "{work_folder}-draft"
 const chunk_bytes = 1 << 20
-
-// Tells one version of a file from another. `changed` also moves with the file's permissions, and
-// with a write whose time was put back.
-pub type Version { device: Int, inode: Int, size: Int, modified: FileTime, changed: FileTime }
-
-fn version_of(file: Metadata) -> Version {
-  Version {
-    device: file.device,
-    inode: file.inode,
-    size: file.size,
-    modified: file.modified,
-    changed: file.changed,
-  }
-}
 
 // A file or a folder is finished under this name, and then renamed. It's in the same folder,
 // because a power cut can leave both names after a rename between two.
@@ -60,9 +46,6 @@ pub fn remove_all_drafts(disk: Place) {
     if entry.name == draft_of(entry.name) { remove_drafts(entry.name, disk) }
   }
 }
-
-// The file that a copy was made from.
-pub data Original { version: Version, mark: Mark }
 
 // Puts a whole, durable copy on `to`, or fails. It writes at most `size` bytes there, and replaces
 // nothing.
@@ -117,7 +100,7 @@ pub fn copy_tile(
 
   // It's on record by then, so a recovery can tell it from a file of the user's.
   claim before io.Folder.rename_new(_, _, new_name, _, _) {
-    new_name != name or any Record.note_copy(_, _, files) returned _ { files.copied == name }
+    new_name != name or any Record.note_copy(_, _, files) returned _ { files.tile == name }
   }
 
   // A power cut can't take away a folder that the copy is in.
@@ -138,7 +121,7 @@ pub fn copy_tile(
     file_details.set_metadata,
   ]
 
-  copied = {
+  original = {
     make_folders_like(name, from, to)
     write_draft(name, size, from, to, links, edit record)
   } catch e {
@@ -148,7 +131,7 @@ pub fn copy_tile(
   }
 
   to.folder.rename_new(draft_of(name), name)
-  copied
+  original
 }
 
 // Every chunk has been written, and the file with this name was synced after the last of them.
@@ -181,15 +164,13 @@ fn write_draft(
 ) -> Original {
   refuse_if_being_written(name, from)
   refuse_if_mismatched(name, from, to)
-  original = from.folder.open(name)
-  details = file_details.metadata_of(original)
-  wanted = attributes.of(original)
+  source = from.folder.open(name)
+  details = file_details.metadata_of(source)
+  wanted = attributes.of(source)
 
   // This copies what attributes it can, and drops the rest without failing.
   draft = to.folder.create_new(draft_of(name), replacing: name, replacing_in: from.folder)
-  has_group = file_details.copy_permissions(original, draft) catch e {
-    fail cannot_move(name, "{e}")
-  }
+  has_group = file_details.copy_permissions(source, draft) catch e { fail cannot_move(name, "{e}") }
 
   if has_lost_owner(details, file_details.metadata_of(draft)) {
     fail cannot_move(name, "its copy on {to.root} can't have its owner")
@@ -197,14 +178,14 @@ fn write_draft(
 
   if not has_group { fail cannot_keep_group(name, from) }
 
-  if original.size() != size { fail original.error(:changed) }
+  if source.size() != size { fail source.error(:changed) }
   for at in 0..size by chunk_bytes {
-    chunk = original.read_exact(at, min(chunk_bytes, size - at)) else fail original.error(:changed)
+    chunk = source.read_exact(at, min(chunk_bytes, size - at)) else fail source.error(:changed)
     draft.write_at(at, chunk)
   }
 
   file_details.set_metadata(draft, modified: details.modified, accessed: details.accessed)
-  if draft.size() != size { fail original.error(:changed) }
+  if draft.size() != size { fail source.error(:changed) }
   draft.sync()
 
   // A write can take an attribute away, so this comes after the last.
@@ -214,19 +195,19 @@ fn write_draft(
   }
 
   // A copy that's already out of date is dropped while it's still a draft.
-  copied = Original { version: version_of(details), mark: marks.of_original(original) }
-  refuse_if_changed(name, from, copied.version)
+  original = Original { version: version_of(details), mark: identity.strict_mark_of(source) }
+  refuse_if_changed(name, from, original.version)
   refuse_if_mismatched(name, from, to)
 
   // So is one that's only on record in a tree that has been replaced.
   record.note_copy(links, Copied {
-    copied: name,
-    original: copied.mark,
-    draft: marks.of_draft(draft),
+    tile: name,
+    original: original.mark,
+    draft: identity.loose_mark_of(draft),
   })
 
   refuse_if_replaced(links, from, to)
-  copied
+  original
 }
 
 // A new folder gets the permissions of its twin, so that the same people can read the tile.
@@ -325,8 +306,8 @@ fn link_at(name: Str, links: Place) -> Link? {
   Link { target, made: (try file_details.metadata_in(links.folder, name)).modified }
 }
 
-// Points the link at the copy on `kept`. If the link is to leave `spare`, then `copied` is the
-// version there that the kept copy was made from.
+// Points the link at the copy on `kept`. If the link is to leave `spare`, then `copied_version` is
+// the version there that the kept copy was made from.
 pub fn switch_link(
   survey: Store,
   name: Str,
@@ -334,7 +315,7 @@ pub fn switch_link(
   spare: Size,
   linger: Duration,
   evidence: Evidence,
-  copied: Version? = none,
+  copied_version: Version? = none,
 ) -> Spare {
   // The link is replaced in one durable step, by one that leads to the kept copy.
   claim before io.Folder.rename(folder, old_name, new_name, durable, into) {
@@ -347,7 +328,7 @@ pub fn switch_link(
       and after Place.make_link(_, _, _) returned _ {
         may_replace_link(name, survey.links, survey.disks[kept], survey.disks[spare]) returned true
           and are_in_place(survey, kept, spare)
-          and if copied is some(version) {
+          and if copied_version is some(version) {
             refuse_if_being_written(name, survey.disks[spare]) returned _
               and refuse_if_changed(name, survey.disks[spare], version) returned _
               and refuse_if_mismatched(name, survey.disks[spare], survey.disks[kept]) returned _
@@ -377,7 +358,7 @@ pub fn switch_link(
 
   claim never uses files except [files.read, Place.make_link, io.Folder.rename, io.Folder.remove]
 
-  point_link(name, survey.links, survey.disks[kept], survey.disks[spare], copied)
+  point_link(name, survey.links, survey.disks[kept], survey.disks[spare], copied_version)
   link = link_at(name, survey.links)
   size = survey.copy_on(spare, name)?.size
   Spare { name, disk: spare, kept, size, due: Clock.monotonic() + linger, link, evidence }
@@ -452,11 +433,11 @@ fn copies_differ(survey: Store, spare: Spare) -> error.Error {
   error.other("both {kept.path_of(name)} and {extra.path_of(name)} were kept: they differ")
 }
 
-fn point_link(name: Str, links: Place, kept: Place, spare: Place, copied: Version?) {
+fn point_link(name: Str, links: Place, kept: Place, spare: Place, copied_version: Version?) {
   links.folder.remove(draft_link, durable: false)
   links.make_link(draft_link, kept.path_of(name))
   refuse_if_replaced(links, kept, spare)
-  if copied is some(version) {
+  if copied_version is some(version) {
     refuse_if_being_written(name, spare)
     refuse_if_changed(name, spare, version)
     refuse_if_mismatched(name, spare, kept)

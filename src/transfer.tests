@@ -22,7 +22,7 @@ fn Store.copy_to_b(self, size: Size) -> ignorable Original {
   copy_tile(tile, size, @disks[0], @disks[1], @links, edit record)
 }
 
-fn old_copy() -> Evidence { :marked(marks.of_original(io.open("a/r/deep/t"))) }
+fn old_copy() -> Evidence { :marked(identity.strict_mark_of(io.open("a/r/deep/t"))) }
 
 fn Store.settle_on_b(self) {
   remove_spare(self, switch_link(self, tile, 1, 0, 0s, old_copy()))
@@ -104,9 +104,9 @@ test "an old copy that's open for writing isn't removed, since its next write wo
 
 test "the link stays on a tile that was opened for writing during its copy" {
   survey = survey_with("12345")
-  copied = survey.copy_to_b(5).version
+  version = survey.copy_to_b(5).version
   writer = io.open_to_write("a/r/deep/t")
-  expect refusal(() => { _ = switch_link(survey, tile, 1, 0, 0s, old_copy(), copied) })
+  expect refusal(() => { _ = switch_link(survey, tile, 1, 0, 0s, old_copy(), version) })
     == being_written
   writer.add("6")
   expect survey.locate(tile) == store.Location { disk: 0, size: 6 }
