@@ -3,7 +3,7 @@
 part transfer/copying, transfer/switching, transfer/removal, transfer/refusals
 
 import error
-import file_details
+import file_details { Opened }
 import io
 import system { FileTime }
 import tasks

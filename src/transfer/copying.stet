@@ -107,10 +107,7 @@ pub fn copy_tile(
     file_details.set_metadata,
   ]
 
-  original = {
-    make_folders_like(name, from, to)
-    write_draft(name, size, from, to, links, edit record)
-  } catch e {
+  original = prepare_draft(name, size, from, to, links, edit record) catch e {
     // The space shouldn't have to wait for the next run, which removes the draft if this can't.
     remove_drafts(name, to) catch _ {}
     fail e
@@ -140,7 +137,8 @@ spec fn has_owner(original: Str, draft: Str) -> Bool {
   }
 }
 
-fn write_draft(
+// Does all that comes before the draft gets the tile's name.
+fn prepare_draft(
   name: Str,
   size: Size,
   from: Place,
@@ -148,22 +146,45 @@ fn write_draft(
   links: Place,
   edit record: Record,
 ) -> Original {
+  make_folders_like(name, from, to)
   refuse_if_being_written(name, from)
   refuse_if_mismatched(name, from, to)
+  (original, draft) = write_draft(name, size, from, to)
+
+  // A copy that's already out of date is dropped while it's still a draft.
+  refuse_if_changed(name, from, original.version)
+  refuse_if_mismatched(name, from, to)
+
+  // So is one that's only on record in a tree that has been replaced.
+  files = Copied { tile: name, original: original.mark, draft: identity.loose_mark_of(draft) }
+  record.note_copy(links, files)
+  refuse_if_replaced(links, from, to)
+  original
+}
+
+// Returns the file that was copied, and its draft.
+fn write_draft(name: Str, size: Size, from: Place, to: Place) -> (Original, io.File) {
   source = from.folder.open(name)
   details = file_details.metadata_of(source)
   wanted = attributes.of(source)
 
   // This copies what attributes it can, and drops the rest without failing.
   draft = to.folder.create_new(draft_of(name), replacing: name, replacing_in: from.folder)
-  has_group = file_details.copy_permissions(source, draft) catch e { fail cannot_move(name, "{e}") }
-
-  if has_lost_owner(details, file_details.metadata_of(draft)) {
-    fail cannot_move(name, "its copy on {to.root} can't have its owner")
+  match copy_access(name, source, draft, details.user) {
+    :kept => {}
+    :lost_owner => fail cannot_keep_owner(name, "its copy on {to.root}")
+    :lost_group => fail cannot_keep_group(name, from)
   }
 
-  if not has_group { fail cannot_keep_group(name, from) }
+  copy_contents(source, details, draft, size)
 
+  // A write can take an attribute away, so this comes after the last.
+  refuse_if_attribute_is_lost(name, wanted, draft, to)
+  (Original { version: version_of(details), mark: identity.strict_mark_of(source) }, draft)
+}
+
+// Gives the draft the source's bytes and times, and syncs it.
+fn copy_contents(source: io.File, details: Metadata, draft: io.File, size: Size) {
   if source.size() != size { fail source.error(:changed) }
   for at in 0..size by chunk_bytes {
     chunk = source.read_exact(at, min(chunk_bytes, size - at)) else fail source.error(:changed)
@@ -173,27 +194,6 @@ fn write_draft(
   file_details.set_metadata(draft, modified: details.modified, accessed: details.accessed)
   if draft.size() != size { fail source.error(:changed) }
   draft.sync()
-
-  // A write can take an attribute away, so this comes after the last.
-  lost = wanted.missing_from(draft) catch e { fail cannot_move(name, "{e}") }
-  if lost is some(attribute) {
-    fail cannot_move(name, "its copy on {to.root} can't have the attribute {attribute}")
-  }
-
-  // A copy that's already out of date is dropped while it's still a draft.
-  original = Original { version: version_of(details), mark: identity.strict_mark_of(source) }
-  refuse_if_changed(name, from, original.version)
-  refuse_if_mismatched(name, from, to)
-
-  // So is one that's only on record in a tree that has been replaced.
-  record.note_copy(links, Copied {
-    tile: name,
-    original: original.mark,
-    draft: identity.loose_mark_of(draft),
-  })
-
-  refuse_if_replaced(links, from, to)
-  original
 }
 
 // A new folder gets the permissions of its twin, so that the same people can read the tile.
@@ -208,32 +208,40 @@ fn make_folders_like(name: Str, from: Place, to: Place) {
   ]
 
   for folder in folders_above(name) {
-    if not to.folder.exists(folder) {
-      to.folder.make_folders(draft_of(folder))
-      (twin, draft) = (from.folder.subfolder(folder), to.folder.subfolder(draft_of(folder)))
-      has_group = file_details.copy_permissions(twin, draft) catch e {
-        fail cannot_move(name, "{e}")
-      }
-
-      details = file_details.metadata_of(twin)
-      if from.gate_of(folder) != :everyone
-          and has_lost_owner(details, file_details.metadata_of(draft)) {
-        fail cannot_move(name, "a copy of {from.path_of(folder)} can't have its owner")
-      }
-
-      if not has_group { fail cannot_keep_group(folder, from) }
-
-      // That leaves out the set-group-ID bit, and the sticky bit that stops others removing tiles.
-      file_details.set_metadata(draft, mode: details.mode)
-      to.folder.rename_new(draft_of(folder), folder)
-    }
+    if not to.folder.exists(folder) { make_folder_like(folder, name, from, to) }
 
     // Even one that was there may not be durable, if the run that made it was killed.
     to.folder.sync(folder_of(folder))
   }
 }
 
-// Only root can give a file away. `copy_permissions` tries to, but doesn't say if the disk refuses.
-fn has_lost_owner(original: Metadata, draft: Metadata) -> Bool {
-  draft.user != original.user and Process.user() == 0
+fn make_folder_like(folder: Str, tile: Str, from: Place, to: Place) {
+  to.folder.make_folders(draft_of(folder))
+  (twin, draft) = (from.folder.subfolder(folder), to.folder.subfolder(draft_of(folder)))
+  details = file_details.metadata_of(twin)
+  owner = if from.gate_of(folder) == :everyone { none } else { some(details.user) }
+  match copy_access(tile, twin, draft, owner) {
+    :kept => {}
+    :lost_owner => fail cannot_keep_owner(tile, "a copy of {from.path_of(folder)}")
+    :lost_group => fail cannot_keep_group(folder, from)
+  }
+
+  // That leaves out the set-group-ID bit, and the sticky bit that stops others removing tiles.
+  file_details.set_metadata(draft, mode: details.mode)
+  to.folder.rename_new(draft_of(folder), folder)
+}
+
+type Access = kept | lost_owner | lost_group
+
+// Gives the draft of a tile, or of one of its folders, the source's permissions, owner and group.
+// `owner` is the source's, or none if it doesn't matter who owns the draft.
+fn copy_access(tile: Str, source: any Opened, draft: any Opened, owner: Int?) -> Access {
+  has_group = file_details.copy_permissions(source, draft) catch e { fail cannot_move(tile, "{e}") }
+
+  // Only root can give a file away. `copy_permissions` tries, but doesn't say if the disk refuses.
+  if owner is some(user) and file_details.metadata_of(draft).user != user and Process.user() == 0 {
+    return :lost_owner
+  }
+
+  if has_group { :kept } else { :lost_group }
 }

@@ -28,6 +28,13 @@ pub fn refuse_if_mismatched(name: Str, from: Place, to: Place) {
   fail error.other("the tile {name} can't move, since {a} and {b} now differ in who may enter")
 }
 
+fn refuse_if_attribute_is_lost(name: Str, wanted: Attributes, draft: io.File, disk: Place) {
+  lost = wanted.missing_from(draft) catch e { fail cannot_move(name, "{e}") }
+  if lost is some(attribute) {
+    fail cannot_move(name, "its copy on {disk.root} can't have the attribute {attribute}")
+  }
+}
+
 fn refuse_if_changed(name: Str, disk: Place, earlier: Version) {
   now = file_details.metadata_in(disk.folder, name).map(file => version_of(file))
   if now != earlier { fail disk.folder.error(name, :changed) }
@@ -67,6 +74,10 @@ fn copies_differ(survey: Store, spare: Spare) -> error.Error {
 
 fn cannot_move(name: Str, why: Str) -> error.Error {
   error.other("the tile {name} can't move, since {system.unquoted_line(why)}")
+}
+
+fn cannot_keep_owner(name: Str, draft: Str) -> error.Error {
+  cannot_move(name, "{draft} can't have its owner")
 }
 
 fn cannot_keep_group(name: Str, disk: Place) -> error.Error {
