@@ -158,7 +158,7 @@ pub fn apply(options: Options, goal: Goal, tiles: [Tile]) {
 
   // The run succeeds only once all of its old copies have gone, and those that it took over.
   claim if succeeds {
-    after transfer.switch_link(_, _, _, _, _, _, _) returned spare {
+    after transfer.switch_link(_, _, _, _) returned spare {
       transfer.remove_spare(_, spare) returned _
     }
   }

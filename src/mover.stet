@@ -2,12 +2,12 @@
 import error
 import io
 import ./catalog { Tile, work_folder }
-import ./identity { Evidence, Trail }
+import ./identity { Trail }
 import ./journal { Intent, Pending, Record }
 import ./plan { Step }
 import ./stock
 import ./store { Location, Store }
-import ./transfer { Spare }
+import ./transfer { Choice, Spare }
 import ./tile_paths { Twins }
 
 // Other programs may add files during a long run, so a disk is measured again before a copy, as
@@ -51,7 +51,7 @@ spec fn forgets_none(earlier: Deque<Spare>, lingering: Deque<Spare>) -> Bool {
 
 // The same, of each whose link has been switched.
 pub spec fn tracks_switches(lingering: Deque<Spare>) -> Bool {
-  after transfer.switch_link(_, _, _, _, _, _, _) returned spare {
+  after transfer.switch_link(_, _, _, _) returned spare {
     lingering.has(spare) or transfer.remove_spare(_, spare) returned _
   }
 }
@@ -401,14 +401,15 @@ fn Mover.disk_at(self, root: Str) -> Size {
 // removed the other may have been killed before that was durable.
 fn Mover.keep_linked_copy(self, name: Str, from: Size, to: Size, trail: Trail) -> Spare {
   // The copy that stays is the one that the link already leads to.
-  claim before transfer.switch_link(survey, settled, kept, spare, linger, evidence, _) {
-    settled == name
-      and (linger == @linger or io.Folder.exists(@survey.disks[spare].folder, name) returned false)
+  claim before transfer.switch_link(survey, purpose, choice, linger) {
+    choice.name == name
+      and (linger == @linger
+        or io.Folder.exists(@survey.disks[choice.spare].folder, name) returned false)
       and identical(survey, @survey)
-      and ((kept == from and spare == to and evidence == trail.new_copy)
-        or (kept == to and spare == from and evidence == trail.original))
+      and ((choice.kept == from and choice.spare == to and purpose == :recovery(trail.new_copy))
+        or (choice.kept == to and choice.spare == from and purpose == :recovery(trail.original)))
       and any Store.locate(_, located) returned location {
-        located == name and location.disk == kept
+        located == name and location.disk == choice.kept
       }
   }
 
@@ -421,7 +422,8 @@ fn Mover.keep_linked_copy(self, name: Str, from: Size, to: Size, trail: Trail) -
   }
 
   linger = if @survey.disks[spare].folder.exists(name) { @linger } else { 0s }
-  transfer.switch_link(@survey, name, location.disk, spare, linger, evidence)
+  choice = Choice { name, kept: location.disk, spare }
+  transfer.switch_link(@survey, :recovery(evidence), choice, linger)
 }
 
 // Fails if something has changed, so that this move is no longer the one that was planned.
@@ -506,25 +508,23 @@ fn Mover.move_tile(edit self, name: Str, size: Size, from: Size, to: Size) {
   claim transfer.copy_tile.calls.size <= 1
 
   // The link goes to the disk that got the copy, and the spare is the one that it was made from.
-  claim before transfer.switch_link(survey, settled, kept, spare, linger, evidence, version) {
+  claim before transfer.switch_link(survey, purpose, choice, linger) {
     any transfer.copy_tile(tile, bytes, source, target, _, _) returned original {
-      tile == settled
+      tile == choice.name
         and bytes == size
-        and identical(source, survey.disks[spare])
-        and identical(target, survey.disks[kept])
-        and version == original.version
-        and evidence == :marked(original.mark)
+        and identical(source, survey.disks[choice.spare])
+        and identical(target, survey.disks[choice.kept])
+        and purpose == :move(original)
     }
-      and kept == to
-      and spare == from
+      and choice.kept == to
+      and choice.spare == from
       and identical(survey, old @survey)
       and linger == old @linger
   }
 
   claim if succeeds {
-    @got_copy[to] and any transfer.switch_link(_, _, _, _, _, _, _) returned spare {
-      @lingering.last() == spare
-    }
+    @got_copy[to]
+      and any transfer.switch_link(_, _, _, _) returned spare { @lingering.last() == spare }
   }
 
   claim every earlier in old @lingering { @lingering.has(earlier) }
@@ -552,6 +552,6 @@ fn Mover.move_tile(edit self, name: Str, size: Size, from: Size, to: Size) {
   @got_copy[to] = true
   if edit @gauges[to] is some(gauge) { gauge.used += size }
 
-  evidence = Evidence.marked(original.mark)
-  @let_linger(transfer.switch_link(@survey, name, to, from, @linger, evidence, original.version))
+  choice = Choice { name, kept: to, spare: from }
+  @let_linger(transfer.switch_link(@survey, :move(original), choice, @linger))
 }

@@ -24,8 +24,10 @@ fn Store.copy_to_b(self, size: Size) -> ignorable Original {
 
 fn old_copy() -> Evidence { :marked(identity.strict_mark_of(io.open("a/r/deep/t"))) }
 
+const keep_b = Choice { name: tile, kept: 1, spare: 0 }
+
 fn Store.settle_on_b(self) {
-  remove_spare(self, switch_link(self, tile, 1, 0, 0s, old_copy()))
+  remove_spare(self, switch_link(self, :recovery(old_copy()), keep_b, 0s))
 }
 
 // No two of its chunks are alike.
@@ -104,10 +106,9 @@ test "an old copy that's open for writing isn't removed, since its next write wo
 
 test "the link stays on a tile that was opened for writing during its copy" {
   survey = survey_with("12345")
-  version = survey.copy_to_b(5).version
+  original = survey.copy_to_b(5)
   writer = io.open_to_write("a/r/deep/t")
-  expect refusal(() => { _ = switch_link(survey, tile, 1, 0, 0s, old_copy(), version) })
-    == being_written
+  expect refusal(() => { _ = switch_link(survey, :move(original), keep_b, 0s) }) == being_written
   writer.add("6")
   expect survey.locate(tile) == store.Location { disk: 0, size: 6 }
 }

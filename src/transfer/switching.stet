@@ -3,32 +3,47 @@ part of transfer
 
 const draft_link = "{work_folder}/link"
 
-// Points the link at the copy on `kept`. If the link is to leave `spare`, then `copied_version` is
-// the version there that the kept copy was made from.
-pub fn switch_link(
-  survey: Store,
-  name: Str,
-  kept: Size,
-  spare: Size,
-  linger: Duration,
-  evidence: Evidence,
-  copied_version: Version? = none,
-) -> Spare {
+// Which of two disks is to keep a tile.
+pub data Choice { name: Text, kept: Size, spare: Size }
+
+pub type Purpose =
+  | move(Original)      // The link leaves this file, which the kept copy was just made from.
+  | recovery(Evidence)  // It's made again as it was. The evidence is of the spare copy.
+
+// Points the link at the kept copy, and begins the other's linger.
+pub fn switch_link(survey: Store, purpose: Purpose, choice: Choice, linger: Duration) -> Spare {
   // The link is replaced in one durable step, by one that leads to the kept copy.
   claim before io.Folder.rename(folder, old_name, new_name, durable, into) {
     identical(folder, survey.links.folder)
       and old_name == draft_link
-      and new_name == name
+      and new_name == choice.name
       and durable
       and into is none
-      and Place.make_link(survey.links, draft_link, survey.disks[kept].path_of(name)) returned _
+      and Place.make_link(
+        survey.links,
+        draft_link,
+        survey.disks[choice.kept].path_of(choice.name),
+      ) returned _
       and after Place.make_link(_, _, _) returned _ {
-        may_replace_link(name, survey.links, survey.disks[kept], survey.disks[spare]) returned true
-          and are_in_place(survey, kept, spare)
-          and if copied_version is some(version) {
-            refuse_if_being_written(name, survey.disks[spare]) returned _
-              and refuse_if_changed(name, survey.disks[spare], version) returned _
-              and refuse_if_mismatched(name, survey.disks[spare], survey.disks[kept]) returned _
+        may_replace_link(
+          choice.name,
+          survey.links,
+          survey.disks[choice.kept],
+          survey.disks[choice.spare],
+        ) returned true
+          and are_in_place(survey, choice.kept, choice.spare)
+          and if purpose is :move(original) {
+            refuse_if_being_written(choice.name, survey.disks[choice.spare]) returned _
+              and refuse_if_changed(
+                choice.name,
+                survey.disks[choice.spare],
+                original.version,
+              ) returned _
+              and refuse_if_mismatched(
+                choice.name,
+                survey.disks[choice.spare],
+                survey.disks[choice.kept],
+              ) returned _
           }
       }
   }
@@ -36,10 +51,13 @@ pub fn switch_link(
   claim Place.make_link.calls.size <= 1
   claim if succeeds { io.Folder.rename returned _ }
   claim if succeeds {
-    result.name == name
-      and result.kept == kept
-      and result.disk == spare
-      and result.evidence == evidence
+    result.name == choice.name
+      and result.kept == choice.kept
+      and result.disk == choice.spare
+      and result.evidence == match purpose {
+        :move(original) => :marked(original.mark)
+        :recovery(evidence) => evidence
+      }
   }
 
   // The linger is counted from a time after that.
@@ -55,19 +73,14 @@ pub fn switch_link(
 
   claim never uses files except [files.read, Place.make_link, io.Folder.rename, io.Folder.remove]
 
-  point_link(name, survey.links, survey.disks[kept], survey.disks[spare], copied_version)
-  link = link_at(name, survey.links)
-  size = survey.copy_on(spare, name)?.size
-  Spare { name, disk: spare, kept, size, due: Clock.monotonic() + linger, link, evidence }
-}
-
-fn point_link(name: Str, links: Place, kept: Place, spare: Place, copied_version: Version?) {
+  (name, links) = (choice.name, survey.links)
+  (kept, spare) = (survey.disks[choice.kept], survey.disks[choice.spare])
   links.folder.remove(draft_link, durable: false)
   links.make_link(draft_link, kept.path_of(name))
   refuse_if_replaced(links, kept, spare)
-  if copied_version is some(version) {
+  if purpose is :move(original) {
     refuse_if_being_written(name, spare)
-    refuse_if_changed(name, spare, version)
+    refuse_if_changed(name, spare, original.version)
     refuse_if_mismatched(name, spare, kept)
   }
 
@@ -75,6 +88,24 @@ fn point_link(name: Str, links: Place, kept: Place, spare: Place, copied_version
   if not may_replace_link(name, links, kept, spare) { fail link_was_replaced(name, links) }
 
   links.folder.rename(draft_link, name)
+  begin_linger(survey, purpose, choice, linger)
+}
+
+fn begin_linger(survey: Store, purpose: Purpose, choice: Choice, linger: Duration) -> Spare {
+  link = link_at(choice.name, survey.links)
+  size = survey.copy_on(choice.spare, choice.name)?.size
+  Spare {
+    name: choice.name,
+    disk: choice.spare,
+    kept: choice.kept,
+    size,
+    due: Clock.monotonic() + linger,
+    link,
+    evidence: match purpose {
+      :move(original) => :marked(original.mark)
+      :recovery(evidence) => evidence
+    },
+  }
 }
 
 fn may_replace_link(name: Str, links: Place, kept: Place, spare: Place) -> Bool {
