@@ -2,6 +2,7 @@
 import error
 import io
 import ./catalog { Tile, work_folder }
+import ./gauges { Gauge, is_known_to_hold }
 import ./identity { Trail }
 import ./journal { Intent, Pending, Record }
 import ./plan { Step }
@@ -10,17 +11,11 @@ import ./store { Location, Store }
 import ./transfer { Choice, Spare }
 import ./tile_paths { Twins }
 
-// Other programs may add files during a long run, so a disk is measured again before a copy, as
-// often as keeps that one disk's measuring to this fraction of the time.
-const measuring_share = 10
-
-type Gauge { used: Int, trusted_until: MonotonicTime }
-
 pub type Mover {
   pub readonly survey: Store,
   limits: List<Int>,
   linger: Duration,
-  gauges: List<Gauge?>,
+  gauges: List<Gauge>,
   pub readonly got_copy: List<Bool>,  // by disk
   record: Record,
   pub readonly lingering: Deque<Spare>,  // the old copies that have yet to go, oldest first
@@ -59,7 +54,7 @@ pub spec fn tracks_switches(lingering: Deque<Spare>) -> Bool {
 pub fn Mover.new(take survey: Store, take limits: List<Int>, linger: Duration) -> Mover {
   require limits.size == survey.disks.size
   claim if succeeds {
-    result.limits == old limits and result.gauges.all(gauge => gauge is none)
+    result.limits == old limits and result.gauges.all(gauge => gauge.used() is none)
   }
 
   for disk in survey.disks {
@@ -69,7 +64,7 @@ pub fn Mover.new(take survey: Store, take limits: List<Int>, linger: Duration) -
   }
 
   survey.links.folder.make_folders(work_folder)
-  gauges = List<Gauge?>.filled(limits.size, none)
+  gauges = List.filled(limits.size, Gauge())
   got_copy = List.filled(limits.size, false)
   leaving = List.filled(limits.size, 0)
   Mover { survey, limits, linger, gauges, got_copy, record: Record(), lingering: Deque(), leaving }
@@ -213,22 +208,21 @@ fn Mover.remove_spare(edit self, spare: Spare) {
   }
 
   // The gauge follows the removal, or else is dropped.
-  claim if succeeds and @gauges[spare.disk] is some(gauge) {
-    old @gauges[spare.disk] is some(earlier)
-      and any transfer.remove_spare(_, _) returned some(size) { gauge.used == earlier.used - size }
+  claim if succeeds and @gauges[spare.disk].used() is some(used) {
+    (old @gauges[spare.disk]).used() is some(earlier)
+      and any transfer.remove_spare(_, _) returned :removed(some(size)) { used == earlier - size }
   }
 
   claim every other in 0..@gauges.size {
     other == spare.disk or @gauges[other] == old @gauges[other]
   }
 
-  size = transfer.remove_spare(@survey, spare) else {
-    // Someone else removed it, and the gauge may or may not have seen that.
-    @gauges[spare.disk] = none
-    return
-  }
+  match transfer.remove_spare(@survey, spare) {
+    :removed(some(size)) => @gauges[spare.disk].count_removal(size)
 
-  if edit @gauges[spare.disk] is some(gauge) { gauge.used -= size }
+    // Another program may have removed or replaced the file, and the gauge may not have seen that.
+    :removed(none) | :already_gone | :kept => @gauges[spare.disk].forget()
+  }
 }
 
 // Returns the bytes that are now on each disk that got a copy, and none for the others. A gauge
@@ -461,35 +455,16 @@ fn Mover.no_room(self, name: Str, disk: Size) -> error.Error {
   error.other("the disk {@survey.disks[disk].root} no longer has room for {name}")
 }
 
-// What a disk holds, going by its measurement in this call, or else by its gauge from before.
-spec fn is_known_to_hold(disk: store.Place, earlier: Gauge?, used: Int) -> Bool {
-  if stock.bytes_on called {
-    stock.bytes_on.calls.size == 1 and stock.bytes_on(disk) returned used
-  } else {
-    earlier is some(gauge) and gauge.used == used
-  }
-}
-
 fn Mover.has_room(edit self, disk: Size, bytes: Int) -> Bool {
   claim if succeeds {
-    @gauges[disk] is some(gauge)
-      and is_known_to_hold(@survey.disks[disk], old @gauges[disk], gauge.used)
-      and result == (gauge.used + bytes <= @limits[disk])
+    @gauges[disk].used() is some(used)
+      and is_known_to_hold(@survey.disks[disk], old @gauges[disk], used)
+      and result == (used + bytes <= @limits[disk])
   }
 
   claim every other in 0..@gauges.size { other == disk or @gauges[other] == old @gauges[other] }
 
-  began = Clock.monotonic()
-  if @gauges[disk] is some(gauge) and began < gauge.trusted_until {
-    return bytes <= @limits[disk] - gauge.used
-  }
-
-  used = stock.bytes_on(@survey.disks[disk])
-  @gauges[disk] = Gauge {
-    used,
-    trusted_until: began + (Clock.monotonic() - began) * measuring_share,
-  }
-
+  used = @gauges[disk].read(@survey.disks[disk])
   bytes <= @limits[disk] - used
 }
 
@@ -532,9 +507,9 @@ fn Mover.move_tile(edit self, name: Str, size: Size, from: Size, to: Size) {
 
   // The gauge follows the copy, so a later test for room is right without a new measurement.
   claim if succeeds {
-    @gauges[to] is some(gauge)
-      and is_known_to_hold(@survey.disks[to], old @gauges[to], gauge.used - size)
-      and gauge.used <= @limits[to]
+    @gauges[to].used() is some(used)
+      and is_known_to_hold(@survey.disks[to], old @gauges[to], used - size)
+      and used <= @limits[to]
   }
 
   claim every other in 0..@gauges.size { other == to or @gauges[other] == old @gauges[other] }
@@ -550,7 +525,7 @@ fn Mover.move_tile(edit self, name: Str, size: Size, from: Size, to: Size) {
     edit @record,
   )
   @got_copy[to] = true
-  if edit @gauges[to] is some(gauge) { gauge.used += size }
+  @gauges[to].count_copy(size)
 
   choice = Choice { name, kept: to, spare: from }
   @let_linger(transfer.switch_link(@survey, :move(original), choice, @linger))

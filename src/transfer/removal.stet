@@ -1,9 +1,13 @@
 // The last stage of a move: removing the spare copy, once its linger is over.
 part of transfer
 
-// Waits for the rest of the linger, and then removes the spare copy, unless the two differ. Returns
-// its size, or none if it had already gone. A file that may be the user's is left, and named.
-pub fn remove_spare(survey: Store, spare: Spare) -> ignorable Size? {
+pub type Removal =
+  | removed(size: Size?)  // none if the file wasn't there when its size was read, just before
+  | already_gone
+  | kept  // It may be the user's, so it has been named on standard error.
+
+// Waits for the rest of the linger, and then removes the spare copy. It fails if the two differ.
+pub fn remove_spare(survey: Store, spare: Spare) -> ignorable Removal {
   // A file always equals itself, so its only copy would be removed.
   require survey.disks[spare.kept].root != survey.disks[spare.disk].root
 
@@ -45,20 +49,21 @@ pub fn remove_spare(survey: Store, spare: Spare) -> ignorable Size? {
 
       // A disk that was replaced in the last instant still has this copy, so it stays on record.
       disk.refuse_if_replaced()
-      return size
+      :removed(size)
     }
     :different => fail copies_differ(survey, spare)
-    :not_ours => Log.line(
-      "skyspread: kept {disk.path_of(name)}, which isn't known to be a copy that a run left"
-    )
+    :not_ours => {
+      path = disk.path_of(name)
+      Log.line("skyspread: kept {path}, which isn't known to be a copy that a run left")
+      :kept
+    }
     :gone => {
       // The run that removed it may have been killed before that was durable.
       folder = folder_of(name)
       if disk.folder.stat(folder)?.kind == :folder { disk.folder.sync(folder) }
+      :already_gone
     }
   }
-
-  none
 }
 
 // What has the spare copy's name. Only if it's `redundant` would nothing be lost by its removal.
