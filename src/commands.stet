@@ -188,7 +188,7 @@ pub fn apply(options: Options, goal: Goal, tiles: [Tile]) {
     io.write_stdout(report.step_line(entry, tiles, disks))
   }
 
-  worker.clear_all()
+  worker.close_all_moves()
   report_run(options, worker, start, chosen, extras)
 }
 

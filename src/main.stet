@@ -57,8 +57,8 @@ claim never uses files except [
 
 claim never uses transfer.copy_tile except [Mover.move_tile]
 claim never uses transfer.switch_link except [Mover.move_tile, Mover.keep_linked_copy]
-claim never uses transfer.remove_spare except [Mover.remove_spare]
-claim never uses Record.cross_off except [Mover.clear]
+claim never uses transfer.remove_spare except [Mover.reclaim_room]
+claim never uses Record.cross_off except [Mover.close_move]
 claim never uses Record.end except [Record.cross_off, Mover.recover]
 claim never uses Mover.move_tile except [Mover.carry_out, Mover.recover]
 claim never uses Mover.keep_linked_copy except [Mover.recover]

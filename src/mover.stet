@@ -1,4 +1,6 @@
 // Carries out a plan's steps on the real disks.
+part mover/old_copies, mover/recovery
+
 import error
 import io
 import ./catalog { Tile, work_folder }
@@ -35,20 +37,6 @@ pub type Mover {
 // Whether `got_copy` is true of each disk that a tile has been moved to.
 pub spec fn tracks_targets(got_copy: [Bool]) -> Bool {
   every Mover.move_tile(_, _, _, _, to) returned _ { got_copy.get(to) == true }
-}
-
-// Whether each of the `earlier` old copies is still lingering, or has been removed.
-spec fn forgets_none(earlier: Deque<Spare>, lingering: Deque<Spare>) -> Bool {
-  every spare in earlier {
-    lingering.has(spare) or transfer.remove_spare(_, spare) returned _
-  }
-}
-
-// The same, of each whose link has been switched.
-pub spec fn tracks_switches(lingering: Deque<Spare>) -> Bool {
-  after transfer.switch_link(_, _, _, _) returned spare {
-    lingering.has(spare) or transfer.remove_spare(_, spare) returned _
-  }
 }
 
 pub fn Mover.new(take survey: Store, take limits: List<Int>, linger: Duration) -> Mover {
@@ -119,7 +107,7 @@ pub fn Mover.carry_out(edit self, step: Step, tiles: [Tile], sizes: [Size]) {
   }
 
   name = tiles[step.tile].name
-  @clear_due()
+  @close_due_moves()
   @wait_for_room(step.to, sizes[step.tile])
 
   // Try to refuse a swap before its first half, rather than between the two.
@@ -144,282 +132,6 @@ pub fn Mover.carry_out(edit self, step: Step, tiles: [Tile], sizes: [Size]) {
   }
 }
 
-fn Mover.clear_due(edit self) {
-  claim if succeeds { forgets_none(old @lingering, @lingering) }
-
-  while @lingering.first() is some(oldest) and oldest.due <= Clock.monotonic() { @clear_oldest() }
-}
-
-// The plan counts on the room that earlier moves leave, but an old copy takes it up until it goes.
-fn Mover.wait_for_room(edit self, disk: Size, bytes: Size) {
-  claim if succeeds { forgets_none(old @lingering, @lingering) }
-
-  while @leaving[disk] > 0 and not @has_room(disk, bytes) { @clear_oldest() }
-}
-
-fn Mover.let_linger(edit self, spare: Spare) {
-  claim @lingering.has(spare)
-  claim every earlier in old @lingering { @lingering.has(earlier) }
-
-  @leaving[spare.disk] += spare.size else 0
-  @lingering.push_back(spare)
-}
-
-fn Mover.clear_oldest(edit self) {
-  claim if succeeds { forgets_none(old @lingering, @lingering) }
-
-  spare = @lingering.pop_front() else panic("an old copy is lingering")
-  @leaving[spare.disk] -= spare.size else 0
-  @clear(spare)
-}
-
-// Waits for each old copy, and removes it. One that has to stay doesn't hold up the others, since
-// the user may then abandon the record, and nothing would ever remove them.
-pub fn Mover.clear_all(edit self) {
-  claim if succeeds {
-    @lingering.is_empty() and forgets_none(old @lingering, @lingering)
-  }
-
-  var failure: error.Error? = none
-  while not @lingering.is_empty() {
-    invariant failure is not none or forgets_none(old @lingering, @lingering)
-
-    @clear_oldest() catch e {
-      if failure is none { failure = error.other("{e}") }
-    }
-  }
-
-  if failure is some(first) { fail first }
-}
-
-fn Mover.clear(edit self, spare: Spare) {
-  // A tile stays on record until its old copy has gone.
-  claim before Record.cross_off(_, _, name) {
-    name == spare.name and transfer.remove_spare(_, spare) returned _
-  }
-
-  @remove_spare(spare)
-  @record.cross_off(@survey.links, spare.name)
-}
-
-fn Mover.remove_spare(edit self, spare: Spare) {
-  claim before transfer.remove_spare(survey, removed) {
-    identical(survey, old @survey) and removed == spare
-  }
-
-  // The gauge follows the removal, or else is dropped.
-  claim if succeeds and @gauges[spare.disk].used() is some(used) {
-    (old @gauges[spare.disk]).used() is some(earlier)
-      and any transfer.remove_spare(_, _) returned :removed(some(size)) { used == earlier - size }
-  }
-
-  claim every other in 0..@gauges.size {
-    other == spare.disk or @gauges[other] == old @gauges[other]
-  }
-
-  match transfer.remove_spare(@survey, spare) {
-    :removed(some(size)) => @gauges[spare.disk].count_removal(size)
-
-    // Another program may have removed or replaced the file, and the gauge may not have seen that.
-    :removed(none) | :already_gone | :kept => @gauges[spare.disk].forget()
-  }
-}
-
-// Returns the bytes that are now on each disk that got a copy, and none for the others. A gauge
-// won't do, since it misses what other programs have added.
-pub fn Mover.measure_targets(self) -> List<Int?> {
-  claim if succeeds {
-    result.size == @got_copy.size and every disk, bytes in result {
-      if bytes is some(used) {
-        stock.bytes_on(@survey.disks[disk]) returned used
-      } else {
-        not @got_copy[disk]
-      }
-    }
-  }
-
-  var measured = List<Int?>()
-  for number, disk in @survey.disks {
-    measured.push(if @got_copy[number] { stock.bytes_on(disk) } else { none })
-  }
-
-  measured
-}
-
-pub type Recovery =
-  | tidied
-  | finished_swap(bytes: Size)
-  | no_room
-  | name_taken(path: Text)
-  | mismatch(Twins)
-
-pub fn Recovery.message(self) -> Text {
-  left_half = "left an interrupted swap half made"
-  match self {
-    :tidied => "cleared up after an interrupted step"
-    :finished_swap(bytes) =>
-      "finished an interrupted swap ({bytes.with_commas()} bytes, outside the budget)"
-    :no_room => "{left_half}, since its second tile no longer fits"
-    :name_taken(path) => "{left_half}, since {path} is in the way"
-    :mismatch(Twins { a, b }) => "{left_half}, since {a} and {b} differ in who may enter"
-  }
-}
-
-// Deals with the steps that an earlier run didn't finish, if there are any. A move stands if its
-// link has changed, and is otherwise undone. Half a swap may have raised the score, so that's
-// finished.
-pub fn Mover.recover(edit self) -> Recovery? {
-  // Only tiles that are on record are touched, and only the last swap's second tile is copied.
-  claim before Mover.keep_linked_copy(_, name, _, _, _) {
-    any journal.pending(_) returned some(found) { found.record.open.has(name) }
-  }
-
-  claim before Mover.move_tile(_, name, _, _, _) {
-    any journal.pending(_) returned some(found) { found.steps.last()?.partner == name }
-  }
-
-  claim Mover.move_tile.calls.size <= 1
-  claim if succeeds { tracks_targets(@got_copy) and tracks_switches(@lingering) }
-
-  pending = journal.pending(@survey.links) else {
-    // The last run may have removed its record without making that durable.
-    @record.end(@survey.links)
-
-    // Or the user may have removed it, to abandon its steps.
-    for disk in @survey.disks { transfer.remove_all_drafts(disk) }
-    return none
-  }
-
-  @record = pending.record
-  recovery = @resume(pending) catch e {
-    @clear_all()
-    fail e
-  }
-
-  @clear_all()
-  @record.end(@survey.links)
-  recovery
-}
-
-// Starts the linger of every copy that's left over, and finishes half a swap meanwhile.
-fn Mover.resume(edit self, pending: Pending) -> Recovery {
-  claim if succeeds { tracks_switches(@lingering) }
-
-  var failure: error.Error? = none, is_half_made = false
-  for number, step in pending.steps {
-    invariant failure is not none or tracks_switches(@lingering)
-
-    // Only the last step can have been cut short. A tile that fails doesn't hold up any other.
-    is_last = number == pending.steps.size - 1
-    @take_over_tile(step, pending, is_last) catch e {
-      if failure is none { failure = error.other("{e}") }
-    }
-
-    is_half_made = @take_over_partner(step, pending, is_last) catch e {
-      if failure is none { failure = error.other("{e}") }
-      false
-    }
-  }
-
-  if failure is some(first) { fail first }
-  swap = pending.steps[pending.steps.size - 1]
-  partner = swap.partner else return :tidied
-  if not is_half_made { return :tidied }
-
-  // Nothing more is copied while two copies differ.
-  for spare in @lingering { transfer.refuse_if_different(@survey, spare) }
-  @finish_swap(partner, @locate(partner).size, @disk_at(swap.to), @disk_at(swap.from))
-}
-
-fn Mover.take_over_tile(edit self, step: Intent, pending: Pending, is_last: Bool) {
-  claim if succeeds {
-    forgets_none(old @lingering, @lingering) and tracks_switches(@lingering)
-  }
-
-  (from, to) = (@disk_at(step.from), @disk_at(step.to))
-  if is_last { transfer.remove_drafts(step.tile, @survey.disks[to]) }
-  if not pending.record.open.has(step.tile) { return }
-  @let_go(@keep_linked_copy(step.tile, from, to, pending.trail_of(step, step.tile)))
-}
-
-// Does the same for a swap's second tile. Returns true if only the first half has been made.
-fn Mover.take_over_partner(edit self, step: Intent, pending: Pending, is_last: Bool) -> Bool {
-  claim if succeeds {
-    forgets_none(old @lingering, @lingering) and tracks_switches(@lingering)
-  }
-
-  partner = step.partner else return false
-  (from, to) = (@disk_at(step.to), @disk_at(step.from))
-  if is_last { transfer.remove_drafts(partner, @survey.disks[to]) }
-  if not pending.record.open.has(partner) { return false }
-
-  // A tile that was never copied is left alone, unless it has yet to move.
-  trail = pending.trail_of(step, partner)
-  if trail.original is :nothing and @locate(step.tile).disk != from { return false }
-
-  spare = @keep_linked_copy(partner, from, to, trail)
-  if not is_last or spare.kept == to {
-    @let_go(spare)
-    return false
-  }
-
-  // It stays on record, so that the swap can be finished.
-  @remove_spare(spare)
-  @locate(step.tile).disk == from
-}
-
-fn Mover.let_go(edit self, spare: Spare) {
-  if spare.size is none { @clear(spare) } else { @let_linger(spare) }
-}
-
-// Makes the second move of a swap, if it's still allowed.
-fn Mover.finish_swap(edit self, name: Str, size: Size, from: Size, to: Size) -> Recovery {
-  if store.mismatched_folder(name, @survey.disks[from], @survey.disks[to]) is some(twins) {
-    return :mismatch(twins)
-  }
-
-  if @survey.disks[to].folder.exists(name) { return :name_taken(@survey.disks[to].path_of(name)) }
-
-  @wait_for_room(to, size)
-  if not @has_room(to, size) { return :no_room }
-  @move_tile(name, size, from, to)
-  :finished_swap(bytes: size)
-}
-
-fn Mover.disk_at(self, root: Str) -> Size {
-  @survey.disks.find_where(disk => disk.root == root)
-    else fail error.other("an interrupted step needs the disk {root}, which isn't listed")
-}
-
-// This settles the tile even if it has only one copy, since the run that changed its link or
-// removed the other may have been killed before that was durable.
-fn Mover.keep_linked_copy(self, name: Str, from: Size, to: Size, trail: Trail) -> Spare {
-  // The copy that stays is the one that the link already leads to.
-  claim before transfer.switch_link(survey, purpose, choice, linger) {
-    choice.name == name
-      and (linger == @linger
-        or io.Folder.exists(@survey.disks[choice.spare].folder, name) returned false)
-      and identical(survey, @survey)
-      and ((choice.kept == from and choice.spare == to and purpose == :recovery(trail.new_copy))
-        or (choice.kept == to and choice.spare == from and purpose == :recovery(trail.original)))
-      and any Store.locate(_, located) returned location {
-        located == name and location.disk == choice.kept
-      }
-  }
-
-  location = @locate(name)
-  if location.disk != from and location.disk != to { fail has_changed(name) }
-  (spare, evidence) = if location.disk == from {
-    (to, trail.new_copy)
-  } else {
-    (from, trail.original)
-  }
-
-  linger = if @survey.disks[spare].folder.exists(name) { @linger } else { 0s }
-  choice = Choice { name, kept: location.disk, spare }
-  transfer.switch_link(@survey, :recovery(evidence), choice, linger)
-}
-
 // Fails if something has changed, so that this move is no longer the one that was planned.
 fn Mover.confirm(edit self, name: Str, size: Size, from: Size, to: Size, freed: Int) {
   claim if succeeds {
@@ -439,33 +151,6 @@ fn Mover.confirm(edit self, name: Str, size: Size, from: Size, to: Size, freed: 
   transfer.refuse_if_being_written(name, @survey.disks[from])
   transfer.refuse_if_mismatched(name, @survey.disks[from], @survey.disks[to])
   if not @has_room(to, size - freed) { fail @no_room(name, to) }
-}
-
-fn Mover.locate(self, name: Str) -> Location {
-  @survey.locate(name) catch store.Fault(fault) {
-    fail error.other("the tile {name} {fault.message}")
-  }
-}
-
-fn has_changed(name: Str) -> error.Error {
-  error.other("the tile {name} has changed since its move was planned")
-}
-
-fn Mover.no_room(self, name: Str, disk: Size) -> error.Error {
-  error.other("the disk {@survey.disks[disk].root} no longer has room for {name}")
-}
-
-fn Mover.has_room(edit self, disk: Size, bytes: Int) -> Bool {
-  claim if succeeds {
-    @gauges[disk].used() is some(used)
-      and is_known_to_hold(@survey.disks[disk], old @gauges[disk], used)
-      and result == (used + bytes <= @limits[disk])
-  }
-
-  claim every other in 0..@gauges.size { other == disk or @gauges[other] == old @gauges[other] }
-
-  used = @gauges[disk].read(@survey.disks[disk])
-  bytes <= @limits[disk] - used
 }
 
 fn Mover.move_tile(edit self, name: Str, size: Size, from: Size, to: Size) {
@@ -529,4 +214,52 @@ fn Mover.move_tile(edit self, name: Str, size: Size, from: Size, to: Size) {
 
   choice = Choice { name, kept: to, spare: from }
   @let_linger(transfer.switch_link(@survey, :move(original), choice, @linger))
+}
+
+fn Mover.has_room(edit self, disk: Size, bytes: Int) -> Bool {
+  claim if succeeds {
+    @gauges[disk].used() is some(used)
+      and is_known_to_hold(@survey.disks[disk], old @gauges[disk], used)
+      and result == (used + bytes <= @limits[disk])
+  }
+
+  claim every other in 0..@gauges.size { other == disk or @gauges[other] == old @gauges[other] }
+
+  used = @gauges[disk].read(@survey.disks[disk])
+  bytes <= @limits[disk] - used
+}
+
+// Returns the bytes that are now on each disk that got a copy, and none for the others. A gauge
+// won't do, since it misses what other programs have added.
+pub fn Mover.measure_targets(self) -> List<Int?> {
+  claim if succeeds {
+    result.size == @got_copy.size and every disk, bytes in result {
+      if bytes is some(used) {
+        stock.bytes_on(@survey.disks[disk]) returned used
+      } else {
+        not @got_copy[disk]
+      }
+    }
+  }
+
+  var measured = List<Int?>()
+  for number, disk in @survey.disks {
+    measured.push(if @got_copy[number] { stock.bytes_on(disk) } else { none })
+  }
+
+  measured
+}
+
+fn Mover.locate(self, name: Str) -> Location {
+  @survey.locate(name) catch store.Fault(fault) {
+    fail error.other("the tile {name} {fault.message}")
+  }
+}
+
+fn has_changed(name: Str) -> error.Error {
+  error.other("the tile {name} has changed since its move was planned")
+}
+
+fn Mover.no_room(self, name: Str, disk: Size) -> error.Error {
+  error.other("the disk {@survey.disks[disk].root} no longer has room for {name}")
 }

@@ -30,7 +30,7 @@ fn mover_with(limits: List<Int>) -> Mover {
 // Returns the failure's message, if there is one.
 fn Mover.refusal(edit self, step: Step) -> Text? {
   @carry_out(step, tiles(), sizes) catch e { return "{e}" }
-  @clear_all() catch e { return "{e}" }
+  @close_all_moves() catch e { return "{e}" }
   none
 }
 
@@ -106,7 +106,7 @@ test "a gauge counts an old copy until it goes, and doesn't drop twice if I remo
     mover.measure_slowly(1h)
   }
 
-  mover.clear_all()
+  mover.close_all_moves()
   expect mover.has_room(0, 2) and not mover.has_room(0, 3)
 }
 
