@@ -123,7 +123,49 @@ pub data Pending {
   written: FileTime,
 } where steps.size > 0
 
-pub fn Pending.trail_of(self, step: Intent, name: Str) -> Trail {
+// One tile's part in a step that's pending.
+pub data Move {
+  tile: TileName,
+  from: Text,
+  to: Text,
+  follows: TileName?,     // the first tile of its swap, if this is the second
+  is_in_last_step: Bool,  // Only that step can have been cut short.
+  trail: Trail,
+}
+
+// Returns the moves of all the steps, in the order that they were to be made.
+pub fn Pending.moves(self) -> List<Move> {
+  claim every move in result {
+    if move.follows is not none and move.is_in_last_step { @steps.last()?.partner == move.tile }
+  }
+
+  var moves = List<Move>()
+  for number, step in @steps {
+    is_in_last_step = number == @steps.size - 1
+    moves.push(Move {
+      tile: step.tile,
+      from: step.from,
+      to: step.to,
+      follows: none,
+      is_in_last_step,
+      trail: @trail_of(step, step.tile),
+    })
+
+    partner = step.partner else continue
+    moves.push(Move {
+      tile: partner,
+      from: step.to,
+      to: step.from,
+      follows: step.tile,
+      is_in_last_step,
+      trail: @trail_of(step, partner),
+    })
+  }
+
+  moves
+}
+
+fn Pending.trail_of(self, step: Intent, name: Str) -> Trail {
   if @copies.get(name) is some(files) {
     return Trail { original: :marked(files.original), new_copy: :marked(files.draft) }
   }

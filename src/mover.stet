@@ -6,7 +6,7 @@ import io
 import ./catalog { Tile, work_folder }
 import ./gauges { Gauge, is_known_to_hold }
 import ./identity { Trail }
-import ./journal { Intent, Pending, Record }
+import ./journal { Intent, Move, Pending, Record }
 import ./plan { Step }
 import ./stock
 import ./store { Location, Store }

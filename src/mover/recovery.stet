@@ -60,71 +60,56 @@ pub fn Mover.recover(edit self) -> Recovery? {
 fn Mover.resume(edit self, pending: Pending) -> Recovery {
   claim if succeeds { tracks_switches(@lingering) }
 
-  var failure: error.Error? = none, is_half_made = false
-  for number, step in pending.steps {
-    invariant failure is not none or tracks_switches(@lingering)
+  // A tile that fails doesn't hold up any other.
+  var first = FirstFailure {}, second_half: Move? = none
+  for move in pending.moves() {
+    invariant first.failure is not none or tracks_switches(@lingering)
 
-    // Only the last step can have been cut short. A tile that fails doesn't hold up any other.
-    is_last = number == pending.steps.size - 1
-    @take_over_tile(step, pending, is_last) catch e {
-      if failure is none { failure = error.other("{e}") }
+    takeover = @take_over(move, pending) catch e {
+      first.keep(e)
+      continue
     }
 
-    is_half_made = @take_over_partner(step, pending, is_last) catch e {
-      if failure is none { failure = error.other("{e}") }
-      false
-    }
+    if takeover is :yet_to_move { second_half = move }
   }
 
-  if failure is some(first) { fail first }
-  swap = pending.steps[pending.steps.size - 1]
-  partner = swap.partner else return :tidied
-  if not is_half_made { return :tidied }
+  first.pass_on()
+  move = second_half else return :tidied
 
   // Nothing more is copied while two copies differ.
   for spare in @lingering { transfer.refuse_if_different(@survey, spare) }
-  @finish_swap(partner, @locate(partner).size, @disk_at(swap.to), @disk_at(swap.from))
+  @finish_swap(move.tile, @locate(move.tile).size, @disk_at(move.from), @disk_at(move.to))
 }
 
-fn Mover.take_over_tile(edit self, step: Intent, pending: Pending, is_last: Bool) {
+// A tile has `yet_to_move` only if it's the second of the last step's swap, and the first has
+// moved.
+type Takeover = settled | yet_to_move
+
+fn Mover.take_over(edit self, move: Move, pending: Pending) -> Takeover {
   claim if succeeds {
     forgets_none(old @lingering, @lingering) and tracks_switches(@lingering)
   }
 
-  (from, to) = (@disk_at(step.from), @disk_at(step.to))
-  if is_last { transfer.remove_drafts(step.tile, @survey.disks[to]) }
-  if not pending.record.open.has(step.tile) { return }
-  @let_go(@keep_linked_copy(step.tile, from, to, pending.trail_of(step, step.tile)))
-}
+  (from, to) = (@disk_at(move.from), @disk_at(move.to))
+  if move.is_in_last_step { transfer.remove_drafts(move.tile, @survey.disks[to]) }
+  if not pending.record.open.has(move.tile) { return :settled }
 
-// Does the same for a swap's second tile. Returns true if only the first half has been made.
-fn Mover.take_over_partner(edit self, step: Intent, pending: Pending, is_last: Bool) -> Bool {
-  claim if succeeds {
-    forgets_none(old @lingering, @lingering) and tracks_switches(@lingering)
+  // A swap's second tile is left alone if it was never copied, unless the first has moved.
+  if move.follows is some(first)
+      and move.trail.original is :nothing
+      and @locate(first).disk != from {
+    return :settled
   }
 
-  partner = step.partner else return false
-  (from, to) = (@disk_at(step.to), @disk_at(step.from))
-  if is_last { transfer.remove_drafts(partner, @survey.disks[to]) }
-  if not pending.record.open.has(partner) { return false }
-
-  // A tile that was never copied is left alone, unless it has yet to move.
-  trail = pending.trail_of(step, partner)
-  if trail.original is :nothing and @locate(step.tile).disk != from { return false }
-
-  spare = @keep_linked_copy(partner, from, to, trail)
-  if not is_last or spare.kept == to {
-    @let_go(spare)
-    return false
+  spare = @keep_linked_copy(move.tile, from, to, move.trail)
+  if move.follows is some(first) and move.is_in_last_step and spare.kept == from {
+    // Its move stays open, so that the swap can be finished.
+    @reclaim_room(spare)
+    return if @locate(first).disk == from { :yet_to_move } else { :settled }
   }
 
-  // It stays on record, so that the swap can be finished.
-  @reclaim_room(spare)
-  @locate(step.tile).disk == from
-}
-
-fn Mover.let_go(edit self, spare: Spare) {
   if spare.size is none { @close_move(spare) } else { @let_linger(spare) }
+  :settled
 }
 
 // This settles the tile even if it has only one copy, since the run that changed its link or
