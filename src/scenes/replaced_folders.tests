@@ -81,10 +81,8 @@ table Root {
   b
 }
 
-test "whenever a folder is replaced by a copy, the links hold and the next run clears up"
-    with scenarios {
-  set_time_limit(120s)
-  (work, root) = (each(Work.all), each(Root.all).name)
+// The links hold, and the next run clears up.
+fn replace_at_each_operation(work: Work, root: Str) {
   survey = survey_for(work)
   at_each_operation(
     scene => with_work(work, scene),
@@ -104,6 +102,21 @@ test "whenever a folder is replaced by a copy, the links hold and the next run c
       }
     },
   )
+}
+
+test "whenever a folder is replaced by a copy during two moves, no harm is done" with scenarios {
+  set_time_limit(120s)
+  replace_at_each_operation(:two_moves, each(Root.all).name)
+}
+
+test "whenever a folder is replaced by a copy during a swap, no harm is done" with scenarios {
+  set_time_limit(120s)
+  replace_at_each_operation(:one_swap, each(Root.all).name)
+}
+
+test "whenever a folder is replaced by a copy during a recovery, no harm is done" with scenarios {
+  set_time_limit(120s)
+  replace_at_each_operation(:second_half, each(Root.all).name)
 }
 
 // Whether the link of r/w1 has changed, and whether its old copy has gone.
