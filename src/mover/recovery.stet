@@ -64,6 +64,7 @@ fn Mover.resume(edit self, pending: Pending) -> Recovery {
   var first = FirstFailure {}, second_half: Move? = none
   for move in pending.moves() {
     invariant first.failure is not none or tracks_switches(@lingering)
+    invariant if second_half is some(half) { pending.steps.last()?.partner == half.tile }
 
     takeover = @take_over(move, pending) catch e {
       first.keep(e)
@@ -89,6 +90,8 @@ fn Mover.take_over(edit self, move: Move, pending: Pending) -> Takeover {
   claim if succeeds {
     forgets_none(old @lingering, @lingering) and tracks_switches(@lingering)
   }
+
+  claim if succeeds and result is :yet_to_move { move.follows is not none and move.is_in_last_step }
 
   (from, to) = (@disk_at(move.from), @disk_at(move.to))
   if move.is_in_last_step { transfer.remove_drafts(move.tile, @survey.disks[to]) }
