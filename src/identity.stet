@@ -64,8 +64,8 @@ pub type Evidence = marked(Mark) | unchanged_since(FileTime) | nothing
 
 pub fn Evidence.covers(self, file: io.File) -> Bool {
   match self {
-    :marked(mark) => mark
-      == if mark.changed is none { loose_mark_of(file) } else { strict_mark_of(file) }
+    :marked(mark) if mark.changed is none => mark == loose_mark_of(file)
+    :marked(mark) => mark == strict_mark_of(file)
     :unchanged_since(time) => file_details.metadata_of(file).changed <= time
     :nothing => false
   }

@@ -25,8 +25,7 @@ pub data Intent {
 
 pub Intent is Json { is_saved = true }
 
-// The marks of the two files of a tile's move. It's on record before the draft gets the tile's
-// name.
+// The marks of a move's two files. It's on record before the draft gets the tile's name.
 pub data Copied { tile: TileName, original: Mark, draft: Mark }
 
 pub Copied is Json {
@@ -129,7 +128,7 @@ pub data Move {
   from: Text,
   to: Text,
   follows: TileName?,     // the first tile of its swap, if this is the second
-  is_in_last_step: Bool,  // Only that step can have been cut short.
+  is_in_last_step: Bool,  // the only one that can have been cut short
   trail: Trail,
 }
 

@@ -4,14 +4,15 @@ part mover/old_copies, mover/recovery
 import error
 import io
 import ./catalog { Tile, work_folder }
+import ./failures { Failures }
 import ./gauges { Gauge, is_known_to_hold }
 import ./identity { Trail }
 import ./journal { Intent, Move, Pending, Record }
 import ./plan { Step }
 import ./stock
 import ./store { Location, Store }
-import ./transfer { Choice, Spare }
 import ./tile_paths { Twins }
+import ./transfer { Choice, Spare }
 
 pub type Mover {
   pub readonly survey: Store,

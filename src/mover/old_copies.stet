@@ -39,17 +39,6 @@ fn Mover.wait_for_room(edit self, disk: Size, bytes: Size) {
   while @leaving[disk] > 0 and not @has_room(disk, bytes) { @close_oldest_move() }
 }
 
-// For work that goes on after a part of it has failed, and in the end fails as that part did.
-type FirstFailure { failure: error.Error? = none }
-
-fn FirstFailure.keep<E: Shown>(edit self, failure: E) {
-  if @failure is none { @failure = error.other("{failure}") }
-}
-
-fn FirstFailure.pass_on(self) {
-  if @failure is some(failure) { fail failure }
-}
-
 // Waits for each old copy, and removes it. One that has to stay doesn't hold up the others, since
 // the user may then abandon the record, and nothing would ever remove them.
 pub fn Mover.close_all_moves(edit self) {
@@ -57,14 +46,14 @@ pub fn Mover.close_all_moves(edit self) {
     @lingering.is_empty() and forgets_none(old @lingering, @lingering)
   }
 
-  var first = FirstFailure {}
+  var failures = Failures()
   while not @lingering.is_empty() {
-    invariant first.failure is not none or forgets_none(old @lingering, @lingering)
+    invariant failures.first is not none or forgets_none(old @lingering, @lingering)
 
-    @close_oldest_move() catch e { first.keep(e) }
+    @close_oldest_move() catch e { failures.note(e) }
   }
 
-  first.pass_on()
+  failures.fail_if_any()
 }
 
 fn Mover.close_oldest_move(edit self) {

@@ -61,20 +61,20 @@ fn Mover.resume(edit self, pending: Pending) -> Recovery {
   claim if succeeds { tracks_switches(@lingering) }
 
   // A tile that fails doesn't hold up any other.
-  var first = FirstFailure {}, second_half: Move? = none
+  var failures = Failures(), second_half: Move? = none
   for move in pending.moves() {
-    invariant first.failure is not none or tracks_switches(@lingering)
+    invariant failures.first is not none or tracks_switches(@lingering)
     invariant if second_half is some(half) { pending.steps.last()?.partner == half.tile }
 
     takeover = @take_over(move, pending) catch e {
-      first.keep(e)
+      failures.note(e)
       continue
     }
 
     if takeover is :yet_to_move { second_half = move }
   }
 
-  first.pass_on()
+  failures.fail_if_any()
   move = second_half else return :tidied
 
   // Nothing more is copied while two copies differ.
@@ -82,10 +82,10 @@ fn Mover.resume(edit self, pending: Pending) -> Recovery {
   @finish_swap(move.tile, @locate(move.tile).size, @disk_at(move.from), @disk_at(move.to))
 }
 
-// A tile has `yet_to_move` only if it's the second of the last step's swap, and the first has
-// moved.
+// Only the second tile of a swap that's half made has `yet_to_move`.
 type Takeover = settled | yet_to_move
 
+// Removes the tile's drafts, and sees to the copy that its link doesn't lead to.
 fn Mover.take_over(edit self, move: Move, pending: Pending) -> Takeover {
   claim if succeeds {
     forgets_none(old @lingering, @lingering) and tracks_switches(@lingering)

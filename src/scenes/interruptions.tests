@@ -23,7 +23,7 @@ fn kill_in_first_linger(survey: Survey) {
   })
 }
 
-// Kills the swap of `tight` as it waits for room. So far has gone from b to a, and r/w1 is next.
+// Kills the swap of `tight` as it waits for room. The tile far has gone to a, and r/w1 is next.
 pub fn with_half_a_swap_and_its_old_copy(scene: fn()) {
   tight.after_link(() => {
     kill_in_first_linger(tight)

@@ -155,9 +155,11 @@ fn prepare_draft(
   refuse_if_changed(name, from, original.version)
   refuse_if_mismatched(name, from, to)
 
-  // So is one that's only on record in a tree that has been replaced.
+  // allow(slow-guard): a name is short.
   files = Copied { tile: name, original: original.mark, draft: identity.loose_mark_of(draft) }
   record.note_copy(links, files)
+
+  // A draft is dropped too if it's only on record in a tree that has been replaced.
   refuse_if_replaced(links, from, to)
   original
 }
@@ -231,11 +233,11 @@ fn make_folder_like(folder: Str, tile: Str, from: Place, to: Place) {
   to.folder.rename_new(draft_of(folder), folder)
 }
 
-type Access = kept | lost_owner | lost_group
+type AccessOutcome = kept | lost_owner | lost_group
 
 // Gives the draft of a tile, or of one of its folders, the source's permissions, owner and group.
 // `owner` is the source's, or none if it doesn't matter who owns the draft.
-fn copy_access(tile: Str, source: any Opened, draft: any Opened, owner: Int?) -> Access {
+fn copy_access(tile: Str, source: any Opened, draft: any Opened, owner: Int?) -> AccessOutcome {
   has_group = file_details.copy_permissions(source, draft) catch e { fail cannot_move(tile, "{e}") }
 
   // Only root can give a file away. `copy_permissions` tries, but doesn't say if the disk refuses.

@@ -14,36 +14,20 @@ pub type Purpose =
 pub fn switch_link(survey: Store, purpose: Purpose, choice: Choice, linger: Duration) -> Spare {
   // The link is replaced in one durable step, by one that leads to the kept copy.
   claim before io.Folder.rename(folder, old_name, new_name, durable, into) {
+    (name, kept, spare) = (choice.name, survey.disks[choice.kept], survey.disks[choice.spare])
     identical(folder, survey.links.folder)
       and old_name == draft_link
-      and new_name == choice.name
+      and new_name == name
       and durable
       and into is none
-      and Place.make_link(
-        survey.links,
-        draft_link,
-        survey.disks[choice.kept].path_of(choice.name),
-      ) returned _
+      and Place.make_link(survey.links, draft_link, kept.path_of(name)) returned _
       and after Place.make_link(_, _, _) returned _ {
-        may_replace_link(
-          choice.name,
-          survey.links,
-          survey.disks[choice.kept],
-          survey.disks[choice.spare],
-        ) returned true
+        may_replace_link(name, survey.links, kept, spare) returned true
           and are_in_place(survey, choice.kept, choice.spare)
           and if purpose is :move(original) {
-            refuse_if_being_written(choice.name, survey.disks[choice.spare]) returned _
-              and refuse_if_changed(
-                choice.name,
-                survey.disks[choice.spare],
-                original.version,
-              ) returned _
-              and refuse_if_mismatched(
-                choice.name,
-                survey.disks[choice.spare],
-                survey.disks[choice.kept],
-              ) returned _
+            refuse_if_being_written(name, spare) returned _
+              and refuse_if_changed(name, spare, original.version) returned _
+              and refuse_if_mismatched(name, spare, kept) returned _
           }
       }
   }
