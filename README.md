@@ -320,3 +320,17 @@ A run stops if one of these checks fails. None can see a change that comes just 
 
 Linux can only tell that a file is open for writing if it's on a local disk, and is yours or you're
 root. Otherwise that check passes.
+
+## Finding your way around the code
+- src/main.stet starts the program, and has the claims about which files it may touch. The four
+  commands are in src/commands.stet, which gets its options from options.stet and its tables from
+  inputs.stet, and prints by report.stet.
+- src/search.stet proposes steps, and src/plan.stet accepts those that keep the rules in rules.stet.
+- src/mover.stet makes a plan's steps, with the old copies and the recovery in src/mover/. It moves
+  each tile by the three stages in src/transfer/, and keeps the record by src/journal.stet.
+  src/identity.stet tells one file from another.
+- The tests in src/scenes/ run the whole program on a simulated machine, and have a file for each
+  subject. Their helpers are in surveys.tests, machine.tests, pauses.tests and interruptions.tests.
+  The scripts in test/ run the built program on real disks.
+
+`stet prove --thorough` proves the claims, and `stet test --thorough --scripts` runs all the tests.
