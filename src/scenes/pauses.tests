@@ -27,7 +27,7 @@ pub fn try_operations(set_up: fn(fn()), attempt: fn(Int) -> Bool) {
   var operation = 0, goes_on = true
   while goes_on {
     operation += 1
-    Log.line("file operation {operation}")  // A failure's log then ends with the one at fault.
+    Log.line("file operation {operation}")  // After a failure, -v shows which one it was.
     set_up(() => goes_on = attempt(operation))
   }
 }
